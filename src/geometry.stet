@@ -1,0 +1,190 @@
+// Positions, compass headings, and the eight ways that a building can be turned and mirrored.
+// x grows to the east, y upward and z to the south.
+
+pub data Point { x: Int, y: Int, z: Int }
+
+pub Point is Shown {
+  fn text(self) -> Text { "{@x},{@y},{@z}" }
+}
+
+pub fn Point.plus(self, other: Point) -> Point {
+  Point { x: @x + other.x, y: @y + other.y, z: @z + other.z }
+}
+
+// A grid file has 32 bits for each side.
+pub type Length = Int where 1 <= it < 1 << 32
+
+pub data Extent { width: Length, height: Length, depth: Length }
+
+pub Extent is Shown {
+  fn text(self) -> Text { "{@width} x {@height} x {@depth}" }
+}
+
+pub fn Extent.has(self, point: Point) -> Bool {
+  0 <= point.x < @width and 0 <= point.y < @height and 0 <= point.z < @depth
+}
+
+// Sixteenths of a circle, clockwise from north, which is how finely a sign can be turned.
+pub type Heading = Int where 0 <= it < 16
+
+// The six faces of a cell.
+pub table Side | x: Int | y: Int | z: Int | heading: Heading? {
+  north        | 0      | 0      | -1     | 0
+  east         | 1      | 0      | 0      | 4
+  south        | 0      | 0      | 1      | 8
+  west         | -1     | 0      | 0      | 12
+  up           | 0      | 1      | 0      | none
+  down         | 0      | -1     | 0      | none
+}
+
+pub fn Side.offset(self) -> Point { Point { x: @x, y: @y, z: @z } }
+
+pub fn Side.opposite(self) -> Side {
+  claim result.x == -@x and result.y == -@y and result.z == -@z
+
+  match self {
+    :north => :south
+    :east => :west
+    :south => :north
+    :west => :east
+    :up => :down
+    :down => :up
+  }
+}
+
+// One link in a chain of turns. `right` is clockwise as seen from above, and `mirror_x` swaps east
+// and west.
+pub type Step = right | left | half | mirror_x | mirror_z
+
+// What a whole chain of steps comes to: x and z may trade places, and then each may be reversed.
+pub data Orientation { swaps_axes: Bool = false, flips_x: Bool = false, flips_z: Bool = false }
+
+pub fn Orientation.then(self, step: Step) -> Orientation {
+  match step {
+    :right => Orientation { swaps_axes: not @swaps_axes, flips_x: not @flips_z, flips_z: @flips_x }
+    :left => Orientation { swaps_axes: not @swaps_axes, flips_x: @flips_z, flips_z: not @flips_x }
+    :half => Orientation { ..self, flips_x: not @flips_x, flips_z: not @flips_z }
+    :mirror_x => Orientation { ..self, flips_x: not @flips_x }
+    :mirror_z => Orientation { ..self, flips_z: not @flips_z }
+  }
+}
+
+pub fn Orientation.of(steps: [Step]) -> Orientation {
+  claim result == chain(steps)
+
+  var orientation = Orientation {}
+  for at, step in steps {
+    invariant orientation == chain(steps[..at])
+
+    orientation = orientation.then(step)
+  }
+
+  orientation
+}
+
+spec fn chain(steps: [Step]) -> Orientation {
+  last = steps.last() else return Orientation {}
+  chain(steps[..steps.size - 1]).then(last)
+}
+
+// Whether a left hand becomes a right hand.
+pub fn Orientation.is_mirrored(self) -> Bool { (@swaps_axes != @flips_x) != @flips_z }
+
+pub fn Orientation.extent(self, before: Extent) -> Extent {
+  if @swaps_axes {
+    Extent { ..before, width: before.depth, depth: before.width }
+  } else {
+    before
+  }
+}
+
+// Where a cell of a grid of this extent ends up.
+pub fn Orientation.place(self, point: Point, before: Extent) -> Point {
+  after = @extent(before)
+  (x, z) = if @swaps_axes { (point.z, point.x) } else { (point.x, point.z) }
+  Point {
+    x: if @flips_x { after.width - 1 - x } else { x },
+    y: point.y,
+    z: if @flips_z { after.depth - 1 - z } else { z },
+  }
+}
+
+pub fn Orientation.heading(self, before: Heading) -> Heading {
+  swapped = if @swaps_axes { 12 - before } else { before }
+  flipped = if @flips_x { -swapped } else { swapped }
+  (if @flips_z { 8 - flipped } else { flipped }).floor_mod(16)
+}
+
+pub fn Orientation.side(self, before: Side) -> Side {
+  claim result.heading == before.heading.map(heading => @heading(heading))
+
+  heading = before.heading else return before
+  match @heading(heading) {
+    0 => :north
+    4 => :east
+    8 => :south
+    else => :west
+  }
+}
+
+pub proof fn four_quarter_turns_restore(start: Orientation) {
+  claim start.then(:right).then(:right).then(:right).then(:right) == start
+  claim start.then(:left).then(:left).then(:left).then(:left) == start
+}
+
+// Adding a step to a chain does what that step would do to the chain's result.
+pub proof fn each_step_follows_the_last(
+  chain_so_far: Orientation,
+  step: Step,
+  extent: Extent,
+  point: Point,
+  heading: Heading,
+) {
+  require extent.has(point)
+
+  claim chain_so_far.then(step).place(point, extent)
+    == step_place(step, chain_so_far.place(point, extent), chain_so_far.extent(extent))
+  claim chain_so_far.then(step).heading(heading)
+    == step_heading(step, chain_so_far.heading(heading))
+  claim chain_so_far.then(step).is_mirrored()
+    == (chain_so_far.is_mirrored() != (step is :mirror_x | :mirror_z))
+}
+
+spec fn step_place(step: Step, point: Point, extent: Extent) -> Point {
+  match step {
+    :right => Point { ..point, x: extent.depth - 1 - point.z, z: point.x }
+    :left => Point { ..point, x: point.z, z: extent.width - 1 - point.x }
+    :half => Point { ..point, x: extent.width - 1 - point.x, z: extent.depth - 1 - point.z }
+    :mirror_x => Point { ..point, x: extent.width - 1 - point.x }
+    :mirror_z => Point { ..point, z: extent.depth - 1 - point.z }
+  }
+}
+
+spec fn step_heading(step: Step, heading: Int) -> Int {
+  match step {
+    :right => (heading + 4) % 16
+    :left => (heading + 12) % 16
+    :half => (heading + 8) % 16
+    :mirror_x => (16 - heading) % 16
+    :mirror_z => (24 - heading) % 16
+  }
+}
+
+pub proof fn no_cell_is_lost(orientation: Orientation, extent: Extent, a: Point, b: Point) {
+  require extent.has(a), extent.has(b)
+
+  claim orientation.extent(extent).has(orientation.place(a, extent))
+  claim if a != b { orientation.place(a, extent) != orientation.place(b, extent) }
+}
+
+pub proof fn blocks_face_the_same_neighbor(
+  orientation: Orientation,
+  extent: Extent,
+  point: Point,
+  facing: Side,
+) {
+  require extent.has(point)
+
+  claim orientation.place(point.plus(facing.offset()), extent)
+    == orientation.place(point, extent).plus(orientation.side(facing).offset())
+}
