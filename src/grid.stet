@@ -1,0 +1,74 @@
+// A box of blocks, which may be a building, a map or a mask, and the file that holds one.
+import ./geometry { Extent, Length, Point }
+
+// The low four bits of `state` are the direction code. The high four are the block's own.
+pub data Block { kind: u8, state: u8 = 0 }
+
+pub const air = Block { kind: 0 }
+
+pub type Code = Int where 0 <= it < 16
+
+pub fn Block.code(self) -> Code { Int(@state & 15) }
+
+// `bytes` is laid out as in the file. Each layer, from the bottom up, has all of its kinds and then
+// all of its states, so that one core can work on it alone.
+pub type Grid { pub readonly extent: Extent, pub readonly bytes: List<u8> }
+
+pub table Damage | message: Str {
+  not_a_grid     | "it isn't a grid file"
+  empty_side     | "one of its sides is 0"
+  wrong_size     | "its length doesn't match the size in its header"
+}
+
+pub const header_size = 16
+const magic = "BLK1"
+
+// Returns none if no file could hold that many.
+fn byte_count(extent: Extent) -> Size? {
+  cells = try (try extent.width.checked_mul(extent.depth)).checked_mul(extent.height)
+  Size.of(try cells.checked_mul(2))
+}
+
+pub fn Grid.new(extent: Extent, take bytes: List<u8>) -> Grid {
+  if byte_count(extent) != bytes.size { fail Damage.wrong_size }
+  Grid { extent, bytes }
+}
+
+pub fn decode_header(header: [u8]) -> Extent {
+  claim never panics
+
+  if header.size != header_size or not header.starts_with(magic) { fail Damage.not_a_grid }
+  Extent {
+    width: decode_length(header.load_le32(4)),
+    height: decode_length(header.load_le32(8)),
+    depth: decode_length(header.load_le32(12)),
+  }
+}
+
+fn decode_length(length: u32) -> Length { Length.of(length) else fail Damage.empty_side }
+
+pub fn Grid.header(self) -> List<u8> {
+  var header = copy magic.bytes
+  for length in [@extent.width, @extent.height, @extent.depth] { header.put_le32(u32(length)) }
+  header
+}
+
+// The number of cells in a layer.
+pub fn Grid.area(self) -> Size { @extent.width * @extent.depth }
+
+fn Grid.kind_offset(self, point: Point) -> Int {
+  require @extent.has(point)
+
+  2 * point.y * @area() + point.z * @extent.width + point.x
+}
+
+pub fn Grid.block(self, point: Point) -> Block {
+  at = @kind_offset(point)
+  Block { kind: @bytes[at], state: @bytes[at + @area()] }
+}
+
+pub fn Grid.put(edit self, point: Point, block: Block) {
+  at = @kind_offset(point)
+  @bytes[at] = block.kind
+  @bytes[at + @area()] = block.state
+}
