@@ -1,0 +1,67 @@
+// What a direction code stands for, such as `east +top` or `north left joins:up`.
+import ./geometry { Heading, Orientation, Side }
+
+type Word =
+  | points(role: Text, heading: Heading)  // `north`, or `rises:north`
+  | joins(Side)                           // `joins:up`: the object goes on in that cell
+  | left
+  | right
+  | label(Text)  // `+top`, which no turn changes
+
+// The order of the words doesn't matter.
+pub type Meaning { words: Set<Word> }
+
+pub data UnknownWord { word: Text }
+
+const compass: [Str; 16] = [
+  "north", "north-northeast", "northeast", "east-northeast",
+  "east", "east-southeast", "southeast", "south-southeast",
+  "south", "south-southwest", "southwest", "west-southwest",
+  "west", "west-northwest", "northwest", "north-northwest",
+]
+
+fn parse_heading(name: Str) -> Heading? { try compass.find(name) }
+
+fn parse_word(text: Str) -> Word? {
+  if text.strip_prefix("+") is some(label) { return :label(label) }
+  match text.cut(':') {
+    ("left", none) => :left
+    ("right", none) => :right
+    ("joins", some(side)) => :joins(try Side.from_name(side))
+    (role, some(name)) => :points(role, try parse_heading(name))
+    (name, none) => :points("", try parse_heading(name))
+  }
+}
+
+fn Word.text(self) -> Text {
+  match self {
+    :points("", heading) => compass[heading]
+    :points(role, heading) => "{role}:{compass[heading]}"
+    :joins(side) => "joins:{side.name}"
+    :left => "left"
+    :right => "right"
+    :label(label) => "+{label}"
+  }
+}
+
+fn Word.oriented(self, orientation: Orientation) -> Word {
+  match self {
+    :points(role, heading) => :points(role, orientation.heading(heading))
+    :joins(side) => :joins(orientation.side(side))
+    :left => if orientation.is_mirrored() { :right } else { :left }
+    :right => if orientation.is_mirrored() { :left } else { :right }
+    :label(_) => self
+  }
+}
+
+pub fn Meaning.parse(words: [Str]) -> Meaning {
+  Meaning { words: Set.of(words.map(word => parse_word(word) else fail UnknownWord { word })) }
+}
+
+pub fn Meaning.text(self) -> Text { @words.map(word => word.text()).join(" ") }
+
+pub fn Meaning.oriented(self, orientation: Orientation) -> Meaning {
+  Meaning { words: Set.of(@words.map(word => word.oriented(orientation))) }
+}
+
+pub fn Meaning.joins(self, side: Side) -> Bool { @words.has(:joins(side)) }
