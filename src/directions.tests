@@ -1,0 +1,81 @@
+import ./geometry { Step }
+
+const demo: Str = embed "../demo/blocks.table"
+
+fn code_after(steps: [Step], name: Str, code: u8) -> Int? {
+  table = parse(demo)
+  kind = table.find(name) else panic("the demo has this kind")
+  table.oriented_code(Block { kind, state: code }, Orientation.of(steps))
+}
+
+test code_after {
+  [:right], "stairs", 3         => 0
+  [:left], "stone_stairs", 4    => 7
+  [:right], "rail", 6           => 7
+  [:mirror_z], "rail", 4        => 5
+  [:mirror_x], "door", 8        => 9
+  [:mirror_x], "sign", 1        => 15
+  [:half], "log", 1             => 1
+  [:right], "spiral_tile", 3    => 0
+  [:mirror_x], "spiral_tile", 3 => none
+  [:mirror_x], "desk", 0        => none
+  [:right], "stairs", 8         => none
+}
+
+fn rejection(text: Str) -> Text {
+  _ = parse(text) catch e { return "{e}" }
+  "accepted"
+}
+
+test "a table that contradicts itself is rejected, with the kind named" {
+  expect rejection("kind 1 log\n0 +a\n0 +b") == "line 3: log: code 0 is described twice"
+  expect rejection("kind 1 log\n0 east west\n1 north south\n2 west east")
+    == "line 4: log: codes 0 and 2 mean the same"
+  expect rejection("kind 1 stone\nkind 2 stairs\n0 north\n1 east\n2 south\nkind 3 dirt")
+    == "line 2: stairs: code 2 can't turn right, as no code means `west`"
+  expect rejection("kind 1 door\n0 joins:up")
+    == "line 1: door: code 0 joins up, but no code joins down"
+  expect rejection("kind 1 log\nkind 1 door") == "line 2: door: its number already belongs to log"
+  expect rejection("kind 0 log") == "line 1: log: its number already belongs to air"
+  expect rejection("kind 1 log\nkind 2 log") == "line 2: log: two kinds have this name"
+  expect rejection("kind 1 a\n0 +x\nkind 2 b like a\n1 +x")
+    == "line 4: b: codes 0 and 1 mean the same"
+}
+
+test "a line that can't be read is rejected" {
+  expect parse(each("0 north", "kind 256 a", "kind 1", "kind 1 a b")) fails Rejection {
+    problem: :bad_kind_line,
+    ..,
+  }
+
+  expect parse("kind 1 a\n" + each("16 north", "-1 north", "0", "north")) fails Rejection {
+    problem: :bad_code_line,
+    ..,
+  }
+
+  expect parse("kind 1 " + each("2", "all", "a:b", "a,b")) fails Rejection {
+    problem: :bad_name,
+    ..,
+  }
+
+  expect rejection("kind 1 a like a") == "line 1: a: no kind above it is named a"
+  expect rejection("kind 1 a\n0 nroth")
+    == "line 2: a: `nroth` isn't a direction, a hand, a join or a +label"
+}
+
+// There's a code for every subset of these, so some tables are complete and most aren't.
+test "a table is accepted just when its headings come in fours" {
+  headings = ["north", "east", "south", "west", "northeast", "southeast", "southwest", "northwest"]
+  for chosen in 0..256 {
+    var text = "kind 9 banner"
+    for code, heading in headings {
+      if (chosen >> code) % 2 == 1 { text.add("\n{code} {heading}") }
+    }
+
+    if chosen is 0 | 0x0f | 0xf0 | 0xff {
+      expect parse(text) succeeds
+    } else {
+      expect rejection(text).starts_with("line 1: banner: ")
+    }
+  }
+}
