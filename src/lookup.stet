@@ -1,0 +1,102 @@
+// Looks up a byte for each cell by its kind and its direction code, 32 cells at a time.
+import masks
+import ./grid { Block, Code }
+
+pub type Vector = [u8; 32]
+
+pub inline fn load(bytes: [u8], at: Int) -> Vector {
+  source = bytes[at..][..32]
+  var vector = [u8(0); 32]
+  for k in 0..32 { vector[k] = source[k] }
+  vector
+}
+
+pub inline fn store(edit bytes: [u8], at: Int, vector: Vector) {
+  edit target = bytes[at..][..32]
+  for k in 0..32 { target[k] = vector[k] }
+}
+
+// A set of block kinds. Kind k is bit k / 16 % 8 of byte k % 16, in `low` if k is under 128. That
+// way a whole vector is tested with three 16-byte lookups.
+pub type KindSet { low: [u8; 16] = [0; 16], high: [u8; 16] = [0; 16] }
+
+const bit_of_row: [u8; 16] = [1, 2, 4, 8, 16, 32, 64, 128, 1, 2, 4, 8, 16, 32, 64, 128]
+
+pub fn KindSet.where(is_member: fn(u8) -> Bool) -> KindSet {
+  var set = KindSet {}
+  for kind in 0..256 {
+    edit half = if kind < 128 { set.low } else { set.high }
+    if is_member(u8(kind)) { half[kind % 16] |= bit_of_row[kind / 16] }
+  }
+
+  set
+}
+
+pub inline fn KindSet.has(self, kind: u8) -> Bool {
+  low = @low[kind & 15]
+  high = @high[kind & 15]
+  ((if kind < 128 { low } else { high }) & bit_of_row[kind >> 4]) != 0
+}
+
+// Each kind has a table of 16 bytes. `active` is the kinds whose table isn't all zeros.
+pub type Lookup { tables: [[u8; 16]; 256], active: KindSet }
+
+pub fn Lookup.new(entry: fn(Block) -> u8) -> Lookup {
+  var tables = [[u8(0); 16]; 256]
+  for kind in 0..256 {
+    for code in 0..16 {
+      tables[kind][code] = entry(Block { kind: u8(kind), state: u8(code) })
+    }
+  }
+
+  Lookup { tables, active: KindSet.where(kind => tables[kind].any(byte => byte != 0)) }
+}
+
+pub inline fn Lookup.one(self, block: Block) -> u8 { @tables[block.kind][block.state & 15] }
+
+// Past this many kinds in a vector, it's quicker to finish one cell at a time.
+const max_shuffles = 4
+
+// One shuffle answers for all the cells of a kind, and neighbors seldom have many kinds. Air, stone
+// and the other inactive kinds need none.
+pub inline fn Lookup.many(self, kinds: [u8], states: [u8]) -> Vector {
+  require kinds.size == 32, states.size == 32
+
+  var found = [u8(0); 32]
+  var waiting = masks.bitmask_x32(k => @active.has(kinds[k]))
+  for _ in 0..max_shuffles {
+    if waiting == 0 { return found }
+    kind = kinds[waiting.trailing_zeros()]
+    table = @tables[kind]
+    for k in 0..32 {
+      found[k] = if kinds[k] == kind { table[states[k] & 15] } else { found[k] }
+    }
+
+    waiting &= ~masks.bitmask_x32(k => kinds[k] == kind)
+  }
+
+  if waiting == 0 { found } else { @one_by_one(kinds, states) }
+}
+
+fn Lookup.one_by_one(self, kinds: [u8], states: [u8]) -> Vector {
+  require kinds.size == 32, states.size == 32
+
+  var found = [u8(0); 32]
+  for k in 0..32 { found[k] = @one(Block { kind: kinds[k], state: states[k] }) }
+  found
+}
+
+// Flips the bits of each state that are set in its cell's entry.
+pub simd fn Lookup.toggle(self, kinds: [u8], edit states: [u8]) {
+  require states.size == kinds.size
+
+  for at in 0..kinds.size - 31 by 32 {
+    changes = @many(kinds[at..at + 32], states[at..at + 32])
+    edit target = states[at..at + 32]
+    for k in 0..32 { target[k] ^= changes[k] }
+  }
+
+  for at in kinds.size / 32 * 32..kinds.size {
+    states[at] ^= @one(Block { kind: kinds[at], state: states[at] })
+  }
+}
