@@ -1,5 +1,6 @@
 // A box of blocks, which may be a building, a map or a mask, and the file that holds one.
-import ./geometry { Extent, Length, Point }
+import parallel
+import ./geometry { Extent, Length, Orientation, Point }
 
 // The low four bits of `state` are the direction code. The high four are the block's own.
 pub data Block { kind: u8, state: u8 = 0 }
@@ -72,3 +73,32 @@ pub fn Grid.put(edit self, point: Point, block: Block) {
   @bytes[at] = block.kind
   @bytes[at + @area()] = block.state
 }
+
+// Enough to keep the cores evenly busy, and few enough that each can have a layer of scratch space.
+const max_batches = 16
+
+// Calls `visit` with the y, the kinds and the states of each layer in `from..to`, on all cores. The
+// layers go in batches, each with a list of its own. Returns those lists, from the bottom up.
+pub fn Grid.edit_layers<T: Plain>(
+  edit self,
+  from: Size,
+  to: Size,
+  visit: pure fn(edit List<T>, Int, edit [u8], edit [u8]),
+) -> List<List<T>> {
+  require from <= to <= @extent.height
+
+  area = @area()
+  firsts = List.filled_by(max_batches + 1, batch => from + (to - from) * batch / max_batches)
+  parallel.map_parts(edit @bytes, firsts.map(y => 2 * area * y), (batch, edit bytes) => {
+    var list = List<T>()
+    for y in firsts[batch]..firsts[batch + 1] {
+      edit layer = bytes[2 * area * (y - firsts[batch])..][..2 * area]
+      visit(edit list, y, edit layer[..area], edit layer[area..])
+    }
+
+    list
+  })
+}
+
+// Changes only the extent, for a caller that has moved the bytes to match.
+pub fn Grid.reshape(edit self, orientation: Orientation) { @extent = orientation.extent(@extent) }

@@ -1,8 +1,8 @@
 // Tables and grids that the tests of several modules use.
 import random
 import ./directions { Directions }
-import ./geometry { Extent }
-import ./grid { Grid }
+import ./geometry { Extent, Point }
+import ./grid { Block, Grid }
 
 pub const table_text: Str = embed "../demo/blocks.table"
 
@@ -16,4 +16,34 @@ pub fn noise(extent: Extent, seed: u64) -> Grid {
   var bytes = List<u8>()
   for _ in 0..2 * extent.width * extent.height * extent.depth { bytes.push(u8(rng.below(256))) }
   Grid.new(extent, bytes)
+}
+
+pub fn points(extent: Extent) -> List<Point> {
+  var all = List<Point>()
+  for y in 0..extent.height {
+    for z in 0..extent.depth {
+      for x in 0..extent.width { all.push(Point { x, y, z }) }
+    }
+  }
+
+  all
+}
+
+pub fn empty(extent: Extent) -> Grid {
+  Grid.new(extent, List.filled(2 * extent.width * extent.height * extent.depth, u8(0)))
+}
+
+// The demo's kinds, and one that isn't in its table.
+const kinds: List<u8> = [0, 1, 2, 17, 26, 53, 63, 64, 66, 67, 200, 235, 255]
+
+// Runs of the demo's kinds, with any state.
+pub fn jumble(extent: Extent, seed: u64) -> Grid {
+  var rng = random.new(seed), cells = noise(extent, seed), kind: u8 = 0
+  run_length = 1 + rng.below(16)
+  for point in points(extent) {
+    if rng.below(run_length) == 0 { kind = kinds[rng.below(kinds.size)] }
+    cells.put(point, Block { ..cells.block(point), kind })
+  }
+
+  cells
 }

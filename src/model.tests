@@ -1,0 +1,124 @@
+// The plain version, which moves one cell at a time, through one step at a time. It reads the
+// demo's table for itself and turns its words as text, so it shares no logic with the program.
+import ./geometry { Extent, Point, Step }
+import ./grid { Block, Grid }
+import ./samples { points }
+
+// `words` is none if the table doesn't describe the block's code.
+pub data Cell { block: Block, words: List<Text>? }
+pub data Model { extent: Extent, cells: Map<Point, Cell> }
+
+// The sorted words of each kind's codes.
+pub const described: Map<Block, List<Text>> = read_table()
+
+fn read_table() -> Map<Block, List<Text>> {
+  var found = Map<Block, List<Text>>(), numbers = Map<Text, u8>(), kind: u8 = 0
+  for line in samples.table_text.lines() {
+    words: List<Text> = line.cut('#').0.words().map(word => copy word)
+    if words.is_empty() { continue }
+    if words[0] == "kind" {
+      kind = number(words[1])
+      numbers[words[2]] = kind
+    } else {
+      found[Block { kind, state: number(words[0]) }] = words[1..].sorted()
+    }
+
+    if words is [_, _, _, "like", other] {
+      for block, meaning in copy found {
+        if block.kind == numbers[other] { found[Block { ..block, kind }] = meaning }
+      }
+    }
+  }
+
+  found
+}
+
+fn number(word: Str) -> u8 { u8(word.to_int() else panic("the demo's table is valid")) }
+
+pub fn Model.of(cells: Grid) -> Model {
+  Model {
+    extent: cells.extent,
+    cells: Map.of(points(cells.extent), point => {
+      block = cells.block(point)
+      (point, Cell { block, words: described.get(Block { ..block, state: block.state % 16 }) })
+    }),
+  }
+}
+
+const compass: List<Str> = [
+  "north", "north-northeast", "northeast", "east-northeast", "east", "east-southeast", "southeast",
+  "south-southeast", "south", "south-southwest", "southwest", "west-southwest", "west",
+  "west-northwest", "northwest", "north-northwest",
+]
+
+fn word_turned_right(word: Str) -> Text {
+  if word.cut(':') is (role, some(rest)) { return "{role}:{word_turned_right(rest)}" }
+  if compass.find(word) is some(at) { compass[(at + 4) % 16] } else { word }
+}
+
+fn exchanged(word: Str, a: Str, b: Str) -> Text {
+  word.replace(a, "?").replace(b, a).replace("?", b)
+}
+
+fn word_mirrored(word: Str, a: Str, b: Str) -> Text {
+  if word.starts_with("+") { word } else { exchanged(exchanged(word, a, b), "left", "right") }
+}
+
+fn Model.moved(self, extent: Extent, move: fn(Point) -> Point, reword: fn(Str) -> Text) -> Model {
+  var cells = Map<Point, Cell>()
+  for point, cell in @cells {
+    words = cell.words.map(words => words.map(word => reword(word)).sorted())
+    cells[move(point)] = Cell { block: cell.block, words }
+  }
+
+  Model { extent, cells }
+}
+
+fn Model.after(self, step: Step) -> Model {
+  Extent { width, height, depth } = @extent
+  match step {
+    :right => @moved(
+      Extent { width: depth, height, depth: width },
+      point => Point { x: depth - 1 - point.z, y: point.y, z: point.x },
+      word_turned_right,
+    )
+    :half => @after(:right).after(:right)
+    :left => @after(:half).after(:right)
+    :mirror_x => @moved(
+      @extent,
+      point => Point { ..point, x: width - 1 - point.x },
+      word => word_mirrored(word, "east", "west"),
+    )
+    :mirror_z => @moved(
+      @extent,
+      point => Point { ..point, z: depth - 1 - point.z },
+      word => word_mirrored(word, "north", "south"),
+    )
+  }
+}
+
+pub fn Model.turned(take self, steps: [Step]) -> Model {
+  var model = self
+  for step in steps { model = model.after(step) }
+  model
+}
+
+// The block whose code means the cell's words, if there is one.
+pub fn Cell.recoded(self) -> Block? {
+  words = try @words
+  for code in 0..16 {
+    if described.get(Block { kind: @block.kind, state: u8(code) }) == words {
+      return Block { kind: @block.kind, state: @block.state / 16 * 16 + u8(code) }
+    }
+  }
+
+  none
+}
+
+pub fn Cell.written(self) -> Block { @recoded() else @block }
+
+pub fn Model.grid(self) -> Grid {
+  var cells = samples.empty(@extent)
+  for point, cell in @cells { cells.put(point, cell.written()) }
+  cells
+}

@@ -1,0 +1,55 @@
+import ./geometry { Extent, Step }
+import ./model { Model }
+import ./samples { demo_table, jumble, noise }
+
+// From one cell to more than a tile each way.
+type Across = Int where 1 <= it <= 40
+type Low = Int where 1 <= it <= 2
+type Chain = List<Step> where it.size <= 5
+
+fn after(take cells: Grid, steps: [Step]) -> Grid {
+  var turned = cells
+  turn(edit turned, Orientation.of(steps), demo_table())
+  turned
+}
+
+test "four quarter turns restore every byte" (
+  width: Across,
+  height: Low,
+  depth: Across,
+  seed: u64,
+) {
+  extent = Extent { width, height, depth }
+  for start in [noise(extent, seed), jumble(extent, seed)] {
+    for step in [Step.right, :left] {
+      expect after(after(after(after(start, [step]), [step]), [step]), [step]) == start
+    }
+  }
+}
+
+test "two mirrors restore every byte" (width: Across, depth: Across, seed: u64) {
+  start = jumble(Extent { width, height: 1, depth }, seed)
+  for step in [Step.mirror_x, :mirror_z] { expect after(after(start, [step]), [step]) == start }
+}
+
+test "any chain matches the plain version" (
+  steps: Chain,
+  width: Across,
+  height: Low,
+  depth: Across,
+  seed: u64,
+) {
+  start = jumble(Extent { width, height, depth }, seed)
+  expect after(start, steps) == Model.of(start).turned(steps).grid()
+}
+
+test "every pair of steps matches the plain version, in whole tiles" {
+  steps = [each(Step.all), each(Step.all)]
+  start = jumble(Extent { width: 35, height: 1, depth: 33 }, 7)
+  expect after(start, steps) == Model.of(start).turned(steps).grid()
+}
+
+test "layers that share a batch don't mix" {
+  start = jumble(Extent { width: 3, height: 50, depth: 2 }, 7)
+  expect after(start, [:left]) == Model.of(start).turned([:left]).grid()
+}
