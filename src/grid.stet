@@ -68,6 +68,12 @@ pub fn Grid.block(self, point: Point) -> Block {
   Block { kind: @bytes[at], state: @bytes[at + @area()] }
 }
 
+// The kinds and the states of a layer.
+pub fn Grid.layer(self, y: Int) -> ([u8], [u8]) {
+  bytes = @bytes[2 * y * @area()..][..2 * @area()]
+  (bytes[..@area()], bytes[@area()..])
+}
+
 pub fn Grid.put(edit self, point: Point, block: Block) {
   at = @kind_offset(point)
   @bytes[at] = block.kind

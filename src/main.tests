@@ -28,6 +28,25 @@ test "pack and show" with scenarios {
   })
 }
 
+fn shown(name: Str) -> Text { turner("show {name}").stdout }
+
+test "turn moves blocks and rewrites their codes" with scenarios {
+  with_tool(() => {
+    pack("hut", "stairs:3 rail:6 stone:200\nlog:17 . sign:0")
+    expect turner("turn hut -t right -o new") == CommandResult {}
+    expect shown("new") == "# y = 0\nlog:18 stairs:0\n. rail:7\nsign:4 stone:200\n"
+  })
+}
+
+test "turn keeps and lists the codes that it can't rewrite" with scenarios {
+  with_tool(() => {
+    pack("hut", "spiral_tile:1 stairs:0 stairs:9")
+    expect turner("turn hut -t mirror-x -o new")
+      == CommandResult { stdout: "unknown-code 0,0,0 stairs:9\nno-mirror 2,0,0 spiral_tile:1\n" }
+    expect shown("new") == "# y = 0\nstairs:9 stairs:1 spiral_tile:1\n"
+  })
+}
+
 test "bad input is refused" with scenarios {
   with_tool(() => {
     write_file("cut", "BLK1aaaabbbbcccc")

@@ -3,6 +3,7 @@
 import ./geometry { Extent, Point, Step }
 import ./grid { Block, Grid }
 import ./samples { points }
+import ./traits { Flaw }
 
 // `words` is none if the table doesn't describe the block's code.
 pub data Cell { block: Block, words: List<Text>? }
@@ -116,6 +117,14 @@ pub fn Cell.recoded(self) -> Block? {
 }
 
 pub fn Cell.written(self) -> Block { @recoded() else @block }
+
+pub fn Cell.flaw(self) -> Flaw? {
+  if @words is not none {
+    return if @recoded() is none { :no_mirror } else { none }
+  }
+
+  if described.any((block, _) => block.kind == @block.kind) { :unknown_code } else { none }
+}
 
 pub fn Model.grid(self) -> Grid {
   var cells = samples.empty(@extent)

@@ -53,3 +53,14 @@ test "layers that share a batch don't mix" {
   start = jumble(Extent { width: 3, height: 50, depth: 2 }, 7)
   expect after(start, [:left]) == Model.of(start).turned([:left]).grid()
 }
+
+test "just the blocks that kept their codes are listed" (steps: Chain, width: Across, seed: u64) {
+  start = jumble(Extent { width, height: 2, depth: 5 }, seed)
+  plain = Model.of(start).turned(steps)
+  expected = samples.points(plain.extent).filter_map(at => {
+    cell = plain.cells[at]
+    Entry { reason: :flawed(try cell.flaw()), at, block: cell.block }
+  })
+
+  expect flawed_blocks(after(start, steps), Orientation.of(steps), demo_table()) == expected
+}
