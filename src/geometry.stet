@@ -24,6 +24,12 @@ pub fn Extent.has(self, point: Point) -> Bool {
   0 <= point.x < @width and 0 <= point.y < @height and 0 <= point.z < @depth
 }
 
+// Cells are numbered by layer, then by row, and then from west to east.
+pub fn Extent.point(self, index: Size) -> Point {
+  row = index / @width
+  Point { x: index % @width, y: row / @depth, z: row % @depth }
+}
+
 // Sixteenths of a circle, clockwise from north, which is how finely a sign can be turned.
 pub type Heading = Int where 0 <= it < 16
 

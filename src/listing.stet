@@ -2,10 +2,13 @@
 import ./directions { Directions }
 import ./geometry { Point }
 import ./grid { Block }
-import ./sketch
+import ./sketch { cell_text }
 import ./traits { Flaw }
 
-pub type Reason = flawed(Flaw)
+pub type Reason =
+  | flawed(Flaw)
+  | collision(Block)  // The map's block may not be overwritten.
+  | outside           // The map ends before this cell.
 
 pub data Entry { reason: Reason, at: Point, block: Block }
 
@@ -13,7 +16,12 @@ pub fn Entry.line(self, table: Directions) -> Text {
   word = match @reason {
     :flawed(:no_mirror) => "no-mirror"
     :flawed(:unknown_code) => "unknown-code"
+    :collision(_) => "collision"
+    :outside => "outside"
   }
 
-  "{word} {@at} {sketch.cell_text(@block, table)}\n"
+  var line = "{word} {@at} {cell_text(@block, table)}"
+  if @reason is :collision(in_the_way) { line.add(" {cell_text(in_the_way, table)}") }
+  line.push('\n')
+  line
 }

@@ -2,6 +2,7 @@
 // demo's table for itself and turns its words as text, so it shares no logic with the program.
 import ./geometry { Extent, Point, Step }
 import ./grid { Block, Grid }
+import ./listing { Entry, Reason }
 import ./samples { points }
 import ./traits { Flaw }
 
@@ -130,4 +131,30 @@ pub fn Model.grid(self) -> Grid {
   var cells = samples.empty(@extent)
   for point, cell in @cells { cells.put(point, cell.written()) }
   cells
+}
+
+fn obstacle(cell: Cell, target: Point, map: Model, over: Set<u8>) -> Reason? {
+  if cell.flaw() is some(flaw) { return :flawed(flaw) }
+  there = map.cells.get(target) else return :outside
+  if there.block.kind == 0 or over.has(there.block.kind) { none } else { :collision(there.block) }
+}
+
+fn shifted(point: Point, by: Point) -> Point {
+  Point { x: point.x + by.x, y: point.y + by.y, z: point.z + by.z }
+}
+
+pub fn Model.pasted(self, map: Grid, at: Point, over: Set<u8>) -> (Grid, List<Entry>) {
+  before = Model.of(map)
+  var after = copy map, entries = List<Entry>()
+  for point, cell in @cells {
+    if cell.block.kind == 0 { continue }
+    target = shifted(point, at)
+    if obstacle(cell, target, before, over) is some(reason) {
+      entries.push(Entry { reason, at: target, block: cell.written() })
+    } else {
+      after.put(target, cell.written())
+    }
+  }
+
+  (after, entries)
 }

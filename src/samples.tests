@@ -34,7 +34,7 @@ pub fn empty(extent: Extent) -> Grid {
 }
 
 // The demo's kinds, and one that isn't in its table.
-const kinds: List<u8> = [0, 1, 2, 17, 26, 53, 63, 64, 66, 67, 200, 235, 255]
+pub const kinds: List<u8> = [0, 1, 2, 17, 26, 53, 63, 64, 66, 67, 200, 235, 255]
 
 // Runs of the demo's kinds, with any state.
 pub fn jumble(extent: Extent, seed: u64) -> Grid {

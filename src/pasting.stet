@@ -1,0 +1,142 @@
+// Turns a building and pastes it into a map. Vector code does the ordinary blocks on all cores, and
+// whatever it sets aside is then settled one cell at a time.
+import ./blend { Run }
+import ./directions { Directions }
+import ./geometry { Orientation, Point }
+import ./grid { Grid, air }
+import ./listing { Entry, Reason }
+import ./lookup { KindSet }
+import ./traits { Traits }
+import ./turning
+
+// `at` is where the turned building's lowest north-west cell goes. `over` is the kinds that may be
+// overwritten in the map, besides air.
+pub data Request { orientation: Orientation, at: Point, over: Set<u8> = Set() }
+
+// A building that has been turned, and where it's going.
+type Paste { building: Grid, traits: Traits, at: Point, over: KindSet }
+
+// Returns the blocks that were left out.
+pub fn paste(
+  take building: Grid,
+  edit map: Grid,
+  request: Request,
+  table: Directions,
+) -> List<Entry> {
+  var turned = building
+  turning.turn(edit turned, request.orientation, table)
+  job = Paste {
+    building: turned,
+    traits: Traits.new(table, request.orientation),
+    at: request.at,
+    over: KindSet.where(kind => kind == air.kind or request.over.has(kind)),
+  }
+
+  var entries = List<Entry>()
+  overlap = job.overlap(map)
+  for batch in job.blend_ordinary(edit map, overlap) {
+    for index in batch {
+      job.settle(job.building.extent.point(index), edit map, edit entries)
+    }
+  }
+
+  job.each_outside(overlap, cell => job.settle(cell, edit map, edit entries))
+  entries
+}
+
+data Span { from: Size, to: Size }
+
+// The part of the building that lands in the map, in the building's coordinates.
+data Overlap { x: Span, y: Span, z: Span }
+
+fn span(offset: Int, length: Size, map_length: Size) -> Span {
+  Span { from: (-offset).clamp(0, length), to: (map_length - offset).clamp(0, length) }
+}
+
+fn Span.has(self, at: Int) -> Bool { @from <= at < @to }
+
+fn Paste.overlap(self, map: Grid) -> Overlap {
+  Overlap {
+    x: span(@at.x, @building.extent.width, map.extent.width),
+    y: span(@at.y, @building.extent.height, map.extent.height),
+    z: span(@at.z, @building.extent.depth, map.extent.depth),
+  }
+}
+
+// `start` counts cells within the layer.
+fn Paste.run(self, y: Int, start: Int, size: Int) -> Run {
+  (kinds, states) = @building.layer(y)
+  Run {
+    kinds: kinds[start..][..size],
+    states: states[start..][..size],
+    mask: kinds[start..][..size],
+  }
+}
+
+// Returns the indexes of the building's cells that were set aside.
+fn Paste.blend_ordinary(self, edit map: Grid, overlap: Overlap) -> List<List<Int>> {
+  Overlap { x: xs, y: ys, z: zs } = overlap
+  if [xs, ys, zs].any(each => each.from == each.to) { return [] }
+
+  size = xs.to - xs.from
+  map_width = map.extent.width
+  map.edit_layers<Int>(
+    @at.y + ys.from,
+    @at.y + ys.to,
+    (edit aside, map_y, edit kinds, edit states) => {
+      y = map_y - @at.y
+      for z in zs.from..zs.to {
+        source = z * @building.extent.width + xs.from
+        first_index = y * @building.area() + source
+        target = (@at.z + z) * map_width + @at.x + xs.from
+        blend.blend(
+          @run(y, source, size),
+          edit kinds[target..target + size],
+          edit states[target..target + size],
+          @traits.bytes,
+          @over,
+          offset => aside.push(first_index + offset),
+        )
+      }
+    },
+  )
+}
+
+// Visits each wanted cell that misses the map.
+fn Paste.each_outside(self, overlap: Overlap, visit: fn(Point)) {
+  extent = @building.extent
+  for y in 0..extent.height {
+    for z in 0..extent.depth {
+      inside = if overlap.y.has(y) and overlap.z.has(z) {
+        overlap.x
+      } else {
+        Span { from: 0, to: 0 }
+      }
+
+      mask = @run(y, z * extent.width, extent.width).mask
+      for (from, to) in [(0, inside.from), (inside.to, extent.width)] {
+        for x in from..to {
+          if mask[x] != 0 { visit(Point { x, y, z }) }
+        }
+      }
+    }
+  }
+}
+
+// Why this cell of the building can't be pasted, if it can't.
+fn Paste.obstacle(self, cell: Point, map: Grid) -> Reason? {
+  if @traits.flaw(@building.block(cell)) is some(flaw) { return :flawed(flaw) }
+  target = cell.plus(@at)
+  if not map.extent.has(target) { return :outside }
+  in_the_way = map.block(target)
+  if @over.has(in_the_way.kind) { none } else { :collision(in_the_way) }
+}
+
+fn Paste.settle(self, cell: Point, edit map: Grid, edit entries: List<Entry>) {
+  block = @building.block(cell)
+  if @obstacle(cell, map) is some(reason) {
+    entries.push(Entry { reason, at: cell.plus(@at), block })
+  } else {
+    map.put(cell.plus(@at), block)
+  }
+}

@@ -1,0 +1,61 @@
+import random
+import ./geometry { Extent, Step }
+import ./model { Model }
+import ./samples { demo_table, jumble }
+
+data Scene { building: Grid, map: Grid, steps: List<Step>, at: Point, over: Set<u8> }
+
+// The building may be wider than a vector, and may hang over any side of the map.
+fn scene(seed: u64) -> Scene {
+  var rng = random.new(seed)
+  var steps = List<Step>(), over = Set<u8>()
+  for _ in 0..rng.below(4) { steps.push(Step.all[rng.below(Step.all.size)]) }
+  for _ in 0..rng.below(20) { over.add(samples.kinds[rng.below(samples.kinds.size)]) }
+  turned = Extent { width: 1 + rng.below(75), height: 1 + rng.below(3), depth: 1 + rng.below(4) }
+  room = Extent { width: 1 + rng.below(100), height: 1 + rng.below(5), depth: 1 + rng.below(6) }
+  Scene {
+    building: jumble(Orientation.of(steps).extent(turned), rng.next()),
+    map: jumble(room, rng.next()),
+    steps,
+    at: Point { x: rng.below(12) - 4, y: rng.below(3) - 1, z: rng.below(4) - 1 },
+    over,
+  }
+}
+
+fn Scene.pasted(self) -> (Grid, List<Entry>) {
+  var map = @map
+  request = Request { orientation: Orientation.of(@steps), at: @at, over: @over }
+  entries = paste(@building, edit map, request, demo_table())
+  (map, entries)
+}
+
+fn Scene.expect_plain_result(self) {
+  (map, entries) = @pasted()
+  (plain_map, plain_entries) = Model.of(@building).turned(@steps).pasted(@map, @at, @over)
+  expect map == plain_map
+  expect Set.of(entries) == Set.of(plain_entries)
+  expect entries.size == plain_entries.size
+}
+
+test "a paste matches the plain version" (seed: u64) { scene(seed).expect_plain_result() }
+
+test "a building that misses the map changes nothing" {
+  far = each(-2_147_483_648, -100, 100, 2_147_483_647)
+  at = each(
+    Point { x: far, y: 0, z: 0 },
+    Point { x: 0, y: far, z: 0 },
+    Point { x: 0, y: 0, z: far },
+  )
+  missing = Scene { ..scene(1), at }
+  expect missing.pasted().0 == missing.map
+  missing.expect_plain_result()
+}
+
+test "a block that may not be overwritten is still there" (seed: u64) {
+  before = scene(seed)
+  after = before.pasted().0
+  for point in samples.points(after.extent) {
+    block = before.map.block(point)
+    if block.kind != 0 and not before.over.has(block.kind) { expect after.block(point) == block }
+  }
+}
