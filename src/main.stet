@@ -4,8 +4,9 @@ import io
 import system
 import ./directions { Directions }
 import ./files
-import ./geometry { Orientation, Step }
+import ./geometry { Orientation, Point, Step }
 import ./listing { Entry }
+import ./pasting
 import ./sketch
 import ./turning
 
@@ -16,9 +17,17 @@ data Options {
 }
 
 type Command =
-  | turn(building: cli.File, Turn)  // turn and mirror a building
-  | pack(text: cli.File, Pack)      // make a grid file from its text form
-  | show(grid: cli.File)            // print a grid file as text
+  | paste(building: cli.File, map: cli.File, Paste)  // turn a building and paste it into a map
+  | turn(building: cli.File, Turn)                   // turn and mirror a building
+  | pack(text: cli.File, Pack)                       // make a grid file from its text form
+  | show(grid: cli.File)                             // print a grid file as text
+
+data Paste {
+  steps: List<Step>,  // a step to take; repeat it for a chain
+  at: Corner,         // where the turned building's lowest north-west cell goes
+  over: List<Text>,   // a kind of block in the map that may be overwritten, or all
+  out: cli.File,      // where to write the new map
+}
 
 data Turn {
   steps: List<Step>,  // a step to take; repeat it for a chain
@@ -30,11 +39,65 @@ data Pack {
 }
 
 Options is cli.Cli { table as "-d --table FILE", command as "COMMAND" }
+
+Paste is cli.Cli {
+  steps as "-t --turn", at as "--at X,Y,Z", over as "--over KIND", out as "-o --out FILE"
+}
+
 Turn is cli.Cli { steps as "-t --turn", out as "-o --out FILE" }
 Pack is cli.Cli { out as "-o --out FILE" }
 
+data Corner { x: i32, y: i32, z: i32 }
+
+Corner is Shown {
+  fn text(self) -> Text { "{@x},{@y},{@z}" }
+}
+
+Corner is FromText {
+  misfit = "has to be X,Y,Z, three integers that fit in 32 bits"
+
+  fn read(text: Str) -> Corner? {
+    [some(x), some(y), some(z)] =
+      text.split(',').map(part => i32.of(try part.to_int())) else return none
+    Corner { x, y, z }
+  }
+}
+
+fn find_kinds(words: [Text], table: Directions) -> Set<u8> {
+  var kinds = Set<u8>()
+  for word in words {
+    if word == "all" {
+      for kind in 0..256 { kinds.add(u8(kind)) }
+    } else {
+      kinds.add(table.find(word) else fail cli.invalid("turner", "--over: no kind is named {word}"))
+    }
+  }
+
+  kinds
+}
+
 fn print_entries(entries: [Entry], table: Directions) {
   io.with_stdout(add => for entry in entries { add(entry.line(table)) })
+}
+
+fn run_paste(
+  building_file: cli.File,
+  map_file: cli.File,
+  options: Paste,
+  table: Directions,
+  table_file: cli.File,
+) {
+  request = pasting.Request {
+    orientation: Orientation.of(options.steps),
+    at: Point { x: options.at.x, y: options.at.y, z: options.at.z },
+    over: find_kinds(options.over, table),
+  }
+
+  building = files.read_grid(building_file)
+  var map = files.read_grid(map_file)
+  entries = pasting.paste(building, edit map, request, table)
+  files.save_grid(options.out, map, [building_file, map_file, table_file])
+  print_entries(entries, table)
 }
 
 fn run_turn(file: cli.File, options: Turn, table: Directions, table_file: cli.File) {
@@ -48,6 +111,7 @@ fn run_turn(file: cli.File, options: Turn, table: Directions, table_file: cli.Fi
 fn run(options: Options) {
   table = files.read_table(options.table)
   match options.command {
+    :paste(building, map, paste) => run_paste(building, map, paste, table, options.table)
     :turn(building, turn) => run_turn(building, turn, table, options.table)
     :pack(text, pack) =>
       files.save_grid(pack.out, files.read_sketch(text, table), [text, options.table])

@@ -47,6 +47,37 @@ test "turn keeps and lists the codes that it can't rewrite" with scenarios {
   })
 }
 
+test "paste lists collisions, and blocks that have no mirrored form or miss the map"
+    with scenarios {
+  with_tool(() => {
+    pack("hut", "stairs:0 planks . spiral_tile:0 planks planks")
+    pack("map", "weeds weeds grass stone . .")
+    expect turner("paste hut map -t mirror-x --at -1,0,0 --over weeds -o new") == CommandResult {
+      stdout: "no-mirror 1,0,0 spiral_tile:0\ncollision 3,0,0 planks stone\noutside -1,0,0 planks\n",
+    }
+
+    expect shown("new") == "# y = 0\nplanks weeds grass stone stairs:1 .\n"
+    expect turner("paste hut map --at 0,0,0 --over all -o new") == CommandResult {}
+    expect shown("new") == "# y = 0\nstairs:0 planks grass spiral_tile:0 planks planks\n"
+  })
+}
+
+test "a wrong option is refused, and nothing is written" with scenarios {
+  with_tool(() => {
+    pack("hut", "stone")
+    options = each(
+      "--at 0,0",
+      "--at 0,0,0,0",
+      "--at 0,x,0",
+      "--at 0,0,2147483648",
+      "--at 0,0,0 -t up",
+      "--at 0,0,0 --over stome",
+    )
+    expect turner("paste hut hut -o new {options}").exit_code == 2
+    expect read_file_bytes("new") is none
+  })
+}
+
 test "bad input is refused" with scenarios {
   with_tool(() => {
     write_file("cut", "BLK1aaaabbbbcccc")
@@ -64,6 +95,13 @@ test "an input is never overwritten" with scenarios {
     pack("hut", "stone")
     expect turner("pack hut.txt -o {each("./hut.txt", "table")}").exit_code == 2
     expect turner("pack hut.txt -o hut") == CommandResult {}
+    pack("map", ".")
+    expect turner("turn hut -t left -o hut").exit_code == 2
+    for input in ["hut", "map", "table"] {
+      expect turner("paste hut map --at 0,0,0 -o {input}").exit_code == 2
+    }
+
+    expect shown("map") == "# y = 0\n.\n"
   })
 }
 
@@ -72,5 +110,14 @@ test "whatever fails, the output is the old file or the new one" with scenarios 
     pack("hut", "stone")
     write_file("hut.txt", "planks planks")
     check_all_or_nothing("pack hut.txt -o hut --table table", reads: ["show hut --table table"])
+  })
+}
+
+test "whatever fails, a paste leaves the old map or the new one" with scenarios {
+  with_tool(() => {
+    pack("hut", "stairs:0")
+    pack("map", ". stone")
+    pack("new", "grass")
+    check_all_or_nothing("paste hut map --at 0,0,0 -t left -o new --table table")
   })
 }
