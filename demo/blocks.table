@@ -41,6 +41,18 @@ kind 26 bed
   10 +head joins:south
   11 +head joins:west
 
+# An object can be any size. A pillar is as tall as you stack it, and a well is two cells by two.
+kind 155 pillar
+  0 joins:up
+  1 joins:up joins:down
+  2 joins:down
+
+kind 118 well
+  0 joins:east joins:south
+  1 joins:west joins:south
+  2 joins:west joins:north
+  3 joins:east joins:north
+
 kind 66 rail
   0 north south
   1 east west

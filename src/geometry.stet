@@ -25,6 +25,12 @@ pub fn Extent.has(self, point: Point) -> Bool {
 }
 
 // Cells are numbered by layer, then by row, and then from west to east.
+pub fn Extent.index(self, point: Point) -> Size {
+  require @has(point)
+
+  (point.y * @depth + point.z) * @width + point.x
+}
+
 pub fn Extent.point(self, index: Size) -> Point {
   row = index / @width
   Point { x: index % @width, y: row / @depth, z: row % @depth }

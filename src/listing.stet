@@ -9,6 +9,8 @@ pub type Reason =
   | flawed(Flaw)
   | collision(Block)  // The map's block may not be overwritten.
   | outside           // The map ends before this cell.
+  | broken            // The building has only a part of this object.
+  | partner           // Another cell of this object was left out.
 
 pub data Entry { reason: Reason, at: Point, block: Block }
 
@@ -18,6 +20,8 @@ pub fn Entry.line(self, table: Directions) -> Text {
     :flawed(:unknown_code) => "unknown-code"
     :collision(_) => "collision"
     :outside => "outside"
+    :broken => "broken"
+    :partner => "partner"
   }
 
   var line = "{word} {@at} {cell_text(@block, table)}"

@@ -62,6 +62,22 @@ test "paste lists collisions, and blocks that have no mirrored form or miss the 
   })
 }
 
+test "an object is pasted whole or left out whole" with scenarios {
+  with_tool(() => {
+    pack("hut", "door:0 door:0 door:0 desk:0 desk:4\n\ndoor:8 door:8 . . .")
+    pack("map", ". . . . .\n\n. . . stone .")
+    expect turner("paste hut map -t mirror-x --at 0,0,0 -o new").stdout == """
+      no-mirror 0,0,0 desk:4
+      no-mirror 1,0,0 desk:0
+      broken 2,0,0 door:2
+      partner 3,0,0 door:2
+      collision 3,1,0 door:9 stone
+
+      """
+    expect shown("new") == "# y = 0\n. . . . door:2\n\n# y = 1\n. . . stone door:9\n"
+  })
+}
+
 test "a wrong option is refused, and nothing is written" with scenarios {
   with_tool(() => {
     pack("hut", "stone")

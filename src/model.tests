@@ -143,16 +143,64 @@ fn shifted(point: Point, by: Point) -> Point {
   Point { x: point.x + by.x, y: point.y + by.y, z: point.z + by.z }
 }
 
+const joins: List<(Str, Str, Point)> = [
+  ("joins:north", "joins:south", Point { x: 0, y: 0, z: -1 }),
+  ("joins:south", "joins:north", Point { x: 0, y: 0, z: 1 }),
+  ("joins:east", "joins:west", Point { x: 1, y: 0, z: 0 }),
+  ("joins:west", "joins:east", Point { x: -1, y: 0, z: 0 }),
+  ("joins:up", "joins:down", Point { x: 0, y: 1, z: 0 }),
+  ("joins:down", "joins:up", Point { x: 0, y: -1, z: 0 }),
+]
+
+fn Cell.says(self, word: Str) -> Bool { @words is some(words) and words.any(each => each == word) }
+
+// For each of a cell's joins, the neighbor that answers it, or none.
+fn Model.partners(self, point: Point) -> List<Point?> {
+  cell = @cells[point]
+  var found = List<Point?>()
+  for (word, answer, offset) in joins {
+    if not cell.says(word) { continue }
+    next = shifted(point, offset)
+    is_answered =
+      @cells.get(next) is some(other) and other.block.kind == cell.block.kind and other.says(answer)
+    found.push(if is_answered { next } else { none })
+  }
+
+  found
+}
+
+pub fn Model.object(self, point: Point) -> Set<Point> {
+  var members = Set.of([point])
+  loop {
+    before = members.keys()
+    for member in before {
+      members.extend(@partners(member).filter_map(partner => partner))
+    }
+
+    if members.size == before.size { return members }
+  }
+}
+
+pub fn Model.is_whole(self, point: Point) -> Bool {
+  @object(point).all(member => @partners(member).all(partner => partner is not none))
+}
+
 pub fn Model.pasted(self, map: Grid, at: Point, over: Set<u8>) -> (Grid, List<Entry>) {
   before = Model.of(map)
   var after = copy map, entries = List<Entry>()
   for point, cell in @cells {
     if cell.block.kind == 0 { continue }
     target = shifted(point, at)
+    block = cell.written()
     if obstacle(cell, target, before, over) is some(reason) {
-      entries.push(Entry { reason, at: target, block: cell.written() })
+      entries.push(Entry { reason, at: target, block })
+    } else if not @is_whole(point) {
+      entries.push(Entry { reason: :broken, at: target, block })
+    } else if @object(point)
+        .any(part => obstacle(@cells[part], shifted(part, at), before, over) is not none) {
+      entries.push(Entry { reason: :partner, at: target, block })
     } else {
-      after.put(target, cell.written())
+      after.put(target, block)
     }
   }
 

@@ -1,11 +1,12 @@
 // Turns a building and pastes it into a map. Vector code does the ordinary blocks on all cores, and
-// whatever it sets aside is then settled one cell at a time.
+// whatever it sets aside is then settled one object at a time.
 import ./blend { Run }
 import ./directions { Directions }
 import ./geometry { Orientation, Point }
 import ./grid { Grid, air }
 import ./listing { Entry, Reason }
 import ./lookup { KindSet }
+import ./objects { Finder }
 import ./traits { Traits }
 import ./turning
 
@@ -15,6 +16,8 @@ pub data Request { orientation: Orientation, at: Point, over: Set<u8> = Set() }
 
 // A building that has been turned, and where it's going.
 type Paste { building: Grid, traits: Traits, at: Point, over: KindSet }
+
+type Progress { entries: List<Entry> = [], in_building: Finder = Finder.new() }
 
 // Returns the blocks that were left out.
 pub fn paste(
@@ -32,16 +35,16 @@ pub fn paste(
     over: KindSet.where(kind => kind == air.kind or request.over.has(kind)),
   }
 
-  var entries = List<Entry>()
+  var progress = Progress {}
   overlap = job.overlap(map)
   for batch in job.blend_ordinary(edit map, overlap) {
     for index in batch {
-      job.settle(job.building.extent.point(index), edit map, edit entries)
+      job.settle(job.building.extent.point(index), edit map, edit progress)
     }
   }
 
-  job.each_outside(overlap, cell => job.settle(cell, edit map, edit entries))
-  entries
+  job.each_outside(overlap, cell => job.settle(cell, edit map, edit progress))
+  progress.entries
 }
 
 data Span { from: Size, to: Size }
@@ -132,11 +135,18 @@ fn Paste.obstacle(self, cell: Point, map: Grid) -> Reason? {
   if @over.has(in_the_way.kind) { none } else { :collision(in_the_way) }
 }
 
-fn Paste.settle(self, cell: Point, edit map: Grid, edit entries: List<Entry>) {
-  block = @building.block(cell)
-  if @obstacle(cell, map) is some(reason) {
-    entries.push(Entry { reason, at: cell.plus(@at), block })
-  } else {
-    map.put(cell.plus(@at), block)
+// Pastes the whole of the object that `start` belongs to, or lists the whole of it.
+fn Paste.settle(self, start: Point, edit map: Grid, edit progress: Progress) {
+  edit object = progress.in_building
+  if not object.find(start, @building, @traits) { return }
+
+  if object.is_whole and object.cells.all(cell => @obstacle(cell, map) is none) {
+    for cell in object.cells { map.put(cell.plus(@at), @building.block(cell)) }
+    return
+  }
+
+  for cell in object.cells {
+    reason = @obstacle(cell, map) else if object.is_whole { Reason.partner } else { Reason.broken }
+    progress.entries.push(Entry { reason, at: cell.plus(@at), block: @building.block(cell) })
   }
 }

@@ -1,7 +1,7 @@
 import random
 import ./geometry { Extent, Step }
 import ./model { Model }
-import ./samples { demo_table, jumble }
+import ./samples { demo_table, village }
 
 data Scene { building: Grid, map: Grid, steps: List<Step>, at: Point, over: Set<u8> }
 
@@ -14,8 +14,8 @@ fn scene(seed: u64) -> Scene {
   turned = Extent { width: 1 + rng.below(75), height: 1 + rng.below(3), depth: 1 + rng.below(4) }
   room = Extent { width: 1 + rng.below(100), height: 1 + rng.below(5), depth: 1 + rng.below(6) }
   Scene {
-    building: jumble(Orientation.of(steps).extent(turned), rng.next()),
-    map: jumble(room, rng.next()),
+    building: village(Orientation.of(steps).extent(turned), rng.next()),
+    map: village(room, rng.next()),
     steps,
     at: Point { x: rng.below(12) - 4, y: rng.below(3) - 1, z: rng.below(4) - 1 },
     over,
@@ -58,4 +58,32 @@ test "a block that may not be overwritten is still there" (seed: u64) {
     block = before.map.block(point)
     if block.kind != 0 and not before.over.has(block.kind) { expect after.block(point) == block }
   }
+}
+
+test "an empty map never gets a part of an object" (seed: u64) {
+  busy = scene(seed)
+  after = Model.of(Scene { ..busy, map: samples.empty(busy.map.extent) }.pasted().0)
+  for point, _ in after.cells { expect after.is_whole(point) }
+}
+
+test "a long object is pasted whole or not at all" {
+  extent = Extent { width: 1, height: 50_000, depth: 1 }
+  var pillar = samples.empty(extent)
+  for at in samples.points(extent) {
+    state: u8 = if at.y == 0 { 0 } else if at.y < extent.height - 1 { 1 } else { 2 }
+    pillar.put(at, grid.Block { kind: 155, state })
+  }
+
+  fits = Scene {
+    building: pillar,
+    map: samples.empty(extent),
+    steps: [],
+    at: Point { x: 0, y: 0, z: 0 },
+    over: Set(),
+  }
+
+  expect fits.pasted() == (pillar, [])
+  (map, entries) = Scene { ..fits, at: Point { x: 0, y: 1, z: 0 } }.pasted()
+  expect map == fits.map
+  expect entries.count(entry => entry.reason is :partner) == extent.height - 1
 }

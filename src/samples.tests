@@ -34,7 +34,7 @@ pub fn empty(extent: Extent) -> Grid {
 }
 
 // The demo's kinds, and one that isn't in its table.
-pub const kinds: List<u8> = [0, 1, 2, 17, 26, 53, 63, 64, 66, 67, 200, 235, 255]
+pub const kinds: List<u8> = [0, 1, 2, 17, 26, 53, 63, 64, 66, 67, 118, 155, 200, 235, 255]
 
 // Runs of the demo's kinds, with any state.
 pub fn jumble(extent: Extent, seed: u64) -> Grid {
@@ -43,6 +43,36 @@ pub fn jumble(extent: Extent, seed: u64) -> Grid {
   for point in points(extent) {
     if rng.below(run_length) == 0 { kind = kinds[rng.below(kinds.size)] }
     cells.put(point, Block { ..cells.block(point), kind })
+  }
+
+  cells
+}
+
+// A door, a bed, a desk, a pillar and a well, as each cell's x, y, z, kind and code.
+const objects: List<List<(Int, Int, Int, u8, u8)>> = [
+  [(0, 0, 0, 64, 1), (0, 1, 0, 64, 8)],
+  [(0, 0, 0, 26, 0), (0, 0, 1, 26, 8)],
+  [(0, 0, 0, 200, 0), (1, 0, 0, 200, 4)],
+  [(0, 0, 0, 155, 0), (0, 1, 0, 155, 1), (0, 2, 0, 155, 2)],
+  [(0, 0, 0, 118, 0), (1, 0, 0, 118, 1), (1, 0, 1, 118, 2), (0, 0, 1, 118, 3)],
+]
+
+// A jumble that's been partly cleared, with objects on top. Some are cut off or overlap.
+pub fn village(extent: Extent, seed: u64) -> Grid {
+  var rng = random.new(seed), cells = jumble(extent, seed)
+  emptiness = 1 + rng.below(10)
+  for point in points(extent) {
+    if rng.below(emptiness) != 0 { cells.put(point, grid.air) }
+  }
+
+  for corner in points(extent) {
+    if rng.below(8) != 0 { continue }
+    for (x, y, z, kind, code) in objects[rng.below(objects.size)] {
+      point = corner.plus(Point { x, y, z })
+      if extent.has(point) {
+        cells.put(point, Block { kind, state: code + 16 * u8(rng.below(16)) })
+      }
+    }
   }
 
   cells
