@@ -8,9 +8,10 @@ import ./traits { Flaw }
 pub type Reason =
   | flawed(Flaw)
   | collision(Block)  // The map's block may not be overwritten.
-  | outside           // The map ends before this cell.
-  | broken            // The building has only a part of this object.
-  | partner           // Another cell of this object was left out.
+  | outside  // The map ends before this cell.
+  | broken  // The building has only a part of this object.
+  | partner  // Another cell of this object was left out.
+  | removed  // This was in the map, in an object that the building overwrote some or all of.
 
 pub data Entry { reason: Reason, at: Point, block: Block }
 
@@ -22,6 +23,7 @@ pub fn Entry.line(self, table: Directions) -> Text {
     :outside => "outside"
     :broken => "broken"
     :partner => "partner"
+    :removed => "removed"
   }
 
   var line = "{word} {@at} {cell_text(@block, table)}"

@@ -78,6 +78,25 @@ test "an object is pasted whole or left out whole" with scenarios {
   })
 }
 
+test "overwriting half of the map's door removes all of it" with scenarios {
+  with_tool(() => {
+    pack("hut", "stone")
+    pack("map", "door:0 door:0\n\ndoor:8 door:8")
+    expect turner("paste hut map --at 0,0,0 --over door -o new").stdout
+      == "removed 0,0,0 door:0\nremoved 0,1,0 door:8\n"
+    expect shown("new") == "# y = 0\nstone door:0\n\n# y = 1\n. door:8\n"
+  })
+}
+
+test "a stray half of a door in the map doesn't take the new door with it" with scenarios {
+  with_tool(() => {
+    pack("hut", "door:0\n\ndoor:8")
+    pack("map", ".\n\ndoor:9")
+    expect turner("paste hut map --at 0,0,0 --over door -o new").stdout == "removed 0,1,0 door:9\n"
+    expect shown("new") == shown("hut")
+  })
+}
+
 test "a wrong option is refused, and nothing is written" with scenarios {
   with_tool(() => {
     pack("hut", "stone")

@@ -187,7 +187,7 @@ pub fn Model.is_whole(self, point: Point) -> Bool {
 
 pub fn Model.pasted(self, map: Grid, at: Point, over: Set<u8>) -> (Grid, List<Entry>) {
   before = Model.of(map)
-  var after = copy map, entries = List<Entry>()
+  var written = Map<Point, Block>(), entries = List<Entry>()
   for point, cell in @cells {
     if cell.block.kind == 0 { continue }
     target = shifted(point, at)
@@ -200,9 +200,20 @@ pub fn Model.pasted(self, map: Grid, at: Point, over: Set<u8>) -> (Grid, List<En
         .any(part => obstacle(@cells[part], shifted(part, at), before, over) is not none) {
       entries.push(Entry { reason: :partner, at: target, block })
     } else {
-      after.put(target, block)
+      written[target] = block
     }
   }
+
+  var after = copy map
+  for point, cell in before.cells {
+    if not before.partners(point).is_empty()
+        and before.object(point).any(part => written.has(part)) {
+      entries.push(Entry { reason: :removed, at: point, block: cell.block })
+      after.put(point, grid.air)
+    }
+  }
+
+  for point, block in written { after.put(point, block) }
 
   (after, entries)
 }

@@ -15,11 +15,15 @@ import ./turning
 pub data Request { orientation: Orientation, at: Point, over: Set<u8> = Set() }
 
 // A building that has been turned, and where it's going.
-type Paste { building: Grid, traits: Traits, at: Point, over: KindSet }
+type Paste { building: Grid, traits: Traits, map_traits: Traits, at: Point, over: KindSet }
 
-type Progress { entries: List<Entry> = [], in_building: Finder = Finder.new() }
+type Progress {
+  entries: List<Entry> = [],
+  in_building: Finder = Finder.new(),
+  in_map: Finder = Finder.new(),
+}
 
-// Returns the blocks that were left out.
+// Returns the blocks that were left out, and the map's objects that were removed.
 pub fn paste(
   take building: Grid,
   edit map: Grid,
@@ -31,6 +35,7 @@ pub fn paste(
   job = Paste {
     building: turned,
     traits: Traits.new(table, request.orientation),
+    map_traits: Traits.new(table, Orientation {}),
     at: request.at,
     over: KindSet.where(kind => kind == air.kind or request.over.has(kind)),
   }
@@ -81,6 +86,7 @@ fn Paste.blend_ordinary(self, edit map: Grid, overlap: Overlap) -> List<List<Int
   Overlap { x: xs, y: ys, z: zs } = overlap
   if [xs, ys, zs].any(each => each.from == each.to) { return [] }
 
+  free = KindSet.where(kind => @over.has(kind) and not @map_traits.may_be_joined(kind))
   size = xs.to - xs.from
   map_width = map.extent.width
   map.edit_layers<Int>(
@@ -97,7 +103,7 @@ fn Paste.blend_ordinary(self, edit map: Grid, overlap: Overlap) -> List<List<Int
           edit kinds[target..target + size],
           edit states[target..target + size],
           @traits.bytes,
-          @over,
+          free,
           offset => aside.push(first_index + offset),
         )
       }
@@ -141,6 +147,11 @@ fn Paste.settle(self, start: Point, edit map: Grid, edit progress: Progress) {
   if not object.find(start, @building, @traits) { return }
 
   if object.is_whole and object.cells.all(cell => @obstacle(cell, map) is none) {
+    // All the clearing comes first, or a stray half in the map could claim a new cell as its own.
+    for cell in object.cells {
+      @clear_object(cell.plus(@at), edit map, edit progress.in_map, edit progress.entries)
+    }
+
     for cell in object.cells { map.put(cell.plus(@at), @building.block(cell)) }
     return
   }
@@ -148,5 +159,24 @@ fn Paste.settle(self, start: Point, edit map: Grid, edit progress: Progress) {
   for cell in object.cells {
     reason = @obstacle(cell, map) else if object.is_whole { Reason.partner } else { Reason.broken }
     progress.entries.push(Entry { reason, at: cell.plus(@at), block: @building.block(cell) })
+  }
+}
+
+// If the map's block at `target` is a part of an object, removes all of that object.
+fn Paste.clear_object(
+  self,
+  target: Point,
+  edit map: Grid,
+  edit object: Finder,
+  edit entries: List<Entry>,
+) {
+  if not @map_traits.is_joined(map.block(target)) { return }
+  if not object.find(target, map, @map_traits) {
+    panic("an object is cleared when it's first found")
+  }
+
+  for at in object.cells {
+    entries.push(Entry { reason: :removed, at, block: map.block(at) })
+    map.put(at, air)
   }
 }

@@ -66,6 +66,17 @@ test "an empty map never gets a part of an object" (seed: u64) {
   for point, _ in after.cells { expect after.is_whole(point) }
 }
 
+test "any part of an object in the new map was a stray part in the old one" (seed: u64) {
+  busy = scene(seed)
+  before = Model.of(busy.map)
+  after = Model.of(busy.pasted().0)
+  for point, cell in after.cells {
+    if not after.is_whole(point) {
+      expect before.cells[point] == cell and not before.is_whole(point)
+    }
+  }
+}
+
 test "a long object is pasted whole or not at all" {
   extent = Extent { width: 1, height: 50_000, depth: 1 }
   var pillar = samples.empty(extent)

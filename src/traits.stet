@@ -46,3 +46,16 @@ pub fn Traits.flaw(self, block: Block) -> Flaw? {
   if (bits & unknown_code_bit) != 0 { return :unknown_code }
   none
 }
+
+pub fn Traits.is_joined(self, block: Block) -> Bool {
+  (@bytes.one(block) & ~(no_mirror_bit | unknown_code_bit)) != 0
+}
+
+// Whether any of the kind's codes is a part of an object.
+pub fn Traits.may_be_joined(self, kind: u8) -> Bool {
+  for code in 0..16 {
+    if @is_joined(Block { kind, state: u8(code) }) { return true }
+  }
+
+  false
+}
