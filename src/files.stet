@@ -25,6 +25,17 @@ pub fn read_grid(file: cli.File) -> Grid {
   }
 }
 
+pub fn read_mask(file: cli.File, building: Grid) -> Grid {
+  mask = read_grid(file)
+  if mask.extent != building.extent {
+    fail BadInput {
+      message: "{file.text()}: it's {mask.extent}, but the building is {building.extent}",
+    }
+  }
+
+  mask
+}
+
 // Memory is allocated by the file's real size, and never by what its header says.
 fn decode_grid(file: io.File) -> Grid {
   header = file.read_exact(0, grid.header_size) else fail grid.Damage.not_a_grid

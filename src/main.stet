@@ -26,6 +26,7 @@ data Paste {
   steps: List<Step>,  // a step to take; repeat it for a chain
   at: Corner,         // where the turned building's lowest north-west cell goes
   over: List<Text>,   // a kind of block in the map that may be overwritten, or all
+  mask: cli.File?,    // paste just the cells where this grid isn't air
   out: cli.File,      // where to write the new map
 }
 
@@ -94,9 +95,12 @@ fn run_paste(
   }
 
   building = files.read_grid(building_file)
+  mask = options.mask.map(file => files.read_mask(file, building))
   var map = files.read_grid(map_file)
-  entries = pasting.paste(building, edit map, request, table)
-  files.save_grid(options.out, map, [building_file, map_file, table_file])
+  entries = pasting.paste(building, mask, edit map, request, table)
+  var inputs: List<cli.File> = [building_file, map_file, table_file]
+  if options.mask is some(file) { inputs.push(file) }
+  files.save_grid(options.out, map, inputs)
   print_entries(entries, table)
 }
 

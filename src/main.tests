@@ -97,6 +97,22 @@ test "a stray half of a door in the map doesn't take the new door with it" with 
   })
 }
 
+test "a mask turns with the building, can paste air, and never cuts an object" with scenarios {
+  with_tool(() => {
+    pack("hut", "planks planks . desk:0 desk:4")
+    pack("mask", "1 . 1 1 .")
+    pack("map", "grass grass grass grass grass")
+    expect turner("paste hut map --mask mask -t half --at 0,0,0 --over all -o new")
+      == CommandResult { stdout: "partner 1,0,0 desk:2\n" }
+    expect shown("new") == "# y = 0\ngrass grass . grass planks\n"
+    expect turner("paste hut map --mask mask --at 0,0,0 -o mask").exit_code == 2
+
+    pack("mask", "1\n1\n1\n1\n1")
+    expect turner("paste hut map --mask mask -t right --at 0,0,0 -o new")
+      == refused(1, "mask: it's 1 x 1 x 5, but the building is 5 x 1 x 1")
+  })
+}
+
 test "a wrong option is refused, and nothing is written" with scenarios {
   with_tool(() => {
     pack("hut", "stone")

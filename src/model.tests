@@ -185,19 +185,21 @@ pub fn Model.is_whole(self, point: Point) -> Bool {
   @object(point).all(member => @partners(member).all(partner => partner is not none))
 }
 
-pub fn Model.pasted(self, map: Grid, at: Point, over: Set<u8>) -> (Grid, List<Entry>) {
+pub fn Model.pasted(self, mask: Model, map: Grid, at: Point, over: Set<u8>) -> (Grid, List<Entry>) {
   before = Model.of(map)
   var written = Map<Point, Block>(), entries = List<Entry>()
   for point, cell in @cells {
-    if cell.block.kind == 0 { continue }
+    if mask.cells[point].block.kind == 0 { continue }
     target = shifted(point, at)
     block = cell.written()
     if obstacle(cell, target, before, over) is some(reason) {
       entries.push(Entry { reason, at: target, block })
     } else if not @is_whole(point) {
       entries.push(Entry { reason: :broken, at: target, block })
-    } else if @object(point)
-        .any(part => obstacle(@cells[part], shifted(part, at), before, over) is not none) {
+    } else if @object(point).any(
+      part => mask.cells[part].block.kind == 0
+        or obstacle(@cells[part], shifted(part, at), before, over) is not none
+    ) {
       entries.push(Entry { reason: :partner, at: target, block })
     } else {
       written[target] = block

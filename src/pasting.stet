@@ -15,7 +15,14 @@ import ./turning
 pub data Request { orientation: Orientation, at: Point, over: Set<u8> = Set() }
 
 // A building that has been turned, and where it's going.
-type Paste { building: Grid, traits: Traits, map_traits: Traits, at: Point, over: KindSet }
+type Paste {
+  building: Grid,
+  mask: Grid?,
+  traits: Traits,
+  map_traits: Traits,
+  at: Point,
+  over: KindSet,
+}
 
 type Progress {
   entries: List<Entry> = [],
@@ -23,17 +30,23 @@ type Progress {
   in_map: Finder = Finder.new(),
 }
 
-// Returns the blocks that were left out, and the map's objects that were removed.
+// Pastes the cells where `mask` isn't air, or if there's no mask, where the building isn't. Returns
+// those of them that were left out, and the map's objects that were removed.
 pub fn paste(
   take building: Grid,
+  take mask: Grid?,
   edit map: Grid,
   request: Request,
   table: Directions,
 ) -> List<Entry> {
-  var turned = building
+  require if mask is some(cells) { cells.extent == building.extent }
+
+  var turned = building, turned_mask = mask
   turning.turn(edit turned, request.orientation, table)
+  if edit turned_mask is some(cells) { turning.turn(edit cells, request.orientation, table) }
   job = Paste {
     building: turned,
+    mask: turned_mask,
     traits: Traits.new(table, request.orientation),
     map_traits: Traits.new(table, Orientation {}),
     at: request.at,
@@ -71,13 +84,19 @@ fn Paste.overlap(self, map: Grid) -> Overlap {
   }
 }
 
+fn Paste.selection(self) -> read Grid {
+  if @mask is some(cells) { cells } else { @building }
+}
+
+fn Paste.wants(self, cell: Point) -> Bool { @selection().block(cell).kind != air.kind }
+
 // `start` counts cells within the layer.
 fn Paste.run(self, y: Int, start: Int, size: Int) -> Run {
   (kinds, states) = @building.layer(y)
   Run {
     kinds: kinds[start..][..size],
     states: states[start..][..size],
-    mask: kinds[start..][..size],
+    mask: @selection().layer(y).0[start..][..size],
   }
 }
 
@@ -141,12 +160,12 @@ fn Paste.obstacle(self, cell: Point, map: Grid) -> Reason? {
   if @over.has(in_the_way.kind) { none } else { :collision(in_the_way) }
 }
 
-// Pastes the whole of the object that `start` belongs to, or lists the whole of it.
+// Pastes the whole of the object that `start` belongs to, or lists all its wanted cells.
 fn Paste.settle(self, start: Point, edit map: Grid, edit progress: Progress) {
   edit object = progress.in_building
   if not object.find(start, @building, @traits) { return }
 
-  if object.is_whole and object.cells.all(cell => @obstacle(cell, map) is none) {
+  if object.is_whole and object.cells.all(cell => @wants(cell) and @obstacle(cell, map) is none) {
     // All the clearing comes first, or a stray half in the map could claim a new cell as its own.
     for cell in object.cells {
       @clear_object(cell.plus(@at), edit map, edit progress.in_map, edit progress.entries)
@@ -157,6 +176,7 @@ fn Paste.settle(self, start: Point, edit map: Grid, edit progress: Progress) {
   }
 
   for cell in object.cells {
+    if not @wants(cell) { continue }
     reason = @obstacle(cell, map) else if object.is_whole { Reason.partner } else { Reason.broken }
     progress.entries.push(Entry { reason, at: cell.plus(@at), block: @building.block(cell) })
   }

@@ -3,7 +3,14 @@ import ./geometry { Extent, Step }
 import ./model { Model }
 import ./samples { demo_table, village }
 
-data Scene { building: Grid, map: Grid, steps: List<Step>, at: Point, over: Set<u8> }
+data Scene {
+  building: Grid,
+  mask: Grid? = none,
+  map: Grid,
+  steps: List<Step>,
+  at: Point,
+  over: Set<u8>,
+}
 
 // The building may be wider than a vector, and may hang over any side of the map.
 fn scene(seed: u64) -> Scene {
@@ -13,8 +20,14 @@ fn scene(seed: u64) -> Scene {
   for _ in 0..rng.below(20) { over.add(samples.kinds[rng.below(samples.kinds.size)]) }
   turned = Extent { width: 1 + rng.below(75), height: 1 + rng.below(3), depth: 1 + rng.below(4) }
   room = Extent { width: 1 + rng.below(100), height: 1 + rng.below(5), depth: 1 + rng.below(6) }
+  extent = Orientation.of(steps).extent(turned)
   Scene {
-    building: village(Orientation.of(steps).extent(turned), rng.next()),
+    building: village(extent, rng.next()),
+    mask: match rng.below(4) {
+      0 => samples.jumble(extent, rng.next())
+      1 => village(extent, rng.next())
+      else => none
+    },
     map: village(room, rng.next()),
     steps,
     at: Point { x: rng.below(12) - 4, y: rng.below(3) - 1, z: rng.below(4) - 1 },
@@ -25,13 +38,14 @@ fn scene(seed: u64) -> Scene {
 fn Scene.pasted(self) -> (Grid, List<Entry>) {
   var map = @map
   request = Request { orientation: Orientation.of(@steps), at: @at, over: @over }
-  entries = paste(@building, edit map, request, demo_table())
+  entries = paste(@building, @mask, edit map, request, demo_table())
   (map, entries)
 }
 
 fn Scene.expect_plain_result(self) {
   (map, entries) = @pasted()
-  (plain_map, plain_entries) = Model.of(@building).turned(@steps).pasted(@map, @at, @over)
+  mask = Model.of(@mask else @building).turned(@steps)
+  (plain_map, plain_entries) = Model.of(@building).turned(@steps).pasted(mask, @map, @at, @over)
   expect map == plain_map
   expect Set.of(entries) == Set.of(plain_entries)
   expect entries.size == plain_entries.size
@@ -57,6 +71,18 @@ test "a block that may not be overwritten is still there" (seed: u64) {
   for point in samples.points(after.extent) {
     block = before.map.block(point)
     if block.kind != 0 and not before.over.has(block.kind) { expect after.block(point) == block }
+  }
+}
+
+test "each block is either in the new map or in the list" (seed: u64) {
+  busy = Scene { ..scene(seed), mask: none }
+  (map, entries) = busy.pasted()
+  listed = Set.of(entries.filter(entry => entry.reason is not :removed).map(entry => entry.at))
+  for point, cell in Model.of(busy.building).turned(busy.steps).cells {
+    target = point.plus(busy.at)
+    if cell.block.kind != 0 and not listed.has(target) {
+      expect map.block(target) == cell.written()
+    }
   }
 }
 
