@@ -19,6 +19,13 @@ pub simd fn blend(
 ) {
   require kinds.size == run.kinds.size, states.size == kinds.size
 
+  // A cell that's masked out, or whose kind in the map isn't free, keeps both of its bytes.
+  claim every i in 0..kinds.size {
+    if run.mask[i] == 0 or not free.has((old kinds)[i]) {
+      kinds[i] == (old kinds)[i] and states[i] == (old states)[i]
+    }
+  }
+
   for at in 0..kinds.size - 31 by 32 {
     mask = load(run.mask, at)
     wanted = masks.bitmask_x32(k => mask[k] != 0)

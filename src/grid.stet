@@ -95,6 +95,8 @@ pub fn Grid.edit_layers<T: Plain>(
 
   area = @area()
   firsts = List.filled_by(max_batches + 1, batch => from + (to - from) * batch / max_batches)
+
+  // allow(slow-guard): there are only 17 bounds.
   parallel.map_parts(edit @bytes, firsts.map(y => 2 * area * y), (batch, edit bytes) => {
     var list = List<T>()
     for y in firsts[batch]..firsts[batch + 1] {
