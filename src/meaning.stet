@@ -6,7 +6,7 @@ type Word =
   | joins(Side)                           // `joins:up`: the object goes on in that cell
   | left
   | right
-  | label(Text)  // `+top`, which no turn changes
+  | label(Text)  // `+top`, `up` or `down`, which no turn changes
 
 // The order of the words doesn't matter.
 pub type Meaning { words: Set<Word> }
@@ -23,7 +23,7 @@ const compass: [Str; 16] = [
 fn parse_heading(name: Str) -> Heading? { try compass.find(name) }
 
 fn parse_word(text: Str) -> Word? {
-  if text.strip_prefix("+") is some(label) { return :label(label) }
+  if text.starts_with("+") or text is "up" | "down" { return :label(text) }
   match text.cut(':') {
     ("left", none) => :left
     ("right", none) => :right
@@ -40,7 +40,7 @@ fn Word.text(self) -> Text {
     :joins(side) => "joins:{side.name}"
     :left => "left"
     :right => "right"
-    :label(label) => "+{label}"
+    :label(label) => label
   }
 }
 

@@ -7,6 +7,7 @@ fn after(steps: [Step], text: Str) -> Text {
 test after {
   [:right], "north +north left"                   => "east +north left"
   [:left], "east rises:west joins:north joins:up" => "north rises:south joins:west joins:up"
+  [:right, :mirror_x], "up"                       => "up"
   [:half], "north-northeast"                      => "south-southwest"
   [:mirror_x], "north-northeast left"             => "north-northwest right"
   [:mirror_z], "east right"                       => "east left"
