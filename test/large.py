@@ -1,0 +1,79 @@
+#!/usr/bin/env python3
+"""Runs the built program on 34 million random cells, in which every kind has sixteen headings.
+
+That's the hardest input for the lookups, and it checks the real vector instructions against Python.
+"""
+import os
+import random
+import struct
+import subprocess
+
+WIDTH, HEIGHT, DEPTH = 531, 127, 509
+COMPASS = """north north-northeast northeast east-northeast east east-southeast southeast
+south-southeast south south-southwest southwest west-southwest west west-northwest northwest
+north-northwest""".split()
+
+
+def turner(*arguments):
+    command = [os.environ["PROGRAM"], *arguments, "--table", "table"]
+    return subprocess.run(command, check=True, stdout=subprocess.PIPE, text=True).stdout
+
+
+def encode(width, depth, planes):
+    return b"BLK1" + struct.pack("<III", width, len(planes) // 2, depth) + b"".join(planes)
+
+
+def read(name):
+    with open(name, "rb") as file:
+        return file.read()
+
+
+def write(name, contents):
+    with open(name, "wb") as file:
+        file.write(contents)
+
+
+def turned_right(plane):
+    return b"".join(plane[x::WIDTH][::-1] for x in range(WIDTH))
+
+
+def mirrored(plane):
+    return b"".join(plane[z * WIDTH:(z + 1) * WIDTH][::-1] for z in range(DEPTH))
+
+
+def plain(planes, move, recode):
+    states = bytes(state & 0xF0 | recode(state & 15) % 16 for state in range(256))
+    return [move(plane.translate(states) if at % 2 else plane) for at, plane in enumerate(planes)]
+
+
+table = ["kind 1 k1"] + [f"{code} {heading}" for code, heading in enumerate(COMPASS)]
+table += [f"kind {kind} k{kind} like k1" for kind in range(2, 256)]
+write("table", "\n".join(table).encode())
+
+rng = random.Random(1)
+planes = []
+for y in range(HEIGHT):
+    # The low layers have only a few kinds, so each way of looking them up is used.
+    kinds = bytes(1 + byte % min(1 + y * y, 255) for byte in range(256))
+    planes += [rng.randbytes(WIDTH * DEPTH).translate(kinds), rng.randbytes(WIDTH * DEPTH)]
+write("turn0", encode(WIDTH, DEPTH, planes))
+
+right = plain(planes, turned_right, lambda code: code + 4)
+for count in range(4):
+    assert turner("turn", f"turn{count}", "-t", "right", "-o", f"turn{count + 1}") == ""
+assert read("turn1") == encode(DEPTH, WIDTH, right), "a right turn differs from the plain one"
+assert read("turn4") == read("turn0"), "four quarter turns changed the building"
+
+assert turner("turn", "turn0", "-t", "mirror-x", "-o", "mirrored") == ""
+assert read("mirrored") == encode(WIDTH, DEPTH, plain(planes, mirrored, lambda code: -code))
+
+# The map is empty but for one block, which the paste has to report and leave alone.
+empty = [bytearray(WIDTH * DEPTH) for _ in planes]
+expected = [bytearray(plane) for plane in right]
+at = 300 * DEPTH + 200
+empty[200][at] = expected[200][at] = 7
+expected[201][at] = 0
+write("map", encode(DEPTH, WIDTH, empty))
+listed = turner("paste", "turn0", "map", "-t", "right", "--at", "0,0,0", "-o", "pasted")
+assert listed == f"collision 200,100,300 k{right[200][at]}:{right[201][at]} k7:0\n", listed
+assert read("pasted") == encode(DEPTH, WIDTH, expected), "the paste differs from the plain one"
