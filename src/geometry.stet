@@ -144,6 +144,11 @@ pub proof fn four_quarter_turns_restore(start: Orientation) {
   claim start.then(:left).then(:left).then(:left).then(:left) == start
 }
 
+pub proof fn no_steps_change_nothing(extent: Extent, point: Point, heading: Heading) {
+  claim Orientation {}.extent(extent) == extent and Orientation {}.place(point, extent) == point
+  claim Orientation {}.heading(heading) == heading and not Orientation {}.is_mirrored()
+}
+
 // Adding a step to a chain does what that step would do to the chain's result.
 pub proof fn each_step_follows_the_last(
   chain_so_far: Orientation,
@@ -156,6 +161,7 @@ pub proof fn each_step_follows_the_last(
 
   claim chain_so_far.then(step).place(point, extent)
     == step_place(step, chain_so_far.place(point, extent), chain_so_far.extent(extent))
+  claim chain_so_far.then(step).extent(extent) == step_extent(step, chain_so_far.extent(extent))
   claim chain_so_far.then(step).heading(heading)
     == step_heading(step, chain_so_far.heading(heading))
   claim chain_so_far.then(step).is_mirrored()
@@ -169,6 +175,14 @@ spec fn step_place(step: Step, point: Point, extent: Extent) -> Point {
     :half => Point { ..point, x: extent.width - 1 - point.x, z: extent.depth - 1 - point.z }
     :mirror_x => Point { ..point, x: extent.width - 1 - point.x }
     :mirror_z => Point { ..point, z: extent.depth - 1 - point.z }
+  }
+}
+
+spec fn step_extent(step: Step, extent: Extent) -> Extent {
+  if step is :right | :left {
+    Extent { ..extent, width: extent.depth, depth: extent.width }
+  } else {
+    extent
   }
 }
 

@@ -133,6 +133,11 @@ test "bad input is refused" with scenarios {
   with_tool(() => {
     write_file("cut", "BLK1aaaabbbbcccc")
     expect turner("show cut") == refused(1, "cut: its length doesn't match the size in its header")
+    write_file("short", "BLK1")
+    expect turner("show short") == refused(1, "short: it isn't a grid file")
+    write_file("ragged", ". .\n.")
+    expect turner("pack ragged -o new")
+      == refused(1, "ragged: line 2: this row isn't as long as the first")
     expect turner("show table") == refused(1, "table: it isn't a grid file")
     expect turner("show lost") == refused(3, `"lost": no such file or folder`)
     write_file("table", "kind 1 ladder\n0 north")
