@@ -78,6 +78,22 @@ test "an object is pasted whole or left out whole" with scenarios {
   })
 }
 
+test "one cell with no mirrored form keeps the rest of its object out" with scenarios {
+  with_tool(() => {
+    var table = "kind 9 piano"
+    for code, side in ["north", "east", "south", "west"] {
+      table.add("\n{code} joins:{side}\n{code + 4} left joins:{side}")
+    }
+
+    write_file("table", table)
+    pack("hut", "piano:1 piano:7")
+    pack("map", ". .")
+    expect turner("paste hut map -t mirror-x --at 0,0,0 -o new").stdout
+      == "no-mirror 0,0,0 piano:7\npartner 1,0,0 piano:3\n"
+    expect shown("new") == shown("map")
+  })
+}
+
 test "overwriting half of the map's door removes all of it" with scenarios {
   with_tool(() => {
     pack("hut", "stone")
