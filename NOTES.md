@@ -13,4 +13,17 @@
 4. A paste never overwrites a block of my map that I didn't allow it to.
 5. Every block that I asked for is either in the new map or in the list, with the reason.
 6. A direction table that contradicts itself is rejected, and the message names the block kind.
-7. A run that fails leaves my files as they were.
+7. My inputs are never changed, and a crash never leaves me half a map.
+
+## Other rules
+- A chain counts by where it ends. After two mirrors, nothing is listed as having no mirrored form.
+- A block has one reason in the list, the first that applies of `no-mirror` or `unknown-code`, `outside`, `collision`, `broken` and `partner`.
+- The list goes by layer, row and column, except that an object's cells are kept together, and what's outside the map comes last.
+- A block collides even if the map has the same block there, and so does air that a mask pastes.
+- A cell that the mask leaves out isn't listed, though the rest of its object is, as `partner`.
+- `removed` lists every cell of the map's object, including those that the building then fills.
+- An object's cells are all of one kind, so a piston and its head need to share a kind to stay together.
+- The map's own flaws, such as half a door, aren't listed or mended unless the building overwrites them.
+- `turn` doesn't look at objects, so it keeps a broken one and doesn't list it.
+- The list is printed after the output is saved. If printing fails, the output is still there.
+- A grid has to be a real file and not a pipe. Each coordinate of `--at` fits in 32 bits, with its sign.
