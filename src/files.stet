@@ -2,6 +2,7 @@
 import cli
 import io
 import ./directions { Directions }
+import ./draft
 import ./grid { Grid }
 import ./sketch
 
@@ -52,8 +53,8 @@ pub fn save_grid(out: cli.File, cells: Grid, inputs: [cli.File]) {
     }
   }
 
-  io.save_with(out.path(), add => {
-    add(cells.header())
-    add(cells.bytes)
+  draft.save(out.path(), grid.header_size + cells.bytes.size, new => {
+    new.write(0, cells.header())
+    new.write(grid.header_size, cells.bytes)
   })
 }

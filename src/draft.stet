@@ -1,0 +1,106 @@
+// Replaces a file in one step, as `io.save_with` does. But the new file can be written in any order
+// and from several cores, its zeros are left as holes, and the disk starts on it at once.
+import file_details
+import io
+import system { Disk, FsError }
+import tasks
+import unix { FileInfo }
+
+// `file` is none for /dev/null.
+pub type Draft { file: io.File? }
+
+// The new file has `size` bytes, which are zeros wherever `fill` writes nothing. If `fill` fails,
+// the old file stays.
+pub fn save<E>(path: Path, size: Size, fill: fn(Draft) fails E | io.Error) {
+  check_replaceable(path)
+  if io.stat(path) is some(stat) and stat.kind is not :file { return fill(Draft { file: none }) }
+
+  target = file_details.resolve_link(path)
+  name = target.name() else fail io.error(path, :invalid)
+  folder = match FileInfo.open_parent(target, :manage) {
+    :ok(handle) => handle
+    :failed(reason) => fail io.error(path, reason)
+  }
+
+  draft = match Disk.draft(folder, name.bytes, :writable, 0o666) {
+    :ok(handle) => Draft { file: io.File.of(handle, path.display()) }
+    :failed(reason) => fail io.error(path, reason)
+  }
+
+  file = draft.file else panic("it was just made")
+  {
+    file.resize(size)
+    tasks.cancel_when(() => fill(draft), () => keep_flushing(file))
+    file.sync()
+    publish(file)
+  } catch failure {
+    _ = Disk.unlink(file.handle)  // If it stays, the next save removes it.
+    fail failure
+  }
+
+  io.sync_parent(target)
+}
+
+data Abandoned {}
+
+// `io.save_with` has the rules for what may be replaced, such as no device but /dev/null. So this
+// begins a save, and gives it up.
+fn check_replaceable(path: Path) {
+  io.save_with(path, _ => fail Abandoned {}) catch Abandoned(_) {}
+}
+
+const flush_pause = 2ms
+
+// Keeps the disk busy, so that the last sync has little left to do. A flush is never abandoned, or
+// the last sync could take its answer for its own.
+fn keep_flushing(file: io.File) {
+  while tasks.sleep(flush_pause) is :woke {
+    // After a failure here, every later write and sync of the file fails too, and reports it.
+    tasks.uncanceled(forever, () => file.sync()) catch _ {}
+  }
+}
+
+fn publish(file: io.File) {
+  match Disk.publish(file.handle, false, false) {
+    :done => {}
+    :failed(reason) => fail file.error(reason)
+    :timed_out => fail file.error(:busy)
+    :canceled => fail file.error(:canceled)
+    :malformed => fail file.error(:other)
+  }
+}
+
+// Smaller holes would split the disk's writes into too many pieces.
+const hole_size = 32 * 1024
+
+// Writes to a part of the file that hasn't been written yet, so zeros can be skipped.
+pub fn Draft.write(self, at: Size, bytes: [u8]) {
+  var unwritten: Size = 0, start: Size = 0
+  while start < bytes.size {
+    end = min(start + hole_size - (at + start) % hole_size, bytes.size)
+    if is_zero(bytes[start..end]) {
+      @overwrite(at + unwritten, bytes[unwritten..start])
+      unwritten = end
+    }
+
+    start = end
+  }
+
+  @overwrite(at + unwritten, bytes[unwritten..])
+}
+
+pub fn Draft.overwrite(self, at: Size, bytes: [u8]) {
+  if @file is some(file) and not bytes.is_empty() { file.write_at(at, bytes) }
+}
+
+simd fn is_zero(bytes: [u8]) -> Bool {
+  tested claim result == bytes.all(byte => byte == 0)
+
+  for at in 0..bytes.size - 255 by 256 {
+    var bits: u8 = 0
+    for byte in bytes[at..at + 256] { bits |= byte }
+    if bits != 0 { return false }
+  }
+
+  bytes[bytes.size / 256 * 256..].all(byte => byte == 0)
+}

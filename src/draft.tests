@@ -1,0 +1,82 @@
+import system { FakeDisk, Fs }
+import unix { FileControl }
+
+with Fs, Disk, FileInfo, FileControl = FakeDisk.new()
+
+test "one byte among zeros is saved, wherever it is" {
+  size = 3 * hole_size + 300
+  place = each(0, 255, 256, hole_size - 1, hole_size, 2 * hole_size + 17, 3 * hole_size, size - 1)
+  cut = each(0, 16, hole_size)
+  var bytes = List.filled(size, u8(0))
+  bytes[place] = 1
+  save("new", size, draft => {
+    draft.write(cut, bytes[cut..])
+    draft.write(0, bytes[..cut])
+  })
+
+  expect io.read("new") == bytes
+}
+
+test "zeros aren't written, unless they overwrite something" {
+  zeros = List.filled(4 * hole_size, u8(0))
+  save("new", zeros.size, draft => {
+    draft.write(0, zeros)
+    draft.write(5, "a")
+    draft.overwrite(5, [0])
+  })
+
+  expect io.read("new") == zeros
+  expect Disk.write_at.calls.size == 2
+}
+
+test "a failure leaves the old file, and no draft" {
+  io.save("map", "old")
+  Fs.free_bytes = 10
+  expect save("map", 100, draft => draft.write(0, "a".repeat(100))) fails io.Error {
+    reason: :full,
+    ..,
+  }
+
+  expect io.list_names(".") == ["map"] and io.read_text("map") == "old"
+}
+
+test "a flush that fails fails the save" {
+  io.save("map", "old")
+  Fs.failing_syncs = 1
+  expect save("map", 3, draft => {
+    draft.write(0, "new")
+    _ = tasks.sleep(1s)
+  }) fails io.Error { reason: :other, .. }
+
+  expect io.read_text("map") == "old"
+}
+
+test "a power cut keeps what was written after the last flush" {
+  save("map", 2, draft => {
+    draft.write(0, "a")
+    _ = tasks.sleep(flush_pause)
+    draft.write(1, "b")
+  })
+
+  Disk.restart(each(0..10))
+  expect io.read_text("map") == "ab"
+}
+
+test "a link is followed, and the file keeps its mode" {
+  io.save("map", "old")
+  file_details.chmod("map", 0o640)
+  file_details.make_symlink("map", "link")
+  save("link", 3, draft => draft.write(0, "new"))
+  expect io.read_text("map") == "new"
+  expect file_details.metadata("map", follow: false)?.mode == 0o640
+}
+
+test "a new file has the usual mode" {
+  save("new", 1, _ => {})
+  expect file_details.metadata("new", follow: false)?.mode == 0o644
+}
+
+test "the only device that can be saved to is /dev/null" {
+  save("/dev/null", 1, draft => draft.write(0, "a"))
+  expect save("/dev/other", 1, _ => {}) fails io.Error { reason: :invalid, .. }
+}
