@@ -11,7 +11,7 @@ pub type Draft { file: io.File? }
 
 // The new file has `size` bytes, which are zeros wherever `fill` writes nothing. If `fill` fails,
 // the old file stays.
-pub fn save<E>(path: Path, size: Size, fill: fn(Draft) fails E | io.Error) {
+pub fn save<R: Owned, E>(path: Path, size: Size, fill: fn(Draft) -> R fails E | io.Error) -> R {
   check_replaceable(path)
   if io.stat(path) is some(stat) and stat.kind is not :file { return fill(Draft { file: none }) }
 
@@ -28,17 +28,19 @@ pub fn save<E>(path: Path, size: Size, fill: fn(Draft) fails E | io.Error) {
   }
 
   file = draft.file else panic("it was just made")
-  {
+  result = {
     file.resize(size)
-    tasks.cancel_when(() => fill(draft), () => keep_flushing(file))
+    filled = tasks.cancel_when(() => fill(draft), () => keep_flushing(file))
     file.sync()
     publish(file)
+    filled
   } catch failure {
     _ = Disk.unlink(file.handle)  // If it stays, the next save removes it.
     fail failure
   }
 
   io.sync_parent(target)
+  result
 }
 
 data Abandoned {}

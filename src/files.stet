@@ -2,8 +2,9 @@
 import cli
 import io
 import ./directions { Directions }
-import ./draft
+import ./draft { Draft }
 import ./grid { Grid }
+import ./grid_file { GridFile }
 import ./sketch
 
 // An input was read, and what it holds can't be used.
@@ -19,12 +20,13 @@ pub fn read_sketch(file: cli.File, table: Directions) -> Grid {
   sketch.parse(text, table) catch e { fail BadInput { message: "{file.text()}: {e}" } }
 }
 
-pub fn read_grid(file: cli.File) -> Grid {
-  opened = io.open(file.path())
-  opened.fail_if_changed(() => decode_grid(opened)) catch grid.Damage(damage) {
+pub fn open_grid(file: cli.File) -> GridFile {
+  grid_file.open(file.path()) catch grid.Damage(damage) {
     fail BadInput { message: "{file.text()}: {damage.message}" }
   }
 }
+
+pub fn read_grid(file: cli.File) -> Grid { open_grid(file).read_all() }
 
 pub fn read_mask(file: cli.File, building: Grid) -> Grid {
   mask = read_grid(file)
@@ -37,24 +39,25 @@ pub fn read_mask(file: cli.File, building: Grid) -> Grid {
   mask
 }
 
-// Memory is allocated by the file's real size, and never by what its header says.
-fn decode_grid(file: io.File) -> Grid {
-  header = file.read_exact(0, grid.header_size) else fail grid.Damage.not_a_grid
-  extent = grid.decode_header(header)
-  bytes = file.read_exact(header.size, file.size() - header.size) else fail file.error(:changed)
-  Grid.new(extent, bytes)
-}
-
 // Replaces `out` in one step, and never if it's one of the inputs.
-pub fn save_grid(out: cli.File, cells: Grid, inputs: [cli.File]) {
+pub fn save<R: Owned>(
+  out: cli.File,
+  size: Size,
+  inputs: [cli.File],
+  fill: fn(Draft) -> R fails io.Error,
+) -> R {
   for input in inputs {
     if io.is_same_file(input.path(), out.path()) {
       fail cli.invalid("turner", "--out is one of the inputs")
     }
   }
 
-  draft.save(out.path(), grid.header_size + cells.bytes.size, new => {
-    new.write(0, cells.header())
+  draft.save(out.path(), size, fill)
+}
+
+pub fn save_grid(out: cli.File, cells: Grid, inputs: [cli.File]) {
+  save(out, grid.header_size + cells.bytes.size, inputs, new => {
+    new.write(0, grid.encode_header(cells.extent))
     new.write(grid.header_size, cells.bytes)
   })
 }

@@ -24,6 +24,9 @@ pub fn Extent.has(self, point: Point) -> Bool {
   0 <= point.x < @width and 0 <= point.y < @height and 0 <= point.z < @depth
 }
 
+// The number of cells in a layer.
+pub fn Extent.area(self) -> Size { @width * @depth }
+
 // Cells are numbered by layer, then by row, and then from west to east.
 pub fn Extent.index(self, point: Point) -> Size {
   require @has(point)
@@ -34,6 +37,22 @@ pub fn Extent.index(self, point: Point) -> Size {
 pub fn Extent.point(self, index: Size) -> Point {
   row = index / @width
   Point { x: index % @width, y: row / @depth, z: row % @depth }
+}
+
+// The numbers in `from..to`.
+pub data Span { from: Size, to: Size } where from <= to
+
+pub fn Span.size(self) -> Size { @to - @from }
+pub fn Span.has(self, at: Int) -> Bool { @from <= at < @to }
+
+// Cuts it into pieces of `step`, of which the last may be shorter.
+pub fn Span.pieces(self, step: Size) -> List<Span> {
+  require step > 0
+
+  List.filled_by(@size().ceil_div(step), piece => {
+    from = @from + piece * step
+    Span { from, to: min(from + step, @to) }
+  })
 }
 
 // Sixteenths of a circle, clockwise from north, which is how finely a sign can be turned.

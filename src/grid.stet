@@ -25,7 +25,7 @@ pub const header_size = 16
 const magic = "BLK1"
 
 // Returns none if no file could hold that many.
-fn byte_count(extent: Extent) -> Size? {
+pub fn byte_count(extent: Extent) -> Size? {
   cells = try (try extent.width.checked_mul(extent.depth)).checked_mul(extent.height)
   Size.of(try cells.checked_mul(2))
 }
@@ -48,14 +48,16 @@ pub fn decode_header(header: [u8]) -> Extent {
 
 fn decode_length(length: u32) -> Length { Length.of(length) else fail Damage.empty_side }
 
-pub fn Grid.header(self) -> List<u8> {
+pub fn encode_header(extent: Extent) -> List<u8> {
   var header = copy magic.bytes
-  for length in [@extent.width, @extent.height, @extent.depth] { header.put_le32(u32(length)) }
+  for length in [extent.width, extent.height, extent.depth] { header.put_le32(u32(length)) }
   header
 }
 
-// The number of cells in a layer.
-pub fn Grid.area(self) -> Size { @extent.width * @extent.depth }
+// Where a layer starts in the file.
+pub fn layer_offset(extent: Extent, y: Size) -> Size { header_size + 2 * y * extent.area() }
+
+pub fn Grid.area(self) -> Size { @extent.area() }
 
 fn Grid.kind_offset(self, point: Point) -> Int {
   require @extent.has(point)

@@ -8,7 +8,7 @@ test "a layer has its kinds and then its states" {
 }
 
 test "a header reads back" {
-  header = Grid.new(extent, List.filled(12, u8(0))).header()
+  header = encode_header(extent)
   expect header == ['B', 'L', 'K', '1', 3, 0, 0, 0, 2, 0, 0, 0, 1, 0, 0, 0]
   expect decode_header(header) == extent
 }

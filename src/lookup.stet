@@ -101,20 +101,6 @@ pub simd fn Lookup.toggle(self, kinds: [u8], edit states: [u8]) {
   }
 }
 
-// Calls `visit` with the position of each cell whose entry isn't 0, in order.
-pub simd fn Lookup.each_marked(self, kinds: [u8], states: [u8], visit: fn(Int)) {
-  require states.size == kinds.size
-
-  for at in 0..kinds.size - 31 by 32 {
-    found = @many(kinds[at..at + 32], states[at..at + 32])
-    each_bit(masks.bitmask_x32(k => found[k] != 0), k => visit(at + k))
-  }
-
-  for at in kinds.size / 32 * 32..kinds.size {
-    if @one(Block { kind: kinds[at], state: states[at] }) != 0 { visit(at) }
-  }
-}
-
 pub inline fn each_bit(mask: u32, visit: fn(Int)) {
   var rest = u64(mask)
   while rest != 0 {

@@ -105,11 +105,12 @@ fn run_paste(
 }
 
 fn run_turn(file: cli.File, options: Turn, table: Directions, table_file: cli.File) {
-  var building = files.read_grid(file)
-  orientation = Orientation.of(options.steps)
-  turning.turn(edit building, orientation, table)
-  files.save_grid(options.out, building, [file, table_file])
-  print_entries(turning.flawed_blocks(building, orientation, table), table)
+  building = files.open_grid(file)
+  listed = files.save(options.out, building.size(), [file, table_file], out => {
+    turning.write_turned(building, out, Orientation.of(options.steps), table)
+  })
+
+  print_entries(listed.entries(), table)
 }
 
 fn run(options: Options) {

@@ -2,7 +2,7 @@
 // whatever it sets aside is then settled one object at a time.
 import ./blend { Run }
 import ./directions { Directions }
-import ./geometry { Orientation, Point }
+import ./geometry { Orientation, Point, Span }
 import ./grid { Grid, air }
 import ./listing { Entry, Reason }
 import ./lookup { KindSet }
@@ -65,16 +65,12 @@ pub fn paste(
   progress.entries
 }
 
-data Span { from: Size, to: Size }
-
 // The part of the building that lands in the map, in the building's coordinates.
 data Overlap { x: Span, y: Span, z: Span }
 
 fn span(offset: Int, length: Size, map_length: Size) -> Span {
   Span { from: (-offset).clamp(0, length), to: (map_length - offset).clamp(0, length) }
 }
-
-fn Span.has(self, at: Int) -> Bool { @from <= at < @to }
 
 fn Paste.overlap(self, map: Grid) -> Overlap {
   Overlap {

@@ -3,16 +3,29 @@ import ./geometry { Length, Orientation }
 
 type Vector = [u8; 32]
 
-// `width` and `depth` are those of `from`.
-pub fn orient(from: [u8], edit to: [u8], width: Length, depth: Length, orientation: Orientation) {
-  require from.size == width * depth, to.size == from.size
+pub const tile_rows = 32
 
+// `band` is some rows of a plane of this `width` and `depth`, from `first_row` on. This moves them
+// to their places in `to`, which is all of the turned plane.
+pub fn orient(
+  band: [u8],
+  first_row: Size,
+  edit to: [u8],
+  width: Length,
+  depth: Length,
+  orientation: Orientation,
+) {
+  require to.size == width * depth, first_row * width + band.size <= to.size
+
+  rows: Length = band.size / width
+  is_reversed = if orientation.swaps_axes { orientation.flips_x } else { orientation.flips_z }
+  first = if is_reversed { depth - first_row - rows } else { first_row }
   if not orientation.swaps_axes {
-    copy_rows(from, edit to, width, depth, orientation)
-  } else if width >= 16 and depth >= 32 {
-    transpose_tiles(from, edit to, width, depth, orientation)
+    copy_rows(band, edit to[first * width..], width, rows, orientation)
+  } else if width >= 16 and rows >= tile_rows {
+    transpose_tiles(band, edit to[first..], width, rows, depth, orientation)
   } else {
-    transpose_cells(from, edit to, width, depth, orientation)
+    transpose_cells(band, edit to[first..], width, rows, depth, orientation)
   }
 }
 
@@ -48,18 +61,19 @@ inline fn copy_reversed(from: [u8], edit to: [u8]) {
   for at in from.size / 32 * 32..from.size { to[at] = from[from.size - 1 - at] }
 }
 
-// For a plane that's too narrow for a tile.
+// For a plane that's too narrow for a tile. The rows of `to` are `stride` bytes apart.
 fn transpose_cells(
   from: [u8],
   edit to: [u8],
   width: Length,
   depth: Length,
+  stride: Length,
   orientation: Orientation,
 ) {
   for z in 0..depth {
     column = flipped(orientation.flips_x, z, depth)
     for x, byte in from[z * width..][..width] {
-      to[flipped(orientation.flips_z, x, width) * depth + column] = byte
+      to[flipped(orientation.flips_z, x, width) * stride + column] = byte
     }
   }
 }
@@ -72,12 +86,13 @@ simd fn transpose_tiles(
   edit to: [u8],
   width: Length,
   depth: Length,
+  stride: Length,
   orientation: Orientation,
 ) {
   require width >= 16, depth >= 32
 
   load_stride = if orientation.flips_x { -width } else { width }
-  store_stride = if orientation.flips_z { -depth } else { depth }
+  store_stride = if orientation.flips_z { -stride } else { stride }
 
   // Going down a band before going across fills whole cache lines of `to`.
   for band in 0..depth by 128 {
@@ -86,7 +101,7 @@ simd fn transpose_tiles(
       for next_column in band..min(band + 128, depth) by 32 {
         column = min(next_column, depth - 32)
         load_at = flipped(orientation.flips_x, column, depth) * width + x
-        store_at = flipped(orientation.flips_z, x, width) * depth + column
+        store_at = flipped(orientation.flips_z, x, width) * stride + column
         tile = transposed(load_tile(from, load_at, load_stride))
         for row in 0..16 {
           edit target = to[store_at + row * store_stride..][..32]

@@ -12,7 +12,16 @@ fn check(width: Length, depth: Length, orientation: Orientation) {
   }
 
   var to = List.filled(from.size, u8(0))
-  orient(from, edit to, width, depth, orientation)
+  orient(from, 0, edit to, width, depth, orientation)
+  expect to == expected
+
+  to.fill(0)
+  cut = depth / 3
+  if cut > 0 {
+    orient(from[..cut * width], 0, edit to, width, depth, orientation)
+  }
+
+  orient(from[cut * width..], cut, edit to, width, depth, orientation)
   expect to == expected
 }
 

@@ -1,13 +1,27 @@
 // Tables and grids that the tests of several modules use.
+import io
 import random
 import ./directions { Directions }
 import ./geometry { Extent, Point }
 import ./grid { Block, Grid }
+import ./grid_file { GridFile }
+import ./sizes { Sizes }
 
 pub const table_text: Str = embed "../demo/blocks.table"
 
 pub fn demo_table() -> Directions {
   directions.parse(table_text) catch e { panic("the demo's table is valid") }
+}
+
+pub fn on_disk(name: Str, cells: Grid) -> GridFile {
+  io.save("./{name}", concat([grid.encode_header(cells.extent), cells.bytes]), durable: false)
+  grid_file.open("./{name}")
+}
+
+// Small enough to put seams anywhere in a small grid.
+pub fn any_sizes(seed: u64) -> Sizes {
+  var rng = random.new(seed)
+  Sizes { batch_cells: 1 + rng.below(400), piece_bytes: 1 + rng.below(200) }
 }
 
 // Any byte may be anywhere.

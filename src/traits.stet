@@ -1,9 +1,10 @@
 // What the table says of each block in a grid that has been turned, packed into a byte. It's 0 for
 // an ordinary block, so vector code can pick out the few that need a closer look.
+import masks
 import ./directions { Directions }
 import ./geometry { Orientation, Side }
 import ./grid { Block }
-import ./lookup { Lookup }
+import ./lookup { Lookup, each_bit }
 
 // Why a block's code couldn't be rewritten.
 pub type Flaw = no_mirror | unknown_code
@@ -12,10 +13,43 @@ pub type Flaw = no_mirror | unknown_code
 const no_mirror_bit: u8 = 1 << 6
 const unknown_code_bit: u8 = 1 << 7
 
-pub type Traits { pub readonly bytes: Lookup }
+// In `changes`, the low four bits are those of the code that a turn flips.
+const flawed_bit: u8 = 1 << 7
+
+pub type Traits { pub readonly bytes: Lookup, changes: Lookup }
 
 pub fn Traits.new(table: Directions, orientation: Orientation) -> Traits {
-  Traits { bytes: Lookup.new(block => packed(block, table, orientation)) }
+  Traits {
+    bytes: Lookup.new(block => packed(block, table, orientation)),
+    changes: Lookup.new(block => change(block, table, orientation)),
+  }
+}
+
+fn change(block: Block, table: Directions, orientation: Orientation) -> u8 {
+  if not table.has_codes(block.kind) { return 0 }
+  code = table.oriented_code(block, orientation) else return flawed_bit
+  u8(code ^ block.code())
+}
+
+// Rewrites each direction code, and calls `flawed` with each position whose code has no new form.
+pub simd fn Traits.recode(self, kinds: [u8], edit states: [u8], flawed: fn(Int, Block)) {
+  require states.size == kinds.size
+
+  for at in 0..kinds.size - 31 by 32 {
+    changes = @changes.many(kinds[at..at + 32], states[at..at + 32])
+    edit target = states[at..at + 32]
+    for k in 0..32 { target[k] ^= changes[k] & 15 }
+    each_bit(masks.bitmask_x32(k => changes[k] >= flawed_bit), k => flawed(at + k, Block {
+      kind: kinds[at + k],
+      state: states[at + k],
+    }))
+  }
+
+  for at in kinds.size / 32 * 32..kinds.size {
+    block = Block { kind: kinds[at], state: states[at] }
+    change = @changes.one(block)
+    if change == flawed_bit { flawed(at, block) } else { states[at] ^= change }
+  }
 }
 
 fn packed(block: Block, table: Directions, orientation: Orientation) -> u8 {

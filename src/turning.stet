@@ -1,10 +1,15 @@
-// Turns and mirrors a whole grid in place.
+// Turns and mirrors a whole building.
 import ./directions { Directions }
-import ./geometry { Orientation, Point }
+import ./draft { Draft }
+import ./geometry { Orientation, Span }
 import ./grid { Block, Grid }
-import ./listing { Entry }
+import ./grid_file { GridFile }
+import ./jobs
+import ./listing { Listing, Note }
 import ./lookup { Lookup }
 import ./planes
+import ./sizes { Sizes }
+import ./slab { Slab }
 import ./traits { Traits }
 
 // Moves every block and rewrites its direction code. A code that has no new form stays as it is.
@@ -17,9 +22,9 @@ pub fn turn(edit cells: Grid, orientation: Orientation, table: Directions) {
     changes.toggle(kinds, edit states)
     scratch.clear()
     scratch.extend(states)
-    planes.orient(scratch, edit states, extent.width, extent.depth, orientation)
+    planes.orient(scratch, 0, edit states, extent.width, extent.depth, orientation)
     scratch.copy_from(kinds)
-    planes.orient(scratch, edit kinds, extent.width, extent.depth, orientation)
+    planes.orient(scratch, 0, edit kinds, extent.width, extent.depth, orientation)
   })
 
   cells.reshape(orientation)
@@ -30,21 +35,34 @@ fn changed_bits(block: Block, orientation: Orientation, table: Directions) -> u8
   u8(code ^ block.code())
 }
 
-// Lists the blocks of a turned grid whose codes couldn't be rewritten.
-pub fn flawed_blocks(cells: Grid, orientation: Orientation, table: Directions) -> List<Entry> {
+// Writes the turned building, and lists the blocks whose codes couldn't be rewritten.
+pub fn write_turned(
+  building: GridFile,
+  out: Draft,
+  orientation: Orientation,
+  table: Directions,
+  sizes: Sizes = Sizes {},
+) -> Listing {
   known = Traits.new(table, orientation)
-  width = cells.extent.width
-  var entries = List<Entry>()
-  for y in 0..cells.extent.height {
-    (kinds, states) = cells.layer(y)
-    known.bytes.each_marked(kinds, states, index => {
-      block = Block { kind: kinds[index], state: states[index] }
-      if known.flaw(block) is some(flaw) {
-        at = Point { x: index % width, y, z: index / width }
-        entries.push(Entry { reason: :flawed(flaw), at, block })
-      }
-    })
-  }
+  extent = orientation.extent(building.extent)
+  batches = Span { from: 0, to: extent.height }.pieces(slab.batch_height(extent, sizes))
+  out.write(0, grid.encode_header(extent))
+  notes = jobs.map(
+    batches.size,
+    () => Slab.new(building, orientation, sizes),
+    (edit turned, job) => {
+      var flawed = List<Note>()
+      turned.load(batches[job])
+      turned.recode(known, (cell, block) => {
+        flaw = known.flaw(block) else panic("a code with no new form has a flaw")
+        flawed.push(Note { reason: :flawed(flaw), cell, block })
+      })
 
-  entries
+      out.write(grid.layer_offset(extent, batches[job].from), turned.bytes)
+      flawed
+    },
+  )
+
+  building.check_unchanged()
+  Listing { notes, building: extent, map: extent }
 }

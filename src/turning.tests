@@ -1,4 +1,8 @@
+import io
+import system { Disk, FakeDisk, Fs }
+import unix { FileControl, FileInfo }
 import ./geometry { Extent, Step }
+import ./listing { Entry }
 import ./model { Model }
 import ./samples { demo_table, jumble, noise }
 
@@ -7,11 +11,18 @@ type Across = Int where 1 <= it <= 40
 type Low = Int where 1 <= it <= 2
 type Chain = List<Step> where it.size <= 5
 
-fn after(take cells: Grid, steps: [Step]) -> Grid {
-  var turned = cells
-  turn(edit turned, Orientation.of(steps), demo_table())
-  turned
+with Fs, Disk, FileInfo, FileControl = FakeDisk.new()
+
+fn turned(cells: Grid, steps: [Step], sizes: Sizes) -> (Grid, List<Entry>) {
+  building = samples.on_disk("building", cells)
+  listed = draft.save("new", building.size(), out => {
+    write_turned(building, out, Orientation.of(steps), demo_table(), sizes)
+  })
+
+  (grid_file.open("new").read_all(), listed.entries())
 }
+
+fn after(cells: Grid, steps: [Step]) -> Grid { turned(cells, steps, Sizes {}).0 }
 
 test "four quarter turns restore every byte" (
   width: Across,
@@ -62,5 +73,27 @@ test "just the blocks that kept their codes are listed" (steps: Chain, width: Ac
     Entry { reason: :flawed(try cell.flaw()), at, block: cell.block }
   })
 
-  expect flawed_blocks(after(start, steps), Orientation.of(steps), demo_table()) == expected
+  expect turned(start, steps, samples.any_sizes(seed)).1 == expected
+}
+
+type Deep = Int where 1 <= it <= 130
+
+test "the size of the pieces makes no difference" (
+  steps: Chain,
+  width: Across,
+  depth: Deep,
+  seed: u64,
+) {
+  start = jumble(Extent { width, height: 3, depth }, seed)
+  expect turned(start, steps, samples.any_sizes(seed)) == turned(start, steps, Sizes {})
+}
+
+test "a building that changes while it's read isn't saved" {
+  building = samples.on_disk("building", jumble(Extent { width: 3, height: 2, depth: 2 }, 7))
+  io.open_to_write("building").resize(building.size() + each(-1, 1))
+  expect draft.save("new", building.size(), out => {
+    write_turned(building, out, Orientation {}, demo_table())
+  }) fails io.Error { reason: :changed, .. }
+
+  expect io.list_names(".") == ["building"]
 }

@@ -1,0 +1,61 @@
+// A grid file that's read a piece at a time, by several cores at once.
+import io
+import system { Stat }
+import ./geometry { Extent }
+import ./grid { Grid }
+
+// The file's size has been checked against `extent`, so a buffer that's sized by that is never
+// larger than the file.
+pub type GridFile { file: io.File, when_opened: Stat, pub readonly extent: Extent }
+
+pub fn open(path: Path) -> GridFile {
+  file = io.open(path)
+  (when_opened, header) =
+    file.fail_if_changed(() => (file.stat(), file.read_exact(0, grid.header_size)))
+  extent = grid.decode_header(header else fail grid.Damage.not_a_grid)
+  if grid.byte_count(extent) != when_opened.size - grid.header_size { fail grid.Damage.wrong_size }
+  GridFile { file, when_opened, extent }
+}
+
+pub fn GridFile.size(self) -> Size { @when_opened.size }
+
+pub fn GridFile.read(self, at: Size, edit into: [u8]) {
+  if @file.read_at(at, edit into) != into.size { fail @file.error(:changed) }
+}
+
+pub fn GridFile.read_all(self) -> Grid {
+  var bytes = List.filled(@size() - grid.header_size, u8(0))
+  @read(grid.header_size, edit bytes)
+  @check_unchanged()
+  Grid.new(@extent, bytes) catch _ { panic("its size was checked when it was opened") }
+}
+
+// Call this after the last read, and before anything that was read is saved.
+pub fn GridFile.check_unchanged(self) {
+  if @file.stat() != @when_opened { fail @file.error(:changed) }
+}
+
+// Reads forward through a file, and makes one call to the system for many short reads.
+pub type Window { source: read GridFile, ahead: Size, from: Size, to: Size, bytes: List<u8> }
+
+pub fn GridFile.window(self, ahead: Size) -> Window {
+  Window { source: self, ahead, from: 0, to: 0, bytes: [] }
+}
+
+// A read of this many bytes is worth a call of its own.
+const long_read = 8 * 1024
+
+pub inline fn Window.read(edit self, at: Size, size: Size) -> edit [u8] fails io.Error {
+  if at < @from or at + size > @to { @move(at, size) }
+  @bytes[at - @from..][..size]
+}
+
+fn Window.move(edit self, at: Size, size: Size) {
+  require at + size <= @source.size()
+
+  filled = if size >= long_read { size } else { min(max(size, @ahead), @source.size() - at) }
+  @bytes.grow_to(filled, 0)
+  (@from, @to) = (at, at)
+  @source.read(at, edit @bytes[..filled])
+  @to = at + filled
+}

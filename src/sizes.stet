@@ -1,0 +1,11 @@
+// How the work is cut up. No answer depends on these, and the tests pass tiny ones, so that a small
+// grid has all the seams of a large one.
+
+pub type Amount = Int where 1 <= it <= 1 << 32
+
+pub data Sizes {
+  // A core turns this many of a building's cells at a time, in whole layers.
+  batch_cells: Amount = 256 * 1024,
+  // A file is read in pieces that stay in a core's cache until they've been used.
+  piece_bytes: Amount = 128 * 1024,
+}
