@@ -145,8 +145,8 @@ fn shifted(point: Point, by: Point) -> Point {
 
 const joins: List<(Str, Str, Point)> = [
   ("joins:north", "joins:south", Point { x: 0, y: 0, z: -1 }),
-  ("joins:south", "joins:north", Point { x: 0, y: 0, z: 1 }),
   ("joins:east", "joins:west", Point { x: 1, y: 0, z: 0 }),
+  ("joins:south", "joins:north", Point { x: 0, y: 0, z: 1 }),
   ("joins:west", "joins:east", Point { x: -1, y: 0, z: 0 }),
   ("joins:up", "joins:down", Point { x: 0, y: 1, z: 0 }),
   ("joins:down", "joins:up", Point { x: 0, y: -1, z: 0 }),
@@ -169,6 +169,7 @@ fn Model.partners(self, point: Point) -> List<Point?> {
   found
 }
 
+// The nearest cells come first.
 pub fn Model.object(self, point: Point) -> Set<Point> {
   var members = Set.of([point])
   loop {
@@ -217,5 +218,35 @@ pub fn Model.pasted(self, mask: Model, map: Grid, at: Point, over: Set<u8>) -> (
 
   for point, block in written { after.put(point, block) }
 
-  (after, entries)
+  (after, @in_order(entries, mask, before, written, at))
+}
+
+// An object's entries come where its first wanted cell does, and what's outside the map is last.
+fn Model.in_order(
+  self,
+  entries: [Entry],
+  mask: Model,
+  map: Model,
+  written: Map<Point, Block>,
+  at: Point,
+) -> List<Entry> {
+  wanted = points(@extent).filter(point => mask.cells[point].block.kind != 0)
+  var places = Set<(Bool, Point)>()
+  for start in wanted.sorted_by(point => not map.cells.has(shifted(point, at))) {
+    if places.has((false, shifted(start, at))) { continue }
+    for point in @object(start) {
+      target = shifted(point, at)
+      places.add((false, target))
+      if written.has(target) { places.extend(map.object(target).map(part => (true, part))) }
+    }
+  }
+
+  by_place = Map.of(entries, entry => ((entry.reason is :removed, entry.at), entry))
+  var ordered = List<Entry>()
+  for place in places {
+    if by_place.get(place) is some(entry) { ordered.push(entry) }
+  }
+
+  expect ordered.size == entries.size
+  ordered
 }

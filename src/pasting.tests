@@ -47,8 +47,7 @@ fn Scene.expect_plain_result(self) {
   mask = Model.of(@mask else @building).turned(@steps)
   (plain_map, plain_entries) = Model.of(@building).turned(@steps).pasted(mask, @map, @at, @over)
   expect map == plain_map
-  expect Set.of(entries) == Set.of(plain_entries)
-  expect entries.size == plain_entries.size
+  expect entries == plain_entries
 }
 
 test "a paste matches the plain version" (seed: u64) { scene(seed).expect_plain_result() }
