@@ -1,0 +1,100 @@
+// Remembers just the cells of a grid that are parts of objects, in four bytes each. That's all that
+// it takes to follow an object through any number of layers.
+import ./grid { Block }
+
+// What a paste would do with a cell of the building. It `covers` a part of an object in the map.
+pub table Fate | is_wanted: Bool {
+  masked_out   | false
+  fits         | true
+  covers       | true
+  blocked      | true
+}
+
+// `cell` is its index in the grid, and `number` counts only the parts.
+pub data Part { cell: Size, number: Size, block: Block, fate: Fate }
+
+// A part is stored as its place in a group of this many cells, so the search for it is short.
+const group_cells = 2048
+
+// From the top bit down: the place in the group, 2 bits of fate, the kind and the state.
+type Packed = u32
+const place_shift = 18
+
+// The parts among some consecutive cells. `starts` has the position of each group's first part, up
+// to the last group that has any.
+pub type Page {
+  first_cell: Size,
+  first_number: Size = 0,
+  starts: List<Size> = [],
+  packed: List<Packed> = [],
+}
+
+pub fn Page.new(first_cell: Size) -> Page { Page { first_cell } }
+
+// Cells have to be added in order.
+pub inline fn Page.add(edit self, cell: Size, block: Block, fate: Fate) {
+  offset: Size = cell - @first_cell
+  while @starts.size <= offset / group_cells { @starts.push(@packed.size) }
+  place = u32(offset % group_cells)
+  @packed.push(
+    (place << place_shift) | (u32(Int(fate)) << 16) | (u32(block.kind) << 8) | u32(block.state)
+  )
+}
+
+inline fn Page.end_of(self, group: Size) -> Size { @starts.get(group + 1) else @packed.size }
+
+inline fn Page.unpack(self, group: Size, position: Size) -> Part {
+  packed = @packed[position]
+  Part {
+    cell: @first_cell + group * group_cells + Int(packed >> place_shift),
+    number: @first_number + position,
+    block: Block { kind: u8.wrap(packed >> 8), state: u8.wrap(packed) },
+    fate: Fate.all[(packed >> 16) & 3],
+  }
+}
+
+pub fn Page.each(self, visit: fn(Part)) {
+  for group, start in @starts {
+    for position in start..@end_of(group) { visit(@unpack(group, position)) }
+  }
+}
+
+inline fn Page.find(self, cell: Size) -> Part? {
+  offset: Size = cell - @first_cell
+  group = offset / group_cells
+  start = try @starts.get(group)
+  place = u32(offset % group_cells)
+  in_group = @packed[start..@end_of(group)]
+  at = in_group.partition_point(packed => (packed >> place_shift) < place)
+  if ((try in_group.get(at)) >> place_shift) == place { @unpack(group, start + at) } else { none }
+}
+
+// A grid's pages, by their numbers. Only those that are needed have to be there.
+pub type Parts {
+  pub readonly page_cells: Size,
+  pub readonly pages: List<Page?> = [],
+  count: Size = 0,
+} where page_cells > 0
+
+pub fn Parts.new(page_cells: Size) -> Parts {
+  require page_cells > 0
+
+  Parts { page_cells }
+}
+
+pub fn Parts.page_of(self, cell: Size) -> Size { cell / @page_cells }
+
+pub fn Parts.has_page(self, number: Size) -> Bool { @pages.get(number) is some(some(_)) }
+
+pub fn Parts.add(edit self, take page: Page) {
+  number = @page_of(page.first_cell)
+  size = page.packed.size
+  @pages.grow_to(number + 1, none)
+  @pages[number] = Page { ..page, first_number: @count }
+  @count += size
+}
+
+pub inline fn Parts.find(self, cell: Size) -> Part? {
+  page = @pages[@page_of(cell)] else panic("a page is added before it's searched")
+  page.find(cell)
+}
