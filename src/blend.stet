@@ -1,4 +1,4 @@
-// Pastes the ordinary blocks of a row, 32 at a time, and picks out the rest for a closer look.
+// The vector code for a row of a paste, which takes 32 cells at a time.
 import masks
 import ./grid { Block }
 import ./lookup { KindSet, Lookup, each_bit, load, store }
@@ -7,50 +7,46 @@ import ./lookup { KindSet, Lookup, each_bit, load, store }
 pub data Run { kinds: [u8], states: [u8], mask: [u8] }
   where states.size == kinds.size, mask.size == kinds.size
 
-// Copies each wanted cell that isn't marked in `special`, if the map has a `free` kind there. Calls
-// `set_aside` with the position of every other wanted cell.
-pub simd fn blend(
-  run: Run,
-  edit kinds: [u8],
-  edit states: [u8],
-  special: Lookup,
-  free: KindSet,
-  set_aside: fn(Int),
-) {
-  require kinds.size == run.kinds.size, states.size == kinds.size
+// Adds to `found` the position of each cell that needs a closer look, in order. That's one that's
+// marked in `special`, or one that's wanted where the kind `under` it isn't `free`.
+pub simd fn pick_out(run: Run, under: [u8], special: Lookup, free: KindSet, edit found: List<Int>) {
+  require under.size == run.kinds.size
 
-  // A cell that's masked out, or whose kind in the map isn't free, keeps both of its bytes.
-  claim every i in 0..kinds.size {
-    if run.mask[i] == 0 or not free.has((old kinds)[i]) {
-      kinds[i] == (old kinds)[i] and states[i] == (old states)[i]
+  size = under.size
+  if size < 32 {
+    for at in 0..size {
+      is_special = special.one(Block { kind: run.kinds[at], state: run.states[at] }) != 0
+      if is_special or (run.mask[at] != 0 and not free.has(under[at])) { found.push(at) }
     }
+
+    return
   }
 
-  for at in 0..kinds.size - 31 by 32 {
+  // The last vector is moved back to overlap its neighbor, so there's no ragged edge.
+  for next in 0..size by 32 {
+    at = min(next, size - 32)
     mask = load(run.mask, at)
-    wanted = masks.bitmask_x32(k => mask[k] != 0)
-    if wanted == 0 { continue }
-
+    kinds = load(under, at)
     marks = special.many(run.kinds[at..at + 32], run.states[at..at + 32])
-    old_kinds = load(kinds, at)
-    var copies = [u8(0); 32]
-    for k in 0..32 {
-      copies[k] = if (mask[k] != 0) & (marks[k] == 0) & free.has(old_kinds[k]) { 255 } else { 0 }
-    }
+    picked = masks.bitmask_x32(k => (marks[k] != 0) | ((mask[k] != 0) & (not free.has(kinds[k]))))
+    each_bit(picked >> (next - at), k => found.push(next + k))
+  }
+}
 
-    store(edit kinds, at, selected(copies, load(run.kinds, at), old_kinds))
-    store(edit states, at, selected(copies, load(run.states, at), load(states, at)))
-    each_bit(wanted & masks.bitmask_x32(k => copies[k] == 0), k => set_aside(at + k))
+// Copies each byte whose byte in `mask` isn't 0.
+pub simd fn blend(mask: [u8], from: [u8], edit to: [u8]) {
+  require mask.size == to.size, from.size == to.size
+
+  tested claim every i in 0..to.size {
+    to[i] == if mask[i] != 0 { from[i] } else { (old to)[i] }
   }
 
-  for at in kinds.size / 32 * 32..kinds.size {
-    if run.mask[at] == 0 { continue }
-    block = Block { kind: run.kinds[at], state: run.states[at] }
-    if special.one(block) == 0 and free.has(kinds[at]) {
-      (kinds[at], states[at]) = (block.kind, block.state)
-    } else {
-      set_aside(at)
-    }
+  for at in 0..to.size - 31 by 32 {
+    store(edit to, at, selected(load(mask, at), load(from, at), load(to, at)))
+  }
+
+  for at in to.size / 32 * 32..to.size {
+    to[at] = if mask[at] != 0 { from[at] } else { to[at] }
   }
 }
 

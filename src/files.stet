@@ -28,8 +28,8 @@ pub fn open_grid(file: cli.File) -> GridFile {
 
 pub fn read_grid(file: cli.File) -> Grid { open_grid(file).read_all() }
 
-pub fn read_mask(file: cli.File, building: Grid) -> Grid {
-  mask = read_grid(file)
+pub fn open_mask(file: cli.File, building: GridFile) -> GridFile {
+  mask = open_grid(file)
   if mask.extent != building.extent {
     fail BadInput {
       message: "{file.text()}: it's {mask.extent}, but the building is {building.extent}",

@@ -1,6 +1,5 @@
 // A box of blocks, which may be a building, a map or a mask, and the file that holds one.
-import parallel
-import ./geometry { Extent, Length, Orientation, Point }
+import ./geometry { Extent, Length, Point }
 
 // The low four bits of `state` are the direction code. The high four are the block's own.
 pub data Block { kind: u8, state: u8 = 0 }
@@ -57,58 +56,20 @@ pub fn encode_header(extent: Extent) -> List<u8> {
 // Where a layer starts in the file.
 pub fn layer_offset(extent: Extent, y: Size) -> Size { header_size + 2 * y * extent.area() }
 
-pub fn Grid.area(self) -> Size { @extent.area() }
+// Where the file has a cell's kind. Its state is one layer's area further on.
+pub fn kind_offset(extent: Extent, point: Point) -> Size {
+  require extent.has(point)
 
-fn Grid.kind_offset(self, point: Point) -> Int {
-  require @extent.has(point)
-
-  2 * point.y * @area() + point.z * @extent.width + point.x
+  layer_offset(extent, point.y) + point.z * extent.width + point.x
 }
 
 pub fn Grid.block(self, point: Point) -> Block {
-  at = @kind_offset(point)
-  Block { kind: @bytes[at], state: @bytes[at + @area()] }
-}
-
-// The kinds and the states of a layer.
-pub fn Grid.layer(self, y: Int) -> ([u8], [u8]) {
-  bytes = @bytes[2 * y * @area()..][..2 * @area()]
-  (bytes[..@area()], bytes[@area()..])
+  at = kind_offset(@extent, point) - header_size
+  Block { kind: @bytes[at], state: @bytes[at + @extent.area()] }
 }
 
 pub fn Grid.put(edit self, point: Point, block: Block) {
-  at = @kind_offset(point)
+  at = kind_offset(@extent, point) - header_size
   @bytes[at] = block.kind
-  @bytes[at + @area()] = block.state
+  @bytes[at + @extent.area()] = block.state
 }
-
-// Enough to keep the cores evenly busy, and few enough that each can have a layer of scratch space.
-const max_batches = 16
-
-// Calls `visit` with the y, the kinds and the states of each layer in `from..to`, on all cores. The
-// layers go in batches, each with a list of its own. Returns those lists, from the bottom up.
-pub fn Grid.edit_layers<T: Plain>(
-  edit self,
-  from: Size,
-  to: Size,
-  visit: pure fn(edit List<T>, Int, edit [u8], edit [u8]),
-) -> List<List<T>> {
-  require from <= to <= @extent.height
-
-  area = @area()
-  firsts = List.filled_by(max_batches + 1, batch => from + (to - from) * batch / max_batches)
-
-  // allow(slow-guard): there are only 17 bounds.
-  parallel.map_parts(edit @bytes, firsts.map(y => 2 * area * y), (batch, edit bytes) => {
-    var list = List<T>()
-    for y in firsts[batch]..firsts[batch + 1] {
-      edit layer = bytes[2 * area * (y - firsts[batch])..][..2 * area]
-      visit(edit list, y, edit layer[..area], edit layer[area..])
-    }
-
-    list
-  })
-}
-
-// Changes only the extent, for a caller that has moved the bytes to match.
-pub fn Grid.reshape(edit self, orientation: Orientation) { @extent = orientation.extent(@extent) }

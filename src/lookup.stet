@@ -22,6 +22,9 @@ pub type KindSet { low: [u8; 16] = [0; 16], high: [u8; 16] = [0; 16] }
 
 const bit_of_row: [u8; 16] = [1, 2, 4, 8, 16, 32, 64, 128, 1, 2, 4, 8, 16, 32, 64, 128]
 
+pub fn KindSet.empty() -> KindSet { KindSet {} }
+pub fn KindSet.all() -> KindSet { KindSet { low: [255; 16], high: [255; 16] } }
+
 pub fn KindSet.where(is_member: fn(u8) -> Bool) -> KindSet {
   var set = KindSet {}
   for kind in 0..256 {
@@ -84,21 +87,6 @@ fn Lookup.one_by_one(self, kinds: [u8], states: [u8]) -> Vector {
   var found = [u8(0); 32]
   for k in 0..32 { found[k] = @one(Block { kind: kinds[k], state: states[k] }) }
   found
-}
-
-// Flips the bits of each state that are set in its cell's entry.
-pub simd fn Lookup.toggle(self, kinds: [u8], edit states: [u8]) {
-  require states.size == kinds.size
-
-  for at in 0..kinds.size - 31 by 32 {
-    changes = @many(kinds[at..at + 32], states[at..at + 32])
-    edit target = states[at..at + 32]
-    for k in 0..32 { target[k] ^= changes[k] }
-  }
-
-  for at in kinds.size / 32 * 32..kinds.size {
-    states[at] ^= @one(Block { kind: kinds[at], state: states[at] })
-  }
 }
 
 pub inline fn each_bit(mask: u32, visit: fn(Int)) {

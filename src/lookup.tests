@@ -24,10 +24,11 @@ test "vectors give what cells would, one at a time" (size: u8, variety: Variety,
     states.push(u8(rng.below(256)))
   }
 
-  expected = List.filled_by(
-    kinds.size,
-    at => states[at] ^ scrambled(Block { kind: kinds[at], state: states[at] }),
-  )
-  Lookup.new(scrambled).toggle(kinds, edit states)
-  expect states == expected
+  table = Lookup.new(scrambled)
+  for at in 0..kinds.size - 31 {
+    found = table.many(kinds[at..at + 32], states[at..at + 32])
+    for k in 0..32 {
+      expect found[k] == scrambled(Block { kind: kinds[at + k], state: states[at + k] })
+    }
+  }
 }

@@ -7,6 +7,7 @@ import ./files
 import ./geometry { Orientation, Point, Step }
 import ./listing { Entry }
 import ./pasting
+import ./placing { Inputs, Request }
 import ./sketch
 import ./turning
 
@@ -88,20 +89,22 @@ fn run_paste(
   table: Directions,
   table_file: cli.File,
 ) {
-  request = pasting.Request {
+  request = Request {
     orientation: Orientation.of(options.steps),
     at: Point { x: options.at.x, y: options.at.y, z: options.at.z },
     over: find_kinds(options.over, table),
   }
 
-  building = files.read_grid(building_file)
-  mask = options.mask.map(file => files.read_mask(file, building))
-  var map = files.read_grid(map_file)
-  entries = pasting.paste(building, mask, edit map, request, table)
+  building = files.open_grid(building_file)
+  mask = options.mask.map(file => files.open_mask(file, building))
+  grids = Inputs { building, mask, map: files.open_grid(map_file) }
   var inputs: List<cli.File> = [building_file, map_file, table_file]
   if options.mask is some(file) { inputs.push(file) }
-  files.save_grid(options.out, map, inputs)
-  print_entries(entries, table)
+  listed = files.save(options.out, grids.map.size(), inputs, out => {
+    pasting.paste(grids, out, request, table)
+  })
+
+  print_entries(listed.entries(), table)
 }
 
 fn run_turn(file: cli.File, options: Turn, table: Directions, table_file: cli.File) {

@@ -1,14 +1,16 @@
 // Finds objects that span several cells. Two neighbors are parts of one object if they're of the
 // same kind, and each joins the other.
 import bitset { BitSet }
-import ./geometry { Point, Side }
-import ./grid { Grid }
+import ./geometry { Extent, Point }
+import ./parts { Part }
 import ./traits { Traits }
 
-// Goes through the objects of one grid. It describes the last that it found: `is_whole` is false if
-// one of its cells has a join that nothing answers.
+pub data Member { at: Point, part: Part }
+
+// Goes through the objects of one grid. It describes the last that it found, with the nearest cells
+// first: `is_whole` is false if one of them has a join that nothing answers.
 pub type Finder {
-  pub readonly cells: List<Point> = [],
+  pub readonly members: List<Member> = [],
   pub readonly is_whole: Bool = true,
   seen: BitSet = BitSet.new(),
 }
@@ -16,34 +18,52 @@ pub type Finder {
 pub fn Finder.new() -> Finder { Finder {} }
 
 // Finds the object that `start` belongs to. Returns false if an earlier call found it.
-pub fn Finder.find(edit self, start: Point, blocks: Grid, known: Traits) -> Bool {
-  if not @seen.add(blocks.extent.index(start)) { return false }
+pub fn Finder.find<E>(
+  edit self,
+  start: Member,
+  extent: Extent,
+  known: Traits,
+  part_at: fn(Size) -> Part? fails E,
+) -> Bool {
+  if not @seen.add(start.part.number) { return false }
 
-  @cells.clear()
-  @cells.push(start)
+  @members.clear()
+  @members.push(start)
   @is_whole = true
   var done = 0
-  while done < @cells.size {
-    cell = @cells[done]
+  while done < @members.size {
+    member = @members[done]
     done += 1
-    block = blocks.block(cell)
-    for side in Side.all {
-      if not known.joins(block, side) { continue }
-      next = cell.plus(side.offset())
-      if not answers(next, side, block.kind, blocks, known) {
+    each_partner(member, extent, known, part_at, answer => {
+      if answer is some(partner) {
+        if @seen.add(partner.part.number) { @members.push(partner) }
+      } else {
         @is_whole = false
-      } else if @seen.add(blocks.extent.index(next)) {
-        @cells.push(next)
       }
-    }
+    })
   }
 
   true
 }
 
-// Whether the block at `cell` joins back to a block of this kind that joined it toward `side`.
-fn answers(cell: Point, side: Side, kind: u8, blocks: Grid, known: Traits) -> Bool {
-  if not blocks.extent.has(cell) { return false }
-  block = blocks.block(cell)
-  block.kind == kind and known.joins(block, side.opposite())
+// For each of a cell's joins, calls `visit` with the neighbor that answers it, or with none.
+pub inline fn each_partner<E>(
+  member: Member,
+  extent: Extent,
+  known: Traits,
+  part_at: fn(Size) -> Part? fails E,
+  visit: fn(Member?),
+) {
+  block = member.part.block
+  known.each_join(block, side => {
+    at = member.at.plus(side.offset())
+    if extent.has(at)
+        and part_at(extent.index(at)) is some(part)
+        and part.block.kind == block.kind
+        and known.joins(part.block, side.opposite()) {
+      visit(Member { at, part })
+    } else {
+      visit(none)
+    }
+  })
 }

@@ -1,7 +1,14 @@
 import random
-import ./geometry { Extent, Step }
+import system { Disk, FakeDisk, Fs }
+import unix { FileControl, FileInfo }
+import ./geometry { Extent, Orientation, Point, Step }
+import ./grid { Grid }
+import ./grid_file
+import ./listing { Entry }
 import ./model { Model }
 import ./samples { demo_table, village }
+
+with Fs, Disk, FileInfo, FileControl = FakeDisk.new()
 
 data Scene {
   building: Grid,
@@ -10,6 +17,7 @@ data Scene {
   steps: List<Step>,
   at: Point,
   over: Set<u8>,
+  sizes: Sizes = Sizes {},
 }
 
 // The building may be wider than a vector, and may hang over any side of the map.
@@ -32,14 +40,26 @@ fn scene(seed: u64) -> Scene {
     steps,
     at: Point { x: rng.below(12) - 4, y: rng.below(3) - 1, z: rng.below(4) - 1 },
     over,
+    sizes: if rng.below(8) == 0 { Sizes {} } else { samples.any_sizes(rng.next()) },
   }
 }
 
-fn Scene.pasted(self) -> (Grid, List<Entry>) {
-  var map = @map
+fn Scene.inputs(self) -> Inputs {
+  Inputs {
+    building: samples.on_disk("building", @building),
+    mask: @mask.map(mask => samples.on_disk("mask", mask)),
+    map: samples.on_disk("map", @map),
+  }
+}
+
+fn Scene.save(self, inputs: Inputs) -> Listing {
   request = Request { orientation: Orientation.of(@steps), at: @at, over: @over }
-  entries = paste(@building, @mask, edit map, request, demo_table())
-  (map, entries)
+  draft.save("new", inputs.map.size(), out => paste(inputs, out, request, demo_table(), @sizes))
+}
+
+fn Scene.pasted(self) -> (Grid, List<Entry>) {
+  listed = @save(@inputs())
+  (grid_file.open("new").read_all(), listed.entries())
 }
 
 fn Scene.expect_plain_result(self) {

@@ -21,7 +21,11 @@ pub fn on_disk(name: Str, cells: Grid) -> GridFile {
 // Small enough to put seams anywhere in a small grid.
 pub fn any_sizes(seed: u64) -> Sizes {
   var rng = random.new(seed)
-  Sizes { batch_cells: 1 + rng.below(400), piece_bytes: 1 + rng.below(200) }
+  Sizes {
+    batch_cells: 1 + rng.below(400),
+    piece_bytes: 1 + rng.below(200),
+    page_cells: 1 + rng.below(300),
+  }
 }
 
 // Any byte may be anywhere.

@@ -8,4 +8,6 @@ pub data Sizes {
   batch_cells: Amount = 256 * 1024,
   // A file is read in pieces that stay in a core's cache until they've been used.
   piece_bytes: Amount = 128 * 1024,
+  // The map is searched for objects in pages of this many cells.
+  page_cells: Amount = 128 * 1024,
 }

@@ -1,5 +1,6 @@
-// What the table says of each block in a grid that has been turned, packed into a byte. It's 0 for
-// an ordinary block, so vector code can pick out the few that need a closer look.
+// What the table says of each block that has been moved by a turn, and still has its old code,
+// packed into a byte. It's 0 for an ordinary block, so vector code can pick out the few that need a
+// closer look.
 import masks
 import ./directions { Directions }
 import ./geometry { Orientation, Side }
@@ -9,7 +10,8 @@ import ./lookup { Lookup, each_bit }
 // Why a block's code couldn't be rewritten.
 pub type Flaw = no_mirror | unknown_code
 
-// The low six bits are the sides that the block joins.
+// One for each side that the block joins.
+const join_bits: u8 = 0b11_1111
 const no_mirror_bit: u8 = 1 << 6
 const unknown_code_bit: u8 = 1 << 7
 
@@ -29,6 +31,10 @@ fn change(block: Block, table: Directions, orientation: Orientation) -> u8 {
   if not table.has_codes(block.kind) { return 0 }
   code = table.oriented_code(block, orientation) else return flawed_bit
   u8(code ^ block.code())
+}
+
+pub fn Traits.recoded(self, block: Block) -> Block {
+  Block { ..block, state: block.state ^ (@changes.one(block) & 15) }
 }
 
 // Rewrites each direction code, and calls `flawed` with each position whose code has no new form.
@@ -55,14 +61,9 @@ pub simd fn Traits.recode(self, kinds: [u8], edit states: [u8], flawed: fn(Int, 
 fn packed(block: Block, table: Directions, orientation: Orientation) -> u8 {
   if not table.has_codes(block.kind) { return 0 }
   meaning = table.meaning(block) else return unknown_code_bit
-
-  // A block with no mirrored form kept its old code, though its neighbors have moved around it.
-  kept_code = table.oriented_code(block, orientation) is none
-  var bits = if kept_code { no_mirror_bit } else { 0 }
+  var bits = if table.oriented_code(block, orientation) is none { no_mirror_bit } else { 0 }
   for side in Side.all {
-    if meaning.joins(side) {
-      bits |= side_bit(if kept_code { orientation.side(side) } else { side })
-    }
+    if meaning.joins(side) { bits |= side_bit(orientation.side(side)) }
   }
 
   bits
@@ -74,6 +75,15 @@ pub fn Traits.joins(self, block: Block, side: Side) -> Bool {
   (@bytes.one(block) & side_bit(side)) != 0
 }
 
+// Visits the sides that the block joins, in the order of `Side.all`.
+pub inline fn Traits.each_join<E>(self, block: Block, visit: fn(Side) fails E) {
+  var rest = u64(@bytes.one(block) & join_bits)
+  while rest != 0 {
+    visit(Side.all[masks.first_set_bit(rest)])
+    rest = masks.clear_first_set_bit(rest)
+  }
+}
+
 pub fn Traits.flaw(self, block: Block) -> Flaw? {
   bits = @bytes.one(block)
   if (bits & no_mirror_bit) != 0 { return :no_mirror }
@@ -81,9 +91,7 @@ pub fn Traits.flaw(self, block: Block) -> Flaw? {
   none
 }
 
-pub fn Traits.is_joined(self, block: Block) -> Bool {
-  (@bytes.one(block) & ~(no_mirror_bit | unknown_code_bit)) != 0
-}
+pub fn Traits.is_joined(self, block: Block) -> Bool { (@bytes.one(block) & join_bits) != 0 }
 
 // Whether any of the kind's codes is a part of an object.
 pub fn Traits.may_be_joined(self, kind: u8) -> Bool {

@@ -2,6 +2,7 @@ import io
 import system { Disk, FakeDisk, Fs }
 import unix { FileControl, FileInfo }
 import ./geometry { Extent, Step }
+import ./grid { Grid }
 import ./listing { Entry }
 import ./model { Model }
 import ./samples { demo_table, jumble, noise }

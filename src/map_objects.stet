@@ -1,0 +1,81 @@
+// The map's objects that a paste overwrites. An object may reach anywhere in the map, so the pages
+// that it runs into are read as they're needed.
+import ./blend { Run }
+import ./geometry { Point }
+import ./grid { Block }
+import ./grid_file { Window }
+import ./jobs
+import ./listing { Note }
+import ./lookup { KindSet }
+import ./objects { Finder, Member }
+import ./parts { Page, Part, Parts }
+import ./placing { Paste }
+
+pub type MapObjects { known: KnownParts, finder: Finder = Finder.new() }
+type KnownParts { parts: Parts, reader: PageReader }
+
+// Reads the pages that are sure to be needed, on all cores.
+pub fn MapObjects.new(paste: Paste, pages: [Size]) -> MapObjects {
+  from paste
+
+  var parts = Parts.new(paste.sizes.page_cells)
+  read_ahead = jobs.map(
+    pages.size,
+    () => PageReader.new(paste),
+    (edit reader, job) => reader.read(paste, pages[job]),
+  )
+  for page in take read_ahead { parts.add(page) }
+  MapObjects { known: KnownParts { parts, reader: PageReader.new(paste) } }
+}
+
+// If the map's block at `at` is a part of an object that's still there, lists all of it as removed.
+pub fn MapObjects.remove(edit self, paste: Paste, at: Point, edit notes: List<Note>) {
+  extent = paste.map().extent
+  part = @known.find(paste, extent.index(at)) else return
+  edit known = @known
+  if @finder.find(Member { at, part }, extent, paste.map_traits, cell => known.find(paste, cell)) {
+    for member in @finder.members {
+      notes.push(Note { cell: member.part.cell, reason: :removed, block: member.part.block })
+    }
+  }
+}
+
+fn KnownParts.find(edit self, paste: Paste, cell: Size) -> Part? {
+  page = @parts.page_of(cell)
+  if not @parts.has_page(page) { @parts.add(@reader.read(paste, page)) }
+  @parts.find(cell)
+}
+
+type PageReader { kinds: Window, states: Window, picked: List<Int> = [] }
+
+fn PageReader.new(paste: Paste) -> PageReader {
+  PageReader {
+    kinds: paste.map().window(paste.sizes.piece_bytes),
+    states: paste.map().window(paste.sizes.piece_bytes),
+  }
+}
+
+fn PageReader.read(edit self, paste: Paste, number: Size) -> Page {
+  extent = paste.map().extent
+  area = extent.area()
+  var cell: Size = number * paste.sizes.page_cells
+  end = min(cell + paste.sizes.page_cells, area * extent.height)
+  var page = Page.new(cell)
+  while cell < end {
+    size = min(end - cell, area - cell % area)
+    offset = grid.kind_offset(extent, extent.point(cell))
+    edit kinds = @kinds.read(offset, size)
+    edit states = @states.read(offset + area, size)
+    @picked.clear()
+    run = Run { kinds, states, mask: kinds }
+    blend.pick_out(run, kinds, paste.map_traits.bytes, KindSet.all(), edit @picked)
+    for at in @picked {
+      block = Block { kind: kinds[at], state: states[at] }
+      if paste.map_traits.is_joined(block) { page.add(cell + at, block, :fits) }
+    }
+
+    cell += size
+  }
+
+  page
+}

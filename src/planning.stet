@@ -1,0 +1,174 @@
+// Settles what the survey found, and so decides all that a paste leaves out, removes and lists.
+// Most objects are plainly whole and fit, so only the rest are followed one at a time.
+import parallel
+import ./listing { Note, Reason }
+import ./map_objects { MapObjects }
+import ./objects { Finder, Member }
+import ./parts { Page, Part, Parts }
+import ./placing { Paste }
+import ./slab
+import ./survey { Findings }
+import ./traits { Traits }
+import ./geometry { Extent }
+import ./grid
+
+pub data Plan {
+  // The list, in two halves, each with a List for each batch of the building's layers. An object's
+  // notes are all in the batch where it starts.
+  inside: List<List<Note>> = [],
+  outside: List<List<Note>> = [],
+
+  // The building's cells that are left out with their objects, in order.
+  parts_left_out: List<Size> = [],
+
+  // Where the map's file has the kind of each block that's removed, in order.
+  removed: List<Size> = [],
+}
+
+pub fn plan(paste: Paste, take findings: List<Findings>) -> Plan {
+  var building = Parts.new(slab.batch_height(paste.extent, paste.sizes) * paste.extent.area())
+  var blocked = List<List<Note>>(), inside = List<List<Note>>(), outside = List<List<Note>>()
+  var starts = Starts {}, map_pages = Set<Size>()
+  for found in take findings {
+    building.add(take found.parts)
+    blocked.push(take found.blocked_parts)
+    inside.push(take found.inside)
+    outside.push(take found.outside)
+    starts.inside.extend(found.covering)
+    map_pages.extend(found.map_pages)
+  }
+
+  starts.add_troubled_objects(paste, building)
+  var settler = Settler { building, blocked, map: MapObjects.new(paste, map_pages.keys()) }
+  settler.settle_among(paste, starts.inside, edit inside)
+  settler.settle_among(paste, starts.outside, edit outside)
+
+  var parts_left_out = take settler.left_out, removed = List<Size>()
+  map = paste.map().extent
+  for notes in inside {
+    for note in notes {
+      if note.reason is :removed { removed.push(grid.kind_offset(map, map.point(note.cell))) }
+    }
+  }
+
+  parts_left_out.sort_by_int(cell => cell)
+  removed.sort_by_int(offset => offset)
+  Plan { inside, outside, parts_left_out, removed }
+}
+
+// The cells that have to be settled one at a time. An object is settled at its first wanted cell
+// that's inside the map, or if it has none, at its first wanted cell.
+type Starts { inside: List<Size> = [], outside: List<Size> = [] }
+
+fn Starts.add_troubled_objects(edit self, paste: Paste, building: Parts) {
+  var finder = Finder.new()
+  extent = paste.extent
+  known = paste.traits
+  for cells in parallel.map(building.pages, page => troubled_parts(page, building, extent, known)) {
+    for cell in cells {
+      part = building.find(cell) else panic("it was found among the parts")
+      start = Member { at: paste.extent.point(cell), part }
+      if not finder.find(start, paste.extent, paste.traits, at => building.find(at)) { continue }
+      var first = (not paste.overlap.has(start.at), cell)
+      for member in finder.members {
+        rank = (not paste.overlap.has(member.at), member.part.cell)
+        if member.part.fate.is_wanted and rank < first { first = rank }
+      }
+
+      if first.0 { @outside.push(first.1) } else { @inside.push(first.1) }
+    }
+  }
+
+  @inside.sort_by_int(cell => cell)
+  @outside.sort_by_int(cell => cell)
+}
+
+// Unless an object has one of these, it's either all masked out, or can simply be copied.
+fn troubled_parts(page: Page?, building: Parts, extent: Extent, known: Traits) -> List<Size> {
+  var cells = List<Size>()
+  (page else panic("the survey makes every page")).each(part => {
+    if not part.fate.is_wanted { return }
+    var is_troubled = part.fate is not :fits
+    objects.each_partner(
+      Member { at: extent.point(part.cell), part },
+      extent,
+      known,
+      cell => building.find(cell),
+      answer => if not (answer is some(partner) and partner.part.fate.is_wanted) {
+        is_troubled = true
+      },
+    )
+
+    if is_troubled { cells.push(part.cell) }
+  })
+
+  cells
+}
+
+// `blocked` has a List for each of the building's pages.
+type Settler {
+  building: Parts,
+  blocked: List<List<Note>>,
+  map: MapObjects,
+  finder: Finder = Finder.new(),
+  left_out: List<Size> = [],
+}
+
+// Settles each of `starts`, and puts its notes in their place among those of single cells.
+fn Settler.settle_among(edit self, paste: Paste, starts: [Size], edit batches: [List<Note>]) {
+  for in_batch in starts.chunks_by(cell => cell / @building.page_cells) {
+    edit notes = batches[@building.page_of(in_batch[0])]
+    singles = replace(edit notes, [])
+    var done: Size = 0
+    for start in in_batch {
+      while done < singles.size and singles[done].cell < start {
+        notes.push(singles[done])
+        done += 1
+      }
+
+      @settle(paste, start, edit notes)
+    }
+
+    notes.extend(singles[done..])
+  }
+}
+
+// Makes room for the whole of the object that starts at `cell`, or lists all its wanted cells.
+fn Settler.settle(edit self, paste: Paste, cell: Size, edit notes: List<Note>) {
+  at = paste.extent.point(cell)
+  part = @building.find(cell) else return @map.remove(paste, at.plus(paste.at), edit notes)
+  building = @building
+  if not @finder.find(
+    Member { at, part },
+    paste.extent,
+    paste.traits,
+    next => building.find(next),
+  ) {
+    panic("an object has only one start")
+  }
+
+  if @finder.is_whole and @finder.members.all(member => member.part.fate is :fits | :covers) {
+    for member in @finder.members {
+      if member.part.fate is :covers { @map.remove(paste, member.at.plus(paste.at), edit notes) }
+    }
+
+    return
+  }
+
+  for member in @finder.members {
+    if not member.part.fate.is_wanted { continue }
+    notes.push(@note_for(paste, member.part))
+    @left_out.push(member.part.cell)
+  }
+}
+
+// For a part of the last object that was found.
+fn Settler.note_for(self, paste: Paste, part: Part) -> Note {
+  if part.fate is :blocked {
+    notes = @blocked[@building.page_of(part.cell)]
+    return notes[notes.partition_point(note => note.cell < part.cell)]
+  }
+
+  reason: Reason = if @finder.is_whole { :partner } else { :broken }
+  Note { cell: part.cell, reason, block: paste.traits.recoded(part.block) }
+}
