@@ -56,6 +56,13 @@ pub fn encode_header(extent: Extent) -> List<u8> {
 // Where a layer starts in the file.
 pub fn layer_offset(extent: Extent, y: Size) -> Size { header_size + 2 * y * extent.area() }
 
+// The layer that a byte of the file is in.
+pub fn layer_at(extent: Extent, offset: Size) -> Size {
+  require offset >= header_size
+
+  (offset - header_size) / (2 * extent.area())
+}
+
 // Where the file has a cell's kind. Its state is one layer's area further on.
 pub fn kind_offset(extent: Extent, point: Point) -> Size {
   require extent.has(point)

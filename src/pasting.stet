@@ -6,7 +6,6 @@ import ./listing { Listing }
 import ./placing { Inputs, Paste, Request }
 import ./planning
 import ./sizes { Sizes }
-import ./slab
 import ./stamping
 import ./survey
 
@@ -20,17 +19,12 @@ pub fn paste(
   sizes: Sizes = Sizes {},
 ) -> Listing {
   job = Paste.new(inputs, request, table, sizes)
+
+  // The layers under the building go first, so that the disk has work to do during the survey.
+  // Those over it go last, since they're mostly air, which can be read while the disk catches up.
+  stamping.copy_layers_below(job, out)
   plan = planning.plan(job, survey.survey(job))
-
-  var bytes = List.filled(inputs.map.size(), u8(0)), turned = job.new_layers()
-  inputs.map.read(0, edit bytes)
-  stamping.clear_removed(job, plan, 0, edit bytes)
-  for layers in job.overlap.y.pieces(slab.batch_height(job.extent, sizes)) {
-    stamping.prepare(job, plan, layers, edit turned)
-    stamping.stamp(job, turned, 0, edit bytes)
-  }
-
-  out.write(0, bytes)
+  stamping.copy_the_rest(job, plan, out)
 
   inputs.building.check_unchanged()
   if inputs.mask is some(mask) { mask.check_unchanged() }

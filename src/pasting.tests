@@ -1,3 +1,4 @@
+import io
 import random
 import system { Disk, FakeDisk, Fs }
 import unix { FileControl, FileInfo }
@@ -122,14 +123,19 @@ test "any part of an object in the new map was a stray part in the old one" (see
   }
 }
 
-test "a long object is pasted whole or not at all" {
-  extent = Extent { width: 1, height: 50_000, depth: 1 }
-  var pillar = samples.empty(extent)
+fn pillar_grid(extent: Extent) -> Grid {
+  var cells = samples.empty(extent)
   for at in samples.points(extent) {
-    state: u8 = if at.y == 0 { 0 } else if at.y < extent.height - 1 { 1 } else { 2 }
-    pillar.put(at, grid.Block { kind: 155, state })
+    state: u8 = if at.y == 0 { 16 } else if at.y < extent.height - 1 { 17 } else { 18 }
+    cells.put(at, grid.Block { kind: 155, state })
   }
 
+  cells
+}
+
+test "a long object is pasted whole or not at all" {
+  extent = Extent { width: 1, height: 50_000, depth: 1 }
+  pillar = pillar_grid(extent)
   fits = Scene {
     building: pillar,
     map: samples.empty(extent),
@@ -142,4 +148,40 @@ test "a long object is pasted whole or not at all" {
   (map, entries) = Scene { ..fits, at: Point { x: 0, y: 1, z: 0 } }.pasted()
   expect map == fits.map
   expect entries.count(entry => entry.reason is :partner) == extent.height - 1
+}
+
+test "a map's object goes whole, however far it reaches below and above the building" (seed: u64) {
+  tall = Scene {
+    building: Grid.new(Extent { width: 1, height: 1, depth: 1 }, [1, 0]),
+    map: pillar_grid(Extent { width: 1, height: 400, depth: 1 }),
+    steps: [],
+    at: Point { x: 0, y: Int(seed % 400), z: 0 },
+    over: Set.of([155]),
+    sizes: samples.any_sizes(seed),
+  }
+
+  var expected = samples.empty(tall.map.extent)
+  expected.put(tall.at, grid.Block { kind: 1 })
+  (map, entries) = tall.pasted()
+  expect map == expected
+  expect entries.size == 400 and entries.all(entry => entry.reason is :removed)
+}
+
+test "a small building in a wide map matches the plain version" (seed: u64) {
+  Scene {
+    ..scene(seed),
+    building: village(Extent { width: 3, height: 2, depth: 2 }, seed),
+    mask: none,
+    map: village(Extent { width: 20, height: 3, depth: 9 }, seed),
+  }.expect_plain_result()
+}
+
+test "nothing is saved if an input changes during the paste" {
+  before = scene(1)
+  masked = Scene { ..before, mask: before.building }
+  inputs = masked.inputs()
+  file = io.open_to_write("./{each("building", "mask", "map")}")
+  file.resize(file.size() + each(-1, 1))
+  expect masked.save(inputs) fails io.Error { reason: :changed, .. }
+  expect io.list_names(".") == ["building", "map", "mask"]
 }

@@ -23,6 +23,7 @@ pub fn any_sizes(seed: u64) -> Sizes {
   var rng = random.new(seed)
   Sizes {
     batch_cells: 1 + rng.below(400),
+    job_bytes: 1 + rng.below(2000),
     piece_bytes: 1 + rng.below(200),
     page_cells: 1 + rng.below(300),
   }

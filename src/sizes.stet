@@ -6,6 +6,8 @@ pub type Amount = Int where 1 <= it <= 1 << 32
 pub data Sizes {
   // A core turns this many of a building's cells at a time, in whole layers.
   batch_cells: Amount = 256 * 1024,
+  // A core copies about this much of the map at a time.
+  job_bytes: Amount = 4 * 1024 * 1024,
   // A file is read in pieces that stay in a core's cache until they've been used.
   piece_bytes: Amount = 128 * 1024,
   // The map is searched for objects in pages of this many cells.

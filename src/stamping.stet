@@ -1,12 +1,91 @@
-// The second pass of a paste, which carries out the plan on the bytes of the map's file.
+// Copies the map's file a piece at a time, on all cores, and carries out a paste's plan on the way.
 import ./blend
+import ./draft { Draft }
 import ./geometry { Point, Span }
+import ./grid
+import ./jobs
 import ./placing { Layers, Paste }
 import ./planning { Plan }
 import ./slab
 
+// One core's job. `layers` is those of the building that fall in these bytes of the file.
+data Stretch { bytes: Span, layers: Span = Span { from: 0, to: 0 }, is_written: Bool = false }
+
+// This includes the header.
+pub fn copy_layers_below(paste: Paste, out: Draft) {
+  copy_stretches(paste, Plan {}, stretches_below(paste), out)
+}
+
+pub fn copy_the_rest(paste: Paste, plan: Plan, out: Draft) {
+  // An object that's removed may reach down into what has been written already.
+  var stretches = stretches_below(paste)
+    .filter(stretch => removes_any(paste, plan, stretch.bytes))
+    .map(stretch => Stretch { ..stretch, is_written: true })
+  stretches.append(stretches_beside(paste))
+  above = Span { from: layer_offset(paste, paste.overlap.y.to), to: paste.map().size() }
+  stretches.append(plain_stretches(paste, above))
+  copy_stretches(paste, plan, stretches, out)
+}
+
+// Where the map's file has the layer that this one of the building lands in. A building that misses
+// the map counts as being over it.
+fn layer_offset(paste: Paste, y: Size) -> Size {
+  if paste.overlap.y.size() == 0 { return paste.map().size() }
+  grid.layer_offset(paste.map().extent, y + paste.at.y)
+}
+
+fn plain_stretches(paste: Paste, bytes: Span) -> List<Stretch> {
+  bytes.pieces(paste.sizes.job_bytes).map(piece => Stretch { bytes: piece })
+}
+
+fn stretches_below(paste: Paste) -> List<Stretch> {
+  plain_stretches(paste, Span { from: 0, to: layer_offset(paste, paste.overlap.y.from) })
+}
+
+// A large layer of the map is shared among cores only if that's worth each of them turning the
+// building's layer for itself. This is how many times larger a share has to be.
+const least_share = 16
+
+fn stretches_beside(paste: Paste) -> List<Stretch> {
+  layer_bytes = 2 * paste.map().extent.area()
+  height =
+    (paste.sizes.job_bytes / layer_bytes).clamp(1, slab.batch_height(paste.extent, paste.sizes))
+  share = max(paste.sizes.job_bytes, least_share * paste.extent.area())
+  paste.overlap.y.pieces(height).flat_map(layers => {
+    bytes = Span { from: layer_offset(paste, layers.from), to: layer_offset(paste, layers.to) }
+    bytes.pieces(share).map(piece => Stretch { bytes: piece, layers })
+  })
+}
+
+type Buffers { turned: Layers, piece: List<u8> = [] }
+
+fn copy_stretches(paste: Paste, plan: Plan, stretches: [Stretch], out: Draft) {
+  _ = jobs.map(
+    stretches.size,
+    () => Buffers { turned: paste.new_layers() },
+    (edit buffers, job) => buffers.copy_stretch(paste, plan, stretches[job], out),
+  )
+}
+
+fn Buffers.copy_stretch(edit self, paste: Paste, plan: Plan, stretch: Stretch, out: Draft) {
+  if stretch.layers.size() > 0 { prepare(paste, plan, stretch.layers, edit @turned) }
+  step = paste.sizes.piece_bytes
+  var at = stretch.bytes.from
+  while at < stretch.bytes.to {
+    // Pieces end where the system's pages do.
+    size = min(step - at % step, stretch.bytes.to - at)
+    @piece.grow_to(size, 0)
+    edit piece = @piece[..size]
+    paste.map().read(at, edit piece)
+    clear_removed(paste, plan, at, edit piece)
+    if stretch.layers.size() > 0 { stamp(paste, @turned, at, edit piece) }
+    if stretch.is_written { out.overwrite(at, piece) } else { out.write(at, piece) }
+    at += size
+  }
+}
+
 // Loads these layers of the building, so that just the cells that are to be pasted are wanted.
-pub fn prepare(paste: Paste, plan: Plan, layers: Span, edit turned: Layers) {
+fn prepare(paste: Paste, plan: Plan, layers: Span, edit turned: Layers) {
   turned.load(layers)
   turned.building.recode(paste.traits, (_, _) => {})
   height = slab.batch_height(paste.extent, paste.sizes)
@@ -26,8 +105,14 @@ fn between(sorted: [Size], from: Int, to: Int) -> [Size] {
   sorted[sorted.partition_point(each => each < from)..sorted.partition_point(each => each < to)]
 }
 
+fn removes_any(paste: Paste, plan: Plan, bytes: Span) -> Bool {
+  [0, paste.map().extent.area()].any(
+    shift => not between(plan.removed, bytes.from - shift, bytes.to - shift).is_empty()
+  )
+}
+
 // `piece` is the bytes of the map's file from `at` on.
-pub fn clear_removed(paste: Paste, plan: Plan, at: Size, edit piece: [u8]) {
+fn clear_removed(paste: Paste, plan: Plan, at: Size, edit piece: [u8]) {
   for shift in [0, paste.map().extent.area()] {
     for offset in between(plan.removed, at - shift, at - shift + piece.size) {
       piece[offset + shift - at] = 0
@@ -36,11 +121,12 @@ pub fn clear_removed(paste: Paste, plan: Plan, at: Size, edit piece: [u8]) {
 }
 
 // Copies the wanted cells of `turned` that fall in `piece`, which may begin and end anywhere.
-pub fn stamp(paste: Paste, turned: Layers, at: Size, edit piece: [u8]) {
+fn stamp(paste: Paste, turned: Layers, at: Size, edit piece: [u8]) {
   map = paste.map().extent
   xs = paste.overlap.x
   zs = paste.overlap.z
-  for y in turned.building.layers.from..turned.building.layers.to {
+  for map_y in grid.layer_at(map, at)..=grid.layer_at(map, at + piece.size - 1) {
+    y = map_y - paste.at.y
     corner = paste.offset_under(Point { x: xs.from, y, z: zs.from }) - at
     for plane in 0..2 {
       // Where the plane's first row starts, counting from the start of the piece.
