@@ -2,7 +2,6 @@
 import ./directions { Directions }
 import ./geometry { Extent, Point }
 import ./grid { Block }
-import ./sketch { cell_text }
 import ./traits { Flaw }
 
 pub type Reason =
@@ -37,12 +36,16 @@ pub fn Listing.entry(self, note: Note) -> Entry {
   Entry { reason: note.reason, at, block: note.block }
 }
 
-pub fn Listing.entries(self) -> List<Entry> {
-  @notes.flat_map(notes => notes.map(note => @entry(note)))
+// What it takes to write a block of each kind, looked up once and not for each line.
+type Names { names: List<Text>, has_codes: List<Bool> }
+
+fn Names.add(self, block: Block, edit text: Text) {
+  text.add(@names[block.kind])
+  if block.state != 0 or @has_codes[block.kind] { text.add(":{block.state}") }
 }
 
-pub fn Entry.line(self, table: Directions) -> Text {
-  word = match @reason {
+fn Entry.add_line(self, names: Names, edit text: Text) {
+  word: Str = match @reason {
     :flawed(:no_mirror) => "no-mirror"
     :flawed(:unknown_code) => "unknown-code"
     :collision(_) => "collision"
@@ -52,8 +55,31 @@ pub fn Entry.line(self, table: Directions) -> Text {
     :removed => "removed"
   }
 
-  var line = "{word} {@at} {cell_text(@block, table)}"
-  if @reason is :collision(in_the_way) { line.add(" {cell_text(in_the_way, table)}") }
-  line.push('\n')
-  line
+  text.add("{word} {@at.x},{@at.y},{@at.z} ")
+  names.add(@block, edit text)
+  if @reason is :collision(in_the_way) {
+    text.push(' ')
+    names.add(in_the_way, edit text)
+  }
+
+  text.push('\n')
+}
+
+const lines_at_once = 2048
+
+// Passes on the list's text, many lines at a time.
+pub fn Listing.write<E>(self, table: Directions, add: fn([u8]) fails E) {
+  names = Names {
+    names: List.filled_by(256, kind => table.name(u8(kind))),
+    has_codes: List.filled_by(256, kind => table.has_codes(u8(kind))),
+  }
+
+  var text = ""
+  for notes in @notes {
+    for chunk in notes.chunks(lines_at_once) {
+      text.clear()
+      for note in chunk { @entry(note).add_line(names, edit text) }
+      add(text)
+    }
+  }
 }

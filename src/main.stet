@@ -5,7 +5,6 @@ import system
 import ./directions { Directions }
 import ./files
 import ./geometry { Orientation, Point, Step }
-import ./listing { Entry }
 import ./pasting
 import ./placing { Inputs, Request }
 import ./sketch
@@ -78,10 +77,6 @@ fn find_kinds(words: [Text], table: Directions) -> Set<u8> {
   kinds
 }
 
-fn print_entries(entries: [Entry], table: Directions) {
-  io.with_stdout(add => for entry in entries { add(entry.line(table)) })
-}
-
 fn run_paste(
   building_file: cli.File,
   map_file: cli.File,
@@ -104,7 +99,7 @@ fn run_paste(
     pasting.paste(grids, out, request, table)
   })
 
-  print_entries(listed.entries(), table)
+  io.with_stdout(add => listed.write(table, add))
 }
 
 fn run_turn(file: cli.File, options: Turn, table: Directions, table_file: cli.File) {
@@ -113,7 +108,7 @@ fn run_turn(file: cli.File, options: Turn, table: Directions, table_file: cli.Fi
     turning.write_turned(building, out, Orientation.of(options.steps), table)
   })
 
-  print_entries(listed.entries(), table)
+  io.with_stdout(add => listed.write(table, add))
 }
 
 fn run(options: Options) {

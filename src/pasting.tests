@@ -60,7 +60,7 @@ fn Scene.save(self, inputs: Inputs) -> Listing {
 
 fn Scene.pasted(self) -> (Grid, List<Entry>) {
   listed = @save(@inputs())
-  (grid_file.open("new").read_all(), listed.entries())
+  (grid_file.open("new").read_all(), samples.entries(listed))
 }
 
 fn Scene.expect_plain_result(self) {

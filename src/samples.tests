@@ -5,6 +5,7 @@ import ./directions { Directions }
 import ./geometry { Extent, Point }
 import ./grid { Block, Grid }
 import ./grid_file { GridFile }
+import ./listing { Entry, Listing }
 import ./sizes { Sizes }
 
 pub const table_text: Str = embed "../demo/blocks.table"
@@ -16,6 +17,10 @@ pub fn demo_table() -> Directions {
 pub fn on_disk(name: Str, cells: Grid) -> GridFile {
   io.save("./{name}", concat([grid.encode_header(cells.extent), cells.bytes]), durable: false)
   grid_file.open("./{name}")
+}
+
+pub fn entries(listed: Listing) -> List<Entry> {
+  listed.notes.flat_map(notes => notes.map(note => listed.entry(note)))
 }
 
 // Small enough to put seams anywhere in a small grid.

@@ -20,7 +20,7 @@ fn turned(cells: Grid, steps: [Step], sizes: Sizes) -> (Grid, List<Entry>) {
     write_turned(building, out, Orientation.of(steps), demo_table(), sizes)
   })
 
-  (grid_file.open("new").read_all(), listed.entries())
+  (grid_file.open("new").read_all(), samples.entries(listed))
 }
 
 fn after(cells: Grid, steps: [Step]) -> Grid { turned(cells, steps, Sizes {}).0 }
