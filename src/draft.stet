@@ -51,14 +51,18 @@ fn check_replaceable(path: Path) {
   io.save_with(path, _ => fail Abandoned {}) catch Abandoned(_) {}
 }
 
-const flush_pause = 2ms
+const flush_interval = 2ms
 
 // Keeps the disk busy, so that the last sync has little left to do. A flush is never abandoned, or
 // the last sync could take its answer for its own.
 fn keep_flushing(file: io.File) {
-  while tasks.sleep(flush_pause) is :woke {
+  var pause = flush_interval
+  while tasks.sleep(pause) is :woke {
+    started = Clock.monotonic()
+
     // After a failure here, every later write and sync of the file fails too, and reports it.
     tasks.uncanceled(forever, () => file.sync()) catch _ {}
+    pause = max(flush_interval - (Clock.monotonic() - started), 0s)
   }
 }
 
@@ -72,8 +76,8 @@ fn publish(file: io.File) {
   }
 }
 
-// Smaller holes would split the disk's writes into too many pieces.
-const hole_size = 32 * 1024
+// A hole splits a write to the disk in two, which costs about as much as writing 64 KB.
+const hole_size = 128 * 1024
 
 // Writes to a part of the file that hasn't been written yet, so zeros can be skipped.
 pub fn Draft.write(self, at: Size, bytes: [u8]) {

@@ -54,7 +54,7 @@ test "a flush that fails fails the save" {
 test "a power cut keeps what was written after the last flush" {
   save("map", 2, draft => {
     draft.write(0, "a")
-    _ = tasks.sleep(flush_pause)
+    _ = tasks.sleep(flush_interval)
     draft.write(1, "b")
   })
 

@@ -1,15 +1,13 @@
 // Settles what the survey found, and so decides all that a paste leaves out, removes and lists.
 // Most objects are plainly whole and fit, so only the rest are followed one at a time.
-import parallel
+import ./jobs
 import ./listing { Note, Reason }
 import ./map_objects { MapObjects }
 import ./objects { Finder, Member }
-import ./parts { Page, Part, Parts }
+import ./parts { Part, Parts }
 import ./placing { Paste }
 import ./slab
 import ./survey { Findings }
-import ./traits { Traits }
-import ./geometry { Extent }
 import ./grid
 
 pub data Plan {
@@ -62,9 +60,9 @@ type Starts { inside: List<Size> = [], outside: List<Size> = [] }
 
 fn Starts.add_troubled_objects(edit self, paste: Paste, building: Parts) {
   var finder = Finder.new()
-  extent = paste.extent
-  known = paste.traits
-  for cells in parallel.map(building.pages, page => troubled_parts(page, building, extent, known)) {
+  troubled =
+    jobs.map(building.pages.size, () => (), (edit _, page) => troubled_parts(paste, building, page))
+  for cells in troubled {
     for cell in cells {
       part = building.find(cell) else panic("it was found among the parts")
       start = Member { at: paste.extent.point(cell), part }
@@ -84,15 +82,15 @@ fn Starts.add_troubled_objects(edit self, paste: Paste, building: Parts) {
 }
 
 // Unless an object has one of these, it's either all masked out, or can simply be copied.
-fn troubled_parts(page: Page?, building: Parts, extent: Extent, known: Traits) -> List<Size> {
+fn troubled_parts(paste: Paste, building: Parts, page: Size) -> List<Size> {
   var cells = List<Size>()
-  (page else panic("the survey makes every page")).each(part => {
+  (building.pages[page] else panic("the survey makes every page")).each(part => {
     if not part.fate.is_wanted { return }
     var is_troubled = part.fate is not :fits
     objects.each_partner(
-      Member { at: extent.point(part.cell), part },
-      extent,
-      known,
+      Member { at: paste.extent.point(part.cell), part },
+      paste.extent,
+      paste.traits,
       cell => building.find(cell),
       answer => if not (answer is some(partner) and partner.part.fate.is_wanted) {
         is_troubled = true
