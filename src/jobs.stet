@@ -3,28 +3,31 @@
 import cores
 import tasks
 
-type Counter { next: Size = 0 }
+// The jobs that haven't been started.
+type Waiting { from: Size, to: Size }
 
-fn Counter.draw(edit self) -> Size {
-  @next += 1
-  @next - 1
+fn Waiting.draw(edit self, is_from_back: Bool) -> Size? {
+  if @from >= @to { return none }
+  if is_from_back { @to -= 1 } else { @from += 1 }
+  if is_from_back { @to } else { @from - 1 }
 }
 
-locked port Tickets = Counter { draw }
+locked port Tickets = Waiting { draw }
 
-// Starts jobs `0..count` in order, and returns their results in order.
+// Runs jobs `0..count`, and returns their results in order. Half of the cores start from each end.
+// The system lets one core at a time write to a file, so put the jobs that write the most first,
+// and those that mostly read last.
 pub fn map<S, R: Copy + Owned, E: Copy>(
   count: Size,
   new_buffers: concurrent fn() -> S,
   work: concurrent fn(edit S, Size) -> R fails E,
 ) -> List<R> {
   workers = List.filled_by(min(count, cores.count()), worker => worker)
-  var done = with Tickets = Counter {} {
-    cores.map(workers, _ => {
+  var done = with Tickets = Waiting { from: 0, to: count } {
+    cores.map(workers, worker => {
       var buffers = new_buffers(), results = List<(Size, R)>()
       loop {
-        job = Tickets.draw()
-        if job >= count { return results }
+        job = Tickets.draw(worker % 2 == 1) else return results
         results.push((job, work(edit buffers, job)))
 
         // This lets a draft's flushes start. A canceled job ends at its next read.

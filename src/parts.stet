@@ -64,9 +64,17 @@ inline fn Page.find(self, cell: Size) -> Part? {
   group = offset / group_cells
   start = try @starts.get(group)
   place = u32(offset % group_cells)
-  in_group = @packed[start..@end_of(group)]
-  at = in_group.partition_point(packed => (packed >> place_shift) < place)
-  if ((try in_group.get(at)) >> place_shift) == place { @unpack(group, start + at) } else { none }
+  var at = start, size = @end_of(group) - start
+  if size == 0 { return none }
+
+  // A binary search with no branch to guess.
+  while size > 1 {
+    half = size / 2
+    at += half * Int((@packed[at + half] >> place_shift) <= place)
+    size -= half
+  }
+
+  if (@packed[at] >> place_shift) == place { @unpack(group, at) } else { none }
 }
 
 // A grid's pages, by their numbers. Only those that are needed have to be there.

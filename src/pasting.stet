@@ -2,12 +2,13 @@
 // has to be left out or removed, and the second copies the rest.
 import ./directions { Directions }
 import ./draft { Draft }
+import ./jobs
 import ./listing { Listing }
 import ./placing { Inputs, Paste, Request }
-import ./planning
+import ./planning { Plan }
 import ./sizes { Sizes }
-import ./stamping
-import ./survey
+import ./stamping { Copier }
+import ./survey { Findings, Surveyor }
 
 // Writes the new map. Returns the wanted cells that were left out, and the map's objects that were
 // removed.
@@ -19,12 +20,13 @@ pub fn paste(
   sizes: Sizes = Sizes {},
 ) -> Listing {
   job = Paste.new(inputs, request, table, sizes)
-
-  // The layers under the building go first, so that the disk has work to do during the survey.
-  // Those over it go last, since they're mostly air, which can be read while the disk catches up.
-  stamping.copy_layers_below(job, out)
-  plan = planning.plan(job, survey.survey(job))
-  stamping.copy_the_rest(job, plan, out)
+  plan = planning.plan(job, survey_and_copy_below(job, out))
+  stretches = stamping.later_stretches(job, plan)
+  _ = jobs.map(
+    stretches.size,
+    () => Copier.new(job),
+    (edit copier, at) => copier.copy_stretch(job, plan, stretches[at], out),
+  )
 
   inputs.building.check_unchanged()
   if inputs.mask is some(mask) { mask.check_unchanged() }
@@ -32,4 +34,27 @@ pub fn paste(
   var notes = take plan.inside
   notes.append(take plan.outside)
   Listing { notes, building: job.extent, map: inputs.map.extent, at: request.at }
+}
+
+// The layers under the building don't wait for the plan, so the disk has work to do meanwhile.
+fn survey_and_copy_below(job: Paste, out: Draft) -> List<Findings> {
+  below = stamping.stretches_below(job)
+  batches = survey.batches(job)
+  results = jobs.map(
+    below.size + batches.size,
+    () => (Copier.new(job), Surveyor.new(job)),
+    (edit worker, at) => if at < below.size {
+      worker.0.copy_stretch(job, Plan {}, below[at], out)
+      none
+    } else {
+      some(worker.1.survey(job, batches[at - below.size]))
+    },
+  )
+
+  var findings = List<Findings>()
+  for result in take results {
+    if take result is some(found) { findings.push(found) }
+  }
+
+  findings
 }

@@ -1,22 +1,17 @@
-// Copies the map's file a piece at a time, on all cores, and carries out a paste's plan on the way.
+// Copies the map's file a piece at a time, and carries out a paste's plan on the way.
 import ./blend
 import ./draft { Draft }
 import ./geometry { Point, Span }
 import ./grid
-import ./jobs
 import ./placing { Layers, Paste }
 import ./planning { Plan }
 import ./slab
 
 // One core's job. `layers` is those of the building that fall in these bytes of the file.
-data Stretch { bytes: Span, layers: Span = Span { from: 0, to: 0 }, is_written: Bool = false }
+pub data Stretch { bytes: Span, layers: Span = Span { from: 0, to: 0 }, is_written: Bool = false }
 
-// This includes the header.
-pub fn copy_layers_below(paste: Paste, out: Draft) {
-  copy_stretches(paste, Plan {}, stretches_below(paste), out)
-}
-
-pub fn copy_the_rest(paste: Paste, plan: Plan, out: Draft) {
+// What's left to copy once the layers below the building have been.
+pub fn later_stretches(paste: Paste, plan: Plan) -> List<Stretch> {
   // An object that's removed may reach down into what has been written already.
   var stretches = stretches_below(paste)
     .filter(stretch => removes_any(paste, plan, stretch.bytes))
@@ -24,7 +19,7 @@ pub fn copy_the_rest(paste: Paste, plan: Plan, out: Draft) {
   stretches.append(stretches_beside(paste))
   above = Span { from: layer_offset(paste, paste.overlap.y.to), to: paste.map().size() }
   stretches.append(plain_stretches(paste, above))
-  copy_stretches(paste, plan, stretches, out)
+  stretches
 }
 
 // Where the map's file has the layer that this one of the building lands in. A building that misses
@@ -38,7 +33,8 @@ fn plain_stretches(paste: Paste, bytes: Span) -> List<Stretch> {
   bytes.pieces(paste.sizes.job_bytes).map(piece => Stretch { bytes: piece })
 }
 
-fn stretches_below(paste: Paste) -> List<Stretch> {
+// These include the header.
+pub fn stretches_below(paste: Paste) -> List<Stretch> {
   plain_stretches(paste, Span { from: 0, to: layer_offset(paste, paste.overlap.y.from) })
 }
 
@@ -57,17 +53,11 @@ fn stretches_beside(paste: Paste) -> List<Stretch> {
   })
 }
 
-type Buffers { turned: Layers, piece: List<u8> = [] }
+pub type Copier { turned: Layers, piece: List<u8> = [] }
 
-fn copy_stretches(paste: Paste, plan: Plan, stretches: [Stretch], out: Draft) {
-  _ = jobs.map(
-    stretches.size,
-    () => Buffers { turned: paste.new_layers() },
-    (edit buffers, job) => buffers.copy_stretch(paste, plan, stretches[job], out),
-  )
-}
+pub fn Copier.new(paste: Paste) -> Copier { Copier { turned: paste.new_layers() } }
 
-fn Buffers.copy_stretch(edit self, paste: Paste, plan: Plan, stretch: Stretch, out: Draft) {
+pub fn Copier.copy_stretch(edit self, paste: Paste, plan: Plan, stretch: Stretch, out: Draft) {
   if stretch.layers.size() > 0 { prepare(paste, plan, stretch.layers, edit @turned) }
   step = paste.sizes.piece_bytes
   var at = stretch.bytes.from

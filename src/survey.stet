@@ -1,10 +1,9 @@
-// The first pass of a paste, on all cores. It lays the building over the map, and keeps only the
+// The first pass of a paste. It lays the building over the map, and keeps only the
 // few cells that can't simply be copied.
 import ./blend
 import ./geometry { Point, Span }
 import ./grid { Block }
 import ./grid_file { Window }
-import ./jobs
 import ./listing { Note, Reason }
 import ./lookup { KindSet }
 import ./parts { Fate, Page }
@@ -28,20 +27,14 @@ pub data Findings {
   map_pages: List<Size> = [],
 }
 
-pub fn survey(paste: Paste) -> List<Findings> {
-  all_layers = Span { from: 0, to: paste.extent.height }
-  batches = all_layers.pieces(slab.batch_height(paste.extent, paste.sizes))
-  jobs.map(
-    batches.size,
-    () => Surveyor.new(paste),
-    (edit surveyor, job) => surveyor.survey(paste, batches[job]),
-  )
+pub fn batches(paste: Paste) -> List<Span> {
+  Span { from: 0, to: paste.extent.height }.pieces(slab.batch_height(paste.extent, paste.sizes))
 }
 
 // The map's states are only read where something is in the way.
-type Surveyor { layers: Layers, map_kinds: Window, map_states: Window, picked: List<Int> = [] }
+pub type Surveyor { layers: Layers, map_kinds: Window, map_states: Window, picked: List<Int> = [] }
 
-fn Surveyor.new(paste: Paste) -> Surveyor {
+pub fn Surveyor.new(paste: Paste) -> Surveyor {
   Surveyor {
     layers: paste.new_layers(),
     map_kinds: paste.map().window(paste.sizes.piece_bytes),
@@ -49,7 +42,7 @@ fn Surveyor.new(paste: Paste) -> Surveyor {
   }
 }
 
-fn Surveyor.survey(edit self, paste: Paste, batch: Span) -> Findings {
+pub fn Surveyor.survey(edit self, paste: Paste, batch: Span) -> Findings {
   @layers.load(batch)
   var found = Findings { parts: Page.new(batch.from * paste.extent.area()) }
   width = paste.extent.width
