@@ -2,6 +2,7 @@
 import ./directions { Directions }
 import ./geometry { Extent, Point }
 import ./grid { Block }
+import ./jobs
 import ./traits { Flaw }
 
 pub type Reason =
@@ -65,7 +66,8 @@ fn Entry.add_line(self, names: Names, edit text: Text) {
   text.push('\n')
 }
 
-const lines_at_once = 2048
+const lines_in_job = 2048
+const jobs_at_once = 16
 
 // Passes on the list's text, many lines at a time.
 pub fn Listing.write<E>(self, table: Directions, add: fn([u8]) fails E) {
@@ -74,12 +76,17 @@ pub fn Listing.write<E>(self, table: Directions, add: fn([u8]) fails E) {
     has_codes: List.filled_by(256, kind => table.has_codes(u8(kind))),
   }
 
-  var text = ""
-  for notes in @notes {
-    for chunk in notes.chunks(lines_at_once) {
-      text.clear()
-      for note in chunk { @entry(note).add_line(names, edit text) }
-      add(text)
-    }
+  for chunks in @notes.flat_map(notes => notes.chunks(lines_in_job).list()).chunks(jobs_at_once) {
+    texts = jobs.map(
+      chunks.size,
+      () => (),
+      (edit _, job) => {
+        var text = ""
+        for note in chunks[job] { @entry(note).add_line(names, edit text) }
+        text
+      },
+    )
+
+    for text in texts { add(text) }
   }
 }

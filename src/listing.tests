@@ -12,8 +12,8 @@ test "a long list has each block as a grid's text would, in its place" {
   at = Point { x: -3, y: -2_147_483_648, z: 2_147_483_647 }
   table = demo_table()
   var notes = List<Note>(), expected = ""
-  for cell in 0..2 * lines_at_once + 1 {
-    block = Block { kind: u8(cell % 256), state: u8(cell / 256 * 15) }
+  for cell in 0..jobs_at_once * lines_in_job + 2 {
+    block = Block { kind: u8(cell % 256), state: u8(cell / 256 * 15 % 256) }
     other = Block { kind: block.state, state: block.kind }
     notes.push(Note { cell, reason: :collision(other), block })
     place = extent.point(cell).plus(at)

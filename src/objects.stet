@@ -1,7 +1,7 @@
 // Finds objects that span several cells. Two neighbors are parts of one object if they're of the
 // same kind, and each joins the other.
 import bitset { BitSet }
-import ./geometry { Extent, Point }
+import ./geometry { Extent, Point, Side }
 import ./parts { Part }
 import ./traits { Traits }
 
@@ -34,13 +34,19 @@ pub fn Finder.find<E>(
   while done < @members.size {
     member = @members[done]
     done += 1
-    each_partner(member, extent, known, part_at, answer => {
-      if answer is some(partner) {
-        if @seen.add(partner.part.number) { @members.push(partner) }
-      } else {
-        @is_whole = false
-      }
-    })
+    each_partner(
+      member,
+      extent,
+      known,
+      (_, cell) => part_at(cell),
+      answer => {
+        if answer is some(partner) {
+          if @seen.add(partner.part.number) { @members.push(partner) }
+        } else {
+          @is_whole = false
+        }
+      },
+    )
   }
 
   true
@@ -51,14 +57,14 @@ pub inline fn each_partner<E>(
   member: Member,
   extent: Extent,
   known: Traits,
-  part_at: fn(Size) -> Part? fails E,
+  part_at: fn(Side, Size) -> Part? fails E,
   visit: fn(Member?),
 ) {
   block = member.part.block
   known.each_join(block, side => {
     at = member.at.plus(side.offset())
     if extent.has(at)
-        and part_at(extent.index(at)) is some(part)
+        and part_at(side, extent.index(at)) is some(part)
         and part.block.kind == block.kind
         and known.joins(part.block, side.opposite()) {
       visit(Member { at, part })

@@ -14,7 +14,7 @@ pub table Fate | is_wanted: Bool {
 pub data Part { cell: Size, number: Size, block: Block, fate: Fate }
 
 // A part is stored as its place in a group of this many cells, so the search for it is short.
-const group_cells = 2048
+const group_cells = 1024
 
 // From the top bit down: the place in the group, 2 bits of fate, the kind and the state.
 type Packed = u32
@@ -59,36 +59,29 @@ pub fn Page.each(self, visit: fn(Part)) {
   }
 }
 
-inline fn Page.find(self, cell: Size) -> Part? {
+// Looks from position `at` on, and leaves that at the first part that isn't before `cell`.
+inline fn Page.find(self, cell: Size, edit at: Size) -> Part? {
   offset: Size = cell - @first_cell
   group = offset / group_cells
   start = try @starts.get(group)
+  end = @end_of(group)
   place = u32(offset % group_cells)
-  var at = start, size = @end_of(group) - start
-  if size == 0 { return none }
-
-  // A binary search with no branch to guess.
-  while size > 1 {
-    half = size / 2
-    at += half * Int((@packed[at + half] >> place_shift) <= place)
-    size -= half
-  }
-
-  if (@packed[at] >> place_shift) == place { @unpack(group, at) } else { none }
+  at = max(at, start)
+  while at < end and (@packed[at] >> place_shift) < place { at += 1 }
+  if at < end and (@packed[at] >> place_shift) == place { @unpack(group, at) } else { none }
 }
 
 // A grid's pages, by their numbers. Only those that are needed have to be there.
-pub type Parts {
-  pub readonly page_cells: Size,
-  pub readonly pages: List<Page?> = [],
-  count: Size = 0,
-} where page_cells > 0
+pub type Parts { pub readonly page_cells: Size, pages: List<Page?> = [], count: Size = 0 }
+  where page_cells > 0
 
 pub fn Parts.new(page_cells: Size) -> Parts {
   require page_cells > 0
 
   Parts { page_cells }
 }
+
+pub fn Parts.page_count(self) -> Size { @pages.size }
 
 pub fn Parts.page_of(self, cell: Size) -> Size { cell / @page_cells }
 
@@ -102,7 +95,25 @@ pub fn Parts.add(edit self, take page: Page) {
   @count += size
 }
 
+pub inline fn Parts.page(self, number: Size) -> read Page {
+  @pages[number] else panic("a page is added before it's used")
+}
+
 pub inline fn Parts.find(self, cell: Size) -> Part? {
-  page = @pages[@page_of(cell)] else panic("a page is added before it's searched")
-  page.find(cell)
+  var at: Size = 0
+  @page(@page_of(cell)).find(cell, edit at)
+}
+
+// Finds cells that are asked for in order, by going on from where the last one was.
+pub type Sweep { page: Size = 0, page_end: Size = 0, at: Size = 0 }
+
+pub fn Sweep.new() -> Sweep { Sweep {} }
+
+pub inline fn Sweep.find(edit self, parts: Parts, cell: Size) -> Part? {
+  if cell >= @page_end {
+    page = parts.page_of(cell)
+    self = Sweep { page, page_end: (page + 1) * parts.page_cells }
+  }
+
+  parts.page(@page).find(cell, edit @at)
 }

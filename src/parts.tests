@@ -22,10 +22,13 @@ test "just the parts that were added are found, each with a number of its own" (
 
   for cell in 0..3 * page_cells { expect parts.find(cell) == added.get(cell) }
 
-  var visited = List<Part>()
-  for page in parts.pages {
-    if page is some(there) { there.each(part => visited.push(part)) }
+  var sweep = Sweep.new()
+  for cell in 0..3 * page_cells {
+    if rng.below(3) == 0 { expect sweep.find(parts, cell) == added.get(cell) }
   }
+
+  var visited = List<Part>()
+  for number in 0..parts.page_count() { parts.page(number).each(part => visited.push(part)) }
 
   expect visited == added.values().sorted_by(part => part.cell)
 }

@@ -4,7 +4,7 @@ import ./jobs
 import ./listing { Note, Reason }
 import ./map_objects { MapObjects }
 import ./objects { Finder, Member }
-import ./parts { Part, Parts }
+import ./parts { Part, Parts, Sweep }
 import ./placing { Paste }
 import ./slab
 import ./survey { Findings }
@@ -60,8 +60,11 @@ type Starts { inside: List<Size> = [], outside: List<Size> = [] }
 
 fn Starts.add_troubled_objects(edit self, paste: Paste, building: Parts) {
   var finder = Finder.new()
-  troubled =
-    jobs.map(building.pages.size, () => (), (edit _, page) => troubled_parts(paste, building, page))
+  troubled = jobs.map(
+    building.page_count(),
+    () => (),
+    (edit _, page) => troubled_parts(paste, building, page),
+  )
   for cells in troubled {
     for cell in cells {
       part = building.find(cell) else panic("it was found among the parts")
@@ -83,15 +86,16 @@ fn Starts.add_troubled_objects(edit self, paste: Paste, building: Parts) {
 
 // Unless an object has one of these, it's either all masked out, or can simply be copied.
 fn troubled_parts(paste: Paste, building: Parts, page: Size) -> List<Size> {
-  var cells = List<Size>()
-  (building.pages[page] else panic("the survey makes every page")).each(part => {
+  // The parts come in order, and so their neighbors on any one side do too.
+  var cells = List<Size>(), sweeps = [Sweep.new(); 6]
+  building.page(page).each(part => {
     if not part.fate.is_wanted { return }
     var is_troubled = part.fate is not :fits
     objects.each_partner(
       Member { at: paste.extent.point(part.cell), part },
       paste.extent,
       paste.traits,
-      cell => building.find(cell),
+      (side, cell) => sweeps[Int(side)].find(building, cell),
       answer => if not (answer is some(partner) and partner.part.fate.is_wanted) {
         is_troubled = true
       },
