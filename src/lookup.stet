@@ -67,9 +67,10 @@ pub inline fn Lookup.many(self, kinds: [u8], states: [u8]) -> Vector {
 
   var found = [u8(0); 32]
   var waiting = masks.bitmask_x32(k => @active.has(kinds[k]))
-  for _ in 0..max_shuffles {
-    if waiting == 0 { return found }
-    kind = kinds[waiting.trailing_zeros()]
+  for round in 0..max_shuffles {
+    // The rounds go in pairs, since a spare one costs less than a branch that's guessed wrong.
+    if round % 2 == 0 and waiting == 0 { return found }
+    kind = kinds[(waiting | (1 << 31)).trailing_zeros()]
     table = @tables[kind]
     for k in 0..32 {
       found[k] = if kinds[k] == kind { table[states[k] & 15] } else { found[k] }

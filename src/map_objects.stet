@@ -6,7 +6,7 @@ import ./grid { Block }
 import ./grid_file { Window }
 import ./jobs
 import ./listing { Note }
-import ./lookup { KindSet }
+import ./lookup { KindSet, Lookup }
 import ./objects { Finder, Member }
 import ./parts { Page, Part, Parts }
 import ./placing { Paste }
@@ -46,10 +46,14 @@ fn KnownParts.find(edit self, paste: Paste, cell: Size) -> Part? {
   @parts.find(cell)
 }
 
-type PageReader { kinds: Window, states: Window, picked: List<Int> = [] }
+// `removable` marks the parts of objects that may be overwritten.
+type PageReader { removable: Lookup, kinds: Window, states: Window, picked: List<Int> = [] }
 
 fn PageReader.new(paste: Paste) -> PageReader {
   PageReader {
+    removable: Lookup.new(
+      block => if paste.over.has(block.kind) and paste.map_traits.is_joined(block) { 1 } else { 0 }
+    ),
     kinds: paste.map().window(paste.sizes.piece_bytes),
     states: paste.map().window(paste.sizes.piece_bytes),
   }
@@ -68,10 +72,9 @@ fn PageReader.read(edit self, paste: Paste, number: Size) -> Page {
     edit states = @states.read(offset + area, size)
     @picked.clear()
     run = Run { kinds, states, mask: kinds }
-    blend.pick_out(run, kinds, paste.map_traits.bytes, KindSet.all(), edit @picked)
+    blend.pick_out(run, kinds, @removable, KindSet.all(), edit @picked)
     for at in @picked {
-      block = Block { kind: kinds[at], state: states[at] }
-      if paste.map_traits.is_joined(block) { page.add(cell + at, block, :fits) }
+      page.add(cell + at, Block { kind: kinds[at], state: states[at] }, :fits)
     }
 
     cell += size

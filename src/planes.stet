@@ -2,6 +2,7 @@
 import ./geometry { Length, Orientation }
 
 type Vector = [u8; 32]
+type Stride = Int where -(1 << 32) < it < 1 << 32
 
 pub const tile_rows = 32
 
@@ -91,8 +92,8 @@ simd fn transpose_tiles(
 ) {
   require width >= 16, depth >= 32
 
-  load_stride = if orientation.flips_x { -width } else { width }
-  store_stride = if orientation.flips_z { -stride } else { stride }
+  load_stride: Stride = if orientation.flips_x { -width } else { width }
+  store_stride: Stride = if orientation.flips_z { -stride } else { stride }
 
   // Going down a band before going across fills whole cache lines of `to`.
   for band in 0..depth by 128 {
@@ -100,8 +101,8 @@ simd fn transpose_tiles(
       x = min(next_x, width - 16)
       for next_column in band..min(band + 128, depth) by 32 {
         column = min(next_column, depth - 32)
-        load_at = flipped(orientation.flips_x, column, depth) * width + x
-        store_at = flipped(orientation.flips_z, x, width) * stride + column
+        load_at: Size = flipped(orientation.flips_x, column, depth) * width + x
+        store_at: Size = flipped(orientation.flips_z, x, width) * stride + column
         tile = transposed(load_tile(from, load_at, load_stride))
         for row in 0..16 {
           edit target = to[store_at + row * store_stride..][..32]
@@ -113,7 +114,7 @@ simd fn transpose_tiles(
 }
 
 // Rows 0 to 15 go in the low halves of the vectors, and rows 16 to 31 in the high halves.
-inline fn load_tile(from: [u8], at: Int, stride: Int) -> [Vector; 16] {
+inline fn load_tile(from: [u8], at: Size, stride: Stride) -> [Vector; 16] {
   var tile = [[u8(0); 32]; 16]
   for row in 0..16 {
     low = from[at + row * stride..][..16]
