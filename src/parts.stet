@@ -59,16 +59,36 @@ pub fn Page.each(self, visit: fn(Part)) {
   }
 }
 
-// Looks from position `at` on, and leaves that at the first part that isn't before `cell`.
-inline fn Page.find(self, cell: Size, edit at: Size) -> Part? {
+// `search` is given the parts of the cell's group, the position of the first of them, and the least
+// that a part in the cell's place would be packed as. It returns how many of them are less.
+inline fn Page.find(self, cell: Size, search: fn([Packed], Size, Packed) -> Size) -> Part? {
   offset: Size = cell - @first_cell
   group = offset / group_cells
   start = try @starts.get(group)
-  end = @end_of(group)
+  in_group = @packed[start..@end_of(group)]
   place = u32(offset % group_cells)
-  at = max(at, start)
-  while at < end and (@packed[at] >> place_shift) < place { at += 1 }
-  if at < end and (@packed[at] >> place_shift) == place { @unpack(group, at) } else { none }
+  at: Size = if in_group.size == group_cells {
+    place
+  } else {
+    search(in_group, start, place << place_shift)
+  }
+
+  if ((try in_group.get(at)) >> place_shift) == place { @unpack(group, start + at) } else { none }
+}
+
+// Vectors count this many faster than a binary search could guess its branches.
+const few_parts = 32
+
+// Halves the range until it's short enough to count.
+inline fn count_below(sorted: [Packed], key: Packed) -> Size {
+  var from: Size = 0, size = sorted.size
+  while size > few_parts {
+    half = size / 2
+    if sorted[from + half] < key { from += half }
+    size -= half
+  }
+
+  from + sorted[from..][..size].count(packed => packed < key)
 }
 
 // A grid's pages, by their numbers. Only those that are needed have to be there.
@@ -100,8 +120,7 @@ pub inline fn Parts.page(self, number: Size) -> read Page {
 }
 
 pub inline fn Parts.find(self, cell: Size) -> Part? {
-  var at: Size = 0
-  @page(@page_of(cell)).find(cell, edit at)
+  @page(@page_of(cell)).find(cell, (in_group, _, key) => count_below(in_group, key))
 }
 
 // Finds cells that are asked for in order, by going on from where the last one was.
@@ -115,5 +134,10 @@ pub inline fn Sweep.find(edit self, parts: Parts, cell: Size) -> Part? {
     self = Sweep { page, page_end: (page + 1) * parts.page_cells }
   }
 
-  parts.page(@page).find(cell, edit @at)
+  parts.page(@page).find(cell, (in_group, start, key) => {
+    var at = max(@at - start, 0)
+    while at < in_group.size and in_group[at] < key { at += 1 }
+    @at = start + at
+    at
+  })
 }
