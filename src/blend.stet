@@ -12,6 +12,11 @@ pub data Run { kinds: [u8], states: [u8], mask: [u8] }
 pub simd fn pick_out(run: Run, under: [u8], special: Lookup, free: KindSet, edit found: List<Int>) {
   require under.size == run.kinds.size
 
+  // No block of the map that isn't free can be overwritten without that closer look.
+  tested claim every at in 0..under.size {
+    if run.mask[at] != 0 and not free.has(under[at]) { found.has(at) }
+  }
+
   size = under.size
   if size < 32 {
     for at in 0..size {
@@ -25,19 +30,30 @@ pub simd fn pick_out(run: Run, under: [u8], special: Lookup, free: KindSet, edit
   // The last vector is moved back to overlap its neighbor, so there's no ragged edge.
   for next in 0..size by 32 {
     at = min(next, size - 32)
-    mask = load(run.mask, at)
-    kinds = load(under, at)
-    marks = special.many(run.kinds[at..at + 32], run.states[at..at + 32])
-    picked = masks.bitmask_x32(k => (marks[k] != 0) | ((mask[k] != 0) & (not free.has(kinds[k]))))
+    picked = pick_out_32(run, under, at, special, free)
     each_bit(picked >> (next - at), k => found.push(next + k))
   }
+}
+
+// Returns a bit for each of the 32 cells from `at` on.
+inline fn pick_out_32(run: Run, under: [u8], at: Size, special: Lookup, free: KindSet) -> u32 {
+  require under.size == run.kinds.size, at + 32 <= under.size
+
+  claim every k in 0..32 {
+    if run.mask[at + k] != 0 and not free.has(under[at + k]) { ((result >> k) & 1) == 1 }
+  }
+
+  mask = load(run.mask, at)
+  kinds = load(under, at)
+  marks = special.many(run.kinds[at..at + 32], run.states[at..at + 32])
+  masks.bitmask_x32(k => (marks[k] != 0) | ((mask[k] != 0) & (not free.has(kinds[k]))))
 }
 
 // Copies each byte whose byte in `mask` isn't 0.
 pub simd fn blend(mask: [u8], from: [u8], edit to: [u8]) {
   require mask.size == to.size, from.size == to.size
 
-  tested claim every i in 0..to.size {
+  claim every i in 0..to.size {
     to[i] == if mask[i] != 0 { from[i] } else { (old to)[i] }
   }
 

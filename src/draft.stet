@@ -13,7 +13,7 @@ pub type Draft { file: io.File? }
 // the old file stays.
 pub fn save<R: Owned, E>(path: Path, size: Size, fill: fn(Draft) -> R fails E | io.Error) -> R {
   check_replaceable(path)
-  if io.stat(path) is some(stat) and stat.kind is not :file { return fill(Draft { file: none }) }
+  if io.stat(path) is some(stat) and stat.kind is :char_device { return fill(Draft { file: none }) }
 
   target = file_details.resolve_link(path)
   name = target.name() else fail io.error(path, :invalid)
@@ -100,7 +100,7 @@ pub fn Draft.overwrite(self, at: Size, bytes: [u8]) {
 }
 
 simd fn is_zero(bytes: [u8]) -> Bool {
-  tested claim result == bytes.all(byte => byte == 0)
+  claim result == bytes.all(byte => byte == 0)
 
   for at in 0..bytes.size - 255 by 256 {
     var bits: u8 = 0

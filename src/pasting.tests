@@ -1,5 +1,6 @@
 import io
 import random
+import sim
 import system { Disk, FakeDisk, Fs }
 import unix { FileControl, FileInfo }
 import ./geometry { Extent, Orientation, Point, Step }
@@ -184,4 +185,20 @@ test "nothing is saved if an input changes during the paste" {
   file.resize(file.size() + each(-1, 1))
   expect masked.save(inputs) fails io.Error { reason: :changed, .. }
   expect io.list_names(".") == ["building", "map", "mask"]
+}
+
+test "cores that work at once save the same map, or fail and leave the old file" {
+  busy = Scene { ..scene(each(2, 5)), sizes: samples.any_sizes(3) }
+  expected = busy.pasted()
+  inputs = busy.inputs()
+  io.save("new", "old")
+  var listed: Listing? = none
+  simulate(() => {
+    listed = busy.save(inputs) catch _ { none }
+  })
+
+  Disk.restart(Sim.below(9))
+  if listed is none and io.read("new") == "old".bytes { return }
+  expect grid_file.open("new").read_all() == expected.0
+  if listed is some(all) { expect samples.entries(all) == expected.1 }
 }

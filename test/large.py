@@ -77,3 +77,21 @@ write("map", encode(DEPTH, WIDTH, empty))
 listed = turner("paste", "turn0", "map", "-t", "right", "--at", "0,0,0", "-o", "pasted")
 assert listed == f"collision 200,100,300 k{right[200][at]}:{right[201][at]} k7:0\n", listed
 assert read("pasted") == encode(DEPTH, WIDTH, expected), "the paste differs from the plain one"
+
+# Pillars stand from the bottom of this map to its top, and are cut by one layer of stone. All of
+# each has to go, including what other cores have already written, and the rest is air.
+SIDE, TOP = 300, 200
+pillars = bytes(155 if cell % 97 == 0 else 0 for cell in range(SIDE * SIDE))
+codes = [pillars.replace(b"\x9b", bytes([code])) for code in range(3)]
+planes = [plane for y in range(TOP + 1) for plane in (pillars, codes[(y > 0) + (y == TOP)])]
+write("table", b"kind 1 stone\nkind 155 pillar\n0 joins:up\n1 joins:up joins:down\n2 joins:down")
+write("map", encode(SIDE, SIDE, planes))
+air, stone = bytes(SIDE * SIDE), b"\1" * (SIDE * SIDE)
+write("floor", encode(SIDE, SIDE, [stone, air]))
+listed = turner("paste", "floor", "map", "--at", "0,100,0", "--over", "pillar", "-o", "pasted")
+assert read("pasted") == encode(SIDE, SIDE, [stone if at == 200 else air for at in range(402)])
+nearest_first = sorted(range(TOP + 1), key=lambda y: (abs(y - 100), -y))
+assert listed == "".join(
+    f"removed {cell % SIDE},{y},{cell // SIDE} pillar:{(y > 0) + (y == TOP)}\n"
+    for cell in range(0, SIDE * SIDE, 97) for y in nearest_first
+), "the list of removed pillars is wrong"
