@@ -122,11 +122,13 @@ def run(program, command):
     os.sync()
     with open("listed", "wb") as listed:
         start = time.perf_counter()
-        child = subprocess.Popen([program, *command.split(), "--table", TABLE, "-o", "out"],
-                                 stdout=listed)
-        _, status, usage = os.wait4(child.pid, 0)
-        assert status == 0, command
-    return time.perf_counter() - start, usage.ru_utime + usage.ru_stime, usage.ru_maxrss / 1024
+        # A child of Python starts with Python's peak, so GNU time measures the memory.
+        subprocess.run(["time", "-f", "%U %S %M", "-o", "usage", program, *command.split(),
+                        "--table", TABLE, "-o", "out"], stdout=listed, check=True)
+        seconds = time.perf_counter() - start
+    with open("usage") as usage:
+        user, system, kilobytes = map(float, usage.read().split())
+    return seconds, user + system, kilobytes / 1024
 
 
 def digest(name):
@@ -139,7 +141,6 @@ os.makedirs(sys.argv[1], exist_ok=True)
 os.chdir(sys.argv[1])
 if not os.path.exists("mask"):
     write_inputs()
-    os.execv(sys.executable, [sys.executable, __file__, ".", *programs])  # Starts small again.
 
 for name, command in COMMANDS.items():
     answers = set()

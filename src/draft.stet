@@ -2,7 +2,7 @@
 // and from several cores, its zeros are left as holes, and the disk starts on it at once.
 import file_details
 import io
-import system { Disk, FsError }
+import system { Disk }
 import tasks
 import unix { FileInfo }
 
