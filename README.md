@@ -77,19 +77,32 @@ As text, a row is a line, a blank line ends a layer, and `#` starts a comment. A
 
 ## Speed
 
-Layers are turned on all cores, by 32 x 16 vector transposes and a 16-byte shuffle for each kind. On four cores with AVX2, turning a 1024 x 256 x 1024 building and pasting it into a slightly larger map takes 1.4 s, of which about 70% is reading and saving. Memory is the size of the inputs, plus about 50 bytes for each line of the list. Pasting that building onto itself, so that 78 million blocks collide, takes 19 s and 4 GB.
+No grid is held in memory whole, except by `pack` and `show`. Layers are turned on all cores, by 32 x 16 vector transposes and a 16-byte shuffle for each kind. A paste goes over the building twice: first to decide what's left out or removed, and then to copy the map with the rest pasted in. Long runs of air aren't written, but left as holes in the file, and the disk starts on the output while the rest is being made.
+
+[bench/load.py](bench/load.py) times these on a map of 2048 x 256 x 2048 and a town of 1000 x 128 x 900. They're from four cores with AVX2, with the inputs cached and a new output, on a disk that writes about 1.3 GB a second. That disk sets the pace.
+
+| Command | Time | Memory |
+|-|-|-|
+| Paste the town, and list 205,000 blocks | 0.69 s | 23 MB |
+| Paste it through a mask, over everything | 0.70 s | 22 MB |
+| Paste a house | 0.25 s | 4 MB |
+| Turn the town | 0.17 s | 11 MB |
+
+Memory is about a layer of the building for each core, 4 bytes for each cell that's a part of an object, and 16 to 32 bytes for each line of the list. Objects that are left out or removed are followed on one core, at a few million cells a second.
 
 ## What's proved and what's tested
 
 Proved, for every input:
 - The formulas for where a cell goes and which way a heading points give, for any chain, what its steps would give one at a time. Four quarter turns come back to the start.
 - By those formulas no two cells land on one place, none leaves the grid, and a block faces the same neighbor as before.
-- The vector paste of a row leaves a cell alone if it's masked out, or its kind isn't in the set that may be overwritten. That set and the choice of rows are only tested, as is pasting objects.
+- The vector test of 32 cells sets aside every wanted one that's over a kind which isn't in the set that may simply be overwritten. That set, the loop over a row and what's then done with those cells are only tested.
+- The vector paste of a row copies the wanted bytes, and leaves the others alone. Which cells are wanted, and where the row goes, are only tested.
+- The check that lets bytes be left as a hole passes just when they're all zeros.
 - No 16 bytes can crash the reader of a grid's header.
 
 Only tested:
 - That the vector code moves bytes and rewrites codes as the formulas say, and that four quarter turns restore every byte. It's compared with a plain cell-by-cell version on generated grids, and with Python on 34 million cells.
-- That objects stay whole, protected blocks survive a whole paste, and every block is either pasted or listed.
+- That objects stay whole, protected blocks survive a whole paste, and every block is either pasted or listed. The map and the list, in its order, are compared with the plain version, with the work cut into pieces of many sizes.
 - That a table which contradicts itself is rejected. Each table is checked as it's read.
 - That a kill, a power cut or a failing disk leaves the old output or the new one.
 
