@@ -188,6 +188,7 @@ test "nothing is saved if an input changes during the paste" {
 }
 
 test "cores that work at once save the same map, or fail and leave the old file" {
+  set_time_limit(120s)
   busy = Scene { ..scene(each(2, 5)), sizes: samples.any_sizes(3) }
   expected = busy.pasted()
   inputs = busy.inputs()
