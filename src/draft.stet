@@ -2,7 +2,7 @@
 // and from several cores, its zeros are left as holes, and the disk starts on it at once.
 import file_details
 import io
-import system { Disk }
+import system { Disk, OpenFile }
 import tasks
 import unix { FileInfo }
 
@@ -35,12 +35,32 @@ pub fn save<R: Owned, E>(path: Path, size: Size, fill: fn(Draft) -> R fails E | 
     publish(file)
     filled
   } catch failure {
-    _ = Disk.unlink(file.handle)  // If it stays, the next save removes it.
+    _ = Disk.unlink(file.handle)  // If it stays, it's a stray for a later save.
+    remove_strays(folder, name.bytes)
     fail failure
   }
 
+  remove_strays(folder, name.bytes)
   io.sync_parent(target)
   result
+}
+
+// A draft has a later name than this only if that many were open at once.
+const names_to_clear = 16
+
+// Removes the drafts that killed saves left. A new draft takes the first of a file's hidden names
+// that no process holds, and replaces what's there. So opening many at once clears their names,
+// with no need for the right to list or edit the folder.
+//
+// A killed process holds its name until its last flush ends, which is why this comes last.
+fn remove_strays(folder: OpenFile, name: [u8]) {
+  var drafts = List<OpenFile>()
+  for _ in 0..names_to_clear {
+    :ok(handle) = Disk.draft(folder, name, :any_file, 0o600) else break
+    drafts.push(handle)
+  }
+
+  for handle in drafts { _ = Disk.unlink(handle) }
 }
 
 data Abandoned {}

@@ -80,3 +80,49 @@ test "the only device that can be saved to is /dev/null" {
   save("/dev/null", 1, draft => draft.write(0, "a"))
   expect save("/dev/other", 1, _ => {}) fails io.Error { reason: :invalid, .. }
 }
+
+// Opens drafts of `map`, as that many saves at once would. Dropping one is like killing its save.
+fn begin_saves(count: Size) -> List<OpenFile> {
+  :ok(folder) = FileInfo.open_parent("map", :manage) else panic("the fake disk is sound")
+  var drafts = List<OpenFile>()
+  for _ in 0..count {
+    :ok(handle) = Disk.draft(folder, "map", :writable, 0o666) else panic("the fake disk is sound")
+    drafts.push(handle)
+  }
+
+  drafts
+}
+
+test "a save removes the drafts of all the killed ones, whether or not it succeeds" {
+  io.save("map", "old")
+  killed = each(1, 2, 4, 16)
+  _ = begin_saves(killed)
+  expect io.list_names(".").size == 1 + killed
+
+  is_abandoned = each(false, true)
+  save("map", 3, draft => if is_abandoned {
+    fail Abandoned {}
+  } else {
+    draft.write(0, "new")
+  }) catch Abandoned(_) {}
+
+  expect io.list_names(".") == ["map"]
+  expect io.read_text("map") == if is_abandoned { "old" } else { "new" }
+}
+
+test "a save removes the draft of one that was still dying when it began" {
+  var dying = begin_saves(2)
+  save("map", 1, _ => dying.clear())
+  expect io.list_names(".") == ["map"]
+}
+
+test "a save leaves alone the draft of one that's still at work" {
+  save("map", 4, outer => {
+    outer.write(0, "la")
+    save("map", 5, inner => inner.write(0, "first"))
+    expect io.read_text("map") == "first"
+    outer.write(2, "st")
+  })
+
+  expect io.list_names(".") == ["map"] and io.read_text("map") == "last"
+}
