@@ -46,6 +46,12 @@ pub fn save<R: Owned>(
   inputs: [cli.File],
   fill: fn(Draft) -> R fails io.Error,
 ) -> R {
+  claim before draft.save(path) {
+    path == out.path() and every input in inputs {
+      io.is_same_file(input.path(), out.path()) returned false
+    }
+  }
+
   for input in inputs {
     if io.is_same_file(input.path(), out.path()) {
       fail cli.invalid("turner", "--out is one of the inputs")

@@ -9,6 +9,11 @@ import ./pasting
 import ./placing { Inputs, Request }
 import ./sketch
 import ./turning
+import ./draft
+
+// Nothing is written but through the one save that refuses the inputs.
+claim never uses files except [files.read, draft.save, draft.Draft.overwrite]
+claim never uses draft.save except [files.save]
 
 // Turns and mirrors block-game buildings, and pastes them into maps.
 data Options {

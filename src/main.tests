@@ -1,6 +1,7 @@
 // These tests run the real main on a simulated machine.
+import file_details
 import server/scenarios {
-  CommandResult, check_all_or_nothing, read_file_bytes, run_command, write_file,
+  CommandResult, check_all_or_nothing, check_concurrent, read_file_bytes, run_command, write_file,
 }
 import ./samples
 
@@ -174,6 +175,73 @@ test "an input is never overwritten" with scenarios {
     }
 
     expect shown("map") == "# y = 0\n.\n"
+  })
+}
+
+type Link = symbolic | chained | hard | through_folder
+
+// Returns another path to the file.
+fn link_to(file: Path, link: Link) -> Text {
+  match link {
+    :symbolic => file_details.make_symlink(file, "alias")
+    :chained => {
+      file_details.make_symlink(file, "between")
+      file_details.make_symlink("between", "alias")
+    }
+    :hard => file_details.make_hard_link(file, "alias")
+    :through_folder => {
+      file_details.make_symlink(".", "here")
+      return "here/{file.display()}"
+    }
+  }
+
+  "alias"
+}
+
+test "a link between the output and an input is refused, whichever of them it is" with scenarios {
+  with_tool(() => {
+    for name in ["hut", "map", "mask"] { pack(name, "stone") }
+    paste = "paste hut map --mask mask --over all --at 0,0,0"
+    case: (Str, Path) = each(
+      (paste, "hut"),
+      (paste, "map"),
+      (paste, "mask"),
+      (paste, "table"),
+      ("turn hut", "hut"),
+      ("turn hut", "table"),
+      ("pack hut.txt", "hut.txt"),
+      ("pack hut.txt", "table"),
+    )
+    (command, input) = (case.0, case.1.display())
+    before = read_file_bytes(input)
+    alias = link_to(case.1, each(Link.all))
+    line = "--table=table {command}"
+    linked_input = line.replace("={input}", "={alias}").replace(" {input}", " {alias}")
+    for arguments in ["{line} -o {alias}", "{linked_input} -o {input}"] {
+      refusal = run_command(arguments)
+      expect refusal.exit_code == 2 and refusal.stderr.contains("--out is one of the inputs")
+      expect read_file_bytes(input) == before
+    }
+  })
+}
+
+test "a link to another file is followed, and stays a link" with scenarios {
+  with_tool(() => {
+    pack("hut", "stone")
+    pack("target", "grass")
+    expect turner("turn hut -o {link_to("target", each(Link.symbolic, :chained))}").exit_code == 0
+    expect shown("target") == shown("hut")
+    expect file_details.link_target("alias") succeeds
+  })
+}
+
+test "two commands that save to one output at once both succeed" with scenarios {
+  with_tool(() => {
+    pack("hut", "stairs:0")
+    check_concurrent(
+      "turn hut -t left -o new --table table",
+      "turn hut -t right -o new --table table",
+    )
   })
 }
 
