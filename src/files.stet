@@ -47,9 +47,8 @@ pub fn save<R: Owned>(
   fill: fn(Draft) -> R fails io.Error,
 ) -> R {
   claim before draft.save(path) {
-    path == out.path() and every input in inputs {
-      io.is_same_file(input.path(), out.path()) returned false
-    }
+    path == out.path()
+      and every input in inputs { io.is_same_file(input.path(), out.path()) returned false }
   }
 
   for input in inputs {

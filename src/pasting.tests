@@ -203,3 +203,43 @@ test "cores that work at once save the same map, or fail and leave the old file"
   expect grid_file.open("new").read_all() == expected.0
   if listed is some(all) { expect samples.entries(all) == expected.1 }
 }
+
+// A door is pasted over the top of a pillar, whose foot has been copied by then. So this has each
+// kind of job, in so few calls that a fault can be tried at each of them.
+test "whichever call fails, a paste on several cores saves the right map or leaves the old file" {
+  set_time_limit(120s)
+  table = directions.parse("kind 64 door\n0 joins:up\n8 joins:down\nkind 155 pillar like door")
+  column = Extent { width: 1, height: 2, depth: 1 }
+  tall = Extent { ..column, height: 4 }
+  inputs = Inputs {
+    building: samples.on_disk("building", Grid.new(column, [64, 0, 64, 8])),
+    mask: none,
+    map: samples.on_disk("map", Grid.new(tall, [155, 16, 155, 24, 0, 0, 1, 2])),
+  }
+
+  request = Request {
+    orientation: Orientation {},
+    at: Point { x: 0, y: 1, z: 0 },
+    over: Set.of([155]),
+  }
+
+  io.save("new", "old")
+
+  // A simulation has only so many runs, so each kind of fault gets its own.
+  kind: sim.FaultKind =
+    each(:error, :cut_short, :slow, :outage, :lost_request, :lost_reply, :late_request)
+  listed = simulate(only: [kind], () => {
+    draft.save("new", inputs.map.size(), out => {
+      some(paste(inputs, out, request, table, Sizes { batch_cells: 1 }))
+    }) catch _ {
+      none
+    }
+  })
+
+  Disk.restart(0)  // This loses all that wasn't synced.
+  if listed is none and io.read("new") == "old".bytes { return }
+  expect grid_file.open("new").read_all() == Grid.new(tall, [0, 0, 64, 0, 64, 8, 1, 2])
+  if listed is some(all) {
+    expect samples.entries(all).map(entry => entry.at.y) == [1, 0]
+  }
+}
