@@ -5,6 +5,8 @@ import ./grid { Block, Code }
 pub type Vector = [u8; 32]
 
 pub inline fn load(bytes: [u8], at: Int) -> Vector {
+  claim every k in 0..32 { result[k] == bytes[at + k] }
+
   source = bytes[at..][..32]
   var vector = [u8(0); 32]
   for k in 0..32 { vector[k] = source[k] }
@@ -26,13 +28,23 @@ pub fn KindSet.empty() -> KindSet { KindSet {} }
 pub fn KindSet.all() -> KindSet { KindSet { low: [255; 16], high: [255; 16] } }
 
 pub fn KindSet.where(is_member: fn(u8) -> Bool) -> KindSet {
+  claim every kind: u8 { result.has(kind) == is_member(kind) }
+
   var set = KindSet {}
   for kind in 0..256 {
-    edit half = if kind < 128 { set.low } else { set.high }
-    if is_member(u8(kind)) { half[kind % 16] |= bit_of_row[kind / 16] }
+    invariant every each: u8 { set.has(each) == (each < kind and is_member(each)) }
+
+    if is_member(u8(kind)) { set.add(u8(kind)) }
   }
 
   set
+}
+
+fn KindSet.add(edit self, kind: u8) {
+  claim every each: u8 { @has(each) == (each == kind or (old self).has(each)) }
+
+  bit = bit_of_row[kind >> 4]
+  if kind < 128 { @low[kind & 15] |= bit } else { @high[kind & 15] |= bit }
 }
 
 pub inline fn KindSet.has(self, kind: u8) -> Bool {
@@ -43,8 +55,15 @@ pub inline fn KindSet.has(self, kind: u8) -> Bool {
 
 // Each kind has a table of 16 bytes. `active` is the kinds whose table isn't all zeros.
 pub type Lookup { tables: [[u8; 16]; 256], active: KindSet }
+  claim every kind: u8 {
+    every code in 0..16 { @active.has(kind) or @tables[kind][code] == 0 }
+  }
 
 pub fn Lookup.new(entry: fn(Block) -> u8) -> Lookup {
+  claim every block: Block {
+    result.one(block) == entry(Block { ..block, state: block.state & 15 })
+  }
+
   var tables = [[u8(0); 16]; 256]
   for kind in 0..256 {
     for code in 0..16 {
@@ -65,9 +84,17 @@ const max_shuffles = 4
 pub inline fn Lookup.many(self, kinds: [u8], states: [u8]) -> Vector {
   require kinds.size == 32, states.size == 32
 
+  claim every k in 0..32 {
+    result[k] == @one(Block { kind: kinds[k], state: states[k] })
+  }
+
   var found = [u8(0); 32]
   var waiting = masks.bitmask_x32(k => @active.has(kinds[k]))
   for round in 0..max_shuffles {
+    invariant every k in 0..32 {
+      has_bit32(waiting, k) or found[k] == @one(Block { kind: kinds[k], state: states[k] })
+    }
+
     // The rounds go in pairs, since a spare one costs less than a branch that's guessed wrong.
     if round % 2 == 0 and waiting == 0 { return found }
     kind = kinds[(waiting | (1 << 31)).trailing_zeros()]
@@ -84,6 +111,10 @@ pub inline fn Lookup.many(self, kinds: [u8], states: [u8]) -> Vector {
 
 fn Lookup.one_by_one(self, kinds: [u8], states: [u8]) -> Vector {
   require kinds.size == 32, states.size == 32
+
+  claim every k in 0..32 {
+    result[k] == @one(Block { kind: kinds[k], state: states[k] })
+  }
 
   var found = [u8(0); 32]
   for k in 0..32 { found[k] = @one(Block { kind: kinds[k], state: states[k] }) }

@@ -37,11 +37,28 @@ pub fn Traits.recoded(self, block: Block) -> Block {
   Block { ..block, state: block.state ^ (@changes.one(block) & 15) }
 }
 
+// The first `count` states have been rewritten, and the rest are as they were.
+pub spec fn Traits.has_recoded(self, kinds: [u8], before: [u8], after: [u8], count: Int) -> Bool {
+  before.size == kinds.size and after.size == kinds.size and every i in 0..kinds.size {
+    after[i]
+      == if i < count {
+        @recoded(Block { kind: kinds[i], state: before[i] }).state
+      } else {
+        before[i]
+      }
+  }
+}
+
 // Rewrites each direction code, and calls `flawed` with each position whose code has no new form.
 pub simd fn Traits.recode(self, kinds: [u8], edit states: [u8], flawed: fn(Int, Block)) {
   require states.size == kinds.size
 
-  for at in 0..kinds.size - 31 by 32 {
+  claim @has_recoded(kinds, old states, states, kinds.size)
+
+  for vector in 0..kinds.size / 32 {
+    invariant @has_recoded(kinds, old states, states, 32 * vector)
+
+    at = 32 * vector
     changes = @changes.many(kinds[at..at + 32], states[at..at + 32])
     edit target = states[at..at + 32]
     for k in 0..32 { target[k] ^= changes[k] & 15 }
@@ -52,9 +69,12 @@ pub simd fn Traits.recode(self, kinds: [u8], edit states: [u8], flawed: fn(Int, 
   }
 
   for at in kinds.size / 32 * 32..kinds.size {
+    invariant @has_recoded(kinds, old states, states, at)
+
     block = Block { kind: kinds[at], state: states[at] }
     change = @changes.one(block)
-    if change == flawed_bit { flawed(at, block) } else { states[at] ^= change }
+    states[at] ^= change & 15
+    if change >= flawed_bit { flawed(at, block) }
   }
 }
 
