@@ -7,19 +7,31 @@ import ./lookup { KindSet, Lookup, each_bit, load, store }
 pub data Run { kinds: [u8], states: [u8], mask: [u8] }
   where states.size == kinds.size, mask.size == kinds.size
 
-// Adds to `found` the position of each cell that needs a closer look, in order. That's one that's
-// marked in `special`, or one that's wanted where the kind `under` it isn't `free`.
+// A cell needs a closer look if it's marked in `special`, or if it's wanted where the kind `under`
+// it isn't `free`.
+pub spec fn needs_look(run: Run, under: [u8], special: Lookup, free: KindSet, at: Int) -> Bool {
+  0 <= at < run.kinds.size
+    and at < under.size
+    and (special.one(Block { kind: run.kinds[at], state: run.states[at] }) != 0
+      or (run.mask[at] != 0 and not free.has(under[at])))
+}
+
+// Fills `found` with the position of each cell that needs a closer look.
 pub simd fn pick_out(run: Run, under: [u8], special: Lookup, free: KindSet, edit found: List<Int>) {
   require under.size == run.kinds.size
 
-  // No block of the map that isn't free can be overwritten without that closer look.
-  tested claim every at in 0..under.size {
-    if run.mask[at] != 0 and not free.has(under[at]) { found.has(at) }
-  }
+  claim rises(found)
+  claim every at: Int { found.has(at) == needs_look(run, under, special, free, at) }
 
+  found.clear()
   size = under.size
   if size < 32 {
     for at in 0..size {
+      invariant rises(found)
+      invariant every i: Int {
+        found.has(i) == (i < at and needs_look(run, under, special, free, i))
+      }
+
       is_special = special.one(Block { kind: run.kinds[at], state: run.states[at] }) != 0
       if is_special or (run.mask[at] != 0 and not free.has(under[at])) { found.push(at) }
     }
@@ -28,10 +40,50 @@ pub simd fn pick_out(run: Run, under: [u8], special: Lookup, free: KindSet, edit
   }
 
   // The last vector is moved back to overlap its neighbor, so there's no ragged edge.
-  for next in 0..size by 32 {
+  for vector in 0..(size + 31) / 32 {
+    invariant rises(found)
+    invariant every i: Int {
+      found.has(i) == (i < 32 * vector and needs_look(run, under, special, free, i))
+    }
+
+    next = 32 * vector
     at = min(next, size - 32)
-    picked = pick_out_32(run, under, at, special, free)
-    each_bit(picked >> (next - at), k => found.push(next + k))
+    push_bits(pick_out_32(run, under, at, special, free), at, next - at, edit found)
+  }
+}
+
+// Each is greater than all those before it.
+pub spec fn rises(numbers: [Int]) -> Bool {
+  every j in 0..numbers.size {
+    every i in 0..j { numbers[i] < numbers[j] }
+  }
+}
+
+// Adds `at + k` for each bit k that's set, from bit `first` on.
+inline fn push_bits(bits: u32, at: Size, first: Size, edit found: List<Int>) {
+  require first < 32
+
+  proved require rises(found), every each in found { each < at + first }
+  claim rises(found)
+  claim every i: Int {
+    found.has(i) == ((old found).has(i) or (i >= at + first and has_bit(bits, i - at)))
+  }
+
+  var rest = u64(bits >> first << first)
+  spec var from: Int = first
+  while rest != 0 {
+    invariant first <= from
+      and every k in 0..64 { has_bit(rest, k) == (k >= from and has_bit(bits, k)) }
+    invariant rises(found)
+    invariant every i: Int {
+      found.has(i)
+        == ((old found).has(i) or (at + first <= i < at + from and has_bit(bits, i - at)))
+    }
+
+    k = masks.first_set_bit(rest)
+    found.push(at + k)
+    rest = masks.clear_first_set_bit(rest)
+    spec from = k + 1
   }
 }
 
@@ -39,8 +91,8 @@ pub simd fn pick_out(run: Run, under: [u8], special: Lookup, free: KindSet, edit
 inline fn pick_out_32(run: Run, under: [u8], at: Size, special: Lookup, free: KindSet) -> u32 {
   require under.size == run.kinds.size, at + 32 <= under.size
 
-  claim every k in 0..32 {
-    if run.mask[at + k] != 0 and not free.has(under[at + k]) { ((result >> k) & 1) == 1 }
+  claim every i in at..at + 32 {
+    has_bit(result, i - at) == needs_look(run, under, special, free, i)
   }
 
   mask = load(run.mask, at)

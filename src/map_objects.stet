@@ -70,7 +70,6 @@ fn PageReader.read(edit self, paste: Paste, number: Size) -> Page {
     offset = grid.kind_offset(extent, extent.point(cell))
     edit kinds = @kinds.read(offset, size)
     edit states = @states.read(offset + area, size)
-    @picked.clear()
     run = Run { kinds, states, mask: kinds }
     blend.pick_out(run, kinds, @removable, KindSet.all(), edit @picked)
     for at in @picked {

@@ -69,7 +69,6 @@ fn Surveyor.inside(edit self, paste: Paste, start: Point, size: Size, edit found
   run = @layers.run(start.y, start.z * paste.extent.width + start.x, size)
   offset = paste.offset_under(start)
   edit under = @map_kinds.read(offset, size)
-  @picked.clear()
   blend.pick_out(run, under, paste.traits.bytes, paste.free, edit @picked)
   first_cell = paste.extent.index(start)
   for at in @picked {
@@ -106,7 +105,6 @@ fn Surveyor.inside(edit self, paste: Paste, start: Point, size: Size, edit found
 // Looks at a run of cells that misses the map.
 fn Surveyor.outside(edit self, paste: Paste, start: Point, size: Size, edit found: Findings) {
   run = @layers.run(start.y, start.z * paste.extent.width + start.x, size)
-  @picked.clear()
 
   // No kind is free here, so it makes no difference what's passed for the map's.
   blend.pick_out(run, run.kinds, paste.traits.bytes, KindSet.empty(), edit @picked)
