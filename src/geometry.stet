@@ -34,7 +34,32 @@ pub fn Extent.index(self, point: Point) -> Size {
   (point.y * @depth + point.z) * @width + point.x
 }
 
+// What `index` gives, for any number of layers. Files and slabs count a plane as a layer.
+pub spec fn Extent.number(self, x: Int, layer: Int, z: Int) -> Int {
+  (layer * @depth + z) * @width + x
+}
+
+pub proof fn numbers_rise(
+  extent: Extent,
+  x: Int,
+  layer: Int,
+  z: Int,
+  other_x: Int,
+  other_layer: Int,
+  other_z: Int,
+) {
+  require 0 <= x < extent.width, 0 <= z < extent.depth
+  require 0 <= other_x < extent.width, 0 <= other_z < extent.depth
+
+  claim (extent.number(x, layer, z) < extent.number(other_x, other_layer, other_z))
+    == (layer < other_layer
+      or (layer == other_layer and (z < other_z or (z == other_z and x < other_x))))
+}
+
 pub fn Extent.point(self, index: Size) -> Point {
+  claim 0 <= result.x < @width and 0 <= result.y and 0 <= result.z < @depth
+  claim @number(result.x, result.y, result.z) == index
+
   row = index / @width
   Point { x: index % @width, y: row / @depth, z: row % @depth }
 }
@@ -138,6 +163,18 @@ pub fn Orientation.place(self, point: Point, before: Extent) -> Point {
     y: point.y,
     z: if @flips_z { after.depth - 1 - z } else { z },
   }
+}
+
+// Where a cell of the turned grid came from.
+pub spec fn Orientation.origin(self, point: Point, before: Extent) -> Point {
+  require @extent(before).has(point)
+
+  claim before.has(result) and @place(result, before) == point
+
+  after = @extent(before)
+  x = if @flips_x { after.width - 1 - point.x } else { point.x }
+  z = if @flips_z { after.depth - 1 - point.z } else { point.z }
+  if @swaps_axes { Point { x: z, y: point.y, z: x } } else { Point { x, y: point.y, z } }
 }
 
 pub fn Orientation.heading(self, before: Heading) -> Heading {

@@ -70,6 +70,11 @@ pub fn kind_offset(extent: Extent, point: Point) -> Size {
   layer_offset(extent, point.y) + point.z * extent.width + point.x
 }
 
+// A cell's kind, in plane 0, or its state, in plane 1, in a file with these contents.
+pub spec fn byte_in(contents: [u8], extent: Extent, plane: Int, point: Point) -> u8 {
+  contents.get(header_size + extent.number(point.x, 2 * point.y + plane, point.z)) else 0
+}
+
 pub fn Grid.block(self, point: Point) -> Block {
   at = kind_offset(@extent, point) - header_size
   Block { kind: @bytes[at], state: @bytes[at + @extent.area()] }

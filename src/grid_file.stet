@@ -19,7 +19,16 @@ pub fn open(path: Path) -> GridFile {
 
 pub fn GridFile.size(self) -> Size { @when_opened.size }
 
+// All that this call has read from the file agrees with `contents`.
+pub spec fn GridFile.holds(self, contents: [u8]) -> Bool { io.holds(@file.name, contents) }
+
 pub fn GridFile.read(self, at: Size, edit into: [u8]) {
+  claim every contents: List<u8> {
+    if succeeds and @holds(contents) {
+      every i in 0..into.size { contents.get(at + i) == into[i] }
+    }
+  }
+
   if @file.read_at(at, edit into) != into.size { fail @file.error(:changed) }
 }
 
@@ -36,10 +45,28 @@ pub fn GridFile.check_unchanged(self) {
 }
 
 // Reads forward through a file, and makes one call to the system for many short reads.
-pub type Window { source: read GridFile, ahead: Size, from: Size, to: Size, bytes: List<u8> }
+pub type Window {
+  pub readonly source: read GridFile,
+  ahead: Size,
+  from: Size,
+  to: Size,
+  bytes: List<u8>,
+}
+
+// What it has kept from its earlier reads agrees with `contents`.
+pub spec fn Window.has_kept(self, contents: [u8]) -> Bool {
+  @to - @from <= @bytes.size and every i in 0..@to - @from { contents.get(@from + i) == @bytes[i] }
+}
 
 pub fn GridFile.window(self, ahead: Size) -> Window {
   Window { source: self, ahead, from: 0, to: 0, bytes: [] }
+}
+
+// Drops what it has kept, so that one job's proof needn't know about the last.
+pub fn Window.forget(edit self) {
+  claim every contents: List<u8> { @has_kept(contents) }
+
+  @to = @from
 }
 
 // A read of this many bytes is worth a call of its own.
@@ -52,6 +79,11 @@ pub inline fn Window.read(edit self, at: Size, size: Size) -> edit [u8] fails io
 
 fn Window.move(edit self, at: Size, size: Size) {
   require at + size <= @source.size()
+
+  claim if succeeds { @from == at and at + size <= @to }
+  claim every contents: List<u8> {
+    if succeeds and @source.holds(contents) { @has_kept(contents) }
+  }
 
   filled = if size >= long_read { size } else { min(max(size, @ahead), @source.size() - at) }
   @bytes.grow_to(filled, 0)

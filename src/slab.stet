@@ -1,21 +1,49 @@
 // A few layers of a building, read from its file and turned on the way. Their codes aren't
 // rewritten until `recode`.
-import ./geometry { Extent, Orientation, Span }
+import ./geometry { Extent, Orientation, Point, Span }
 import ./grid
 import ./grid_file { GridFile, Window }
 import ./planes
 import ./sizes { Sizes }
 import ./traits { Traits }
 
+part proofs/slab
+
 // `bytes` is laid out as in a grid file, except that a mask needs only one plane in each layer.
 pub type Slab {
-  window: Window,
-  before: Extent,
-  orientation: Orientation,
+  pub readonly window: Window,
+  pub readonly before: Extent,
+  pub readonly orientation: Orientation,
   band_rows: Size,
-  planes_per_layer: Size,
+  pub readonly planes_per_layer: Size,
   pub readonly layers: Span = Span { from: 0, to: 0 },
   pub readonly bytes: List<u8> = [],
+} where 1 <= planes_per_layer <= 2
+
+// Whether this cell of the turned building is in its layers.
+pub spec fn Slab.has(self, cell: Point) -> Bool {
+  @orientation.extent(@before).has(cell) and @layers.has(cell.y)
+}
+
+pub spec fn Slab.byte(self, plane: Int, cell: Point) -> u8 {
+  layer = (cell.y - @layers.from) * @planes_per_layer + plane
+  @bytes.get(@orientation.extent(@before).number(cell.x, layer, cell.z)) else 0
+}
+
+pub spec fn Slab.block(self, cell: Point) -> grid.Block {
+  grid.Block { kind: @byte(0, cell), state: @byte(1, cell) }
+}
+
+// Its first `count` planes are those of a file with these contents, turned as the formulas say.
+pub spec fn Slab.has_turned(self, contents: [u8], count: Int) -> Bool {
+  every cell: Point {
+    every plane in 0..@planes_per_layer {
+      if @has(cell) and (cell.y - @layers.from) * @planes_per_layer + plane < count {
+        @byte(plane, cell)
+          == grid.byte_in(contents, @before, plane, @orientation.origin(cell, @before))
+      }
+    }
+  }
 }
 
 pub fn Slab.new(
@@ -39,25 +67,129 @@ pub fn batch_height(extent: Extent, sizes: Sizes) -> Size {
 }
 
 pub fn Slab.load(edit self, layers: Span) {
+  claim @layers == layers and identical(@window.source, old @window.source)
+  claim every contents: List<u8> {
+    if succeeds and @window.source.holds(contents) {
+      @has_turned(contents, @planes_per_layer * layers.size())
+    }
+  }
+
+  @window.forget()
   @layers = layers
   @bytes.grow_to(@planes_per_layer * @before.area() * layers.size(), 0)
   @bytes.truncate(@planes_per_layer * @before.area() * layers.size())
   for y in layers.from..layers.to {
-    for plane in 0..@planes_per_layer { @load_plane(y, plane) }
+    invariant identical(@window.source, old @window.source)
+    invariant every contents: List<u8> {
+      if @window.source.holds(contents) {
+        @window.has_kept(contents) and @has_turned(contents, (y - layers.from) * @planes_per_layer)
+      }
+    }
+
+    @load_plane(y, 0)
+    if @planes_per_layer == 2 { @load_plane(y, 1) }
   }
 }
 
 fn Slab.load_plane(edit self, y: Size, plane: Size) {
-  Extent { width, depth, .. } = @before
-  area = @before.area()
-  start = grid.layer_offset(@before, y) + plane * area
-  edit target = @bytes[@plane_start(y, plane)..][..area]
+  require @layers.has(y), plane < @planes_per_layer
+
+  spec done = (y - old @layers.from) * old @planes_per_layer + plane
+  claim identical(@window.source, old @window.source)
+  claim every contents: List<u8> {
+    if succeeds
+        and @window.source.holds(contents)
+        and (old @window).has_kept(contents)
+        and (old self).has_turned(contents, done) {
+      @window.has_kept(contents) and @has_turned(contents, done + 1)
+    }
+  }
+
+  start = grid.layer_offset(@before, y) + plane * @before.area()
+  first = @plane_start(y, plane)
+  spec was = self
+  read_turned(
+    edit @window,
+    start,
+    edit @bytes[first..][..@before.area()],
+    @before,
+    @orientation,
+    @band_rows,
+  )
+  prove every contents: List<u8> {
+    if was.has_turned(contents, done)
+        and is_turned(
+          @bytes[first..][..@before.area()],
+          contents,
+          start,
+          @before,
+          @orientation,
+          @before.depth,
+        ) {
+      @has_turned(contents, done + 1)
+    }
+  } by {
+    one_more_plane(was, self, contents, y, plane, first, start)
+  }
+}
+
+// The first `rows` rows of the plane at `start` in the file are in their places in `turned`.
+spec fn is_turned(
+  turned: [u8],
+  contents: [u8],
+  start: Int,
+  before: Extent,
+  orientation: Orientation,
+  rows: Int,
+) -> Bool {
+  every z in 0..before.depth {
+    every x in 0..before.width {
+      if z < rows {
+        contents.get(start + z * before.width + x)
+          == planes.turned_byte(turned, before.width, before.depth, orientation, x, z)
+      }
+    }
+  }
+}
+
+fn read_turned(
+  edit window: Window,
+  start: Size,
+  edit target: [u8],
+  before: Extent,
+  orientation: Orientation,
+  band_rows: Size,
+) {
+  claim identical(window.source, (old window).source)
+  claim every contents: List<u8> {
+    if succeeds and (old window).has_kept(contents) and window.source.holds(contents) {
+      window.has_kept(contents)
+        and is_turned(target, contents, start, before, orientation, before.depth)
+    }
+  }
+
+  Extent { width, depth, .. } = before
   var row: Size = 0
   while row < depth {
+    invariant identical(window.source, (old window).source)
+    invariant every contents: List<u8> {
+      if (old window).has_kept(contents) and window.source.holds(contents) {
+        window.has_kept(contents) and is_turned(target, contents, start, before, orientation, row)
+      }
+    }
+
     // Rows that wouldn't fill a tile join the band before them.
-    rows = if depth - row < @band_rows + planes.tile_rows { depth - row } else { @band_rows }
-    band = @window.read(start + row * width, rows * width)
-    planes.orient(band, row, edit target, width, depth, @orientation)
+    rows = if depth - row < band_rows + planes.tile_rows { depth - row } else { band_rows }
+    band = window.read(start + row * width, rows * width)
+    prove band.size / width == rows
+    prove every z in row..row + rows {
+      every x in 0..width {
+        0 <= (z - row) * width + x < band.size
+          and planes.byte_at(band, width, x, z - row) == band[(z - row) * width + x]
+      }
+    }
+
+    planes.orient(band, row, edit target, width, depth, orientation)
     row += rows
   }
 }
@@ -81,9 +213,27 @@ pub fn Slab.make_air(edit self, cell: Size) {
 // Rewrites each direction code. One that has no new form stays as it is, and `flawed` is given its
 // cell's index in the turned building, and its block.
 pub fn Slab.recode(edit self, known: Traits, flawed: fn(Size, grid.Block)) {
+  require @planes_per_layer == 2
+
+  claim @has_recoded(old self, known, @layers.to)
+
   area = @before.area()
   for y in @layers.from..@layers.to {
-    edit layer = @bytes[@plane_start(y, 0)..][..2 * area]
+    invariant @has_recoded(old self, known, y)
+
+    spec was = self
+    first = @plane_start(y, 0)
+    edit layer = @bytes[first..][..2 * area]
     known.recode(layer[..area], edit layer[area..], (at, block) => flawed(y * area + at, block))
+    proof one_more_layer(old self, was, self, known, y, first)
+  }
+}
+
+// It has the blocks that it had, with their new codes below layer `end`.
+pub spec fn Slab.has_recoded(self, was: Slab, known: Traits, end: Int) -> Bool {
+  every cell: Point {
+    if @has(cell) {
+      @block(cell) == if cell.y < end { known.recoded(was.block(cell)) } else { was.block(cell) }
+    }
   }
 }
