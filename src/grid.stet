@@ -75,6 +75,10 @@ pub spec fn byte_in(contents: [u8], extent: Extent, plane: Int, point: Point) ->
   contents.get(header_size + extent.number(point.x, 2 * point.y + plane, point.z)) else 0
 }
 
+pub spec fn block_in(contents: [u8], extent: Extent, point: Point) -> Block {
+  Block { kind: byte_in(contents, extent, 0, point), state: byte_in(contents, extent, 1, point) }
+}
+
 pub fn Grid.block(self, point: Point) -> Block {
   at = kind_offset(@extent, point) - header_size
   Block { kind: @bytes[at], state: @bytes[at + @extent.area()] }

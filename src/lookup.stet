@@ -54,14 +54,22 @@ pub inline fn KindSet.has(self, kind: u8) -> Bool {
 }
 
 // Each kind has a table of 16 bytes. `active` is the kinds whose table isn't all zeros.
-pub type Lookup { tables: [[u8; 16]; 256], active: KindSet }
+pub type Lookup { tables: Tables, active: KindSet }
   claim every kind: u8 {
     every code in 0..16 { @active.has(kind) or @tables[kind][code] == 0 }
   }
 
+pub type Tables = [[u8; 16]; 256]
+
+pub fn Lookup.of(tables: Tables) -> Lookup {
+  claim every block: Block { result.one(block) == tables[block.kind][block.state & 15] }
+
+  Lookup { tables, active: KindSet.where(kind => tables[kind].any(byte => byte != 0)) }
+}
+
 pub fn Lookup.new(entry: fn(Block) -> u8) -> Lookup {
   claim every block: Block {
-    result.one(block) == entry(Block { ..block, state: block.state & 15 })
+    if block.state < 16 { result.one(block) == entry(block) }
   }
 
   var tables = [[u8(0); 16]; 256]
@@ -71,7 +79,7 @@ pub fn Lookup.new(entry: fn(Block) -> u8) -> Lookup {
     }
   }
 
-  Lookup { tables, active: KindSet.where(kind => tables[kind].any(byte => byte != 0)) }
+  Lookup.of(tables)
 }
 
 pub inline fn Lookup.one(self, block: Block) -> u8 { @tables[block.kind][block.state & 15] }

@@ -1,5 +1,5 @@
 // What a direction code stands for, such as `east +top` or `north left joins:up`.
-import ./geometry { Heading, Orientation, Side }
+import ./geometry { Heading, Orientation, Side, Step }
 
 type Word =
   | points(role: Text, heading: Heading)  // `north`, or `rises:north`
@@ -60,8 +60,48 @@ pub fn Meaning.parse(words: [Str]) -> Meaning {
 
 pub fn Meaning.text(self) -> Text { @words.map(word => word.text()).join(" ") }
 
+// `other` has just these words, each of them turned.
+pub spec fn Meaning.turns_to(self, other: Meaning, orientation: Orientation) -> Bool {
+  (every word in @words { other.words.has(word.oriented(orientation)) })
+    and every turned in other.words {
+      any word in @words { word.oriented(orientation) == turned }
+    }
+}
+
 pub fn Meaning.oriented(self, orientation: Orientation) -> Meaning {
+  claim @turns_to(result, orientation)
+
   Meaning { words: Set.of(@words.map(word => word.oriented(orientation))) }
 }
 
 pub fn Meaning.joins(self, side: Side) -> Bool { @words.has(:joins(side)) }
+
+// A meaning has only one turned form.
+pub proof fn turns_one_way(start: Meaning, orientation: Orientation, a: Meaning, b: Meaning) {
+  require start.turns_to(a, orientation)
+
+  claim start.turns_to(b, orientation) == (a == b)
+}
+
+// Adding a step to a chain does to a meaning what that step would do to the chain's result.
+pub proof fn each_step_follows_the_last(
+  start: Meaning,
+  chain: Orientation,
+  middle: Meaning,
+  step: Step,
+  end: Meaning,
+) {
+  require start.turns_to(middle, chain), middle.turns_to(end, Orientation {}.then(step))
+
+  claim start.turns_to(end, chain.then(step))
+
+  prove every word: Word {
+    word.oriented(chain).oriented(Orientation {}.then(step)) == word.oriented(chain.then(step))
+  }
+}
+
+pub proof fn no_steps_change_nothing(start: Meaning, end: Meaning) {
+  claim start.turns_to(end, Orientation {}) == (start == end)
+
+  prove every word: Word { word.oriented(Orientation {}) == word }
+}

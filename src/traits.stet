@@ -4,8 +4,10 @@
 import masks
 import ./directions { Directions }
 import ./geometry { Orientation, Side }
-import ./grid { Block }
-import ./lookup { Lookup, each_bit }
+import ./grid { Block, Code }
+import ./lookup { Lookup, Tables, each_bit }
+
+part proofs/traits
 
 // Why a block's code couldn't be rewritten.
 pub type Flaw = no_mirror | unknown_code
@@ -21,13 +23,40 @@ const flawed_bit: u8 = 1 << 7
 pub type Traits { pub readonly bytes: Lookup, changes: Lookup }
 
 pub fn Traits.new(table: Directions, orientation: Orientation) -> Traits {
-  Traits {
-    bytes: Lookup.new(block => packed(block, table, orientation)),
-    changes: Lookup.new(block => change(block, table, orientation)),
+  claim every block: Block { table.rewrites(block, result.recoded(block), orientation) }
+  claim every block: Block {
+    describes(result.bytes.one(block), block, table, orientation)
+  }
+
+  var bytes = [[u8(0); 16]; 256], changes = [[u8(0); 16]; 256]
+  for kind in 0..256 {
+    invariant are_filled(bytes, changes, table, orientation, 16 * kind)
+
+    for code in 0..16 {
+      invariant are_filled(bytes, changes, table, orientation, 16 * kind + code)
+
+      block = Block { kind: u8(kind), state: u8(code) }
+      bytes[kind][code] = packed(block, table, orientation)
+      changes[kind][code] = change(block, table, orientation)
+    }
+  }
+
+  known = Traits { bytes: Lookup.of(bytes), changes: Lookup.of(changes) }
+  proof covers_every_state(known, bytes, changes, table, orientation)
+  known
+}
+
+spec fn is_change(flips: u8, block: Block, table: Directions, orientation: Orientation) -> Bool {
+  if flips == flawed_bit or not table.has_codes(block.kind) {
+    (flips & 15) == 0 and every code: Code { not table.turns(block, code, orientation) }
+  } else {
+    table.turns(block, Int((block.state ^ flips) & 15), orientation)
   }
 }
 
 fn change(block: Block, table: Directions, orientation: Orientation) -> u8 {
+  claim is_change(result, block, table, orientation)
+
   if not table.has_codes(block.kind) { return 0 }
   code = table.oriented_code(block, orientation) else return flawed_bit
   u8(code ^ block.code())
@@ -78,11 +107,28 @@ pub simd fn Traits.recode(self, kinds: [u8], edit states: [u8], flawed: fn(Int, 
   }
 }
 
+// The byte has the table's joins, turned, and has a flaw just if the code can't be rewritten.
+spec fn describes(bits: u8, block: Block, table: Directions, orientation: Orientation) -> Bool {
+  (every side: Side {
+    ((bits & side_bit(orientation.side(side))) != 0) == table.joins(block, side)
+  })
+    and (bits >= no_mirror_bit)
+      == (table.has_codes(block.kind)
+        and every code: Code { not table.turns(block, code, orientation) })
+}
+
 fn packed(block: Block, table: Directions, orientation: Orientation) -> u8 {
+  claim describes(result, block, table, orientation)
+
   if not table.has_codes(block.kind) { return 0 }
   meaning = table.meaning(block) else return unknown_code_bit
   var bits = if table.oriented_code(block, orientation) is none { no_mirror_bit } else { 0 }
-  for side in Side.all {
+  for at, side in Side.all {
+    invariant (bits >= no_mirror_bit) == (table.oriented_code(block, orientation) is none)
+    invariant every each: Side {
+      ((bits & side_bit(orientation.side(each))) != 0) == (Int(each) < at and meaning.joins(each))
+    }
+
     if meaning.joins(side) { bits |= side_bit(orientation.side(side)) }
   }
 

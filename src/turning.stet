@@ -1,7 +1,7 @@
 // Turns and mirrors a whole building.
 import ./directions { Directions }
 import ./draft { Draft }
-import ./geometry { Orientation, Span }
+import ./geometry { Extent, Orientation, Point, Span, Step }
 import ./grid
 import ./grid_file { GridFile }
 import ./jobs
@@ -40,4 +40,60 @@ pub fn write_turned(
 
   building.check_unchanged()
   Listing { notes, building: extent, map: extent }
+}
+
+// Each block of the file `after` is the one that the formulas take from `before`, with its new
+// code.
+spec fn is_turned(
+  before: [u8],
+  after: [u8],
+  extent: Extent,
+  orientation: Orientation,
+  table: Directions,
+) -> Bool {
+  every cell: Point {
+    if orientation.extent(extent).has(cell) {
+      table.rewrites(
+        grid.block_in(before, extent, orientation.origin(cell, extent)),
+        grid.block_in(after, orientation.extent(extent), cell),
+        orientation,
+      )
+    }
+  }
+}
+
+pub proof fn four_quarter_turns_restore_every_block(
+  table: Directions,
+  step: Step,
+  extent: Extent,
+  files: [List<u8>],
+) {
+  spec turn = Orientation {}.then(step)
+  spec across = turn.extent(extent)
+
+  require step is :right | :left, files.size == 5
+  require is_turned(files[0], files[1], extent, turn, table),
+    is_turned(files[1], files[2], across, turn, table)
+  require is_turned(files[2], files[3], extent, turn, table),
+    is_turned(files[3], files[4], across, turn, table)
+
+  claim every cell: Point {
+    if extent.has(cell) {
+      grid.block_in(files[4], extent, cell) == grid.block_in(files[0], extent, cell)
+    }
+  } by {
+    third = turn.origin(cell, across)
+    second = turn.origin(third, extent)
+    first = turn.origin(second, across)
+    prove turn.origin(first, extent) == cell
+    directions.four_quarter_turns_restore(
+      table,
+      step,
+      grid.block_in(files[0], extent, cell),
+      grid.block_in(files[1], across, first),
+      grid.block_in(files[2], extent, second),
+      grid.block_in(files[3], across, third),
+      grid.block_in(files[4], extent, cell),
+    )
+  }
 }
