@@ -101,8 +101,17 @@ const hole_size = 128 * 1024
 
 // Writes to a part of the file that hasn't been written yet, so zeros can be skipped.
 pub fn Draft.write(self, at: Size, bytes: [u8]) {
+  // What it writes is a part of `bytes`, in its place, and what it skips is zeros.
+  claim before Draft.overwrite(_, place, part) { appears_at(bytes, part, place - at) }
+  claim if succeeds {
+    every i in 0..bytes.size { bytes[i] == 0 or has_written(at + i) }
+  }
+
   var unwritten: Size = 0, start: Size = 0
   while start < bytes.size {
+    invariant unwritten <= start <= bytes.size
+    invariant every i in 0..unwritten { bytes[i] == 0 or has_written(at + i) }
+
     end = min(start + hole_size - (at + start) % hole_size, bytes.size)
     if is_zero(bytes[start..end]) {
       @overwrite(at + unwritten, bytes[unwritten..start])
@@ -115,7 +124,15 @@ pub fn Draft.write(self, at: Size, bytes: [u8]) {
   @overwrite(at + unwritten, bytes[unwritten..])
 }
 
+spec fn has_written(offset: Int) -> Bool {
+  any Draft.overwrite(_, at, bytes) returned _ { at <= offset < at + bytes.size }
+}
+
 pub fn Draft.overwrite(self, at: Size, bytes: [u8]) {
+  claim if succeeds and @file is not none and bytes.size > 0 {
+    any io.File.write_at(_, place, part) returned _ { place == at and part == bytes }
+  }
+
   if @file is some(file) and not bytes.is_empty() { file.write_at(at, bytes) }
 }
 

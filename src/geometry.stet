@@ -70,14 +70,42 @@ pub data Span { from: Size, to: Size } where from <= to
 pub fn Span.size(self) -> Size { @to - @from }
 pub fn Span.has(self, at: Int) -> Bool { @from <= at < @to }
 
+// 1 if it has this number, and otherwise 0.
+pub spec fn Span.times(self, at: Int) -> Int {
+  if @from <= at < @to { 1 } else { 0 }
+}
+
 // Cuts it into pieces of `step`, of which the last may be shorter.
 pub fn Span.pieces(self, step: Size) -> List<Span> {
   require step > 0
 
-  List.filled_by(@size().ceil_div(step), piece => {
-    from = @from + piece * step
-    Span { from, to: min(from + step, @to) }
-  })
+  // Each of its numbers is in just one piece, and no other number is in any.
+  claim every at: Int { result.sum(piece => piece.times(at)) == @times(at) }
+  claim every i, piece in result {
+    piece.from == @from + i * step
+      and piece.from < piece.to
+      and piece.to == min(piece.from + step, @to)
+  }
+
+  var pieces = List<Span>(), from = @from
+  while from < @to {
+    invariant from == min(@from + pieces.size * step, @to)
+    invariant every at: Int {
+      pieces.sum(piece => piece.times(at)) == if @from <= at < from { 1 } else { 0 }
+    }
+
+    invariant every i, piece in pieces {
+      piece.from == @from + i * step
+        and piece.from < piece.to
+        and piece.to == min(piece.from + step, @to)
+    }
+
+    to = from + min(step, @to - from)
+    pieces.push(Span { from, to })
+    from = to
+  }
+
+  pieces
 }
 
 // Sixteenths of a circle, clockwise from north, which is how finely a sign can be turned.

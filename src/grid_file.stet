@@ -7,6 +7,7 @@ import ./grid { Grid }
 // The file's size has been checked against `extent`, so a buffer that's sized by that is never
 // larger than the file.
 pub type GridFile { file: io.File, when_opened: Stat, pub readonly extent: Extent }
+  claim @when_opened.size == grid.header_size + 2 * @extent.height * @extent.width * @extent.depth
 
 pub fn open(path: Path) -> GridFile {
   file = io.open(path)

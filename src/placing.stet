@@ -20,18 +20,20 @@ pub data Request { orientation: Orientation, at: Point, over: Set<u8> = Set() }
 pub data Overlap { x: Span, y: Span, z: Span }
 
 // `extent` is the turned building's. `free` is those of `over` that are never parts of objects.
-pub data Paste {
-  inputs: read Inputs,
-  sizes: Sizes,
-  orientation: Orientation,
-  at: Point,
-  extent: Extent,
-  overlap: Overlap,
-  traits: Traits,
-  map_traits: Traits,
-  over: KindSet,
-  free: KindSet,
+pub type Paste {
+  pub readonly inputs: read Inputs,
+  pub readonly sizes: Sizes,
+  pub readonly orientation: Orientation,
+  pub readonly at: Point,
+  pub readonly extent: Extent,
+  pub readonly overlap: Overlap,
+  pub readonly traits: Traits,
+  pub readonly map_traits: Traits,
+  pub readonly over: KindSet,
+  pub readonly free: KindSet,
 }
+  claim @extent == @orientation.extent(@inputs.building.extent)
+  claim @overlap == overlap(@extent, @at, @inputs.map.extent)
 
 pub fn Paste.new(inputs: Inputs, request: Request, table: Directions, sizes: Sizes) -> Paste {
   from inputs
@@ -55,6 +57,14 @@ pub fn Paste.new(inputs: Inputs, request: Request, table: Directions, sizes: Siz
 
 // If the building misses the map, all three spans are empty.
 fn overlap(building: Extent, at: Point, map: Extent) -> Overlap {
+  claim every cell: Point {
+    result.has(cell)
+      == (building.has(cell)
+        and 0 <= cell.x + at.x < map.width
+        and 0 <= cell.y + at.y < map.height
+        and 0 <= cell.z + at.z < map.depth)
+  }
+
   x = span(at.x, building.width, map.width)
   y = span(at.y, building.height, map.height)
   z = span(at.z, building.depth, map.depth)

@@ -10,12 +10,35 @@ import ./slab
 // One core's job. `layers` is those of the building that fall in these bytes of the file.
 pub data Stretch { bytes: Span, layers: Span = Span { from: 0, to: 0 }, is_written: Bool = false }
 
+// How many of these stretches are the first to write this byte of the file.
+spec fn first_writes(stretches: [Stretch], at: Int) -> Int {
+  stretches.sum(stretch => if stretch.is_written { 0 } else { stretch.bytes.times(at) })
+}
+
+// These include the header.
+pub fn stretches_below(paste: Paste) -> List<Stretch> {
+  claim every at: Int { first_writes(result, at) == bytes_below(paste).times(at) }
+
+  plain_stretches(paste, bytes_below(paste))
+}
+
+fn bytes_below(paste: Paste) -> Span {
+  Span { from: 0, to: layer_offset(paste, paste.overlap.y.from) }
+}
+
 // What's left to copy once the layers below the building have been.
 pub fn later_stretches(paste: Paste, plan: Plan) -> List<Stretch> {
+  // With those below, they write each byte of the map once. Only `is_written` goes over one again.
+  claim every at: Int {
+    bytes_below(paste).times(at) + first_writes(result, at)
+      == if 0 <= at < paste.map().size() { 1 } else { 0 }
+  }
+
   // An object that's removed may reach down into what has been written already.
   var stretches = stretches_below(paste)
     .filter(stretch => removes_any(paste, plan, stretch.bytes))
     .map(stretch => Stretch { ..stretch, is_written: true })
+  prove every at: Int { first_writes(stretches, at) == 0 }
   stretches.append(stretches_beside(paste))
   above = Span { from: layer_offset(paste, paste.overlap.y.to), to: paste.map().size() }
   stretches.append(plain_stretches(paste, above))
@@ -30,12 +53,9 @@ fn layer_offset(paste: Paste, y: Size) -> Size {
 }
 
 fn plain_stretches(paste: Paste, bytes: Span) -> List<Stretch> {
-  bytes.pieces(paste.sizes.job_bytes).map(piece => Stretch { bytes: piece })
-}
+  claim every at: Int { first_writes(result, at) == bytes.times(at) }
 
-// These include the header.
-pub fn stretches_below(paste: Paste) -> List<Stretch> {
-  plain_stretches(paste, Span { from: 0, to: layer_offset(paste, paste.overlap.y.from) })
+  bytes.pieces(paste.sizes.job_bytes).map(piece => Stretch { bytes: piece })
 }
 
 // A large layer of the map is shared among cores only if that's worth each of them turning the
@@ -43,14 +63,32 @@ pub fn stretches_below(paste: Paste) -> List<Stretch> {
 const least_share = 16
 
 fn stretches_beside(paste: Paste) -> List<Stretch> {
+  spec start = layer_offset(paste, paste.overlap.y.from)
+  claim every at: Int {
+    first_writes(result, at)
+      == if start <= at < layer_offset(paste, paste.overlap.y.to) { 1 } else { 0 }
+  }
+
   layer_bytes = 2 * paste.map().extent.area()
   height =
     (paste.sizes.job_bytes / layer_bytes).clamp(1, slab.batch_height(paste.extent, paste.sizes))
   share = max(paste.sizes.job_bytes, least_share * paste.extent.area())
-  paste.overlap.y.pieces(height).flat_map(layers => {
+  var stretches = List<Stretch>(), y = paste.overlap.y.from
+  while y < paste.overlap.y.to {
+    invariant paste.overlap.y.from <= y <= paste.overlap.y.to and start <= layer_offset(paste, y)
+    invariant every at: Int {
+      first_writes(stretches, at) == if start <= at < layer_offset(paste, y) { 1 } else { 0 }
+    }
+
+    layers = Span { from: y, to: min(y + height, paste.overlap.y.to) }
     bytes = Span { from: layer_offset(paste, layers.from), to: layer_offset(paste, layers.to) }
-    bytes.pieces(share).map(piece => Stretch { bytes: piece, layers })
-  })
+    shares = bytes.pieces(share).map(piece => Stretch { bytes: piece, layers })
+    prove every at: Int { first_writes(shares, at) == bytes.times(at) }
+    stretches.append(shares)
+    y = layers.to
+  }
+
+  stretches
 }
 
 pub type Copier { turned: Layers, piece: List<u8> = [] }
@@ -58,10 +96,26 @@ pub type Copier { turned: Layers, piece: List<u8> = [] }
 pub fn Copier.new(paste: Paste) -> Copier { Copier { turned: paste.new_layers() } }
 
 pub fn Copier.copy_stretch(edit self, paste: Paste, plan: Plan, stretch: Stretch, out: Draft) {
+  // It gives the draft each of the stretch's bytes and no others, and `write` is given none twice.
+  claim if succeeds {
+    every at in stretch.bytes.from..stretch.bytes.to { has_given(at) }
+  }
+
+  claim before Draft.write(_, at, piece) {
+    not stretch.is_written
+      and stretch.bytes.from <= at
+      and at + piece.size <= stretch.bytes.to
+      and every Draft.write(_, earlier, bytes) returned _ { earlier + bytes.size <= at }
+  }
+
   if stretch.layers.size() > 0 { prepare(paste, plan, stretch.layers, edit @turned) }
   step = paste.sizes.piece_bytes
   var at = stretch.bytes.from
   while at < stretch.bytes.to {
+    invariant stretch.bytes.from <= at <= stretch.bytes.to
+    invariant every done in stretch.bytes.from..at { has_given(done) }
+    invariant every Draft.write(_, earlier, bytes) returned _ { earlier + bytes.size <= at }
+
     // Pieces end where the system's pages do.
     size = min(step - at % step, stretch.bytes.to - at)
     @piece.grow_to(size, 0)
@@ -72,6 +126,11 @@ pub fn Copier.copy_stretch(edit self, paste: Paste, plan: Plan, stretch: Stretch
     if stretch.is_written { out.overwrite(at, piece) } else { out.write(at, piece) }
     at += size
   }
+}
+
+spec fn has_given(offset: Int) -> Bool {
+  (any Draft.write(_, at, piece) returned _ { at <= offset < at + piece.size })
+    or any Draft.overwrite(_, at, piece) returned _ { at <= offset < at + piece.size }
 }
 
 // Loads these layers of the building, so that just the cells that are to be pasted are wanted.
