@@ -7,6 +7,14 @@ import tasks
 type Waiting { from: Size, to: Size }
 
 fn Waiting.draw(edit self, is_from_back: Bool) -> Size? {
+  // A job is handed out once, and none is skipped.
+  claim (result is none) == (old @from >= old @to)
+  claim every job: Int {
+    (old @from <= job < old @to) == (@from <= job < @to or result == job)
+  }
+
+  claim if result is some(job) { not (@from <= job < @to) }
+
   if @from >= @to { return none }
   if is_from_back { @to -= 1 } else { @from += 1 }
   if is_from_back { @to } else { @from - 1 }

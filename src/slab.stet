@@ -68,6 +68,7 @@ pub fn batch_height(extent: Extent, sizes: Sizes) -> Size {
 
 pub fn Slab.load(edit self, layers: Span) {
   claim @layers == layers and identical(@window.source, old @window.source)
+  claim @bytes.size == @planes_per_layer * @before.width * @before.depth * layers.size()
   claim every contents: List<u8> {
     if succeeds and @window.source.holds(contents) {
       @has_turned(contents, @planes_per_layer * layers.size())

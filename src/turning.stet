@@ -25,21 +25,47 @@ pub fn write_turned(
   notes = jobs.map(
     batches.size,
     () => Slab.new(building, orientation, sizes),
-    (edit turned, job) => {
-      var flawed = List<Note>()
-      turned.load(batches[job])
-      turned.recode(known, (cell, block) => {
-        flaw = known.flaw(block) else panic("a code with no new form has a flaw")
-        flawed.push(Note { reason: :flawed(flaw), cell, block })
-      })
-
-      out.write(grid.layer_offset(extent, batches[job].from), turned.bytes)
-      flawed
-    },
+    (edit turned, job) => write_batch(edit turned, batches[job], known, out),
   )
 
   building.check_unchanged()
   Listing { notes, building: extent, map: extent }
+}
+
+fn write_batch(edit turned: Slab, batch: Span, known: Traits, out: Draft) -> List<Note> {
+  require turned.planes_per_layer == 2
+
+  // It writes just these layers, with each block where the formulas put it, and its new code.
+  spec was = old turned
+  spec extent = was.orientation.extent(was.before)
+  claim if succeeds { Draft.write.calls.size == 1 }
+  claim before Draft.write(_, at, bytes) {
+    at == grid.header_size + extent.number(0, 2 * batch.from, 0)
+      and bytes.size == extent.number(0, 2 * batch.size(), 0)
+      and every contents: List<u8> {
+        every cell: Point {
+          if was.window.source.holds(contents) and extent.has(cell) and batch.has(cell.y) {
+            block = known.recoded(
+              grid.block_in(contents, was.before, was.orientation.origin(cell, was.before))
+            )
+            (bytes.get(extent.number(cell.x, 2 * (cell.y - batch.from), cell.z)) else 0)
+                == block.kind
+              and (bytes.get(extent.number(cell.x, 2 * (cell.y - batch.from) + 1, cell.z)) else 0)
+                == block.state
+          }
+        }
+      }
+  }
+
+  var flawed = List<Note>()
+  turned.load(batch)
+  turned.recode(known, (cell, block) => {
+    flaw = known.flaw(block) else panic("a code with no new form has a flaw")
+    flawed.push(Note { reason: :flawed(flaw), cell, block })
+  })
+
+  out.write(grid.layer_offset(turned.orientation.extent(turned.before), batch.from), turned.bytes)
+  flawed
 }
 
 // Each block of the file `after` is the one that the formulas take from `before`, with its new
