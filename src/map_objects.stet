@@ -66,13 +66,17 @@ fn PageReader.read(edit self, paste: Paste, number: Size) -> Page {
   end = min(cell + paste.sizes.page_cells, area * extent.height)
   var page = Page.new(cell)
   while cell < end {
+    invariant page.is_below(cell)
+
     size = min(end - cell, area - cell % area)
     offset = grid.kind_offset(extent, extent.point(cell))
     edit kinds = @kinds.read(offset, size)
     edit states = @states.read(offset + area, size)
     run = Run { kinds, states, mask: kinds }
     blend.pick_out(run, kinds, @removable, KindSet.all(), edit @picked)
-    for at in @picked {
+    for i, at in @picked {
+      invariant page.is_below(cell + (@picked.get(i) else size))
+
       page.add(cell + at, Block { kind: kinds[at], state: states[at] }, :fits)
     }
 

@@ -34,39 +34,32 @@ pub fn Finder.find<E>(
   while done < @members.size {
     member = @members[done]
     done += 1
-    each_partner(
-      member,
-      extent,
-      known,
-      (_, cell) => part_at(cell),
-      answer => {
-        if answer is some(partner) {
-          if @seen.add(partner.part.number) { @members.push(partner) }
-        } else {
-          @is_whole = false
-        }
-      },
-    )
+    each_partner(member, extent, known, part_at, answer => {
+      if answer is some(partner) {
+        if @seen.add(partner.part.number) { @members.push(partner) }
+      } else {
+        @is_whole = false
+      }
+    })
   }
 
   true
 }
 
 // For each of a cell's joins, calls `visit` with the neighbor that answers it, or with none.
-pub inline fn each_partner<E>(
+inline fn each_partner<E>(
   member: Member,
   extent: Extent,
   known: Traits,
-  part_at: fn(Side, Size) -> Part? fails E,
+  part_at: fn(Size) -> Part? fails E,
   visit: fn(Member?),
 ) {
   block = member.part.block
   known.each_join(block, side => {
     at = member.at.plus(side.offset())
     if extent.has(at)
-        and part_at(side, extent.index(at)) is some(part)
-        and part.block.kind == block.kind
-        and known.joins(part.block, side.opposite()) {
+        and part_at(extent.index(at)) is some(part)
+        and known.answers(block, side, part.block) {
       visit(Member { at, part })
     } else {
       visit(none)

@@ -11,7 +11,7 @@ pub table Fate | is_wanted: Bool {
 }
 
 // `cell` is its index in the grid, and `number` counts only the parts.
-pub data Part { cell: Size, number: Size, block: Block, fate: Fate }
+pub data Part { cell: Size, number: Int, block: Block, fate: Fate }
 
 // A part is stored as its place in a group of this many cells, so the search for it is short.
 const group_cells = 1024
@@ -23,22 +23,88 @@ const place_shift = 18
 // The parts among some consecutive cells. `starts` has the position of each group's first part, up
 // to the last group that has any.
 pub type Page {
-  first_cell: Size,
+  pub readonly first_cell: Size,
   first_number: Size = 0,
   starts: List<Size> = [],
   packed: List<Packed> = [],
+  cells: ProofOnly<List<Size>> = proof_only([]),
+}
+  // The cells are in order, and each is stored in its own group, at its own place.
+  claim @cells.size == @packed.size
+  claim every j in 0..@cells.size {
+    every i in 0..j { @cells[j] - @cells[i] >= j - i }
+  }
+  claim every position, cell in @cells {
+    @first_cell <= cell < @first_cell + @starts.size * group_cells
+      and @packed[position] >> place_shift == (cell - @first_cell) % group_cells
+  }
+  claim every group, start in @starts {
+    start < @cells.size and every position, cell in @cells {
+      (position >= start) == (cell >= @first_cell + group * group_cells)
+    }
+  }
+
+pub spec fn Page.get(self, cell: Int) -> Part? {
+  position = try @cells.find_where(each => each == cell)
+  @part(position)
 }
 
-pub fn Page.new(first_cell: Size) -> Page { Page { first_cell } }
+spec fn Page.part(self, position: Int) -> Part? {
+  packed = try @packed.get(position)
+  Part {
+    cell: @cells[position],
+    number: @first_number + position,
+    block: block_of(packed),
+    fate: fate_of(packed),
+  }
+}
 
-// Cells have to be added in order.
+inline fn block_of(packed: Packed) -> Block {
+  Block { kind: u8.wrap(packed >> 8), state: u8.wrap(packed) }
+}
+
+inline fn fate_of(packed: Packed) -> Fate { Fate.all[(packed >> 16) & 3] }
+
+pub spec fn Page.is_below(self, end: Int) -> Bool {
+  every cell in @cells { cell < end }
+}
+
+pub fn Page.new(first_cell: Size) -> Page {
+  claim result.first_cell == first_cell and every end: Int { result.is_below(end) }
+
+  Page { first_cell }
+}
+
 pub inline fn Page.add(edit self, cell: Size, block: Block, fate: Fate) {
+  proved require @is_below(cell)
+
+  claim @is_below(cell + 1)
+  claim @get(cell) is some(part) and part.block == block and part.fate == fate
+  claim every other: Int { other == cell or @get(other) == (old self).get(other) }
+
   offset: Size = cell - @first_cell
-  while @starts.size <= offset / group_cells { @starts.push(@packed.size) }
-  place = u32(offset % group_cells)
-  @packed.push(
-    (place << place_shift) | (u32(Int(fate)) << 16) | (u32(block.kind) << 8) | u32(block.state)
-  )
+  while @starts.size <= offset / group_cells {
+    invariant @starts.size >= old @starts.size and every group, start in @starts {
+      if group < old @starts.size {
+        start == (old @starts)[group]
+      } else {
+        start == @packed.size and group <= offset / group_cells
+      }
+    }
+
+    @starts.push(@packed.size)
+  }
+
+  @packed.push(pack(u32(offset % group_cells), block, fate))
+  @cells = proof_only(@cells + [cell])
+}
+
+inline fn pack(place: u32, block: Block, fate: Fate) -> Packed {
+  require place < group_cells
+
+  claim result >> place_shift == place and block_of(result) == block and fate_of(result) == fate
+
+  (place << place_shift) | (u32(Int(fate)) << 16) | (u32(block.kind) << 8) | u32(block.state)
 }
 
 inline fn Page.end_of(self, group: Size) -> Size { @starts.get(group + 1) else @packed.size }
@@ -48,32 +114,102 @@ inline fn Page.unpack(self, group: Size, position: Size) -> Part {
   Part {
     cell: @first_cell + group * group_cells + Int(packed >> place_shift),
     number: @first_number + position,
-    block: Block { kind: u8.wrap(packed >> 8), state: u8.wrap(packed) },
-    fate: Fate.all[(packed >> 16) & 3],
+    block: block_of(packed),
+    fate: fate_of(packed),
   }
 }
 
-pub fn Page.each(self, visit: fn(Part)) {
-  for group, start in @starts {
-    for position in start..@end_of(group) { visit(@unpack(group, position)) }
-  }
+// Goes through a page's parts in order.
+pub type Walk { group: Size = 0, position: Size = 0 }
+
+pub fn Walk.new() -> Walk { Walk {} }
+
+// It has passed just the parts before this cell.
+pub spec fn Walk.is_at(self, page: Page, cell: Int) -> Bool {
+  page.splits(@position, cell)
+    and (@group == 0 or (page.starts.get(@group) is some(start) and start <= @position))
 }
 
-// `search` is given the parts of the cell's group, the position of the first of them, and the least
-// that a part in the cell's place would be packed as. It returns how many of them are less.
-inline fn Page.find(self, cell: Size, search: fn([Packed], Size, Packed) -> Size) -> Part? {
+pub inline fn Walk.next(edit self, page: Page, _from: ProofOnly<Int>) -> Part? {
+  proved require @is_at(page, _from)
+
+  claim if result is some(part) {
+    part.cell >= _from
+      and page.get(part.cell) == part
+      and @is_at(page, part.cell + 1)
+      and every cell in _from..part.cell { page.get(cell) is none }
+  } else {
+    page.is_below(_from)
+  }
+
+  if @position >= page.packed.size { return none }
+  while @position >= page.end_of(@group) {
+    invariant @is_at(page, _from)
+
+    @group += 1
+  }
+
+  @position += 1
+  page.unpack(@group, @position - 1)
+}
+
+// The parts in `start..end` are those of the cell's group, and `key` is the least that a part in
+// the cell's place would be packed as.
+data Search { group: Size, start: Size, end: Size, key: Packed }
+
+// Returns none if the cell is past the last group.
+inline fn Page.search_for(self, cell: Size) -> Search? {
+  claim if result is some(search) { @is_search(search, cell) } else { @is_below(cell) }
+
   offset: Size = cell - @first_cell
   group = offset / group_cells
   start = try @starts.get(group)
-  in_group = @packed[start..@end_of(group)]
-  place = u32(offset % group_cells)
-  at: Size = if in_group.size == group_cells {
-    place
+  Search { group, start, end: @end_of(group), key: u32(offset % group_cells) << place_shift }
+}
+
+spec fn Page.is_search(self, search: Search, cell: Int) -> Bool {
+  first = @first_cell + search.group * group_cells
+  first <= cell < first + group_cells
+    and search.key == (cell - first) * (1 << place_shift)
+    and search.start <= search.end <= @cells.size
+    and every position, each in @cells {
+      (position < search.start) == (each < first)
+        and (position < search.end) == (each < first + group_cells)
+        and if search.start <= position < search.end {
+          (@packed[position] < search.key) == (each < cell)
+        }
+    }
+}
+
+// Just the parts before this position are in earlier cells.
+spec fn Page.splits(self, position: Int, cell: Int) -> Bool {
+  every at, each in @cells { (at < position) == (each < cell) }
+}
+
+inline fn Page.part_at(self, search: Search, position: Size, _cell: Size) -> Part? {
+  proved require @is_search(search, _cell), search.start <= position, @splits(position, _cell)
+
+  claim result == @get(_cell)
+
+  if position < search.end and @packed[position] >> place_shift == search.key >> place_shift {
+    @unpack(search.group, position)
   } else {
-    search(in_group, start, place << place_shift)
+    none
+  }
+}
+
+inline fn Page.find(self, cell: Size) -> Part? {
+  claim result == @get(cell)
+
+  search = try @search_for(cell)
+  in_group = @packed[search.start..search.end]
+  below = if in_group.size == group_cells {
+    Size(search.key >> place_shift)
+  } else {
+    count_below(in_group, search.key)
   }
 
-  if ((try in_group.get(at)) >> place_shift) == place { @unpack(group, start + at) } else { none }
+  @part_at(search, search.start + below, cell)
 }
 
 // Vectors count this many faster than a binary search could guess its branches.
@@ -81,8 +217,19 @@ const few_parts = 32
 
 // Halves the range until it's short enough to count.
 inline fn count_below(sorted: [Packed], key: Packed) -> Size {
+  proved require every j in 0..sorted.size {
+    every i in 0..j { sorted[j] >= key or sorted[i] < key }
+  }
+
+  claim result <= sorted.size and every i, packed in sorted { (i < result) == (packed < key) }
+
   var from: Size = 0, size = sorted.size
   while size > few_parts {
+    invariant from + size <= sorted.size
+    invariant every i, packed in sorted {
+      (i >= from or packed < key) and (i < from + size or packed >= key)
+    }
+
     half = size / 2
     if sorted[from + half] < key { from += half }
     size -= half
@@ -94,6 +241,25 @@ inline fn count_below(sorted: [Packed], key: Packed) -> Size {
 // A grid's pages, by their numbers. Only those that are needed have to be there.
 pub type Parts { pub readonly page_cells: Size, pages: List<Page?> = [], count: Size = 0 }
   where page_cells > 0
+  // No two parts have one number.
+  claim every i, slot in @pages {
+    if slot is some(page) {
+      page.first_number + page.packed.size <= @count and every j, other_slot in @pages {
+        if other_slot is some(other) and i != j {
+          page.first_number + page.packed.size <= other.first_number
+            or other.first_number + other.packed.size <= page.first_number
+        }
+      }
+    }
+  }
+
+pub spec fn Parts.get(self, cell: Int) -> Part? {
+  if cell >= 0 and @pages.get(cell / @page_cells) is some(some(page)) {
+    page.get(cell)
+  } else {
+    none
+  }
+}
 
 pub fn Parts.new(page_cells: Size) -> Parts {
   require page_cells > 0
@@ -120,24 +286,50 @@ pub inline fn Parts.page(self, number: Size) -> read Page {
 }
 
 pub inline fn Parts.find(self, cell: Size) -> Part? {
-  @page(@page_of(cell)).find(cell, (in_group, _, key) => count_below(in_group, key))
+  claim result == @get(cell)
+
+  @page(@page_of(cell)).find(cell)
 }
 
 // Finds cells that are asked for in order, by going on from where the last one was.
 pub type Sweep { page: Size = 0, page_end: Size = 0, at: Size = 0 }
 
+// It hasn't gone past this cell.
+pub spec fn Sweep.can_find(self, parts: Parts, cell: Int) -> Bool {
+  cell >= @page_end
+    or (cell >= 0
+      and cell / parts.page_cells == @page
+      and @page_end == (@page + 1) * parts.page_cells
+      and parts.pages.get(@page) is some(some(page))
+      and @at <= page.cells.size
+      and every position in 0..@at { page.cells[position] < cell })
+}
+
 pub fn Sweep.new() -> Sweep { Sweep {} }
 
 pub inline fn Sweep.find(edit self, parts: Parts, cell: Size) -> Part? {
-  if cell >= @page_end {
-    page = parts.page_of(cell)
-    self = Sweep { page, page_end: (page + 1) * parts.page_cells }
+  proved require @can_find(parts, cell)
+
+  claim result == parts.get(cell)
+  claim every later: Int {
+    if later >= cell { @can_find(parts, later) }
   }
 
-  parts.page(@page).find(cell, (in_group, start, key) => {
-    var at = max(@at - start, 0)
-    while at < in_group.size and in_group[at] < key { at += 1 }
-    @at = start + at
-    at
-  })
+  if cell >= @page_end {
+    number = parts.page_of(cell)
+    self = Sweep { page: number, page_end: (number + 1) * parts.page_cells }
+  }
+
+  page = parts.page(@page)
+  search = try page.search_for(cell)
+  var at = max(@at, search.start)
+  while at < search.end and page.packed[at] < search.key {
+    invariant search.start <= at <= search.end
+      and every position in 0..at { page.cells[position] < cell }
+
+    at += 1
+  }
+
+  @at = at
+  page.part_at(search, at, cell)
 }

@@ -28,7 +28,10 @@ test "just the parts that were added are found, each with a number of its own" (
   }
 
   var visited = List<Part>()
-  for number in 0..parts.page_count() { parts.page(number).each(part => visited.push(part)) }
+  for number in 0..parts.page_count() {
+    var walk = Walk.new()
+    while walk.next(parts.page(number), proof_only(0)) is some(part) { visited.push(part) }
+  }
 
   expect visited == added.values().sorted_by(part => part.cell)
 }

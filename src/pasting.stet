@@ -44,7 +44,7 @@ fn survey_and_copy_below(job: Paste, out: Draft) -> List<Findings> {
     below.size + batches.size,
     () => (Copier.new(job), Surveyor.new(job)),
     (edit worker, at) => if at < below.size {
-      worker.0.copy_stretch(job, Plan {}, below[at], out)
+      worker.0.copy_stretch(job, Plan.empty(), below[at], out)
       none
     } else {
       some(worker.1.survey(job, batches[at - below.size]))

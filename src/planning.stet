@@ -1,26 +1,36 @@
 // Settles what the survey found, and so decides all that a paste leaves out, removes and lists.
 // Most objects are plainly whole and fit, so only the rest are followed one at a time.
+import ./geometry { Extent, Side }
+import ./grid
 import ./jobs
 import ./listing { Note, Reason }
 import ./map_objects { MapObjects }
 import ./objects { Finder, Member }
-import ./parts { Part, Parts, Sweep }
+import ./parts { Part, Parts, Sweep, Walk }
 import ./placing { Paste }
 import ./slab
 import ./survey { Findings }
-import ./grid
 
-pub data Plan {
+pub type Plan {
   // The list, in two halves, each with a List for each batch of the building's layers. An object's
   // notes are all in the batch where it starts.
-  inside: List<List<Note>> = [],
-  outside: List<List<Note>> = [],
+  pub inside: List<List<Note>> = [],
+  pub outside: List<List<Note>> = [],
 
   // The building's cells that are left out with their objects, in order.
-  parts_left_out: List<Size> = [],
+  pub readonly parts_left_out: List<Size> = [],
 
   // Where the map's file has the kind of each block that's removed, in order.
-  removed: List<Size> = [],
+  pub readonly removed: List<Size> = [],
+}
+  claim is_in_order(@parts_left_out) and is_in_order(@removed)
+
+pub fn Plan.empty() -> Plan { Plan {} }
+
+pub spec fn is_in_order(numbers: [Size]) -> Bool {
+  every j in 0..numbers.size {
+    every i in 0..j { numbers[i] <= numbers[j] }
+  }
 }
 
 pub fn plan(paste: Paste, take findings: List<Findings>) -> Plan {
@@ -85,26 +95,57 @@ fn Starts.add_troubled_objects(edit self, paste: Paste, building: Parts) {
 }
 
 // Unless an object has one of these, it's either all masked out, or can simply be copied.
-fn troubled_parts(paste: Paste, building: Parts, page: Size) -> List<Size> {
+fn troubled_parts(paste: Paste, building: Parts, number: Size) -> List<Size> {
+  page = building.page(number)
+
   // The parts come in order, and so their neighbors on any one side do too.
-  var cells = List<Size>(), sweeps = [Sweep.new(); 6]
-  building.page(page).each(part => {
-    if not part.fate.is_wanted { return }
-    var is_troubled = part.fate is not :fits
-    objects.each_partner(
-      Member { at: paste.extent.point(part.cell), part },
-      paste.extent,
-      paste.traits,
-      (side, cell) => sweeps[Int(side)].find(building, cell),
-      answer => if not (answer is some(partner) and partner.part.fate.is_wanted) {
-        is_troubled = true
-      },
-    )
+  var cells = List<Size>(), sweeps = [Sweep.new(); 6], walk = Walk.new()
+  spec var from = 0
+  loop {
+    invariant walk.is_at(page, from)
+    invariant are_behind(sweeps, building, paste.extent, from)
 
-    if is_troubled { cells.push(part.cell) }
-  })
+    part = walk.next(page, proof_only(from)) else return cells
+    if part.fate.is_wanted and is_troubled(paste, building, part, edit sweeps) {
+      cells.push(part.cell)
+    }
 
-  cells
+    spec from = part.cell + 1
+  }
+}
+
+// Each side's sweep can still find the neighbors of the cells from this one on.
+spec fn are_behind(sweeps: [Sweep; 6], building: Parts, extent: Extent, from: Int) -> Bool {
+  every side: Side {
+    every cell: Size {
+      if cell >= from + extent.number(side.x, side.y, side.z) {
+        sweeps[Int(side)].can_find(building, cell)
+      }
+    }
+  }
+}
+
+inline fn is_troubled(paste: Paste, building: Parts, part: Part, edit sweeps: [Sweep; 6]) -> Bool {
+  proved require are_behind(sweeps, building, paste.extent, part.cell)
+
+  claim are_behind(sweeps, building, paste.extent, part.cell)
+
+  if part.fate is not :fits { return true }
+  at = paste.extent.point(part.cell)
+  for side in Side.all {
+    invariant are_behind(sweeps, building, paste.extent, part.cell)
+
+    if not paste.traits.joins(part.block, side) { continue }
+    next = at.plus(side.offset())
+    if not paste.extent.has(next) { return true }
+    prove paste.extent.index(next) == part.cell + paste.extent.number(side.x, side.y, side.z)
+    other = sweeps[Int(side)].find(building, paste.extent.index(next)) else return true
+    if not (other.fate.is_wanted and paste.traits.answers(part.block, side, other.block)) {
+      return true
+    }
+  }
+
+  false
 }
 
 // `blocked` has a List for each of the building's pages.

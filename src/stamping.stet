@@ -151,6 +151,10 @@ fn prepare(paste: Paste, plan: Plan, layers: Span, edit turned: Layers) {
 }
 
 fn between(sorted: [Size], from: Int, to: Int) -> [Size] {
+  proved require planning.is_in_order(sorted)
+
+  claim every each: Size { result.has(each) == (sorted.has(each) and from <= each < to) }
+
   sorted[sorted.partition_point(each => each < from)..sorted.partition_point(each => each < to)]
 }
 

@@ -48,7 +48,11 @@ pub fn Surveyor.survey(edit self, paste: Paste, batch: Span) -> Findings {
   width = paste.extent.width
   xs = paste.overlap.x
   for y in batch.from..batch.to {
+    invariant found.parts.is_below(paste.extent.number(0, y, 0))
+
     for z in 0..paste.extent.depth {
+      invariant found.parts.is_below(paste.extent.number(0, y, z))
+
       if paste.overlap.y.has(y) and paste.overlap.z.has(z) {
         if xs.from > 0 { @outside(paste, Point { x: 0, y, z }, xs.from, edit found) }
         @inside(paste, Point { x: xs.from, y, z }, xs.size(), edit found)
@@ -66,12 +70,19 @@ pub fn Surveyor.survey(edit self, paste: Paste, batch: Span) -> Findings {
 
 // Looks at a run of cells that lands in the map.
 fn Surveyor.inside(edit self, paste: Paste, start: Point, size: Size, edit found: Findings) {
+  spec first = paste.extent.number(start.x, start.y, start.z)
+  proved require found.parts.is_below(first)
+
+  claim found.parts.is_below(first + size)
+
   run = @layers.run(start.y, start.z * paste.extent.width + start.x, size)
   offset = paste.offset_under(start)
   edit under = @map_kinds.read(offset, size)
   blend.pick_out(run, under, paste.traits.bytes, paste.free, edit @picked)
   first_cell = paste.extent.index(start)
-  for at in @picked {
+  for i, at in @picked {
+    invariant found.parts.is_below(first + (@picked.get(i) else size))
+
     block = Block { kind: run.kinds[at], state: run.states[at] }
     var fate = Fate.fits
     if run.mask[at] == 0 {
@@ -104,12 +115,19 @@ fn Surveyor.inside(edit self, paste: Paste, start: Point, size: Size, edit found
 
 // Looks at a run of cells that misses the map.
 fn Surveyor.outside(edit self, paste: Paste, start: Point, size: Size, edit found: Findings) {
+  spec first = paste.extent.number(start.x, start.y, start.z)
+  proved require found.parts.is_below(first)
+
+  claim found.parts.is_below(first + size)
+
   run = @layers.run(start.y, start.z * paste.extent.width + start.x, size)
 
   // No kind is free here, so it makes no difference what's passed for the map's.
   blend.pick_out(run, run.kinds, paste.traits.bytes, KindSet.empty(), edit @picked)
   first_cell = paste.extent.index(start)
-  for at in @picked {
+  for i, at in @picked {
+    invariant found.parts.is_below(first + (@picked.get(i) else size))
+
     block = Block { kind: run.kinds[at], state: run.states[at] }
     if run.mask[at] != 0 {
       reason: Reason = if paste.traits.flaw(block) is some(flaw) { :flawed(flaw) } else { :outside }

@@ -141,6 +141,11 @@ pub fn Traits.joins(self, block: Block, side: Side) -> Bool {
   (@bytes.one(block) & side_bit(side)) != 0
 }
 
+// Whether `other`, which is on that side of the block, goes on with its object.
+pub inline fn Traits.answers(self, block: Block, side: Side, other: Block) -> Bool {
+  other.kind == block.kind and @joins(other, side.opposite())
+}
+
 // Visits the sides that the block joins, in the order of `Side.all`.
 pub inline fn Traits.each_join<E>(self, block: Block, visit: fn(Side) fails E) {
   var rest = u64(@bytes.one(block) & join_bits)
