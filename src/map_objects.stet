@@ -7,12 +7,11 @@ import ./grid_file { Window }
 import ./jobs
 import ./listing { Note }
 import ./lookup { KindSet, Lookup }
-import ./objects { Finder, Member }
-import ./parts { Page, Part, Parts }
+import ./objects { Finder, Member, PartGrid }
+import ./parts { Page, Parts }
 import ./placing { Paste }
 
-pub type MapObjects { known: KnownParts, finder: Finder = Finder.new() }
-type KnownParts { parts: Parts, reader: PageReader }
+pub type MapObjects { finder: Finder, reader: PageReader }
 
 // Reads the pages that are sure to be needed, on all cores.
 pub fn MapObjects.new(paste: Paste, pages: [Size]) -> MapObjects {
@@ -25,25 +24,21 @@ pub fn MapObjects.new(paste: Paste, pages: [Size]) -> MapObjects {
     (edit reader, job) => reader.read(paste, pages[job]),
   )
   for page in take read_ahead { parts.add(page) }
-  MapObjects { known: KnownParts { parts, reader: PageReader.new(paste) } }
-}
-
-// If the map's block at `at` is a part of an object that's still there, lists all of it as removed.
-pub fn MapObjects.remove(edit self, paste: Paste, at: Point, edit notes: List<Note>) {
-  extent = paste.map().extent
-  part = @known.find(paste, extent.index(at)) else return
-  edit known = @known
-  if @finder.find(Member { at, part }, extent, paste.map_traits, cell => known.find(paste, cell)) {
-    for member in @finder.members {
-      notes.push(Note { cell: member.part.cell, reason: :removed, block: member.part.block })
-    }
+  MapObjects {
+    finder: Finder.new(PartGrid { parts, extent: paste.map().extent, known: paste.map_traits }),
+    reader: PageReader.new(paste),
   }
 }
 
-fn KnownParts.find(edit self, paste: Paste, cell: Size) -> Part? {
-  page = @parts.page_of(cell)
-  if not @parts.has_page(page) { @parts.add(@reader.read(paste, page)) }
-  @parts.find(cell)
+// If the map's block at `at` is a part of an object that's still there, lists all of it as removed.
+// The survey asked for that block's page.
+pub fn MapObjects.remove(edit self, paste: Paste, at: Point, edit notes: List<Note>) {
+  part = @finder.grid.parts.find(@finder.grid.extent.index(at)) else return
+  if not @finder.begin(Member { at, part }) { return }
+  while @finder.spread() is some(page) { @finder.add_page(@reader.read(paste, page)) }
+  for member in @finder.members {
+    notes.push(Note { cell: member.part.cell, reason: :removed, block: member.part.block })
+  }
 }
 
 // `removable` marks the parts of objects that may be overwritten.

@@ -2,67 +2,193 @@
 // same kind, and each joins the other.
 import bitset { BitSet }
 import ./geometry { Extent, Point, Side }
-import ./parts { Part }
+import ./parts { Page, Part, Parts }
 import ./traits { Traits }
+
+part proofs/objects
+
+// The cells of a building or a map that are parts of objects.
+pub data PartGrid { parts: Parts, extent: Extent, known: Traits }
+
+pub spec fn PartGrid.at(self, point: Point) -> Part? {
+  if @extent.has(point) { @parts.get(@extent.number(point.x, point.y, point.z)) } else { none }
+}
+
+pub spec fn PartGrid.joins(self, point: Point, side: Side) -> Bool {
+  @at(point) is some(part) and @known.joins(part.block, side)
+}
+
+// `b` is on that side of `a`, and they're parts of one object.
+pub spec fn PartGrid.links(self, a: Point, side: Side, b: Point) -> Bool {
+  b.x == a.x + side.x
+    and b.y == a.y + side.y
+    and b.z == a.z + side.z
+    and @at(a) is some(first)
+    and @at(b) is some(second)
+    and first.block.kind == second.block.kind
+    and @known.joins(first.block, side)
+    and @known.joins(second.block, side.opposite())
+}
+
+pub spec fn PartGrid.is_answered(self, point: Point, side: Side) -> Bool {
+  @extent.has(point) and @links(point, side, point.plus(side.offset()))
+}
+
+// The page of the neighbor on that side is there, if it has such a neighbor.
+spec fn PartGrid.knows(self, point: Point, side: Side) -> Bool {
+  @extent.has(point)
+    and (not @extent.has(point.plus(side.offset()))
+      or @parts.covers(@extent.number(point.x + side.x, point.y + side.y, point.z + side.z)))
+}
 
 pub data Member { at: Point, part: Part }
 
 // Goes through the objects of one grid. It describes the last that it found, with the nearest cells
-// first: `is_whole` is false if one of them has a join that nothing answers.
+// first: `is_whole` is false if one of them has a join that nothing answers. The joins of the first
+// `done` members have been followed.
 pub type Finder {
+  pub readonly grid: PartGrid,
   pub readonly members: List<Member> = [],
   pub readonly is_whole: Bool = true,
+  pub readonly done: Size = 0,
   seen: BitSet = BitSet.new(),
 }
+  claim is_sound(@grid, @members, @seen) and has_followed(@grid, @members, @done, @is_whole)
 
-pub fn Finder.new() -> Finder { Finder {} }
+pub fn Finder.new(take grid: PartGrid) -> Finder {
+  claim identical(result.grid, grid) and result.members.is_empty() and result.done == 0
+  claim every point: Point { not result.has_found(point) }
 
-// Finds the object that `start` belongs to. Returns false if an earlier call found it.
-pub fn Finder.find<E>(
-  edit self,
-  start: Member,
-  extent: Extent,
-  known: Traits,
-  part_at: fn(Size) -> Part? fails E,
-) -> Bool {
-  if not @seen.add(start.part.number) { return false }
+  Finder { grid }
+}
 
-  @members.clear()
-  @members.push(start)
-  @is_whole = true
-  var done = 0
-  while done < @members.size {
-    member = @members[done]
-    done += 1
-    each_partner(member, extent, known, part_at, answer => {
-      if answer is some(partner) {
-        if @seen.add(partner.part.number) { @members.push(partner) }
-      } else {
-        @is_whole = false
-      }
-    })
+pub fn Finder.into_grid(take self) -> PartGrid { @grid }
+
+// Whether this cell is in the last object or an earlier one.
+pub spec fn Finder.has_found(self, point: Point) -> Bool { is_seen(@grid, @seen, point) }
+
+pub spec fn Finder.is_member(self, point: Point) -> Bool { is_among(@members, point) }
+
+// Starts on the object that a part belongs to. Returns false if that has been found already.
+pub inline fn Finder.begin(edit self, start: Member) -> Bool {
+  require @done == @members.size
+
+  proved require @grid.at(start.at) == start.part
+  claim identical(@grid, old @grid) and result == not (old self).has_found(start.at)
+  claim if result { @members == [start] } else { @members == old @members and @done == old @done }
+  claim every point: Point {
+    @has_found(point) == (point == start.at or (old self).has_found(point))
   }
 
+  spec was = self
+  if @seen.has(start.part.number) { return false }
+  @seen.add(start.part.number)
+  @members.clear()
+  @members.push(start)
+  (@done, @is_whole) = (0, true)
+  proof next_object_is_apart(@grid, was.members, was.seen, was.is_whole, start, @seen)
   true
 }
 
-// For each of a cell's joins, calls `visit` with the neighbor that answers it, or with none.
-inline fn each_partner<E>(
-  member: Member,
-  extent: Extent,
-  known: Traits,
-  part_at: fn(Size) -> Part? fails E,
-  visit: fn(Member?),
-) {
-  block = member.part.block
-  known.each_join(block, side => {
-    at = member.at.plus(side.offset())
-    if extent.has(at)
-        and part_at(extent.index(at)) is some(part)
-        and known.answers(block, side, part.block) {
-      visit(Member { at, part })
-    } else {
-      visit(none)
+// Finds the rest of the object, or stops at a page that isn't there, and returns its number.
+pub fn Finder.spread(edit self) -> Size? {
+  claim terminates
+  claim identical(@grid, old @grid)
+  claim if result is some(page) { not @grid.parts.has_page(page) } else { @done == @members.size }
+  claim (old @members).is_prefix_of(@members)
+  claim every point: Point {
+    @has_found(point) == (@is_member(point) or (old self).has_found(point))
+  }
+
+  claim every point: Point {
+    if @is_member(point) and (old self).has_found(point) { (old self).is_member(point) }
+  }
+
+  while @done < @members.size {
+    // Each pass follows a part that no other pass does.
+    decreases @grid.parts.count - @done
+    invariant is_sound(@grid, @members, @seen) and has_followed(@grid, @members, @done, @is_whole)
+    invariant has_grown(@grid, old @members, old @seen, @members, @seen)
+
+    proof members_are_few(@grid, @members, @seen)
+    member = @members[@done]
+    var is_answered = true
+    for at, side in Side.all {
+      invariant is_sound(@grid, @members, @seen) and has_followed(@grid, @members, @done, @is_whole)
+      invariant has_grown(@grid, old @members, old @seen, @members, @seen)
+      invariant @done < @members.size and @members[@done] == member
+      invariant every each: Side {
+        if Int(each) < at { is_followed(@grid, @members, member.at, each) }
+      }
+
+      invariant is_answered == every each: Side {
+        if Int(each) < at and @grid.joins(member.at, each) { @grid.is_answered(member.at, each) }
+      }
+
+      if not @grid.known.joins(member.part.block, side) { continue }
+      match @grid.follow(member, side) {
+        :partner(partner) =>
+          add_member(@grid, edit @members, edit @seen, partner, proof_only((@done, side)))
+        :unanswered => is_answered = false
+        :unread(page) => return page
+      }
     }
-  })
+
+    @is_whole = @is_whole and is_answered
+    @done += 1
+  }
+
+  none
+}
+
+// Where a join leads.
+type Join = partner(Member) | unanswered | unread(page: Size)
+
+inline fn PartGrid.follow(self, member: Member, side: Side) -> Join {
+  proved require @at(member.at) == member.part and @joins(member.at, side)
+
+  claim match result {
+    :partner(next) =>
+      @knows(member.at, side) and @links(member.at, side, next.at) and @at(next.at) == next.part
+    :unanswered => @knows(member.at, side) and not @is_answered(member.at, side)
+    :unread(page) => not @parts.has_page(page)
+  }
+
+  at = member.at.plus(side.offset())
+  if not @extent.has(at) { return :unanswered }
+  cell = @extent.index(at)
+  if not @parts.has_page(@parts.page_of(cell)) { return :unread(@parts.page_of(cell)) }
+  part = @parts.find(cell) else return :unanswered
+  if @known.answers(member.part.block, side, part.block) {
+    :partner(Member { at, part })
+  } else {
+    :unanswered
+  }
+}
+
+inline fn add_member(
+  _grid: PartGrid,
+  edit members: List<Member>,
+  edit seen: BitSet,
+  new: Member,
+  _from: ProofOnly<(Size, Side)>,
+) {
+  proved require is_sound(_grid, members, seen) and _grid.at(new.at) == new.part
+  proved require _from.0 < members.size and _grid.links(members[_from.0].at, _from.1, new.at)
+
+  claim is_sound(_grid, members, seen) and is_among(members, new.at)
+  claim has_grown(_grid, old members, old seen, members, seen)
+
+  proof numbers_differ(_grid)
+  proof links_go_both_ways(_grid)
+  if seen.add(new.part.number) { members.push(new) }
+}
+
+// Gives it a page that it stopped at.
+pub fn Finder.add_page(edit self, take page: Page) {
+  require not @grid.parts.has_page(@grid.parts.page_of(page.first_cell))
+
+  spec was = @grid
+  @grid.parts.add(page)
+  proof new_page_changes_nothing(was, @grid, @members, @seen, @done, @is_whole)
 }

@@ -239,8 +239,11 @@ inline fn count_below(sorted: [Packed], key: Packed) -> Size {
 }
 
 // A grid's pages, by their numbers. Only those that are needed have to be there.
-pub type Parts { pub readonly page_cells: Size, pages: List<Page?> = [], count: Size = 0 }
-  where page_cells > 0
+pub type Parts {
+  pub readonly page_cells: Size,
+  pages: List<Page?> = [],
+  pub readonly count: Size = 0,
+} where page_cells > 0
   // No two parts have one number.
   claim every i, slot in @pages {
     if slot is some(page) {
@@ -254,10 +257,38 @@ pub type Parts { pub readonly page_cells: Size, pages: List<Page?> = [], count: 
   }
 
 pub spec fn Parts.get(self, cell: Int) -> Part? {
-  if cell >= 0 and @pages.get(cell / @page_cells) is some(some(page)) {
+  if 0 <= cell <= 1 << 56 and @pages.get(cell / @page_cells) is some(some(page)) {
     page.get(cell)
   } else {
     none
+  }
+}
+
+// Whether the cell's page is there.
+pub spec fn Parts.covers(self, cell: Int) -> Bool {
+  0 <= cell <= 1 << 56 and @pages.get(cell / @page_cells) is some(some(_))
+}
+
+// It has all the pages of `was`, and its other parts have new numbers.
+pub spec fn Parts.extends(self, was: Parts) -> Bool {
+  @page_cells == was.page_cells and @count >= was.count and every cell: Int {
+    if was.covers(cell) {
+      @covers(cell) and @get(cell) == was.get(cell)
+    } else if @get(cell) is some(part) {
+      part.number >= was.count
+    }
+  }
+}
+
+pub proof fn is_numbered(parts: Parts, cell: Int) {
+  claim if parts.get(cell) is some(part) { part.cell == cell and 0 <= part.number < parts.count }
+}
+
+pub proof fn numbers_differ(parts: Parts, a: Int, b: Int) {
+  claim if parts.get(a) is some(first)
+      and parts.get(b) is some(second)
+      and first.number == second.number {
+    a == b
   }
 }
 
@@ -274,6 +305,8 @@ pub fn Parts.page_of(self, cell: Size) -> Size { cell / @page_cells }
 pub fn Parts.has_page(self, number: Size) -> Bool { @pages.get(number) is some(some(_)) }
 
 pub fn Parts.add(edit self, take page: Page) {
+  claim if not (old self).has_page(page.first_cell / @page_cells) { @extends(old self) }
+
   number = @page_of(page.first_cell)
   size = page.packed.size
   @pages.grow_to(number + 1, none)

@@ -5,7 +5,7 @@ import ./grid
 import ./jobs
 import ./listing { Note, Reason }
 import ./map_objects { MapObjects }
-import ./objects { Finder, Member }
+import ./objects { Finder, Member, PartGrid }
 import ./parts { Part, Parts, Sweep, Walk }
 import ./placing { Paste }
 import ./slab
@@ -46,8 +46,14 @@ pub fn plan(paste: Paste, take findings: List<Findings>) -> Plan {
     map_pages.extend(found.map_pages)
   }
 
-  starts.add_troubled_objects(paste, building)
-  var settler = Settler { building, blocked, map: MapObjects.new(paste, map_pages.keys()) }
+  var finder = Finder.new(PartGrid { parts: building, extent: paste.extent, known: paste.traits })
+  starts.add_troubled_objects(paste, edit finder)
+  var settler = Settler {
+    finder: Finder.new(finder.into_grid()),
+    blocked,
+    map: MapObjects.new(paste, map_pages.keys()),
+  }
+
   settler.settle_among(paste, starts.inside, edit inside)
   settler.settle_among(paste, starts.outside, edit outside)
 
@@ -68,19 +74,17 @@ pub fn plan(paste: Paste, take findings: List<Findings>) -> Plan {
 // that's inside the map, or if it has none, at its first wanted cell.
 type Starts { inside: List<Size> = [], outside: List<Size> = [] }
 
-fn Starts.add_troubled_objects(edit self, paste: Paste, building: Parts) {
-  var finder = Finder.new()
+fn Starts.add_troubled_objects(edit self, paste: Paste, edit finder: Finder) {
   troubled = jobs.map(
-    building.page_count(),
+    finder.grid.parts.page_count(),
     () => (),
-    (edit _, page) => troubled_parts(paste, building, page),
+    (edit _, page) => troubled_parts(paste, finder.grid.parts, page),
   )
   for cells in troubled {
     for cell in cells {
-      part = building.find(cell) else panic("it was found among the parts")
-      start = Member { at: paste.extent.point(cell), part }
-      if not finder.find(start, paste.extent, paste.traits, at => building.find(at)) { continue }
-      var first = (not paste.overlap.has(start.at), cell)
+      part = finder.grid.parts.find(cell) else panic("it was found among the parts")
+      if not find_object(edit finder, part) { continue }
+      var first = (not paste.overlap.has(finder.members[0].at), cell)
       for member in finder.members {
         rank = (not paste.overlap.has(member.at), member.part.cell)
         if member.part.fate.is_wanted and rank < first { first = rank }
@@ -92,6 +96,17 @@ fn Starts.add_troubled_objects(edit self, paste: Paste, building: Parts) {
 
   @inside.sort_by_int(cell => cell)
   @outside.sort_by_int(cell => cell)
+}
+
+// Returns false if the part's object has been found already.
+inline fn find_object(edit finder: Finder, part: Part) -> Bool {
+  proved require finder.grid.parts.get(part.cell) == part
+
+  at = finder.grid.extent.point(part.cell)
+  if not finder.grid.extent.has(at) { panic("a part is in its grid") }
+  if not finder.begin(Member { at, part }) { return false }
+  if finder.spread() is not none { panic("all of the building's pages are there") }
+  true
 }
 
 // Unless an object has one of these, it's either all masked out, or can simply be copied.
@@ -150,17 +165,17 @@ inline fn is_troubled(paste: Paste, building: Parts, part: Part, edit sweeps: [S
 
 // `blocked` has a List for each of the building's pages.
 type Settler {
-  building: Parts,
+  finder: Finder,
   blocked: List<List<Note>>,
   map: MapObjects,
-  finder: Finder = Finder.new(),
   left_out: List<Size> = [],
 }
 
 // Settles each of `starts`, and puts its notes in their place among those of single cells.
 fn Settler.settle_among(edit self, paste: Paste, starts: [Size], edit batches: [List<Note>]) {
-  for in_batch in starts.chunks_by(cell => cell / @building.page_cells) {
-    edit notes = batches[@building.page_of(in_batch[0])]
+  page_cells = @finder.grid.parts.page_cells
+  for in_batch in starts.chunks_by(cell => cell / page_cells) {
+    edit notes = batches[in_batch[0] / page_cells]
     singles = replace(edit notes, [])
     var done: Size = 0
     for start in in_batch {
@@ -178,18 +193,10 @@ fn Settler.settle_among(edit self, paste: Paste, starts: [Size], edit batches: [
 
 // Makes room for the whole of the object that starts at `cell`, or lists all its wanted cells.
 fn Settler.settle(edit self, paste: Paste, cell: Size, edit notes: List<Note>) {
-  at = paste.extent.point(cell)
-  part = @building.find(cell) else return @map.remove(paste, at.plus(paste.at), edit notes)
-  building = @building
-  if not @finder.find(
-    Member { at, part },
-    paste.extent,
-    paste.traits,
-    next => building.find(next),
-  ) {
-    panic("an object has only one start")
-  }
+  part = @finder.grid.parts.find(cell)
+    else return @map.remove(paste, paste.extent.point(cell).plus(paste.at), edit notes)
 
+  if not find_object(edit @finder, part) { panic("an object has only one start") }
   if @finder.is_whole and @finder.members.all(member => member.part.fate is :fits | :covers) {
     for member in @finder.members {
       if member.part.fate is :covers { @map.remove(paste, member.at.plus(paste.at), edit notes) }
@@ -208,7 +215,7 @@ fn Settler.settle(edit self, paste: Paste, cell: Size, edit notes: List<Note>) {
 // For a part of the last object that was found.
 fn Settler.note_for(self, paste: Paste, part: Part) -> Note {
   if part.fate is :blocked {
-    notes = @blocked[@building.page_of(part.cell)]
+    notes = @blocked[@finder.grid.parts.page_of(part.cell)]
     return notes[notes.partition_point(note => note.cell < part.cell)]
   }
 

@@ -146,15 +146,6 @@ pub inline fn Traits.answers(self, block: Block, side: Side, other: Block) -> Bo
   other.kind == block.kind and @joins(other, side.opposite())
 }
 
-// Visits the sides that the block joins, in the order of `Side.all`.
-pub inline fn Traits.each_join<E>(self, block: Block, visit: fn(Side) fails E) {
-  var rest = u64(@bytes.one(block) & join_bits)
-  while rest != 0 {
-    visit(Side.all[masks.first_set_bit(rest)])
-    rest = masks.clear_first_set_bit(rest)
-  }
-}
-
 pub fn Traits.flaw(self, block: Block) -> Flaw? {
   bits = @bytes.one(block)
   if (bits & no_mirror_bit) != 0 { return :no_mirror }
