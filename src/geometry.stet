@@ -56,6 +56,19 @@ pub proof fn numbers_rise(
       or (layer == other_layer and (z < other_z or (z == other_z and x < other_x))))
 }
 
+pub proof fn numbers_differ(extent: Extent, a: Point, b: Point) {
+  claim if 0 <= a.x < extent.width
+      and 0 <= a.z < extent.depth
+      and 0 <= b.x < extent.width
+      and 0 <= b.z < extent.depth
+      and extent.number(a.x, a.y, a.z) == extent.number(b.x, b.y, b.z) {
+    a == b
+  } by {
+    numbers_rise(extent, a.x, a.y, a.z, b.x, b.y, b.z)
+    numbers_rise(extent, b.x, b.y, b.z, a.x, a.y, a.z)
+  }
+}
+
 pub fn Extent.point(self, index: Size) -> Point {
   claim 0 <= result.x < @width and 0 <= result.y and 0 <= result.z < @depth
   claim @number(result.x, result.y, result.z) == index

@@ -19,6 +19,13 @@ pub data Entry { reason: Reason, at: Point, block: Block }
 // block that was removed, and otherwise in the turned building.
 pub data Note { cell: Size, reason: Reason, block: Block }
 
+pub fn Note.leaves_out(self, cell: Int) -> Bool { @cell == cell and @reason is not :removed }
+
+// One of these says why this cell of the building was left out.
+pub spec fn explain(notes: [Note], cell: Size) -> Bool {
+  any note in notes { note.leaves_out(cell) }
+}
+
 // `notes` is in order, in lists of any size. `at` is where the building is in the map.
 pub data Listing {
   notes: List<List<Note>>,

@@ -33,10 +33,18 @@ pub fn MapObjects.new(paste: Paste, pages: [Size]) -> MapObjects {
 // If the map's block at `at` is a part of an object that's still there, lists all of it as removed.
 // The survey asked for that block's page.
 pub fn MapObjects.remove(edit self, paste: Paste, at: Point, edit notes: List<Note>) {
+  claim every cell: Size {
+    listing.explain(notes, cell) == listing.explain(old notes, cell)
+  }
+
   part = @finder.grid.parts.find(@finder.grid.extent.index(at)) else return
   if not @finder.begin(Member { at, part }) { return }
   while @finder.spread() is some(page) { @finder.add_page(@reader.read(paste, page)) }
   for member in @finder.members {
+    invariant every cell: Size {
+      listing.explain(notes, cell) == listing.explain(old notes, cell)
+    }
+
     notes.push(Note { cell: member.part.cell, reason: :removed, block: member.part.block })
   }
 }

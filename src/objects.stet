@@ -69,6 +69,33 @@ pub spec fn Finder.has_found(self, point: Point) -> Bool { is_seen(@grid, @seen,
 
 pub spec fn Finder.is_member(self, point: Point) -> Bool { is_among(@members, point) }
 
+pub spec fn Finder.is_finished(self) -> Bool { @done == @members.size }
+
+// Finds a part's object, in a grid that has all of its pages. Returns false if it was found before.
+pub inline fn Finder.find_whole(edit self, part: Part) -> Bool {
+  proved require @grid.parts.get(part.cell) == part
+
+  claim identical(@grid, old @grid) and @is_finished()
+  claim every at: Point {
+    if @grid.at(at) == part { @has_found(at) }
+  }
+
+  claim every at: Point {
+    @has_found(at) == ((old self).has_found(at) or (result and @is_member(at)))
+  }
+
+  claim every at: Point {
+    if result and @is_member(at) { not (old self).has_found(at) }
+  }
+
+  at = @grid.extent.point(part.cell)
+  if not @grid.extent.has(at) { panic("a part is in its grid") }
+  proof cells_differ(@grid)
+  if not @begin(Member { at, part }) { return false }
+  if @spread() is not none { panic("all of the grid's pages are there") }
+  true
+}
+
 // Starts on the object that a part belongs to. Returns false if that has been found already.
 pub inline fn Finder.begin(edit self, start: Member) -> Bool {
   require @done == @members.size

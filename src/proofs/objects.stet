@@ -103,8 +103,69 @@ proof fn numbers_differ(grid: PartGrid) {
       grid.extent.number(a.x, a.y, a.z),
       grid.extent.number(b.x, b.y, b.z),
     )
-    geometry.numbers_rise(grid.extent, a.x, a.y, a.z, b.x, b.y, b.z)
-    geometry.numbers_rise(grid.extent, b.x, b.y, b.z, a.x, a.y, a.z)
+    geometry.numbers_differ(grid.extent, a, b)
+  }
+}
+
+pub proof fn cells_differ(grid: PartGrid) {
+  claim every at: Point {
+    if grid.at(at) is some(part) { part.cell == grid.extent.number(at.x, at.y, at.z) }
+  } by {
+    parts.is_numbered(grid.parts, grid.extent.number(at.x, at.y, at.z))
+  }
+
+  claim every a: Point {
+    every b: Point {
+      if grid.at(a) is some(first) and grid.at(b) is some(second) and first.cell == second.cell {
+        a == b
+      }
+    }
+  } by {
+    parts.is_numbered(grid.parts, grid.extent.number(a.x, a.y, a.z))
+    parts.is_numbered(grid.parts, grid.extent.number(b.x, b.y, b.z))
+    geometry.numbers_differ(grid.extent, a, b)
+  }
+}
+
+// A search that has finished never has just one of two cells that are linked.
+pub proof fn splits_no_object(finder: Finder) {
+  require finder.is_finished()
+
+  claim every a: Point {
+    every side: Side {
+      every b: Point {
+        if finder.grid.links(a, side, b) {
+          finder.has_found(a) == finder.has_found(b) and finder.is_member(a) == finder.is_member(b)
+        }
+      }
+    }
+  } by {
+    links_go_both_ways(finder.grid)
+  }
+}
+
+// Another search has found all of this one's last object, or none of it.
+pub proof fn is_found_whole(finder: Finder, other: Finder) {
+  require identical(other.grid, finder.grid), other.is_finished()
+
+  claim every j in 0..finder.members.size {
+    other.has_found(finder.members[j].at) == other.has_found(finder.members[0].at)
+  } by {
+    goes_with_the_first(finder, other, j)
+  }
+}
+
+proof fn goes_with_the_first(finder: Finder, other: Finder, j: Int) {
+  require identical(other.grid, finder.grid), other.is_finished(), 0 <= j < finder.members.size
+  decreases j
+
+  claim other.has_found(finder.members[j].at) == other.has_found(finder.members[0].at)
+
+  splits_no_object(other)
+  prove every i in 0..j {
+    other.has_found(finder.members[i].at) == other.has_found(finder.members[0].at)
+  } by {
+    goes_with_the_first(finder, other, i)
   }
 }
 

@@ -1,0 +1,221 @@
+// Decides, one object at a time, whether each is pasted whole or left out whole.
+import ./geometry { Point, Side }
+import ./listing { Note, Reason, explain }
+import ./map_objects { MapObjects }
+import ./objects { Finder, PartGrid }
+import ./parts { Part }
+import ./placing { Paste }
+import ./troubles { has_found_all }
+
+pub spec fn is_pasted(grid: PartGrid, left_out: [Size], at: Point) -> Bool {
+  grid.at(at) is some(part) and part.fate is :fits | :covers and not left_out.has(part.cell)
+}
+
+// A part that's blocked is left out, and one that's pasted has all of its partners pasted too.
+pub spec fn is_settled(grid: PartGrid, left_out: [Size], at: Point) -> Bool {
+  (if grid.at(at) is some(part) and part.fate is :blocked { left_out.has(part.cell) })
+    and every side: Side {
+      if is_pasted(grid, left_out, at) and grid.joins(at, side) {
+        grid.is_answered(at, side) and is_pasted(grid, left_out, at.plus(side.offset()))
+      }
+    }
+}
+
+// `blocked` has a List for each of the building's pages.
+pub data Settler {
+  finder: Finder,
+  blocked: List<List<Note>>,
+  map: MapObjects,
+  left_out: List<Size> = [],
+}
+
+// Each object that it has found is settled, and nothing else is left out.
+pub spec fn Settler.is_sound(self) -> Bool {
+  @finder.is_finished()
+    and (every cell in @left_out { @finder.grid.parts.get(cell) is not none })
+    and every at: Point {
+      if @finder.has_found(at) {
+        is_settled(@finder.grid, @left_out, at)
+      } else {
+        if @finder.grid.at(at) is some(part) { not @left_out.has(part.cell) }
+      }
+    }
+}
+
+pub spec fn Settler.follows(self, was: Settler) -> Bool {
+  @is_sound()
+    and identical(@finder.grid, was.finder.grid)
+    and (every at: Point {
+      if was.finder.has_found(at) { @finder.has_found(at) }
+    })
+    and every cell in was.left_out { @left_out.has(cell) }
+}
+
+// No note was lost, and the new ones are for just the cells that have been newly left out.
+spec fn are_listed(had: [Note], notes: [Note], was: Settler, now: Settler) -> Bool {
+  every cell: Size {
+    (if explain(had, cell) { explain(notes, cell) })
+      and (if explain(notes, cell) { explain(had, cell) or now.left_out.has(cell) })
+      and if now.left_out.has(cell) { was.left_out.has(cell) or explain(notes, cell) }
+  }
+}
+
+// The same, for a List of notes for each batch.
+pub spec fn are_all_listed(
+  had: [List<Note>],
+  batches: [List<Note>],
+  was: Settler,
+  now: Settler,
+) -> Bool {
+  batches.size == had.size and every cell: Size {
+    (every batch, notes in batches {
+      (if explain(had[batch], cell) { explain(notes, cell) })
+        and if explain(notes, cell) { explain(had[batch], cell) or now.left_out.has(cell) }
+    })
+      and if now.left_out.has(cell) {
+        was.left_out.has(cell) or any notes in batches { explain(notes, cell) }
+      }
+  }
+}
+
+// Settles each of `starts`, and puts its notes in their place among those of single cells.
+pub fn Settler.settle_among(edit self, paste: Paste, starts: [Size], edit batches: [List<Note>]) {
+  proved require @is_sound()
+
+  claim if succeeds { @follows(old self) and has_found_all(@finder, starts) }
+  claim if succeeds { are_all_listed(old batches, batches, old self, self) }
+
+  page_cells = @finder.grid.parts.page_cells
+  var from: Size = 0
+  while from < starts.size {
+    invariant from <= starts.size and @follows(old self) and has_found_all(@finder, starts[..from])
+    invariant are_all_listed(old batches, batches, old self, self)
+
+    batch = starts[from] / page_cells
+    to = from
+      + (starts[from..].find_where(cell => cell / page_cells != batch) else starts.size - from)
+    @settle_batch(paste, starts[from..to], edit batches[batch])
+    from = to
+  }
+}
+
+fn Settler.settle_batch(edit self, paste: Paste, starts: [Size], edit notes: List<Note>) {
+  proved require @is_sound()
+
+  claim if succeeds { @follows(old self) and has_found_all(@finder, starts) }
+  claim if succeeds { are_listed(old notes, notes, old self, self) }
+
+  singles = replace(edit notes, [])
+  var done: Size = 0
+  for at, start in starts {
+    invariant @follows(old self) and has_found_all(@finder, starts[..at])
+    invariant done <= singles.size and are_listed(singles[..done], notes, old self, self)
+
+    while done < singles.size and singles[done].cell < start {
+      invariant done <= singles.size and are_listed(singles[..done], notes, old self, self)
+
+      notes.push(singles[done])
+      done += 1
+    }
+
+    @settle(paste, start, edit notes)
+  }
+
+  notes.extend(singles[done..])
+}
+
+// Makes room for the whole of the object that starts at `cell`, or lists all its wanted cells.
+fn Settler.settle(edit self, paste: Paste, cell: Size, edit notes: List<Note>) {
+  proved require @is_sound()
+
+  claim if succeeds { @follows(old self) and has_found_all(@finder, [cell]) }
+  claim if succeeds { are_listed(old notes, notes, old self, self) }
+
+  proof objects.cells_differ(@finder.grid)
+  part = @finder.grid.parts.find(cell)
+    else return @map.remove(paste, paste.extent.point(cell).plus(paste.at), edit notes)
+
+  if not @finder.find_whole(part) { panic("an object has only one start") }
+  proof objects.splits_no_object(@finder)
+  if @finder.is_whole and @finder.members.all(member => member.part.fate is :fits | :covers) {
+    prove every at: Point {
+      if @finder.is_member(at) { is_pasted(@finder.grid, @left_out, at) }
+    }
+
+    prove @is_sound()
+    for member in @finder.members {
+      invariant every each: Size { explain(notes, each) == explain(old notes, each) }
+
+      if member.part.fate is :covers { @map.remove(paste, member.at.plus(paste.at), edit notes) }
+    }
+  } else {
+    @leave_out_last(paste, edit notes)
+    prove every at: Point {
+      if @finder.is_member(at) {
+        not is_pasted(@finder.grid, @left_out, at) and is_settled(@finder.grid, @left_out, at)
+      }
+    }
+
+    prove every at: Point {
+      if @finder.grid.at(at) is some(each) and not @finder.is_member(at) {
+        @left_out.has(each.cell) == (old @left_out).has(each.cell)
+      }
+    }
+  }
+}
+
+inline fn Settler.leave_out_last(edit self, paste: Paste, edit notes: List<Note>) {
+  claim identical(@finder, old @finder) and are_listed(old notes, notes, old self, self)
+  claim every cell: Size {
+    @left_out.has(cell) == ((old @left_out).has(cell) or wants(@finder.members, cell))
+  }
+
+  for at, member in @finder.members {
+    invariant are_listed(old notes, notes, old self, self)
+    invariant every cell: Size {
+      @left_out.has(cell) == ((old @left_out).has(cell) or wants(@finder.members[..at], cell))
+    }
+
+    if not member.part.fate.is_wanted { continue }
+    notes.push(@note_for(paste, member.part))
+    @left_out.push(member.part.cell)
+  }
+}
+
+spec fn wants(members: [objects.Member], cell: Size) -> Bool {
+  any member in members { member.part.cell == cell and member.part.fate.is_wanted }
+}
+
+// For a part of the last object that was found.
+fn Settler.note_for(self, paste: Paste, part: Part) -> Note {
+  claim result.leaves_out(part.cell)
+
+  if part.fate is :blocked {
+    notes = @blocked[@finder.grid.parts.page_of(part.cell)]
+    note = notes[notes.partition_point(each => each.cell < part.cell)]
+    if not note.leaves_out(part.cell) { panic("the survey gave each blocked part a reason") }
+    return note
+  }
+
+  reason: Reason = if @finder.is_whole { :partner } else { :broken }
+  Note { cell: part.cell, reason, block: paste.traits.recoded(part.block) }
+}
+
+// An object that was never found has only calm parts, or no wanted ones.
+pub proof fn all_are_settled(settler: Settler) {
+  spec grid = settler.finder.grid
+
+  require settler.is_sound()
+  require every at: Point {
+    if troubles.is_wanted(grid, at) { troubles.is_calm(grid, at) or settler.finder.has_found(at) }
+  }
+
+  claim every at: Point { is_settled(grid, settler.left_out, at) }
+
+  objects.splits_no_object(settler.finder)
+  prove every at: Point {
+    if troubles.is_wanted(grid, at) and not settler.finder.has_found(at) {
+      is_pasted(grid, settler.left_out, at)
+    }
+  }
+}
