@@ -63,6 +63,11 @@ pub fn layer_at(extent: Extent, offset: Size) -> Size {
   (offset - header_size) / (2 * extent.area())
 }
 
+// The index of the cell whose kind is at this offset.
+pub fn cell_at(extent: Extent, offset: Size) -> Size {
+  offset - header_size - layer_at(extent, offset) * extent.area()
+}
+
 // Where the file has a cell's kind. Its state is one layer's area further on.
 pub fn kind_offset(extent: Extent, point: Point) -> Size {
   require extent.has(point)

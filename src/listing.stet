@@ -22,8 +22,8 @@ pub data Note { cell: Size, reason: Reason, block: Block }
 pub fn Note.leaves_out(self, cell: Int) -> Bool { @cell == cell and @reason is not :removed }
 
 // One of these says why this cell of the building was left out.
-pub spec fn explain(notes: [Note], cell: Size) -> Bool {
-  any note in notes { note.leaves_out(cell) }
+pub spec fn explain(notes: [Note], cell: Int) -> Bool {
+  any note in notes { note.cell == cell and note.reason is not :removed }
 }
 
 // `notes` is in order, in lists of any size. `at` is where the building is in the map.

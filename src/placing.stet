@@ -2,7 +2,7 @@
 import ./blend { Run }
 import ./directions { Directions }
 import ./geometry { Extent, Orientation, Point, Span }
-import ./grid { air }
+import ./grid { Block, air }
 import ./grid_file { GridFile }
 import ./lookup { KindSet }
 import ./sizes { Sizes }
@@ -34,9 +34,24 @@ pub type Paste {
 }
   claim @extent == @orientation.extent(@inputs.building.extent)
   claim @overlap == overlap(@extent, @at, @inputs.map.extent)
+  claim every kind: u8 {
+    if @free.has(kind) { @over.has(kind) }
+  }
 
 pub fn Paste.new(inputs: Inputs, request: Request, table: Directions, sizes: Sizes) -> Paste {
   from inputs
+
+  // Only air and the kinds that were asked for may be overwritten.
+  claim every kind: u8 {
+    result.over.has(kind) == (kind == air.kind or request.over.has(kind))
+  }
+
+  claim result.at == request.at
+    and result.orientation == request.orientation
+    and identical(result.inputs, inputs)
+  claim every block: Block {
+    table.rewrites(block, result.traits.recoded(block), request.orientation)
+  }
 
   extent = request.orientation.extent(inputs.building.extent)
   map_traits = Traits.new(table, Orientation {})
@@ -91,11 +106,72 @@ pub fn Paste.offset_under(self, cell: Point) -> Size {
   grid.kind_offset(@map().extent, cell.plus(@at))
 }
 
-// A few layers of the turned building and its mask. A cell is wanted where the mask isn't air, or
-// if there's no mask, where the building isn't.
+// What the input files hold. The claims are about whatever that is, as long as it doesn't change.
+pub data Contents { building: List<u8>, mask: List<u8>, map: List<u8> }
+
+// All that this call has read from the inputs agrees with `files`.
+pub spec fn Paste.has_read(self, files: Contents) -> Bool {
+  @inputs.building.holds(files.building)
+    and @inputs.map.holds(files.map)
+    and if @inputs.mask is some(mask) { mask.holds(files.mask) }
+}
+
+// The block in a cell of the turned building, with its old code.
+pub spec fn Paste.block(self, files: Contents, cell: Point) -> Block {
+  require @extent.has(cell)
+
+  before = @inputs.building.extent
+  grid.block_in(files.building, before, @orientation.origin(cell, before))
+}
+
+// A cell is wanted where the mask isn't air, or if there's no mask, where the building isn't.
+pub spec fn Paste.wants(self, files: Contents, cell: Point) -> Bool {
+  require @extent.has(cell)
+
+  before = @inputs.building.extent
+  chooser = if @inputs.mask is none { files.building } else { files.mask }
+  grid.byte_in(chooser, before, 0, @orientation.origin(cell, before)) != air.kind
+}
+
+// It misses the map, or the map's block there may not be overwritten, or its code has no new form.
+pub spec fn Paste.is_obstructed(self, files: Contents, cell: Point) -> Bool {
+  require @extent.has(cell)
+
+  not @overlap.has(cell)
+    or not @over.has(grid.byte_in(files.map, @inputs.map.extent, 0, cell.plus(@at)))
+    or @traits.flaw(@block(files, cell)) is not none
+}
+
+// A few layers of the turned building and its mask.
 pub data Layers { building: Slab, mask: Slab? }
 
+pub spec fn Layers.are_for(self, paste: Paste) -> Bool {
+  @building.is_of(paste.inputs.building, paste.orientation, 2)
+    and if @mask is some(mask) {
+      paste.inputs.mask is some(file)
+        and mask.is_of(file, paste.orientation, 1)
+        and mask.layers == @building.layers
+    } else {
+      paste.inputs.mask is none
+    }
+}
+
+pub spec fn Layers.wants(self, cell: Point) -> Bool {
+  (if @mask is some(mask) { mask.byte(0, cell) } else { @building.byte(0, cell) }) != air.kind
+}
+
+// They hold these layers of the building and its mask, as the files have them, turned.
+pub spec fn Layers.show(self, paste: Paste, files: Contents) -> Bool {
+  every cell: Point {
+    if paste.extent.has(cell) and @building.layers.has(cell.y) {
+      @building.block(cell) == paste.block(files, cell) and @wants(cell) == paste.wants(files, cell)
+    }
+  }
+}
+
 pub fn Paste.new_layers(self) -> Layers {
+  claim result.are_for(self)
+
   Layers {
     building: Slab.new(@inputs.building, @orientation, @sizes),
     mask: if @inputs.mask is some(mask) {
@@ -106,19 +182,39 @@ pub fn Paste.new_layers(self) -> Layers {
   }
 }
 
-pub fn Layers.load(edit self, layers: Span) {
+pub fn Layers.load(edit self, _paste: Paste, layers: Span) {
+  claim @building.layers == layers
+  claim if succeeds and (old self).are_for(_paste) { @are_for(_paste) }
+  claim every files: Contents {
+    if succeeds and (old self).are_for(_paste) and _paste.has_read(files) { @show(_paste, files) }
+  }
+
   @building.load(layers)
   if edit @mask is some(mask) { mask.load(layers) }
 }
 
-// `start` counts cells within the layer.
-pub inline fn Layers.run(self, y: Size, start: Size, size: Size) -> Run {
-  kinds = @building.plane(y, 0)[start..][..size]
+// Some of a row's cells, from `start` on.
+pub inline fn Layers.run(self, paste: Paste, start: Point, size: Size) -> Run {
+  claim result.kinds.size == size
+  claim every cell: Point {
+    if @are_for(paste) and paste.extent.has(cell) and is_in_run(cell, start, size) {
+      at = cell.x - start.x
+      Block { kind: result.kinds[at], state: result.states[at] } == @building.block(cell)
+        and (result.mask[at] != 0) == @wants(cell)
+    }
+  }
+
+  first: Size = start.z * paste.extent.width + start.x
+  kinds = @building.plane(start.y, 0)[first..][..size]
   Run {
     kinds,
-    states: @building.plane(y, 1)[start..][..size],
-    mask: if @mask is some(mask) { mask.plane(y, 0)[start..][..size] } else { kinds },
+    states: @building.plane(start.y, 1)[first..][..size],
+    mask: if @mask is some(mask) { mask.plane(start.y, 0)[first..][..size] } else { kinds },
   }
+}
+
+pub spec fn is_in_run(cell: Point, start: Point, size: Int) -> Bool {
+  cell.y == start.y and cell.z == start.z and start.x <= cell.x < start.x + size
 }
 
 // Makes a cell unwanted, if it's in these layers.

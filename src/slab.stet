@@ -20,6 +20,18 @@ pub type Slab {
   pub readonly bytes: List<u8> = [],
 } where 1 <= planes_per_layer <= 2
 
+pub spec fn Slab.is_of(
+  self,
+  file: GridFile,
+  orientation: Orientation,
+  planes_per_layer: Int,
+) -> Bool {
+  identical(@window.source, file)
+    and @before == file.extent
+    and @orientation == orientation
+    and @planes_per_layer == planes_per_layer
+}
+
 // Whether this cell of the turned building is in its layers.
 pub spec fn Slab.has(self, cell: Point) -> Bool {
   @orientation.extent(@before).has(cell) and @layers.has(cell.y)

@@ -135,7 +135,7 @@ spec fn has_given(offset: Int) -> Bool {
 
 // Loads these layers of the building, so that just the cells that are to be pasted are wanted.
 fn prepare(paste: Paste, plan: Plan, layers: Span, edit turned: Layers) {
-  turned.load(layers)
+  turned.load(paste, layers)
   turned.building.recode(paste.traits, (_, _) => {})
   height = slab.batch_height(paste.extent, paste.sizes)
   for notes in plan.inside[layers.from / height..layers.to.ceil_div(height)] {
@@ -188,11 +188,7 @@ fn stamp(paste: Paste, turned: Layers, at: Size, edit piece: [u8]) {
       for row in first_row..min((piece.size - first).ceil_div(map.width), zs.size()) {
         start = first + row * map.width
         (from, to) = (max(start, 0), min(start + xs.size(), piece.size))
-        run = turned.run(
-          y,
-          (zs.from + row) * paste.extent.width + xs.from + from - start,
-          to - from,
-        )
+        run = turned.run(paste, Point { x: xs.from + from - start, y, z: zs.from + row }, to - from)
         blend.blend(run.mask, if plane == 0 { run.kinds } else { run.states }, edit piece[from..to])
       }
     }

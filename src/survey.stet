@@ -1,14 +1,16 @@
 // The first pass of a paste. It lays the building over the map, and keeps only the
 // few cells that can't simply be copied.
-import ./blend
+import ./blend { Run }
 import ./geometry { Point, Span }
 import ./grid { Block }
 import ./grid_file { Window }
-import ./listing { Note, Reason }
+import ./listing { Note, Reason, explain }
 import ./lookup { KindSet }
 import ./parts { Fate, Page }
-import ./placing { Layers, Paste }
+import ./placing { Contents, Layers, Paste }
 import ./slab
+
+part proofs/survey
 
 // What's in one batch of the building's layers. Each list is in the order of the cells.
 pub data Findings {
@@ -27,6 +29,64 @@ pub data Findings {
   map_pages: List<Size> = [],
 }
 
+// The findings say just what the files do about each cell of these layers.
+pub spec fn Findings.describe(self, paste: Paste, files: Contents, batch: Span) -> Bool {
+  every cell: Point {
+    if paste.extent.has(cell) and batch.has(cell.y) { @describe_cell(paste, files, cell) }
+  }
+}
+
+pub spec fn Findings.describe_cell(self, paste: Paste, files: Contents, cell: Point) -> Bool {
+  require paste.extent.has(cell)
+
+  @record(paste.extent.number(cell.x, cell.y, cell.z)) == record_for(
+    paste,
+    paste.block(files, cell),
+    paste.wants(files, cell),
+    paste.is_obstructed(files, cell),
+    paste.overlap.has(cell),
+  )
+}
+
+// What the findings have for one cell: it's a part, or it has a note in one list, or neither.
+pub spec data Record {
+  part: Block? = none,
+  is_wanted: Bool = false,
+  is_blocked: Bool = false,
+  has_inside_note: Bool = false,
+  has_outside_note: Bool = false,
+}
+
+pub spec fn Findings.record(self, cell: Int) -> Record {
+  notes = Record {
+    has_inside_note: explain(@inside, cell),
+    has_outside_note: explain(@outside, cell),
+  }
+
+  part = @parts.get(cell) else return notes
+  Record {
+    ..notes,
+    part: part.block,
+    is_wanted: part.fate.is_wanted,
+    is_blocked: part.fate is :blocked,
+  }
+}
+
+pub spec fn record_for(
+  paste: Paste,
+  block: Block,
+  is_wanted: Bool,
+  is_obstructed: Bool,
+  is_inside: Bool,
+) -> Record {
+  is_blocked = is_wanted and is_obstructed
+  if paste.traits.is_joined(block) { return Record { part: block, is_wanted, is_blocked } }
+  Record {
+    has_inside_note: is_blocked and is_inside,
+    has_outside_note: is_blocked and not is_inside,
+  }
+}
+
 pub fn batches(paste: Paste) -> List<Span> {
   Span { from: 0, to: paste.extent.height }.pieces(slab.batch_height(paste.extent, paste.sizes))
 }
@@ -34,7 +94,13 @@ pub fn batches(paste: Paste) -> List<Span> {
 // The map's states are only read where something is in the way.
 pub type Surveyor { layers: Layers, map_kinds: Window, map_states: Window, picked: List<Int> = [] }
 
+pub spec fn Surveyor.is_for(self, paste: Paste) -> Bool {
+  @layers.are_for(paste) and identical(@map_kinds.source, paste.inputs.map)
+}
+
 pub fn Surveyor.new(paste: Paste) -> Surveyor {
+  claim result.is_for(paste)
+
   Surveyor {
     layers: paste.new_layers(),
     map_kinds: paste.map().window(paste.sizes.piece_bytes),
@@ -43,98 +109,213 @@ pub fn Surveyor.new(paste: Paste) -> Surveyor {
 }
 
 pub fn Surveyor.survey(edit self, paste: Paste, batch: Span) -> Findings {
-  @layers.load(batch)
+  claim if succeeds {
+    result.parts.first_cell == paste.extent.number(0, batch.from, 0)
+  }
+
+  claim if succeeds and (old self).is_for(paste) { @is_for(paste) }
+  claim every files: Contents {
+    if succeeds and (old self).is_for(paste) and paste.has_read(files) {
+      result.describe(paste, files, batch)
+    }
+  }
+
+  @layers.load(paste, batch)
+  @map_kinds.forget()
   var found = Findings { parts: Page.new(batch.from * paste.extent.area()) }
-  width = paste.extent.width
-  xs = paste.overlap.x
   for y in batch.from..batch.to {
-    invariant found.parts.is_below(paste.extent.number(0, y, 0))
+    invariant @has_come_to(old self, paste, batch, found, paste.extent.number(0, y, 0))
 
     for z in 0..paste.extent.depth {
-      invariant found.parts.is_below(paste.extent.number(0, y, z))
+      invariant @has_come_to(old self, paste, batch, found, paste.extent.number(0, y, z))
 
+      width = paste.extent.width
+      xs = paste.overlap.x
       if paste.overlap.y.has(y) and paste.overlap.z.has(z) {
-        if xs.from > 0 { @outside(paste, Point { x: 0, y, z }, xs.from, edit found) }
-        @inside(paste, Point { x: xs.from, y, z }, xs.size(), edit found)
+        if xs.from > 0 {
+          @look_at(paste, Point { x: 0, y, z }, xs.from, false, edit found)
+        }
+
+        @look_at(paste, Point { x: xs.from, y, z }, xs.size(), true, edit found)
         if xs.to < width {
-          @outside(paste, Point { x: xs.to, y, z }, width - xs.to, edit found)
+          @look_at(paste, Point { x: xs.to, y, z }, width - xs.to, false, edit found)
         }
       } else {
-        @outside(paste, Point { x: 0, y, z }, width, edit found)
+        @look_at(paste, Point { x: 0, y, z }, width, false, edit found)
       }
     }
+  }
+
+  prove every cell: Point {
+    if paste.extent.has(cell) and batch.has(cell.y) {
+      paste.extent.number(cell.x, cell.y, cell.z) < paste.extent.number(0, batch.to, 0)
+    }
+  } by {
+    geometry.numbers_rise(paste.extent, cell.x, cell.y, cell.z, 0, batch.to, 0)
   }
 
   found
 }
 
-// Looks at a run of cells that lands in the map.
-fn Surveyor.inside(edit self, paste: Paste, start: Point, size: Size, edit found: Findings) {
+// Looks at a run of cells that all land in the map, or all miss it.
+fn Surveyor.look_at(
+  edit self,
+  paste: Paste,
+  start: Point,
+  size: Size,
+  is_inside: Bool,
+  edit found: Findings,
+) {
+  require paste.extent.has(start), start.x + size <= paste.extent.width
+
   spec first = paste.extent.number(start.x, start.y, start.z)
-  proved require found.parts.is_below(first)
+  proved require found.is_below(first)
+  proved require every x in start.x..start.x + size {
+    paste.overlap.has(Point { ..start, x }) == is_inside
+  }
 
-  claim found.parts.is_below(first + size)
+  claim identical(@layers, old @layers) and identical(@map_kinds.source, old @map_kinds.source)
+  claim if succeeds { found.adds_to(old found, first, first + size) }
+  claim every files: Contents {
+    if succeeds
+        and (old self).is_for(paste)
+        and paste.has_read(files)
+        and (old self).is_ready(old found, paste, files, first)
+        and @layers.building.layers.has(start.y) {
+      @is_ready(found, paste, files, first + size)
+    }
+  }
 
-  run = @layers.run(start.y, start.z * paste.extent.width + start.x, size)
-  offset = paste.offset_under(start)
-  edit under = @map_kinds.read(offset, size)
-  blend.pick_out(run, under, paste.traits.bytes, paste.free, edit @picked)
+  run = @layers.run(paste, start, size)
   first_cell = paste.extent.index(start)
-  for i, at in @picked {
-    invariant found.parts.is_below(first + (@picked.get(i) else size))
+  if is_inside {
+    offset = paste.offset_under(start)
+    edit under = @map_kinds.read(offset, size)
+    found.add_run(paste, first_cell, run, under, offset, edit @map_states, edit @picked)
+    prove every files: Contents {
+      if (old self).is_for(paste)
+          and paste.has_read(files)
+          and (old self).is_ready(old found, paste, files, first)
+          and @layers.building.layers.has(start.y) {
+        every cell: Point {
+          if placing.is_in_run(cell, start, size) { found.describe_cell(paste, files, cell) }
+        }
+      }
+    } by {
+      prove every i in 0..size { files.map.get(offset + i) == under[i] }
+      prove every cell: Point {
+        if placing.is_in_run(cell, start, size) {
+          grid.byte_in(files.map, paste.inputs.map.extent, 0, cell.plus(paste.at))
+            == under[cell.x - start.x]
+        }
+      }
+    }
+  } else {
+    found.add_run(paste, first_cell, run, none, 0, edit @map_states, edit @picked)
+    prove every files: Contents {
+      if (old self).is_for(paste)
+          and (old self).is_ready(old found, paste, files, first)
+          and @layers.building.layers.has(start.y) {
+        every cell: Point {
+          if placing.is_in_run(cell, start, size) { found.describe_cell(paste, files, cell) }
+        }
+      }
+    }
+  }
 
+  proof run_is_consecutive(paste.extent, start, size)
+}
+
+// `under` is the map's kinds, from `offset` in its file, or none if the run misses the map.
+inline fn Findings.add_run(
+  edit self,
+  paste: Paste,
+  first_cell: Size,
+  run: Run,
+  under: [u8]?,
+  offset: Size,
+  edit map_states: Window,
+  edit picked: List<Int>,
+) {
+  require if under is some(kinds) { kinds.size == run.kinds.size }
+
+  proved require @is_below(first_cell)
+  claim if succeeds {
+    @has_run(old self, paste, first_cell, run, under, run.kinds.size)
+  }
+
+  if under is some(kinds) {
+    blend.pick_out(run, kinds, paste.traits.bytes, paste.free, edit picked)
+  } else {
+    // No kind is free here, so it makes no difference what's passed for the map's.
+    blend.pick_out(run, run.kinds, paste.traits.bytes, KindSet.empty(), edit picked)
+  }
+
+  prove every at in 0..run.kinds.size {
+    picked.has(at) or record_in_run(paste, run, under, at) == Record {}
+  }
+
+  prove every at in picked { 0 <= at < run.kinds.size }
+  for i, at in picked {
+    invariant @has_run(old self, paste, first_cell, run, under, picked.get(i) else run.kinds.size)
+
+    spec before = self
+    cell = first_cell + at
     block = Block { kind: run.kinds[at], state: run.states[at] }
-    var fate = Fate.fits
     if run.mask[at] == 0 {
-      fate = :masked_out
+      @keep(paste, cell, block, :masked_out)
     } else if paste.traits.flaw(block) is some(flaw) {
-      found.leave_out(paste, first_cell + at, block, :flawed(flaw), is_inside: true)
-      continue
-    } else if not paste.free.has(under[at]) {
-      state = @map_states.read(offset + at + paste.map().extent.area(), 1)[0]
-      in_the_way = Block { kind: under[at], state }
-      if not paste.over.has(in_the_way.kind) {
-        found.leave_out(paste, first_cell + at, block, :collision(in_the_way), is_inside: true)
-        continue
-      }
-
-      if paste.map_traits.is_joined(in_the_way) {
-        fate = :covers
-        page = (paste.map().extent.index(start.plus(paste.at)) + at) / paste.sizes.page_cells
-        if found.map_pages.last() != page { found.map_pages.push(page) }
-      }
+      @leave_out(paste, cell, block, :flawed(flaw), under is not none)
+    } else if under is some(kinds) {
+      @meet(paste, cell, block, kinds[at], offset + at, edit map_states)
+    } else {
+      @leave_out(paste, cell, block, :outside, false)
     }
 
-    if paste.traits.is_joined(block) {
-      found.parts.add(first_cell + at, block, fate)
-    } else if fate is :covers {
-      found.covering.push(first_cell + at)
-    }
+    prove @adds_to(before, cell, cell + 1) and @record(cell) == record_in_run(paste, run, under, at)
+    prove every later in at + 1..(picked.get(i + 1) else run.kinds.size) { not picked.has(later) }
   }
 }
 
-// Looks at a run of cells that misses the map.
-fn Surveyor.outside(edit self, paste: Paste, start: Point, size: Size, edit found: Findings) {
-  spec first = paste.extent.number(start.x, start.y, start.z)
-  proved require found.parts.is_below(first)
+// For a wanted block with no flaw, which lands on this `kind`, at `offset` in the map's file.
+inline fn Findings.meet(
+  edit self,
+  paste: Paste,
+  cell: Size,
+  block: Block,
+  kind: u8,
+  offset: Size,
+  edit map_states: Window,
+) {
+  proved require @is_below(cell)
+  claim if succeeds {
+    @adds_to(old self, cell, cell + 1)
+      and @record(cell) == record_for(paste, block, true, not paste.over.has(kind), true)
+  }
 
-  claim found.parts.is_below(first + size)
+  if paste.free.has(kind) { return @keep(paste, cell, block, :fits) }
+  map = paste.map().extent
+  in_the_way = Block { kind, state: map_states.read(offset + map.area(), 1)[0] }
+  if not paste.over.has(kind) {
+    return @leave_out(paste, cell, block, :collision(in_the_way), true)
+  }
 
-  run = @layers.run(start.y, start.z * paste.extent.width + start.x, size)
+  if not paste.map_traits.is_joined(in_the_way) { return @keep(paste, cell, block, :fits) }
 
-  // No kind is free here, so it makes no difference what's passed for the map's.
-  blend.pick_out(run, run.kinds, paste.traits.bytes, KindSet.empty(), edit @picked)
-  first_cell = paste.extent.index(start)
-  for i, at in @picked {
-    invariant found.parts.is_below(first + (@picked.get(i) else size))
+  page = grid.cell_at(map, offset) / paste.sizes.page_cells
+  if @map_pages.last() != page { @map_pages.push(page) }
+  @keep(paste, cell, block, :covers)
+}
 
-    block = Block { kind: run.kinds[at], state: run.states[at] }
-    if run.mask[at] != 0 {
-      reason: Reason = if paste.traits.flaw(block) is some(flaw) { :flawed(flaw) } else { :outside }
-      found.leave_out(paste, first_cell + at, block, reason, is_inside: false)
-    } else if paste.traits.is_joined(block) {
-      found.parts.add(first_cell + at, block, :masked_out)
-    }
+inline fn Findings.keep(edit self, paste: Paste, cell: Size, block: Block, fate: Fate) {
+  proved require @is_below(cell) and fate is not :blocked
+  claim @adds_to(old self, cell, cell + 1)
+    and @record(cell) == record_for(paste, block, fate.is_wanted, false, true)
+
+  if paste.traits.is_joined(block) {
+    @parts.add(cell, block, fate)
+  } else if fate is :covers {
+    @covering.push(cell)
   }
 }
 
@@ -146,6 +327,10 @@ inline fn Findings.leave_out(
   reason: Reason,
   is_inside: Bool,
 ) {
+  proved require @is_below(cell) and reason is not :removed
+  claim @adds_to(old self, cell, cell + 1)
+    and @record(cell) == record_for(paste, block, true, true, is_inside)
+
   note = Note { cell, reason, block: paste.traits.recoded(block) }
   if paste.traits.is_joined(block) {
     @parts.add(cell, block, :blocked)

@@ -1,0 +1,88 @@
+// How far a survey has come, and the lemmas that the claims in survey.stet need.
+part of survey
+
+// It has nothing yet for this cell or a later one.
+spec fn Findings.is_below(self, end: Int) -> Bool {
+  @parts.is_below(end)
+    and (every note in @inside { note.cell < end })
+    and every note in @outside { note.cell < end }
+}
+
+// It differs from `was` only in the cells of `from..to`.
+spec fn Findings.adds_to(self, was: Findings, from: Int, to: Int) -> Bool {
+  @is_below(to) and @parts.first_cell == was.parts.first_cell and every cell: Size {
+    if cell < from { @record(cell) == was.record(cell) }
+  }
+}
+
+spec fn record_in_run(paste: Paste, run: Run, under: [u8]?, at: Int) -> Record {
+  require 0 <= at < run.kinds.size
+
+  block = Block { kind: run.kinds[at], state: run.states[at] }
+  may_overwrite = under is some(kinds) and kinds.get(at) is some(kind) and paste.over.has(kind)
+  is_obstructed = not may_overwrite or paste.traits.flaw(block) is not none
+  record_for(paste, block, run.mask[at] != 0, is_obstructed, under is not none)
+}
+
+// The first `count` cells of the run have been added.
+spec fn Findings.has_run(
+  self,
+  was: Findings,
+  paste: Paste,
+  first_cell: Int,
+  run: Run,
+  under: [u8]?,
+  count: Int,
+) -> Bool {
+  @adds_to(was, first_cell, first_cell + count) and every at in 0..run.kinds.size {
+    if at < count {
+      @record(first_cell + at) == record_in_run(paste, run, under, at)
+    }
+  }
+}
+
+// Its buffers agree with the files, and the cells of its layers before `end` are described.
+spec fn Surveyor.is_ready(self, found: Findings, paste: Paste, files: Contents, end: Int) -> Bool {
+  @layers.show(paste, files) and @map_kinds.has_kept(files.map) and every cell: Point {
+    if paste.extent.has(cell)
+        and @layers.building.layers.has(cell.y)
+        and paste.extent.number(cell.x, cell.y, cell.z) < end {
+      found.describe_cell(paste, files, cell)
+    }
+  }
+}
+
+spec fn Surveyor.has_come_to(
+  self,
+  was: Surveyor,
+  paste: Paste,
+  batch: Span,
+  found: Findings,
+  end: Int,
+) -> Bool {
+  found.is_below(end)
+    and found.parts.first_cell == paste.extent.number(0, batch.from, 0)
+    and @layers.building.layers == batch
+    and (if was.is_for(paste) { @is_for(paste) })
+    and every files: Contents {
+      if was.is_for(paste) and paste.has_read(files) { @is_ready(found, paste, files, end) }
+    }
+}
+
+proof fn run_is_consecutive(extent: geometry.Extent, start: Point, size: Int) {
+  spec first = extent.number(start.x, start.y, start.z)
+
+  require extent.has(start), start.x + size <= extent.width
+
+  claim every cell: Point {
+    if extent.has(cell) {
+      number = extent.number(cell.x, cell.y, cell.z)
+      0 <= number and (first <= number < first + size) == placing.is_in_run(cell, start, size)
+    }
+  } by {
+    if size > 0 {
+      geometry.numbers_rise(extent, cell.x, cell.y, cell.z, start.x, start.y, start.z)
+      geometry.numbers_rise(extent, start.x + size - 1, start.y, start.z, cell.x, cell.y, cell.z)
+    }
+  }
+}
