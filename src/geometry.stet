@@ -94,6 +94,7 @@ pub fn Span.pieces(self, step: Size) -> List<Span> {
 
   // Each of its numbers is in just one piece, and no other number is in any.
   claim every at: Int { result.sum(piece => piece.times(at)) == @times(at) }
+  claim @from + result.size * step >= @to
   claim every i, piece in result {
     piece.from == @from + i * step
       and piece.from < piece.to

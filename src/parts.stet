@@ -304,7 +304,24 @@ pub fn Parts.page_of(self, cell: Size) -> Size { cell / @page_cells }
 
 pub fn Parts.has_page(self, number: Size) -> Bool { @pages.get(number) is some(some(_)) }
 
+// They differ at most in their numbers.
+pub spec fn are_alike(a: Part?, b: Part?) -> Bool {
+  if a is some(first) {
+    b is some(second) and first.block == second.block and first.fate == second.fate
+  } else {
+    b is none
+  }
+}
+
 pub fn Parts.add(edit self, take page: Page) {
+  claim every cell: Size {
+    if cell / @page_cells == page.first_cell / @page_cells {
+      are_alike(@get(cell), page.get(cell))
+    } else {
+      @get(cell) == (old self).get(cell)
+    }
+  }
+
   claim if not (old self).has_page(page.first_cell / @page_cells) { @extends(old self) }
 
   number = @page_of(page.first_cell)

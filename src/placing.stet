@@ -27,11 +27,13 @@ pub type Paste {
   pub readonly at: Point,
   pub readonly extent: Extent,
   pub readonly overlap: Overlap,
+  pub readonly batch_height: Size,
   pub readonly traits: Traits,
   pub readonly map_traits: Traits,
   pub readonly over: KindSet,
   pub readonly free: KindSet,
 }
+  claim @batch_height > 0
   claim @extent == @orientation.extent(@inputs.building.extent)
   claim @overlap == overlap(@extent, @at, @inputs.map.extent)
   claim every kind: u8 {
@@ -63,6 +65,7 @@ pub fn Paste.new(inputs: Inputs, request: Request, table: Directions, sizes: Siz
     at: request.at,
     extent,
     overlap: overlap(extent, request.at, inputs.map.extent),
+    batch_height: slab.batch_height(extent, sizes),
     traits: Traits.new(table, request.orientation),
     map_traits,
     over,
@@ -221,4 +224,34 @@ pub spec fn is_in_run(cell: Point, start: Point, size: Int) -> Bool {
 pub fn Layers.leave_out(edit self, cell: Size) {
   edit selection = if edit @mask is some(mask) { mask } else { @building }
   selection.make_air(cell)
+}
+
+// A cell's number fits in a Size, and says which batch it's in.
+pub proof fn is_in_its_batch(paste: Paste, cell: Point) {
+  require paste.extent.has(cell)
+
+  spec number = paste.extent.number(cell.x, cell.y, cell.z)
+  spec area = paste.extent.width * paste.extent.depth
+
+  claim 0 <= number < paste.inputs.building.size()
+  claim number / (paste.batch_height * area) == cell.y / paste.batch_height
+
+  batch = cell.y / paste.batch_height
+  geometry.numbers_rise(paste.extent, cell.x, cell.y, cell.z, 0, paste.extent.height, 0)
+  geometry.numbers_rise(paste.extent, cell.x, cell.y, cell.z, 0, batch * paste.batch_height, 0)
+  geometry.numbers_rise(
+    paste.extent,
+    cell.x,
+    cell.y,
+    cell.z,
+    0,
+    (batch + 1) * paste.batch_height,
+    0,
+  )
+  division_is_unique(
+    number,
+    paste.batch_height * area,
+    batch,
+    number - batch * paste.batch_height * area,
+  )
 }

@@ -1,15 +1,16 @@
 // Settles what the survey found, and so decides all that a paste leaves out, removes and lists.
-import ./geometry { Point }
+import ./geometry { Point, Side, Span }
 import ./grid
-import ./listing { Note }
+import ./listing { Note, explain }
 import ./map_objects { MapObjects }
 import ./objects { Finder, PartGrid }
 import ./parts { Parts }
-import ./placing { Paste }
+import ./placing { Contents, Paste }
 import ./settling { Settler }
-import ./slab
 import ./survey { Findings }
 import ./troubles { has_found_all }
+
+part proofs/planning
 
 pub type Plan {
   // The list, in two halves, each with a List for each batch of the building's layers. An object's
@@ -22,9 +23,6 @@ pub type Plan {
 
   // Where the map's file has the kind of each block that's removed, in order.
   pub readonly removed: List<Size> = [],
-
-  // The building's parts, for the claims to talk about.
-  pub readonly building: ProofOnly<PartGrid?> = proof_only(none),
 }
   claim is_in_order(@parts_left_out) and is_in_order(@removed)
 
@@ -36,53 +34,146 @@ pub spec fn is_in_order(numbers: [Size]) -> Bool {
   }
 }
 
+pub spec fn Plan.leaves_out(self, paste: Paste, cell: Point) -> Bool {
+  number = paste.extent.number(cell.x, cell.y, cell.z)
+  (any each in @parts_left_out { each == number })
+    or (@inside.get(cell.y / paste.batch_height) is some(notes) and explain(notes, number))
+}
+
+// Whether this cell of the turned building goes into the new map.
+pub spec fn Plan.pastes(self, paste: Paste, files: Contents, cell: Point) -> Bool {
+  paste.extent.has(cell)
+    and paste.overlap.has(cell)
+    and paste.wants(files, cell)
+    and not @leaves_out(paste, cell)
+}
+
+pub spec fn Plan.keeps_the_rules(self, paste: Paste, files: Contents, cell: Point) -> Bool {
+  require paste.extent.has(cell)
+
+  block = paste.block(files, cell)
+  number = paste.extent.number(cell.x, cell.y, cell.z)
+  if @pastes(paste, files, cell) {
+    // It overwrites nothing that's protected, and the rest of its object is pasted too.
+    not paste.is_obstructed(files, cell) and every side: Side {
+      next = cell.plus(side.offset())
+      if paste.traits.joins(block, side) {
+        @pastes(paste, files, next) and paste.traits.answers(block, side, paste.block(files, next))
+      }
+    }
+  } else if paste.wants(files, cell) {
+    // It's in the list, and it's either obstructed or a part of an object.
+    ((any notes in @inside { explain(notes, number) })
+        or any notes in @outside { explain(notes, number) })
+      and (paste.is_obstructed(files, cell) or paste.traits.is_joined(block))
+  } else {
+    true
+  }
+}
+
+// These are what `Surveyor.survey` claims to return, for each of `survey.batches` in turn.
+pub spec fn are_surveyed(findings: [Findings], paste: Paste, files: Contents) -> Bool {
+  any batches: List<Span> {
+    survey.are_batches(batches, paste)
+      and findings.size == batches.size
+      and every at, found in findings { found.describe(paste, files, batches[at]) }
+  }
+}
+
 pub fn plan(paste: Paste, take findings: List<Findings>) -> Plan {
-  // Each object is pasted whole or left out whole.
-  claim if succeeds {
-    result.building is some(building)
-      and every at: Point { settling.is_settled(building, result.parts_left_out, at) }
-  }
-
-  var building = Parts.new(slab.batch_height(paste.extent, paste.sizes) * paste.extent.area())
-  var blocked = List<List<Note>>(), inside = List<List<Note>>(), outside = List<List<Note>>()
-  var covering = List<Size>(), map_pages = Set<Size>()
-  for found in take findings {
-    building.add(take found.parts)
-    blocked.push(take found.blocked_parts)
-    inside.push(take found.inside)
-    outside.push(take found.outside)
-    covering.extend(found.covering)
-    map_pages.extend(found.map_pages)
-  }
-
-  var finder = Finder.new(PartGrid { parts: building, extent: paste.extent, known: paste.traits })
-  var starts = troubles.find_starts(edit finder, paste.overlap)
-  spec starts_found = starts
-  starts.inside.append(covering)
-  starts.inside.sort_by_int(cell => cell)
-  starts.outside.sort_by_int(cell => cell)
-  var settler = Settler {
-    finder: Finder.new(finder.into_grid()),
-    blocked,
-    map: MapObjects.new(paste, map_pages.keys()),
-  }
-
-  settler.settle_among(paste, starts.inside, edit inside)
-  settler.settle_among(paste, starts.outside, edit outside)
-  prove has_found_all(settler.finder, starts_found.inside)
-    and has_found_all(settler.finder, starts_found.outside)
-  proof settling.all_are_settled(settler)
-  spec settled = settler
-
-  var parts_left_out = take settler.left_out, removed = List<Size>()
-  map = paste.map().extent
-  for notes in inside {
-    for note in notes {
-      if note.reason is :removed { removed.push(grid.kind_offset(map, map.point(note.cell))) }
+  claim every files: Contents {
+    every cell: Point {
+      if succeeds and are_surveyed(findings, paste, files) and paste.extent.has(cell) {
+        result.keeps_the_rules(paste, files, cell)
+      }
     }
   }
 
+  spec surveyed = findings
+  var all = gather(findings, paste.batch_height * paste.extent.area())
+  spec gathered = all
+  var finder =
+    Finder.new(PartGrid { parts: take all.parts, extent: paste.extent, known: paste.traits })
+  var starts = troubles.find_starts(edit finder, paste.overlap)
+  spec troubled = starts
+  starts.inside.append(take all.covering)
+  starts.inside.sort_by_int(cell => cell)
+  starts.outside.sort_by_int(cell => cell)
+
+  var settler = Settler {
+    finder: Finder.new(finder.into_grid()),
+    blocked: take all.blocked,
+    map: MapObjects.new(paste, all.map_pages.keys()),
+  }
+
+  var inside = take all.inside, outside = take all.outside
+  settler.settle_among(paste, starts.inside, edit inside)
+  settler.settle_among(paste, starts.outside, edit outside)
+  prove has_found_all(settler.finder, troubled.inside)
+    and has_found_all(settler.finder, troubled.outside)
+  proof settling.all_are_settled(settler)
+
+  spec building = settler.finder.grid
+  var parts_left_out = take settler.left_out
+  spec unsorted = parts_left_out
   parts_left_out.sort_by_int(cell => cell)
-  removed.sort_by_int(offset => offset)
-  Plan { inside, outside, parts_left_out, removed, building: proof_only(settled.finder.grid) }
+  prove every cell: Size { parts_left_out.has(cell) == unsorted.has(cell) }
+  removed = removed_offsets(paste, inside)
+  made = Plan { inside, outside, parts_left_out, removed }
+  prove is_outcome(made, gathered, building)
+  prove every files: Contents {
+    every cell: Point {
+      if are_surveyed(surveyed, paste, files) and paste.extent.has(cell) {
+        made.keeps_the_rules(paste, files, cell)
+      }
+    }
+  } by {
+    outcome_keeps_the_rules(made, gathered, building, surveyed, paste, files, cell)
+  }
+
+  made
+}
+
+// The findings of all the batches. The lists of notes have a List for each batch.
+data Gathered {
+  parts: Parts,
+  blocked: List<List<Note>> = [],
+  inside: List<List<Note>> = [],
+  outside: List<List<Note>> = [],
+  covering: List<Size> = [],
+  map_pages: Set<Size> = Set(),
+}
+
+fn gather(take findings: List<Findings>, batch_cells: Size) -> Gathered {
+  claim result.parts.page_cells == batch_cells and result.holds(findings, findings.size)
+
+  var all = Gathered { parts: Parts.new(batch_cells) }
+  for at, found in take findings {
+    invariant all.parts.page_cells == batch_cells and all.holds(old findings, at)
+
+    if all.parts.page_of(found.parts.first_cell) != at { panic("the batches come in order") }
+    all.parts.add(take found.parts)
+    all.blocked.push(take found.blocked_parts)
+    all.inside.push(take found.inside)
+    all.outside.push(take found.outside)
+    all.covering.extend(found.covering)
+    all.map_pages.extend(found.map_pages)
+  }
+
+  all
+}
+
+fn removed_offsets(paste: Paste, batches: [List<Note>]) -> List<Size> {
+  claim is_in_order(result)
+
+  var offsets = List<Size>()
+  map = paste.map().extent
+  for notes in batches {
+    for note in notes {
+      if note.reason is :removed { offsets.push(grid.kind_offset(map, map.point(note.cell))) }
+    }
+  }
+
+  offsets.sort_by_int(offset => offset)
+  offsets
 }

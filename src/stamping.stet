@@ -5,7 +5,6 @@ import ./geometry { Point, Span }
 import ./grid
 import ./placing { Layers, Paste }
 import ./planning { Plan }
-import ./slab
 
 // One core's job. `layers` is those of the building that fall in these bytes of the file.
 pub data Stretch { bytes: Span, layers: Span = Span { from: 0, to: 0 }, is_written: Bool = false }
@@ -70,8 +69,7 @@ fn stretches_beside(paste: Paste) -> List<Stretch> {
   }
 
   layer_bytes = 2 * paste.map().extent.area()
-  height =
-    (paste.sizes.job_bytes / layer_bytes).clamp(1, slab.batch_height(paste.extent, paste.sizes))
+  height = (paste.sizes.job_bytes / layer_bytes).clamp(1, paste.batch_height)
   share = max(paste.sizes.job_bytes, least_share * paste.extent.area())
   var stretches = List<Stretch>(), y = paste.overlap.y.from
   while y < paste.overlap.y.to {
@@ -137,7 +135,7 @@ spec fn has_given(offset: Int) -> Bool {
 fn prepare(paste: Paste, plan: Plan, layers: Span, edit turned: Layers) {
   turned.load(paste, layers)
   turned.building.recode(paste.traits, (_, _) => {})
-  height = slab.batch_height(paste.extent, paste.sizes)
+  height = paste.batch_height
   for notes in plan.inside[layers.from / height..layers.to.ceil_div(height)] {
     for note in notes {
       if note.reason is not :removed { turned.leave_out(note.cell) }

@@ -8,7 +8,6 @@ import ./listing { Note, Reason, explain }
 import ./lookup { KindSet }
 import ./parts { Fate, Page }
 import ./placing { Contents, Layers, Paste }
-import ./slab
 
 part proofs/survey
 
@@ -87,8 +86,17 @@ pub spec fn record_for(
   }
 }
 
+pub spec fn are_batches(batches: [Span], paste: Paste) -> Bool {
+  batches.size * paste.batch_height >= paste.extent.height and every at, batch in batches {
+    batch.from == at * paste.batch_height
+      and batch.to == min(batch.from + paste.batch_height, paste.extent.height)
+  }
+}
+
 pub fn batches(paste: Paste) -> List<Span> {
-  Span { from: 0, to: paste.extent.height }.pieces(slab.batch_height(paste.extent, paste.sizes))
+  claim are_batches(result, paste)
+
+  Span { from: 0, to: paste.extent.height }.pieces(paste.batch_height)
 }
 
 // The map's states are only read where something is in the way.
@@ -109,10 +117,6 @@ pub fn Surveyor.new(paste: Paste) -> Surveyor {
 }
 
 pub fn Surveyor.survey(edit self, paste: Paste, batch: Span) -> Findings {
-  claim if succeeds {
-    result.parts.first_cell == paste.extent.number(0, batch.from, 0)
-  }
-
   claim if succeeds and (old self).is_for(paste) { @is_for(paste) }
   claim every files: Contents {
     if succeeds and (old self).is_for(paste) and paste.has_read(files) {

@@ -10,7 +10,7 @@ spec fn Findings.is_below(self, end: Int) -> Bool {
 
 // It differs from `was` only in the cells of `from..to`.
 spec fn Findings.adds_to(self, was: Findings, from: Int, to: Int) -> Bool {
-  @is_below(to) and @parts.first_cell == was.parts.first_cell and every cell: Size {
+  @is_below(to) and every cell: Size {
     if cell < from { @record(cell) == was.record(cell) }
   }
 }
@@ -61,7 +61,6 @@ spec fn Surveyor.has_come_to(
   end: Int,
 ) -> Bool {
   found.is_below(end)
-    and found.parts.first_cell == paste.extent.number(0, batch.from, 0)
     and @layers.building.layers == batch
     and (if was.is_for(paste) { @is_for(paste) })
     and every files: Contents {
