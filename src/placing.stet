@@ -35,7 +35,7 @@ pub type Paste {
 }
   claim @batch_height > 0
   claim @extent == @orientation.extent(@inputs.building.extent)
-  claim @overlap == overlap(@extent, @at, @inputs.map.extent)
+  claim @overlap.is_between(@extent, @at, @inputs.map.extent)
   claim every kind: u8 {
     if @free.has(kind) { @over.has(kind) }
   }
@@ -74,7 +74,25 @@ pub fn Paste.new(inputs: Inputs, request: Request, table: Directions, sizes: Siz
 }
 
 // If the building misses the map, all three spans are empty.
+spec fn Overlap.is_between(self, building: Extent, at: Point, map: Extent) -> Bool {
+  (x, y, z) = (
+    ends(at.x, building.width, map.width),
+    ends(at.y, building.height, map.height),
+    ends(at.z, building.depth, map.depth),
+  )
+  if x.0 < x.1 and y.0 < y.1 and z.0 < z.1 {
+    (@x.from, @x.to) == x and (@y.from, @y.to) == y and (@z.from, @z.to) == z
+  } else {
+    @x.to == 0 and @y.to == 0 and @z.to == 0
+  }
+}
+
+spec fn ends(offset: Int, length: Int, map_length: Int) -> (Int, Int) {
+  (max(-offset, 0), min(map_length - offset, length))
+}
+
 fn overlap(building: Extent, at: Point, map: Extent) -> Overlap {
+  claim result.is_between(building, at, map)
   claim every cell: Point {
     result.has(cell)
       == (building.has(cell)
@@ -143,6 +161,12 @@ pub spec fn Paste.is_obstructed(self, files: Contents, cell: Point) -> Bool {
   not @overlap.has(cell)
     or not @over.has(grid.byte_in(files.map, @inputs.map.extent, 0, cell.plus(@at)))
     or @traits.flaw(@block(files, cell)) is not none
+}
+
+// Where the map's file has the kind, in plane 0, or the state, in plane 1, that's under a cell.
+pub spec fn Paste.offset(self, plane: Int, cell: Point) -> Int {
+  grid.header_size
+    + @inputs.map.extent.number(cell.x + @at.x, 2 * (cell.y + @at.y) + plane, cell.z + @at.z)
 }
 
 // A few layers of the turned building and its mask.
@@ -221,9 +245,19 @@ pub spec fn is_in_run(cell: Point, start: Point, size: Int) -> Bool {
 }
 
 // Makes a cell unwanted, if it's in these layers.
-pub fn Layers.leave_out(edit self, cell: Size) {
-  edit selection = if edit @mask is some(mask) { mask } else { @building }
-  selection.make_air(cell)
+pub fn Layers.leave_out(edit self, _paste: Paste, cell: Size) {
+  claim @building.layers == old @building.layers
+  claim if (old self).are_for(_paste) {
+    @are_for(_paste) and every point: Point {
+      if _paste.extent.has(point) and @building.layers.has(point.y) {
+        @wants(point)
+            == ((old self).wants(point) and _paste.extent.number(point.x, point.y, point.z) != cell)
+          and if @wants(point) { @building.block(point) == (old @building).block(point) }
+      }
+    }
+  }
+
+  if edit @mask is some(mask) { mask.make_air(cell) } else { @building.make_air(cell) }
 }
 
 // A cell's number fits in a Size, and says which batch it's in.

@@ -48,6 +48,12 @@ pub spec fn Plan.pastes(self, paste: Paste, files: Contents, cell: Point) -> Boo
     and not @leaves_out(paste, cell)
 }
 
+// Whether this byte of the map's file is the kind or the state of a block that's removed.
+pub spec fn Plan.removes(self, paste: Paste, offset: Int) -> Bool {
+  area = paste.inputs.map.extent.width * paste.inputs.map.extent.depth
+  any kind in @removed { offset == kind or offset == kind + area }
+}
+
 pub spec fn Plan.keeps_the_rules(self, paste: Paste, files: Contents, cell: Point) -> Bool {
   require paste.extent.has(cell)
 

@@ -218,6 +218,19 @@ pub inline fn Slab.plane(self, y: Size, plane: Size) -> [u8] {
 
 // Does nothing if the cell is in another layer.
 pub fn Slab.make_air(edit self, cell: Size) {
+  claim every point: Point {
+    every plane in 0..@planes_per_layer {
+      is_cleared =
+        plane == 0 and @orientation.extent(@before).number(point.x, point.y, point.z) == cell
+      if @has(point) {
+        @byte(plane, point)
+          == if is_cleared { grid.air.kind } else { (old self).byte(plane, point) }
+      }
+    }
+  } by {
+    place_in_slab(self, point, plane, cell)
+  }
+
   area = @before.area()
   y = cell / area
   if @layers.has(y) { @bytes[@plane_start(y, 0) + cell % area] = grid.air.kind }

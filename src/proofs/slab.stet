@@ -108,3 +108,30 @@ proof fn one_more_layer(start: Slab, was: Slab, now: Slab, known: Traits, y: Int
     prove if cell.y > y { layer * area >= first + 2 * area }
   }
 }
+
+// `make_air` picks the byte of just the cell that has this number.
+proof fn place_in_slab(slab: Slab, point: Point, plane: Int, cell: Int) {
+  spec after = slab.orientation.extent(slab.before)
+  spec area = slab.before.width * slab.before.depth
+
+  require cell >= 0, 0 <= plane < slab.planes_per_layer
+
+  claim if slab.has(point) {
+    layer = (point.y - slab.layers.from) * slab.planes_per_layer + plane
+    (plane == 0 and after.number(point.x, point.y, point.z) == cell)
+      == (slab.layers.from <= cell / area < slab.layers.to
+        and after.number(point.x, layer, point.z)
+          == (cell / area - slab.layers.from) * slab.planes_per_layer * area + cell % area)
+  }
+
+  if slab.has(point) {
+    layer = (point.y - slab.layers.from) * slab.planes_per_layer + plane
+    at = point.z * after.width + point.x
+    prove 0 <= at < area
+    index_splits(point.y, at, area)
+    index_splits(layer, at, area)
+    if cell / area >= slab.layers.from {
+      index_splits((cell / area - slab.layers.from) * slab.planes_per_layer, cell % area, area)
+    }
+  }
+}
