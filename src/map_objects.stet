@@ -33,6 +33,13 @@ pub fn MapObjects.new(paste: Paste, pages: [Size]) -> MapObjects {
 // If the map's block at `at` is a part of an object that's still there, lists all of it as removed.
 // The survey asked for that block's page.
 pub fn MapObjects.remove(edit self, paste: Paste, at: Point, edit notes: List<Note>) {
+  // What it lists is all the members of a search that has finished, and so is a whole object.
+  claim if succeeds and notes.size != old notes.size {
+    @finder.is_finished()
+      and @finder.is_member(at)
+      and notes == old notes + @finder.members.map(member => removal(member))
+  }
+
   claim every cell: Size {
     listing.explain(notes, cell) == listing.explain(old notes, cell)
   }
@@ -40,13 +47,18 @@ pub fn MapObjects.remove(edit self, paste: Paste, at: Point, edit notes: List<No
   part = @finder.grid.parts.find(@finder.grid.extent.index(at)) else return
   if not @finder.begin(Member { at, part }) { return }
   while @finder.spread() is some(page) { @finder.add_page(@reader.read(paste, page)) }
-  for member in @finder.members {
+  for done, member in @finder.members {
+    invariant notes == old notes + @finder.members[..done].map(each => removal(each))
     invariant every cell: Size {
       listing.explain(notes, cell) == listing.explain(old notes, cell)
     }
 
-    notes.push(Note { cell: member.part.cell, reason: :removed, block: member.part.block })
+    notes.push(removal(member))
   }
+}
+
+fn removal(member: Member) -> Note {
+  Note { cell: member.part.cell, reason: :removed, block: member.part.block }
 }
 
 // `removable` marks the parts of objects that may be overwritten.
