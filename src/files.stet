@@ -1,5 +1,6 @@
 // Reads and writes the files that the command line names.
 import cli
+import file_trees
 import io
 import ./directions { Directions }
 import ./draft { Draft }
@@ -54,6 +55,11 @@ pub fn save<R: Owned>(
   for input in inputs {
     if io.is_same_file(input.path(), out.path()) {
       fail cli.invalid("turner", "--out is one of the inputs")
+    }
+
+    // A save removes the drafts that killed ones left.
+    if input.path().name() is some(name) and file_trees.is_unfinished(name.bytes) {
+      fail cli.invalid("turner", "an input is named like an unfinished save, so rename it first")
     }
   }
 

@@ -225,6 +225,18 @@ test "a link between the output and an input is refused, whichever of them it is
   })
 }
 
+test "a draft that a killed save left isn't taken as an input, since a save would remove it"
+    with scenarios {
+  with_tool(() => {
+    pack("hut", "stone")
+    draft = ".out.19f79b1921bbcfff{each("", "-2")}.saving~"
+    write_file(draft, read_file_bytes("hut") else [])
+    refusal = turner("turn {draft} -o out")
+    expect read_file_bytes(draft) == read_file_bytes("hut")
+    expect refusal.exit_code == 2 and refusal.stderr.contains("rename it")
+  })
+}
+
 test "a link to another file is followed, and stays a link" with scenarios {
   with_tool(() => {
     pack("hut", "stone")
