@@ -2,6 +2,7 @@ import io
 import random
 import sim
 import system { Disk, FakeDisk, Fs }
+import tasks
 import unix { FileControl, FileInfo }
 import ./geometry { Extent, Orientation, Point, Step }
 import ./grid { Grid }
@@ -185,6 +186,32 @@ test "nothing is saved if an input changes during the paste" {
   file.resize(file.size() + each(-1, 1))
   expect masked.save(inputs) fails io.Error { reason: :changed, .. }
   expect io.list_names(".") == ["building", "map", "mask"]
+}
+
+test "a block that has become a protected one since the plan isn't removed" {
+  column = Extent { width: 1, height: 3, depth: 1 }
+  inputs = Inputs {
+    building: samples.on_disk("building", Grid.new(Extent { ..column, height: 1 }, [1, 0])),
+    mask: none,
+    map: samples.on_disk("map", pillar_grid(column)),
+  }
+
+  request = Request {
+    orientation: Orientation {},
+    at: Point { x: 0, y: 0, z: 0 },
+    over: Set.of([155]),
+  }
+
+  job = Paste.new(inputs, request, demo_table(), Sizes {})
+  expect draft.save("new", inputs.map.size(), out => {
+    plan = planning.plan(job, survey_and_copy_below(job, out))
+    _ = tasks.sleep(1s)
+    io.open_to_write("map").write_at(grid.layer_offset(column, 2), [1])
+    var copier = Copier.new(job)
+    for stretch in stamping.later_stretches(job, plan) {
+      copier.copy_stretch(job, plan, stretch, out)
+    }
+  }) fails io.Error { reason: :changed, .. }
 }
 
 test "cores that work at once save the same map, or fail and leave the old file" {
