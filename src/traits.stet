@@ -25,7 +25,15 @@ pub type Traits { pub readonly bytes: Lookup, changes: Lookup }
 pub fn Traits.new(table: Directions, orientation: Orientation) -> Traits {
   claim every block: Block { table.rewrites(block, result.recoded(block), orientation) }
   claim every block: Block {
-    describes(result.bytes.one(block), block, table, orientation)
+    every side: Side {
+      result.joins(block, orientation.side(side)) == table.joins(block, side)
+    }
+  }
+
+  claim every block: Block {
+    (result.flaw(block) is not none)
+      == (table.has_codes(block.kind)
+        and every code: Code { not table.turns(block, code, orientation) })
   }
 
   var bytes = [[u8(0); 16]; 256], changes = [[u8(0); 16]; 256]
