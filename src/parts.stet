@@ -2,6 +2,8 @@
 // it takes to follow an object through any number of layers.
 import ./grid { Block }
 
+part proofs/parts
+
 // What a paste would do with a cell of the building. It `covers` a part of an object in the map.
 pub table Fate | is_wanted: Bool {
   masked_out   | false
@@ -167,25 +169,6 @@ inline fn Page.search_for(self, cell: Size) -> Search? {
   Search { group, start, end: @end_of(group), key: u32(offset % group_cells) << place_shift }
 }
 
-spec fn Page.is_search(self, search: Search, cell: Int) -> Bool {
-  first = @first_cell + search.group * group_cells
-  first <= cell < first + group_cells
-    and search.key == (cell - first) * (1 << place_shift)
-    and search.start <= search.end <= @cells.size
-    and every position, each in @cells {
-      (position < search.start) == (each < first)
-        and (position < search.end) == (each < first + group_cells)
-        and if search.start <= position < search.end {
-          (@packed[position] < search.key) == (each < cell)
-        }
-    }
-}
-
-// Just the parts before this position are in earlier cells.
-spec fn Page.splits(self, position: Int, cell: Int) -> Bool {
-  every at, each in @cells { (at < position) == (each < cell) }
-}
-
 inline fn Page.part_at(self, search: Search, position: Size, _cell: Size) -> Part? {
   proved require @is_search(search, _cell), search.start <= position, @splits(position, _cell)
 
@@ -277,18 +260,6 @@ pub spec fn Parts.extends(self, was: Parts) -> Bool {
     } else if @get(cell) is some(part) {
       part.number >= was.count
     }
-  }
-}
-
-pub proof fn is_numbered(parts: Parts, cell: Int) {
-  claim if parts.get(cell) is some(part) { part.cell == cell and 0 <= part.number < parts.count }
-}
-
-pub proof fn numbers_differ(parts: Parts, a: Int, b: Int) {
-  claim if parts.get(a) is some(first)
-      and parts.get(b) is some(second)
-      and first.number == second.number {
-    a == b
   }
 }
 

@@ -9,6 +9,8 @@ import ./sizes { Sizes }
 import ./slab { Slab }
 import ./traits { Traits }
 
+part proofs/placing
+
 pub data Inputs { building: GridFile, mask: GridFile?, map: GridFile }
   where if mask is some(cells) { cells.extent == building.extent }
 
@@ -85,10 +87,6 @@ spec fn Overlap.is_between(self, building: Extent, at: Point, map: Extent) -> Bo
   } else {
     @x.to == 0 and @y.to == 0 and @z.to == 0
   }
-}
-
-spec fn ends(offset: Int, length: Int, map_length: Int) -> (Int, Int) {
-  (max(-offset, 0), min(map_length - offset, length))
 }
 
 fn overlap(building: Extent, at: Point, map: Extent) -> Overlap {
@@ -258,34 +256,4 @@ pub fn Layers.leave_out(edit self, _paste: Paste, cell: Size) {
   }
 
   if edit @mask is some(mask) { mask.make_air(cell) } else { @building.make_air(cell) }
-}
-
-// A cell's number fits in a Size, and says which batch it's in.
-pub proof fn is_in_its_batch(paste: Paste, cell: Point) {
-  require paste.extent.has(cell)
-
-  spec number = paste.extent.number(cell.x, cell.y, cell.z)
-  spec area = paste.extent.width * paste.extent.depth
-
-  claim 0 <= number < paste.inputs.building.size()
-  claim number / (paste.batch_height * area) == cell.y / paste.batch_height
-
-  batch = cell.y / paste.batch_height
-  geometry.numbers_rise(paste.extent, cell.x, cell.y, cell.z, 0, paste.extent.height, 0)
-  geometry.numbers_rise(paste.extent, cell.x, cell.y, cell.z, 0, batch * paste.batch_height, 0)
-  geometry.numbers_rise(
-    paste.extent,
-    cell.x,
-    cell.y,
-    cell.z,
-    0,
-    (batch + 1) * paste.batch_height,
-    0,
-  )
-  division_is_unique(
-    number,
-    paste.batch_height * area,
-    batch,
-    number - batch * paste.batch_height * area,
-  )
 }

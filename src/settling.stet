@@ -7,6 +7,8 @@ import ./parts { Part }
 import ./placing { Paste }
 import ./troubles { has_found_all }
 
+part proofs/settling
+
 pub spec fn is_pasted(grid: PartGrid, left_out: [Size], at: Point) -> Bool {
   grid.at(at) is some(part) and part.fate is :fits | :covers and not left_out.has(part.cell)
 }
@@ -49,15 +51,6 @@ pub spec fn Settler.follows(self, was: Settler) -> Bool {
       if was.finder.has_found(at) { @finder.has_found(at) }
     })
     and every cell in was.left_out { @left_out.has(cell) }
-}
-
-// No note was lost, and the new ones are for just the cells that have been newly left out.
-spec fn are_listed(had: [Note], notes: [Note], was: Settler, now: Settler) -> Bool {
-  every cell: Size {
-    (if explain(had, cell) { explain(notes, cell) })
-      and (if explain(notes, cell) { explain(had, cell) or now.left_out.has(cell) })
-      and if now.left_out.has(cell) { was.left_out.has(cell) or explain(notes, cell) }
-  }
 }
 
 // The same, for a List of notes for each batch.
@@ -182,10 +175,6 @@ inline fn Settler.leave_out_last(edit self, paste: Paste, edit notes: List<Note>
   }
 }
 
-spec fn wants(members: [objects.Member], cell: Size) -> Bool {
-  any member in members { member.part.cell == cell and member.part.fate.is_wanted }
-}
-
 // For a part of the last object that was found.
 fn Settler.note_for(self, paste: Paste, part: Part) -> Note {
   claim result.leaves_out(part.cell)
@@ -199,23 +188,4 @@ fn Settler.note_for(self, paste: Paste, part: Part) -> Note {
 
   reason: Reason = if @finder.is_whole { :partner } else { :broken }
   Note { cell: part.cell, reason, block: paste.traits.recoded(part.block) }
-}
-
-// An object that was never found has only calm parts, or no wanted ones.
-pub proof fn all_are_settled(settler: Settler) {
-  spec grid = settler.finder.grid
-
-  require settler.is_sound()
-  require every at: Point {
-    if troubles.is_wanted(grid, at) { troubles.is_calm(grid, at) or settler.finder.has_found(at) }
-  }
-
-  claim every at: Point { is_settled(grid, settler.left_out, at) }
-
-  objects.splits_no_object(settler.finder)
-  prove every at: Point {
-    if troubles.is_wanted(grid, at) and not settler.finder.has_found(at) {
-      is_pasted(grid, settler.left_out, at)
-    }
-  }
 }

@@ -146,25 +146,6 @@ fn Slab.load_plane(edit self, y: Size, plane: Size) {
   }
 }
 
-// The first `rows` rows of the plane at `start` in the file are in their places in `turned`.
-spec fn is_turned(
-  turned: [u8],
-  contents: [u8],
-  start: Int,
-  before: Extent,
-  orientation: Orientation,
-  rows: Int,
-) -> Bool {
-  every z in 0..before.depth {
-    every x in 0..before.width {
-      if z < rows {
-        contents.get(start + z * before.width + x)
-          == planes.turned_byte(turned, before.width, before.depth, orientation, x, z)
-      }
-    }
-  }
-}
-
 fn read_turned(
   edit window: Window,
   start: Size,

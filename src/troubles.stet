@@ -6,6 +6,8 @@ import ./objects { Finder, PartGrid }
 import ./parts { Part, Parts, Sweep, Walk }
 import ./placing { Overlap }
 
+part proofs/troubles
+
 // The part fits, and each of its joins is answered by one that's wanted.
 pub spec fn is_calm(grid: PartGrid, at: Point) -> Bool {
   grid.at(at) is some(part)
@@ -168,17 +170,6 @@ fn troubled_parts(grid: PartGrid, number: Size) -> List<Size> {
     part = walk.next(page, proof_only(from)) else return cells
     if part.fate.is_wanted and is_troubled(grid, part, edit sweeps) { cells.push(part.cell) }
     spec from = part.cell + 1
-  }
-}
-
-// Each side's sweep can still find the neighbors of the cells from this one on.
-spec fn are_behind(sweeps: [Sweep; 6], building: Parts, extent: Extent, from: Int) -> Bool {
-  every side: Side {
-    every cell: Size {
-      if cell >= from + extent.number(side.x, side.y, side.z) {
-        sweeps[Int(side)].can_find(building, cell)
-      }
-    }
   }
 }
 

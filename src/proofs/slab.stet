@@ -1,4 +1,4 @@
-// The lemmas that the claims in slab.stet need.
+// The lemmas and terms that the proofs in slab.stet need.
 part of slab
 
 proof fn one_more_plane(
@@ -132,6 +132,25 @@ proof fn place_in_slab(slab: Slab, point: Point, plane: Int, cell: Int) {
     index_splits(layer, at, area)
     if cell / area >= slab.layers.from {
       index_splits((cell / area - slab.layers.from) * slab.planes_per_layer, cell % area, area)
+    }
+  }
+}
+
+// The first `rows` rows of the plane at `start` in the file are in their places in `turned`.
+spec fn is_turned(
+  turned: [u8],
+  contents: [u8],
+  start: Int,
+  before: Extent,
+  orientation: Orientation,
+  rows: Int,
+) -> Bool {
+  every z in 0..before.depth {
+    every x in 0..before.width {
+      if z < rows {
+        contents.get(start + z * before.width + x)
+          == planes.turned_byte(turned, before.width, before.depth, orientation, x, z)
+      }
     }
   }
 }

@@ -1,4 +1,4 @@
-// The lemmas that the claims in traits.stet need.
+// The lemmas and terms that the proofs in traits.stet need.
 part of traits
 
 spec fn are_filled(
