@@ -27,11 +27,6 @@ pub simd fn pick_out(run: Run, under: [u8], special: Lookup, free: KindSet, edit
   size = under.size
   if size < 32 {
     for at in 0..size {
-      invariant rises(found)
-      invariant every i: Int {
-        found.has(i) == (i < at and needs_look(run, under, special, free, i))
-      }
-
       is_special = special.one(Block { kind: run.kinds[at], state: run.states[at] }) != 0
       if is_special or (run.mask[at] != 0 and not free.has(under[at])) { found.push(at) }
     }
@@ -41,7 +36,6 @@ pub simd fn pick_out(run: Run, under: [u8], special: Lookup, free: KindSet, edit
 
   // The last vector is moved back to overlap its neighbor, so there's no ragged edge.
   for vector in 0..(size + 31) / 32 {
-    invariant rises(found)
     invariant every i: Int {
       found.has(i) == (i < 32 * vector and needs_look(run, under, special, free, i))
     }

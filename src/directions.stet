@@ -186,8 +186,6 @@ pub fn parse(text: Str) -> Directions {
   var kinds = Map.of_pairs([(air.kind, Kind { name: "air" })])
   var current: u8? = none
   for index, text_of_line in text.lines() {
-    invariant repeat_nothing(kinds)
-
     line = index + 1
     words = text_of_line.cut('#').0.words().list()
     if words.is_empty() { continue }

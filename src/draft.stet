@@ -109,7 +109,6 @@ pub fn Draft.write(self, at: Size, bytes: [u8]) {
 
   var unwritten: Size = 0, start: Size = 0
   while start < bytes.size {
-    invariant unwritten <= start <= bytes.size
     invariant every i in 0..unwritten { bytes[i] == 0 or has_written(at + i) }
 
     end = min(start + hole_size - (at + start) % hole_size, bytes.size)

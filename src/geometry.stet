@@ -63,9 +63,6 @@ pub proof fn numbers_differ(extent: Extent, a: Point, b: Point) {
       and 0 <= b.z < extent.depth
       and extent.number(a.x, a.y, a.z) == extent.number(b.x, b.y, b.z) {
     a == b
-  } by {
-    numbers_rise(extent, a.x, a.y, a.z, b.x, b.y, b.z)
-    numbers_rise(extent, b.x, b.y, b.z, a.x, a.y, a.z)
   }
 }
 
@@ -106,12 +103,6 @@ pub fn Span.pieces(self, step: Size) -> List<Span> {
     invariant from == min(@from + pieces.size * step, @to)
     invariant every at: Int {
       pieces.sum(piece => piece.times(at)) == if @from <= at < from { 1 } else { 0 }
-    }
-
-    invariant every i, piece in pieces {
-      piece.from == @from + i * step
-        and piece.from < piece.to
-        and piece.to == min(piece.from + step, @to)
     }
 
     to = from + min(step, @to - from)

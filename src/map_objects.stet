@@ -49,9 +49,6 @@ pub fn MapObjects.remove(edit self, paste: Paste, at: Point, edit notes: List<No
   while @finder.spread() is some(page) { @finder.add_page(@reader.read(paste, page)) }
   for done, member in @finder.members {
     invariant notes == old notes + @finder.members[..done].map(each => removal(each))
-    invariant every cell: Size {
-      listing.explain(notes, cell) == listing.explain(old notes, cell)
-    }
 
     notes.push(removal(member))
   }

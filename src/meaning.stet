@@ -102,6 +102,4 @@ pub proof fn each_step_follows_the_last(
 
 pub proof fn no_steps_change_nothing(start: Meaning, end: Meaning) {
   claim start.turns_to(end, Orientation {}) == (start == end)
-
-  prove every word: Word { word.oriented(Orientation {}) == word }
 }

@@ -90,7 +90,6 @@ pub inline fn Finder.find_whole(edit self, part: Part) -> Bool {
 
   at = @grid.extent.point(part.cell)
   if not @grid.extent.has(at) { panic("a part is in its grid") }
-  proof cells_differ(@grid)
   if not @begin(Member { at, part }) { return false }
   if @spread() is not none { panic("all of the grid's pages are there") }
   true
@@ -134,15 +133,15 @@ pub fn Finder.spread(edit self) -> Size? {
   while @done < @members.size {
     // Each pass follows a part that no other pass does.
     decreases @grid.parts.count - @done
+
+    // Every partner of a member that's done is a member too.
     invariant is_sound(@grid, @members, @seen) and has_followed(@grid, @members, @done, @is_whole)
-    invariant has_grown(@grid, old @members, old @seen, @members, @seen)
 
     proof members_are_few(@grid, @members, @seen)
     member = @members[@done]
     var is_answered = true
     for at, side in Side.all {
       invariant is_sound(@grid, @members, @seen) and has_followed(@grid, @members, @done, @is_whole)
-      invariant has_grown(@grid, old @members, old @seen, @members, @seen)
       invariant @done < @members.size and @members[@done] == member
       invariant every each: Side {
         if Int(each) < at { is_followed(@grid, @members, member.at, each) }

@@ -85,17 +85,7 @@ pub inline fn Page.add(edit self, cell: Size, block: Block, fate: Fate) {
   claim every other: Int { other == cell or @get(other) == (old self).get(other) }
 
   offset: Size = cell - @first_cell
-  while @starts.size <= offset / group_cells {
-    invariant @starts.size >= old @starts.size and every group, start in @starts {
-      if group < old @starts.size {
-        start == (old @starts)[group]
-      } else {
-        start == @packed.size and group <= offset / group_cells
-      }
-    }
-
-    @starts.push(@packed.size)
-  }
+  while @starts.size <= offset / group_cells { @starts.push(@packed.size) }
 
   @packed.push(pack(u32(offset % group_cells), block, fate))
   @cells = proof_only(@cells + [cell])
@@ -208,7 +198,6 @@ inline fn count_below(sorted: [Packed], key: Packed) -> Size {
 
   var from: Size = 0, size = sorted.size
   while size > few_parts {
-    invariant from + size <= sorted.size
     invariant every i, packed in sorted {
       (i >= from or packed < key) and (i < from + size or packed >= key)
     }

@@ -92,15 +92,9 @@ simd fn copy_rows(from: [u8], edit to: [u8], move: Move) {
   for z in 0..rows {
     invariant has_copied(from, old to, to, move, z)
 
-    spec before = to
     source = from[flipped(move.flips_z, z, rows) * width..][..width]
     edit target = to[(move.first + z) * width..][..width]
     if move.flips_x { copy_reversed(source, edit target) } else { target.copy_from(source) }
-    proof rest_of_plane_is_kept(before, to, width, 0, move.first + z, width)
-    prove every x in 0..width {
-      byte_at(to, width, x, move.first + z)
-        == byte_at(from, width, flipped(move.flips_x, x, width), flipped(move.flips_z, z, rows))
-    }
   }
 }
 
@@ -127,18 +121,11 @@ fn transpose_cells(from: [u8], edit to: [u8], move: Move) {
 
   Move { width, depth, rows, first, .. } = move
   for column in 0..rows {
-    invariant are_placed(from, to, move, width, 0, column) and keeps_other_columns(old to, to, move)
-
     for x, byte in from[flipped(move.flips_x, column, rows) * width..][..width] {
-      invariant are_placed(from, to, move, width, 0, column)
-        and keeps_other_columns(old to, to, move)
       invariant are_placed(from, to, move, x, column, column + 1)
 
-      spec before = to
       z = flipped(move.flips_z, x, width)
       to[z * depth + first + column] = byte
-      proof rest_of_plane_is_kept(before, to, depth, first + column, z, 1)
-      prove is_placed(from, to, move, x, column)
     }
   }
 }
@@ -154,14 +141,10 @@ simd fn transpose_tiles(from: [u8], edit to: [u8], move: Move) {
   // Going down a strip before going across fills whole cache lines of `to`.
   Move { width, rows, .. } = move
   for strip in 0..(rows + 127) / 128 {
+    // The earlier strips are done, and so is this one as far as it has come across.
     invariant are_placed(from, to, move, width, 0, 128 * strip)
-      and keeps_other_columns(old to, to, move)
 
     for across in 0..(width + 15) / 16 {
-      invariant are_placed(from, to, move, width, 0, 128 * strip)
-        and keeps_other_columns(old to, to, move)
-      invariant are_placed(from, to, move, 16 * across, 0, 128 * strip + 128)
-
       x = min(16 * across, width - 16)
       for down in 4 * strip..min(4 * strip + 4, (rows + 31) / 32) {
         invariant are_placed(from, to, move, width, 0, 128 * strip)
@@ -228,17 +211,12 @@ inline fn store_tile(tile: [Vector; 16], edit to: [u8], move: Move, x: Size, col
   at: Size = flipped(move.flips_z, x, move.width) * move.depth + move.first + column
   stride: Stride = if move.flips_z { -move.depth } else { move.depth }
   for row in 0..16 {
-    invariant has_stored(tile, old to, to, move, x, column, row)
-
     spec before = to
     spec z = flipped(move.flips_z, x + row, move.width)
     prove at + row * stride == z * move.depth + move.first + column
     edit target = to[at + row * stride..][..32]
     for k in 0..32 { target[k] = tile[row][k] }
     proof rest_of_plane_is_kept(before, to, move.depth, move.first + column, z, 32)
-    prove every j in move.first + column..move.first + column + 32 {
-      byte_at(to, move.depth, j, z) == tile[row][j - move.first - column]
-    }
   }
 }
 

@@ -155,8 +155,6 @@ fn gather(take findings: List<Findings>, batch_cells: Size) -> Gathered {
 
   var all = Gathered { parts: Parts.new(batch_cells) }
   for at, found in take findings {
-    invariant all.parts.page_cells == batch_cells and all.holds(old findings, at)
-
     if all.parts.page_of(found.parts.first_cell) != at { panic("the batches come in order") }
     all.parts.add(take found.parts)
     all.blocked.push(take found.blocked_parts)

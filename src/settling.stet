@@ -81,9 +81,6 @@ pub fn Settler.settle_among(edit self, paste: Paste, starts: [Size], edit batche
   page_cells = @finder.grid.parts.page_cells
   var from: Size = 0
   while from < starts.size {
-    invariant from <= starts.size and @follows(old self) and has_found_all(@finder, starts[..from])
-    invariant are_all_listed(old batches, batches, old self, self)
-
     batch = starts[from] / page_cells
     to = from
       + (starts[from..].find_where(cell => cell / page_cells != batch) else starts.size - from)
@@ -100,13 +97,10 @@ fn Settler.settle_batch(edit self, paste: Paste, starts: [Size], edit notes: Lis
 
   singles = replace(edit notes, [])
   var done: Size = 0
-  for at, start in starts {
-    invariant @follows(old self) and has_found_all(@finder, starts[..at])
+  for start in starts {
     invariant done <= singles.size and are_listed(singles[..done], notes, old self, self)
 
     while done < singles.size and singles[done].cell < start {
-      invariant done <= singles.size and are_listed(singles[..done], notes, old self, self)
-
       notes.push(singles[done])
       done += 1
     }
@@ -163,12 +157,7 @@ inline fn Settler.leave_out_last(edit self, paste: Paste, edit notes: List<Note>
     @left_out.has(cell) == ((old @left_out).has(cell) or wants(@finder.members, cell))
   }
 
-  for at, member in @finder.members {
-    invariant are_listed(old notes, notes, old self, self)
-    invariant every cell: Size {
-      @left_out.has(cell) == ((old @left_out).has(cell) or wants(@finder.members[..at], cell))
-    }
-
+  for member in @finder.members {
     if not member.part.fate.is_wanted { continue }
     notes.push(@note_for(paste, member.part))
     @left_out.push(member.part.cell)

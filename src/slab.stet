@@ -92,7 +92,6 @@ pub fn Slab.load(edit self, layers: Span) {
   @bytes.grow_to(@planes_per_layer * @before.area() * layers.size(), 0)
   @bytes.truncate(@planes_per_layer * @before.area() * layers.size())
   for y in layers.from..layers.to {
-    invariant identical(@window.source, old @window.source)
     invariant every contents: List<u8> {
       if @window.source.holds(contents) {
         @window.has_kept(contents) and @has_turned(contents, (y - layers.from) * @planes_per_layer)
@@ -165,7 +164,6 @@ fn read_turned(
   Extent { width, depth, .. } = before
   var row: Size = 0
   while row < depth {
-    invariant identical(window.source, (old window).source)
     invariant every contents: List<u8> {
       if (old window).has_kept(contents) and window.source.holds(contents) {
         window.has_kept(contents) and is_turned(target, contents, start, before, orientation, row)
@@ -175,13 +173,6 @@ fn read_turned(
     // Rows that wouldn't fill a tile join the band before them.
     rows = if depth - row < band_rows + planes.tile_rows { depth - row } else { band_rows }
     band = window.read(start + row * width, rows * width)
-    prove band.size / width == rows
-    prove every z in row..row + rows {
-      every x in 0..width {
-        0 <= (z - row) * width + x < band.size
-          and planes.byte_at(band, width, x, z - row) == band[(z - row) * width + x]
-      }
-    }
 
     planes.orient(band, row, edit target, width, depth, orientation)
     row += rows
@@ -226,8 +217,6 @@ pub fn Slab.recode(edit self, known: Traits, flawed: fn(Size, grid.Block)) {
 
   area = @before.area()
   for y in @layers.from..@layers.to {
-    invariant @has_recoded(old self, known, y)
-
     spec was = self
     first = @plane_start(y, 0)
     edit layer = @bytes[first..][..2 * area]

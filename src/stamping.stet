@@ -59,7 +59,6 @@ pub fn later_stretches(paste: Paste, plan: Plan) -> List<Stretch> {
   }
 
   var stretches = stretches_again(paste, plan)
-  prove every at: Int { first_writes(stretches, at) == 0 }
   stretches.append(stretches_beside(paste))
   above = Span { from: layer_offset(paste, paste.overlap.y.to), to: paste.map().size() }
   stretches.append(plain_stretches(paste, above))
@@ -84,7 +83,6 @@ fn stretches_again(paste: Paste, plan: Plan) -> List<Stretch> {
 
   var again = List<Stretch>()
   for done, stretch in below {
-    invariant every each in again { each.is_written and each.has_its_layers(paste) }
     invariant every i in 0..done {
       every at in below[i].bytes.from..below[i].bytes.to {
         if plan.removes(paste, at) {
@@ -137,11 +135,6 @@ fn stretches_beside(paste: Paste) -> List<Stretch> {
   var stretches = List<Stretch>(), y = paste.overlap.y.from
   while y < paste.overlap.y.to {
     invariant paste.overlap.y.from <= y <= paste.overlap.y.to and start <= layer_offset(paste, y)
-    invariant every at: Int {
-      first_writes(stretches, at) == if start <= at < layer_offset(paste, y) { 1 } else { 0 }
-    }
-
-    invariant every stretch in stretches { stretch.has_its_layers(paste) }
 
     layers = Span { from: y, to: min(y + height, paste.overlap.y.to) }
     bytes = Span { from: layer_offset(paste, layers.from), to: layer_offset(paste, layers.to) }
@@ -248,10 +241,6 @@ pub fn Copier.copy_stretch(edit self, paste: Paste, plan: Plan, stretch: Stretch
   step = paste.sizes.piece_bytes
   var at = stretch.bytes.from
   while at < stretch.bytes.to {
-    invariant stretch.bytes.from <= at <= stretch.bytes.to
-    invariant every done in stretch.bytes.from..at { has_given(done) }
-    invariant every Draft.write(_, earlier, bytes) returned _ { earlier + bytes.size <= at }
-
     // Pieces end where the system's pages do.
     size = min(step - at % step, stretch.bytes.to - at)
     @piece.grow_to(size, 0)
@@ -340,9 +329,7 @@ fn prepare(paste: Paste, plan: Plan, layers: Span, edit turned: Layers) {
   area = paste.extent.area()
   parts = between(plan.parts_left_out, layers.from * area, layers.to * area)
   spec var gone: List<Size> = []
-  for done, cell in parts {
-    invariant lacks_just(turned, recoded, paste, gone) and gone == parts[..done]
-
+  for cell in parts {
     turned.leave_out(paste, cell)
     spec gone = gone + [cell]
   }
@@ -361,7 +348,6 @@ fn prepare(paste: Paste, plan: Plan, layers: Span, edit turned: Layers) {
 
     spec before = gone
     for done, note in plan.inside[batch] {
-      invariant lacks_just(turned, recoded, paste, gone)
       invariant every cell: Size {
         gone.has(cell)
           == (before.has(cell)
@@ -445,8 +431,6 @@ fn stamp(paste: Paste, turned: Layers, at: Size, edit piece: [u8]) {
   end = grid.layer_at(map, at + piece.size - 1) + 1 - paste.at.y
   proof other_layers_miss(paste, at, piece.size, first, end)
   for y in first..end {
-    invariant has_stamped(paste, turned, at, old piece, piece, 2 * y, 0)
-
     stamp_plane(paste, turned, y, 0, at, edit piece, proof_only(old piece))
     stamp_plane(paste, turned, y, 1, at, edit piece, proof_only(old piece))
   }
@@ -491,8 +475,6 @@ inline fn stamp_plane(
   }
 
   for row in first_row..end_row {
-    invariant has_stamped(paste, turned, at, _start, piece, 2 * y + plane, zs.from + row)
-
     spec before = piece
     start = first + row * map.width
     (from, to) = (max(start, 0), min(start + xs.size(), piece.size))

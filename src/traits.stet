@@ -106,8 +106,6 @@ pub simd fn Traits.recode(self, kinds: [u8], edit states: [u8], flawed: fn(Int, 
   }
 
   for at in kinds.size / 32 * 32..kinds.size {
-    invariant @has_recoded(kinds, old states, states, at)
-
     block = Block { kind: kinds[at], state: states[at] }
     change = @changes.one(block)
     states[at] ^= change & 15

@@ -62,17 +62,10 @@ pub fn find_starts(edit finder: Finder, overlap: Overlap) -> Starts {
     if finder.grid.at(at) is some(part) and part.fate.is_wanted and not is_calm(finder.grid, at) {
       troubled.get(part.cell / finder.grid.parts.page_cells) is some(cells) and cells.has(part.cell)
     }
-  } by {
-    objects.cells_differ(finder.grid)
   }
 
   var starts = Starts {}
   for page, cells in troubled {
-    invariant identical(finder.grid, old finder.grid) and finder.is_finished()
-    invariant every at: Point {
-      if finder.has_found(at) { starts.lead_to(finder.grid, at) }
-    }
-
     invariant every earlier in 0..page { has_found_all(finder, troubled[earlier]) }
 
     starts.add_objects(cells, edit finder, overlap)
@@ -155,7 +148,6 @@ fn troubled_parts(grid: PartGrid, number: Size) -> List<Size> {
   var cells = List<Size>(), sweeps = [Sweep.new(); 6], walk = Walk.new()
   spec var from = 0
   loop {
-    invariant walk.is_at(page, from)
     invariant are_behind(sweeps, grid.parts, grid.extent, from)
     invariant every at: Point {
       if grid.at(at) is some(part)
@@ -166,7 +158,6 @@ fn troubled_parts(grid: PartGrid, number: Size) -> List<Size> {
       }
     }
 
-    proof objects.cells_differ(grid)
     part = walk.next(page, proof_only(from)) else return cells
     if part.fate.is_wanted and is_troubled(grid, part, edit sweeps) { cells.push(part.cell) }
     spec from = part.cell + 1
@@ -185,9 +176,6 @@ inline fn is_troubled(grid: PartGrid, part: Part, edit sweeps: [Sweep; 6]) -> Bo
   at = grid.extent.point(part.cell)
   prove every other: Point {
     if grid.at(other) == part { other == at }
-  } by {
-    objects.cells_differ(grid)
-    geometry.numbers_differ(grid.extent, other, at)
   }
 
   for done, side in Side.all {
@@ -201,7 +189,6 @@ inline fn is_troubled(grid: PartGrid, part: Part, edit sweeps: [Sweep; 6]) -> Bo
     if not grid.known.joins(part.block, side) { continue }
     next = at.plus(side.offset())
     if not grid.extent.has(next) { return true }
-    prove grid.extent.index(next) == part.cell + grid.extent.number(side.x, side.y, side.z)
     other = sweeps[Int(side)].find(grid.parts, grid.extent.index(next)) else return true
     prove grid.at(next) == other
     if not (other.fate.is_wanted and grid.known.answers(part.block, side, other.block)) {

@@ -111,7 +111,6 @@ pub proof fn four_quarter_turns_restore_every_block(
     third = turn.origin(cell, across)
     second = turn.origin(third, extent)
     first = turn.origin(second, across)
-    prove turn.origin(first, extent) == cell
     directions.four_quarter_turns_restore(
       table,
       step,

@@ -27,7 +27,6 @@ pub proof fn four_quarter_turns_restore(
   claim e == a
 
   if table.kinds.get(a.kind) is some(kind) and kind.meanings.get(a.code()) is some(start) {
-    has_turned_form(table, step, a)
     has_turned_form(table, step, b)
     has_turned_form(table, step, c)
     has_turned_form(table, step, d)

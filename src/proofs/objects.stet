@@ -85,8 +85,6 @@ pub proof fn links_go_both_ways(grid: PartGrid) {
 proof fn numbers_differ(grid: PartGrid) {
   claim every point: Point {
     if grid.at(point) is some(part) { 0 <= part.number < grid.parts.count }
-  } by {
-    parts.is_numbered(grid.parts, grid.extent.number(point.x, point.y, point.z))
   }
 
   claim every a: Point {
@@ -110,8 +108,6 @@ proof fn numbers_differ(grid: PartGrid) {
 pub proof fn cells_differ(grid: PartGrid) {
   claim every at: Point {
     if grid.at(at) is some(part) { part.cell == grid.extent.number(at.x, at.y, at.z) }
-  } by {
-    parts.is_numbered(grid.parts, grid.extent.number(at.x, at.y, at.z))
   }
 
   claim every a: Point {
@@ -120,10 +116,6 @@ pub proof fn cells_differ(grid: PartGrid) {
         a == b
       }
     }
-  } by {
-    parts.is_numbered(grid.parts, grid.extent.number(a.x, a.y, a.z))
-    parts.is_numbered(grid.parts, grid.extent.number(b.x, b.y, b.z))
-    geometry.numbers_differ(grid.extent, a, b)
   }
 }
 
@@ -174,7 +166,6 @@ proof fn members_are_few(grid: PartGrid, members: [Member], seen: BitSet) {
 
   claim members.size <= grid.parts.count
 
-  numbers_differ(grid)
   pigeonhole_in_range(members, member => member.part.number, 0, grid.parts.count)
 }
 
@@ -231,7 +222,6 @@ proof fn next_object_is_apart(
     is_seen(grid, seen, point) == (point == start.at or is_seen(grid, had_seen, point))
   }
 
-  prove every point: Point { is_among([start], point) == (point == start.at) }
   prove every a: Point {
     every side: Side {
       if is_seen(grid, had_seen, a) and grid.joins(a, side) {
@@ -240,7 +230,5 @@ proof fn next_object_is_apart(
         }
       }
     }
-  } by {
-    cases is_among(last, a)
   }
 }

@@ -23,12 +23,6 @@ pub proof fn is_in_its_batch(paste: Paste, cell: Point) {
     (batch + 1) * paste.batch_height,
     0,
   )
-  division_is_unique(
-    number,
-    paste.batch_height * area,
-    batch,
-    number - batch * paste.batch_height * area,
-  )
 }
 
 spec fn ends(offset: Int, length: Int, map_length: Int) -> (Int, Int) {

@@ -128,6 +128,4 @@ proof fn is_described(findings: [Findings], paste: Paste, files: Contents, cell:
   spec batch = cell.y / paste.batch_height
 
   claim 0 <= batch < findings.size and findings[batch].describe_cell(paste, files, cell)
-
-  prove batch * paste.batch_height <= cell.y < (batch + 1) * paste.batch_height
 }

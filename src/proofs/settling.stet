@@ -26,9 +26,4 @@ pub proof fn all_are_settled(settler: Settler) {
   claim every at: Point { is_settled(grid, settler.left_out, at) }
 
   objects.splits_no_object(settler.finder)
-  prove every at: Point {
-    if troubles.is_wanted(grid, at) and not settler.finder.has_found(at) {
-      is_pasted(grid, settler.left_out, at)
-    }
-  }
 }

@@ -59,10 +59,8 @@ proof fn one_more_plane(
     origin = now.orientation.origin(cell, now.before)
     turned = now.bytes[first..][..width * depth]
     prove 0 <= cell.z * after.width + cell.x < width * depth
-    prove now.byte(plane, cell) == planes.byte_at(turned, after.width, cell.x, cell.z)
     prove planes.turned_byte(turned, width, depth, now.orientation, origin.x, origin.z)
       == now.byte(plane, cell)
-    prove contents.get(start + origin.z * width + origin.x) == now.byte(plane, cell)
   }
 }
 
@@ -104,8 +102,6 @@ proof fn one_more_layer(start: Slab, was: Slab, now: Slab, known: Traits, y: Int
     layer = (cell.y - now.layers.from) * 2
     prove after.number(cell.x, layer, cell.z) == layer * area + at
     prove after.number(cell.x, layer + 1, cell.z) == layer * area + area + at
-    prove if cell.y < y { layer * area + 2 * area <= first }
-    prove if cell.y > y { layer * area >= first + 2 * area }
   }
 }
 
@@ -127,7 +123,6 @@ proof fn place_in_slab(slab: Slab, point: Point, plane: Int, cell: Int) {
   if slab.has(point) {
     layer = (point.y - slab.layers.from) * slab.planes_per_layer + plane
     at = point.z * after.width + point.x
-    prove 0 <= at < area
     index_splits(point.y, at, area)
     index_splits(layer, at, area)
     if cell / area >= slab.layers.from {

@@ -153,7 +153,6 @@ proof fn other_layers_miss(paste: Paste, at: Int, size: Int, first: Int, end: In
     }
   } by {
     layers_rise(paste, plane, cell, first)
-    layers_rise(paste, plane, cell, end)
   }
 }
 
@@ -171,7 +170,6 @@ proof fn cells_are_in_its_layers(stretch: Stretch, paste: Paste) {
     layers_rise(paste, plane, cell, stretch.layers.from)
     layers_rise(paste, plane, cell, stretch.layers.to)
     layers_rise(paste, plane, cell, paste.overlap.y.from)
-    layers_rise(paste, plane, cell, paste.overlap.y.to)
   }
 }
 

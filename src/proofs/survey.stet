@@ -78,10 +78,5 @@ proof fn run_is_consecutive(extent: geometry.Extent, start: Point, size: Int) {
       number = extent.number(cell.x, cell.y, cell.z)
       0 <= number and (first <= number < first + size) == placing.is_in_run(cell, start, size)
     }
-  } by {
-    if size > 0 {
-      geometry.numbers_rise(extent, cell.x, cell.y, cell.z, start.x, start.y, start.z)
-      geometry.numbers_rise(extent, start.x + size - 1, start.y, start.z, cell.x, cell.y, cell.z)
-    }
   }
 }

@@ -33,14 +33,10 @@ proof fn covers_every_state(
     low = Block { ..block, state: block.state & 15 }
     flips = known.changes.one(block)
     directions.high_bits_are_ignored(table, block, orientation)
-    prove is_change(flips, low, table, orientation)
-    prove known.recoded(block).state >> 4 == block.state >> 4
-    prove if (flips & 15) == 0 { known.recoded(block) == block }
     prove known.recoded(block).code() == Int((low.state ^ flips) & 15)
   }
 
   claim every block: Block { describes(known.bytes.one(block), block, table, orientation) } by {
-    directions.high_bits_are_ignored(table, block, orientation)
     prove describes(
       known.bytes.one(block),
       Block { ..block, state: block.state & 15 },
