@@ -117,7 +117,7 @@ pub inline fn Finder.begin(edit self, start: Member) -> Bool {
 }
 
 // Finds the rest of the object, or stops at a page that isn't there, and returns its number.
-pub fn Finder.spread(edit self) -> Size? {
+pub inline fn Finder.spread(edit self) -> Size? {
   claim terminates
   claim identical(@grid, old @grid)
   claim if result is some(page) { not @grid.parts.has_page(page) } else { @done == @members.size }

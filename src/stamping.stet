@@ -354,7 +354,8 @@ fn prepare(paste: Paste, plan: Plan, layers: Span, edit turned: Layers) {
             or (cell / batch_cells == batch and explain(plan.inside[batch][..done], cell)))
       }
 
-      if note.reason is not :removed and note.cell / batch_cells == batch {
+      if note.reason is not :removed
+          and batch * batch_cells <= note.cell < (batch + 1) * batch_cells {
         turned.leave_out(paste, note.cell)
         spec gone = gone + [note.cell]
       }
