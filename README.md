@@ -92,18 +92,40 @@ Memory is about a layer of the building for each core, 4 bytes for each cell tha
 
 ## What's proved and what's tested
 
-Proved, for every input:
-- The formulas for where a cell goes and which way a heading points give, for any chain, what its steps would give one at a time. Four quarter turns come back to the start.
-- By those formulas no two cells land on one place, none leaves the grid, and a block faces the same neighbor as before.
-- The vector test of 32 cells sets aside every wanted one that's over a kind which isn't in the set that may simply be overwritten. That set, the loop over a row and what's then done with those cells are only tested.
-- The vector paste of a row copies the wanted bytes, and leaves the others alone. Which cells are wanted, and where the row goes, are only tested.
-- The check that lets bytes be left as a hole passes just when they're all zeros.
+The proofs cover every input, for runs that don't panic and whose input files don't change meanwhile. Their longer lemmas are in src/proofs/.
+
+**They all stop at one place.** Each stage below is proved by itself, and what one gives is what the next one needs. But `paste` and `turn` share the stages' jobs among cores, and it's only tested that they run every job, in the right phase and with the right arguments, and pass the results on. The command line, the text form of a grid and the header that's written are only tested too.
+
+Proved of a turn:
+- The formulas for where a cell goes and which way a heading points give, for any chain, what its steps would give one at a time. By them no two cells land on one place, none leaves the grid, and a block faces the same neighbor as before.
+- The vector transposes and lookups do what the formulas say. Each batch of layers that's written has the file's blocks in their new places, each with the code whose meaning is its old one, turned. A code with no such form is kept, and so are the high four bits.
+- Four such quarter turns, to the right or to the left, restore both bytes of every cell, with any table that was accepted.
+- That a mirror swaps `left` and `right`, and what `turn` lists, are only tested.
+
+Proved of a table:
+- One that's accepted has no repeated number, name, code or meaning, has a quarter-turned form of every code, and answers every join.
+- A rejection names a kind, unless the fault is a bad or missing `kind` line. For a missing turn or answer, it's a kind that's at fault.
+- That the name is right for the other faults, how words are read, and that good lines are accepted, are only tested.
+
+Proved of a paste:
+- **Protected blocks are left alone.** Only air and the kinds of `--over` may be overwritten. The survey finds each wanted cell that's over any other kind, the plan leaves it out, and the copy changes only the cells that the plan pastes or removes.
+- **The building's objects stay whole.** Each join of a block that's pasted is answered by a neighbor that's pasted too.
+- Each wanted cell is either pasted in its place, with its new code, or has an entry in the list. A block of one cell is left out only if it collides, is outside or has no new code. That a whole object which fits is pasted is only tested, as are each entry's reason and block, and the order and printing of the list.
+- The search for an object, in the building or the map, ends, and finds all of its parts and no others. The parts are stored and searched in order. That the right parts of the map are read, and that the objects which a paste overwrites are the ones that it removes, are only tested.
+- The stretches that the cores copy cover each byte of the map once, and each gives all of its bytes to the draft. A stretch under the building that has a removed block is then copied again, with its zeros.
+
+Proved of a save:
+- Only zeros are skipped as holes, and the rest is written in its place. A stretch never passes a byte twice to the write that skips them.
+- Files are written only by the one save, and it first asks the system whether the output is one of the inputs that it's told of. That it's told of all of them, and that links are seen through, are only tested.
 - No 16 bytes can crash the reader of a grid's header.
 
-Only tested:
-- That the vector code moves bytes and rewrites codes as the formulas say, and that four quarter turns restore every byte. It's compared with a plain cell-by-cell version on generated grids, and with Python on 34 million cells.
-- That objects stay whole, protected blocks survive a whole paste, and every block is either pasted or listed. The map and the list, in its order, are compared with the plain version, with the work cut into pieces of many sizes.
-- That a table which contradicts itself is rejected. Each table is checked as it's read.
-- That a kill, a power cut or a failing disk leaves the old output or the new one.
+Checked on every run, before anything is saved:
+- A block that's removed from the map is of a kind that may be overwritten.
+- No input grid has changed, going by what the system says of its file.
+- Each time that the search of the map stops to read a page, it's a new one.
+- Indexes and sums that aren't proved safe are in range.
 
-Other indexes and sums that aren't proved safe are checked at run time.
+How the rest is tested:
+- Whole turns and pastes are compared with a plain cell-by-cell version on generated grids, with the work cut into pieces of many sizes, and with Python on 34 million cells.
+- A kill, a power cut or a failing disk leaves the old output or the new one, and a later save removes the drafts of killed ones.
+- A small paste on several cores is simulated with each single fault at each of its calls, but for some delays of a late request. Two larger ones get a sample of their faults in the gate. [slow/faults.sh](slow/faults.sh) tries all of them.
