@@ -128,4 +128,4 @@ Checked on every run, before anything is saved:
 How the rest is tested:
 - Whole turns and pastes are compared with a plain cell-by-cell version on generated grids, with the work cut into pieces of many sizes, and with Python on 34 million cells.
 - A kill, a power cut or a failing disk leaves the old output or the new one, and a later save removes the drafts of killed ones.
-- A small paste on several cores is simulated with each single fault at each of its calls, but for some delays of a late request. Two larger ones get a sample of their faults in the gate. [slow/faults.sh](slow/faults.sh) tries all of them.
+- A small paste on several cores is simulated with every one of its single faults. Two larger ones get a sample of their faults in the gate. [slow/faults.sh](slow/faults.sh) tries all of them.
