@@ -237,6 +237,16 @@ test "a draft that a killed save left isn't taken as an input, since a save woul
   })
 }
 
+test "a draft that's reached through a link isn't taken as an input either" with scenarios {
+  with_tool(() => {
+    pack("hut", "stone")
+    write_file(".out.19f79b1921bbcfff.saving~", read_file_bytes("hut") else [])
+    refusal = turner("turn {link_to(".out.19f79b1921bbcfff.saving~", :symbolic)} -o out")
+    expect read_file_bytes(".out.19f79b1921bbcfff.saving~") == read_file_bytes("hut")
+    expect refusal.exit_code == 2 and refusal.stderr.contains("rename it")
+  })
+}
+
 test "a link to another file is followed, and stays a link" with scenarios {
   with_tool(() => {
     pack("hut", "stone")
