@@ -181,7 +181,7 @@ test "an input is never overwritten" with scenarios {
 type Link = symbolic | chained | hard | through_folder
 
 // Returns another path to the file.
-fn link_to(file: Path, link: Link) -> Text {
+fn link_to(file: Path, link: Link) -> Path {
   match link {
     :symbolic => file_details.make_symlink(file, "alias")
     :chained => {
@@ -198,30 +198,56 @@ fn link_to(file: Path, link: Link) -> Text {
   "alias"
 }
 
+// Makes every command's inputs, and tries each of them with its command line, which still needs
+// an output.
+fn each_input() -> (Text, Path) {
+  for name in ["hut", "map", "mask"] { pack(name, "stone") }
+  paste = "paste hut map --mask mask --over all --at 0,0,0"
+  case: (Str, Path) = each(
+    (paste, "hut"),
+    (paste, "map"),
+    (paste, "mask"),
+    (paste, "table"),
+    ("turn hut", "hut"),
+    ("turn hut", "table"),
+    ("pack hut.txt", "hut.txt"),
+    ("pack hut.txt", "table"),
+  )
+  ("--table=table {case.0}", case.1)
+}
+
+fn with_input(line: Str, input: Str, other: Str) -> Text {
+  line.replace("={input}", "={other}").replace(" {input}", " {other}")
+}
+
 test "a link between the output and an input is refused, whichever of them it is" with scenarios {
   with_tool(() => {
-    for name in ["hut", "map", "mask"] { pack(name, "stone") }
-    paste = "paste hut map --mask mask --over all --at 0,0,0"
-    case: (Str, Path) = each(
-      (paste, "hut"),
-      (paste, "map"),
-      (paste, "mask"),
-      (paste, "table"),
-      ("turn hut", "hut"),
-      ("turn hut", "table"),
-      ("pack hut.txt", "hut.txt"),
-      ("pack hut.txt", "table"),
-    )
-    (command, input) = (case.0, case.1.display())
+    (line, file) = each_input()
+    input = file.display()
     before = read_file_bytes(input)
-    alias = link_to(case.1, each(Link.all))
-    line = "--table=table {command}"
-    linked_input = line.replace("={input}", "={alias}").replace(" {input}", " {alias}")
+    alias = link_to(file, each(Link.all)).display()
+    linked_input = with_input(line, input, alias)
     for arguments in ["{line} -o {alias}", "{linked_input} -o {input}"] {
       refusal = run_command(arguments)
       expect refusal.exit_code == 2 and refusal.stderr.contains("--out is one of the inputs")
       expect read_file_bytes(input) == before
     }
+  })
+}
+
+test "no input is lost, wherever it's kept and however it's reached" with scenarios {
+  with_tool(() => {
+    (line, file) = each_input()
+    contents = read_file_bytes(file.display()) else panic("it was just made")
+
+    // A save to `out` replaces or removes all of these but the first.
+    kept: Path =
+      each("elsewhere", "out", ".out.19f79b1921bbcfff.saving~", ".out.19f79b1921bbcfff-16.saving~")
+    write_file(kept.display(), contents)
+    given = if each(false, true) { link_to(kept, each(Link.all)) } else { kept }
+    exit_code = run_command("{with_input(line, file.display(), given.display())} -o out").exit_code
+    expect io.read(given) == contents
+    if kept.display() == "elsewhere" { expect exit_code == 0 }
   })
 }
 
@@ -241,7 +267,7 @@ test "a draft that's reached through a link isn't taken as an input either" with
   with_tool(() => {
     pack("hut", "stone")
     write_file(".out.19f79b1921bbcfff.saving~", read_file_bytes("hut") else [])
-    refusal = turner("turn {link_to(".out.19f79b1921bbcfff.saving~", :symbolic)} -o out")
+    refusal = turner("turn {link_to(".out.19f79b1921bbcfff.saving~", :symbolic).display()} -o out")
     expect read_file_bytes(".out.19f79b1921bbcfff.saving~") == read_file_bytes("hut")
     expect refusal.exit_code == 2 and refusal.stderr.contains("rename it")
   })
@@ -251,7 +277,8 @@ test "a link to another file is followed, and stays a link" with scenarios {
   with_tool(() => {
     pack("hut", "stone")
     pack("target", "grass")
-    expect turner("turn hut -o {link_to("target", each(Link.symbolic, :chained))}").exit_code == 0
+    alias = link_to("target", each(Link.symbolic, :chained))
+    expect turner("turn hut -o {alias.display()}").exit_code == 0
     expect shown("target") == shown("hut")
     expect file_details.link_target("alias") succeeds
   })
