@@ -28,6 +28,6 @@
 - The list is printed after the output is saved. If printing fails, the output is still there.
 - If an input grid changes while it's being used, nothing is saved, and the exit code is 3.
 - A save that's killed leaves a hidden draft beside the output. The next save to that output removes all such drafts as it ends, unless their process is still there, or more than 16 were open at once.
-- An input that's named like such a draft is refused, with exit code 2, since the save might remove it. A symbolic link to a draft isn't noticed.
+- An input that's named like such a draft, or is a symbolic link to one, is refused, with exit code 2, since the save might remove it.
 - An output can take less room on the disk than its size says, since its long runs of air are holes.
 - A grid has to be a real file and not a pipe. Each coordinate of `--at` fits in 32 bits, with its sign.

@@ -58,12 +58,18 @@ pub fn save<R: Owned>(
     }
 
     // A save removes the drafts that killed ones left.
-    if input.path().name() is some(name) and file_trees.is_unfinished(name.bytes) {
+    if leads_to_draft(input) {
       fail cli.invalid("turner", "an input is named like an unfinished save, so rename it first")
     }
   }
 
   draft.save(out.path(), size, fill)
+}
+
+// Goes by the file's own name, whatever links lead to it. A pipe has no name to lose.
+fn leads_to_draft(input: cli.File) -> Bool {
+  path = io.real_path(input.path()) catch io.Error { reason: :missing, .. } { return false }
+  file_trees.is_unfinished((path.cut_last('/').1 else path[..]).bytes)
 }
 
 pub fn save_grid(out: cli.File, cells: Grid, inputs: [cli.File]) {

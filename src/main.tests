@@ -244,7 +244,11 @@ test "no input is lost, wherever it's kept and however it's reached" with scenar
     kept: Path =
       each("elsewhere", "out", ".out.19f79b1921bbcfff.saving~", ".out.19f79b1921bbcfff-16.saving~")
     write_file(kept.display(), contents)
-    given = if each(false, true) { link_to(kept, each(Link.all)) } else { kept }
+    link: Link? = if each(false, true) { each(Link.all) } else { none }
+
+    // std won't make a hard link to a numbered draft, so test/run.sh tries that.
+    if link == :hard and kept.display().contains("-16") { return }
+    given = if link is some(kind) { link_to(kept, kind) } else { kept }
     exit_code = run_command("{with_input(line, file.display(), given.display())} -o out").exit_code
     expect io.read(given) == contents
     if kept.display() == "elsewhere" { expect exit_code == 0 }
@@ -255,20 +259,11 @@ test "a draft that a killed save left isn't taken as an input, since a save woul
     with scenarios {
   with_tool(() => {
     pack("hut", "stone")
-    draft = ".out.19f79b1921bbcfff{each("", "-2")}.saving~"
-    write_file(draft, read_file_bytes("hut") else [])
-    refusal = turner("turn {draft} -o out")
-    expect read_file_bytes(draft) == read_file_bytes("hut")
-    expect refusal.exit_code == 2 and refusal.stderr.contains("rename it")
-  })
-}
-
-test "a draft that's reached through a link isn't taken as an input either" with scenarios {
-  with_tool(() => {
-    pack("hut", "stone")
-    write_file(".out.19f79b1921bbcfff.saving~", read_file_bytes("hut") else [])
-    refusal = turner("turn {link_to(".out.19f79b1921bbcfff.saving~", :symbolic).display()} -o out")
-    expect read_file_bytes(".out.19f79b1921bbcfff.saving~") == read_file_bytes("hut")
+    draft: Path = each(".out.19f79b1921bbcfff.saving~", ".out.19f79b1921bbcfff-2.saving~")
+    write_file(draft.display(), read_file_bytes("hut") else [])
+    given = if each(false, true) { link_to(draft, :symbolic) } else { draft }
+    refusal = turner("turn {given.display()} -o out")
+    expect read_file_bytes(draft.display()) == read_file_bytes("hut")
     expect refusal.exit_code == 2 and refusal.stderr.contains("rename it")
   })
 }

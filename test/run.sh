@@ -1,5 +1,5 @@
 #!/bin/sh
-# Runs README.md's example on the built program, $PROGRAM, in an empty folder.
+# Runs README.md's example and some odd inputs on the built program, $PROGRAM, in an empty folder.
 set -eu
 
 demo=$(dirname "$0")/../demo
@@ -27,3 +27,19 @@ weeds planks planks planks planks . .
 . planks planks planks planks rail:0 .
 
 END
+
+# An input may come through a pipe or standard input, unless that's a draft.
+cat "$demo/cottage.txt" | turner pack /dev/stdin -o piped.grid
+cmp cottage.grid piped.grid
+
+draft=.out.19f79b1921bbcfff.saving~
+cp cottage.grid $draft
+status=0
+turner turn /dev/stdin -o out < $draft 2> refusal || status=$?
+test $status = 2
+cmp cottage.grid $draft
+
+# A hard link outlives the draft's own name.
+ln cottage.grid .out.19f79b1921bbcfff-16.saving~
+turner turn cottage.grid -o out
+cmp cottage.grid piped.grid
