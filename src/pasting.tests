@@ -183,8 +183,7 @@ test "nothing is saved if an input changes during the paste" {
   before = scene(1)
   masked = Scene { ..before, mask: before.building }
   inputs = masked.inputs()
-  file = io.open_to_write("./{each("building", "mask", "map")}")
-  file.resize(file.size() + each(-1, 1))
+  samples.change_each_way(each("building", "mask", "map"))
   expect masked.save(inputs) fails io.Error { reason: :changed, .. }
   expect io.list_names(".") == ["building", "map", "mask"]
 }

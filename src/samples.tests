@@ -1,6 +1,8 @@
 // Tables and grids that the tests of several modules use.
+import file_details
 import io
 import random
+import tasks
 import ./directions { Directions }
 import ./geometry { Extent, Point }
 import ./grid { Block, Grid }
@@ -17,6 +19,32 @@ pub fn demo_table() -> Directions {
 pub fn on_disk(name: Str, cells: Grid) -> GridFile {
   io.save("./{name}", concat([grid.encode_header(cells.extent), cells.bytes]), durable: false)
   grid_file.open("./{name}")
+}
+
+type Change = grown | cut | overwritten | refilled
+
+// Tries each way that another program may change a grid's file, with and without putting its time
+// back.
+pub fn change_each_way(name: Str) {
+  var bytes = io.read("./{name}")
+  bytes[grid.header_size] ^= 1
+  file = io.open_to_write("./{name}")
+  modified = file.stat().modified
+  change = each(Change.all)
+
+  // Only a new size shows within one tick of the disk's clock.
+  if change is :overwritten | :refilled { _ = tasks.sleep(1s) }
+  match change {
+    :grown => file.resize(bytes.size + 1)
+    :cut => file.resize(bytes.size - 1)
+    :overwritten => file.write_at(0, bytes)
+    :refilled => {
+      file.resize(0)
+      file.write_at(0, bytes)
+    }
+  }
+
+  if each(false, true) { file_details.set_times("./{name}", modified, modified) }
 }
 
 pub fn entries(listed: Listing) -> List<Entry> {

@@ -91,7 +91,7 @@ test "the size of the pieces makes no difference" (
 
 test "a building that changes while it's read isn't saved" {
   building = samples.on_disk("building", jumble(Extent { width: 3, height: 2, depth: 2 }, 7))
-  io.open_to_write("building").resize(building.size() + each(-1, 1))
+  samples.change_each_way("building")
   expect draft.save("new", building.size(), out => {
     write_turned(building, out, Orientation {}, demo_table())
   }) fails io.Error { reason: :changed, .. }
