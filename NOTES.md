@@ -26,7 +26,7 @@
 - The map's own flaws, such as half a door, aren't listed or mended unless the building overwrites them.
 - `turn` doesn't look at objects, so it keeps a broken one and doesn't list it.
 - The list is printed after the output is saved. If printing fails, the output is still there.
-- If an input grid changes while it's being used, nothing is saved, and the exit code is 3.
+- If an input grid changes while it's being used, nothing is saved, and the exit code is 3. Renaming, linking or replacing its file counts too, as does a new mode.
 - A save that's killed leaves a hidden draft beside the output. The next save to that output removes all such drafts as it ends, unless their process is still there, or more than 16 were open at once.
 - An input that's named like such a draft, or is a symbolic link to one, is refused, with exit code 2, since the save might remove it.
 - An output can take less room on the disk than its size says, since its long runs of air are holes.

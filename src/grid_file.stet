@@ -1,18 +1,28 @@
 // A grid file that's read a piece at a time, by several cores at once.
+import file_details
 import io
-import system { Stat }
+import system { FileTime }
 import ./geometry { Extent }
 import ./grid { Grid }
 
+// What tells one version of a file from the next. A program can put `modified` back, but not
+// `changed`, which also moves when the file gets a new name or mode.
+data Version { size: Int, modified: FileTime, changed: FileTime }
+
+fn Version.of(file: io.File) -> Version {
+  details = file_details.metadata_of(file)
+  Version { size: details.size, modified: details.modified, changed: details.changed }
+}
+
 // The file's size has been checked against `extent`, so a buffer that's sized by that is never
 // larger than the file.
-pub type GridFile { file: io.File, when_opened: Stat, pub readonly extent: Extent }
+pub type GridFile { file: io.File, when_opened: Version, pub readonly extent: Extent }
   claim @when_opened.size == grid.header_size + 2 * @extent.height * @extent.width * @extent.depth
 
 pub fn open(path: Path) -> GridFile {
   file = io.open(path)
   (when_opened, header) =
-    file.fail_if_changed(() => (file.stat(), file.read_exact(0, grid.header_size)))
+    file.fail_if_changed(() => (Version.of(file), file.read_exact(0, grid.header_size)))
   extent = grid.decode_header(header else fail grid.Damage.not_a_grid)
   if grid.byte_count(extent) != when_opened.size - grid.header_size { fail grid.Damage.wrong_size }
   GridFile { file, when_opened, extent }
@@ -42,7 +52,7 @@ pub fn GridFile.read_all(self) -> Grid {
 
 // Call this after the last read, and before anything that was read is saved.
 pub fn GridFile.check_unchanged(self) {
-  if @file.stat() != @when_opened { fail @file.error(:changed) }
+  if Version.of(@file) != @when_opened { fail @file.error(:changed) }
 }
 
 // Reads forward through a file, and makes one call to the system for many short reads.

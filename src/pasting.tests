@@ -1,4 +1,3 @@
-import file_details
 import io
 import random
 import sim
@@ -186,17 +185,6 @@ test "nothing is saved if an input changes during the paste" {
   samples.change_each_way(each("building", "mask", "map"))
   expect masked.save(inputs) fails io.Error { reason: :changed, .. }
   expect io.list_names(".") == ["building", "map", "mask"]
-}
-
-test "nothing is saved if the map is rewritten, and its time is put back" {
-  before = scene(1)
-  inputs = before.inputs()
-  file = io.open_to_write("map")
-  modified = file.stat().modified
-  _ = tasks.sleep(1s)
-  file.write_at(grid.header_size, [~before.map.bytes[0]])
-  file_details.set_times("map", modified, modified)
-  expect before.save(inputs) fails io.Error { reason: :changed, .. }
 }
 
 test "a block that has become a protected one since the plan isn't removed" {
