@@ -163,6 +163,14 @@ test "bad input is refused" with scenarios {
   })
 }
 
+test "a table that isn't UTF-8 is a bad table" with scenarios {
+  with_tool(() => {
+    pack("hut", "stone")
+    write_file("table", concat(["kind 1 stone # caf", List.filled(1, u8(0xe9))]))
+    expect turner("show hut") == refused(1, "table: it isn't UTF-8 text")
+  })
+}
+
 test "an input is never overwritten" with scenarios {
   with_tool(() => {
     pack("hut", "stone")
