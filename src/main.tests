@@ -228,6 +228,15 @@ fn with_input(line: Str, input: Str, other: Str) -> Text {
   line.replace("={input}", "={other}").replace(" {input}", " {other}")
 }
 
+test "whatever a readable input holds, it's used or called bad" (bytes: List<u8>) with scenarios {
+  with_tool(() => {
+    (line, file) = each_input()
+    write_file(file.display(), bytes)
+    outcome = run_command("{line} -o out")
+    expect outcome.exit_code == if read_file_bytes("out") is none { 1 } else { 0 }
+  })
+}
+
 test "a link between the output and an input is refused, whichever of them it is" with scenarios {
   with_tool(() => {
     (line, file) = each_input()
