@@ -30,4 +30,5 @@
 - A save that's killed leaves a hidden draft beside the output. The next save to that output removes all such drafts as it ends, unless their process is still there, or more than 16 were open at once.
 - An input that's named like such a draft, or is a symbolic link to one, is refused, with exit code 2, since the save might remove it.
 - An output can take less room on the disk than its size says, since its long runs of air are holes.
+- A table, or a grid as text, has to be UTF-8, even in its comments. Otherwise the exit code is 1.
 - A grid has to be a real file and not a pipe. Each coordinate of `--at` fits in 32 bits, with its sign.

@@ -11,13 +11,19 @@ import ./sketch
 // An input was read, and what it holds can't be used.
 pub data BadInput { message: Text }
 
+fn read_text(file: cli.File) -> Text {
+  io.read_text(file.path()) catch io.Error { reason: :not_utf8, .. } {
+    fail BadInput { message: "{file.text()}: it isn't UTF-8 text" }
+  }
+}
+
 pub fn read_table(file: cli.File) -> Directions {
-  text = io.read_text(file.path())
+  text = read_text(file)
   directions.parse(text) catch e { fail BadInput { message: "{file.text()}: {e}" } }
 }
 
 pub fn read_sketch(file: cli.File, table: Directions) -> Grid {
-  text = io.read_text(file.path())
+  text = read_text(file)
   sketch.parse(text, table) catch e { fail BadInput { message: "{file.text()}: {e}" } }
 }
 
