@@ -100,7 +100,8 @@ Proved of a turn:
 - The formulas for where a cell goes and which way a heading points give, for any chain, what its steps would give one at a time. By them no two cells land on one place, none leaves the grid, and a block faces the same neighbor as before.
 - The vector transposes and lookups do what the formulas say. Each batch of layers that's written has the file's blocks in their new places, each with the code whose meaning is its old one, turned. A code with no such form is kept, and so are the high four bits.
 - Four such quarter turns, to the right or to the left, restore both bytes of every cell, with any table that was accepted.
-- That a mirror swaps `left` and `right`, and what `turn` lists, are only tested.
+- A turned meaning points and joins where the formulas say. A mirror swaps its `left` and `right`, and its labels stay.
+- What `turn` lists is only tested.
 
 Proved of a table:
 - One that's accepted has no repeated number, name, code or meaning, has a quarter-turned form of every code, and answers every join.

@@ -76,6 +76,29 @@ pub fn Meaning.oriented(self, orientation: Orientation) -> Meaning {
 
 pub fn Meaning.joins(self, side: Side) -> Bool { @words.has(:joins(side)) }
 
+// `turns_to` shares `Word.oriented` with the code, so this says what that has to do: a block points
+// and joins where the formulas take its neighbors, a mirror swaps its hands, and its labels stay.
+pub proof fn words_turn_with_the_building(start: Meaning, orientation: Orientation, end: Meaning) {
+  require start.turns_to(end, orientation)
+
+  claim every role: Text {
+    every heading: Heading {
+      end.words.has(:points(role, orientation.heading(heading)))
+        == start.words.has(:points(role, heading))
+    }
+  }
+
+  claim every side: Side {
+    end.joins(orientation.side(side)) == start.words.has(:joins(side))
+  }
+
+  claim end.words.has(:left)
+    == start.words.has(if orientation.is_mirrored() { :right } else { :left })
+  claim end.words.has(:right)
+    == start.words.has(if orientation.is_mirrored() { :left } else { :right })
+  claim every text: Text { end.words.has(:label(text)) == start.words.has(:label(text)) }
+}
+
 // A meaning has only one turned form.
 pub proof fn turns_one_way(start: Meaning, orientation: Orientation, a: Meaning, b: Meaning) {
   require start.turns_to(a, orientation)
