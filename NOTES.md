@@ -5,6 +5,11 @@
 - **Who wins a collision?** The map does, unless `--over` names the map's kind of block.
 - **Which file formats?** SPEC.md names none, so grids and tables have formats of their own, which README.md gives. No game's files are read.
 - **Which turns?** Only those that keep up as up, since a door or a rail has no form on its side.
+- **Should a block with no mirrored form still take a chain's turns?** Today `turn -t mirror-x -t right` lists a spiral tile and keeps its code, though two separate commands would turn it right. The alternative is to skip just the mirror, and then two chains that end alike could differ.
+- **Should `turn` keep such blocks if they make up an object?** It lists them all, but their cells move and their codes don't. So two desks in a row become two halves and one desk between them, which a later paste accepts. The alternative is to turn them into air.
+- **Should a table have to declare its roles?** Any word is taken as one, so `join:south`, a slip for `joins:south`, is accepted. That bed is then two separate blocks, and half of it can be pasted.
+- **What should happen to a map's object if the table lacks one of its codes?** It isn't known as an object. So with the demo's table, `--over door` overwrites a `door:4`, leaves the `door:8` above it, and lists nothing. The alternative is to call that a collision.
+- **Does turner have to cope with a game that has the map open?** A write through a memory mapping needn't move the file's times, and then a paste can save a mix of the old map and the new without a warning. Reading the inputs twice would catch most of that, and take longer.
 
 ## Rules that must always hold
 1. Four quarter turns give me my building back, byte for byte.
@@ -26,7 +31,7 @@
 - The map's own flaws, such as half a door, aren't listed or mended unless the building overwrites them.
 - `turn` doesn't look at objects, so it keeps a broken one and doesn't list it.
 - The list is printed after the output is saved. If printing fails, the output is still there.
-- If an input grid changes while it's being used, nothing is saved, and the exit code is 3. Renaming, linking or replacing its file counts too, as does a new mode.
+- If an input grid changes while it's being used, nothing is saved, and the exit code is 3. That goes by the file's size and times, so it can miss a write within a tick of the disk's clock, or through a mapping. Renaming, linking or replacing its file counts too, as does a new mode.
 - A save that's killed leaves a hidden draft beside the output. The next save to that output removes all such drafts as it ends, unless their process is still there, or more than 16 were open at once.
 - An input that's named like such a draft, or is a symbolic link to one, is refused, with exit code 2, since the save might remove it.
 - An output can take less room on the disk than its size says, since its long runs of air are holes.

@@ -88,7 +88,7 @@ No grid is held in memory whole, except by `pack` and `show`. Layers are turned 
 | Paste a house | 0.25 s | 4 MB |
 | Turn the town | 0.17 s | 11 MB |
 
-Memory is about a layer of the building for each core, 4 bytes for each cell that's a part of an object, and 16 to 32 bytes for each line of the list. Objects that are left out or removed are followed on one core, at a few million cells a second.
+Memory is about a layer of the building for each core, 4 bytes for each cell that's a part of an object, and 16 to 32 bytes for each line of the list. Objects that are left out or removed are followed on one core, at a few million cells a second, and the largest of them takes about 50 more bytes for each of its cells.
 
 ## What's proved and what's tested
 
@@ -117,12 +117,12 @@ Proved of a paste:
 
 Proved of a save:
 - Only zeros are skipped as holes, and the rest is written in its place. A stretch never passes a byte twice to the write that skips them.
-- Files are written only by the one save, and it first asks the system whether the output is one of the inputs that it's told of. That it's told of all of them, and that links are seen through, are only tested.
+- Files are written only by the one save, and it first asks the system whether the output is one of the inputs that it's told of. That it's told of all of them, that links are seen through, and that it removes no input as a stray draft, are only tested.
 - No 16 bytes can crash the reader of a grid's header.
 
 Checked on every run, before anything is saved:
 - A block that's removed from the map is of a kind that may be overwritten.
-- No input grid has changed, going by what the system says of its file.
+- No input grid has changed, going by its file's size and times. That can miss a write through a memory mapping.
 - Each time that the search of the map stops to read a page, it's a new one.
 - Indexes and sums that aren't proved safe are in range.
 
