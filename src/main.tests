@@ -105,6 +105,17 @@ test "overwriting half of the map's door removes all of it" with scenarios {
   })
 }
 
+test "the map's door is left alone if the table lacks one of its codes" with scenarios {
+  with_tool(() => {
+    pack("hut", "stone")
+    pack("map", "door:4\n\ndoor:8")
+    (y, half) = each((0, "door:4"), (1, "door:8"))
+    outcome = turner("paste hut map --at 0,{y},0 --over door -o new")
+    expect shown("new") == shown("map")
+    expect outcome == CommandResult { stdout: "collision 0,{y},0 stone {half}\n" }
+  })
+}
+
 test "a stray half of a door in the map doesn't take the new door with it" with scenarios {
   with_tool(() => {
     pack("hut", "door:0\n\ndoor:8")
