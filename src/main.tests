@@ -116,6 +116,83 @@ test "the map's door is left alone if the table lacks one of its codes" with sce
   })
 }
 
+fn pack_wall_and_street() {
+  pack("wall", "stone stone stone stone stone stone bed:3 bed:11")
+  pack(
+    "street",
+    """
+      door:4 door:4 door:0 stairs:9 pillar:0 door:0 door:1 door:20
+
+      door:8 door:10 door:8 . pillar:1 stairs:9 door:9 door:8
+
+      . . door:4 . pillar:7 . . .
+      """,
+  )
+}
+
+test "unknown blocks and the objects that join them collide, even with --over all" with scenarios {
+  with_tool(() => {
+    pack_wall_and_street()
+    expect turner("paste wall street --at 0,0,0 --over all -o low") == CommandResult {
+      stdout: """
+        collision 0,0,0 stone door:4
+        collision 1,0,0 stone door:4
+        removed 2,0,0 door:0
+        removed 2,1,0 door:8
+        collision 4,0,0 stone pillar:0
+        removed 5,0,0 door:0
+        partner 6,0,0 bed:3
+        collision 7,0,0 bed:11 door:20
+
+        """,
+    }
+
+    expect shown("low") == """
+      # y = 0
+      door:4 door:4 stone stone pillar:0 stone door:1 door:20
+
+      # y = 1
+      door:8 door:10 . . pillar:1 stairs:9 door:9 door:8
+
+      # y = 2
+      . . door:4 . pillar:7 . . .
+
+      """
+  })
+}
+
+test "a join protects an object from above or below, and a touch doesn't" with scenarios {
+  with_tool(() => {
+    pack_wall_and_street()
+    expect turner("paste wall street --at 0,1,0 --over door --over pillar -o high")
+      == CommandResult {
+        stdout: """
+          collision 0,1,0 stone door:8
+          collision 1,1,0 stone door:10
+          removed 2,1,0 door:8
+          removed 2,0,0 door:0
+          collision 4,1,0 stone pillar:1
+          collision 5,1,0 stone stairs:9
+          partner 6,1,0 bed:3
+          collision 7,1,0 bed:11 door:8
+
+          """,
+      }
+
+    expect shown("high") == """
+      # y = 0
+      door:4 door:4 . stairs:9 pillar:0 door:0 door:1 door:20
+
+      # y = 1
+      door:8 door:10 stone stone pillar:1 stairs:9 door:9 door:8
+
+      # y = 2
+      . . door:4 . pillar:7 . . .
+
+      """
+  })
+}
+
 test "a stray half of a door in the map doesn't take the new door with it" with scenarios {
   with_tool(() => {
     pack("hut", "door:0\n\ndoor:8")

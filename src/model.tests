@@ -136,7 +136,8 @@ pub fn Model.grid(self) -> Grid {
 fn obstacle(cell: Cell, target: Point, map: Model, over: Set<u8>) -> Reason? {
   if cell.flaw() is some(flaw) { return :flawed(flaw) }
   there = map.cells.get(target) else return :outside
-  if there.block.kind == 0 or over.has(there.block.kind) { none } else { :collision(there.block) }
+  is_allowed = there.block.kind == 0 or over.has(there.block.kind)
+  if is_allowed and not map.is_protected(target) { none } else { :collision(there.block) }
 }
 
 fn shifted(point: Point, by: Point) -> Point {
@@ -184,6 +185,27 @@ pub fn Model.object(self, point: Point) -> Set<Point> {
 
 pub fn Model.is_whole(self, point: Point) -> Bool {
   @object(point).all(member => @partners(member).all(partner => partner is not none))
+}
+
+// The table gives its kind at least one join, but lacks its code.
+fn Cell.is_unknown(self) -> Bool {
+  @words is none
+    and described.any(
+      (block, words) => block.kind == @block.kind and words.any(word => word.starts_with("joins:"))
+    )
+}
+
+// It's unknown, or its object has a join that points at an unknown block of the same kind.
+fn Model.is_protected(self, point: Point) -> Bool {
+  @cells[point].is_unknown()
+    or @object(point).any(
+      member => joins.any(
+        ((word, _, offset)) => @cells[member].says(word)
+          and @cells.get(shifted(member, offset)) is some(other)
+          and other.block.kind == @cells[point].block.kind
+          and other.is_unknown()
+      )
+    )
 }
 
 pub fn Model.pasted(self, mask: Model, map: Grid, at: Point, over: Set<u8>) -> (Grid, List<Entry>) {

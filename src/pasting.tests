@@ -125,6 +125,30 @@ test "any part of an object in the new map was a stray part in the old one" (see
   }
 }
 
+// The objects are those of the map as it was drawn, when the table still had all of their codes.
+test "a map's object stays whole or goes whole, whichever of its codes the table lacks" (
+  seed: u64,
+) {
+  var rng = random.new(seed), busy = scene(seed)
+  drawn = Model.of(busy.map)
+  parts = samples.points(drawn.extent).filter(point => drawn.object(point).size > 1)
+  for point in parts {
+    // None of the demo's objects has a code past 11.
+    state = u8(12 + rng.below(4) + 16 * rng.below(16))
+    if rng.below(4) == 0 {
+      busy.map.put(point, grid.Block { ..busy.map.block(point), state })
+    }
+  }
+
+  (after, entries) = busy.pasted()
+  removed = Set.of(entries.filter(entry => entry.reason is :removed).map(entry => entry.at))
+  for point in parts {
+    object = drawn.object(point)
+    stays = object.all(part => after.block(part) == busy.map.block(part) and not removed.has(part))
+    expect stays or removed.has_all(object)
+  }
+}
+
 fn pillar_grid(extent: Extent) -> Grid {
   var cells = samples.empty(extent)
   for at in samples.points(extent) {
@@ -167,6 +191,25 @@ test "a map's object goes whole, however far it reaches below and above the buil
   (map, entries) = tall.pasted()
   expect map == expected
   expect entries.size == 400 and entries.all(entry => entry.reason is :removed)
+}
+
+test "a map's object stays whole, however far off its unknown block is" (seed: u64) {
+  var rng = random.new(seed), map = pillar_grid(Extent { width: 1, height: 400, depth: 1 })
+  map.put(Point { x: 0, y: rng.below(400), z: 0 }, grid.Block { kind: 155, state: 7 })
+
+  // Half of a door is left out in any case, but a collision is the first reason.
+  block = each(grid.Block { kind: 1 }, grid.Block { kind: 64 })
+  tall = Scene {
+    building: Grid.new(Extent { width: 1, height: 1, depth: 1 }, [block.kind, block.state]),
+    map,
+    steps: [],
+    at: Point { x: 0, y: rng.below(400), z: 0 },
+    over: Set.of([155]),
+    sizes: samples.any_sizes(seed),
+  }
+
+  collision = Entry { reason: :collision(map.block(tall.at)), at: tall.at, block }
+  expect tall.pasted() == (map, [collision])
 }
 
 test "a small building in a wide map matches the plain version" (seed: u64) {
