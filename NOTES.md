@@ -8,13 +8,12 @@
 - **Should a block with no mirrored form still take a chain's turns?** Today `turn -t mirror-x -t right` lists a spiral tile and keeps its code, though two separate commands would turn it right. The alternative is to skip just the mirror, and then two chains that end alike could differ.
 - **Should `turn` keep such blocks if they make up an object?** It lists them all, but their cells move and their codes don't. So two desks in a row become two halves and one desk between them, which a later paste accepts. The alternative is to turn them into air.
 - **Should a table have to declare its roles?** Any word is taken as one, so `join:south`, a slip for `joins:south`, is accepted. That bed is then two separate blocks, and half of it can be pasted.
-- **What should happen to a map's object if the table lacks one of its codes?** It isn't known as an object. So with the demo's table, `--over door` overwrites a `door:4`, leaves the `door:8` above it, and lists nothing. The alternative is to call that a collision.
 - **Does turner have to cope with a game that has the map open?** A write through a memory mapping needn't move the file's times, and then a paste can save a mix of the old map and the new without a warning. Reading the inputs twice would catch most of that, and take longer.
 
 ## Rules that must always hold
 1. Four quarter turns give me my building back, byte for byte.
 2. Any chain of turns and mirrors gives what doing each step by hand, cell by cell, would give, and every block still faces the neighbor that it faced.
-3. I never get half a door: an object that spans several cells is pasted whole or left out whole, and one that's in the map stays whole or goes whole.
+3. I never get half a door: an object that spans several cells is pasted whole or left out whole, and one that's in the map stays whole or goes whole, even if the table lacks some of its codes.
 4. A paste never overwrites a block of my map that I didn't allow it to.
 5. Every block that I asked for is either in the new map or in the list, with the reason.
 6. A direction table that contradicts itself is rejected, and the message names the block kind.
@@ -28,7 +27,7 @@
 - A cell that the mask leaves out isn't listed, though the rest of its object is, as `partner`.
 - `removed` lists every cell of the map's object, including those that the building then fills.
 - An object's cells are all of one kind, so a piston and its head need to share a kind to stay together.
-- The map's own flaws, such as half a door, aren't listed or mended unless the building overwrites them.
+- The map's own flaws, such as half a door, aren't listed or mended unless the building overwrites them. Half a door whose loose join points at no unknown block of its kind is overwritten like a whole one.
 - `turn` doesn't look at objects, so it keeps a broken one and doesn't list it.
 - The list is printed after the output is saved. If printing fails, the output is still there.
 - If an input grid changes while it's being used, nothing is saved, and the exit code is 3. That goes by the file's size and times, so it can miss a write within a tick of the disk's clock, or through a mapping. Renaming, linking or replacing its file counts too, as does a new mode.

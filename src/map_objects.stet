@@ -11,7 +11,12 @@ import ./objects { Finder, Member, PartGrid }
 import ./parts { Page, Parts }
 import ./placing { Paste }
 
-pub type MapObjects { finder: Finder, reader: PageReader }
+// `over_protected` is the building's cells that lie over the protected objects that it has met.
+pub type MapObjects {
+  finder: Finder,
+  reader: PageReader,
+  pub readonly over_protected: List<Size> = [],
+}
 
 // Reads the pages that are sure to be needed, on all cores.
 pub fn MapObjects.new(paste: Paste, pages: [Size]) -> MapObjects {
@@ -30,8 +35,8 @@ pub fn MapObjects.new(paste: Paste, pages: [Size]) -> MapObjects {
   }
 }
 
-// If the map's block at `at` is a part of an object that's still there, lists all of it as removed.
-// The survey asked for that block's page.
+// If the map's block at `at` is a part of an object that's still there, lists all of it as removed,
+// unless it's protected.
 pub fn MapObjects.remove(edit self, paste: Paste, at: Point, edit notes: List<Note>) {
   // What it lists is all the members of a search that has finished, and so is a whole object.
   claim if succeeds and notes.size != old notes.size {
@@ -44,9 +49,7 @@ pub fn MapObjects.remove(edit self, paste: Paste, at: Point, edit notes: List<No
     listing.explain(notes, cell) == listing.explain(old notes, cell)
   }
 
-  part = @finder.grid.parts.find(@finder.grid.extent.index(at)) else return
-  if not @finder.begin(Member { at, part }) { return }
-  while @finder.spread() is some(page) { @finder.add_page(@reader.read(paste, page)) }
+  if not @find(paste, at) or @finder.joins_unknown { return }
   for done, member in @finder.members {
     invariant notes == old notes + @finder.members[..done].map(each => removal(each))
 
@@ -54,18 +57,38 @@ pub fn MapObjects.remove(edit self, paste: Paste, at: Point, edit notes: List<No
   }
 }
 
+// Looks for protected objects at these places, where nothing is pasted. Call it after the last
+// `remove`, which would skip what this has found.
+pub fn MapObjects.inspect(edit self, paste: Paste, places: [Point]) {
+  for at in places { _ = @find(paste, at) }
+}
+
+// Finds the object at `at`, whose page the survey asked for. Returns false if there's no new one.
+inline fn MapObjects.find(edit self, paste: Paste, at: Point) -> Bool {
+  part = @finder.grid.parts.find(@finder.grid.extent.index(at)) else return false
+  if not @finder.begin(Member { at, part }) { return false }
+  while @finder.spread() is some(page) { @finder.add_page(@reader.read(paste, page)) }
+  if @finder.joins_unknown {
+    @over_protected.extend(@finder.members.filter_map(member => paste.cell_over(member.at)))
+  }
+
+  true
+}
+
 fn removal(member: Member) -> Note {
   Note { cell: member.part.cell, reason: :removed, block: member.part.block }
 }
 
-// `removable` marks the parts of objects that may be overwritten.
-type PageReader { removable: Lookup, kinds: Window, states: Window, picked: List<Int> = [] }
+// `marks` has the blocks that go in a page: parts and unknown blocks, of the kinds in `over`.
+type PageReader { marks: Lookup, kinds: Window, states: Window, picked: List<Int> = [] }
 
 fn PageReader.new(paste: Paste) -> PageReader {
+  known = paste.map_traits
   PageReader {
-    removable: Lookup.new(
-      block => if paste.over.has(block.kind) and paste.map_traits.is_joined(block) { 1 } else { 0 }
-    ),
+    marks: Lookup.new(block => {
+      may_be_part = known.is_joined(block) or known.is_unknown(block)
+      if may_be_part and paste.over.has(block.kind) { 1 } else { 0 }
+    }),
     kinds: paste.map().window(paste.sizes.piece_bytes),
     states: paste.map().window(paste.sizes.piece_bytes),
   }
@@ -85,7 +108,7 @@ fn PageReader.read(edit self, paste: Paste, number: Size) -> Page {
     edit kinds = @kinds.read(offset, size)
     edit states = @states.read(offset + area, size)
     run = Run { kinds, states, mask: kinds }
-    blend.pick_out(run, kinds, @removable, KindSet.all(), edit @picked)
+    blend.pick_out(run, kinds, @marks, KindSet.all(), edit @picked)
     for i, at in @picked {
       invariant page.is_below(cell + (@picked.get(i) else size))
 

@@ -7,7 +7,7 @@ import ./traits { Traits }
 
 part proofs/objects
 
-// The cells of a building or a map that are parts of objects.
+// The cells of a building or a map that are parts of objects. A map's unknown blocks are there too.
 pub data PartGrid { parts: Parts, extent: Extent, known: Traits }
 
 pub spec fn PartGrid.at(self, point: Point) -> Part? {
@@ -44,12 +44,14 @@ spec fn PartGrid.knows(self, point: Point, side: Side) -> Bool {
 pub data Member { at: Point, part: Part }
 
 // Goes through the objects of one grid. It describes the last that it found, with the nearest cells
-// first: `is_whole` is false if one of them has a join that nothing answers. The joins of the first
-// `done` members have been followed.
+// first: `is_whole` is false if one of them has a join that nothing answers, and `joins_unknown` is
+// true if such a join points at an unknown block of their kind. The joins of the first `done`
+// members have been followed.
 pub type Finder {
   pub readonly grid: PartGrid,
   pub readonly members: List<Member> = [],
   pub readonly is_whole: Bool = true,
+  pub readonly joins_unknown: Bool = false,
   pub readonly done: Size = 0,
   seen: BitSet = BitSet.new(),
 }
@@ -111,7 +113,7 @@ pub inline fn Finder.begin(edit self, start: Member) -> Bool {
   @seen.add(start.part.number)
   @members.clear()
   @members.push(start)
-  (@done, @is_whole) = (0, true)
+  (@done, @is_whole, @joins_unknown) = (0, true, false)
   proof next_object_is_apart(@grid, was.members, was.seen, was.is_whole, start, @seen)
   true
 }
@@ -139,7 +141,7 @@ pub inline fn Finder.spread(edit self) -> Size? {
 
     proof members_are_few(@grid, @members, @seen)
     member = @members[@done]
-    var is_answered = true
+    var is_answered = true, joins_unknown = false
     for at, side in Side.all {
       invariant is_sound(@grid, @members, @seen) and has_followed(@grid, @members, @done, @is_whole)
       invariant @done < @members.size and @members[@done] == member
@@ -156,11 +158,13 @@ pub inline fn Finder.spread(edit self) -> Size? {
         :partner(partner) =>
           add_member(@grid, edit @members, edit @seen, partner, proof_only((@done, side)))
         :unanswered => is_answered = false
+        :unknown => (is_answered, joins_unknown) = (false, true)
         :unread(page) => return page
       }
     }
 
     @is_whole = @is_whole and is_answered
+    @joins_unknown = @joins_unknown or joins_unknown
     @done += 1
   }
 
@@ -168,7 +172,7 @@ pub inline fn Finder.spread(edit self) -> Size? {
 }
 
 // Where a join leads.
-type Join = partner(Member) | unanswered | unread(page: Size)
+type Join = partner(Member) | unanswered | unknown | unread(page: Size)
 
 inline fn PartGrid.follow(self, member: Member, side: Side) -> Join {
   proved require @at(member.at) == member.part and @joins(member.at, side)
@@ -176,7 +180,7 @@ inline fn PartGrid.follow(self, member: Member, side: Side) -> Join {
   claim match result {
     :partner(next) =>
       @knows(member.at, side) and @links(member.at, side, next.at) and @at(next.at) == next.part
-    :unanswered => @knows(member.at, side) and not @is_answered(member.at, side)
+    :unanswered | :unknown => @knows(member.at, side) and not @is_answered(member.at, side)
     :unread(page) => not @parts.has_page(page)
   }
 
@@ -187,6 +191,8 @@ inline fn PartGrid.follow(self, member: Member, side: Side) -> Join {
   part = @parts.find(cell) else return :unanswered
   if @known.answers(member.part.block, side, part.block) {
     :partner(Member { at, part })
+  } else if part.block.kind == member.part.block.kind and @known.is_unknown(part.block) {
+    :unknown
   } else {
     :unanswered
   }

@@ -5,7 +5,7 @@ import ./draft { Draft }
 import ./jobs
 import ./listing { Listing }
 import ./placing { Inputs, Paste, Request }
-import ./planning { Plan }
+import ./planning { OverProtected, Plan }
 import ./sizes { Sizes }
 import ./stamping { Copier }
 import ./survey { Findings, Surveyor }
@@ -19,8 +19,11 @@ pub fn paste(
   table: Directions,
   sizes: Sizes = Sizes {},
 ) -> Listing {
-  job = Paste.new(inputs, request, table, sizes)
-  plan = planning.plan(job, survey_and_copy_below(job, out))
+  var job = Paste.new(inputs, request, table, sizes)
+  plan = planning.plan(job, survey_and_copy_below(job, out)) catch OverProtected(found) {
+    plan_again(edit job, found.cells)
+  }
+
   stretches = stamping.later_stretches(job, plan)
   _ = jobs.map(
     stretches.size,
@@ -28,12 +31,26 @@ pub fn paste(
     (edit copier, at) => copier.copy_stretch(job, plan, stretches[at], out),
   )
 
-  inputs.building.check_unchanged()
-  if inputs.mask is some(mask) { mask.check_unchanged() }
-  inputs.map.check_unchanged()
+  inputs.check_unchanged()
   var notes = take plan.inside
   notes.append(take plan.outside)
   Listing { notes, building: job.extent, map: inputs.map.extent, at: request.at }
+}
+
+// The first pass is repeated, so that the cells over protected objects are ordinary collisions.
+fn plan_again(edit job: Paste, over_protected: [Size]) -> Plan {
+  job.protect_under(over_protected)
+  batches = survey.batches(job)
+  findings = jobs.map(
+    batches.size,
+    () => Surveyor.new(job),
+    (edit surveyor, at) => surveyor.survey(job, batches[at]),
+  )
+
+  planning.plan(job, findings) catch OverProtected(_) {
+    job.inputs.check_unchanged()
+    panic("the first plan found every protected object")
+  }
 }
 
 // The layers under the building don't wait for the plan, so the disk has work to do meanwhile.

@@ -14,6 +14,12 @@ part proofs/placing
 pub data Inputs { building: GridFile, mask: GridFile?, map: GridFile }
   where if mask is some(cells) { cells.extent == building.extent }
 
+pub fn Inputs.check_unchanged(self) {
+  @building.check_unchanged()
+  if @mask is some(mask) { mask.check_unchanged() }
+  @map.check_unchanged()
+}
+
 // `at` is where the turned building's lowest north-west cell goes. `over` is the kinds that may be
 // overwritten in the map, besides air.
 pub data Request { orientation: Orientation, at: Point, over: Set<u8> = Set() }
@@ -22,6 +28,8 @@ pub data Request { orientation: Orientation, at: Point, over: Set<u8> = Set() }
 pub data Overlap { x: Span, y: Span, z: Span }
 
 // `extent` is the turned building's. `free` is those of `over` that are never parts of objects.
+// `over_protected` is the building's cells that have been found to lie over a protected object,
+// which is one that joins an unknown block.
 pub type Paste {
   pub readonly inputs: read Inputs,
   pub readonly sizes: Sizes,
@@ -34,6 +42,7 @@ pub type Paste {
   pub readonly map_traits: Traits,
   pub readonly over: KindSet,
   pub readonly free: KindSet,
+  pub readonly over_protected: Set<Size> = Set(),
 }
   claim @batch_height > 0
   claim @extent == @orientation.extent(@inputs.building.extent)
@@ -123,6 +132,21 @@ pub fn Paste.map(self) -> read GridFile { @inputs.map }
 // Where the map's file has the kind that's under this cell of the building.
 pub fn Paste.offset_under(self, cell: Point) -> Size {
   grid.kind_offset(@map().extent, cell.plus(@at))
+}
+
+// The building's cell that lies over this one of the map, if there is one.
+pub fn Paste.cell_over(self, point: Point) -> Size? {
+  cell = Point { x: point.x - @at.x, y: point.y - @at.y, z: point.z - @at.z }
+  if @extent.has(cell) { @extent.index(cell) } else { none }
+}
+
+pub fn Paste.protect_under(edit self, cells: [Size]) { @over_protected.extend(cells) }
+
+// Whether this cell of the building may overwrite the block that the map has under it.
+pub inline fn Paste.may_overwrite(self, cell: Size, under: Block) -> Bool {
+  @over.has(under.kind)
+    and not @map_traits.is_unknown(under)
+    and not (@map_traits.is_joined(under) and @over_protected.has(cell))
 }
 
 // What the input files hold. The claims are about whatever that is, as long as it doesn't change.

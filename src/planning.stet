@@ -86,6 +86,11 @@ pub spec fn are_surveyed(findings: [Findings], paste: Paste, files: Contents) ->
   }
 }
 
+// These cells of the building lie over protected objects, and the survey didn't know it.
+pub data OverProtected { cells: List<Size> }
+
+// Only following a map's object shows that it's protected. If one is, this goes on to find them
+// all, and then fails with OverProtected.
 pub fn plan(paste: Paste, take findings: List<Findings>) -> Plan {
   claim every files: Contents {
     every cell: Point {
@@ -115,6 +120,13 @@ pub fn plan(paste: Paste, take findings: List<Findings>) -> Plan {
   var inside = take all.inside, outside = take all.outside
   settler.settle_among(paste, starts.inside, edit inside)
   settler.settle_among(paste, starts.outside, edit outside)
+
+  // A cell that's left out with its object is still a collision if it's over a protected one.
+  settler.map.inspect(paste, settler.spared)
+  if not settler.map.over_protected.is_empty() {
+    fail OverProtected { cells: settler.map.over_protected }
+  }
+
   prove has_found_all(settler.finder, troubled.inside)
     and has_found_all(settler.finder, troubled.outside)
   proof settling.all_are_settled(settler)

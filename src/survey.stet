@@ -300,7 +300,7 @@ inline fn Findings.meet(
   if paste.free.has(kind) { return @keep(paste, cell, block, :fits) }
   map = paste.map().extent
   in_the_way = Block { kind, state: map_states.read(offset + map.area(), 1)[0] }
-  if not paste.over.has(kind) {
+  if not paste.may_overwrite(cell, in_the_way) {
     return @leave_out(paste, cell, block, :collision(in_the_way), true)
   }
 

@@ -169,3 +169,8 @@ pub fn Traits.may_be_joined(self, kind: u8) -> Bool {
 
   false
 }
+
+// The table gives its kind a join, but lacks its code, so it may be a part of any object beside it.
+pub fn Traits.is_unknown(self, block: Block) -> Bool {
+  @flaw(block) == :unknown_code and @may_be_joined(block.kind)
+}
