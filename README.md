@@ -92,6 +92,8 @@ No grid is held in memory whole, except by `pack` and `show`. Layers are turned 
 
 Memory is about a layer of the building for each core, 4 bytes for each cell that's a part of an object, and 16 to 32 bytes for each line of the list. Objects that are left out or removed are followed on one core, at a few million cells a second, and the largest of them takes about 50 more bytes for each of its cells.
 
+The map's objects under cells that are left out are followed too, to tell a `collision` from a `partner` or `broken`. If that takes long, the map is read once more, and the search is dropped if it has no unknown block. A paste that meets an object which joins an unknown block makes its first pass twice.
+
 ## What's proved and what's tested
 
 The proofs cover every input, for runs that don't panic and whose input files don't change meanwhile. Their longer lemmas are in src/proofs/.

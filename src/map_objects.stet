@@ -7,16 +7,12 @@ import ./grid_file { Window }
 import ./jobs
 import ./listing { Note }
 import ./lookup { KindSet, Lookup }
-import ./objects { Finder, Member, PartGrid }
+import ./objects { Finder, Member, PartGrid, no_limit }
 import ./parts { Page, Parts }
 import ./placing { Paste }
 
 // `over_protected` is the building's cells that lie over the protected objects that it has met.
-pub type MapObjects {
-  finder: Finder,
-  reader: PageReader,
-  pub readonly over_protected: List<Size> = [],
-}
+pub type MapObjects { finder: Finder, reader: PageReader, over_protected: List<Size> = [] }
 
 // Reads the pages that are sure to be needed, on all cores.
 pub fn MapObjects.new(paste: Paste, pages: [Size]) -> MapObjects {
@@ -25,13 +21,13 @@ pub fn MapObjects.new(paste: Paste, pages: [Size]) -> MapObjects {
   var parts = Parts.new(paste.sizes.page_cells)
   read_ahead = jobs.map(
     pages.size,
-    () => PageReader.new(paste),
+    () => PageReader.of_parts(paste),
     (edit reader, job) => reader.read(paste, pages[job]),
   )
   for page in take read_ahead { parts.add(page) }
   MapObjects {
     finder: Finder.new(PartGrid { parts, extent: paste.map().extent, known: paste.map_traits }),
-    reader: PageReader.new(paste),
+    reader: PageReader.of_parts(paste),
   }
 }
 
@@ -49,7 +45,9 @@ pub fn MapObjects.remove(edit self, paste: Paste, at: Point, edit notes: List<No
     listing.explain(notes, cell) == listing.explain(old notes, cell)
   }
 
-  if not @find(paste, at) or @finder.joins_unknown { return }
+  if not @begin(at) { return }
+  @spread(paste, no_limit)
+  if @finder.joins_unknown { return }
   for done, member in @finder.members {
     invariant notes == old notes + @finder.members[..done].map(each => removal(each))
 
@@ -57,38 +55,68 @@ pub fn MapObjects.remove(edit self, paste: Paste, at: Point, edit notes: List<No
   }
 }
 
-// Looks for protected objects at these places, where nothing is pasted. Call it after the last
-// `remove`, which would skip what this has found.
-pub fn MapObjects.inspect(edit self, paste: Paste, places: [Point]) {
-  for at in places { _ = @find(paste, at) }
+// Looks for protected objects under these cells of the building, which aren't pasted. Returns the
+// cells that lie over those, and over the ones that `remove` met.
+pub fn MapObjects.finish(take self, paste: Paste, spared: [Size]) -> List<Size> {
+  // Nothing is protected in a map with no unknown block. So once following objects has taken about
+  // as long as reading the whole map would, that's done to see if there's any point in going on.
+  var objects = self, limit: Int = cell_count(paste) / paste.sizes.cells_read_per_part
+  for cell in spared {
+    if not objects.begin(paste.extent.point(cell).plus(paste.at)) { continue }
+    objects.spread(paste, limit)
+    if objects.finder.done < objects.finder.members.size {
+      if not has_unknown_block(paste) { return [] }
+      limit = no_limit
+      objects.spread(paste, limit)
+    }
+
+    limit -= objects.finder.done
+  }
+
+  take objects.over_protected
 }
 
-// Finds the object at `at`, whose page the survey asked for. Returns false if there's no new one.
-inline fn MapObjects.find(edit self, paste: Paste, at: Point) -> Bool {
+// Starts on the object at `at`, whose page the survey asked for. Returns false if it isn't new.
+inline fn MapObjects.begin(edit self, at: Point) -> Bool {
   part = @finder.grid.parts.find(@finder.grid.extent.index(at)) else return false
-  if not @finder.begin(Member { at, part }) { return false }
-  while @finder.spread() is some(page) { @finder.add_page(@reader.read(paste, page)) }
+  @finder.begin(Member { at, part })
+}
+
+inline fn MapObjects.spread(edit self, paste: Paste, limit: Int) {
+  while @finder.spread(limit) is some(page) { @finder.add_page(@reader.read(paste, page)) }
   if @finder.joins_unknown {
     @over_protected.extend(@finder.members.filter_map(member => paste.cell_over(member.at)))
   }
+}
 
-  true
+fn cell_count(paste: Paste) -> Size { paste.map().extent.area() * paste.map().extent.height }
+
+// Only the kinds in `over` count.
+fn has_unknown_block(paste: Paste) -> Bool {
+  jobs
+    .map(
+      cell_count(paste).ceil_div(paste.sizes.page_cells),
+      () => PageReader.new(paste, block => paste.map_traits.is_unknown(block)),
+      (edit reader, number) => not reader.read(paste, number).is_empty(),
+    )
+    .has(true)
 }
 
 fn removal(member: Member) -> Note {
   Note { cell: member.part.cell, reason: :removed, block: member.part.block }
 }
 
-// `marks` has the blocks that go in a page: parts and unknown blocks, of the kinds in `over`.
+// `marks` has the blocks that go in a page, which are all of kinds in `over`.
 type PageReader { marks: Lookup, kinds: Window, states: Window, picked: List<Int> = [] }
 
-fn PageReader.new(paste: Paste) -> PageReader {
+fn PageReader.of_parts(paste: Paste) -> PageReader {
   known = paste.map_traits
+  PageReader.new(paste, block => known.is_joined(block) or known.is_unknown(block))
+}
+
+fn PageReader.new(paste: Paste, is_kept: fn(Block) -> Bool) -> PageReader {
   PageReader {
-    marks: Lookup.new(block => {
-      may_be_part = known.is_joined(block) or known.is_unknown(block)
-      if may_be_part and paste.over.has(block.kind) { 1 } else { 0 }
-    }),
+    marks: Lookup.new(block => if paste.over.has(block.kind) and is_kept(block) { 1 } else { 0 }),
     kinds: paste.map().window(paste.sizes.piece_bytes),
     states: paste.map().window(paste.sizes.piece_bytes),
   }
@@ -98,7 +126,7 @@ fn PageReader.read(edit self, paste: Paste, number: Size) -> Page {
   extent = paste.map().extent
   area = extent.area()
   var cell: Size = number * paste.sizes.page_cells
-  end = min(cell + paste.sizes.page_cells, area * extent.height)
+  end = min(cell + paste.sizes.page_cells, cell_count(paste))
   var page = Page.new(cell)
   while cell < end {
     invariant page.is_below(cell)

@@ -118,11 +118,19 @@ pub inline fn Finder.begin(edit self, start: Member) -> Bool {
   true
 }
 
-// Finds the rest of the object, or stops at a page that isn't there, and returns its number.
-pub inline fn Finder.spread(edit self) -> Size? {
+pub const no_limit = Int.max_value()
+
+// Finds the rest of the object, or stops at a page that isn't there, and returns its number. It
+// also stops once `limit` members are done.
+pub inline fn Finder.spread(edit self, limit: Int = no_limit) -> Size? {
   claim terminates
   claim identical(@grid, old @grid)
-  claim if result is some(page) { not @grid.parts.has_page(page) } else { @done == @members.size }
+  claim if result is some(page) {
+    not @grid.parts.has_page(page)
+  } else {
+    @done == @members.size or @done >= limit
+  }
+
   claim (old @members).is_prefix_of(@members)
   claim every point: Point {
     @has_found(point) == (@is_member(point) or (old self).has_found(point))
@@ -132,7 +140,7 @@ pub inline fn Finder.spread(edit self) -> Size? {
     if @is_member(point) and (old self).has_found(point) { (old self).is_member(point) }
   }
 
-  while @done < @members.size {
+  while @done < @members.size and @done < limit {
     // Each pass follows a part that no other pass does.
     decreases @grid.parts.count - @done
 

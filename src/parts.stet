@@ -77,6 +77,8 @@ pub fn Page.new(first_cell: Size) -> Page {
   Page { first_cell }
 }
 
+pub fn Page.is_empty(self) -> Bool { @packed.is_empty() }
+
 pub inline fn Page.add(edit self, cell: Size, block: Block, fate: Fate) {
   proved require @is_below(cell)
 

@@ -120,18 +120,16 @@ pub fn plan(paste: Paste, take findings: List<Findings>) -> Plan {
   var inside = take all.inside, outside = take all.outside
   settler.settle_among(paste, starts.inside, edit inside)
   settler.settle_among(paste, starts.outside, edit outside)
-
-  // A cell that's left out with its object is still a collision if it's over a protected one.
-  settler.map.inspect(paste, settler.spared)
-  if not settler.map.over_protected.is_empty() {
-    fail OverProtected { cells: settler.map.over_protected }
-  }
-
   prove has_found_all(settler.finder, troubled.inside)
     and has_found_all(settler.finder, troubled.outside)
   proof settling.all_are_settled(settler)
 
   spec building = settler.finder.grid
+
+  // A cell that's left out with its object is still a collision if it's over a protected one.
+  over_protected = (take settler.map).finish(paste, settler.spared)
+  if not over_protected.is_empty() { fail OverProtected { cells: over_protected } }
+
   var parts_left_out = take settler.left_out
   spec unsorted = parts_left_out
   parts_left_out.sort_by_int(cell => cell)

@@ -59,6 +59,7 @@ pub fn any_sizes(seed: u64) -> Sizes {
     job_bytes: 1 + rng.below(2000),
     piece_bytes: 1 + rng.below(200),
     page_cells: 1 + rng.below(300),
+    cells_read_per_part: 1 << rng.below(11),
   }
 }
 

@@ -23,14 +23,14 @@ pub spec fn is_settled(grid: PartGrid, left_out: [Size], at: Point) -> Bool {
     }
 }
 
-// `blocked` has a List for each of the building's pages. `spared` is the map's parts that are under
-// cells which were left out with their objects.
+// `blocked` has a List for each of the building's pages. `spared` is those of `left_out` that cover
+// a part of an object in the map.
 pub data Settler {
   finder: Finder,
   blocked: List<List<Note>>,
   map: MapObjects,
   left_out: List<Size> = [],
-  spared: List<Point> = [],
+  spared: List<Size> = [],
 }
 
 // Each object that it has found is settled, and nothing else is left out.
@@ -163,7 +163,7 @@ inline fn Settler.leave_out_last(edit self, paste: Paste, edit notes: List<Note>
     if not member.part.fate.is_wanted { continue }
     notes.push(@note_for(paste, member.part))
     @left_out.push(member.part.cell)
-    if member.part.fate is :covers { @spared.push(member.at.plus(paste.at)) }
+    if member.part.fate is :covers { @spared.push(member.part.cell) }
   }
 }
 

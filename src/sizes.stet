@@ -12,4 +12,6 @@ pub data Sizes {
   piece_bytes: Amount = 128 * 1024,
   // The map is searched for objects in pages of this many cells.
   page_cells: Amount = 128 * 1024,
+  // The cores read about this many of the map's cells while one part of an object is followed.
+  cells_read_per_part: Amount = 1024,
 }

@@ -95,3 +95,26 @@ assert listed == "".join(
     f"removed {cell % SIDE},{y},{cell // SIDE} pillar:{(y > 0) + (y == TOP)}\n"
     for cell in range(0, SIDE * SIDE, 97) for y in nearest_first
 ), "the list of removed pillars is wrong"
+
+
+def paste_half_a_door():
+    """Returns the list, and the seconds of CPU."""
+    before = os.times().children_user
+    listed = turner("paste", "half", "map", "--at", "5,0,5", "--over", "all", "-o", "pasted")
+    assert read("pasted") == read("map"), "half a door changed the map"
+    return listed, os.times().children_user - before
+
+
+# One object fills this map, and half a door is left out over it. The reason depends on the cell in
+# the far corner, but the object mustn't be followed all that way if the map has no unknown block.
+joins = " ".join(f"joins:{side}" for side in "north east south west up down".split())
+write("table", f"kind 64 door\n0 joins:up\n8 joins:down\nkind 90 reef\n0 {joins}".encode())
+write("half", encode(1, 1, [bytes([64]), bytes([0])]))
+planes = [bytes([90]) * (SIDE * SIDE), air] * 80
+write("map", encode(SIDE, SIDE, planes))
+listed, all_known = paste_half_a_door()
+assert listed == "broken 5,0,5 door:0\n", listed
+write("map", encode(SIDE, SIDE, planes[:-1] + [air[:-1] + b"\1"]))
+listed, one_unknown = paste_half_a_door()
+assert listed == "collision 5,0,5 door:0 reef:0\n", listed
+assert all_known < one_unknown / 4, f"it took {all_known} s of CPU, against {one_unknown} s"
