@@ -113,7 +113,8 @@ Proved of a table:
 - That the name is right for the other faults, how words are read, and that good lines are accepted, are only tested.
 
 Proved of a paste:
-- **Protected blocks are left alone.** Only air and the kinds of `--over` may be overwritten. The survey finds each wanted cell that's over any other kind, the plan leaves it out, and the copy changes only the cells that the plan pastes or removes.
+- **Protected blocks are left alone.** Only air and the kinds of `--over` may be overwritten, and never an unknown block. The survey finds each wanted cell that's over any other block, the plan leaves it out, and the copy changes only the cells that the plan pastes or removes.
+- The search of a map's object notices just those joins that point at an unknown block of its kind, and an object that has one isn't removed. The cells that the survey is then told lie over it are left out. That it's told of all such cells and no others, and that no unknown block is removed, are only tested.
 - **The building's objects stay whole.** Each join of a block that's pasted is answered by a neighbor that's pasted too.
 - Each wanted cell is either pasted in its place, with its new code, or has an entry in the list. A block of one cell is left out only if it collides, is outside or has no new code. That a whole object which fits is pasted is only tested, as are each entry's reason and block, and the order and printing of the list.
 - The search for an object, in the building or the map, ends, and finds all of its parts and no others. The parts are stored and searched in order. That the right parts of the map are read, and that the objects which a paste overwrites are the ones that it removes, are only tested.
@@ -127,10 +128,12 @@ Proved of a save:
 Checked on every run, before anything is saved:
 - A block that's removed from the map is of a kind that may be overwritten.
 - No input grid has changed, going by its file's size and times. That can miss a write through a memory mapping.
+- A first pass that's repeated meets no more objects that join an unknown block.
 - Each time that the search of the map stops to read a page, it's a new one.
 - Indexes and sums that aren't proved safe are in range.
 
 How the rest is tested:
 - Whole turns and pastes are compared with a plain cell-by-cell version on generated grids, with the work cut into pieces of many sizes, and with Python on 34 million cells.
+- Random parts of a map's objects are given codes that the table lacks, and each object has to stay whole or go whole.
 - A kill, a power cut or a failing disk leaves the old output or the new one, and a later save removes the drafts of killed ones.
 - A small paste on several cores is simulated with every one of its single faults. Two larger ones get a sample of their faults in the gate. [slow/faults.sh](slow/faults.sh) tries all of them.

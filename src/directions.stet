@@ -252,6 +252,13 @@ pub spec fn Directions.joins(self, block: Block, side: Side) -> Bool {
   @meaning(block) is some(meaning) and meaning.joins(side)
 }
 
+// The table gives the block's kind at least one join, but lacks its code.
+pub spec fn Directions.is_unknown(self, block: Block) -> Bool {
+  @meaning(block) is none and any code in 0..16 {
+    any side: Side { @joins(Block { kind: block.kind, state: u8(code) }, side) }
+  }
+}
+
 // In the block's kind, `code` means what the block's own code does, turned.
 pub spec fn Directions.turns(self, block: Block, code: Code, orientation: Orientation) -> Bool {
   @kinds.get(block.kind) is some(kind)

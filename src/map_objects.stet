@@ -1,7 +1,7 @@
 // The map's objects that a paste overwrites. An object may reach anywhere in the map, so the pages
 // that it runs into are read as they're needed.
 import ./blend { Run }
-import ./geometry { Point }
+import ./geometry { Point, Side }
 import ./grid { Block }
 import ./grid_file { Window }
 import ./jobs
@@ -41,6 +41,13 @@ pub fn MapObjects.remove(edit self, paste: Paste, at: Point, edit notes: List<No
       and notes == old notes + @finder.members.map(member => removal(member))
   }
 
+  // None of them joins an unknown block.
+  claim if succeeds and notes.size != old notes.size {
+    every member in @finder.members {
+      every side: Side { not @finder.grid.joins_unknown(member.at, side) }
+    }
+  }
+
   claim every cell: Size {
     listing.explain(notes, cell) == listing.explain(old notes, cell)
   }
@@ -48,6 +55,7 @@ pub fn MapObjects.remove(edit self, paste: Paste, at: Point, edit notes: List<No
   if not @begin(at) { return }
   @spread(paste, no_limit)
   if @finder.joins_unknown { return }
+  proof objects.joins_no_unknown(@finder)
   for done, member in @finder.members {
     invariant notes == old notes + @finder.members[..done].map(each => removal(each))
 
@@ -93,13 +101,13 @@ fn cell_count(paste: Paste) -> Size { paste.map().extent.area() * paste.map().ex
 
 // Only the kinds in `over` count.
 fn has_unknown_block(paste: Paste) -> Bool {
-  jobs
-    .map(
-      cell_count(paste).ceil_div(paste.sizes.page_cells),
-      () => PageReader.new(paste, block => paste.map_traits.is_unknown(block)),
-      (edit reader, number) => not reader.read(paste, number).is_empty(),
-    )
-    .has(true)
+  by_page = jobs.map(
+    cell_count(paste).ceil_div(paste.sizes.page_cells),
+    () => PageReader.new(paste, block => paste.map_traits.is_unknown(block)),
+    (edit reader, number) => not reader.read(paste, number).is_empty(),
+  )
+
+  by_page.has(true)
 }
 
 fn removal(member: Member) -> Note {

@@ -34,6 +34,15 @@ pub spec fn PartGrid.is_answered(self, point: Point, side: Side) -> Bool {
   @extent.has(point) and @links(point, side, point.plus(side.offset()))
 }
 
+// Its join on that side points at an unknown block of its own kind.
+pub spec fn PartGrid.joins_unknown(self, point: Point, side: Side) -> Bool {
+  @at(point) is some(part)
+    and @known.joins(part.block, side)
+    and @at(point.plus(side.offset())) is some(other)
+    and other.block.kind == part.block.kind
+    and @known.is_unknown(other.block)
+}
+
 // The page of the neighbor on that side is there, if it has such a neighbor.
 spec fn PartGrid.knows(self, point: Point, side: Side) -> Bool {
   @extent.has(point)
@@ -56,6 +65,7 @@ pub type Finder {
   seen: BitSet = BitSet.new(),
 }
   claim is_sound(@grid, @members, @seen) and has_followed(@grid, @members, @done, @is_whole)
+  claim @joins_unknown == has_met_unknown(@grid, @members, @done)
 
 pub fn Finder.new(take grid: PartGrid) -> Finder {
   claim identical(result.grid, grid) and result.members.is_empty() and result.done == 0
@@ -146,6 +156,7 @@ pub inline fn Finder.spread(edit self, limit: Int = no_limit) -> Size? {
 
     // Every partner of a member that's done is a member too.
     invariant is_sound(@grid, @members, @seen) and has_followed(@grid, @members, @done, @is_whole)
+    invariant @joins_unknown == has_met_unknown(@grid, @members, @done)
 
     proof members_are_few(@grid, @members, @seen)
     member = @members[@done]
@@ -160,6 +171,10 @@ pub inline fn Finder.spread(edit self, limit: Int = no_limit) -> Size? {
       invariant is_answered == every each: Side {
         if Int(each) < at and @grid.joins(member.at, each) { @grid.is_answered(member.at, each) }
       }
+
+      invariant @joins_unknown == has_met_unknown(@grid, @members, @done)
+      invariant joins_unknown
+        == any each: Side { Int(each) < at and @grid.joins_unknown(member.at, each) }
 
       if not @grid.known.joins(member.part.block, side) { continue }
       match @grid.follow(member, side) {
@@ -191,6 +206,8 @@ inline fn PartGrid.follow(self, member: Member, side: Side) -> Join {
     :unanswered | :unknown => @knows(member.at, side) and not @is_answered(member.at, side)
     :unread(page) => not @parts.has_page(page)
   }
+
+  claim result is :unread(_) or (result is :unknown) == @joins_unknown(member.at, side)
 
   at = member.at.plus(side.offset())
   if not @extent.has(at) { return :unanswered }

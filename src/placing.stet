@@ -42,13 +42,13 @@ pub type Paste {
   pub readonly map_traits: Traits,
   pub readonly over: KindSet,
   pub readonly free: KindSet,
-  pub readonly over_protected: Set<Size> = Set(),
+  pub readonly over_protected: Set<Int> = Set(),
 }
   claim @batch_height > 0
   claim @extent == @orientation.extent(@inputs.building.extent)
   claim @overlap.is_between(@extent, @at, @inputs.map.extent)
   claim every kind: u8 {
-    if @free.has(kind) { @over.has(kind) }
+    if @free.has(kind) { @over.has(kind) and not @map_traits.may_be_joined(kind) }
   }
 
 pub fn Paste.new(inputs: Inputs, request: Request, table: Directions, sizes: Sizes) -> Paste {
@@ -59,6 +59,11 @@ pub fn Paste.new(inputs: Inputs, request: Request, table: Directions, sizes: Siz
     result.over.has(kind) == (kind == air.kind or request.over.has(kind))
   }
 
+  claim every block: Block {
+    result.map_traits.is_unknown(block) == table.is_unknown(block)
+  }
+
+  claim result.over_protected.is_empty()
   claim result.at == request.at
     and result.orientation == request.orientation
     and identical(result.inputs, inputs)
@@ -140,10 +145,12 @@ pub fn Paste.cell_over(self, point: Point) -> Size? {
   if @extent.has(cell) { @extent.index(cell) } else { none }
 }
 
-pub fn Paste.protect_under(edit self, cells: [Size]) { @over_protected.extend(cells) }
+pub fn Paste.protect_under(edit self, cells: [Size]) {
+  for cell in cells { @over_protected.add(cell) }
+}
 
 // Whether this cell of the building may overwrite the block that the map has under it.
-pub inline fn Paste.may_overwrite(self, cell: Size, under: Block) -> Bool {
+pub inline fn Paste.may_overwrite(self, cell: Int, under: Block) -> Bool {
   @over.has(under.kind)
     and not @map_traits.is_unknown(under)
     and not (@map_traits.is_joined(under) and @over_protected.has(cell))
@@ -180,8 +187,12 @@ pub spec fn Paste.wants(self, files: Contents, cell: Point) -> Bool {
 pub spec fn Paste.is_obstructed(self, files: Contents, cell: Point) -> Bool {
   require @extent.has(cell)
 
+  under = grid.block_in(files.map, @inputs.map.extent, cell.plus(@at))
   not @overlap.has(cell)
-    or not @over.has(grid.byte_in(files.map, @inputs.map.extent, 0, cell.plus(@at)))
+    or not @over.has(under.kind)
+    or @map_traits.is_unknown(under)
+    or (@map_traits.is_joined(under)
+      and @over_protected.has(@extent.number(cell.x, cell.y, cell.z)))
     or @traits.flaw(@block(files, cell)) is not none
 }
 

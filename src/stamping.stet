@@ -178,7 +178,8 @@ pub spec fn is_new_map(paste: Paste, plan: Plan, files: Contents, at: Int, piece
     }
 }
 
-// A block of the map that may not be overwritten keeps both of its bytes, unless it's removed.
+// A block of the map that's unknown, or of a kind that may not be overwritten, keeps both of its
+// bytes, unless it's removed.
 pub proof fn protected_blocks_are_kept(
   paste: Paste,
   plan: Plan,
@@ -190,13 +191,15 @@ pub proof fn protected_blocks_are_kept(
 ) {
   spec map = paste.inputs.map.extent
   spec offset = grid.header_size + map.number(place.x, 2 * place.y + plane, place.z)
+  spec block = grid.block_in(files.map, map, place)
 
   require every cell: Point {
     if paste.extent.has(cell) { plan.keeps_the_rules(paste, files, cell) }
   }
 
   require is_new_map(paste, plan, files, at, piece), at <= offset < at + piece.size
-  require map.has(place), 0 <= plane < 2, not paste.over.has(grid.byte_in(files.map, map, 0, place))
+  require map.has(place), 0 <= plane < 2
+  require not paste.over.has(block.kind) or paste.map_traits.is_unknown(block)
 
   claim plan.removes(paste, offset)
     or piece[offset - at] == grid.byte_in(files.map, map, plane, place)

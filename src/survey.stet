@@ -103,7 +103,9 @@ pub fn batches(paste: Paste) -> List<Span> {
 pub type Surveyor { layers: Layers, map_kinds: Window, map_states: Window, picked: List<Int> = [] }
 
 pub spec fn Surveyor.is_for(self, paste: Paste) -> Bool {
-  @layers.are_for(paste) and identical(@map_kinds.source, paste.inputs.map)
+  @layers.are_for(paste)
+    and identical(@map_kinds.source, paste.inputs.map)
+    and identical(@map_states.source, paste.inputs.map)
 }
 
 pub fn Surveyor.new(paste: Paste) -> Surveyor {
@@ -126,6 +128,7 @@ pub fn Surveyor.survey(edit self, paste: Paste, batch: Span) -> Findings {
 
   @layers.load(paste, batch)
   @map_kinds.forget()
+  @map_states.forget()
   var found = Findings { parts: Page.new(batch.from * paste.extent.area()) }
   for y in batch.from..batch.to {
     invariant @has_come_to(old self, paste, batch, found, paste.extent.number(0, y, 0))
@@ -179,6 +182,7 @@ fn Surveyor.look_at(
   }
 
   claim identical(@layers, old @layers) and identical(@map_kinds.source, old @map_kinds.source)
+  claim identical(@map_states.source, old @map_states.source)
   claim if succeeds { found.adds_to(old found, first, first + size) }
   claim every files: Contents {
     if succeeds
@@ -210,7 +214,10 @@ fn Surveyor.look_at(
       prove every cell: Point {
         if placing.is_in_run(cell, start, size) {
           grid.byte_in(files.map, paste.inputs.map.extent, 0, cell.plus(paste.at))
-            == under[cell.x - start.x]
+              == under[cell.x - start.x]
+            and grid.byte_in(files.map, paste.inputs.map.extent, 1, cell.plus(paste.at))
+              == state_at(paste, files, offset + cell.x - start.x)
+            and paste.extent.number(cell.x, cell.y, cell.z) == first_cell + cell.x - start.x
         }
       }
     }
@@ -218,6 +225,7 @@ fn Surveyor.look_at(
     found.add_run(paste, first_cell, run, none, 0, edit @map_states, edit @picked)
     prove every files: Contents {
       if (old self).is_for(paste)
+          and paste.has_read(files)
           and (old self).is_ready(old found, paste, files, first)
           and @layers.building.layers.has(start.y) {
         every cell: Point {
@@ -244,8 +252,13 @@ inline fn Findings.add_run(
   require if under is some(kinds) { kinds.size == run.kinds.size }
 
   proved require @is_below(first_cell)
-  claim if succeeds {
-    @has_run(old self, paste, first_cell, run, under, run.kinds.size)
+  claim identical(map_states.source, old map_states.source)
+  claim if succeeds { @adds_to(old self, first_cell, first_cell + run.kinds.size) }
+  claim every files: Contents {
+    if succeeds and paste.has_read(files) and shows_map(old map_states, paste, files) {
+      shows_map(map_states, paste, files)
+        and @has_run(paste, files, first_cell, run, under, offset, run.kinds.size)
+    }
   }
 
   if under is some(kinds) {
@@ -255,13 +268,30 @@ inline fn Findings.add_run(
     blend.pick_out(run, run.kinds, paste.traits.bytes, KindSet.empty(), edit picked)
   }
 
-  prove every at in 0..run.kinds.size {
-    picked.has(at) or record_in_run(paste, run, under, at) == Record {}
+  prove every files: Contents {
+    every at in 0..run.kinds.size {
+      picked.has(at) or record_in_run(paste, files, first_cell, run, under, offset, at) == Record {}
+    }
   }
 
   prove every at in picked { 0 <= at < run.kinds.size }
   for i, at in picked {
-    invariant @has_run(old self, paste, first_cell, run, under, picked.get(i) else run.kinds.size)
+    invariant identical(map_states.source, old map_states.source)
+    invariant @adds_to(old self, first_cell, first_cell + (picked.get(i) else run.kinds.size))
+    invariant every files: Contents {
+      if paste.has_read(files) and shows_map(old map_states, paste, files) {
+        shows_map(map_states, paste, files)
+          and @has_run(
+            paste,
+            files,
+            first_cell,
+            run,
+            under,
+            offset,
+            picked.get(i) else run.kinds.size,
+          )
+      }
+    }
 
     spec before = self
     cell = first_cell + at
@@ -276,7 +306,13 @@ inline fn Findings.add_run(
       @leave_out(paste, cell, block, :outside, false)
     }
 
-    prove @adds_to(before, cell, cell + 1) and @record(cell) == record_in_run(paste, run, under, at)
+    prove @adds_to(before, cell, cell + 1)
+    prove every files: Contents {
+      if paste.has_read(files) and shows_map(old map_states, paste, files) {
+        @record(cell) == record_in_run(paste, files, first_cell, run, under, offset, at)
+      }
+    }
+
     prove every later in at + 1..(picked.get(i + 1) else run.kinds.size) { not picked.has(later) }
   }
 }
@@ -292,9 +328,15 @@ inline fn Findings.meet(
   edit map_states: Window,
 ) {
   proved require @is_below(cell)
-  claim if succeeds {
-    @adds_to(old self, cell, cell + 1)
-      and @record(cell) == record_for(paste, block, true, not paste.over.has(kind), true)
+  claim identical(map_states.source, old map_states.source)
+  claim if succeeds { @adds_to(old self, cell, cell + 1) }
+  claim every files: Contents {
+    under = Block { kind, state: state_at(paste, files, offset) }
+    if succeeds and paste.has_read(files) and shows_map(old map_states, paste, files) {
+      shows_map(map_states, paste, files)
+        and @record(cell)
+          == record_for(paste, block, true, not paste.may_overwrite(cell, under), true)
+    }
   }
 
   if paste.free.has(kind) { return @keep(paste, cell, block, :fits) }

@@ -36,6 +36,8 @@ pub fn Traits.new(table: Directions, orientation: Orientation) -> Traits {
         and every code: Code { not table.turns(block, code, orientation) })
   }
 
+  claim every block: Block { result.is_unknown(block) == table.is_unknown(block) }
+
   var bytes = [[u8(0); 16]; 256], changes = [[u8(0); 16]; 256]
   for kind in 0..256 {
     invariant are_filled(bytes, changes, table, orientation, 16 * kind)
@@ -51,6 +53,7 @@ pub fn Traits.new(table: Directions, orientation: Orientation) -> Traits {
 
   known = Traits { bytes: Lookup.of(bytes), changes: Lookup.of(changes) }
   proof covers_every_state(known, bytes, changes, table, orientation)
+  proof knows_the_unknown(known, table, orientation)
   known
 }
 
@@ -118,6 +121,7 @@ spec fn describes(bits: u8, block: Block, table: Directions, orientation: Orient
   (every side: Side {
     ((bits & side_bit(orientation.side(side))) != 0) == table.joins(block, side)
   })
+    and (bits == unknown_code_bit) == (table.has_codes(block.kind) and table.meaning(block) is none)
     and (bits >= no_mirror_bit)
       == (table.has_codes(block.kind)
         and every code: Code { not table.turns(block, code, orientation) })
@@ -130,6 +134,7 @@ fn packed(block: Block, table: Directions, orientation: Orientation) -> u8 {
   meaning = table.meaning(block) else return unknown_code_bit
   var bits = if table.oriented_code(block, orientation) is none { no_mirror_bit } else { 0 }
   for at, side in Side.all {
+    invariant bits < unknown_code_bit
     invariant (bits >= no_mirror_bit) == (table.oriented_code(block, orientation) is none)
     invariant every each: Side {
       ((bits & side_bit(orientation.side(each))) != 0) == (Int(each) < at and meaning.joins(each))
@@ -163,14 +168,10 @@ pub fn Traits.is_joined(self, block: Block) -> Bool { (@bytes.one(block) & join_
 
 // Whether any of the kind's codes is a part of an object.
 pub fn Traits.may_be_joined(self, kind: u8) -> Bool {
-  for code in 0..16 {
-    if @is_joined(Block { kind, state: u8(code) }) { return true }
-  }
-
-  false
+  any code in 0..16 { @is_joined(Block { kind, state: u8(code) }) }
 }
 
 // The table gives its kind a join, but lacks its code, so it may be a part of any object beside it.
 pub fn Traits.is_unknown(self, block: Block) -> Bool {
-  @flaw(block) == :unknown_code and @may_be_joined(block.kind)
+  @bytes.one(block) == unknown_code_bit and @may_be_joined(block.kind)
 }

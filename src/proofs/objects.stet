@@ -58,6 +58,12 @@ spec fn has_followed(grid: PartGrid, members: [Member], done: Int, is_whole: Boo
     }
 }
 
+spec fn has_met_unknown(grid: PartGrid, members: [Member], done: Int) -> Bool {
+  any i in 0..min(done, members.size) {
+    any side: Side { grid.joins_unknown(members[i].at, side) }
+  }
+}
+
 // The members that have been added are just the cells that have been newly seen.
 spec fn has_grown(
   grid: PartGrid,
@@ -136,6 +142,14 @@ pub proof fn splits_no_object(finder: Finder) {
   }
 }
 
+pub proof fn joins_no_unknown(finder: Finder) {
+  require finder.is_finished(), not finder.joins_unknown
+
+  claim every member in finder.members {
+    every side: Side { not finder.grid.joins_unknown(member.at, side) }
+  }
+}
+
 // Another search has found all of this one's last object, or none of it.
 pub proof fn is_found_whole(finder: Finder, other: Finder) {
   require identical(other.grid, finder.grid), other.is_finished()
@@ -181,6 +195,7 @@ proof fn new_page_changes_nothing(
   require is_sound(was, members, seen), has_followed(was, members, done, is_whole)
 
   claim is_sound(now, members, seen) and has_followed(now, members, done, is_whole)
+  claim has_met_unknown(now, members, done) == has_met_unknown(was, members, done)
 
   prove every point: Point {
     if was.at(point) is not none { now.at(point) == was.at(point) }
@@ -192,6 +207,7 @@ proof fn new_page_changes_nothing(
       if was.at(a) is not none and was.knows(a, side) {
         now.knows(a, side)
           and now.is_answered(a, side) == was.is_answered(a, side)
+          and now.joins_unknown(a, side) == was.joins_unknown(a, side)
           and every b: Point { now.links(a, side, b) == was.links(a, side, b) }
       }
     }

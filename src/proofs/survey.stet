@@ -15,11 +15,35 @@ spec fn Findings.adds_to(self, was: Findings, from: Int, to: Int) -> Bool {
   }
 }
 
-spec fn record_in_run(paste: Paste, run: Run, under: [u8]?, at: Int) -> Record {
+spec fn shows_map(window: Window, paste: Paste, files: Contents) -> Bool {
+  identical(window.source, paste.inputs.map) and window.has_kept(files.map)
+}
+
+// The state of the map's block whose kind is at this offset.
+spec fn state_at(paste: Paste, files: Contents, offset: Int) -> u8 {
+  map = paste.inputs.map.extent
+  files.map.get(offset + map.width * map.depth) else 0
+}
+
+spec fn record_in_run(
+  paste: Paste,
+  files: Contents,
+  first_cell: Size,
+  run: Run,
+  under: [u8]?,
+  offset: Int,
+  at: Int,
+) -> Record {
   require 0 <= at < run.kinds.size
 
   block = Block { kind: run.kinds[at], state: run.states[at] }
-  may_overwrite = under is some(kinds) and kinds.get(at) is some(kind) and paste.over.has(kind)
+  may_overwrite = under is some(kinds)
+    and kinds.get(at) is some(kind)
+    and paste.may_overwrite(first_cell + at, Block {
+      kind,
+      state: state_at(paste, files, offset + at),
+    })
+
   is_obstructed = not may_overwrite or paste.traits.flaw(block) is not none
   record_for(paste, block, run.mask[at] != 0, is_obstructed, under is not none)
 }
@@ -27,29 +51,33 @@ spec fn record_in_run(paste: Paste, run: Run, under: [u8]?, at: Int) -> Record {
 // The first `count` cells of the run have been added.
 spec fn Findings.has_run(
   self,
-  was: Findings,
   paste: Paste,
-  first_cell: Int,
+  files: Contents,
+  first_cell: Size,
   run: Run,
   under: [u8]?,
+  offset: Int,
   count: Int,
 ) -> Bool {
-  @adds_to(was, first_cell, first_cell + count) and every at in 0..run.kinds.size {
+  every at in 0..run.kinds.size {
     if at < count {
-      @record(first_cell + at) == record_in_run(paste, run, under, at)
+      @record(first_cell + at) == record_in_run(paste, files, first_cell, run, under, offset, at)
     }
   }
 }
 
 // Its buffers agree with the files, and the cells of its layers before `end` are described.
 spec fn Surveyor.is_ready(self, found: Findings, paste: Paste, files: Contents, end: Int) -> Bool {
-  @layers.show(paste, files) and @map_kinds.has_kept(files.map) and every cell: Point {
-    if paste.extent.has(cell)
-        and @layers.building.layers.has(cell.y)
-        and paste.extent.number(cell.x, cell.y, cell.z) < end {
-      found.describe_cell(paste, files, cell)
+  @layers.show(paste, files)
+    and @map_kinds.has_kept(files.map)
+    and @map_states.has_kept(files.map)
+    and every cell: Point {
+      if paste.extent.has(cell)
+          and @layers.building.layers.has(cell.y)
+          and paste.extent.number(cell.x, cell.y, cell.z) < end {
+        found.describe_cell(paste, files, cell)
+      }
     }
-  }
 }
 
 spec fn Surveyor.has_come_to(

@@ -45,3 +45,16 @@ proof fn covers_every_state(
     )
   }
 }
+
+proof fn knows_the_unknown(known: Traits, table: Directions, orientation: Orientation) {
+  require every block: Block { describes(known.bytes.one(block), block, table, orientation) }
+
+  claim every block: Block { known.is_unknown(block) == table.is_unknown(block) }
+
+  prove every block: Block {
+    known.is_joined(block) == any side: Side { table.joins(block, side) }
+  } by {
+    prove describes(known.bytes.one(block), block, table, orientation)
+    prove known.is_joined(block) == Side.all.any(side => known.joins(block, orientation.side(side)))
+  }
+}
