@@ -138,7 +138,11 @@ fn Settler.settle(edit self, paste: Paste, cell: Size, edit notes: List<Note>) {
       if member.part.fate is :covers { @map.remove(paste, member.at.plus(paste.at), edit notes) }
     }
   } else {
+    // Only parts are left out. The prover doesn't always find this by itself.
+    prove every member in @finder.members { @finder.grid.parts.get(member.part.cell) is not none }
+
     @leave_out_last(paste, edit notes)
+    prove every each in @left_out { @finder.grid.parts.get(each) is not none }
     prove every at: Point {
       if @finder.is_member(at) {
         not is_pasted(@finder.grid, @left_out, at) and is_settled(@finder.grid, @left_out, at)
