@@ -74,10 +74,6 @@ pub fn Lookup.new(entry: fn(Block) -> u8) -> Lookup {
 
   var tables = [[u8(0); 16]; 256]
   for kind in 0..256 {
-    invariant every block: Block {
-      if block.kind < kind and block.state < 16 { tables[block.kind][block.state] == entry(block) }
-    }
-
     for code in 0..16 {
       invariant every block: Block {
         if block.state < 16 and 16 * Int(block.kind) + block.state < 16 * kind + code {
