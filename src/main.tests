@@ -251,6 +251,40 @@ test "bad input is refused" with scenarios {
   })
 }
 
+fn bed_table(role: Str) -> Text {
+  var table = "kind 1 stone\nkind 26 bed"
+  for code, side in ["south", "west", "north", "east"] {
+    table.add("\n{code} +foot {role}:{side}\n{8 + (code + 2) % 4} +head {role}:{side}")
+  }
+
+  table
+}
+
+test "a table with a slip for `joins` is refused" with scenarios {
+  with_tool(() => {
+    (role, text) = each(("join", "bed:0\nbed:8"), ("Joins", "stone"))
+    write_file("table", bed_table(role))
+    write_file("hut.txt", text)
+    refusal = turner("pack hut.txt -o hut")
+    expect refusal.exit_code == 1 and refusal.stdout == ""
+    expect refusal.stderr.contains("line 3: bed: `{role}:south`")
+    expect read_file_bytes("hut") is none
+  })
+}
+
+test "a role or a label that only has `join` inside it is accepted" with scenarios {
+  with_tool(() => {
+    var table = "kind 85 fence"
+    for code, side in ["north", "east", "south", "west"] {
+      table.add("\n{code} adjoins:{side} +joined")
+    }
+
+    write_file("table", table)
+    pack("hut", "fence:0")
+    expect shown("hut") == "# y = 0\nfence:0\n"
+  })
+}
+
 test "a table that isn't UTF-8 is a bad table" with scenarios {
   with_tool(() => {
     pack("hut", "stone")
