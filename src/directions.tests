@@ -1,3 +1,4 @@
+import random
 import ./geometry { Step }
 
 const demo: Str = embed "../demo/blocks.table"
@@ -78,4 +79,46 @@ test "a table is accepted just when its headings come in fours" {
       expect rejection(text).starts_with("line 1: banner: ")
     }
   }
+}
+
+// Mostly `joins` itself, or one slip away from it.
+fn any_ending(edit rng: random.Rng) -> Text {
+  var ending = if rng.below(2) == 0 { "s" } else { "" }
+  for _ in 0..rng.below(3) { ending.push("sSedt_-2.".bytes[rng.below(9)]) }
+  ending
+}
+
+fn in_any_case(word: Str, edit rng: random.Rng) -> Text {
+  var mixed = ""
+  for letter in word.chars {
+    mixed.add(if rng.below(4) == 0 { "{letter}".upper_ascii() } else { "{letter}" })
+  }
+
+  mixed
+}
+
+// One side or all of them are respelled, in every code. A table that's accepted has to join.
+test "however `joins` is spelled, from `join` on, it joins or is rejected" (seed: u64) {
+  var rng = random.new(seed)
+  role = in_any_case("join", edit rng) + any_ending(edit rng)
+  side = each("", "north", "east", "south", "west", "up", "down")
+  for kind in demo.split_text("\nkind ") {
+    [_, name, ..] = kind.words().list() else continue
+    word = kind.words().first_where(word => word.starts_with("joins:{side}")) else continue
+    text = "kind " + kind.replace("joins:{side}", "{role}:{side}")
+    if role == "joins" {
+      expect parse(text) succeeds
+    } else {
+      expect rejection(text).contains(": {name}: `{word.replace("joins", role)}`")
+    }
+  }
+}
+
+test "any other role or label is accepted, and joins nothing" (seed: u64) {
+  var rng = random.new(seed)
+  start = each("adjoin", "rejoin", "jion", "joi", "oin", "+join")
+  role = in_any_case(start, edit rng) + any_ending(edit rng)
+  table = parse("kind 1 pipe\n0 {role}:north {role}:south\n1 {role}:east {role}:west")
+  meaning = table.meaning(Block { kind: 1 }) else panic("it has code 0")
+  expect not Side.all.any(side => meaning.joins(side))
 }
