@@ -7,7 +7,6 @@
 - **Which turns?** Only those that keep up as up, since a door or a rail has no form on its side.
 - **Should a block with no mirrored form still take a chain's turns?** Today `turn -t mirror-x -t right` lists a spiral tile and keeps its code, though two separate commands would turn it right. The alternative is to skip just the mirror, and then two chains that end alike could differ.
 - **Should `turn` keep such blocks if they make up an object?** It lists them all, but their cells move and their codes don't. So two desks in a row become two halves and one desk between them, which a later paste accepts. The alternative is to turn them into air.
-- **Should a table have to declare its roles?** Any word is taken as one, so `join:south`, a slip for `joins:south`, is accepted. That bed is then two separate blocks, and half of it can be pasted.
 - **Does turner have to cope with a game that has the map open?** A write through a memory mapping needn't move the file's times, and then a paste can save a mix of the old map and the new without a warning. Reading the inputs twice would catch most of that, and take longer.
 
 ## Rules that must always hold

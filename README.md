@@ -71,6 +71,8 @@ A block is two bytes, a kind and a state. The state's low four bits are its dire
 
 Kind 0 is air. A kind that has no codes, or isn't in the table, is moved unchanged. A table is rejected, with the kind named, if it repeats a number, a name or a code, gives two codes one meaning, has a code with no quarter-turned form, or has a join that no code answers.
 
+It's also rejected if a role begins with `join`, in any mix of capitals and small letters, and isn't exactly `joins`. Any other misspelling, such as `jions:south`, is taken as a role, and joins nothing.
+
 ## Grids
 
 A grid file is `BLK1`, then the width, height and depth as little-endian 32-bit numbers, and then the layers from the bottom up. A layer is all of its kinds and then all of its states, in rows from north to south, each from west to east.

@@ -2,7 +2,7 @@
 // is turning its meaning and finding the code for that, so a table can't disagree with geometry.
 import ./geometry { Orientation, Side, Step }
 import ./grid { Block, Code, air }
-import ./meaning { Meaning }
+import ./meaning { Meaning, MisspelledJoin, UnknownWord }
 
 part proofs/directions
 
@@ -53,6 +53,7 @@ pub type Problem =
   | bad_code_line
   | bad_name
   | unknown_word(Text)
+  | misspelled_join(Text)
   | unknown_model(Text)
   | number_taken(owner: Text)
   | name_taken
@@ -67,6 +68,7 @@ fn Problem.text(self) -> Text {
     :bad_code_line => "expected a code from 0 to 15, and then what it means"
     :bad_name => "a name begins with a letter, has only letters, digits, _ and -, and isn't `all`"
     :unknown_word(word) => "`{word}` isn't a direction, a hand, a join or a +label"
+    :misspelled_join(word) => "`{word}` isn't spelled `joins:`, and a role can't begin with `join`"
     :unknown_model(name) => "no kind above it is named {name}"
     :number_taken(owner) => "its number already belongs to {owner}"
     :name_taken => "two kinds have this name"
@@ -108,7 +110,13 @@ fn Kind.add_code(edit self, words: [Str]) {
   [number, _, ..] = words else fail Problem.bad_code_line
   parsed = number.parse_digits(10) else fail Problem.bad_code_line
   code = Code.of(parsed) else fail Problem.bad_code_line
-  described = Meaning.parse(words[1..]) catch e { fail Problem.unknown_word(e.word) }
+  described = Meaning.parse(words[1..]) catch e {
+    fail match e {
+      UnknownWord(unknown) => Problem.unknown_word(unknown.word)
+      MisspelledJoin(slip) => Problem.misspelled_join(slip.word)
+    }
+  }
+
   if @meanings.has(code) { fail Problem.code_repeated(code) }
   if @code_for(described) is some(earlier) { fail Problem.meaning_repeated(earlier, code) }
   @meanings[code] = described

@@ -12,6 +12,7 @@ type Word =
 pub type Meaning { words: Set<Word> }
 
 pub data UnknownWord { word: Text }
+pub data MisspelledJoin { word: Text }
 
 const compass: [Str; 16] = [
   "north", "north-northeast", "northeast", "east-northeast",
@@ -28,6 +29,8 @@ fn parse_word(text: Str) -> Word? {
     ("left", none) => :left
     ("right", none) => :right
     ("joins", some(side)) => :joins(try Side.from_name(side))
+    // As a role, it would be accepted and join nothing.
+    (role, some(_)) if role.lower_ascii().starts_with("join") => fail MisspelledJoin { word: text }
     (role, some(name)) => :points(role, try parse_heading(name))
     (name, none) => :points("", try parse_heading(name))
   }
