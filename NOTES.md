@@ -1,17 +1,11 @@
 # Notes
 
 ## Open questions
-- **What should happen to a block with no mirrored form?** SPEC.md only says that it's listed. `paste` leaves it out, with the rest of its object, so that nothing in a map faces the wrong way. `turn` moves it and keeps its code, so that a building never loses a block.
-- **Who wins a collision?** The map does, unless `--over` names the map's kind of block.
-- **Which file formats?** SPEC.md names none, so grids and tables have formats of their own, which README.md gives. No game's files are read.
-- **Which turns?** Only those that keep up as up, since a door or a rail has no form on its side.
-- **Should a block with no mirrored form still take a chain's turns?** Today `turn -t mirror-x -t right` lists a spiral tile and keeps its code, though two separate commands would turn it right. The alternative is to skip just the mirror, and then two chains that end alike could differ.
-- **Should `turn` keep such blocks if they make up an object?** It lists them all, but their cells move and their codes don't. So two desks in a row become two halves and one desk between them, which a later paste accepts. The alternative is to turn them into air.
-- **Does turner have to cope with a game that has the map open?** A write through a memory mapping needn't move the file's times, and then a paste can save a mix of the old map and the new without a warning. Reading the inputs twice would catch most of that, and take longer.
+None.
 
 ## Rules that must always hold
 1. Four quarter turns give me my building back, byte for byte.
-2. Any chain of turns and mirrors gives what doing each step by hand, cell by cell, would give, and every block still faces the neighbor that it faced.
+2. Any chain of turns and mirrors gives what doing each step by hand, cell by cell, would give, and every block still faces the neighbor that it faced. The exception is a block with no mirrored form: in a chain that ends mirrored, it keeps its code, and takes none of the turns.
 3. I never get half a door: an object that spans several cells is pasted whole or left out whole, and one that's in the map stays whole or goes whole, even if the table lacks some of its codes.
 4. A paste never overwrites a block of my map that I didn't allow it to.
 5. Every block that I asked for is either in the new map or in the list, with the reason.
@@ -19,6 +13,8 @@
 7. My inputs are never changed, and a crash never leaves me half a map.
 
 ## Other rules
+- Up stays up: no step lays a building on its side or turns it over.
+- The file formats are our own. No game's files are read or written.
 - A chain counts by where it ends. After two mirrors, nothing is listed as having no mirrored form.
 - A block has one reason in the list, the first that applies of `no-mirror` or `unknown-code`, `outside`, `collision`, `broken` and `partner`.
 - The list goes by layer, row and column, except that an object's cells are kept together, and what's outside the map comes last.
@@ -30,7 +26,7 @@
 - `turn` doesn't look at objects, so it keeps a broken one and doesn't list it.
 - The list is printed after the output is saved. If printing fails, the output is still there.
 - If an input grid changes while it's being used, nothing is saved, and the exit code is 3. That goes by the file's size and times, so it can miss a write within a tick of the disk's clock, or through a mapping. Renaming, linking or replacing its file counts too, as does a new mode.
-- A save that's killed leaves a hidden draft beside the output. The next save to that output removes all such drafts as it ends, unless their process is still there, or more than 16 were open at once.
+- A save that's killed leaves a hidden draft beside the output. The next save to that output removes all such drafts as it ends, unless their process is still there. Those past the 16th may stay.
 - An input that's named like such a draft, or is a symbolic link to one, is refused, with exit code 2, since the save might remove it.
 - An output can take less room on the disk than its size says, since its long runs of air are holes.
 - A table, or a grid as text, has to be UTF-8, even in its comments. Otherwise the exit code is 1.

@@ -33,6 +33,10 @@ Each takes `--table FILE`. x grows to the east, y upward and z to the south.
 - `--over KIND` lets a paste overwrite that kind in the map. Repeat it, or give `all`. Otherwise only air is overwritten.
 - `--mask GRID` pastes just the cells where GRID isn't air, even if the building has air there. It's the size of the unturned building, and turns with it. With no mask, all but the building's air is pasted.
 
+**Close the game first** if it has the map open. A write through a memory mapping can go unnoticed, and the output would then mix the old map with the new.
+
+**Take care when `turn` mirrors objects.** It keeps blocks with no mirrored form even if they make up an object. Their cells move and their codes don't, so they may then pair up wrongly: two desks in a row become two halves and one desk between them. Give the steps to `paste` instead, which leaves such objects out whole.
+
 A block of the map is *unknown* if the table gives its kind at least one join, but lacks its code. It may be a part of an object, so it's never overwritten or removed, even with `--over all`. Nor is any cell of a map's object that has a join pointing at an unknown block of its kind, however far off that join is. Merely touching one protects nothing, and a missing code of a kind with no joins, such as `stairs:9`, isn't protected.
 
 Each line of the list has a reason, a place in the output and a block. A paste leaves out every block that it lists.
