@@ -120,7 +120,7 @@ Proved of a table:
 
 Proved of a paste:
 - **Protected blocks are left alone.** Only air and the kinds of `--over` may be overwritten, and never an unknown block. The survey finds each wanted cell that's over any other block, the plan leaves it out, and the copy changes only the cells that the plan pastes or removes.
-- The search of a map's object notices just those joins that point at an unknown block of its kind, and an object that has one isn't removed. The cells that the survey is then told lie over it are left out. That it's told of all such cells and no others, and that no unknown block is removed, are only tested.
+- Among the blocks that it has read, the search of a map's object notices just those joins that point at an unknown block of its kind, and an object that has one isn't listed as removed. The cells that the survey is then told lie over it are left out. That the unknown blocks are all read, that the survey is told of all such cells and no others, and that no unknown block is removed, are only tested.
 - **The building's objects stay whole.** Each join of a block that's pasted is answered by a neighbor that's pasted too.
 - Each wanted cell is either pasted in its place, with its new code, or has an entry in the list. A block of one cell is left out only if it collides, is outside or has no new code. That a whole object which fits is pasted is only tested, as are each entry's reason and block, and the order and printing of the list.
 - The search for an object, in the building or the map, ends, and finds all of its parts and no others. The parts are stored and searched in order. That the right parts of the map are read, and that the objects which a paste overwrites are the ones that it removes, are only tested.

@@ -146,6 +146,10 @@ pub fn Paste.cell_over(self, point: Point) -> Size? {
 }
 
 pub fn Paste.protect_under(edit self, cells: [Size]) {
+  claim every cell: Size {
+    @over_protected.has(cell) == (cells.has(cell) or (old @over_protected).has(cell))
+  }
+
   for cell in cells { @over_protected.add(cell) }
 }
 
