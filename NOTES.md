@@ -11,23 +11,29 @@ None.
 5. Every block that I asked for is either in the new map or in the list, with the reason.
 6. A direction table that contradicts itself is rejected, and the message names the block kind.
 7. My inputs are never changed, and a crash never leaves me half a map.
+8. If I copy and erase with the same options, and paste the copy back at the box's lowest north-west cell, the paste lists nothing and I have my map again, byte for byte.
+9. Neither `copy` nor `erase` splits an object: it's taken whole or left whole.
+10. Every wanted block of a box is either taken or listed, and `erase` changes nothing that `copy` doesn't take.
 
 ## Other rules
 - Up stays up: no step lays a building on its side or turns it over.
 - The file formats are our own. No game's files are read or written.
 - A chain counts by where it ends. After two mirrors, nothing is listed as having no mirrored form.
-- A block has one reason in the list, the first that applies of `no-mirror` or `unknown-code`, `outside`, `collision`, `broken` and `partner`.
-- The list goes by layer, row and column, except that an object's cells are kept together, and what's outside the map comes last.
+- A block has one reason in a paste's list, the first that applies of `no-mirror` or `unknown-code`, `outside`, `collision`, `broken` and `partner`.
+- A paste's list goes by layer, row and column, except that an object's cells are kept together, and what's outside the map comes last.
 - A block collides even if the map has the same block there, and so does air that a mask pastes.
 - A cell that the mask leaves out isn't listed, though the rest of its object is, as `partner`.
 - `removed` lists every cell of the map's object, including those that the building then fills.
 - An object's cells are all of one kind, so a piston and its head need to share a kind to stay together.
-- The map's own flaws, such as half a door, aren't listed or mended unless the building overwrites them. Half a door whose loose join points at no unknown block of its kind is overwritten like a whole one.
+- A paste doesn't list or mend the map's own flaws, such as half a door, unless the building overwrites them. Half a door whose loose join points at no unknown block of its kind is overwritten like a whole one.
 - `turn` doesn't look at objects, so it keeps a broken one and doesn't list it.
+- Air is never wanted from a box, whatever its state or the mask. So `copy` writes it with state 0, and `erase` leaves its state alone.
+- `--skip all` passes over every kind, so nothing is taken or listed.
+- An object counts as `edge` or `broken` even if the mask passes over the cell that makes it so.
 - The list is printed after the output is saved. If printing fails, the output is still there.
 - If an input grid changes while it's being used, nothing is saved, and the exit code is 3. That goes by the file's size and times, so it can miss a write within a tick of the disk's clock, or through a mapping. Renaming, linking or replacing its file counts too, as does a new mode.
 - A save that's killed leaves a hidden draft beside the output. The next save to that output removes all such drafts as it ends, unless their process is still there. Those past the 16th may stay.
 - An input that's named like such a draft, or is a symbolic link to one, is refused, with exit code 2, since the save might remove it.
 - An output can take less room on the disk than its size says, since its long runs of air are holes.
 - A table, or a grid as text, has to be UTF-8, even in its comments. Otherwise the exit code is 1.
-- A grid has to be a real file and not a pipe. Each coordinate of `--at` fits in 32 bits, with its sign.
+- A grid has to be a real file and not a pipe. Each coordinate of `--at` fits in 32 bits, with its sign. Those of `--from` and `--to` may be any integers, and are `outside` if the map doesn't have them.
