@@ -11,6 +11,10 @@ pub fn Point.plus(self, other: Point) -> Point {
   Point { x: @x + other.x, y: @y + other.y, z: @z + other.z }
 }
 
+pub fn Point.minus(self, other: Point) -> Point {
+  Point { x: @x - other.x, y: @y - other.y, z: @z - other.z }
+}
+
 // A grid file has 32 bits for each side.
 pub type Length = Int where 1 <= it < 1 << 32
 
@@ -72,6 +76,47 @@ pub fn Extent.point(self, index: Size) -> Point {
 
   row = index / @width
   Point { x: index % @width, y: row / @depth, z: row % @depth }
+}
+
+// A box of a grid's cells. `at` is its lowest north-west one.
+pub data Region { at: Point, extent: Extent }
+
+// Both corners are in it, and on each axis either may be the lower one.
+pub fn Region.between(a: Point, b: Point) -> Region {
+  Region {
+    at: Point { x: min(a.x, b.x), y: min(a.y, b.y), z: min(a.z, b.z) },
+    extent: Extent {
+      width: (a.x - b.x).abs() + 1,
+      height: (a.y - b.y).abs() + 1,
+      depth: (a.z - b.z).abs() + 1,
+    },
+  }
+}
+
+pub fn Region.has(self, point: Point) -> Bool {
+  @at.x <= point.x < @at.x + @extent.width
+    and @at.y <= point.y < @at.y + @extent.height
+    and @at.z <= point.z < @at.z + @extent.depth
+}
+
+pub fn Region.is_in(self, grid: Extent) -> Bool {
+  0 <= @at.x <= grid.width - @extent.width
+    and 0 <= @at.y <= grid.height - @extent.height
+    and 0 <= @at.z <= grid.depth - @extent.depth
+}
+
+// Adds a cell on each side, except where the grid ends.
+pub fn Region.with_margin(self, grid: Extent) -> Region {
+  require @is_in(grid)
+
+  Region.between(
+    Point { x: max(@at.x - 1, 0), y: max(@at.y - 1, 0), z: max(@at.z - 1, 0) },
+    Point {
+      x: min(@at.x + @extent.width, grid.width - 1),
+      y: min(@at.y + @extent.height, grid.height - 1),
+      z: min(@at.z + @extent.depth, grid.depth - 1),
+    },
+  )
 }
 
 // The numbers in `from..to`.

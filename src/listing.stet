@@ -9,14 +9,15 @@ pub type Reason =
   | flawed(Flaw)
   | collision(Block)  // The map's block may not be overwritten.
   | outside  // The map ends before this cell.
-  | broken  // The building has only a part of this object.
+  | edge  // This object has a cell outside the box.
+  | broken  // This object has a join that nothing answers.
   | partner  // Another cell of this object was left out.
   | removed  // This was in the map, in an object that the building overwrote some or all of.
 
 pub data Entry { reason: Reason, at: Point, block: Block }
 
 // An entry as it waits to be printed, in a third of the memory. `cell` is an index in the map for a
-// block that was removed, and otherwise in the turned building.
+// block that was removed, and otherwise in the turned building, or in the frame around a box.
 pub data Note { cell: Size, reason: Reason, block: Block }
 
 pub fn Note.leaves_out(self, cell: Int) -> Bool { @cell == cell and @reason is not :removed }
@@ -58,6 +59,7 @@ fn Entry.add_line(self, names: Names, edit text: Text) {
     :flawed(:unknown_code) => "unknown-code"
     :collision(_) => "collision"
     :outside => "outside"
+    :edge => "edge"
     :broken => "broken"
     :partner => "partner"
     :removed => "removed"

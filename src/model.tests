@@ -4,6 +4,7 @@ import ./geometry { Extent, Point, Step }
 import ./grid { Block, Grid }
 import ./listing { Entry, Reason }
 import ./samples { points }
+import ./sites { Site }
 import ./traits { Flaw }
 
 // `words` is none if the table doesn't describe the block's code.
@@ -271,4 +272,31 @@ fn Model.in_order(
 
   expect ordered.size == entries.size
   ordered
+}
+
+// What `copy` and `erase` do with each wanted block: none if it's taken, or else why it stays.
+pub fn verdicts(site: Site) -> Map<Point, Reason?> {
+  map = Model.of(site.map)
+  var found = Map<Point, Reason?>()
+  for point in points(map.extent).filter(point => site.wants(point)) {
+    object = map.object(point)
+    found[point] = if map.cells[point].flaw() is some(flaw) {
+      :flawed(flaw)
+    } else if object.any(part => not site.is_in_box(part)) {
+      :edge
+    } else if not map.is_whole(point) {
+      :broken
+    } else if object.any(part => site.masks_out(part)) {
+      :partner
+    } else {
+      none
+    }
+  }
+
+  found
+}
+
+pub fn staying(site: Site) -> List<Entry> {
+  verdicts(site)
+    .filter_map((at, reason) => Entry { reason: try reason, at, block: site.map.block(at) })
 }

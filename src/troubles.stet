@@ -56,14 +56,7 @@ pub fn find_starts(edit finder: Finder, overlap: Overlap) -> Starts {
     if is_wanted(finder.grid, at) { is_calm(finder.grid, at) or result.lead_to(finder.grid, at) }
   }
 
-  pages = List.filled_by(finder.grid.parts.page_count(), page => Size(page))
-  troubled = cores.map(pages, page => troubled_parts(finder.grid, page))
-  prove every at: Point {
-    if finder.grid.at(at) is some(part) and part.fate.is_wanted and not is_calm(finder.grid, at) {
-      troubled.get(part.cell / finder.grid.parts.page_cells) is some(cells) and cells.has(part.cell)
-    }
-  }
-
+  troubled = find_troubled(finder.grid)
   var starts = Starts {}
   for page, cells in troubled {
     invariant every earlier in 0..page { has_found_all(finder, troubled[earlier]) }
@@ -132,7 +125,19 @@ inline fn Starts.add_last_object(edit self, finder: Finder, overlap: Overlap) {
   }
 }
 
-// Unless an object has one of these, it's either all masked out, or can simply be copied.
+// Unless an object has one of these parts, it's either all masked out, or can simply be copied.
+// Returns a List for each page.
+pub fn find_troubled(grid: PartGrid) -> List<List<Size>> {
+  claim every at: Point {
+    if grid.at(at) is some(part) and part.fate.is_wanted and not is_calm(grid, at) {
+      result.get(part.cell / grid.parts.page_cells) is some(cells) and cells.has(part.cell)
+    }
+  }
+
+  pages = List.filled_by(grid.parts.page_count(), page => Size(page))
+  cores.map(pages, page => troubled_parts(grid, page))
+}
+
 fn troubled_parts(grid: PartGrid, number: Size) -> List<Size> {
   claim every at: Point {
     if grid.at(at) is some(part)
