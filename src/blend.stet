@@ -1,4 +1,4 @@
-// The vector code for a row of a paste, which takes 32 cells at a time.
+// The vector code for a row of a grid, which takes 32 cells at a time.
 import masks
 import ./grid { Block }
 import ./lookup { KindSet, Lookup, each_bit, load, store }
@@ -116,6 +116,32 @@ inline fn selected(mask: [u8; 32], chosen: [u8; 32], other: [u8; 32]) -> [u8; 32
   var out = [u8(0); 32]
   for k in 0..32 {
     out[k] = if mask[k] != 0 { chosen[k] } else { other[k] }
+  }
+
+  out
+}
+
+// Copies `mask`, but with a 0 for each cell whose kind isn't `wanted`.
+pub simd fn mask_kinds(mask: [u8], kinds: [u8], wanted: KindSet, edit to: [u8]) {
+  require mask.size == to.size, kinds.size == to.size
+
+  claim every i in 0..to.size {
+    to[i] == if wanted.has(kinds[i]) { mask[i] } else { 0 }
+  }
+
+  for at in 0..to.size - 31 by 32 {
+    store(edit to, at, mask_32_kinds(load(mask, at), load(kinds, at), wanted))
+  }
+
+  for at in to.size / 32 * 32..to.size {
+    to[at] = if wanted.has(kinds[at]) { mask[at] } else { 0 }
+  }
+}
+
+inline fn mask_32_kinds(mask: [u8; 32], kinds: [u8; 32], wanted: KindSet) -> [u8; 32] {
+  var out = [u8(0); 32]
+  for k in 0..32 {
+    out[k] = if wanted.has(kinds[k]) { mask[k] } else { 0 }
   }
 
   out

@@ -56,6 +56,8 @@ pub fn encode_header(extent: Extent) -> List<u8> {
 // Where a layer starts in the file.
 pub fn layer_offset(extent: Extent, y: Size) -> Size { header_size + 2 * y * extent.area() }
 
+pub fn file_size(extent: Extent) -> Size { layer_offset(extent, extent.height) }
+
 // The layer that a byte of the file is in.
 pub fn layer_at(extent: Extent, offset: Size) -> Size {
   require offset >= header_size

@@ -275,7 +275,7 @@ fn Model.in_order(
 }
 
 // What `copy` and `erase` do with each wanted block: none if it's taken, or else why it stays.
-pub fn verdicts(site: Site) -> Map<Point, Reason?> {
+fn verdicts(site: Site) -> Map<Point, Reason?> {
   map = Model.of(site.map)
   var found = Map<Point, Reason?>()
   for point in points(map.extent).filter(point => site.wants(point)) {
@@ -299,4 +299,14 @@ pub fn verdicts(site: Site) -> Map<Point, Reason?> {
 pub fn staying(site: Site) -> List<Entry> {
   verdicts(site)
     .filter_map((at, reason) => Entry { reason: try reason, at, block: site.map.block(at) })
+}
+
+pub fn copied(site: Site) -> Grid {
+  last = site.in_box(site.high)
+  var building = samples.empty(Extent { width: last.x + 1, height: last.y + 1, depth: last.z + 1 })
+  for point, reason in verdicts(site) {
+    if reason is none { building.put(site.in_box(point), site.map.block(point)) }
+  }
+
+  building
 }

@@ -42,6 +42,11 @@ pub fn Selection.new(
   }
 }
 
+pub fn Selection.check_unchanged(self) {
+  @map.check_unchanged()
+  if @mask is some(mask) { mask.check_unchanged() }
+}
+
 // What one core reads the map's two planes and the mask through.
 pub data Windows { kinds: Window, states: Window, mask: Window? }
 
