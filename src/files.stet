@@ -4,6 +4,7 @@ import file_trees
 import io
 import ./directions { Directions }
 import ./draft { Draft }
+import ./geometry { Extent }
 import ./grid { Grid }
 import ./grid_file { GridFile }
 import ./sketch
@@ -35,12 +36,11 @@ pub fn open_grid(file: cli.File) -> GridFile {
 
 pub fn read_grid(file: cli.File) -> Grid { open_grid(file).read_all() }
 
-pub fn open_mask(file: cli.File, building: GridFile) -> GridFile {
+// `extent` is that of the building or the box, and `name` says which.
+pub fn open_mask(file: cli.File, name: Str, extent: Extent) -> GridFile {
   mask = open_grid(file)
-  if mask.extent != building.extent {
-    fail BadInput {
-      message: "{file.text()}: it's {mask.extent}, but the building is {building.extent}",
-    }
+  if mask.extent != extent {
+    fail BadInput { message: "{file.text()}: it's {mask.extent}, but the {name} is {extent}" }
   }
 
   mask

@@ -4,10 +4,13 @@ import io
 import system
 import ./directions { Directions }
 import ./files
-import ./geometry { Orientation, Point, Step }
+import ./geometry { Extent, Orientation, Point, Region, Step }
+import ./grid
 import ./pasting
 import ./placing { Inputs, Request }
+import ./selection { Selection }
 import ./sketch
+import ./taking
 import ./turning
 import ./draft
 
@@ -24,6 +27,7 @@ data Options {
 type Command =
   | paste(building: cli.File, map: cli.File, Paste)  // turn a building and paste it into a map
   | turn(building: cli.File, Turn)                   // turn and mirror a building
+  | copy(map: cli.File, Take)                        // copy a box of a map as a building
   | pack(text: cli.File, Pack)                       // make a grid file from its text form
   | show(grid: cli.File)                             // print a grid file as text
 
@@ -40,6 +44,14 @@ data Turn {
   out: cli.File,      // where to write the turned building
 }
 
+data Take {
+  from: BoxCorner,   // a corner of the box
+  to: BoxCorner,     // the opposite corner, which is in the box too
+  skip: List<Text>,  // a kind of block to pass over, or all
+  mask: cli.File?,   // pass over the box's cells where this grid is air
+  out: cli.File,     // where to write the new grid
+}
+
 data Pack {
   out: cli.File,  // where to write the grid
 }
@@ -51,6 +63,11 @@ Paste is cli.Cli {
 }
 
 Turn is cli.Cli { steps as "-t --turn", out as "-o --out FILE" }
+
+Take is cli.Cli {
+  from as "--from X,Y,Z", to as "--to X,Y,Z", skip as "--skip KIND", out as "-o --out FILE"
+}
+
 Pack is cli.Cli { out as "-o --out FILE" }
 
 data Corner { x: i32, y: i32, z: i32 }
@@ -69,13 +86,47 @@ Corner is FromText {
   }
 }
 
-fn find_kinds(words: [Text], table: Directions) -> Set<u8> {
+// Any three integers. `point` is none if one of them is too far out for an Int.
+data BoxCorner { given: Text, point: Point? }
+
+BoxCorner is Shown {
+  fn text(self) -> Text { @given }
+}
+
+BoxCorner is FromText {
+  misfit = "has to be X,Y,Z, three integers"
+
+  fn read(text: Str) -> BoxCorner? {
+    var numbers = List<Int?>()
+    for part in text.split(',') {
+      numbers.push(some(part.parse_int()) catch e {
+        if e is :malformed { return none } else { none }
+      })
+    }
+
+    match numbers {
+      [some(x), some(y), some(z)] => BoxCorner { given: text, point: Point { x, y, z } }
+      [_, _, _] => BoxCorner { given: text, point: none }
+      else => none
+    }
+  }
+}
+
+fn BoxCorner.inside(self, option: Literal, map: Extent) -> Point {
+  if @point is some(point) and map.has(point) { return point }
+  problem = system.unquoted_line("{@given} is outside the map, which is {map}")
+  fail cli.invalid("turner", "{option}: {problem}")
+}
+
+fn find_kinds(option: Literal, words: [Text], table: Directions) -> Set<u8> {
   var kinds = Set<u8>()
   for word in words {
     if word == "all" {
       for kind in 0..256 { kinds.add(u8(kind)) }
     } else {
-      kinds.add(table.find(word) else fail cli.invalid("turner", "--over: no kind is named {word}"))
+      kinds.add(
+        table.find(word) else fail cli.invalid("turner", "{option}: no kind is named {word}")
+      )
     }
   }
 
@@ -92,11 +143,11 @@ fn run_paste(
   request = Request {
     orientation: Orientation.of(options.steps),
     at: Point { x: options.at.x, y: options.at.y, z: options.at.z },
-    over: find_kinds(options.over, table),
+    over: find_kinds("--over", options.over, table),
   }
 
   building = files.open_grid(building_file)
-  mask = options.mask.map(file => files.open_mask(file, building))
+  mask = options.mask.map(file => files.open_mask(file, "building", building.extent))
   grids = Inputs { building, mask, map: files.open_grid(map_file) }
   var inputs: List<cli.File> = [building_file, map_file, table_file]
   if options.mask is some(file) { inputs.push(file) }
@@ -116,11 +167,30 @@ fn run_turn(file: cli.File, options: Turn, table: Directions, table_file: cli.Fi
   io.with_stdout(add => listed.write(table, add))
 }
 
+fn run_take(map_file: cli.File, options: Take, table: Directions, table_file: cli.File) {
+  skip = find_kinds("--skip", options.skip, table)
+  map = files.open_grid(map_file)
+  box = Region.between(
+    options.from.inside("--from", map.extent),
+    options.to.inside("--to", map.extent),
+  )
+  mask = options.mask.map(file => files.open_mask(file, "box", box.extent))
+  chosen = Selection.new(map, box, mask, skip, table)
+  var inputs: List<cli.File> = [map_file, table_file]
+  if options.mask is some(file) { inputs.push(file) }
+  listed = files.save(options.out, grid.file_size(box.extent), inputs, out => {
+    taking.write(chosen, out)
+  })
+
+  io.with_stdout(add => listed.write(table, add))
+}
+
 fn run(options: Options) {
   table = files.read_table(options.table)
   match options.command {
     :paste(building, map, paste) => run_paste(building, map, paste, table, options.table)
     :turn(building, turn) => run_turn(building, turn, table, options.table)
+    :copy(map, box) => run_take(map, box, table, options.table)
     :pack(text, pack) =>
       files.save_grid(pack.out, files.read_sketch(text, table), [text, options.table])
     :show(file) => {
