@@ -112,6 +112,23 @@ pub simd fn blend(mask: [u8], from: [u8], edit to: [u8]) {
   }
 }
 
+// Zeroes each byte whose byte in `mask` isn't 0.
+pub simd fn clear(mask: [u8], edit to: [u8]) {
+  require mask.size == to.size
+
+  claim every i in 0..to.size {
+    to[i] == if mask[i] != 0 { 0 } else { (old to)[i] }
+  }
+
+  for at in 0..to.size - 31 by 32 {
+    store(edit to, at, selected(load(mask, at), [0; 32], load(to, at)))
+  }
+
+  for at in to.size / 32 * 32..to.size {
+    to[at] = if mask[at] != 0 { 0 } else { to[at] }
+  }
+}
+
 inline fn selected(mask: [u8; 32], chosen: [u8; 32], other: [u8; 32]) -> [u8; 32] {
   var out = [u8(0); 32]
   for k in 0..32 {

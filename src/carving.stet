@@ -1,5 +1,5 @@
-// The second pass of `copy`. It writes the output a piece at a time. `staying` has a note for each
-// wanted block that isn't taken, in order.
+// The second pass of `copy` and `erase`. It writes the output a piece at a time. `staying` has a
+// note for each wanted block that isn't taken, in order.
 import ./blend
 import ./draft { Draft }
 import ./geometry { Extent, Point, Span }
@@ -7,10 +7,20 @@ import ./grid
 import ./listing { Note }
 import ./selection { Selection, Windows }
 
-pub type Carver { rows: RowReader, piece: List<u8> = [] }
+pub type Action = copy | erase
 
-pub fn Carver.new(chosen: Selection) -> Carver {
-  Carver { rows: RowReader { windows: chosen.windows() } }
+// The size of the grid that it writes.
+pub fn Action.extent(self, chosen: Selection) -> Extent {
+  match self {
+    :copy => chosen.box.extent
+    :erase => chosen.map.extent
+  }
+}
+
+pub type Carver { action: Action, rows: RowReader, piece: List<u8> = [] }
+
+pub fn Carver.new(chosen: Selection, action: Action) -> Carver {
+  Carver { action, rows: RowReader { windows: chosen.windows() } }
 }
 
 // Writes these bytes of the output, apart from any of its header.
@@ -22,7 +32,11 @@ pub fn Carver.write(edit self, chosen: Selection, staying: [Note], bytes: Span, 
     size = min(step - at % step, bytes.to - at)
     @piece.grow_to(size, 0)
     edit piece = @piece[..size]
-    copy_piece(chosen, staying, edit @rows, at, edit piece)
+    match @action {
+      :copy => copy_piece(chosen, staying, edit @rows, at, edit piece)
+      :erase => erase_piece(chosen, staying, edit @rows, at, edit piece)
+    }
+
     out.write(at, piece)
     at += size
   }
@@ -60,6 +74,30 @@ fn copy_piece(
     edit window = if strip.plane == 0 { rows.windows.kinds } else { rows.windows.states }
     edit bytes = window.read(grid.kind_offset(map, start) + strip.plane * map.area(), strip.size)
     blend.blend(rows.taken[..strip.size], bytes, edit piece[done..][..strip.size])
+    done += strip.size
+  }
+}
+
+// Makes the bytes of the new map's file from `at` on.
+fn erase_piece(
+  chosen: Selection,
+  staying: [Note],
+  edit rows: RowReader,
+  at: Size,
+  edit piece: [u8],
+) {
+  chosen.map.read(at, edit piece)
+  box = chosen.box
+  var done: Size = 0
+  while done < piece.size {
+    strip = Strip.at(chosen.map.extent, at + done, piece.size - done)
+    start = Point { ..strip.start, x: max(strip.start.x, box.at.x) }
+    size = min(strip.start.x + strip.size, box.at.x + box.extent.width) - start.x
+    if size > 0 and box.has(start) {
+      rows.find_taken(chosen, staying, start, size)
+      blend.clear(rows.taken[..size], edit piece[done + start.x - strip.start.x..][..size])
+    }
+
     done += strip.size
   }
 }

@@ -1,7 +1,8 @@
-// turner: turns and mirrors block-game buildings, and pastes them into maps.
+// turner: turns and mirrors block-game buildings, pastes them into maps, and takes them out.
 import cli
 import io
 import system
+import ./carving { Action }
 import ./directions { Directions }
 import ./files
 import ./geometry { Extent, Orientation, Point, Region, Step }
@@ -18,7 +19,7 @@ import ./draft
 claim never uses files except [files.read, draft.save, draft.Draft.overwrite]
 claim never uses draft.save except [files.save]
 
-// Turns and mirrors block-game buildings, and pastes them into maps.
+// Turns and mirrors block-game buildings, pastes them into maps, and takes them out.
 data Options {
   table: cli.File,  // how each kind of block records its direction
   command: Command,
@@ -28,6 +29,7 @@ type Command =
   | paste(building: cli.File, map: cli.File, Paste)  // turn a building and paste it into a map
   | turn(building: cli.File, Turn)                   // turn and mirror a building
   | copy(map: cli.File, Take)                        // copy a box of a map as a building
+  | erase(map: cli.File, Take)                       // make air of the blocks that copy takes
   | pack(text: cli.File, Pack)                       // make a grid file from its text form
   | show(grid: cli.File)                             // print a grid file as text
 
@@ -167,7 +169,13 @@ fn run_turn(file: cli.File, options: Turn, table: Directions, table_file: cli.Fi
   io.with_stdout(add => listed.write(table, add))
 }
 
-fn run_take(map_file: cli.File, options: Take, table: Directions, table_file: cli.File) {
+fn run_take(
+  action: Action,
+  map_file: cli.File,
+  options: Take,
+  table: Directions,
+  table_file: cli.File,
+) {
   skip = find_kinds("--skip", options.skip, table)
   map = files.open_grid(map_file)
   box = Region.between(
@@ -178,8 +186,8 @@ fn run_take(map_file: cli.File, options: Take, table: Directions, table_file: cl
   chosen = Selection.new(map, box, mask, skip, table)
   var inputs: List<cli.File> = [map_file, table_file]
   if options.mask is some(file) { inputs.push(file) }
-  listed = files.save(options.out, grid.file_size(box.extent), inputs, out => {
-    taking.write(chosen, out)
+  listed = files.save(options.out, grid.file_size(action.extent(chosen)), inputs, out => {
+    taking.write(chosen, action, out)
   })
 
   io.with_stdout(add => listed.write(table, add))
@@ -190,7 +198,8 @@ fn run(options: Options) {
   match options.command {
     :paste(building, map, paste) => run_paste(building, map, paste, table, options.table)
     :turn(building, turn) => run_turn(building, turn, table, options.table)
-    :copy(map, box) => run_take(map, box, table, options.table)
+    :copy(map, box) => run_take(:copy, map, box, table, options.table)
+    :erase(map, box) => run_take(:erase, map, box, table, options.table)
     :pack(text, pack) =>
       files.save_grid(pack.out, files.read_sketch(text, table), [text, options.table])
     :show(file) => {

@@ -282,6 +282,41 @@ test "copy takes a house, and lists what it leaves" with scenarios {
   })
 }
 
+test "erase makes air of the same house, and lists the same blocks" with scenarios {
+  with_tool(() => {
+    pack_land()
+    expect turner("erase land --from 6,1,2 --to 1,3,1 --skip grass -o bare")
+      == CommandResult { stdout: left_by_the_house }
+    expect shown("bare") == """
+      # y = 0
+      stone stone stone stone stone stone stone
+      stone stone stone stone stone stone stone
+      stone stone stone stone stone stone stone
+
+      # y = 1
+      grass grass grass grass grass grass grass
+      grass grass . . grass grass grass
+      grass grass grass grass grass grass grass
+
+      # y = 2
+      planks . . bed:10 . . .
+      planks . . bed:2 pillar:0 door:4 door:0
+      bed:3 bed:11 . stairs:9 . . bed:3
+
+      # y = 3
+      . . . . . . .
+      . . . . pillar:1 door:8 .
+      . . . . . . door:1
+
+      # y = 4
+      . . . . . . .
+      . planks . . pillar:2 . .
+      . . . . . . .
+
+      """
+  })
+}
+
 test "a mask never cuts an object out of a map" with scenarios {
   with_tool(() => {
     pack_land()
@@ -309,6 +344,9 @@ test "air and the kinds of --skip are neither taken nor listed" with scenarios {
     expect shown("new") == "# y = 0\n. stone . . 99:7\n"
     expect turner("{copy_all} --skip all") == CommandResult {}
     expect shown("new") == "# y = 0\n. . . . .\n"
+    expect turner("erase map --from 0,0,0 --to 4,0,0 --skip door --skip 53 -o new")
+      == CommandResult {}
+    expect shown("new") == "# y = 0\nair:5 . door:0 stairs:9 .\n"
   })
 }
 
@@ -317,7 +355,7 @@ test "a corner outside the map is refused, however far out it is" with scenarios
     pack_land()
     far = each("7,3,2", "6,5,2", "6,4,3", "-1,0,0", "0,4294967296,0", "0,0,-99999999999999999999")
     corners = each("--from 1,1,1 --to {far}", "--from {far} --to 1,1,1")
-    refusal = turner("copy land {corners} -o new")
+    refusal = turner("{each("copy", "erase")} land {corners} -o new")
     expect refusal.exit_code == 2 and refusal.stdout == ""
     expect refusal.stderr.contains("{far} is outside the map, which is 7 x 5 x 3")
     expect read_file_bytes("new") is none
@@ -327,7 +365,7 @@ test "a corner outside the map is refused, however far out it is" with scenarios
 test "a box's wrong options and masks are refused, and nothing is written" with scenarios {
   with_tool(() => {
     pack("map", "stone stone")
-    line = "copy map -o new --from 0,0,0"
+    line = "{each("copy", "erase")} map -o new --from 0,0,0"
     for options in ["--to 0,0", "--to 0,0,0,0", "--to 0,x,0", "--to 0,,0", "--skip stone"] {
       expect turner("{line} {options}").exit_code == 2
     }
@@ -456,6 +494,7 @@ fn each_input() -> (Text, Path) {
   for name in ["hut", "map", "mask"] { pack(name, "stone") }
   paste = "paste hut map --mask mask --over all --at 0,0,0"
   copy_box = "copy map --mask mask --from 0,0,0 --to 0,0,0"
+  erase_box = copy_box.replace("copy", "erase")
   case: (Str, Path) = each(
     (paste, "hut"),
     (paste, "map"),
@@ -464,6 +503,9 @@ fn each_input() -> (Text, Path) {
     (copy_box, "map"),
     (copy_box, "mask"),
     (copy_box, "table"),
+    (erase_box, "map"),
+    (erase_box, "mask"),
+    (erase_box, "table"),
     ("turn hut", "hut"),
     ("turn hut", "table"),
     ("pack hut.txt", "hut.txt"),

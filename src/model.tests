@@ -310,3 +310,12 @@ pub fn copied(site: Site) -> Grid {
 
   building
 }
+
+pub fn erased(site: Site) -> Grid {
+  var map = copy site.map
+  for point, reason in verdicts(site) {
+    if reason is none { map.put(point, grid.air) }
+  }
+
+  map
+}

@@ -1,32 +1,41 @@
 import io
+import random
 import system { Disk, FakeDisk, Fs }
 import unix { FileControl, FileInfo }
+import ./geometry { Orientation }
 import ./grid { Grid }
 import ./grid_file
 import ./listing { Entry }
 import ./model { Model }
+import ./pasting
+import ./placing { Inputs, Request }
 import ./samples
 import ./sites { Site, any_site }
 
 with Fs, Disk, FileInfo, FileControl = FakeDisk.new()
 
-fn save(chosen: Selection) -> Listing {
-  draft.save("new", grid.file_size(chosen.box.extent), out => write(chosen, out))
+fn save(chosen: Selection, action: Action) -> Listing {
+  draft.save("new", grid.file_size(action.extent(chosen)), out => write(chosen, action, out))
 }
 
-fn outcome(site: Site) -> (Grid, List<Entry>) {
-  listed = save(site.selection())
+fn outcome(site: Site, action: Action) -> (Grid, List<Entry>) {
+  listed = save(site.selection(), action)
   (grid_file.open("new").read_all(), samples.entries(listed))
 }
 
 test "a copy matches the plain version" (seed: u64) {
   site = any_site(seed)
-  expect outcome(site) == (model.copied(site), model.staying(site))
+  expect outcome(site, :copy) == (model.copied(site), model.staying(site))
+}
+
+test "an erased map matches the plain version" (seed: u64) {
+  site = any_site(seed)
+  expect outcome(site, :erase) == (model.erased(site), model.staying(site))
 }
 
 test "each wanted block is either copied or listed, and no other is" (seed: u64) {
   site = any_site(seed)
-  (building, entries) = outcome(site)
+  (building, entries) = outcome(site, :copy)
   listed = Set.of(entries.map(entry => entry.at))
   expect listed.size == entries.size
   for point in samples.points(site.map.extent) {
@@ -37,14 +46,52 @@ test "each wanted block is either copied or listed, and no other is" (seed: u64)
 }
 
 test "a copy never has a part of an object" (seed: u64) {
-  building = Model.of(outcome(any_site(seed)).0)
+  building = Model.of(outcome(any_site(seed), :copy).0)
   for point, _ in building.cells { expect building.is_whole(point) }
+}
+
+test "pasting a copy back where it was erased restores the map, and lists nothing" (seed: u64) {
+  site = any_site(seed)
+  inputs = Inputs {
+    building: samples.on_disk("building", outcome(site, :copy).0),
+    mask: none,
+    map: samples.on_disk("bare", outcome(site, :erase).0),
+  }
+
+  request = Request { orientation: Orientation {}, at: site.low }
+  listed = draft.save("again", inputs.map.size(), out => {
+    pasting.paste(inputs, out, request, samples.demo_table())
+  })
+
+  expect samples.entries(listed) == []
+  expect io.read("again") == io.read("map")
+}
+
+// The objects are those of the map as it was drawn, when the table still had all of their codes.
+test "an object is erased whole or left whole, whichever of its codes the table lacks" (seed: u64) {
+  var rng = random.new(seed), site = any_site(seed)
+  drawn = Model.of(site.map)
+  parts = samples.points(drawn.extent).filter(point => drawn.object(point).size > 1)
+  for point in parts {
+    // None of the demo's objects has a code past 11.
+    state = u8(12 + rng.below(4) + 16 * rng.below(16))
+    if rng.below(8) == 0 {
+      site.map.put(point, grid.Block { ..site.map.block(point), state })
+    }
+  }
+
+  after = outcome(site, :erase).0
+  for point in parts {
+    object = drawn.object(point)
+    stays = object.all(part => after.block(part) == site.map.block(part))
+    expect stays or object.all(part => after.block(part) == grid.air)
+  }
 }
 
 test "nothing is saved if the map or the mask changes meanwhile" {
   site = any_site(1)
   chosen = Site { ..site, mask: model.copied(site) }.selection()
   samples.change_each_way(each("map", "mask"))
-  expect save(chosen) fails io.Error { reason: :changed, .. }
+  expect save(chosen, each(Action.all)) fails io.Error { reason: :changed, .. }
   expect io.list_names(".") == ["map", "mask"]
 }
