@@ -1,6 +1,6 @@
 # Block Building Turner
 
-`turner` turns and mirrors a saved block-game building, rewrites which way each stair, door and rail faces, and pastes it into a map. It writes the new map, and lists the collisions and the blocks that have no mirrored form.
+`turner` turns and mirrors a saved block-game building, rewrites which way each stair, door and rail faces, and pastes it into a map. It writes the new map, and lists the collisions and the blocks that have no mirrored form. It also copies a building out of a map, or erases it.
 
 ## Try it
 
@@ -19,6 +19,18 @@ A boulder is in the way of the door, so both of its halves are left out. So is a
     partner 4,2,2 door:9
     no-mirror 2,1,3 spiral_tile:0
 
+To move and turn a house that stands in a map, copy it, erase it with the same options, and paste the copy into the erased map. This leaves the weeds and the boulder where they are:
+
+    turner copy tmp/village.grid --from 1,1,0 --to 5,3,4 \
+      --skip weeds --skip stone -o tmp/house.grid
+    turner erase tmp/village.grid --from 1,1,0 --to 5,3,4 \
+      --skip weeds --skip stone -o tmp/bare.grid
+    turner paste tmp/house.grid tmp/bare.grid -t half \
+      --at 2,1,0 --over weeds -o tmp/moved.grid
+    turner show tmp/moved.grid
+
+With no turn and `--at 1,1,0`, the box's lowest north-west cell, that paste would give the village back, byte for byte.
+
 ## Commands
 
 Each takes `--table FILE`. x grows to the east, y upward and z to the south.
@@ -27,11 +39,13 @@ Each takes `--table FILE`. x grows to the east, y upward and z to the south.
 |-|-|
 | `paste BUILDING MAP --at X,Y,Z -o OUT` | Turns the building, and pastes it with its lowest north-west cell at X,Y,Z |
 | `turn BUILDING -o OUT` | Only turns it. A code that can't be rewritten is kept, and listed |
+| `copy MAP --from X,Y,Z --to X,Y,Z -o OUT` | Writes the blocks that it takes from a box, as a building of the box's size. The rest is air |
+| `erase MAP --from X,Y,Z --to X,Y,Z -o OUT` | Writes the map with air in place of those blocks |
 | `pack TEXT -o OUT`, `show GRID` | Convert a grid from and to text |
 
 - `-t STEP` is `right` (clockwise from above), `left`, `half`, `mirror-x` (swaps east and west) or `mirror-z`. Repeat it for a chain.
 - `--over KIND` lets a paste overwrite that kind in the map. Repeat it, or give `all`. Otherwise only air is overwritten.
-- `--mask GRID` pastes just the cells where GRID isn't air, even if the building has air there. It's the size of the unturned building, and turns with it. With no mask, all but the building's air is pasted.
+- `--mask GRID` has a paste write just the cells where GRID isn't air, even if the building has air there. It's the size of the unturned building, and turns with it. With no mask, all but the building's air is pasted.
 
 **Close the game first** if it has the map open. A write through a memory mapping can go unnoticed, and the output would then mix the old map with the new.
 
@@ -39,7 +53,7 @@ Each takes `--table FILE`. x grows to the east, y upward and z to the south.
 
 A block of the map is *unknown* if the table gives its kind at least one join, but lacks its code. It may be a part of an object, so it's never overwritten or removed, even with `--over all`. Nor is any cell of a map's object that has a join pointing at an unknown block of its kind, however far off that join is. Merely touching one protects nothing, and a missing code of a kind with no joins, such as `stairs:9`, isn't protected.
 
-Each line of the list has a reason, a place in the output and a block. A paste leaves out every block that it lists.
+Each line of the list has a reason, a place and a block. For `paste` and `turn` the place is in the output. A paste leaves out every block that it lists.
 
 | Reason | Meaning |
 |-|-|
@@ -52,6 +66,23 @@ Each line of the list has a reason, a place in the output and a block. A paste l
 | `removed` | This was in the map. The building overwrote a part of its object, so all of it went |
 
 The exit code is 0 if the output was written, whatever was listed. It's 1 for a bad table or grid, 2 for a bad command line, and 3 if something couldn't be read or written. OUT is replaced in one step, and can't be one of the inputs.
+
+### Taking a building out of a map
+
+Given the same options, `copy` and `erase` take the same blocks and print the same list.
+
+- `--from` and `--to` are any two opposite corners of the box, and both are in it. If one is outside the map, the exit code is 2.
+- `--skip KIND` passes over that kind. Repeat it, or give `all`.
+- `--mask GRID` passes over the cells where GRID is air. It has the box's size.
+
+Every other block in the box is *wanted*, except air. A wanted block is taken, or else it stays and is listed with the first of these reasons that applies. Objects are as they stand in the map, before any mask. The lines give places in the map, and go strictly by layer, row and column.
+
+| Reason | Meaning |
+|-|-|
+| `unknown-code` | The table describes this kind's codes, but not this one. That includes a kind with no joins, as in `stairs:9` |
+| `edge` | Its object has a cell outside the box |
+| `broken` | Its object has a join that nothing answers. One that points at an unknown block, or past the end of the map, isn't answered |
+| `partner` | The mask passes over another cell of its object |
 
 ## The direction table
 

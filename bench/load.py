@@ -1,8 +1,8 @@
-"""Times a modder's run of pastes into a map of 2048 x 256 x 2048 cells.
+"""Times a modder's run of pastes, copies and erases on a map of 2048 x 256 x 2048 cells.
 
 Usage: python3 bench/load.py FOLDER PROGRAM...
 
-The inputs are made in FOLDER the first time, and with the outputs they need about 7 GB. Given
+The inputs are made in FOLDER the first time, and with the outputs they need about 8 GB. Given
 several programs, it also checks that they save the same grids and print the same lists.
 """
 import hashlib
@@ -25,6 +25,10 @@ COMMANDS = {
     "masked": "paste town map -t left --mask mask --at 700,60,300 --over all",
     "house": "paste house map -t right --at 100,68,100 --over weeds",
     "turn": "turn town -t right -t mirror-z",
+    "copy house": "copy settled --from 500,72,600 --to 524,87,629",
+    "erase house": "erase settled --from 500,72,600 --to 524,87,629",
+    "copy town": "copy settled --from 500,73,604 --to 1499,200,1503 --mask mask",
+    "erase town": "erase settled --from 500,73,604 --to 1499,200,1503 --mask mask",
 }
 
 
@@ -141,6 +145,9 @@ os.makedirs(sys.argv[1], exist_ok=True)
 os.chdir(sys.argv[1])
 if not os.path.exists("mask"):
     write_inputs()
+if not os.path.exists("settled"):
+    run(programs[0], "paste town map --at 500,72,600")
+    os.rename("out", "settled")
 
 for name, command in COMMANDS.items():
     answers = set()
@@ -149,7 +156,7 @@ for name, command in COMMANDS.items():
         seconds, cpu, megabytes = map(statistics.median, zip(*rounds))
         with open("listed", "rb") as listed:
             lines = sum(1 for _ in listed)
-        print(f"{name:7} {seconds:6.3f} s {cpu:6.3f} s of CPU {megabytes:6.0f} MB {lines:8} listed",
+        print(f"{name:11} {seconds:6.3f} s {cpu:6.3f} s of CPU {megabytes:6.0f} MB {lines:8} listed",
               os.path.basename(program), flush=True)
         if len(programs) > 1:
             answers.add((digest("out"), digest("listed")))

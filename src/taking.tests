@@ -1,8 +1,9 @@
 import io
 import random
+import sim
 import system { Disk, FakeDisk, Fs }
 import unix { FileControl, FileInfo }
-import ./geometry { Orientation }
+import ./geometry { Extent, Orientation, Point, Region }
 import ./grid { Grid }
 import ./grid_file
 import ./listing { Entry }
@@ -11,6 +12,8 @@ import ./pasting
 import ./placing { Inputs, Request }
 import ./samples
 import ./sites { Site, any_site }
+import ./sizes { Sizes }
+import ./directions
 
 with Fs, Disk, FileInfo, FileControl = FakeDisk.new()
 
@@ -94,4 +97,37 @@ test "nothing is saved if the map or the mask changes meanwhile" {
   samples.change_each_way(each("map", "mask"))
   expect save(chosen, each(Action.all)) fails io.Error { reason: :changed, .. }
   expect io.list_names(".") == ["map", "mask"]
+}
+
+// The box has one door and half of another, in so few calls that a fault can be tried at each.
+test "whichever call fails, several cores take the right blocks or leave the old file" {
+  set_time_limit(120s)
+  tall = Extent { width: 1, height: 4, depth: 1 }
+  box = Region { at: Point { x: 0, y: 0, z: 0 }, extent: Extent { ..tall, height: 3 } }
+  chosen = Selection.new(
+    samples.on_disk("map", Grid.new(tall, [64, 0, 64, 8, 64, 16, 64, 24])),
+    box,
+    samples.on_disk("mask", Grid.new(box.extent, [1, 0, 1, 0, 1, 0])),
+    Set(),
+    directions.parse("kind 64 door\n0 joins:up\n8 joins:down"),
+    Sizes { page_cells: 2, job_bytes: 20 },
+  )
+
+  action = each(Action.all)
+  expected = match action {
+    :copy => Grid.new(box.extent, [64, 0, 64, 8, 0, 0])
+    :erase => Grid.new(tall, [0, 0, 0, 0, 64, 16, 64, 24])
+  }
+
+  io.save("new", "old")
+
+  // A simulation has only so many runs, so each kind of fault gets its own.
+  kind: sim.FaultKind =
+    each(:error, :cut_short, :slow, :outage, :lost_request, :lost_reply, :late_request)
+  listed = simulate(only: [kind], () => some(save(chosen, action)) catch _ { none })
+
+  Disk.restart(0)  // This loses all that wasn't synced.
+  if listed is none and io.read("new") == "old".bytes { return }
+  expect grid_file.open("new").read_all() == expected
+  if listed is some(all) { expect samples.entries(all).map(entry => entry.at.y) == [2] }
 }

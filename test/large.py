@@ -118,3 +118,40 @@ write("map", encode(SIDE, SIDE, planes[:-1] + [air[:-1] + b"\1"]))
 listed, one_unknown = paste_half_a_door()
 assert listed == "collision 5,0,5 door:0 reef:0\n", listed
 assert all_known < one_unknown / 4, f"it took {all_known} s of CPU, against {one_unknown} s"
+
+# A box of 36 million cells is taken out of a map of random blocks, in which doors stand two by two
+# layers. Its bottom and its top each cut through a layer of them.
+LOW, HIGH, TOP = (3, 1, 5), (WIDTH - 2, 138, DEPTH - 8), 140
+write("table", b"kind 64 door\n0 joins:up\n8 joins:down")
+doors = range(0, WIDTH * DEPTH, 101)
+no_door_or_air = bytes(1 if kind in (0, 64) else kind for kind in range(256))
+planes = []
+for y in range(TOP):
+    kinds = bytearray(rng.randbytes(WIDTH * DEPTH).translate(no_door_or_air))
+    states = bytearray(rng.randbytes(WIDTH * DEPTH))
+    kinds[::101], states[::101] = bytes([64]) * len(doors), bytes([8 * (y % 2)]) * len(doors)
+    planes += [kinds, states]
+write("map", encode(WIDTH, DEPTH, planes))
+
+xs, ys, zs = (range(low, high + 1) for low, high in zip(LOW, HIGH))
+rows = [slice(z * WIDTH + xs.start, z * WIDTH + xs.stop) for z in zs]
+copied, erased = [], [plane[:] for plane in planes]
+for at in range(2 * ys.start, 2 * ys.stop):
+    taken = planes[at][:]
+    for row in rows:
+        erased[at][row] = bytes(len(xs))
+    if at // 2 in (ys[0], ys[-1]):
+        erased[at][::101], taken[::101] = taken[::101], bytes(len(doors))
+    copied.append(b"".join(taken[row] for row in rows))
+cut = "".join(
+    f"edge {cell % WIDTH},{y},{cell // WIDTH} door:{8 * (y % 2)}\n"
+    for y in (ys[0], ys[-1]) for cell in doors if cell % WIDTH in xs and cell // WIDTH in zs
+)
+
+low, high = (",".join(map(str, corner)) for corner in (LOW, HIGH))
+assert turner("copy", "map", "--from", low, "--to", high, "-o", "town") == cut
+assert turner("erase", "map", "--from", high, "--to", low, "-o", "bare") == cut
+assert read("town") == encode(len(xs), len(zs), copied), "the copy differs from the plain one"
+assert read("bare") == encode(WIDTH, DEPTH, erased), "the erased map differs from the plain one"
+assert turner("paste", "town", "bare", "--at", low, "-o", "pasted") == ""
+assert read("pasted") == read("map"), "pasting the copy back didn't restore the map"

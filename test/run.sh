@@ -1,5 +1,5 @@
 #!/bin/sh
-# Runs README.md's example and some odd inputs on the built program, $PROGRAM, in an empty folder.
+# Runs README.md's examples and some odd inputs on the built program, $PROGRAM, in an empty folder.
 set -eu
 
 demo=$(dirname "$0")/../demo
@@ -25,6 +25,27 @@ weeds planks planks planks planks . .
 . planks . . stone rail:7 .
 . planks . . planks rail:0 weeds
 . planks planks planks planks rail:0 .
+
+END
+
+# The cottage is taken out again, and put back a little to the east, facing the other way.
+box="--from 1,1,0 --to 5,3,4 --skip weeds --skip stone"
+{
+  turner copy village.grid $box -o house.grid
+  turner erase village.grid $box -o bare.grid
+  turner paste house.grid bare.grid -t half --at 2,1,0 --over weeds -o moved.grid
+} > listed
+test ! -s listed
+
+turner show moved.grid > shown
+sed -n '/y = 1/,/^$/p' shown > ground_floor
+diff - ground_floor <<END
+# y = 1
+weeds . rail:0 planks planks planks planks
+. . rail:0 planks . . planks
+. . rail:9 . stone . planks
+. . sign:4 planks bed:3 bed:11 planks
+. . . planks planks planks planks
 
 END
 
