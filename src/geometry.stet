@@ -83,6 +83,13 @@ pub data Region { at: Point, extent: Extent }
 
 // Both corners are in it, and on each axis either may be the lower one.
 pub fn Region.between(a: Point, b: Point) -> Region {
+  claim every point: Point {
+    result.has(point)
+      == ((a.x <= point.x <= b.x or b.x <= point.x <= a.x)
+        and (a.y <= point.y <= b.y or b.y <= point.y <= a.y)
+        and (a.z <= point.z <= b.z or b.z <= point.z <= a.z))
+  }
+
   Region {
     at: Point { x: min(a.x, b.x), y: min(a.y, b.y), z: min(a.z, b.z) },
     extent: Extent {
@@ -94,9 +101,9 @@ pub fn Region.between(a: Point, b: Point) -> Region {
 }
 
 pub fn Region.has(self, point: Point) -> Bool {
-  @at.x <= point.x < @at.x + @extent.width
-    and @at.y <= point.y < @at.y + @extent.height
-    and @at.z <= point.z < @at.z + @extent.depth
+  @at.x <= point.x <= @at.x + (@extent.width - 1)
+    and @at.y <= point.y <= @at.y + (@extent.height - 1)
+    and @at.z <= point.z <= @at.z + (@extent.depth - 1)
 }
 
 pub fn Region.is_in(self, grid: Extent) -> Bool {
@@ -105,9 +112,22 @@ pub fn Region.is_in(self, grid: Extent) -> Bool {
     and 0 <= @at.z <= grid.depth - @extent.depth
 }
 
+// It's in the grid, and has all of `inner` and each of the grid's cells that touches that.
+pub spec fn Region.surrounds(self, inner: Region, grid: Extent) -> Bool {
+  @is_in(grid)
+    and @at.x <= max(inner.at.x - 1, 0)
+    and @at.y <= max(inner.at.y - 1, 0)
+    and @at.z <= max(inner.at.z - 1, 0)
+    and @at.x + @extent.width >= min(inner.at.x + inner.extent.width + 1, grid.width)
+    and @at.y + @extent.height >= min(inner.at.y + inner.extent.height + 1, grid.height)
+    and @at.z + @extent.depth >= min(inner.at.z + inner.extent.depth + 1, grid.depth)
+}
+
 // Adds a cell on each side, except where the grid ends.
 pub fn Region.with_margin(self, grid: Extent) -> Region {
   require @is_in(grid)
+
+  claim result.surrounds(self, grid)
 
   Region.between(
     Point { x: max(@at.x - 1, 0), y: max(@at.y - 1, 0), z: max(@at.z - 1, 0) },

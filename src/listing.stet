@@ -27,6 +27,16 @@ pub spec fn explain(notes: [Note], cell: Int) -> Bool {
   any note in notes { note.cell == cell and note.reason is not :removed }
 }
 
+pub spec fn mention(notes: [Note], cell: Int) -> Bool {
+  any note in notes { note.cell == cell }
+}
+
+pub spec fn are_in_order(notes: [Note]) -> Bool {
+  every j in 0..notes.size {
+    every i in 0..j { notes[i].cell <= notes[j].cell }
+  }
+}
+
 // `notes` is in order, in lists of any size. `at` is where the building is in the map.
 pub data Listing {
   notes: List<List<Note>>,
