@@ -1,6 +1,5 @@
 import system { Disk, FakeDisk, Fs }
 import unix { FileControl, FileInfo }
-import ./geometry { Point }
 import ./listing { Entry }
 import ./model
 import ./samples { demo_table }
