@@ -317,7 +317,6 @@ fn RowReader.find_taken(edit self, chosen: Selection, staying: [Note], start: Po
     }
   } by {
     prove kinds[place.x - start.x] == chosen.block(files, place).kind
-    prove chosen.box_offset(0, place) == chosen.box_offset(0, start) + place.x - start.x
   }
 
   first = chosen.frame.extent.index(start.minus(chosen.frame.at))

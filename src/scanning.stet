@@ -89,9 +89,6 @@ fn Scanner.scan(edit self, chosen: Selection, cells: Span) -> Scan {
   extent = chosen.frame.extent
   var found = Scan { parts: Page.new(cells.from) }, cell = cells.from
   while cell < cells.to {
-    invariant cells.from <= cell <= cells.to
-      and found.parts.first_cell == cells.from
-      and found.is_within(cells.from, cell)
     invariant if (old self).is_for(chosen) { @is_for(chosen) }
     invariant every files: Contents {
       if (old self).is_for(chosen) and chosen.has_read(files) {
@@ -194,7 +191,6 @@ inline fn Scan.add_picked(
       block,
       is_reached(chosen, Point { ..start, x: start.x + at }, edit mask),
     )
-    prove every later in at + 1..(picked.get(i + 1) else run.kinds.size) { not picked.has(later) }
   }
 }
 

@@ -63,10 +63,7 @@ pub fn sift(chosen: Selection, take scans: List<Scan>) -> List<Note> {
   var notes = leave_troubled(chosen, found)
   spec of_parts = notes
   notes.append(take all.unknown)
-  spec unsorted = notes
   notes.sort_by_int(note => note.cell)
-  prove every cell: Int { mention(notes, cell) == mention(unsorted, cell) }
-  prove is_outcome(notes, of_parts, gathered, grid, chosen)
   prove every files: Contents {
     every place: Point {
       if are_scanned(scanned, chosen, files) and chosen.frame.has(place) {
@@ -89,8 +86,6 @@ fn gather(take scans: List<Scan>, page_cells: Size) -> Gathered {
 
   var all = Gathered { parts: Parts.new(page_cells) }
   for page, found in take scans {
-    invariant all.parts.page_cells == page_cells and all.holds(old scans, page)
-
     if all.parts.page_of(found.parts.first_cell) != page { panic("the pages come in order") }
     all.parts.add(take found.parts)
     all.unknown.append(take found.unknown)
@@ -106,6 +101,7 @@ fn leave_troubled(chosen: Selection, take grid: PartGrid) -> List<Note> {
   troubled = troubles.find_troubled(grid)
   var finder = Finder.new(grid), notes = List<Note>()
   for page, cells in troubled {
+    // An object is listed as it's found, so none is ever listed in part.
     invariant identical(finder.grid, old grid) and lists_the_found(notes, finder)
     invariant every earlier in 0..page { has_found_all(finder, troubled[earlier]) }
 

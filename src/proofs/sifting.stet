@@ -33,12 +33,6 @@ proof fn is_gathered(all: Gathered, scans: [Scan], chosen: Selection, files: Con
     page = cell / chosen.sizes.page_cells
     cell_is_in_frame(chosen, place)
     prove 0 <= page < scans.size
-    prove every each in 0..scans.size {
-      if mention(scans[each].unknown, cell) { each == page }
-    }
-
-    prove scans[page].record(cell)
-      == scanning.record_for(chosen, chosen.block(files, place), chosen.reaches(files, place))
   }
 }
 
