@@ -131,11 +131,23 @@ Memory is about a layer of the building for each core, 4 bytes for each cell tha
 
 The map's objects under cells that are left out are followed too, to tell a `collision` from a `partner` or `broken`. If that takes long, the map is read once more, and the search is dropped if it has no unknown block. A paste that meets an object which joins an unknown block makes its first pass twice.
 
+`copy` and `erase` go over the box twice too. To decide what stays, they read only the box and the cells that touch it, however far an object reaches. These times are on that map with the town in it, and are from a quicker disk, so the first is there to compare with.
+
+| Command | Time | Memory |
+|-|-|-|
+| Paste a house | 0.25 s | 4 MB |
+| Erase a house | 0.23 s | 4 MB |
+| Copy a house | 0.005 s | 3 MB |
+| Erase the town through a mask, and list 46,000 blocks | 0.24 s | 14 MB |
+| Copy the same | 0.13 s | 14 MB |
+
+They hold no layers, but take as much as a paste does for the parts of objects and for the list. So a town-sized box of nothing but doors takes about 520 MB.
+
 ## What's proved and what's tested
 
 The proofs cover every input, for runs that don't panic and whose input files don't change meanwhile. Their longer lemmas are in src/proofs/.
 
-**They all stop at one place.** Each stage below is proved by itself, and what one gives is what the next one needs. But `paste` and `turn` share the stages' jobs among cores, and it's only tested that they run every job, in the right phase and with the right arguments, and pass the results on. The command line, the text form of a grid and the header that's written are only tested too.
+**They all stop at one place.** Each stage below is proved by itself, and what one gives is what the next one needs. But `paste`, `turn`, `copy` and `erase` share the stages' jobs among cores, and it's only tested that they run every job, in the right phase and with the right arguments, and pass the results on. The command line, the text form of a grid and the header that's written are only tested too.
 
 Proved of a turn:
 - The formulas for where a cell goes and which way a heading points give, for any chain, what its steps would give one at a time. By them no two cells land on one place, none leaves the grid, and a block faces the same neighbor as before.
@@ -157,6 +169,13 @@ Proved of a paste:
 - The search for an object, in the building or the map, ends, and finds all of its parts and no others. The parts are stored and searched in order. That the right parts of the map are read, and that the objects which a paste overwrites are the ones that it removes, are only tested.
 - The stretches that the cores copy cover each byte of the map once, and each gives all of its bytes to the draft. A stretch under the building that has a removed block is then copied again, with its zeros.
 
+Proved of `copy` and `erase`:
+- The box has just the cells between its corners. A block is wanted if it's in the box, isn't air or of a skipped kind, and the mask isn't air there.
+- **No object is split.** Each join of a block that's taken is answered by a neighbor that's taken too. A block with an unknown code is never taken.
+- **Both take just the wanted blocks that have no entry in the list.** In each piece that's written, `copy` has both bytes of those blocks in their places and zeros elsewhere, and `erase` has zeros for those blocks and the map's own bytes elsewhere. A job writes each of its bytes once.
+- Of the cells in and around the box, only a wanted block has an entry, and only if its code is unknown or it's a part of an object. The entries go by layer, row and column.
+- That a whole, wanted object is taken is only tested. So are each entry's reason and block, that no block has two, the printing of the list, and that pasting the copy back restores the map.
+
 Proved of a save:
 - Only zeros are skipped as holes, and the rest is written in its place. A stretch never passes a byte twice to the write that skips them.
 - Files are written only by the one save, and it first asks the system whether the output is one of the inputs that it's told of. That it's told of all of them, that links are seen through, and that it removes no input as a stray draft, are only tested.
@@ -170,7 +189,8 @@ Checked on every run, before anything is saved:
 - Indexes and sums that aren't proved safe are in range.
 
 How the rest is tested:
-- Whole turns and pastes are compared with a plain cell-by-cell version on generated grids, with the work cut into pieces of many sizes, and with Python on 34 million cells.
+- Whole turns, pastes, copies and erases are compared with a plain cell-by-cell version on generated grids, with the work cut into pieces of many sizes, and with Python on about 35 million cells.
+- On such grids, a copy is pasted back where it was erased, and has to restore the map and list nothing.
 - Random parts of a map's objects are given codes that the table lacks, and each object has to stay whole or go whole.
 - A kill, a power cut or a failing disk leaves the old output or the new one, and a later save removes the drafts of killed ones.
-- A small paste on several cores is simulated with every one of its single faults. Two larger ones get a sample of their faults in the gate. [slow/faults.sh](slow/faults.sh) tries all of them.
+- A small paste, copy and erase on several cores are each simulated with every one of their single faults. Two larger pastes get a sample of their faults in the gate. [slow/faults.sh](slow/faults.sh) tries all of them.

@@ -25,6 +25,7 @@ COMMANDS = {
     "masked": "paste town map -t left --mask mask --at 700,60,300 --over all",
     "house": "paste house map -t right --at 100,68,100 --over weeds",
     "turn": "turn town -t right -t mirror-z",
+    "paste house": "paste house settled -t right --at 100,68,100 --over weeds",
     "copy house": "copy settled --from 500,72,600 --to 524,87,629",
     "erase house": "erase settled --from 500,72,600 --to 524,87,629",
     "copy town": "copy settled --from 500,73,604 --to 1499,200,1503 --mask mask",
