@@ -1,7 +1,8 @@
 # Notes
 
 ## Open questions
-None.
+- **Is it right to refuse a stand-in that's a part of an object, such as `door:0`?** The ticket doesn't list it among the blocks that can't be used, but it would put half a door in the map, against rule 3. So it's refused like them.
+- **Which line does a block get if its stand-in can't go in,** because the cell is outside the map, or the map's block may not be overwritten (rule 4)? It keeps its `no-mirror` line, which comes before `outside` and `collision`. So the list doesn't say what was in the way.
 
 ## Rules that must always hold
 1. Four quarter turns give me my building back, byte for byte.
@@ -14,13 +15,18 @@ None.
 8. If I copy and erase with the same options, and paste the copy back at the box's lowest north-west cell, the paste lists nothing and I have my map again, byte for byte.
 9. Neither `copy` nor `erase` splits an object: it's taken whole or left whole.
 10. Every wanted block of a box is either taken or listed, and `erase` changes nothing that `copy` doesn't take.
+11. A stand-in is in the new map at the place of each `replaced` line, and is put nowhere else.
+12. Without `--stand-in`, a paste has the answers and the speed that it had before there was such an option.
 
 ## Other rules
 - Up stays up: no step lays a building on its side or turns it over.
 - The file formats are our own. No game's files are read or written.
 - A chain counts by where it ends. After two mirrors, nothing is listed as having no mirrored form.
-- A block has one reason in a paste's list, the first that applies of `no-mirror` or `unknown-code`, `outside`, `collision`, `broken` and `partner`.
+- A block has one reason in a paste's list, the first that applies of `replaced`, `no-mirror` or `unknown-code`, `outside`, `collision`, `broken` and `partner`.
 - A paste's list goes by layer, row and column, except that an object's cells are kept together, and what's outside the map comes last.
+- Stand-ins go in cell by cell. Each cell of an object that has no mirrored form gets one where it can, even if the object is broken, or its other cells collide, are outside or are masked out. A cell that does have a mirrored form gets none, and is left out as it would be without the option.
+- A stand-in overwrites what any other block may, and a map's object that it overwrites is removed whole. Those `removed` lines follow the `replaced` line, or the last line of its object.
+- A stand-in may be a number that the table lacks, or a block that has no mirrored form itself. Air is refused whatever its state.
 - A block collides even if the map has the same block there, and so does air that a mask pastes.
 - A cell that the mask leaves out isn't listed, though the rest of its object is, as `partner`.
 - `removed` lists every cell of the map's object, including those that the building then fills.
