@@ -21,7 +21,7 @@ pub Mistake is Shown {
   }
 }
 
-fn parse_cell(word: Str, table: Directions) -> Block? {
+pub fn parse_cell(word: Str, table: Directions) -> Block? {
   if word == "." { return air }
   (name, digits) = word.cut(':')
   state = if digits is some(given) { try u8.of(try given.parse_digits(10)) } else { 0 }
