@@ -7,6 +7,7 @@ import ./traits { Flaw }
 
 pub type Reason =
   | flawed(Flaw)
+  | replaced(Block)  // This has no mirrored form, and the stand-in is in its place.
   | collision(Block)  // The map's block may not be overwritten.
   | outside  // The map ends before this cell.
   | edge  // This object has a cell outside the box.
@@ -67,6 +68,7 @@ fn Entry.add_line(self, names: Names, edit text: Text) {
   word: Str = match @reason {
     :flawed(:no_mirror) => "no-mirror"
     :flawed(:unknown_code) => "unknown-code"
+    :replaced(_) => "replaced"
     :collision(_) => "collision"
     :outside => "outside"
     :edge => "edge"
@@ -77,9 +79,9 @@ fn Entry.add_line(self, names: Names, edit text: Text) {
 
   text.add("{word} {@at.x},{@at.y},{@at.z} ")
   names.add(@block, edit text)
-  if @reason is :collision(in_the_way) {
+  if @reason is :collision(other) | :replaced(other) {
     text.push(' ')
-    names.add(in_the_way, edit text)
+    names.add(other, edit text)
   }
 
   text.push('\n')

@@ -31,6 +31,11 @@ pub fn MapObjects.new(paste: Paste, pages: [Size]) -> MapObjects {
   }
 }
 
+pub fn MapObjects.has_read(self, at: Point) -> Bool {
+  parts = @finder.grid.parts
+  parts.has_page(parts.page_of(@finder.grid.extent.index(at)))
+}
+
 // If the map's block at `at` is a part of an object that's still there, lists all of it as removed,
 // unless it's protected.
 pub fn MapObjects.remove(edit self, paste: Paste, at: Point, edit notes: List<Note>) {

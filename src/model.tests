@@ -135,10 +135,17 @@ pub fn Model.grid(self) -> Grid {
 }
 
 fn obstacle(cell: Cell, target: Point, map: Model, over: Set<u8>) -> Reason? {
-  if cell.flaw() is some(flaw) { return :flawed(flaw) }
+  if cell.flaw() is some(flaw) { :flawed(flaw) } else { blockage(target, map, over) }
+}
+
+fn blockage(target: Point, map: Model, over: Set<u8>) -> Reason? {
   there = map.cells.get(target) else return :outside
   is_allowed = there.block.kind == 0 or over.has(there.block.kind)
   if is_allowed and not map.is_protected(target) { none } else { :collision(there.block) }
+}
+
+fn is_replaceable(cell: Cell, target: Point, map: Model, over: Set<u8>) -> Bool {
+  cell.flaw() == :no_mirror and blockage(target, map, over) is none
 }
 
 fn shifted(point: Point, by: Point) -> Point {
@@ -209,14 +216,24 @@ fn Model.is_protected(self, point: Point) -> Bool {
     )
 }
 
-pub fn Model.pasted(self, mask: Model, map: Grid, at: Point, over: Set<u8>) -> (Grid, List<Entry>) {
+pub fn Model.pasted(
+  self,
+  mask: Model,
+  map: Grid,
+  at: Point,
+  over: Set<u8>,
+  stand_in: Block?,
+) -> (Grid, List<Entry>) {
   before = Model.of(map)
   var written = Map<Point, Block>(), entries = List<Entry>()
   for point, cell in @cells {
     if mask.cells[point].block.kind == 0 { continue }
     target = shifted(point, at)
     block = cell.written()
-    if obstacle(cell, target, before, over) is some(reason) {
+    if stand_in is some(other) and is_replaceable(cell, target, before, over) {
+      entries.push(Entry { reason: :replaced(other), at: target, block })
+      written[target] = other
+    } else if obstacle(cell, target, before, over) is some(reason) {
       entries.push(Entry { reason, at: target, block })
     } else if not @is_whole(point) {
       entries.push(Entry { reason: :broken, at: target, block })
@@ -257,9 +274,9 @@ fn Model.in_order(
   var places = Set<(Bool, Point)>()
   for start in wanted.sorted_by(point => not map.cells.has(shifted(point, at))) {
     if places.has((false, shifted(start, at))) { continue }
-    for point in @object(start) {
-      target = shifted(point, at)
-      places.add((false, target))
+    targets = @object(start).map(point => shifted(point, at))
+    places.extend(targets.map(target => (false, target)))
+    for target in targets {
       if written.has(target) { places.extend(map.object(target).map(part => (true, part))) }
     }
   }

@@ -5,11 +5,12 @@ import system { Disk, FakeDisk, Fs }
 import tasks
 import unix { FileControl, FileInfo }
 import ./geometry { Extent, Orientation, Point, Step }
-import ./grid { Grid }
+import ./grid { Block, Grid }
 import ./grid_file
 import ./listing { Entry }
 import ./model { Model }
 import ./samples { demo_table, village }
+import ./stand_in { StandIn }
 
 with Fs, Disk, FileInfo, FileControl = FakeDisk.new()
 
@@ -20,6 +21,7 @@ data Scene {
   steps: List<Step>,
   at: Point,
   over: Set<u8>,
+  stand_in: Block? = none,
   sizes: Sizes = Sizes {},
 }
 
@@ -56,7 +58,8 @@ fn Scene.inputs(self) -> Inputs {
 }
 
 fn Scene.save(self, inputs: Inputs) -> Listing {
-  request = Request { orientation: Orientation.of(@steps), at: @at, over: @over }
+  chosen = @stand_in.map(block => StandIn.new(block, demo_table()) catch _ { panic("it's usable") })
+  request = Request { orientation: Orientation.of(@steps), at: @at, over: @over, stand_in: chosen }
   draft.save("new", inputs.map.size(), out => paste(inputs, out, request, demo_table(), @sizes))
 }
 
@@ -68,12 +71,62 @@ fn Scene.pasted(self) -> (Grid, List<Entry>) {
 fn Scene.expect_plain_result(self) {
   (map, entries) = @pasted()
   mask = Model.of(@mask else @building).turned(@steps)
-  (plain_map, plain_entries) = Model.of(@building).turned(@steps).pasted(mask, @map, @at, @over)
+  (plain_map, plain_entries) =
+    Model.of(@building).turned(@steps).pasted(mask, @map, @at, @over, @stand_in)
   expect map == plain_map
   expect entries == plain_entries
 }
 
 test "a paste matches the plain version" (seed: u64) { scene(seed).expect_plain_result() }
+
+// No scene has a block of its kind.
+const marker = Block { kind: 99, state: 0xa7 }
+
+// The chain ends mirrored, and the building is strewn with spiral tiles and desks.
+fn mirrored_scene(seed: u64) -> Scene {
+  var rng = random.new(seed), busy = scene(seed)
+  if busy.steps.count(step => step is :mirror_x | :mirror_z) % 2 == 0 { busy.steps.push(:mirror_z) }
+  for point in samples.points(busy.building.extent) {
+    east = Point { ..point, x: point.x + 1 }
+    match rng.below(16) {
+      0 => busy.building.put(point, Block {
+        kind: 235,
+        state: u8(rng.below(4) + 16 * rng.below(16)),
+      })
+      1 if busy.building.extent.has(east) => {
+        busy.building.put(point, Block { kind: 200, state: 0 })
+        busy.building.put(east, Block { kind: 200, state: 4 })
+      }
+      else => {}
+    }
+  }
+
+  Scene { ..busy, stand_in: marker }
+}
+
+test "a paste with a stand-in matches the plain version" (seed: u64) {
+  // The stairs would face another way if they were turned, and the tile has no mirrored form.
+  block = [marker, Block { kind: 53, state: 18 }, Block { kind: 235, state: 1 }][Int(seed % 3)]
+  Scene { ..each(scene(seed), mirrored_scene(seed)), stand_in: block }.expect_plain_result()
+}
+
+test "a stand-in is at the place of each replaced block, and nowhere else" (seed: u64) {
+  (map, entries) = mirrored_scene(seed).pasted()
+  listed = entries.filter(entry => entry.reason is :replaced(_)).map(entry => entry.at)
+  found = samples.points(map.extent).filter(point => map.block(point) == marker)
+  expect found.size == listed.size and Set.of(found) == Set.of(listed)
+}
+
+test "a stand-in changes only no-mirror lines, and what's removed" (seed: u64) {
+  busy = mirrored_scene(seed)
+  lines = busy.pasted().1.filter(entry => entry.reason is not :removed)
+  expect Scene { ..busy, stand_in: none }.pasted().1.filter(entry => entry.reason is not :removed)
+    == lines.map(entry => if entry.reason is :replaced(_) {
+      Entry { ..entry, reason: :flawed(:no_mirror) }
+    } else {
+      entry
+    })
+}
 
 test "a building that misses the map changes nothing" {
   far = each(-2_147_483_648, -100, 100, 2_147_483_647)
@@ -88,7 +141,7 @@ test "a building that misses the map changes nothing" {
 }
 
 test "a block that may not be overwritten is still there" (seed: u64) {
-  before = scene(seed)
+  before = each(scene(seed), mirrored_scene(seed))
   after = before.pasted().0
   for point in samples.points(after.extent) {
     block = before.map.block(point)
@@ -109,13 +162,13 @@ test "each block is either in the new map or in the list" (seed: u64) {
 }
 
 test "an empty map never gets a part of an object" (seed: u64) {
-  busy = scene(seed)
+  busy = each(scene(seed), mirrored_scene(seed))
   after = Model.of(Scene { ..busy, map: samples.empty(busy.map.extent) }.pasted().0)
   for point, _ in after.cells { expect after.is_whole(point) }
 }
 
 test "any part of an object in the new map was a stray part in the old one" (seed: u64) {
-  busy = scene(seed)
+  busy = each(scene(seed), mirrored_scene(seed))
   before = Model.of(busy.map)
   after = Model.of(busy.pasted().0)
   for point, cell in after.cells {
@@ -129,14 +182,14 @@ test "any part of an object in the new map was a stray part in the old one" (see
 test "a map's object stays whole or goes whole, whichever of its codes the table lacks" (
   seed: u64,
 ) {
-  var rng = random.new(seed), busy = scene(seed)
+  var rng = random.new(seed), busy = each(scene(seed), mirrored_scene(seed))
   drawn = Model.of(busy.map)
   parts = samples.points(drawn.extent).filter(point => drawn.object(point).size > 1)
   for point in parts {
     // None of the demo's objects has a code past 11.
     state = u8(12 + rng.below(4) + 16 * rng.below(16))
     if rng.below(4) == 0 {
-      busy.map.put(point, grid.Block { ..busy.map.block(point), state })
+      busy.map.put(point, Block { ..busy.map.block(point), state })
     }
   }
 
@@ -153,7 +206,7 @@ fn pillar_grid(extent: Extent) -> Grid {
   var cells = samples.empty(extent)
   for at in samples.points(extent) {
     state: u8 = if at.y == 0 { 16 } else if at.y < extent.height - 1 { 17 } else { 18 }
-    cells.put(at, grid.Block { kind: 155, state })
+    cells.put(at, Block { kind: 155, state })
   }
 
   cells
@@ -187,7 +240,7 @@ test "a map's object goes whole, however far it reaches below and above the buil
   }
 
   var expected = samples.empty(tall.map.extent)
-  expected.put(tall.at, grid.Block { kind: 1 })
+  expected.put(tall.at, Block { kind: 1 })
   (map, entries) = tall.pasted()
   expect map == expected
   expect entries.size == 400 and entries.all(entry => entry.reason is :removed)
@@ -195,10 +248,10 @@ test "a map's object goes whole, however far it reaches below and above the buil
 
 test "a map's object stays whole, however far off its unknown block is" (seed: u64) {
   var rng = random.new(seed), map = pillar_grid(Extent { width: 1, height: 400, depth: 1 })
-  map.put(Point { x: 0, y: rng.below(400), z: 0 }, grid.Block { kind: 155, state: 7 })
+  map.put(Point { x: 0, y: rng.below(400), z: 0 }, Block { kind: 155, state: 7 })
 
   // Half of a door is left out in any case, but a collision is the first reason.
-  block = each(grid.Block { kind: 1 }, grid.Block { kind: 64 })
+  block = each(Block { kind: 1 }, Block { kind: 64 })
   tall = Scene {
     building: Grid.new(Extent { width: 1, height: 1, depth: 1 }, [block.kind, block.state]),
     map,

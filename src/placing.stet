@@ -7,6 +7,7 @@ import ./grid_file { GridFile }
 import ./lookup { KindSet }
 import ./sizes { Sizes }
 import ./slab { Slab }
+import ./stand_in { StandIn }
 import ./traits { Traits }
 
 part proofs/placing
@@ -22,7 +23,12 @@ pub fn Inputs.check_unchanged(self) {
 
 // `at` is where the turned building's lowest north-west cell goes. `over` is the kinds that may be
 // overwritten in the map, besides air.
-pub data Request { orientation: Orientation, at: Point, over: Set<u8> = Set() }
+pub data Request {
+  orientation: Orientation,
+  at: Point,
+  over: Set<u8> = Set(),
+  stand_in: StandIn? = none,
+}
 
 // The part of the turned building that lands in the map, in the building's coordinates.
 pub data Overlap { x: Span, y: Span, z: Span }
@@ -42,6 +48,7 @@ pub type Paste {
   pub readonly map_traits: Traits,
   pub readonly over: KindSet,
   pub readonly free: KindSet,
+  pub readonly stand_in: StandIn?,
   pub readonly over_protected: Set<Int> = Set(),
 }
   claim @batch_height > 0
@@ -86,6 +93,7 @@ pub fn Paste.new(inputs: Inputs, request: Request, table: Directions, sizes: Siz
     map_traits,
     over,
     free: KindSet.where(kind => over.has(kind) and not map_traits.may_be_joined(kind)),
+    stand_in: request.stand_in,
   }
 }
 
@@ -294,5 +302,16 @@ pub fn Layers.leave_out(edit self, _paste: Paste, cell: Size) {
     }
   }
 
-  if edit @mask is some(mask) { mask.make_air(cell) } else { @building.make_air(cell) }
+  if edit @mask is some(mask) {
+    mask.put(0, cell, air.kind)
+  } else {
+    @building.put(0, cell, air.kind)
+  }
+}
+
+// Gives a cell this block, and makes it wanted, if it's in these layers.
+pub fn Layers.put(edit self, cell: Size, block: Block) {
+  @building.put(0, cell, block.kind)
+  @building.put(1, cell, block.state)
+  if edit @mask is some(mask) { mask.put(0, cell, block.kind) }
 }

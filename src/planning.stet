@@ -21,10 +21,13 @@ pub type Plan {
   // The building's cells that are left out with their objects, in order.
   pub readonly parts_left_out: List<Size> = [],
 
+  // The building's cells that get the stand-in, in order. Their own blocks are left out.
+  pub readonly replaced: List<Size> = [],
+
   // Where the map's file has the kind of each block that's removed, in order.
   pub readonly removed: List<Size> = [],
 }
-  claim is_in_order(@parts_left_out) and is_in_order(@removed)
+  claim is_in_order(@parts_left_out) and is_in_order(@replaced) and is_in_order(@removed)
 
 pub fn Plan.empty() -> Plan { Plan {} }
 
@@ -135,7 +138,8 @@ pub fn plan(paste: Paste, take findings: List<Findings>) -> Plan {
   parts_left_out.sort_by_int(cell => cell)
   prove every cell: Size { parts_left_out.has(cell) == unsorted.has(cell) }
   removed = removed_offsets(paste, inside)
-  made = Plan { inside, outside, parts_left_out, removed }
+  replaced = replaced_cells(inside)
+  made = Plan { inside, outside, parts_left_out, replaced, removed }
   prove is_outcome(made, gathered, building)
   prove every files: Contents {
     every cell: Point {
@@ -175,6 +179,20 @@ fn gather(take findings: List<Findings>, batch_cells: Size) -> Gathered {
   }
 
   all
+}
+
+fn replaced_cells(batches: [List<Note>]) -> List<Size> {
+  claim is_in_order(result)
+
+  var cells = List<Size>()
+  for notes in batches {
+    for note in notes {
+      if note.reason is :replaced(_) { cells.push(note.cell) }
+    }
+  }
+
+  cells.sort_by_int(cell => cell)
+  cells
 }
 
 fn removed_offsets(paste: Paste, batches: [List<Note>]) -> List<Size> {

@@ -102,7 +102,8 @@ fn Settler.settle_batch(edit self, paste: Paste, starts: [Size], edit notes: Lis
   for start in starts {
     invariant done <= singles.size and are_listed(singles[..done], notes, old self, self)
 
-    while done < singles.size and singles[done].cell < start {
+    // A stand-in's own note comes before those of what it removes.
+    while done < singles.size and singles[done].cell <= start {
       notes.push(singles[done])
       done += 1
     }
@@ -163,11 +164,26 @@ inline fn Settler.leave_out_last(edit self, paste: Paste, edit notes: List<Note>
     @left_out.has(cell) == ((old @left_out).has(cell) or wants(@finder.members, cell))
   }
 
+  first = notes.size
   for member in @finder.members {
     if not member.part.fate.is_wanted { continue }
     notes.push(@note_for(paste, member.part))
     @left_out.push(member.part.cell)
     if member.part.fate is :covers { @spared.push(member.part.cell) }
+  }
+
+  if paste.stand_in is not none { remove_under_stand_ins(edit @map, paste, first, edit notes) }
+}
+
+// Removes the map's objects that are under the stand-ins of the notes from `first` on.
+fn remove_under_stand_ins(edit map: MapObjects, paste: Paste, first: Size, edit notes: List<Note>) {
+  end = notes.size
+  for index in first..end {
+    if notes[index].reason is not :replaced(_) { continue }
+    at = paste.extent.point(notes[index].cell).plus(paste.at)
+
+    // The survey asked for the page if there's a part there.
+    if map.has_read(at) { map.remove(paste, at, edit notes) }
   }
 }
 

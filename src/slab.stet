@@ -189,23 +189,24 @@ pub inline fn Slab.plane(self, y: Size, plane: Size) -> [u8] {
 }
 
 // Does nothing if the cell is in another layer.
-pub fn Slab.make_air(edit self, cell: Size) {
+pub fn Slab.put(edit self, plane: Size, cell: Size, byte: u8) {
+  require plane < @planes_per_layer
+
   claim every point: Point {
-    every plane in 0..@planes_per_layer {
-      is_cleared =
-        plane == 0 and @orientation.extent(@before).number(point.x, point.y, point.z) == cell
+    every other in 0..@planes_per_layer {
+      is_put =
+        other == plane and @orientation.extent(@before).number(point.x, point.y, point.z) == cell
       if @has(point) {
-        @byte(plane, point)
-          == if is_cleared { grid.air.kind } else { (old self).byte(plane, point) }
+        @byte(other, point) == if is_put { byte } else { (old self).byte(other, point) }
       }
     }
   } by {
-    place_in_slab(self, point, plane, cell)
+    place_in_slab(self, point, other, plane, cell)
   }
 
   area = @before.area()
   y = cell / area
-  if @layers.has(y) { @bytes[@plane_start(y, 0) + cell % area] = grid.air.kind }
+  if @layers.has(y) { @bytes[@plane_start(y, plane) + cell % area] = byte }
 }
 
 // Rewrites each direction code. One that has no new form stays as it is, and `flawed` is given its

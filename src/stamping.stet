@@ -376,6 +376,12 @@ fn prepare(paste: Paste, plan: Plan, layers: Span, edit turned: Layers) {
     geometry.numbers_rise(paste.extent, cell.x, cell.y, cell.z, 0, layers.to, 0)
     prove layers.from / height <= cell.y / height < layers.to.ceil_div(height)
   }
+
+  if paste.stand_in is some(stand_in) {
+    for cell in between(plan.replaced, layers.from * area, layers.to * area) {
+      turned.put(cell, stand_in.block)
+    }
+  }
 }
 
 fn between(sorted: [Size], from: Int, to: Int) -> [Size] {

@@ -299,7 +299,11 @@ inline fn Findings.add_run(
     if run.mask[at] == 0 {
       @keep(paste, cell, block, :masked_out)
     } else if paste.traits.flaw(block) is some(flaw) {
-      @leave_out(paste, cell, block, :flawed(flaw), under is not none)
+      if flaw is :no_mirror and paste.stand_in is some(stand_in) and under is some(kinds) {
+        @replace(paste, cell, block, stand_in.block, kinds[at], offset + at, edit map_states)
+      } else {
+        @leave_out(paste, cell, block, :flawed(flaw), under is not none)
+      }
     } else if under is some(kinds) {
       @meet(paste, cell, block, kinds[at], offset + at, edit map_states)
     } else {
@@ -340,17 +344,51 @@ inline fn Findings.meet(
   }
 
   if paste.free.has(kind) { return @keep(paste, cell, block, :fits) }
-  map = paste.map().extent
-  in_the_way = Block { kind, state: map_states.read(offset + map.area(), 1)[0] }
+  in_the_way = read_block(paste, kind, offset, edit map_states)
   if not paste.may_overwrite(cell, in_the_way) {
     return @leave_out(paste, cell, block, :collision(in_the_way), true)
   }
 
   if not paste.map_traits.is_joined(in_the_way) { return @keep(paste, cell, block, :fits) }
 
-  page = grid.cell_at(map, offset) / paste.sizes.page_cells
-  if @map_pages.last() != page { @map_pages.push(page) }
+  @ask_for_page(paste, offset)
   @keep(paste, cell, block, :covers)
+}
+
+// The same, for a wanted block with no mirrored form. It's left out either way, and the stand-in
+// takes its cell if any other block could.
+fn Findings.replace(
+  edit self,
+  paste: Paste,
+  cell: Size,
+  block: Block,
+  stand_in: Block,
+  kind: u8,
+  offset: Size,
+  edit map_states: Window,
+) {
+  if not paste.free.has(kind) {
+    in_the_way = read_block(paste, kind, offset, edit map_states)
+    if not paste.may_overwrite(cell, in_the_way) {
+      return @leave_out(paste, cell, block, :flawed(:no_mirror), true)
+    }
+
+    if paste.map_traits.is_joined(in_the_way) {
+      @ask_for_page(paste, offset)
+      if not paste.traits.is_joined(block) { @covering.push(cell) }
+    }
+  }
+
+  @leave_out(paste, cell, block, :replaced(stand_in), true)
+}
+
+inline fn read_block(paste: Paste, kind: u8, offset: Size, edit map_states: Window) -> Block {
+  Block { kind, state: map_states.read(offset + paste.map().extent.area(), 1)[0] }
+}
+
+inline fn Findings.ask_for_page(edit self, paste: Paste, offset: Size) {
+  page = grid.cell_at(paste.map().extent, offset) / paste.sizes.page_cells
+  if @map_pages.last() != page { @map_pages.push(page) }
 }
 
 inline fn Findings.keep(edit self, paste: Paste, cell: Size, block: Block, fate: Fate) {

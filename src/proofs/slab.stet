@@ -105,19 +105,20 @@ proof fn one_more_layer(start: Slab, was: Slab, now: Slab, known: Traits, y: Int
   }
 }
 
-// `make_air` picks the byte of just the cell that has this number.
-proof fn place_in_slab(slab: Slab, point: Point, plane: Int, cell: Int) {
+// `put` picks just the byte that the cell with this number has in the `chosen` plane.
+proof fn place_in_slab(slab: Slab, point: Point, plane: Int, chosen: Int, cell: Int) {
   spec after = slab.orientation.extent(slab.before)
   spec area = slab.before.width * slab.before.depth
 
-  require cell >= 0, 0 <= plane < slab.planes_per_layer
+  require cell >= 0, 0 <= plane < slab.planes_per_layer, 0 <= chosen < slab.planes_per_layer
 
   claim if slab.has(point) {
     layer = (point.y - slab.layers.from) * slab.planes_per_layer + plane
-    (plane == 0 and after.number(point.x, point.y, point.z) == cell)
+    (plane == chosen and after.number(point.x, point.y, point.z) == cell)
       == (slab.layers.from <= cell / area < slab.layers.to
         and after.number(point.x, layer, point.z)
-          == (cell / area - slab.layers.from) * slab.planes_per_layer * area + cell % area)
+          == ((cell / area - slab.layers.from) * slab.planes_per_layer + chosen) * area
+            + cell % area)
   }
 
   if slab.has(point) {
@@ -126,7 +127,11 @@ proof fn place_in_slab(slab: Slab, point: Point, plane: Int, cell: Int) {
     index_splits(point.y, at, area)
     index_splits(layer, at, area)
     if cell / area >= slab.layers.from {
-      index_splits((cell / area - slab.layers.from) * slab.planes_per_layer, cell % area, area)
+      index_splits(
+        (cell / area - slab.layers.from) * slab.planes_per_layer + chosen,
+        cell % area,
+        area,
+      )
     }
   }
 }
