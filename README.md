@@ -19,6 +19,10 @@ A boulder is in the way of the door, so both of its halves are left out. So is a
     partner 4,2,2 door:9
     no-mirror 2,1,3 spiral_tile:0
 
+Add `--stand-in planks` to have planks where the tile would have been, and not a hole. The last line is then:
+
+    replaced 2,1,3 spiral_tile:0 planks
+
 To move and turn a house that stands in a map, copy it, erase it with the same options, and paste the copy into the erased map. This leaves the weeds and the boulder where they are:
 
     turner copy tmp/village.grid --from 1,1,0 --to 5,3,4 \
@@ -46,6 +50,7 @@ Each takes `--table FILE`. x grows to the east, y upward and z to the south.
 - `-t STEP` is `right` (clockwise from above), `left`, `half`, `mirror-x` (swaps east and west) or `mirror-z`. Repeat it for a chain.
 - `--over KIND` lets a paste overwrite that kind in the map. Repeat it, or give `all`. Otherwise only air is overwritten.
 - `--mask GRID` has a paste write just the cells where GRID isn't air, even if the building has air there. It's the size of the unturned building, and turns with it. With no mask, all but the building's air is pasted.
+- `--stand-in BLOCK` has a paste use BLOCK in place of each block that has no mirrored form, if the chain ends mirrored. See [Stand-ins](#stand-ins).
 
 **Close the game first** if it has the map open. A write through a memory mapping can go unnoticed, and the output would then mix the old map with the new.
 
@@ -53,12 +58,13 @@ Each takes `--table FILE`. x grows to the east, y upward and z to the south.
 
 A block of the map is *unknown* if the table gives its kind at least one join, but lacks its code. It may be a part of an object, so it's never overwritten or removed, even with `--over all`. Nor is any cell of a map's object that has a join pointing at an unknown block of its kind, however far off that join is. Merely touching one protects nothing, and a missing code of a kind with no joins, such as `stairs:9`, isn't protected.
 
-Each line of the list has a reason, a place and a block. For `paste` and `turn` the place is in the output. A paste leaves out every block that it lists.
+Each line of the list has a reason, a place and a block. For `paste` and `turn` the place is in the output. A paste leaves out every block that it lists, though one that's `replaced` has the stand-in in its place.
 
 | Reason | Meaning |
 |-|-|
 | `collision` | The map's block, which ends the line, may not be overwritten. Its kind isn't in `--over`, or it's unknown, or its object joins an unknown block |
 | `no-mirror` | The table has no mirrored form of this block |
+| `replaced` | The same, and the stand-in, which ends the line, is in its place |
 | `unknown-code` | The table describes this kind's codes, but not this one |
 | `outside` | It's past the edge of the map |
 | `broken` | The building has only a part of this object |
@@ -66,6 +72,16 @@ Each line of the list has a reason, a place and a block. For `paste` and `turn` 
 | `removed` | This was in the map. The building overwrote a part of its object, so all of it went |
 
 The exit code is 0 if the output was written, whatever was listed. It's 1 for a bad table or grid, 2 for a bad command line, and 3 if something couldn't be read or written. OUT is replaced in one step, and can't be one of the inputs.
+
+### Stand-ins
+
+BLOCK is `KIND` or `KIND:STATE`, by name or number. It goes into the map with just those two bytes: it isn't turned, and takes nothing from the old block's state.
+
+- A block that's listed as `unknown-code` gets no stand-in, and nor does a cell that the mask leaves out.
+- A stand-in overwrites only what any other block may, and an object of the map that it overwrites is removed whole. Where it would collide or be outside the map, the block is still listed as `no-mirror`.
+- In an object, each cell that has no mirrored form is replaced by itself, so a desk becomes two planks. The object's other cells are left out.
+
+A BLOCK that can't be used is refused with exit code 2, whatever the chain. That's air, a name that the table lacks, a code that the table lacks for a kind that has codes, such as `stairs:9`, or a part of an object, such as `door:0`.
 
 ### Taking a building out of a map
 

@@ -11,6 +11,7 @@ import ./pasting
 import ./placing { Inputs, Request }
 import ./selection { Selection }
 import ./sketch
+import ./stand_in { StandIn }
 import ./taking
 import ./turning
 import ./draft
@@ -38,6 +39,7 @@ data Paste {
   at: Corner,         // where the turned building's lowest north-west cell goes
   over: List<Text>,   // a kind of block in the map that may be overwritten, or all
   mask: cli.File?,    // paste just the cells where this grid isn't air
+  stand_in: Text?,    // a block to use in place of each that has no mirrored form
   out: cli.File,      // where to write the new map
 }
 
@@ -61,7 +63,11 @@ data Pack {
 Options is cli.Cli { table as "-d --table FILE", command as "COMMAND" }
 
 Paste is cli.Cli {
-  steps as "-t --turn", at as "--at X,Y,Z", over as "--over KIND", out as "-o --out FILE"
+  steps as "-t --turn",
+  at as "--at X,Y,Z",
+  over as "--over KIND",
+  stand_in as "--stand-in BLOCK",
+  out as "-o --out FILE"
 }
 
 Turn is cli.Cli { steps as "-t --turn", out as "-o --out FILE" }
@@ -135,6 +141,12 @@ fn find_kinds(option: Literal, words: [Text], table: Directions) -> Set<u8> {
   kinds
 }
 
+fn find_stand_in(word: Str, table: Directions) -> StandIn {
+  stand_in.parse(word, table) catch unusable {
+    fail cli.invalid("turner", "--stand-in: {word} {system.unquoted_line(unusable.message)}")
+  }
+}
+
 fn run_paste(
   building_file: cli.File,
   map_file: cli.File,
@@ -146,6 +158,7 @@ fn run_paste(
     orientation: Orientation.of(options.steps),
     at: Point { x: options.at.x, y: options.at.y, z: options.at.z },
     over: find_kinds("--over", options.over, table),
+    stand_in: options.stand_in.map(word => find_stand_in(word, table)),
   }
 
   building = files.open_grid(building_file)

@@ -28,6 +28,20 @@ weeds planks planks planks planks . .
 
 END
 
+# Planks stand in for the spiral tile, and nothing else changes.
+turner paste cottage.grid meadow.grid -t right -t mirror-x --at 1,1,0 --over weeds \
+  --stand-in planks -o patched.grid > listed
+
+diff - listed <<END
+collision 4,1,2 door:2 stone
+partner 4,2,2 door:9
+replaced 2,1,3 spiral_tile:0 planks
+END
+
+turner show patched.grid > patched
+sed 's/^\. planks \. \. planks rail:0 weeds$/. planks planks . planks rail:0 weeds/' shown |
+  diff - patched
+
 # The cottage is taken out again, and put back a little to the east, facing the other way.
 box="--from 1,1,0 --to 5,3,4 --skip weeds --skip stone"
 {
