@@ -22,6 +22,7 @@ ROUNDS = int(os.environ.get("ROUNDS", 3))
 
 COMMANDS = {
     "town": "paste town map -t right -t mirror-x --at 500,64,600 --over weeds",
+    "stand-in": "paste town map -t mirror-x --at 500,64,600 --over weeds --stand-in planks",
     "masked": "paste town map -t left --mask mask --at 700,60,300 --over all",
     "house": "paste house map -t right --at 100,68,100 --over weeds",
     "turn": "turn town -t right -t mirror-z",

@@ -138,7 +138,7 @@ pub fn plan(paste: Paste, take findings: List<Findings>) -> Plan {
   parts_left_out.sort_by_int(cell => cell)
   prove every cell: Size { parts_left_out.has(cell) == unsorted.has(cell) }
   removed = removed_offsets(paste, inside)
-  replaced = replaced_cells(inside)
+  replaced: List<Size> = if paste.stand_in is none { [] } else { replaced_cells(inside) }
   made = Plan { inside, outside, parts_left_out, replaced, removed }
   prove is_outcome(made, gathered, building)
   prove every files: Contents {

@@ -155,3 +155,33 @@ assert read("town") == encode(len(xs), len(zs), copied), "the copy differs from 
 assert read("bare") == encode(WIDTH, DEPTH, erased), "the erased map differs from the plain one"
 assert turner("paste", "town", "bare", "--at", low, "-o", "pasted") == ""
 assert read("pasted") == read("map"), "pasting the copy back didn't restore the map"
+
+# Every cell of this building is stone, except for tiles that have no mirrored form. Those of its
+# bottom layer are over the tops of doors, and one of the others is over a block that has to stay.
+write("table", b"kind 64 door\n0 joins:up\n8 joins:down\nkind 235 tile\n0 right")
+AREA, tiles = WIDTH * DEPTH, range(0, WIDTH * DEPTH, 101)
+
+
+def dotted(byte, rest=0):
+    plane = bytearray([rest]) * AREA
+    plane[::101] = bytes([byte]) * len(tiles)
+    return plane
+
+
+write("tiled", encode(WIDTH, DEPTH, [mirrored(dotted(235, 1)), mirrored(dotted(32))] * HEIGHT))
+planes = [dotted(64), dotted(0), dotted(64), dotted(8)] + [dotted(0) for _ in range(2 * HEIGHT - 2)]
+expected = [dotted(0), dotted(0)]
+expected += [plane for _ in range(HEIGHT) for plane in (dotted(5, 1), dotted(7))]
+planes[200][505], expected[200][505], expected[201][505] = 2, 2, 0
+write("map", encode(WIDTH, DEPTH, planes))
+listed = turner("paste", "tiled", "map", "-t", "mirror-x", "--at", "0,1,0", "--over", "door",
+                "--stand-in", "5:7", "-o", "pasted")
+assert read("pasted") == encode(WIDTH, DEPTH, expected), "the stand-ins are in the wrong places"
+lines = []
+for y in range(1, HEIGHT + 1):
+    for z, x in (divmod(cell, WIDTH) for cell in tiles):
+        place = f"{x},{y},{z} tile:32"
+        lines += [f"no-mirror {place}" if (x, y, z) == (505, 100, 0) else f"replaced {place} 5:7"]
+        if y == 1:
+            lines += [f"removed {x},1,{z} door:8", f"removed {x},0,{z} door:0"]
+assert listed.splitlines() == lines, "the list of replaced tiles is wrong"
