@@ -143,7 +143,7 @@ No grid is held in memory whole, except by `pack` and `show`. Layers are turned 
 | Paste a house | 0.25 s | 4 MB |
 | Turn the town | 0.17 s | 11 MB |
 
-Memory is about a layer of the building for each core, 4 bytes for each cell that's a part of an object, and 16 to 32 bytes for each line of the list. Objects that are left out or removed are followed on one core, at a few million cells a second, and the largest of them takes about 50 more bytes for each of its cells.
+Memory is about a layer of the building for each core, 4 bytes for each cell that's a part of an object, and 16 to 32 bytes for each line of the list, with 8 more for one that's `replaced`. Objects that are left out or removed are followed on one core, at a few million cells a second, and the largest of them takes about 50 more bytes for each of its cells.
 
 The map's objects under cells that are left out are followed too, to tell a `collision` from a `partner` or `broken`. If that takes long, the map is read once more, and the search is dropped if it has no unknown block. A paste that meets an object which joins an unknown block makes its first pass twice.
 
@@ -178,10 +178,12 @@ Proved of a table:
 - That the name is right for the other faults, how words are read, and that good lines are accepted, are only tested.
 
 Proved of a paste:
-- **Protected blocks are left alone.** Only air and the kinds of `--over` may be overwritten, and never an unknown block. The survey finds each wanted cell that's over any other block, the plan leaves it out, and the copy changes only the cells that the plan pastes or removes.
+- **Protected blocks are left alone.** Only air and the kinds of `--over` may be overwritten, and never an unknown block. The survey finds each wanted cell that's over any other block, the plan leaves it out, and the copy changes only the cells that the plan pastes, replaces or removes.
 - Among the blocks that it has read, the search of a map's object notices just those joins that point at an unknown block of its kind, and an object that has one isn't listed as removed. The cells that the survey is then told lie over it are left out. That the unknown blocks are all read, that the survey is told of all such cells and no others, and that no unknown block is removed, are only tested.
 - **The building's objects stay whole.** Each join of a block that's pasted is answered by a neighbor that's pasted too.
 - Each wanted cell is either pasted in its place, with its new code, or has an entry in the list. A block of one cell is left out only if it collides, is outside or has no new code. That a whole object which fits is pasted is only tested, as are each entry's reason and block, and the order and printing of the list.
+- **A stand-in is at the place of each `replaced` entry, and is put nowhere else.** It has just the two bytes that were given. It goes only in a wanted cell whose code the table describes but can't turn, and only where another block could go, so never over a protected block. A block of one cell always gets it there. That a part of an object always does is only tested, as are that an unmirrored chain replaces nothing, and the blocks that the line names.
+- A stand-in is refused just if it's air, has a code that its kind lacks, or has a join. Reading its name is only tested.
 - The search for an object, in the building or the map, ends, and finds all of its parts and no others. The parts are stored and searched in order. That the right parts of the map are read, and that the objects which a paste overwrites are the ones that it removes, are only tested.
 - The stretches that the cores copy cover each byte of the map once, and each gives all of its bytes to the draft. A stretch under the building that has a removed block is then copied again, with its zeros.
 
@@ -205,7 +207,7 @@ Checked on every run, before anything is saved:
 - Indexes and sums that aren't proved safe are in range.
 
 How the rest is tested:
-- Whole turns, pastes, copies and erases are compared with a plain cell-by-cell version on generated grids, with the work cut into pieces of many sizes, and with Python on about 35 million cells.
+- Whole turns, pastes with and without a stand-in, copies and erases are compared with a plain cell-by-cell version on generated grids, with the work cut into pieces of many sizes, and with Python on about 35 million cells.
 - On such grids, a copy is pasted back where it was erased, and has to restore the map and list nothing.
 - Random parts of a map's objects are given codes that the table lacks, and each object has to stay whole or go whole.
 - A kill, a power cut or a failing disk leaves the old output or the new one, and a later save removes the drafts of killed ones.

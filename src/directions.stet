@@ -275,6 +275,11 @@ pub spec fn Directions.turns(self, block: Block, code: Code, orientation: Orient
     and before.turns_to(after, orientation)
 }
 
+// The table describes the block's code, but has none that means the same, turned.
+pub spec fn Directions.has_no_form(self, block: Block, orientation: Orientation) -> Bool {
+  @meaning(block) is not none and every code: Code { not @turns(block, code, orientation) }
+}
+
 // Returns none if the table doesn't describe the block's code, or it has no mirrored form.
 pub fn Directions.oriented_code(self, block: Block, orientation: Orientation) -> Code? {
   claim (result is not none) == any code: Code { @turns(block, code, orientation) }

@@ -28,6 +28,15 @@ pub spec fn explain(notes: [Note], cell: Int) -> Bool {
   any note in notes { note.cell == cell and note.reason is not :removed }
 }
 
+// One of these says that this cell of the building has the stand-in.
+pub spec fn list_replaced(notes: [Note], cell: Int) -> Bool {
+  any note in notes { note.cell == cell and note.reason is :replaced(_) }
+}
+
+pub spec fn any_list_replaced(lists: [List<Note>], cell: Int) -> Bool {
+  any notes in lists { list_replaced(notes, cell) }
+}
+
 pub spec fn mention(notes: [Note], cell: Int) -> Bool {
   any note in notes { note.cell == cell }
 }

@@ -55,6 +55,7 @@ pub fn MapObjects.remove(edit self, paste: Paste, at: Point, edit notes: List<No
 
   claim every cell: Size {
     listing.explain(notes, cell) == listing.explain(old notes, cell)
+      and listing.list_replaced(notes, cell) == listing.list_replaced(old notes, cell)
   }
 
   if not @begin(at) { return }

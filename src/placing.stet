@@ -73,9 +73,14 @@ pub fn Paste.new(inputs: Inputs, request: Request, table: Directions, sizes: Siz
   claim result.over_protected.is_empty()
   claim result.at == request.at
     and result.orientation == request.orientation
+    and identical(result.stand_in, request.stand_in)
     and identical(result.inputs, inputs)
   claim every block: Block {
     table.rewrites(block, result.traits.recoded(block), request.orientation)
+  }
+
+  claim every block: Block {
+    (result.traits.flaw(block) == :no_mirror) == table.has_no_form(block, request.orientation)
   }
 
   extent = request.orientation.extent(inputs.building.extent)
@@ -195,8 +200,8 @@ pub spec fn Paste.wants(self, files: Contents, cell: Point) -> Bool {
   grid.byte_in(chooser, before, 0, @orientation.origin(cell, before)) != air.kind
 }
 
-// It misses the map, or the map's block there may not be overwritten, or its code has no new form.
-pub spec fn Paste.is_obstructed(self, files: Contents, cell: Point) -> Bool {
+// It misses the map, or the map's block there may not be overwritten.
+pub spec fn Paste.lacks_room(self, files: Contents, cell: Point) -> Bool {
   require @extent.has(cell)
 
   under = grid.block_in(files.map, @inputs.map.extent, cell.plus(@at))
@@ -205,7 +210,22 @@ pub spec fn Paste.is_obstructed(self, files: Contents, cell: Point) -> Bool {
     or @map_traits.is_unknown(under)
     or (@map_traits.is_joined(under)
       and @over_protected.has(@extent.number(cell.x, cell.y, cell.z)))
-    or @traits.flaw(@block(files, cell)) is not none
+}
+
+// It has no room, or its code has no new form.
+pub spec fn Paste.is_obstructed(self, files: Contents, cell: Point) -> Bool {
+  require @extent.has(cell)
+
+  @lacks_room(files, cell) or @traits.flaw(@block(files, cell)) is not none
+}
+
+pub spec fn Paste.calls_for_stand_in(self, files: Contents, cell: Point) -> Bool {
+  require @extent.has(cell)
+
+  @stand_in is not none
+    and @wants(files, cell)
+    and @traits.flaw(@block(files, cell)) == :no_mirror
+    and not @lacks_room(files, cell)
 }
 
 // Where the map's file has the kind, in plane 0, or the state, in plane 1, that's under a cell.
@@ -310,7 +330,20 @@ pub fn Layers.leave_out(edit self, _paste: Paste, cell: Size) {
 }
 
 // Gives a cell this block, and makes it wanted, if it's in these layers.
-pub fn Layers.put(edit self, cell: Size, block: Block) {
+pub fn Layers.put(edit self, _paste: Paste, cell: Size, block: Block) {
+  proved require block.kind != air.kind
+
+  claim @building.layers == old @building.layers
+  claim if (old self).are_for(_paste) {
+    @are_for(_paste) and every point: Point {
+      if _paste.extent.has(point) and @building.layers.has(point.y) {
+        is_put = _paste.extent.number(point.x, point.y, point.z) == cell
+        @wants(point) == (is_put or (old self).wants(point))
+          and @building.block(point) == if is_put { block } else { (old @building).block(point) }
+      }
+    }
+  }
+
   @building.put(0, cell, block.kind)
   @building.put(1, cell, block.state)
   if edit @mask is some(mask) { mask.put(0, cell, block.kind) }

@@ -1,7 +1,7 @@
 // Settles what the survey found, and so decides all that a paste leaves out, removes and lists.
 import ./geometry { Point, Side, Span }
-import ./grid
-import ./listing { Note, explain }
+import ./grid { Block }
+import ./listing { Note, any_list_replaced, explain, list_replaced }
 import ./map_objects { MapObjects }
 import ./objects { Finder, PartGrid }
 import ./parts { Parts }
@@ -51,6 +51,46 @@ pub spec fn Plan.pastes(self, paste: Paste, files: Contents, cell: Point) -> Boo
     and not @leaves_out(paste, cell)
 }
 
+// Whether the stand-in goes into the new map for this cell of the turned building.
+pub spec fn Plan.replaces(self, paste: Paste, cell: Point) -> Bool {
+  paste.extent.has(cell)
+    and any each in @replaced { each == paste.extent.number(cell.x, cell.y, cell.z) }
+}
+
+// What this cell puts in the map, if it's over it: the stand-in, its own block with its new code,
+// or nothing.
+pub spec fn Plan.new_block(self, paste: Paste, files: Contents, cell: Point) -> Block? {
+  if paste.stand_in is some(stand_in) and @replaces(paste, cell) { return stand_in.block }
+  if paste.extent.has(cell) and paste.wants(files, cell) and not @leaves_out(paste, cell) {
+    paste.traits.recoded(paste.block(files, cell))
+  } else {
+    none
+  }
+}
+
+pub spec fn Plan.writes(self, paste: Paste, files: Contents, cell: Point) -> Bool {
+  paste.overlap.has(cell) and @new_block(paste, files, cell) is not none
+}
+
+// A cell gets the stand-in only if that's called for, and then always does, unless it's a part.
+pub spec fn Plan.replaces_rightly(self, paste: Paste, files: Contents, cell: Point) -> Bool {
+  require paste.extent.has(cell)
+
+  if @replaces(paste, cell) {
+    paste.calls_for_stand_in(files, cell)
+  } else {
+    not paste.calls_for_stand_in(files, cell) or paste.traits.is_joined(paste.block(files, cell))
+  }
+}
+
+// Just the cells that get the stand-in are listed as replaced.
+pub spec fn Plan.lists_the_replaced(self, paste: Paste) -> Bool {
+  every cell: Size {
+    @replaced.has(cell) == (any_list_replaced(@inside, cell) or any_list_replaced(@outside, cell))
+      and if @replaced.has(cell) { cell < paste.extent.number(0, paste.extent.height, 0) }
+  }
+}
+
 // Whether this byte of the map's file is the kind or the state of a block that's removed.
 pub spec fn Plan.removes(self, paste: Paste, offset: Int) -> Bool {
   area = paste.inputs.map.extent.width * paste.inputs.map.extent.depth
@@ -98,9 +138,13 @@ pub fn plan(paste: Paste, take findings: List<Findings>) -> Plan {
   claim every files: Contents {
     every cell: Point {
       if succeeds and are_surveyed(findings, paste, files) and paste.extent.has(cell) {
-        result.keeps_the_rules(paste, files, cell)
+        result.keeps_the_rules(paste, files, cell) and result.replaces_rightly(paste, files, cell)
       }
     }
+  }
+
+  claim every files: Contents {
+    if succeeds and are_surveyed(findings, paste, files) { result.lists_the_replaced(paste) }
   }
 
   spec surveyed = findings
@@ -138,7 +182,7 @@ pub fn plan(paste: Paste, take findings: List<Findings>) -> Plan {
   parts_left_out.sort_by_int(cell => cell)
   prove every cell: Size { parts_left_out.has(cell) == unsorted.has(cell) }
   removed = removed_offsets(paste, inside)
-  replaced: List<Size> = if paste.stand_in is none { [] } else { replaced_cells(inside) }
+  replaced: List<Size> = if paste.stand_in is none { [] } else { replaced_cells(inside, outside) }
   made = Plan { inside, outside, parts_left_out, replaced, removed }
   prove is_outcome(made, gathered, building)
   prove every files: Contents {
@@ -149,6 +193,17 @@ pub fn plan(paste: Paste, take findings: List<Findings>) -> Plan {
     }
   } by {
     outcome_keeps_the_rules(made, gathered, building, surveyed, paste, files, cell)
+  }
+
+  prove has_replaced(made, gathered, paste)
+  prove every files: Contents {
+    if are_surveyed(surveyed, paste, files) {
+      made.lists_the_replaced(paste) and every cell: Point {
+        if paste.extent.has(cell) { made.replaces_rightly(paste, files, cell) }
+      }
+    }
+  } by {
+    outcome_replaces_rightly(made, gathered, surveyed, paste, files)
   }
 
   made
@@ -181,18 +236,30 @@ fn gather(take findings: List<Findings>, batch_cells: Size) -> Gathered {
   all
 }
 
-fn replaced_cells(batches: [List<Note>]) -> List<Size> {
+// It goes by the whole list, so that each `replaced` line has its stand-in.
+fn replaced_cells(inside: [List<Note>], outside: [List<Note>]) -> List<Size> {
   claim is_in_order(result)
+  claim every cell: Size {
+    result.has(cell) == (any_list_replaced(inside, cell) or any_list_replaced(outside, cell))
+  }
 
   var cells = List<Size>()
+  add_replaced(inside, edit cells)
+  add_replaced(outside, edit cells)
+  cells.sort_by_int(cell => cell)
+  cells
+}
+
+fn add_replaced(batches: [List<Note>], edit cells: List<Size>) {
+  claim every cell: Size {
+    cells.has(cell) == ((old cells).has(cell) or any_list_replaced(batches, cell))
+  }
+
   for notes in batches {
     for note in notes {
       if note.reason is :replaced(_) { cells.push(note.cell) }
     }
   }
-
-  cells.sort_by_int(cell => cell)
-  cells
 }
 
 fn removed_offsets(paste: Paste, batches: [List<Note>]) -> List<Size> {

@@ -1,6 +1,6 @@
 // Decides, one object at a time, whether each is pasted whole or left out whole.
 import ./geometry { Point, Side }
-import ./listing { Note, Reason, explain }
+import ./listing { Note, Reason, any_list_replaced, explain, list_replaced }
 import ./map_objects { MapObjects }
 import ./objects { Finder, PartGrid }
 import ./parts { Part }
@@ -49,10 +49,20 @@ pub spec fn Settler.is_sound(self) -> Bool {
 pub spec fn Settler.follows(self, was: Settler) -> Bool {
   @is_sound()
     and identical(@finder.grid, was.finder.grid)
+    and identical(@blocked, was.blocked)
     and (every at: Point {
       if was.finder.has_found(at) { @finder.has_found(at) }
     })
     and every cell in was.left_out { @left_out.has(cell) }
+}
+
+// The cell is listed as replaced if it was before, and otherwise only if it's so in `blocked`.
+pub spec fn keep_replaced(had: [Note], notes: [Note], blocked: [List<Note>], cell: Int) -> Bool {
+  if list_replaced(had, cell) {
+    list_replaced(notes, cell)
+  } else {
+    not list_replaced(notes, cell) or any_list_replaced(blocked, cell)
+  }
 }
 
 // The same, for a List of notes for each batch.
@@ -64,7 +74,8 @@ pub spec fn are_all_listed(
 ) -> Bool {
   batches.size == had.size and every cell: Size {
     (every batch, notes in batches {
-      (if explain(had[batch], cell) { explain(notes, cell) })
+      keep_replaced(had[batch], notes, was.blocked, cell)
+        and (if explain(had[batch], cell) { explain(notes, cell) })
         and if explain(notes, cell) { explain(had[batch], cell) or now.left_out.has(cell) }
     })
       and if now.left_out.has(cell) {
@@ -134,7 +145,7 @@ fn Settler.settle(edit self, paste: Paste, cell: Size, edit notes: List<Note>) {
 
     prove @is_sound()
     for member in @finder.members {
-      invariant every each: Size { explain(notes, each) == explain(old notes, each) }
+      invariant say_the_same(old notes, notes)
 
       if member.part.fate is :covers { @map.remove(paste, member.at.plus(paste.at), edit notes) }
     }
@@ -159,6 +170,7 @@ fn Settler.settle(edit self, paste: Paste, cell: Size, edit notes: List<Note>) {
 }
 
 inline fn Settler.leave_out_last(edit self, paste: Paste, edit notes: List<Note>) {
+  claim identical(@blocked, old @blocked)
   claim identical(@finder, old @finder) and are_listed(old notes, notes, old self, self)
   claim every cell: Size {
     @left_out.has(cell) == ((old @left_out).has(cell) or wants(@finder.members, cell))
@@ -177,8 +189,12 @@ inline fn Settler.leave_out_last(edit self, paste: Paste, edit notes: List<Note>
 
 // Removes the map's objects that are under the stand-ins of the notes from `first` on.
 fn remove_under_stand_ins(edit map: MapObjects, paste: Paste, first: Size, edit notes: List<Note>) {
+  claim say_the_same(old notes, notes)
+
   end = notes.size
   for index in first..end {
+    invariant say_the_same(old notes, notes)
+
     if notes[index].reason is not :replaced(_) { continue }
     at = paste.extent.point(notes[index].cell).plus(paste.at)
 
@@ -190,6 +206,7 @@ fn remove_under_stand_ins(edit map: MapObjects, paste: Paste, first: Size, edit 
 // For a part of the last object that was found.
 fn Settler.note_for(self, paste: Paste, part: Part) -> Note {
   claim result.leaves_out(part.cell)
+  claim if result.reason is :replaced(_) { any_list_replaced(@blocked, part.cell) }
 
   if part.fate is :blocked {
     notes = @blocked[@finder.grid.parts.page_of(part.cell)]

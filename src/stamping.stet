@@ -3,9 +3,10 @@ import ./blend
 import ./draft { Draft }
 import ./geometry { Point, Span }
 import ./grid
-import ./listing { explain }
+import ./listing { any_list_replaced, explain }
 import ./placing { Contents, Layers, Paste }
 import ./planning { Plan }
+import ./stand_in { StandIn }
 
 part proofs/stamping
 
@@ -158,13 +159,14 @@ pub fn Copier.new(paste: Paste) -> Copier {
 }
 
 // `piece` is what the new map should have from `at` on. Each cell that's pasted has the building's
-// block with its new code. Every other byte is the old map's, or 0 where a block is removed.
+// block with its new code, and each that's replaced has the stand-in. Every other byte is the old
+// map's, or 0 where a block is removed.
 pub spec fn is_new_map(paste: Paste, plan: Plan, files: Contents, at: Int, piece: [u8]) -> Bool {
   (every cell: Point {
     every plane in 0..2 {
-      if plan.pastes(paste, files, cell)
+      if paste.overlap.has(cell)
+          and plan.new_block(paste, files, cell) is some(block)
           and piece.get(paste.offset(plane, cell) - at) is some(byte) {
-        block = paste.traits.recoded(paste.block(files, cell))
         byte == if plane == 0 { block.kind } else { block.state }
       }
     }
@@ -172,7 +174,7 @@ pub spec fn is_new_map(paste: Paste, plan: Plan, files: Contents, at: Int, piece
     and every i, byte in piece {
       (any cell: Point {
         any plane in 0..2 {
-          plan.pastes(paste, files, cell) and paste.offset(plane, cell) == at + i
+          plan.writes(paste, files, cell) and paste.offset(plane, cell) == at + i
         }
       }) or if plan.removes(paste, at + i) { byte == 0 } else { files.map.get(at + i) == byte }
     }
@@ -194,7 +196,9 @@ pub proof fn protected_blocks_are_kept(
   spec block = grid.block_in(files.map, map, place)
 
   require every cell: Point {
-    if paste.extent.has(cell) { plan.keeps_the_rules(paste, files, cell) }
+    if paste.extent.has(cell) {
+      plan.keeps_the_rules(paste, files, cell) and plan.replaces_rightly(paste, files, cell)
+    }
   }
 
   require is_new_map(paste, plan, files, at, piece), at <= offset < at + piece.size
@@ -206,7 +210,7 @@ pub proof fn protected_blocks_are_kept(
 
   prove every cell: Point {
     every other in 0..2 {
-      if plan.pastes(paste, files, cell) { paste.offset(other, cell) != offset }
+      if plan.writes(paste, files, cell) { paste.offset(other, cell) != offset }
     }
   } by {
     under = cell.plus(paste.at)
@@ -216,6 +220,39 @@ pub proof fn protected_blocks_are_kept(
       Point { ..place, y: 2 * place.y + plane },
     )
   }
+}
+
+// A cell that's listed as replaced has both of the stand-in's bytes in the new map. What's written
+// for any other cell is the building's own block.
+pub proof fn stand_ins_are_where_they_are_listed(
+  paste: Paste,
+  plan: Plan,
+  files: Contents,
+  at: Int,
+  piece: [u8],
+  cell: Point,
+  plane: Int,
+) {
+  spec number = paste.extent.number(cell.x, cell.y, cell.z)
+
+  require paste.extent.has(cell), 0 <= plane < 2
+  require plan.lists_the_replaced(paste), plan.replaces_rightly(paste, files, cell)
+  require is_new_map(paste, plan, files, at, piece)
+
+  claim if any_list_replaced(plan.inside, number) or any_list_replaced(plan.outside, number) {
+    paste.overlap.has(cell)
+      and paste.stand_in is some(stand_in)
+      and if piece.get(paste.offset(plane, cell) - at) is some(byte) {
+        byte == if plane == 0 { stand_in.block.kind } else { stand_in.block.state }
+      }
+  } else if plan.writes(paste, files, cell) {
+    plan.pastes(paste, files, cell)
+      and plan.new_block(paste, files, cell) == paste.traits.recoded(paste.block(files, cell))
+  } else {
+    not plan.pastes(paste, files, cell)
+  }
+
+  placing.is_in_its_batch(paste, cell)
 }
 
 pub fn Copier.copy_stretch(edit self, paste: Paste, plan: Plan, stretch: Stretch, out: Draft) {
@@ -290,7 +327,8 @@ fn make_piece(
   proof if stretch.has_its_layers(paste) { cells_are_in_its_layers(stretch, paste) }
 }
 
-// In these layers, just the cells that the plan pastes are wanted, and they have their new codes.
+// In these layers, just the cells that the plan pastes or replaces are wanted, with their new
+// blocks.
 spec fn are_prepared(
   turned: Layers,
   paste: Paste,
@@ -300,10 +338,8 @@ spec fn are_prepared(
 ) -> Bool {
   every cell: Point {
     if paste.extent.has(cell) and layers.has(cell.y) {
-      turned.wants(cell) == (paste.wants(files, cell) and not plan.leaves_out(paste, cell))
-        and if turned.wants(cell) {
-          turned.building.block(cell) == paste.traits.recoded(paste.block(files, cell))
-        }
+      plan.new_block(paste, files, cell)
+        == if turned.wants(cell) { turned.building.block(cell) } else { none }
     }
   }
 }
@@ -377,10 +413,32 @@ fn prepare(paste: Paste, plan: Plan, layers: Span, edit turned: Layers) {
     prove layers.from / height <= cell.y / height < layers.to.ceil_div(height)
   }
 
-  if paste.stand_in is some(stand_in) {
-    for cell in between(plan.replaced, layers.from * area, layers.to * area) {
-      turned.put(cell, stand_in.block)
+  if paste.stand_in is some(stand_in) { put_stand_ins(paste, plan, stand_in, edit turned) }
+}
+
+fn put_stand_ins(paste: Paste, plan: Plan, stand_in: StandIn, edit turned: Layers) {
+  claim turned.building.layers == (old turned).building.layers
+  claim has_put(turned, old turned, paste, plan.replaced, stand_in.block)
+
+  layers = turned.building.layers
+  area = paste.extent.area()
+  cells = between(plan.replaced, layers.from * area, layers.to * area)
+  for done, cell in cells {
+    invariant turned.building.layers == layers
+    invariant has_put(turned, old turned, paste, cells[..done], stand_in.block)
+
+    turned.put(paste, cell, stand_in.block)
+  }
+
+  prove every cell: Point {
+    if paste.extent.has(cell) and layers.has(cell.y) {
+      (any each in cells { each == paste.extent.number(cell.x, cell.y, cell.z) })
+        == plan.replaces(paste, cell)
     }
+  } by {
+    placing.is_in_its_batch(paste, cell)
+    geometry.numbers_rise(paste.extent, cell.x, cell.y, cell.z, 0, layers.from, 0)
+    geometry.numbers_rise(paste.extent, cell.x, cell.y, cell.z, 0, layers.to, 0)
   }
 }
 

@@ -4,7 +4,7 @@ import ./blend { Run }
 import ./geometry { Point, Span }
 import ./grid { Block }
 import ./grid_file { Window }
-import ./listing { Note, Reason, explain }
+import ./listing { Note, Reason, explain, list_replaced }
 import ./lookup { KindSet }
 import ./parts { Fate, Page }
 import ./placing { Contents, Layers, Paste }
@@ -21,7 +21,7 @@ pub data Findings {
   inside: List<Note> = [],
   outside: List<Note> = [],
 
-  // The other cells that cover a part of an object in the map.
+  // The other cells whose block or stand-in covers a part of an object in the map.
   covering: List<Size> = [],
 
   // The map's pages in which something is covered, some more than once.
@@ -32,6 +32,16 @@ pub data Findings {
 pub spec fn Findings.describe(self, paste: Paste, files: Contents, batch: Span) -> Bool {
   every cell: Point {
     if paste.extent.has(cell) and batch.has(cell.y) { @describe_cell(paste, files, cell) }
+  } and @replace_within(paste.extent.number(0, batch.from, 0), paste.extent.number(0, batch.to, 0))
+}
+
+// Only the cells of `from..to` are listed as replaced, and none is in `outside`.
+pub spec fn Findings.replace_within(self, from: Int, to: Int) -> Bool {
+  every cell: Size {
+    not list_replaced(@outside, cell)
+      and if list_replaced(@inside, cell) or list_replaced(@blocked_parts, cell) {
+        from <= cell < to
+      }
   }
 }
 
@@ -44,6 +54,7 @@ pub spec fn Findings.describe_cell(self, paste: Paste, files: Contents, cell: Po
     paste.wants(files, cell),
     paste.is_obstructed(files, cell),
     paste.overlap.has(cell),
+    paste.calls_for_stand_in(files, cell),
   )
 }
 
@@ -54,12 +65,16 @@ pub spec data Record {
   is_blocked: Bool = false,
   has_inside_note: Bool = false,
   has_outside_note: Bool = false,
+  is_replaced_part: Bool = false,
+  is_replaced_single: Bool = false,
 }
 
 pub spec fn Findings.record(self, cell: Int) -> Record {
   notes = Record {
     has_inside_note: explain(@inside, cell),
     has_outside_note: explain(@outside, cell),
+    is_replaced_part: list_replaced(@blocked_parts, cell),
+    is_replaced_single: list_replaced(@inside, cell),
   }
 
   part = @parts.get(cell) else return notes
@@ -77,12 +92,17 @@ pub spec fn record_for(
   is_wanted: Bool,
   is_obstructed: Bool,
   is_inside: Bool,
+  is_replaced: Bool,
 ) -> Record {
   is_blocked = is_wanted and is_obstructed
-  if paste.traits.is_joined(block) { return Record { part: block, is_wanted, is_blocked } }
+  if paste.traits.is_joined(block) {
+    return Record { part: block, is_wanted, is_blocked, is_replaced_part: is_replaced }
+  }
+
   Record {
     has_inside_note: is_blocked and is_inside,
     has_outside_note: is_blocked and not is_inside,
+    is_replaced_single: is_replaced,
   }
 }
 
@@ -339,7 +359,7 @@ inline fn Findings.meet(
     if succeeds and paste.has_read(files) and shows_map(old map_states, paste, files) {
       shows_map(map_states, paste, files)
         and @record(cell)
-          == record_for(paste, block, true, not paste.may_overwrite(cell, under), true)
+          == record_for(paste, block, true, not paste.may_overwrite(cell, under), true, false)
     }
   }
 
@@ -367,6 +387,22 @@ fn Findings.replace(
   offset: Size,
   edit map_states: Window,
 ) {
+  proved require @is_below(cell)
+  claim identical(map_states.source, old map_states.source)
+  claim if succeeds { @adds_to(old self, cell, cell + 1) }
+  claim every files: Contents {
+    under = Block { kind, state: state_at(paste, files, offset) }
+    if succeeds and paste.has_read(files) and shows_map(old map_states, paste, files) {
+      shows_map(map_states, paste, files)
+        and @record(cell)
+          == record_for(paste, block, true, true, true, paste.may_overwrite(cell, under))
+    }
+  }
+
+  prove every state: u8 {
+    if paste.free.has(kind) { paste.may_overwrite(cell, Block { kind, state }) }
+  }
+
   if not paste.free.has(kind) {
     in_the_way = read_block(paste, kind, offset, edit map_states)
     if not paste.may_overwrite(cell, in_the_way) {
@@ -394,7 +430,7 @@ inline fn Findings.ask_for_page(edit self, paste: Paste, offset: Size) {
 inline fn Findings.keep(edit self, paste: Paste, cell: Size, block: Block, fate: Fate) {
   proved require @is_below(cell) and fate is not :blocked
   claim @adds_to(old self, cell, cell + 1)
-    and @record(cell) == record_for(paste, block, fate.is_wanted, false, true)
+    and @record(cell) == record_for(paste, block, fate.is_wanted, false, true, false)
 
   if paste.traits.is_joined(block) {
     @parts.add(cell, block, fate)
@@ -412,8 +448,9 @@ inline fn Findings.leave_out(
   is_inside: Bool,
 ) {
   proved require @is_below(cell) and reason is not :removed
+  proved require is_inside or reason is not :replaced(_)
   claim @adds_to(old self, cell, cell + 1)
-    and @record(cell) == record_for(paste, block, true, true, is_inside)
+    and @record(cell) == record_for(paste, block, true, true, is_inside, reason is :replaced(_))
 
   note = Note { cell, reason, block: paste.traits.recoded(block) }
   if paste.traits.is_joined(block) {

@@ -36,6 +36,10 @@ pub fn Traits.new(table: Directions, orientation: Orientation) -> Traits {
         and every code: Code { not table.turns(block, code, orientation) })
   }
 
+  claim every block: Block {
+    (result.flaw(block) == :no_mirror) == table.has_no_form(block, orientation)
+  }
+
   claim every block: Block { result.is_unknown(block) == table.is_unknown(block) }
 
   var bytes = [[u8(0); 16]; 256], changes = [[u8(0); 16]; 256]
@@ -121,6 +125,7 @@ spec fn describes(bits: u8, block: Block, table: Directions, orientation: Orient
   (every side: Side {
     ((bits & side_bit(orientation.side(side))) != 0) == table.joins(block, side)
   })
+    and bits <= unknown_code_bit
     and (bits == unknown_code_bit) == (table.has_codes(block.kind) and table.meaning(block) is none)
     and (bits >= no_mirror_bit)
       == (table.has_codes(block.kind)

@@ -6,8 +6,11 @@ spec fn Gathered.holds(self, findings: [Findings], count: Int) -> Bool {
   count <= findings.size
     and @inside.size == count
     and @outside.size == count
+    and @blocked.size == count
     and (every at in 0..count {
-      @inside[at] == findings[at].inside and @outside[at] == findings[at].outside
+      @inside[at] == findings[at].inside
+        and @outside[at] == findings[at].outside
+        and @blocked[at] == findings[at].blocked_parts
     })
     and every cell: Size {
       batch = cell / @parts.page_cells
@@ -128,4 +131,118 @@ proof fn is_described(findings: [Findings], paste: Paste, files: Contents, cell:
   spec batch = cell.y / paste.batch_height
 
   claim 0 <= batch < findings.size and findings[batch].describe_cell(paste, files, cell)
+}
+
+// The list has the survey's replaced blocks of one cell, and no others but its replaced parts.
+spec fn has_replaced(made: Plan, all: Gathered, paste: Paste) -> Bool {
+  made.inside.size == all.inside.size
+    and made.outside.size == all.outside.size
+    and every cell: Size {
+      made.replaced.has(cell)
+          == (paste.stand_in is not none
+            and (any_list_replaced(made.inside, cell) or any_list_replaced(made.outside, cell)))
+        and (every batch, notes in made.inside {
+          settling.keep_replaced(all.inside[batch], notes, all.blocked, cell)
+        })
+        and every batch, notes in made.outside {
+          settling.keep_replaced(all.outside[batch], notes, all.blocked, cell)
+        }
+    }
+}
+
+proof fn outcome_replaces_rightly(
+  made: Plan,
+  all: Gathered,
+  findings: [Findings],
+  paste: Paste,
+  files: Contents,
+) {
+  require are_surveyed(findings, paste, files), all.holds(findings, findings.size)
+  require has_replaced(made, all, paste)
+
+  claim every cell: Point {
+    if paste.extent.has(cell) { made.replaces_rightly(paste, files, cell) }
+  } by {
+    placing.is_in_its_batch(paste, cell)
+    is_described(findings, paste, files, cell)
+    is_called_for(made, all, findings, paste, files, paste.extent.number(cell.x, cell.y, cell.z))
+  }
+
+  claim made.lists_the_replaced(paste)
+
+  prove every number: Size {
+    if any_list_replaced(made.inside, number) or any_list_replaced(made.outside, number) {
+      paste.stand_in is not none and number < paste.extent.number(0, paste.extent.height, 0)
+    }
+  } by {
+    is_called_for(made, all, findings, paste, files, number)
+  }
+}
+
+spec fn calls_for_stand_in(paste: Paste, files: Contents, number: Int) -> Bool {
+  paste.stand_in is not none
+    and number < paste.extent.number(0, paste.extent.height, 0)
+    and every cell: Point {
+      if paste.extent.has(cell) and paste.extent.number(cell.x, cell.y, cell.z) == number {
+        paste.calls_for_stand_in(files, cell)
+      }
+    }
+}
+
+proof fn is_called_for(
+  made: Plan,
+  all: Gathered,
+  findings: [Findings],
+  paste: Paste,
+  files: Contents,
+  number: Size,
+) {
+  require are_surveyed(findings, paste, files), all.holds(findings, findings.size)
+  require has_replaced(made, all, paste)
+
+  claim if any_list_replaced(made.inside, number) or any_list_replaced(made.outside, number) {
+    calls_for_stand_in(paste, files, number)
+  }
+
+  prove every batch, found in findings {
+    not list_replaced(found.outside, number)
+      and if list_replaced(found.inside, number) or list_replaced(found.blocked_parts, number) {
+        calls_for_stand_in(paste, files, number)
+      }
+  } by {
+    is_called_for_in_batch(findings, paste, files, batch, number)
+  }
+}
+
+proof fn is_called_for_in_batch(
+  findings: [Findings],
+  paste: Paste,
+  files: Contents,
+  batch: Int,
+  number: Size,
+) {
+  require are_surveyed(findings, paste, files), 0 <= batch < findings.size
+
+  spec found = findings[batch]
+
+  claim not list_replaced(found.outside, number)
+  claim if list_replaced(found.inside, number) or list_replaced(found.blocked_parts, number) {
+    calls_for_stand_in(paste, files, number)
+  } by {
+    from = batch * paste.batch_height
+    to = min(from + paste.batch_height, paste.extent.height)
+    prove paste.extent.number(0, from, 0) <= number < paste.extent.number(0, to, 0)
+    cell = paste.extent.point(number)
+    geometry.numbers_rise(paste.extent, cell.x, cell.y, cell.z, 0, from, 0)
+    geometry.numbers_rise(paste.extent, cell.x, cell.y, cell.z, 0, to, 0)
+    geometry.numbers_rise(paste.extent, cell.x, cell.y, cell.z, 0, paste.extent.height, 0)
+    prove found.describe_cell(paste, files, cell)
+    prove every other: Point {
+      if paste.extent.has(other) and paste.extent.number(other.x, other.y, other.z) == number {
+        other == cell
+      }
+    } by {
+      geometry.numbers_differ(paste.extent, other, cell)
+    }
+  }
 }

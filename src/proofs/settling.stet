@@ -4,9 +4,18 @@ part of settling
 // No note was lost, and the new ones are for just the cells that have been newly left out.
 spec fn are_listed(had: [Note], notes: [Note], was: Settler, now: Settler) -> Bool {
   every cell: Size {
-    (if explain(had, cell) { explain(notes, cell) })
+    keep_replaced(had, notes, was.blocked, cell)
+      and (if explain(had, cell) { explain(notes, cell) })
       and (if explain(notes, cell) { explain(had, cell) or now.left_out.has(cell) })
       and if now.left_out.has(cell) { was.left_out.has(cell) or explain(notes, cell) }
+  }
+}
+
+// They leave out and replace the same cells of the building.
+spec fn say_the_same(had: [Note], notes: [Note]) -> Bool {
+  every cell: Size {
+    explain(notes, cell) == explain(had, cell)
+      and list_replaced(notes, cell) == list_replaced(had, cell)
   }
 }
 

@@ -20,6 +20,25 @@ spec fn lacks_just(turned: Layers, was: Layers, paste: Paste, gone: [Size]) -> B
     }
 }
 
+// It's as it was, except that these cells are wanted, and have this block.
+spec fn has_put(
+  turned: Layers,
+  was: Layers,
+  paste: Paste,
+  cells: [Size],
+  block: grid.Block,
+) -> Bool {
+  if was.are_for(paste) {
+    turned.are_for(paste) and every cell: Point {
+      if paste.extent.has(cell) and was.building.layers.has(cell.y) {
+        is_put = any each in cells { each == paste.extent.number(cell.x, cell.y, cell.z) }
+        turned.wants(cell) == (is_put or was.wants(cell))
+          and turned.building.block(cell) == if is_put { block } else { was.building.block(cell) }
+      }
+    }
+  }
+}
+
 // The wanted cells have been copied, up to row `z` of this plane, where layer y has the planes 2y
 // and 2y + 1. No byte has changed that isn't under a wanted cell.
 spec fn has_stamped(

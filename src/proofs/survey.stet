@@ -4,6 +4,7 @@ part of survey
 // It has nothing yet for this cell or a later one.
 spec fn Findings.is_below(self, end: Int) -> Bool {
   @parts.is_below(end)
+    and @replace_within(0, end)
     and (every note in @inside { note.cell < end })
     and every note in @outside { note.cell < end }
 }
@@ -45,7 +46,11 @@ spec fn record_in_run(
     })
 
   is_obstructed = not may_overwrite or paste.traits.flaw(block) is not none
-  record_for(paste, block, run.mask[at] != 0, is_obstructed, under is not none)
+  is_replaced = paste.stand_in is not none
+    and run.mask[at] != 0
+    and paste.traits.flaw(block) == :no_mirror
+    and may_overwrite
+  record_for(paste, block, run.mask[at] != 0, is_obstructed, under is not none, is_replaced)
 }
 
 // The first `count` cells of the run have been added.
@@ -89,6 +94,7 @@ spec fn Surveyor.has_come_to(
   end: Int,
 ) -> Bool {
   found.is_below(end)
+    and found.replace_within(paste.extent.number(0, batch.from, 0), end)
     and @layers.building.layers == batch
     and (if was.is_for(paste) { @is_for(paste) })
     and every files: Contents {
