@@ -195,7 +195,6 @@ pub fn plan(paste: Paste, take findings: List<Findings>) -> Plan {
     outcome_keeps_the_rules(made, gathered, building, surveyed, paste, files, cell)
   }
 
-  prove has_replaced(made, gathered, paste)
   prove every files: Contents {
     if are_surveyed(surveyed, paste, files) {
       made.lists_the_replaced(paste) and every cell: Point {

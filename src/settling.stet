@@ -145,8 +145,6 @@ fn Settler.settle(edit self, paste: Paste, cell: Size, edit notes: List<Note>) {
 
     prove @is_sound()
     for member in @finder.members {
-      invariant say_the_same(old notes, notes)
-
       if member.part.fate is :covers { @map.remove(paste, member.at.plus(paste.at), edit notes) }
     }
   } else {
@@ -193,8 +191,6 @@ fn remove_under_stand_ins(edit map: MapObjects, paste: Paste, first: Size, edit 
 
   end = notes.size
   for index in first..end {
-    invariant say_the_same(old notes, notes)
-
     if notes[index].reason is not :replaced(_) { continue }
     at = paste.extent.point(notes[index].cell).plus(paste.at)
 

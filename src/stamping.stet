@@ -251,8 +251,6 @@ pub proof fn stand_ins_are_where_they_are_listed(
   } else {
     not plan.pastes(paste, files, cell)
   }
-
-  placing.is_in_its_batch(paste, cell)
 }
 
 pub fn Copier.copy_stretch(edit self, paste: Paste, plan: Plan, stretch: Stretch, out: Draft) {
@@ -424,7 +422,6 @@ fn put_stand_ins(paste: Paste, plan: Plan, stand_in: StandIn, edit turned: Layer
   area = paste.extent.area()
   cells = between(plan.replaced, layers.from * area, layers.to * area)
   for done, cell in cells {
-    invariant turned.building.layers == layers
     invariant has_put(turned, old turned, paste, cells[..done], stand_in.block)
 
     turned.put(paste, cell, stand_in.block)
@@ -436,7 +433,6 @@ fn put_stand_ins(paste: Paste, plan: Plan, stand_in: StandIn, edit turned: Layer
         == plan.replaces(paste, cell)
     }
   } by {
-    placing.is_in_its_batch(paste, cell)
     geometry.numbers_rise(paste.extent, cell.x, cell.y, cell.z, 0, layers.from, 0)
     geometry.numbers_rise(paste.extent, cell.x, cell.y, cell.z, 0, layers.to, 0)
   }

@@ -163,7 +163,6 @@ proof fn outcome_replaces_rightly(
   claim every cell: Point {
     if paste.extent.has(cell) { made.replaces_rightly(paste, files, cell) }
   } by {
-    placing.is_in_its_batch(paste, cell)
     is_described(findings, paste, files, cell)
     is_called_for(made, all, findings, paste, files, paste.extent.number(cell.x, cell.y, cell.z))
   }
@@ -231,11 +230,9 @@ proof fn is_called_for_in_batch(
   } by {
     from = batch * paste.batch_height
     to = min(from + paste.batch_height, paste.extent.height)
-    prove paste.extent.number(0, from, 0) <= number < paste.extent.number(0, to, 0)
     cell = paste.extent.point(number)
     geometry.numbers_rise(paste.extent, cell.x, cell.y, cell.z, 0, from, 0)
     geometry.numbers_rise(paste.extent, cell.x, cell.y, cell.z, 0, to, 0)
-    geometry.numbers_rise(paste.extent, cell.x, cell.y, cell.z, 0, paste.extent.height, 0)
     prove found.describe_cell(paste, files, cell)
     prove every other: Point {
       if paste.extent.has(other) and paste.extent.number(other.x, other.y, other.z) == number {
