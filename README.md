@@ -163,52 +163,59 @@ They hold no layers, but take as much as a paste does for the parts of objects a
 
 The proofs cover every input, for runs that don't panic and whose input files don't change meanwhile. Their longer lemmas are in src/proofs/.
 
-**They all stop at one place.** Each stage below is proved by itself, and what one gives is what the next one needs. But `paste`, `turn`, `copy` and `erase` share the stages' jobs among cores, and it's only tested that they run every job, in the right phase and with the right arguments, and pass the results on. The command line, the text form of a grid and the header that's written are only tested too.
+**Each stage of a command is proved by itself, and putting them together is only tested.** What one stage gives is what the next one needs. But `paste`, `turn`, `copy` and `erase` share the work among cores, and it's only tested that they run every job, in the right order and with the right arguments, and pass the results on. These are only tested too:
+- Reading the command line, the text form of a grid, and the header that's written.
+- How a list is printed, and the blocks and reasons in its lines. The proofs say only which cells are listed, and which of those are `replaced`.
 
 Proved of a turn:
-- The formulas for where a cell goes and which way a heading points give, for any chain, what its steps would give one at a time. By them no two cells land on one place, none leaves the grid, and a block faces the same neighbor as before.
-- The vector transposes and lookups do what the formulas say. Each batch of layers that's written has the file's blocks in their new places, each with the code whose meaning is its old one, turned. A code with no such form is kept, and so are the high four bits.
-- Four such quarter turns, to the right or to the left, restore both bytes of every cell, with any table that was accepted.
-- A turned meaning points and joins where the formulas say. A mirror swaps its `left` and `right`, and its labels stay.
+- Any chain moves cells and headings as its steps would one at a time. No two cells land on one place, none leaves the grid, and a block faces and joins the same neighbors as before.
+- The vector code writes each block in its new place, with the code whose meaning is its old one, turned. A code with no such form is kept, and so are the state's high four bits.
+- Four quarter turns, to the right or to the left, restore both bytes of every cell, with any table that was accepted.
+- A mirror swaps `left` and `right`, and labels never change.
 - What `turn` lists is only tested.
 
 Proved of a table:
 - One that's accepted has no repeated number, name, code or meaning, has a quarter-turned form of every code, and answers every join.
-- A rejection names a kind, unless the fault is a bad or missing `kind` line. For a missing turn or answer, it's a kind that's at fault.
-- That the name is right for the other faults, how words are read, and that good lines are accepted, are only tested.
+- A rejection names a kind, unless the fault is a bad or missing `kind` line. For a missing turn or answer, it's a kind that's at fault. For the other faults, that's only tested.
+- These are about the table as it was read. That its lines and words are read rightly, including `like`, and that good lines are accepted, are only tested.
 
-Proved of a paste:
-- **Protected blocks are left alone.** Only air and the kinds of `--over` may be overwritten, and never an unknown block. The survey finds each wanted cell that's over any other block, the plan leaves it out, and the copy changes only the cells that the plan pastes, replaces or removes.
-- Among the blocks that it has read, the search of a map's object notices just those joins that point at an unknown block of its kind, and an object that has one isn't listed as removed. The cells that the survey is then told lie over it are left out. That the unknown blocks are all read, that the survey is told of all such cells and no others, and that no unknown block is removed, are only tested.
-- **The building's objects stay whole.** Each join of a block that's pasted is answered by a neighbor that's pasted too.
-- Each wanted cell is either pasted in its place, with its new code, or has an entry in the list. A block of one cell is left out only if it collides, is outside or has no new code. That a whole object which fits is pasted is only tested, as are each entry's reason and block, and the order and printing of the list.
-- **A stand-in is at the place of each `replaced` entry, and is put nowhere else.** It has just the two bytes that were given. It goes only in a wanted cell whose code the table describes but can't turn, and only where another block could go, so never over a protected block. A block of one cell always gets it there. That a part of an object always does is only tested, as are that an unmirrored chain replaces nothing, and the blocks that the line names.
-- A stand-in is refused just if it's air, has a code that its kind lacks, or has a join. Reading its name is only tested.
-- The search for an object, in the building or the map, ends, and finds all of its parts and no others. The parts are stored and searched in order. That the right parts of the map are read, and that the objects which a paste overwrites are the ones that it removes, are only tested.
-- The stretches that the cores copy cover each byte of the map once, and each gives all of its bytes to the draft. A stretch under the building that has a removed block is then copied again, with its zeros.
+Proved of a paste, where a cell is *wanted* if the mask isn't air there, or with no mask, if the building isn't:
+- **A block is pasted only over air or a kind in `--over`, and never over an unknown block.** The rest of the map stays as it was, apart from the blocks that are removed with their objects, for which see below.
+- **The building's objects stay whole.** Each join of a block that's pasted is answered by a neighbor that's pasted too. That a whole object which fits is pasted at all is only tested.
+- **No wanted cell is lost.** It's pasted in its place, with its new code, or it's listed. A block of one cell is left out only if it collides, is outside or has no new code. That no pasted block is listed too is only tested, as is the list's order.
+- **A stand-in is at each cell that's listed as `replaced`, and is put nowhere else.** It has just the two bytes that were given. It goes only in a wanted cell whose code the table describes but can't turn, and only where another block could go. A block of one cell always gets it there. That a part of an object always does is only tested, as is that an unmirrored chain replaces nothing.
+- Once BLOCK has been read, it's refused if it's air, has a code that its kind lacks, or has a join, and for no other reason.
+- Every byte of the new map is written.
+
+**What a paste does to the map's objects is mostly only tested.** The rules are that:
+- An object that's overwritten is removed whole, and no other is removed.
+- An unknown block is never removed, and an object that joins one is neither overwritten nor removed.
+
+Only the search for an object is proved. Given the map's blocks and their joins, it finds all of the object's parts and no others, and doesn't remove an object that joins an unknown block. That it's given the right blocks and joins, and is run for the right objects, is only tested.
 
 Proved of `copy` and `erase`:
 - The box has just the cells between its corners. A block is wanted if it's in the box, isn't air or of a skipped kind, and the mask isn't air there.
 - **No object is split.** Each join of a block that's taken is answered by a neighbor that's taken too. A block with an unknown code is never taken.
-- **Both take just the wanted blocks that have no entry in the list.** In each piece that's written, `copy` has both bytes of those blocks in their places and zeros elsewhere, and `erase` has zeros for those blocks and the map's own bytes elsewhere. A job writes each of its bytes once.
-- Of the cells in and around the box, only a wanted block has an entry, and only if its code is unknown or it's a part of an object. The entries go by layer, row and column.
-- That a whole, wanted object is taken is only tested. So are each entry's reason and block, that no block has two, the printing of the list, and that pasting the copy back restores the map.
+- **Both take just the wanted blocks that aren't listed.** `copy` writes both bytes of those blocks in their places, and zeros elsewhere. `erase` writes zeros for those blocks, and the map's own bytes elsewhere.
+- Of the cells in and around the box, only a wanted block is listed, and only if its code is unknown or it's a part of an object. The list goes by layer, row and column.
+- That a whole, wanted object is taken is only tested. So are that no block is listed twice, and that pasting the copy back restores the map.
 
-Proved of a save:
-- Only zeros are skipped as holes, and the rest is written in its place. A stretch never passes a byte twice to the write that skips them.
-- Files are written only by the one save, and it first asks the system whether the output is one of the inputs that it's told of. That it's told of all of them, that links are seen through, and that it removes no input as a stray draft, are only tested.
+Proved of files:
+- Only zeros are skipped as holes, and the rest is written in its place.
+- Files are written only by the one save, and it first asks the system whether the output is one of the inputs that it's told of. That it's told of all of them, that links are seen through, and that it takes no input for a killed save's leftover file, are only tested. So is that the output is replaced in one step.
 - No 16 bytes can crash the reader of a grid's header.
 
 Checked on every run, before anything is saved:
 - A block that's removed from the map is of a kind that may be overwritten.
+- A part of the building's object that collides, is outside or has no new code has a line in the list.
 - No input grid has changed, going by its file's size and times. That can miss a write through a memory mapping.
-- A first pass that's repeated meets no more objects that join an unknown block.
-- Each time that the search of the map stops to read a page, it's a new one.
+- If a paste repeats its first pass, it meets no more objects that join an unknown block.
+- Each time that the search for an object stops to read more of the map, it's a new part, so the search ends.
 - Indexes and sums that aren't proved safe are in range.
 
 How the rest is tested:
 - Whole turns, pastes with and without a stand-in, copies and erases are compared with a plain cell-by-cell version on generated grids, with the work cut into pieces of many sizes, and with Python on about 35 million cells.
 - On such grids, a copy is pasted back where it was erased, and has to restore the map and list nothing.
 - Random parts of a map's objects are given codes that the table lacks, and each object has to stay whole or go whole.
-- A kill, a power cut or a failing disk leaves the old output or the new one, and a later save removes the drafts of killed ones.
+- A kill, a power cut or a failing disk leaves the old output or the new one, and a later save removes the hidden files that killed ones left.
 - A small paste, copy and erase on several cores are each simulated with every one of their single faults. Two larger pastes get a sample of their faults in the gate. [slow/faults.sh](slow/faults.sh) tries all of them.
