@@ -1,8 +1,7 @@
 # Notes
 
 ## Open questions
-- **Is it right to refuse a stand-in that's a part of an object, such as `door:0`?** The ticket doesn't list it among the blocks that can't be used, but it would put half a door in the map, against rule 3. So it's refused like them.
-- **Which line does a block get if its stand-in can't go in,** because the cell is outside the map, or the map's block may not be overwritten (rule 4)? It keeps its `no-mirror` line, which comes before `outside` and `collision`. So the list doesn't say what was in the way.
+None.
 
 ## Rules that must always hold
 1. Four quarter turns give me my building back, byte for byte.
@@ -11,12 +10,13 @@
 4. A paste never overwrites a block of my map that I didn't allow it to.
 5. Every block that I asked for is either in the new map or in the list, with the reason.
 6. A direction table that contradicts itself is rejected, and the message names the block kind.
-7. My inputs are never changed, and a crash never leaves me half a map.
+7. No file that I name as an input is ever changed, and a crash never leaves me half a map.
 8. If I copy and erase with the same options, and paste the copy back at the box's lowest north-west cell, the paste lists nothing and I have my map again, byte for byte.
 9. Neither `copy` nor `erase` splits an object: it's taken whole or left whole.
 10. Every wanted block of a box is either taken or listed, and `erase` changes nothing that `copy` doesn't take.
 11. A stand-in is in the new map at the place of each `replaced` line, and is put nowhere else.
 12. Without `--stand-in`, a paste has the answers and the speed that it had before there was such an option.
+13. No option that I give is silently dropped.
 
 ## Other rules
 - Up stays up: no step lays a building on its side or turns it over.

@@ -52,6 +52,8 @@ Each takes `--table FILE`. x grows to the east, y upward and z to the south.
 - `--mask GRID` has a paste write just the cells where GRID isn't air, even if the building has air there. It's the size of the unturned building, and turns with it. With no mask, all but the building's air is pasted.
 - `--stand-in BLOCK` has a paste use BLOCK in place of each block that has no mirrored form, if the chain ends mirrored. See [Stand-ins](#stand-ins).
 
+Only `-t`, `--over` and `--skip` may be repeated. Any other option that's given twice is refused by name, with exit code 2, even with the same value or in another spelling.
+
 **Close the game first** if it has the map open. A write through a memory mapping can go unnoticed, and the output would then mix the old map with the new.
 
 **Take care when `turn` mirrors objects.** It keeps blocks with no mirrored form even if they make up an object. Their cells move and their codes don't, so they may then pair up wrongly: two desks in a row become two halves and one desk between them. Give the steps to `paste` instead, which leaves such objects out whole.

@@ -223,7 +223,7 @@ fn run(options: Options) {
 }
 
 fn main() -> u8 {
-  run(cli.read<Options>("turner")) catch failure {
+  run(cli.read<Options>("turner", reject_repeats: true)) catch failure {
     return match failure {
       files.BadInput(e) => io.report(1, "turner: {system.unquoted_line(e.message)}")
       cli.Error(e) => cli.report(e)
