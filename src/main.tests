@@ -644,6 +644,68 @@ test "a role or a label that only has `join` inside it is accepted" with scenari
   })
 }
 
+fn refusal_of_table(text: Str) -> Text {
+  pack("row", "stone stairs:0 grass")
+  write_file("table", text)
+  refusal = turner("turn row -t right -o new")
+  expect refusal.exit_code == 1 and refusal.stdout == ""
+  expect read_file_bytes("new") is none
+  refusal.stderr
+}
+
+test "a table with no kinds is refused" with scenarios {
+  with_tool(() => {
+    expect refusal_of_table(each("", "\n", "\u{feff}", "# kinds to come\n\n"))
+      == "turner: table: line 1: there are no kinds\n"
+  })
+}
+
+test "a table with a bare CR is refused, with its line" with scenarios {
+  with_tool(() => {
+    (text, line) = each(
+      ("kind 1 stone\nkind 2 grass\n# stairs\rkind 53 stairs\r  0 east\r  1 west\r", 3),
+      ("# my blocks\rkind 1 stone\r", 1),
+      ("kind 1 stone\r\nkind 2 grass\r\r\n", 2),
+      ("kind 1 stone\n\n\r", 3),
+    )
+    expect refusal_of_table(text).starts_with("turner: table: line {line}: a CR ")
+  })
+}
+
+test "a grid's text with a bare CR is refused, with its line" with scenarios {
+  with_tool(() => {
+    write_file(
+      "old.txt",
+      "stone stone stone stone\nstone grass{each("", " # a note")}\rgrass stone\n",
+    )
+    expect turner("pack old.txt -o new")
+      == refused(1, "old.txt: line 2: a CR has no LF after it, and a line ends with LF or CR LF")
+    expect read_file_bytes("new") is none
+  })
+}
+
+test "a label that runs into the next word is refused, with its kind" with scenarios {
+  with_tool(() => {
+    gap = each(",", "\u{a0}")
+    expect refusal_of_table(bed_table("joins").replace(" joins", "{gap}joins"))
+      .starts_with("turner: table: line 3: bed: `+foot")
+  })
+}
+
+test "CR LF is fine, and so are digits, _ and - in a role or a label" with scenarios {
+  with_tool(() => {
+    var table = "# my blocks\r\nkind 1 stone\r\nkind 66 rail\r\n"
+    for code, side in ["east", "west", "north", "south"] {
+      table.add("  {code} rises_to-2:{side} +Top-half_2\r\n")
+    }
+
+    write_file("table", table)
+    pack("row", "stone rail:0\r\n. .\r\n")
+    expect turner("turn row -t right -o new") == CommandResult {}
+    expect shown("new") == "# y = 0\n. stone\n. rail:3\n"
+  })
+}
+
 test "a table that isn't UTF-8 is a bad table" with scenarios {
   with_tool(() => {
     pack("hut", "stone")
