@@ -186,6 +186,9 @@ fn add_kind(edit kinds: Map<u8, Kind>, words: [Str], line: Int) -> u8 {
 }
 
 pub fn parse(text: Str) -> Directions {
+  // With only air, a table would turn nothing and keep nothing whole.
+  claim if succeeds { result.kinds.size > 1 }
+
   // Only a line that should have named a kind, and doesn't, is rejected without a name.
   claim if fails rejection {
     rejection.kind is not none or rejection.problem is :bad_kind_line

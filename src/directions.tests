@@ -122,3 +122,49 @@ test "any other role or label is accepted, and joins nothing" (seed: u64) {
   meaning = table.meaning(Block { kind: 1 }) else panic("it has code 0")
   expect not Side.all.any(side => meaning.joins(side))
 }
+
+// Four codes, in which HEADING stands for each of the four main headings.
+fn vane(words: Str) -> Text {
+  var text = "kind 9 vane"
+  for code, heading in ["north", "east", "south", "west"] {
+    text.add("\n{code} {words.replace("HEADING", heading)}")
+  }
+
+  text
+}
+
+const name_characters: Str = "abcdefghijklmnopqrstuvwxyzABCDEFGHIJKLMNOPQRSTUVWXYZ0123456789_-"
+
+fn expect_no_word_is_lost(gap: Char) {
+  // These make a longer word, a comment and another line.
+  if name_characters.contains("{gap}") or gap is '#' | '\n' { return }
+  for words in ["+top HEADING", "+top rises:HEADING", "left rises:HEADING", "up +top HEADING"] {
+    table = parse(vane(words.replace(" ", "{gap}"))) catch rejection {
+      expect rejection.kind == "vane"
+      continue
+    }
+
+    expect table == parse(vane(words))
+  }
+}
+
+test "whatever is between two words, both are read or the kind is rejected" (gap: Char) {
+  expect_no_word_is_lost(gap)
+}
+
+test "so it is with each byte of ASCII and Latin-1" {
+  for byte in 0..256 {
+    expect_no_word_is_lost(Char.of(u32(byte)) else panic("it's a character"))
+  }
+}
+
+test "a role or a label is one or more letters, digits, _ or -" {
+  for name in ["", "é", "a.b", "a+b", "a\u{200b}", name_characters] {
+    for words in ["{name}:HEADING", "+{name} HEADING"] {
+      verdict = rejection(vane(words))
+      expect verdict.starts_with(
+        if name == name_characters { "accepted" } else { "line 2: vane: " }
+      )
+    }
+  }
+}

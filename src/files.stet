@@ -13,6 +13,11 @@ import ./sketch
 pub data BadInput { message: Text }
 
 fn read_text(file: cli.File) -> Text {
+  // Whoever splits it at LF or CR LF gets the lines that its writer saw.
+  claim if succeeds {
+    every at, byte in result.bytes { byte != '\r' or result.bytes.get(at + 1) == '\n' }
+  }
+
   io.read_text(file.path()) catch io.Error { reason: :not_utf8, .. } {
     fail BadInput { message: "{file.text()}: it isn't UTF-8 text" }
   }

@@ -1,5 +1,6 @@
 // These tests run the real main on a simulated machine.
 import file_details
+import random
 import server/scenarios {
   CommandResult, check_all_or_nothing, check_concurrent, read_file_bytes, run_command, write_file,
 }
@@ -681,6 +682,36 @@ test "a grid's text with a bare CR is refused, with its line" with scenarios {
     expect turner("pack old.txt -o new")
       == refused(1, "old.txt: line 2: a CR has no LF after it, and a line ends with LF or CR LF")
     expect read_file_bytes("new") is none
+  })
+}
+
+// Mostly LF and CR LF. Returns the first line that has another ending too.
+fn with_any_endings(text: Str, seed: u64) -> (Text, Int?) {
+  var rng = random.new(seed), ended = "", first_odd: Int? = none
+  lines = text.lines()
+  for index, line in lines {
+    is_odd = rng.below(lines.size) == 0
+    endings: List<Text> = if is_odd { ["\r ", "\r\r\n", "\r\t\n"] } else { ["\n", "\r\n"] }
+    ended.add(line + endings[rng.below(endings.size)])
+    if is_odd { first_odd = first_odd else index + 1 }
+  }
+
+  (ended, first_odd)
+}
+
+test "however a file's lines end, it's read as written or refused" (seed: u64) with scenarios {
+  with_tool(() => {
+    pack("hut", "# a hut\nstairs:1 rail:7 # its floor\nsign:3 desk:2\n\nlog:1 .\n. door:9\n")
+    file: Str = each("table", "hut.txt")
+    (text, first_odd) = with_any_endings(scenarios.read_file(file) else panic("it's there"), seed)
+    write_file(file, text)
+    outcome = turner("pack hut.txt -o new")
+    if first_odd is some(line) {
+      expect outcome.exit_code == 1 and outcome.stderr.contains("{file}: line {line}: ")
+      expect read_file_bytes("new") is none
+    } else {
+      expect read_file_bytes("new") == read_file_bytes("hut")
+    }
   })
 }
 
