@@ -122,15 +122,23 @@ A block is two bytes, a kind and a state. The state's low four bits are its dire
 | `up`, `down`, `+anything` | Something that no turn changes |
 | `joins:SIDE` | The object goes on in the neighbor that's `north`, `east`, `south`, `west`, `up` or `down`, which has to be of the same kind and join back |
 
-Kind 0 is air. A kind that has no codes, or isn't in the table, is moved unchanged. A table is rejected, with the kind named, if it repeats a number, a name or a code, gives two codes one meaning, has a code with no quarter-turned form, or has a join that no code answers.
+Kind 0 is air. A kind that has no codes is moved unchanged. A table is rejected, with the kind named, if it repeats a number, a name or a code, gives two codes one meaning, has a code with no quarter-turned form, or has a join that no code answers.
 
-It's also rejected if a role begins with `join`, in any mix of capitals and small letters, and isn't exactly `joins`. Any other misspelling, such as `jions:south`, is taken as a role, and joins nothing.
+So that it isn't misread, a table is also rejected if:
+- It has no kinds. The message names the file.
+- It has a CR that no LF follows, even in a comment. The message names the line, counting by LFs. CR LF is fine.
+- A role, or a label after its `+`, isn't one or more ASCII letters, digits, `_` or `-`, as in `+top,east`. The message names the kind.
+- A role begins with `join`, in any mix of capitals and small letters, and isn't exactly `joins`. Any other misspelling, such as `jions:south`, is taken as a role, and joins nothing.
+
+**What a table leaves out can't be noticed,** and there's no warning:
+- A code whose join is left out is a block by itself. With `9 right` for the door's `9 right joins:down`, you can get half a door.
+- A kind that the table lacks isn't turned or kept whole. Its cells move one by one, and keep their codes.
 
 ## Grids
 
 A grid file is `BLK1`, then the width, height and depth as little-endian 32-bit numbers, and then the layers from the bottom up. A layer is all of its kinds and then all of its states, in rows from north to south, each from west to east.
 
-As text, a row is a line, a blank line ends a layer, and `#` starts a comment. A cell is `KIND` or `KIND:STATE`, by name or number, or `.` for air.
+As text, a row is a line, a blank line ends a layer, and `#` starts a comment. A cell is `KIND` or `KIND:STATE`, by name or number, or `.` for air. As in a table, a line ends with LF or CR LF, and any other CR is rejected, with its line.
 
 ## Speed
 
@@ -177,9 +185,10 @@ Proved of a turn:
 - What `turn` lists is only tested.
 
 Proved of a table:
-- One that's accepted has no repeated number, name, code or meaning, has a quarter-turned form of every code, and answers every join.
+- One that's accepted has a kind besides air, has no repeated number, name, code or meaning, has a quarter-turned form of every code, and answers every join.
 - A rejection names a kind, unless the fault is a bad or missing `kind` line. For a missing turn or answer, it's a kind that's at fault. For the other faults, that's only tested.
-- These are about the table as it was read. That its lines and words are read rightly, including `like`, and that good lines are accepted, are only tested.
+- Neither a table nor a grid's text is accepted if it has a CR that no LF follows.
+- The rest is about the table as it was read. That its lines and words are read rightly, including `like` and the spelling of roles and labels, and that good lines are accepted, are only tested.
 
 Proved of a paste, where a cell is *wanted* if the mask isn't air there, or with no mask, if the building isn't:
 - **A block is pasted only over air or a kind in `--over`, and never over an unknown block.** The rest of the map stays as it was, apart from the blocks that are removed with their objects, for which see below.

@@ -2,7 +2,7 @@
 // is turning its meaning and finding the code for that, so a table can't disagree with geometry.
 import ./geometry { Orientation, Side, Step }
 import ./grid { Block, Code, air }
-import ./meaning { Meaning, MisspelledJoin, UnknownWord }
+import ./meaning { BadRoleOrLabel, Meaning, MisspelledJoin, UnknownWord }
 
 part proofs/directions
 
@@ -49,11 +49,13 @@ spec fn Kind.can_turn(self, meaning: Meaning) -> Bool {
 pub data Rejection { line: Int, kind: Text?, problem: Problem }
 
 pub type Problem =
+  | no_kinds
   | bad_kind_line
   | bad_code_line
   | bad_name
   | unknown_word(Text)
   | misspelled_join(Text)
+  | bad_role_or_label(Text)
   | unknown_model(Text)
   | number_taken(owner: Text)
   | name_taken
@@ -64,11 +66,14 @@ pub type Problem =
 
 fn Problem.text(self) -> Text {
   match self {
+    :no_kinds => "there are no kinds"
     :bad_kind_line => "expected `kind NUMBER NAME [like NAME]`, with a number from 1 to 255"
     :bad_code_line => "expected a code from 0 to 15, and then what it means"
     :bad_name => "a name begins with a letter, has only letters, digits, _ and -, and isn't `all`"
     :unknown_word(word) => "`{word}` isn't a direction, a hand, a join or a +label"
     :misspelled_join(word) => "`{word}` isn't spelled `joins:`, and a role can't begin with `join`"
+    :bad_role_or_label(word) =>
+      "`{word}` needs a role or a label of one or more ASCII letters, digits, _ or -"
     :unknown_model(name) => "no kind above it is named {name}"
     :number_taken(owner) => "its number already belongs to {owner}"
     :name_taken => "two kinds have this name"
@@ -114,6 +119,7 @@ fn Kind.add_code(edit self, words: [Str]) {
     fail match e {
       UnknownWord(unknown) => Problem.unknown_word(unknown.word)
       MisspelledJoin(slip) => Problem.misspelled_join(slip.word)
+      BadRoleOrLabel(bad) => Problem.bad_role_or_label(bad.word)
     }
   }
 
@@ -152,9 +158,7 @@ fn Kind.contradiction(self) -> Problem? {
 
 fn is_valid_name(name: Str) -> Bool {
   first = name.get(0) else return false
-  first.is_letter()
-    and name != "all"
-    and name.bytes.all(byte => byte.is_letter() or byte.is_digit() or byte is '_' | '-')
+  first.is_letter() and name != "all" and meaning.is_name(name)
 }
 
 fn parse_byte(text: Str) -> u8? { u8.of(try text.parse_digits(10)) }
@@ -189,9 +193,9 @@ pub fn parse(text: Str) -> Directions {
   // With only air, a table would turn nothing and keep nothing whole.
   claim if succeeds { result.kinds.size > 1 }
 
-  // Only a line that should have named a kind, and doesn't, is rejected without a name.
+  // A rejection lacks a name only if a line should have named a kind, or there's no kind to name.
   claim if fails rejection {
-    rejection.kind is not none or rejection.problem is :bad_kind_line
+    rejection.kind is not none or rejection.problem is :bad_kind_line | :no_kinds
   }
 
   var kinds = Map.of_pairs([(air.kind, Kind { name: "air" })])
@@ -215,6 +219,7 @@ pub fn parse(text: Str) -> Directions {
     }
   }
 
+  if kinds.size <= 1 { fail Rejection { line: 1, kind: none, problem: :no_kinds } }
   checked(kinds)
 }
 

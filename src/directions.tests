@@ -114,11 +114,23 @@ test "however `joins` is spelled, from `join` on, it joins or is rejected" (seed
   }
 }
 
-test "any other role or label is accepted, and joins nothing" (seed: u64) {
+test "any other role or label that's a name is accepted, and joins nothing" (seed: u64) {
   var rng = random.new(seed)
   start = each("adjoin", "rejoin", "jion", "joi", "oin", "+join")
-  role = in_any_case(start, edit rng) + any_ending(edit rng)
-  table = parse("kind 1 pipe\n0 {role}:north {role}:south\n1 {role}:east {role}:west")
+  name = in_any_case(start, edit rng) + any_ending(edit rng)
+  text = if start == "+join" {
+    expect rejection("kind 1 pipe\n0 {name}:north").starts_with("line 2: pipe: `{name}:north` ")
+    "kind 1 pipe\n0 {name}"
+  } else {
+    "kind 1 pipe\n0 {name}:north {name}:south\n1 {name}:east {name}:west"
+  }
+
+  if name.contains(".") {
+    expect rejection(text).starts_with("line 2: pipe: `{name}")
+    return
+  }
+
+  table = parse(text)
   meaning = table.meaning(Block { kind: 1 }) else panic("it has code 0")
   expect not Side.all.any(side => meaning.joins(side))
 }

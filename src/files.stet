@@ -18,9 +18,28 @@ fn read_text(file: cli.File) -> Text {
     every at, byte in result.bytes { byte != '\r' or result.bytes.get(at + 1) == '\n' }
   }
 
-  io.read_text(file.path()) catch io.Error { reason: :not_utf8, .. } {
+  text = io.read_text(file.path()) catch io.Error { reason: :not_utf8, .. } {
     fail BadInput { message: "{file.text()}: it isn't UTF-8 text" }
   }
+
+  at = find_bare_cr(text) else return text
+  line = 1 + text.bytes[..at].count(byte => byte == '\n')
+  problem = "a CR has no LF after it, and a line ends with LF or CR LF"
+  fail BadInput { message: "{file.text()}: line {line}: {problem}" }
+}
+
+fn find_bare_cr(bytes: [u8]) -> Size? {
+  claim if result is none {
+    every at, byte in bytes { byte != '\r' or bytes.get(at + 1) == '\n' }
+  }
+
+  var from: Size = 0
+  while bytes[from..].find('\r') is some(offset) {
+    if bytes.get(from + offset + 1) != '\n' { return from + offset }
+    from += offset + 1
+  }
+
+  none
 }
 
 pub fn read_table(file: cli.File) -> Directions {

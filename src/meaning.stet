@@ -13,6 +13,7 @@ pub type Meaning { words: Set<Word> }
 
 pub data UnknownWord { word: Text }
 pub data MisspelledJoin { word: Text }
+pub data BadRoleOrLabel { word: Text }
 
 const compass: [Str; 16] = [
   "north", "north-northeast", "northeast", "east-northeast",
@@ -23,14 +24,26 @@ const compass: [Str; 16] = [
 
 fn parse_heading(name: Str) -> Heading? { try compass.find(name) }
 
+// What a kind, a role or a label may be called. With other characters, it could take in the word
+// after it, as in `+top,east`.
+pub fn is_name(text: Str) -> Bool {
+  not text.is_empty()
+    and text.bytes.all(byte => byte.is_letter() or byte.is_digit() or byte is '_' | '-')
+}
+
 fn parse_word(text: Str) -> Word? {
-  if text.starts_with("+") or text is "up" | "down" { return :label(text) }
+  if text is "up" | "down" { return :label(text) }
+  if text.strip_prefix("+") is some(label) {
+    return if is_name(label) { :label(text) } else { fail BadRoleOrLabel { word: text } }
+  }
+
   match text.cut(':') {
     ("left", none) => :left
     ("right", none) => :right
     ("joins", some(side)) => :joins(try Side.from_name(side))
     // As a role, it would be accepted and join nothing.
     (role, some(_)) if role.lower_ascii().starts_with("join") => fail MisspelledJoin { word: text }
+    (role, some(_)) if not is_name(role) => fail BadRoleOrLabel { word: text }
     (role, some(name)) => :points(role, try parse_heading(name))
     (name, none) => :points("", try parse_heading(name))
   }

@@ -34,7 +34,8 @@ def is_at_work(name):
 # This is one hole, so it takes seconds to copy and no room on the disk.
 write_air("huge", SIDE)
 write_air("small", 1)
-open("table", "w").close()
+with open("table", "w") as table:
+    table.write("kind 1 stone")
 pastes = []
 try:
     for count in range(1, 5):
