@@ -78,3 +78,28 @@ cmp cottage.grid $draft
 ln cottage.grid .out.19f79b1921bbcfff-16.saving~
 turner turn cottage.grid -o out
 cmp cottage.grid piped.grid
+
+# A list that can't be printed doesn't hide that the output was replaced.
+echo 'stairs:9' > odd.txt
+turner pack odd.txt -o odd.grid
+box="odd.grid --from 0,0,0 --to 0,0,0"
+for command in "paste odd.grid odd.grid --at 1,0,0" "turn odd.grid -t right" "copy $box" "erase $box"
+do
+  turner $command -o expected > listed
+  test -s listed
+  echo old > saved.grid
+  status=0
+  turner $command -o saved.grid > /dev/full 2> message || status=$?
+  test $status = 3
+  cmp expected saved.grid
+  diff - message <<END
+turner: saved.grid was saved, but the list is incomplete: "standard output": the disk is full
+END
+done
+
+# A closed pipe ends it quietly. This list is longer than a pipe holds.
+yes stairs:9 | head -n 100000 > odd.txt
+turner pack odd.txt -o odd.grid
+{ turner turn odd.grid -t right -o out 2> message || echo $? > status; } | head -n 1 > listed
+test "$(cat status)" = 141
+test ! -s message
