@@ -4,6 +4,7 @@ import random
 import server/scenarios {
   CommandResult, check_all_or_nothing, check_concurrent, read_file_bytes, run_command, write_file,
 }
+import system { Disk, Stdout }
 import ./samples
 
 fn turner(arguments: Str) -> CommandResult { run_command("{arguments} --table table") }
@@ -902,5 +903,57 @@ test "whatever fails, a paste leaves the old map or the new one" with scenarios 
     pack("map", ". stone")
     pack("new", "grass")
     check_all_or_nothing("paste hut map --at 0,0,0 -t left -o new --table table")
+  })
+}
+
+// Each of these saves to `new`, which holds "old", and all but the first have a list.
+fn each_save() -> Text {
+  pack("hut", "stairs:9")
+  write_file("new", "old")
+  box = "hut --from 0,0,0 --to 0,0,0"
+  line = each(
+    "pack hut.txt",
+    "turn hut -t right",
+    "paste hut hut --at 1,0,0",
+    "copy {box}",
+    "erase {box}",
+  )
+  "{line} -o new --table table"
+}
+
+fn expect_true_report(line: Str, outcome: CommandResult) {
+  if read_file_bytes("new") == "old".bytes {
+    expect outcome.exit_code == 3 and not outcome.stderr.contains("was saved")
+  } else if outcome.exit_code != 0 {
+    expect outcome.exit_code == 3 and outcome.stderr.starts_with("turner: new was saved, but ")
+    expect outcome.stderr.contains("the list is incomplete") == not line.starts_with("pack")
+  }
+}
+
+test "whichever sync fails, the message says whether the output was replaced" with scenarios {
+  with_tool(() => {
+    line = each_save()
+    scenarios.set_disk_fault(:error_after(each(0..8)), optional: true)
+    expect_true_report(line, run_command(line))
+  })
+}
+
+test "so it does if the list can't be printed" with scenarios {
+  with_tool(() => {
+    line = each_save()
+    if line.starts_with("pack") { return }
+    Stdout.flush.answer_next(:failed(each(:full, :other)))
+    outcome = run_command(line)
+    expect outcome.exit_code == 3
+    expect_true_report(line, outcome)
+  })
+}
+
+test "so it does if the disk's answer to the last step is lost" with scenarios {
+  with_tool(() => {
+    line = each_save()
+    Disk.publish.answer_next(each(:timed_out, :malformed, :failed(:other)))
+    outcome = run_command(line)
+    expect outcome.exit_code == 3 and outcome.stderr.starts_with("turner: new may have been saved")
   })
 }
