@@ -17,6 +17,7 @@ None.
 11. A stand-in is in the new map at the place of each `replaced` line, and is put nowhere else.
 12. Without `--stand-in`, a paste has the answers and the speed that it had before there was such an option.
 13. No option that I give is silently dropped.
+14. A message about a failure never hides that my output was replaced.
 
 ## Other rules
 - Up stays up: no step lays a building on its side or turns it over.
@@ -36,7 +37,8 @@ None.
 - Air is never wanted from a box, whatever its state or the mask. So `copy` writes it with state 0, and `erase` leaves its state alone.
 - `--skip all` passes over every kind, so nothing is taken or listed.
 - An object counts as `edge` or `broken` even if the mask passes over the cell that makes it so.
-- The list is printed after the output is saved. If printing fails, the output is still there.
+- If the disk fails in a save's last steps, the exit code is 3, and the message says that the output was saved but a power cut may undo that, or that it may have been saved. None of the list is printed.
+- A program that's started with SIGPIPE ignored reports a closed pipe like a full disk.
 - If an input grid changes while it's being used, nothing is saved, and the exit code is 3. That goes by the file's size and times, so it can miss a write within a tick of the disk's clock, or through a mapping. Renaming, linking or replacing its file counts too, as does a new mode.
 - A save that's killed leaves a hidden draft beside the output. The next save to that output removes all such drafts as it ends, unless their process is still there. Those past the 16th may stay.
 - An input that's named like such a draft, or is a symbolic link to one, is refused, with exit code 2, since the save might remove it.

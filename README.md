@@ -75,6 +75,8 @@ Each line of the list has a reason, a place and a block. For `paste` and `turn` 
 
 The exit code is 0 if the output was written, whatever was listed. It's 1 for a bad table or grid, 2 for a bad command line, and 3 if something couldn't be read or written. OUT is replaced in one step, and can't be one of the inputs.
 
+The list is printed after OUT is saved. If it can't be, as on a full disk, the exit code is 3, and the message names OUT and says that it was saved and that the list is incomplete. A closed pipe, as with `| head`, ends the program quietly.
+
 ### Stand-ins
 
 BLOCK is `KIND` or `KIND:STATE`, by name or number. It goes into the map with just those two bytes: it isn't turned, and takes nothing from the old block's state.

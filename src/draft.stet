@@ -9,8 +9,11 @@ import unix { FileInfo }
 // `file` is none for /dev/null.
 pub type Draft { file: io.File? }
 
-// The new file has `size` bytes, which are zeros wherever `fill` writes nothing. If `fill` fails,
-// the old file stays.
+// A failure that came too late to keep the old file for sure.
+pub data LateFailure { is_surely_saved: Bool, cause: io.Error }
+
+// The new file has `size` bytes, which are zeros wherever `fill` writes nothing. After any failure
+// but a LateFailure, the old file stays.
 pub fn save<R: Owned, E>(path: Path, size: Size, fill: fn(Draft) -> R fails E | io.Error) -> R {
   check_replaceable(path)
   if io.stat(path) is some(stat) and stat.kind is :char_device { return fill(Draft { file: none }) }
@@ -41,7 +44,7 @@ pub fn save<R: Owned, E>(path: Path, size: Size, fill: fn(Draft) -> R fails E | 
   }
 
   remove_strays(folder, name.bytes)
-  io.sync_parent(target)
+  io.sync_parent(target) catch cause { fail LateFailure { is_surely_saved: true, cause } }
   result
 }
 
@@ -87,13 +90,15 @@ fn keep_flushing(file: io.File) {
 }
 
 fn publish(file: io.File) {
-  match Disk.publish(file.handle, false, false) {
-    :done => {}
+  cause = match Disk.publish(file.handle, false, false) {
+    :done => return
+    :failed(:other) | :malformed => file.error(:other)
+    :timed_out => file.error(:busy)
     :failed(reason) => fail file.error(reason)
-    :timed_out => fail file.error(:busy)
     :canceled => fail file.error(:canceled)
-    :malformed => fail file.error(:other)
   }
+
+  fail LateFailure { is_surely_saved: false, cause }
 }
 
 // A hole splits a write to the disk in two, which costs about as much as writing 64 KB.

@@ -7,10 +7,14 @@ import ./draft { Draft }
 import ./geometry { Extent }
 import ./grid { Grid }
 import ./grid_file { GridFile }
+import ./listing { Listing }
 import ./sketch
 
 // An input was read, and what it holds can't be used.
 pub data BadInput { message: Text }
+
+// Something failed once the output had been replaced, or may have been. `news` follows its name.
+pub data Unfinished { out: Text, news: Text, cause: io.Error }
 
 fn read_text(file: cli.File) -> Text {
   // Whoever splits it at LF or CR LF gets the lines that its writer saw.
@@ -71,7 +75,7 @@ pub fn open_mask(file: cli.File, name: Str, extent: Extent) -> GridFile {
 }
 
 // Replaces `out` in one step, and never if it's one of the inputs.
-pub fn save<R: Owned>(
+fn save<R: Owned>(
   out: cli.File,
   size: Size,
   inputs: [cli.File],
@@ -93,7 +97,32 @@ pub fn save<R: Owned>(
     }
   }
 
-  draft.save(out.path(), size, fill)
+  draft.save(out.path(), size, fill) catch draft.LateFailure(late) {
+    news: Str = if late.is_surely_saved {
+      "was saved, but a power cut may undo that"
+    } else {
+      "may have been saved"
+    }
+
+    fail Unfinished { out: out.text(), news, cause: late.cause }
+  }
+}
+
+// Saves, and then prints the list that `fill` returned.
+pub fn save_and_list(
+  out: cli.File,
+  size: Size,
+  inputs: [cli.File],
+  table: Directions,
+  fill: fn(Draft) -> Listing fails io.Error,
+) {
+  listed = save(out, size, inputs, fill) catch Unfinished(late) {
+    fail Unfinished { ..late, news: "{late.news}, and the list is incomplete" }
+  }
+
+  io.with_stdout(add => listed.write(table, add)) catch cause {
+    fail Unfinished { out: out.text(), news: "was saved, but the list is incomplete", cause }
+  }
 }
 
 // Goes by the file's own name, whatever links lead to it. A pipe has no name to lose.

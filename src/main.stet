@@ -166,20 +166,16 @@ fn run_paste(
   grids = Inputs { building, mask, map: files.open_grid(map_file) }
   var inputs: List<cli.File> = [building_file, map_file, table_file]
   if options.mask is some(file) { inputs.push(file) }
-  listed = files.save(options.out, grids.map.size(), inputs, out => {
+  files.save_and_list(options.out, grids.map.size(), inputs, table, out => {
     pasting.paste(grids, out, request, table)
   })
-
-  io.with_stdout(add => listed.write(table, add))
 }
 
 fn run_turn(file: cli.File, options: Turn, table: Directions, table_file: cli.File) {
   building = files.open_grid(file)
-  listed = files.save(options.out, building.size(), [file, table_file], out => {
+  files.save_and_list(options.out, building.size(), [file, table_file], table, out => {
     turning.write_turned(building, out, Orientation.of(options.steps), table)
   })
-
-  io.with_stdout(add => listed.write(table, add))
 }
 
 fn run_take(
@@ -199,11 +195,9 @@ fn run_take(
   chosen = Selection.new(map, box, mask, skip, table)
   var inputs: List<cli.File> = [map_file, table_file]
   if options.mask is some(file) { inputs.push(file) }
-  listed = files.save(options.out, grid.file_size(action.extent(chosen)), inputs, out => {
+  files.save_and_list(options.out, grid.file_size(action.extent(chosen)), inputs, table, out => {
     taking.write(chosen, action, out)
   })
-
-  io.with_stdout(add => listed.write(table, add))
 }
 
 fn run(options: Options) {
@@ -226,6 +220,10 @@ fn main() -> u8 {
   run(cli.read<Options>("turner", reject_repeats: true)) catch failure {
     return match failure {
       files.BadInput(e) => io.report(1, "turner: {system.unquoted_line(e.message)}")
+      files.Unfinished(e) => io.report(
+        3,
+        "turner: {system.unquoted_line(e.out)} {system.unquoted_line(e.news)}: {e.cause}",
+      )
       cli.Error(e) => cli.report(e)
       io.Error(e) => io.report(3, "turner: {e}")
     }
