@@ -5,6 +5,7 @@ import server/scenarios {
   CommandResult, check_all_or_nothing, check_concurrent, read_file_bytes, run_command, write_file,
 }
 import system { Disk, Stdout }
+import unix
 import ./samples
 
 fn turner(arguments: Str) -> CommandResult { run_command("{arguments} --table table") }
@@ -955,5 +956,31 @@ test "so it does if the disk's answer to the last step is lost" with scenarios {
     Disk.publish.answer_next(each(:timed_out, :malformed, :failed(:other)))
     outcome = run_command(line)
     expect outcome.exit_code == 3 and outcome.stderr.starts_with("turner: new may have been saved")
+  })
+}
+
+test "whenever a signal comes, it ends a save, and leaves the old output or the new one alone"
+    with scenarios {
+  with_tool(() => {
+    line = each_save()
+    names = io.list_names(".")
+    expect run_command(line).exit_code == 0
+    whole = read_file_bytes("new")
+    stop: unix.SignalKind = each(:int, :term, :hup)
+    for ms in 0..1000 {
+      write_file("new", "old")
+      process = scenarios.start_command(line)
+      if process.wait_for_exit(Duration.from_ms(ms)) is not none { return }
+      process.signal(stop)
+      exit_code = process.wait_for_exit(1s)
+      expect io.list_names(".") == names and process.stderr() == ""
+      if read_file_bytes("new") == whole {
+        expect exit_code == Int(stop.exit_code()) or exit_code == 0
+      } else {
+        expect exit_code == Int(stop.exit_code()) and read_file_bytes("new") == "old".bytes
+      }
+    }
+
+    panic("a small save takes less than a second")
   })
 }

@@ -1,6 +1,7 @@
 #!/usr/bin/env python3
 """Sends signals to the built program, which has to end by them soon and leave no hidden file."""
 import os
+import random
 import signal
 import struct
 import subprocess
@@ -56,7 +57,7 @@ def expect_old_output():
 with open("table", "w") as table:
     table.write("kind 1 stone\nkind 90 reef\n0 joins:north joins:east joins:south joins:west")
 write_grid("stone", 1, 1, 1, b"\1")
-write_grid("huge", 2048, 65536, 2048)
+write_grid("huge", 2048, 32768, 2048)
 
 for stop in (signal.SIGINT, signal.SIGTERM):
     paste = start("paste stone huge --at 0,0,0 -o out")
@@ -65,3 +66,48 @@ for stop in (signal.SIGINT, signal.SIGTERM):
     paste.send_signal(stop)
     expect_end(paste, stop)
     expect_old_output()
+
+# Each of these spends far longer than a few seconds on one kind of work: copying a file, following
+# a map's object, or following a building's. An impatient user sends the signal again.
+SIDE = 12288
+write_grid("sea", SIDE, 1, SIDE, bytes([90]) * SIDE ** 2)
+rng = random.Random(1)
+for command, seconds in [
+    ("paste stone huge --at 0,30000,0", 0.5),
+    ("turn huge -t right", 0.5),
+    ("copy huge --from 0,0,0 --to 2047,32767,2047", 0.5),
+    ("erase huge --from 0,0,0 --to 5,5,5", 0.5),
+    ("paste stone sea --at 5,0,5 --over reef", 2),
+    ("paste sea sea --at 0,0,0 --over reef --mask sea", 5),
+    (f"erase sea --from 1,0,1 --to {SIDE - 1},0,{SIDE - 1}", 3),
+]:
+    for delay in (0, rng.uniform(0, seconds), seconds):
+        stop = rng.choice([signal.SIGINT, signal.SIGTERM, signal.SIGHUP])
+        process = start(f"{command} -o out")
+        wait_for_draft(process)
+        time.sleep(delay)
+        process.send_signal(stop)
+        time.sleep(0.25)
+        process.send_signal(stop)
+        expect_end(process, stop)
+        expect_old_output()
+
+# These wait for a pipe, or have no file to save.
+write_grid("lagoon", 500, 1, 500, bytes([90]) * 500 ** 2)
+for command in ("pack /dev/stdin -o out", "show lagoon", "turn huge -o /dev/null",
+                "paste stone lagoon --at 5,0,5 --over reef -o out"):
+    process = start(command)
+    if "lagoon" in command:
+        process.stdout.read(1)
+    time.sleep(0.3)
+    process.send_signal(signal.SIGINT)
+    expect_end(process, signal.SIGINT)
+assert os.path.getsize("out") == os.path.getsize("lagoon"), "a list came before its output"
+
+# A script's background job ignores the Ctrl-C that's meant for another.
+paste = start("paste stone huge --at 0,0,0 -o out", on_ctrl_c=signal.SIG_IGN)
+wait_for_draft(paste)
+paste.send_signal(signal.SIGINT)
+time.sleep(0.5)
+paste.send_signal(signal.SIGTERM)
+expect_end(paste, signal.SIGTERM)
