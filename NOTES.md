@@ -18,6 +18,7 @@ None.
 12. Without `--stand-in`, a paste has the answers and the speed that it had before there was such an option.
 13. No option that I give is silently dropped.
 14. A message about a failure never hides that my output was replaced.
+15. Ctrl-C or SIGTERM ends any command within a few seconds, and leaves my old output or the whole new one, and no hidden file.
 
 ## Other rules
 - Up stays up: no step lays a building on its side or turns it over.
@@ -40,7 +41,8 @@ None.
 - If the disk fails in a save's last steps, the exit code is 3, and the message says that the output was saved but a power cut may undo that, or that it may have been saved. None of the list is printed.
 - A program that's started with SIGPIPE ignored reports a closed pipe like a full disk.
 - If an input grid changes while it's being used, nothing is saved, and the exit code is 3. That goes by the file's size and times, so it can miss a write within a tick of the disk's clock, or through a mapping. Renaming, linking or replacing its file counts too, as does a new mode.
-- A save that's killed leaves a hidden draft beside the output. The next save to that output removes all such drafts as it ends, unless their process is still there. Those past the 16th may stay.
+- SIGHUP, as from a closed terminal, ends a command as Ctrl-C does. A second signal doesn't skip the cleanup, and one that the program was started to ignore stays ignored.
+- A save that's killed in another way, as by SIGKILL, leaves a hidden draft beside the output. The next save to that output removes all such drafts as it ends, unless their process is still there. Those past the 16th may stay.
 - An input that's named like such a draft, or is a symbolic link to one, is refused, with exit code 2, since the save might remove it.
 - An output can take less room on the disk than its size says, since its long runs of air are holes.
 - A table, or a grid as text, has to be UTF-8, even in its comments. Otherwise the exit code is 1.

@@ -77,6 +77,8 @@ The exit code is 0 if the output was written, whatever was listed. It's 1 for a 
 
 The list is printed after OUT is saved. If it can't be, as on a full disk, the exit code is 3, and the message names OUT and says that it was saved and that the list is incomplete. A closed pipe, as with `| head`, ends the program quietly.
 
+Ctrl-C or SIGTERM ends any command within a few seconds, and the shell sees that the signal ended it. It leaves the old OUT or the whole new one, and no hidden file. SIGKILL leaves OUT whole too, but may leave a hidden file beside it, which the next save to OUT removes.
+
 ### Stand-ins
 
 BLOCK is `KIND` or `KIND:STATE`, by name or number. It goes into the map with just those two bytes: it isn't turned, and takes nothing from the old block's state.
@@ -155,6 +157,8 @@ No grid is held in memory whole, except by `pack` and `show`. Layers are turned 
 | Paste a house | 0.25 s | 4 MB |
 | Turn the town | 0.17 s | 11 MB |
 
+A signal has to wait for a few steps, such as a sort of the list. That takes about 2 s for each 100 million lines.
+
 Memory is about a layer of the building for each core, 4 bytes for each cell that's a part of an object, and 16 to 32 bytes for each line of the list, with 8 more for one that's `replaced`. Objects that are left out or removed are followed on one core, at a few million cells a second, and the largest of them takes about 50 more bytes for each of its cells.
 
 The map's objects under cells that are left out are followed too, to tell a `collision` from a `partner` or `broken`. If that takes long, the map is read once more, and the search is dropped if it has no unknown block. A paste that meets an object which joins an unknown block makes its first pass twice.
@@ -231,4 +235,5 @@ How the rest is tested:
 - On such grids, a copy is pasted back where it was erased, and has to restore the map and list nothing.
 - Random parts of a map's objects are given codes that the table lacks, and each object has to stay whole or go whole.
 - A kill, a power cut or a failing disk leaves the old output or the new one, and a later save removes the hidden files that killed ones left.
+- A signal at any moment of a small save leaves the old output or the new one, and no hidden file. The built program has to end within 5 s of one, while it copies, follows a huge object or waits for a pipe.
 - A small paste, copy and erase on several cores are each simulated with every one of their single faults. Two larger pastes get a sample of their faults in the gate. [slow/faults.sh](slow/faults.sh) tries all of them.

@@ -2,9 +2,11 @@
 // and from several cores, its zeros are left as holes, and the disk starts on it at once.
 import file_details
 import io
+import sockets { SignalQueue }
 import system { Disk, OpenFile }
 import tasks
 import unix { FileInfo }
+import ./stopping
 
 // `file` is none for /dev/null.
 pub type Draft { file: io.File? }
@@ -13,11 +15,23 @@ pub type Draft { file: io.File? }
 pub data LateFailure { is_surely_saved: Bool, cause: io.Error }
 
 // The new file has `size` bytes, which are zeros wherever `fill` writes nothing. After any failure
-// but a LateFailure, the old file stays.
+// but a LateFailure, the old file stays. A signal that ends the program leaves no draft.
 pub fn save<R: Owned, E>(path: Path, size: Size, fill: fn(Draft) -> R fails E | io.Error) -> R {
-  check_replaceable(path)
-  if io.stat(path) is some(stat) and stat.kind is :char_device { return fill(Draft { file: none }) }
+  if io.stat(path) is some(stat) and stat.kind is :char_device {
+    check_replaceable(path)
+    return fill(Draft { file: none })
+  }
 
+  stopping.holding_signals(signals => replace_file(path, size, signals, fill))
+}
+
+fn replace_file<R: Owned, E>(
+  path: Path,
+  size: Size,
+  signals: SignalQueue,
+  fill: fn(Draft) -> R fails E | io.Error,
+) -> R {
+  check_replaceable(path)
   target = file_details.resolve_link(path)
   name = target.name() else fail io.error(path, :invalid)
   folder = match FileInfo.open_parent(target, :manage) {
@@ -33,19 +47,37 @@ pub fn save<R: Owned, E>(path: Path, size: Size, fill: fn(Draft) -> R fails E | 
   file = draft.file else panic("it was just made")
   result = {
     file.resize(size)
-    filled = tasks.cancel_when(() => fill(draft), () => keep_flushing(file))
-    file.sync()
+    filled = stopping.cut_short(
+      signals,
+      () => abandon(file, folder, name.bytes),
+      () => {
+        written = tasks.cancel_when(() => fill(draft), () => keep_flushing(file))
+        file.sync()
+        written
+      },
+    )
+
     publish(file)
     filled
   } catch failure {
-    _ = Disk.unlink(file.handle)  // If it stays, it's a stray for a later save.
-    remove_strays(folder, name.bytes)
+    discard(file, folder, name.bytes)
     fail failure
   }
 
   remove_strays(folder, name.bytes)
   io.sync_parent(target) catch cause { fail LateFailure { is_surely_saved: true, cause } }
   result
+}
+
+fn discard(file: io.File, folder: OpenFile, name: [u8]) {
+  _ = Disk.unlink(file.handle)  // If it stays, it's a stray for a later save.
+  remove_strays(folder, name)
+}
+
+// The program can't end during a flush, so this leaves that nothing more to write.
+fn abandon(file: io.File, folder: OpenFile, name: [u8]) {
+  discard(file, folder, name)
+  file.resize(0) catch _ {}
 }
 
 // A draft has a later name than this only if that many were open at once.
@@ -104,6 +136,9 @@ fn publish(file: io.File) {
 // A hole splits a write to the disk in two, which costs about as much as writing 64 KB.
 const hole_size = 128 * 1024
 
+// No signal is seen during a write, and a slow disk can hold one up.
+const longest_write = 16 * 1024 * 1024
+
 // Writes to a part of the file that hasn't been written yet, so zeros can be skipped.
 pub fn Draft.write(self, at: Size, bytes: [u8]) {
   // What it writes is a part of `bytes`, in its place, and what it skips is zeros.
@@ -120,6 +155,10 @@ pub fn Draft.write(self, at: Size, bytes: [u8]) {
     if is_zero(bytes[start..end]) {
       @overwrite(at + unwritten, bytes[unwritten..start])
       unwritten = end
+    } else if end - unwritten >= longest_write {
+      @overwrite(at + unwritten, bytes[unwritten..end])
+      unwritten = end
+      _ = tasks.yield_now()
     }
 
     start = end

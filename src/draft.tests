@@ -1,7 +1,8 @@
+import sockets { FakeSignals, Signals }
 import system { FakeDisk, Fs }
 import unix { FileControl }
 
-with Fs, Disk, FileInfo, FileControl = FakeDisk.new()
+with Fs, Disk, FileInfo, FileControl = FakeDisk.new(), Signals = FakeSignals.new()
 
 test "one byte among zeros is saved, wherever it is" {
   size = 3 * hole_size + 300
@@ -125,4 +126,10 @@ test "a save leaves alone the draft of one that's still at work" {
   })
 
   expect io.list_names(".") == ["map"] and io.read_text("map") == "last"
+}
+
+test "a long write is made in pieces, each in its place" {
+  bytes = List.filled_by(2 * longest_write + hole_size + 300, at => u8(1 + at % 251))
+  save("new", 16 + bytes.size, draft => draft.write(16, bytes))
+  expect io.read("new")[16..] == bytes and Disk.write_at.calls.size == 3
 }

@@ -3,6 +3,7 @@
 import bitset { BitSet }
 import ./geometry { Extent, Point, Side }
 import ./parts { Page, Part, Parts }
+import ./stopping { Pace }
 import ./traits { Traits }
 
 part proofs/objects
@@ -63,6 +64,7 @@ pub type Finder {
   pub readonly joins_unknown: Bool = false,
   pub readonly done: Size = 0,
   seen: BitSet = BitSet.new(),
+  pace: Pace = Pace.new(),
 }
   claim is_sound(@grid, @members, @seen) and has_followed(@grid, @members, @done, @is_whole)
   claim @joins_unknown == has_met_unknown(@grid, @members, @done)
@@ -158,6 +160,7 @@ pub inline fn Finder.spread(edit self, limit: Int = no_limit) -> Size? {
     invariant is_sound(@grid, @members, @seen) and has_followed(@grid, @members, @done, @is_whole)
     invariant @joins_unknown == has_met_unknown(@grid, @members, @done)
 
+    @pace.step()
     proof members_are_few(@grid, @members, @seen)
     member = @members[@done]
     var is_answered = true, joins_unknown = false

@@ -1,6 +1,7 @@
 import io
 import random
 import sim
+import sockets { FakeSignals, Signals }
 import system { Disk, FakeDisk, Fs }
 import tasks
 import unix { FileControl, FileInfo }
@@ -12,7 +13,7 @@ import ./model { Model }
 import ./samples { demo_table, village }
 import ./stand_in { StandIn }
 
-with Fs, Disk, FileInfo, FileControl = FakeDisk.new()
+with Fs, Disk, FileInfo, FileControl = FakeDisk.new(), Signals = FakeSignals.new()
 
 data Scene {
   building: Grid,

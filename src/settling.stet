@@ -5,6 +5,7 @@ import ./map_objects { MapObjects }
 import ./objects { Finder, PartGrid }
 import ./parts { Part }
 import ./placing { Paste }
+import ./stopping { Pace }
 import ./troubles { has_found_all }
 
 part proofs/settling
@@ -31,6 +32,7 @@ pub data Settler {
   map: MapObjects,
   left_out: List<Size> = [],
   spared: List<Size> = [],
+  pace: Pace = Pace.new(),
 }
 
 // Each object that it has found is settled, and nothing else is left out.
@@ -119,6 +121,7 @@ fn Settler.settle_batch(edit self, paste: Paste, starts: [Size], edit notes: Lis
       done += 1
     }
 
+    @pace.step()
     @settle(paste, start, edit notes)
   }
 
@@ -176,6 +179,7 @@ inline fn Settler.leave_out_last(edit self, paste: Paste, edit notes: List<Note>
 
   first = notes.size
   for member in @finder.members {
+    @pace.step()
     if not member.part.fate.is_wanted { continue }
     notes.push(@note_for(paste, member.part))
     @left_out.push(member.part.cell)

@@ -1,6 +1,7 @@
 import io
 import random
 import sim
+import sockets { FakeSignals, Signals }
 import system { Disk, FakeDisk, Fs }
 import unix { FileControl, FileInfo }
 import ./geometry { Extent, Orientation, Point, Region }
@@ -15,7 +16,7 @@ import ./sites { Site, any_site }
 import ./sizes { Sizes }
 import ./directions
 
-with Fs, Disk, FileInfo, FileControl = FakeDisk.new()
+with Fs, Disk, FileInfo, FileControl = FakeDisk.new(), Signals = FakeSignals.new()
 
 fn save(chosen: Selection, action: Action) -> Listing {
   draft.save("new", grid.file_size(action.extent(chosen)), out => write(chosen, action, out))

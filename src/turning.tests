@@ -1,4 +1,5 @@
 import io
+import sockets { FakeSignals, Signals }
 import system { Disk, FakeDisk, Fs }
 import unix { FileControl, FileInfo }
 import ./geometry { Extent, Step }
@@ -12,7 +13,7 @@ type Across = Int where 1 <= it <= 40
 type Low = Int where 1 <= it <= 2
 type Chain = List<Step> where it.size <= 5
 
-with Fs, Disk, FileInfo, FileControl = FakeDisk.new()
+with Fs, Disk, FileInfo, FileControl = FakeDisk.new(), Signals = FakeSignals.new()
 
 fn turned(cells: Grid, steps: [Step], sizes: Sizes) -> (Grid, List<Entry>) {
   building = samples.on_disk("building", cells)

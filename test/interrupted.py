@@ -78,7 +78,7 @@ for command, seconds in [
     ("copy huge --from 0,0,0 --to 2047,32767,2047", 0.5),
     ("erase huge --from 0,0,0 --to 5,5,5", 0.5),
     ("paste stone sea --at 5,0,5 --over reef", 2),
-    ("paste sea sea --at 0,0,0 --over reef --mask sea", 5),
+    ("paste sea sea --at 0,0,0 --over reef", 5),
     (f"erase sea --from 1,0,1 --to {SIDE - 1},0,{SIDE - 1}", 3),
 ]:
     for delay in (0, rng.uniform(0, seconds), seconds):
