@@ -6,7 +6,7 @@ import struct
 import subprocess
 
 SIDE, TOP = 2048, 1024
-STONE, REEF = b"\1", b"\x5a"
+STONE, ODD, TILE, REEF = (bytes([kind]) for kind in (1, 2, 3, 90))
 
 
 def write_grid(name, width, height, depth, layers):
@@ -28,13 +28,30 @@ def paste(arguments):
 
 
 with open("table", "w") as table:
-    table.write("kind 1 stone\nkind 90 reef\n0 joins:north joins:east joins:south joins:west")
+    table.write("kind 1 stone\nkind 2 odd\n1 +x\nkind 3 tile\n0 right\n"
+                "kind 90 reef\n0 joins:north joins:east joins:south joins:west")
 
-# A tower stands on a map whose bottom layer is one object.
+# The sea's bottom layer is one object, and the cliff is stone along its north side.
 write_grid("sea", SIDE, TOP, SIDE, [REEF * SIDE ** 2])
-write_grid("narrow", 16, TOP, 16, [STONE * 256] * TOP)
-write_grid("padded", 512, TOP, 512, [(STONE * 16 + bytes(496)) * 16] * TOP)
-listed, narrow = paste("narrow sea --at 5,0,5 --over reef")
-same, padded = paste("padded sea --at 5,0,5 --over reef")
-assert listed == same and listed.count(b"removed") == SIDE ** 2, "the list is wrong"
-assert narrow < 2 * padded, f"the narrow tower took {narrow:.2f} s of CPU, against {padded:.2f} s"
+write_grid("cliff", SIDE, TOP, SIDE, [STONE * SIDE * 24] * TOP)
+write_grid("air", SIDE, TOP, SIDE, [])
+
+# Each way to get a long list is tried with a tower, and with the same one padded with air.
+for reason, kind, options, (width, depth) in [
+    ("removed", STONE, "sea --over reef", (16, 16)),
+    ("removed", STONE, "sea --over reef", (1, 1)),
+    ("collision", STONE, "cliff", (16, 16)),
+    ("unknown-code", ODD, "air", (256, 1)),
+    ("broken", REEF, "air", (1, 256)),
+    ("replaced", TILE, "air -t mirror-x --stand-in stone", (16, 16)),
+]:
+    row = kind * width
+    write_grid("narrow", width, TOP, depth, [row * depth] * TOP)
+    padded_row = row.rjust(512, b"\0") if "mirror" in options else row.ljust(512, b"\0")
+    write_grid("padded", 512, TOP, 512, [padded_row * depth] * TOP)
+    listed, narrow = paste(f"narrow {options} --at 5,0,5")
+    same, padded = paste(f"padded {options} --at 5,0,5")
+    lines = SIDE ** 2 if reason == "removed" else width * TOP * depth
+    assert listed == same and listed.count(reason.encode()) == lines, f"{reason}: the list is wrong"
+    print(f"{reason}, {width} x {depth}: {narrow:.2f} s of CPU, against {padded:.2f} s")
+    assert narrow < 2 * padded, "the narrow tower took too long"
