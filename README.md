@@ -159,7 +159,7 @@ No grid is held in memory whole, except by `pack` and `show`. Layers are turned 
 
 A signal has to wait for a few steps, such as a sort of the list. That takes about 2 s for each 100 million lines.
 
-Memory is about a layer of the building for each core, 4 bytes for each cell that's a part of an object, and 16 to 32 bytes for each line of the list, with 8 more for one that's `replaced`. Objects that are left out or removed are followed on one core, at a few million cells a second, and the largest of them takes about 50 more bytes for each of its cells.
+Memory is about a layer of the building for each core, 4 bytes for each cell that's a part of an object, and 16 to 32 bytes for each line of the list, with 8 more for one that's `replaced`. Objects that are left out or removed are followed on one core, at a few million cells a second, and the largest of them takes about 50 more bytes for each of its cells. A narrow building takes about as long as the same one padded with air: removing an object of 67 million cells from a map of 8192 x 256 x 8192 takes about 15 s with either.
 
 The map's objects under cells that are left out are followed too, to tell a `collision` from a `partner` or `broken`. If that takes long, the map is read once more, and the search is dropped if it has no unknown block. A paste that meets an object which joins an unknown block makes its first pass twice.
 

@@ -10,7 +10,7 @@ import ./stand_in { StandIn }
 
 part proofs/stamping
 
-// One core's job. `layers` is those of the building that fall in these bytes of the file.
+// One core's job. `layers` includes those of the building that fall in these bytes of the file.
 pub data Stretch { bytes: Span, layers: Span = Span { from: 0, to: 0 }, is_written: Bool = false }
 
 // It has the layers of all the building's cells that fall in it.
@@ -121,6 +121,8 @@ fn plain_stretches(paste: Paste, bytes: Span) -> List<Stretch> {
 // building's layer for itself. This is how many times larger a share has to be.
 const least_share = 16
 
+// The stretches of one batch all have its layers, so a core prepares those once. That goes through
+// all of the batch's notes, and there may be millions.
 fn stretches_beside(paste: Paste) -> List<Stretch> {
   spec start = layer_offset(paste, paste.overlap.y.from)
   claim every at: Int {
@@ -130,14 +132,13 @@ fn stretches_beside(paste: Paste) -> List<Stretch> {
 
   claim every stretch in result { stretch.has_its_layers(paste) }
 
-  layer_bytes = 2 * paste.map().extent.area()
-  height = (paste.sizes.job_bytes / layer_bytes).clamp(1, paste.batch_height)
+  height = paste.batch_height
   share = max(paste.sizes.job_bytes, least_share * paste.extent.area())
   var stretches = List<Stretch>(), y = paste.overlap.y.from
   while y < paste.overlap.y.to {
     invariant paste.overlap.y.from <= y <= paste.overlap.y.to and start <= layer_offset(paste, y)
 
-    layers = Span { from: y, to: min(y + height, paste.overlap.y.to) }
+    layers = Span { from: y, to: min(y + height - y % height, paste.overlap.y.to) }
     bytes = Span { from: layer_offset(paste, layers.from), to: layer_offset(paste, layers.to) }
     shares = bytes.pieces(share).map(piece => Stretch { bytes: piece, layers })
     prove every at: Int { first_writes(shares, at) == bytes.times(at) }
@@ -148,12 +149,20 @@ fn stretches_beside(paste: Paste) -> List<Stretch> {
   stretches
 }
 
+// It keeps the layers that it last prepared, so all of its stretches have to be of one plan.
 pub type Copier { turned: Layers, piece: List<u8> = [] }
 
 pub spec fn Copier.is_for(self, paste: Paste) -> Bool { @turned.are_for(paste) }
 
+pub spec fn Copier.has_kept(self, paste: Paste, plan: Plan, files: Contents) -> Bool {
+  are_prepared(@turned, paste, plan, files, @turned.building.layers)
+}
+
 pub fn Copier.new(paste: Paste) -> Copier {
   claim result.is_for(paste)
+  claim every plan: Plan {
+    every files: Contents { result.has_kept(paste, plan, files) }
+  }
 
   Copier { turned: paste.new_layers() }
 }
@@ -269,13 +278,24 @@ pub fn Copier.copy_stretch(edit self, paste: Paste, plan: Plan, stretch: Stretch
   // What it gives is the new map.
   spec is_sound = (old self).is_for(paste) and stretch.has_its_layers(paste)
   claim if succeeds and is_sound { @is_for(paste) }
-  claim before give(_, _, at, piece) {
-    every files: Contents {
-      if is_sound and paste.has_read(files) { is_new_map(paste, plan, files, at, piece) }
+  claim every files: Contents {
+    if succeeds and is_sound and paste.has_read(files) and (old self).has_kept(paste, plan, files) {
+      @has_kept(paste, plan, files)
     }
   }
 
-  if stretch.layers.size() > 0 { prepare(paste, plan, stretch.layers, edit @turned) }
+  claim before give(_, _, at, piece) {
+    every files: Contents {
+      if is_sound and paste.has_read(files) and (old self).has_kept(paste, plan, files) {
+        is_new_map(paste, plan, files, at, piece)
+      }
+    }
+  }
+
+  if stretch.layers.size() > 0 and stretch.layers != @turned.building.layers {
+    prepare(paste, plan, stretch.layers, edit @turned)
+  }
+
   step = paste.sizes.piece_bytes
   var at = stretch.bytes.from
   while at < stretch.bytes.to {
