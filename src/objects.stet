@@ -1,6 +1,7 @@
 // Finds objects that span several cells. Two neighbors are parts of one object if they're of the
 // same kind, and each joins the other.
 import bitset { BitSet }
+import cost
 import ./geometry { Extent, Point, Side }
 import ./parts { Page, Part, Parts }
 import ./stopping { Pace }
@@ -136,6 +137,7 @@ pub const no_limit = Int.max_value()
 // also stops once `limit` members are done.
 pub inline fn Finder.spread(edit self, limit: Int = no_limit) -> Size? {
   claim terminates
+  claim cost.wait_time() <= 0s  // It only lets other tasks have a turn.
   claim identical(@grid, old @grid)
   claim if result is some(page) {
     not @grid.parts.has_page(page)
