@@ -157,7 +157,7 @@ No grid is held in memory whole, except by `pack` and `show`. Layers are turned 
 | Paste a house | 0.25 s | 4 MB |
 | Turn the town | 0.17 s | 11 MB |
 
-A signal has to wait for a few steps, such as a sort of the list. That takes about 2 s for each 100 million lines.
+A few steps, such as a sort of the list, finish before a signal is seen. That takes about 2 s for each 100 million lines.
 
 Memory is about a layer of the building for each core, 4 bytes for each cell that's a part of an object, and 16 to 32 bytes for each line of the list, with 8 more for one that's `replaced`. Objects that are left out or removed are followed on one core, at a few million cells a second, and the largest of them takes about 50 more bytes for each of its cells. A narrow building takes about as long as the same one padded with air: removing an object of 67 million cells from a map of 8192 x 256 x 8192 takes about 15 s with either.
 
@@ -194,7 +194,7 @@ Proved of a table:
 - One that's accepted has a kind besides air, has no repeated number, name, code or meaning, has a quarter-turned form of every code, and answers every join.
 - A rejection names a kind, unless the fault is a bad or missing `kind` line. For a missing turn or answer, it's a kind that's at fault. For the other faults, that's only tested.
 - Neither a table nor a grid's text is accepted if it has a CR that no LF follows.
-- The rest is about the table as it was read. That its lines and words are read rightly, including `like` and the spelling of roles and labels, and that good lines are accepted, are only tested.
+- The first two are about the table as it was read. That its lines and words are read rightly, including `like` and the spelling of roles and labels, and that good lines are accepted, are only tested.
 
 Proved of a paste, where a cell is *wanted* if the mask isn't air there, or with no mask, if the building isn't:
 - **A block is pasted only over air or a kind in `--over`, and never over an unknown block.** The rest of the map stays as it was, apart from the blocks that are removed with their objects, for which see below.

@@ -1,7 +1,6 @@
 // Finds objects that span several cells. Two neighbors are parts of one object if they're of the
 // same kind, and each joins the other.
 import bitset { BitSet }
-import cost
 import ./geometry { Extent, Point, Side }
 import ./parts { Page, Part, Parts }
 import ./stopping { Pace }
@@ -136,23 +135,43 @@ pub const no_limit = Int.max_value()
 // Finds the rest of the object, or stops at a page that isn't there, and returns its number. It
 // also stops once `limit` members are done.
 pub inline fn Finder.spread(edit self, limit: Int = no_limit) -> Size? {
-  claim terminates
-  claim cost.wait_time() <= 0s  // It only lets other tasks have a turn.
-  claim identical(@grid, old @grid)
-  claim if result is some(page) {
-    not @grid.parts.has_page(page)
+  claim @goes_on_from(old self) and @has_stopped(result, limit)
+
+  loop {
+    invariant @goes_on_from(old self)
+
+    @pace.step()
+    page = @spread_to(min(limit, @done + members_per_step))
+    if page is not none or @done == @members.size or @done >= limit { return page }
+  }
+}
+
+const members_per_step = 256
+
+// It has what `was` had, and any cell that it has found since is a new member.
+pub spec fn Finder.goes_on_from(self, was: Finder) -> Bool {
+  identical(@grid, was.grid)
+    and was.members.is_prefix_of(@members)
+    and (every point: Point {
+      @has_found(point) == (@is_member(point) or was.has_found(point))
+    })
+    and every point: Point {
+      if @is_member(point) and was.has_found(point) { was.is_member(point) }
+    }
+}
+
+pub spec fn Finder.has_stopped(self, page: Size?, limit: Int) -> Bool {
+  if page is some(number) {
+    not @grid.parts.has_page(number)
   } else {
     @done == @members.size or @done >= limit
   }
+}
 
-  claim (old @members).is_prefix_of(@members)
-  claim every point: Point {
-    @has_found(point) == (@is_member(point) or (old self).has_found(point))
-  }
-
-  claim every point: Point {
-    if @is_member(point) and (old self).has_found(point) { (old self).is_member(point) }
-  }
+// The same as `spread`, with no pause for signals.
+inline fn Finder.spread_to(edit self, limit: Int) -> Size? {
+  claim terminates
+  claim @goes_on_from(old self) and @has_stopped(result, limit)
 
   while @done < @members.size and @done < limit {
     // Each pass follows a part that no other pass does.
@@ -162,7 +181,6 @@ pub inline fn Finder.spread(edit self, limit: Int = no_limit) -> Size? {
     invariant is_sound(@grid, @members, @seen) and has_followed(@grid, @members, @done, @is_whole)
     invariant @joins_unknown == has_met_unknown(@grid, @members, @done)
 
-    @pace.step()
     proof members_are_few(@grid, @members, @seen)
     member = @members[@done]
     var is_answered = true, joins_unknown = false

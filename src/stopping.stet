@@ -31,7 +31,7 @@ pub fn cut_short<R: Owned, E>(
 }
 
 // Lets a signal be seen in a long loop that reads no file.
-pub type Pace { steps: u16 = 0 }
+pub type Pace { steps: u8 = 0 }
 
 pub fn Pace.new() -> Pace { Pace {} }
 
@@ -42,7 +42,7 @@ pub inline fn Pace.step(edit self) {
 
 // Leaves out those that the program was started to ignore, as a script's background job is.
 fn heeded_signals() -> List<SignalKind> {
-  :held(level, caught) = Signals.catch([:int, :term, :hup], false, 5000) else return []
+  :held(level, caught) = Signals.catch([:int, :term, :hup], mutes: false, ms: 5000) else return []
   if Signals.release(level, false) is some(signal) { end_by(signal) }
   caught
 }
