@@ -138,8 +138,6 @@ pub inline fn Finder.spread(edit self, limit: Int = no_limit) -> Size? {
   claim @goes_on_from(old self) and @has_stopped(result, limit)
 
   loop {
-    invariant @goes_on_from(old self)
-
     @pace.step()
     page = @spread_to(min(limit, @done + members_per_step))
     if page is not none or @done == @members.size or @done >= limit { return page }

@@ -452,9 +452,6 @@ fn put_stand_ins(paste: Paste, plan: Plan, stand_in: StandIn, edit turned: Layer
       (any each in cells { each == paste.extent.number(cell.x, cell.y, cell.z) })
         == plan.replaces(paste, cell)
     }
-  } by {
-    geometry.numbers_rise(paste.extent, cell.x, cell.y, cell.z, 0, layers.from, 0)
-    geometry.numbers_rise(paste.extent, cell.x, cell.y, cell.z, 0, layers.to, 0)
   }
 }
 

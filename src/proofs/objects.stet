@@ -234,9 +234,6 @@ proof fn next_object_is_apart(
   }
 
   numbers_differ(grid)
-  prove every point: Point {
-    is_seen(grid, seen, point) == (point == start.at or is_seen(grid, had_seen, point))
-  }
 
   prove every a: Point {
     every side: Side {
