@@ -227,7 +227,7 @@ Checked on every run, before anything is saved:
 - A part of the building's object that collides, is outside or has no new code has a line in the list.
 - No input grid has changed, going by its file's size and times. That can miss a write through a memory mapping.
 - If a paste repeats its first pass, it meets no more objects that join an unknown block.
-- Each time that the search for an object stops to read more of the map, it's a new part, so the search ends.
+- Each time that the search for an object stops to read more of the map, it's a new part. Between those stops it's proved to end, apart from the short loop that pauses it for signals, which is only tested.
 - Indexes and sums that aren't proved safe are in range.
 
 How the rest is tested:
