@@ -318,16 +318,11 @@ inline fn Findings.add_run(
     block = Block { kind: run.kinds[at], state: run.states[at] }
     if run.mask[at] == 0 {
       @keep(paste, cell, block, :masked_out)
-    } else if paste.traits.flaw(block) is some(flaw) {
-      if flaw is :no_mirror and paste.stand_in is some(stand_in) and under is some(kinds) {
-        @replace(paste, cell, block, stand_in.block, kinds[at], offset + at, edit map_states)
-      } else {
-        @leave_out(paste, cell, block, :flawed(flaw), under is not none)
-      }
     } else if under is some(kinds) {
       @meet(paste, cell, block, kinds[at], offset + at, edit map_states)
     } else {
-      @leave_out(paste, cell, block, :outside, false)
+      reason: Reason = if paste.traits.flaw(block) is some(flaw) { :flawed(flaw) } else { :outside }
+      @leave_out(paste, cell, block, reason, false)
     }
 
     prove @adds_to(before, cell, cell + 1)
@@ -341,7 +336,8 @@ inline fn Findings.add_run(
   }
 }
 
-// For a wanted block with no flaw, which lands on this `kind`, at `offset` in the map's file.
+// For a wanted block, which lands on this `kind`, at `offset` in the map's file. A block with a
+// flaw is always left out, but the stand-in may be written in its place.
 inline fn Findings.meet(
   edit self,
   paste: Paste,
@@ -355,47 +351,61 @@ inline fn Findings.meet(
   claim identical(map_states.source, old map_states.source)
   claim if succeeds { @adds_to(old self, cell, cell + 1) }
   claim every files: Contents {
-    under = Block { kind, state: state_at(paste, files, offset) }
+    has_room = paste.may_overwrite(cell, Block { kind, state: state_at(paste, files, offset) })
+    is_obstructed = not has_room or paste.traits.flaw(block) is not none
+    is_replaced = has_room and paste.stand_in is not none and paste.traits.flaw(block) == :no_mirror
     if succeeds and paste.has_read(files) and shows_map(old map_states, paste, files) {
       shows_map(map_states, paste, files)
-        and @record(cell)
-          == record_for(paste, block, true, not paste.may_overwrite(cell, under), true, false)
+        and @record(cell) == record_for(paste, block, true, is_obstructed, true, is_replaced)
     }
   }
 
-  if paste.free.has(kind) { return @keep(paste, cell, block, :fits) }
-  in_the_way = read_block(paste, kind, offset, edit map_states)
-  if not paste.may_overwrite(cell, in_the_way) {
-    return @leave_out(paste, cell, block, :collision(in_the_way), true)
+  flaw = paste.traits.flaw(block)
+  stand_in = if flaw is :no_mirror { paste.stand_in } else { none }
+  if flaw is some(why) and stand_in is none {
+    return @leave_out(paste, cell, block, :flawed(why), true)
   }
 
-  if not paste.map_traits.is_joined(in_the_way) { return @keep(paste, cell, block, :fits) }
+  effect = effect_of_writing(paste, cell, kind, offset, edit map_states)
+  if effect is :collides(in_the_way) {
+    reason: Reason = if flaw is some(why) { :flawed(why) } else { :collision(in_the_way) }
+    return @leave_out(paste, cell, block, reason, true)
+  }
 
-  @ask_for_page(paste, offset)
-  @keep(paste, cell, block, :covers)
+  if effect is :covers {
+    @ask_for_page(paste, offset)
+    if not paste.traits.is_joined(block) { @covering.push(cell) }
+  }
+
+  if stand_in is some(other) {
+    @leave_out(paste, cell, block, :replaced(other.block), true)
+  } else {
+    @keep(paste, cell, block, if effect is :covers { :covers } else { :fits })
+  }
 }
 
-// The same, for a wanted block with no mirrored form. It's left out either way, and the stand-in
-// takes its cell if any other block could.
-fn Findings.replace(
-  edit self,
+// What writing a cell does to the map. It's the same for the building's block and the stand-in.
+type Effect =
+  | fits             // It overwrites air, or a block of one cell.
+  | covers           // It overwrites a part of an object, so all of that object has to be removed.
+  | collides(Block)  // The map's block may not be overwritten, so nothing is written.
+
+// The map has this `kind` under the cell, at `offset` in its file.
+inline fn effect_of_writing(
   paste: Paste,
   cell: Size,
-  block: Block,
-  stand_in: Block,
   kind: u8,
   offset: Size,
   edit map_states: Window,
-) {
-  proved require @is_below(cell)
+) -> Effect {
   claim identical(map_states.source, old map_states.source)
-  claim if succeeds { @adds_to(old self, cell, cell + 1) }
   claim every files: Contents {
     under = Block { kind, state: state_at(paste, files, offset) }
     if succeeds and paste.has_read(files) and shows_map(old map_states, paste, files) {
       shows_map(map_states, paste, files)
-        and @record(cell)
-          == record_for(paste, block, true, true, true, paste.may_overwrite(cell, under))
+        and (result is not :collides(_)) == paste.may_overwrite(cell, under)
+        and (result is :covers)
+          == (paste.may_overwrite(cell, under) and paste.map_traits.is_joined(under))
     }
   }
 
@@ -403,23 +413,10 @@ fn Findings.replace(
     if paste.free.has(kind) { paste.may_overwrite(cell, Block { kind, state }) }
   }
 
-  if not paste.free.has(kind) {
-    in_the_way = read_block(paste, kind, offset, edit map_states)
-    if not paste.may_overwrite(cell, in_the_way) {
-      return @leave_out(paste, cell, block, :flawed(:no_mirror), true)
-    }
-
-    if paste.map_traits.is_joined(in_the_way) {
-      @ask_for_page(paste, offset)
-      if not paste.traits.is_joined(block) { @covering.push(cell) }
-    }
-  }
-
-  @leave_out(paste, cell, block, :replaced(stand_in), true)
-}
-
-inline fn read_block(paste: Paste, kind: u8, offset: Size, edit map_states: Window) -> Block {
-  Block { kind, state: map_states.read(offset + paste.map().extent.area(), 1)[0] }
+  if paste.free.has(kind) { return :fits }
+  under = Block { kind, state: map_states.read(offset + paste.map().extent.area(), 1)[0] }
+  if not paste.may_overwrite(cell, under) { return :collides(under) }
+  if paste.map_traits.is_joined(under) { :covers } else { :fits }
 }
 
 inline fn Findings.ask_for_page(edit self, paste: Paste, offset: Size) {
@@ -432,11 +429,7 @@ inline fn Findings.keep(edit self, paste: Paste, cell: Size, block: Block, fate:
   claim @adds_to(old self, cell, cell + 1)
     and @record(cell) == record_for(paste, block, fate.is_wanted, false, true, false)
 
-  if paste.traits.is_joined(block) {
-    @parts.add(cell, block, fate)
-  } else if fate is :covers {
-    @covering.push(cell)
-  }
+  if paste.traits.is_joined(block) { @parts.add(cell, block, fate) }
 }
 
 inline fn Findings.leave_out(
