@@ -31,11 +31,6 @@ pub fn MapObjects.new(paste: Paste, pages: [Size]) -> MapObjects {
   }
 }
 
-pub fn MapObjects.has_read(self, at: Point) -> Bool {
-  parts = @finder.grid.parts
-  parts.has_page(parts.page_of(@finder.grid.extent.index(at)))
-}
-
 // If the map's block at `at` is a part of an object that's still there, lists all of it as removed,
 // unless it's protected.
 pub fn MapObjects.remove(edit self, paste: Paste, at: Point, edit notes: List<Note>) {
@@ -154,7 +149,7 @@ fn PageReader.read(edit self, paste: Paste, number: Size) -> Page {
     for i, at in @picked {
       invariant page.is_below(cell + (@picked.get(i) else size))
 
-      page.add(cell + at, Block { kind: kinds[at], state: states[at] }, :fits)
+      page.add(cell + at, Block { kind: kinds[at], state: states[at] })
     }
 
     cell += size

@@ -4,23 +4,34 @@ import ./grid { Block }
 
 part proofs/parts
 
-// What a paste would do with a cell of the building. It `covers` a part of an object in the map.
-pub table Fate | is_wanted: Bool {
-  masked_out   | false
-  fits         | true
-  covers       | true
-  blocked      | true
+// What the survey of a building or a box noted about a part. The default is a part with nothing to
+// note, and it's what the map's parts have, since nobody surveys those.
+pub data Status {
+  // The command was asked for this cell. It wasn't if a mask passes over it, or it's outside the
+  // box.
+  is_wanted: Bool = true,
+  // This block can't be pasted, whatever happens to the rest of its object.
+  is_blocked: Bool = false,
+  // Writing this cell overwrites a part of an object in the map. If the part is blocked, what's
+  // written is the stand-in.
+  covers: Bool = false,
 }
 
+// Nothing about this cell keeps its object from being pasted.
+pub inline fn Status.is_ready(self) -> Bool { @is_wanted and not @is_blocked }
+
 // `cell` is its index in the grid, and `number` counts only the parts.
-pub data Part { cell: Size, number: Int, block: Block, fate: Fate }
+pub data Part { cell: Size, number: Int, block: Block, status: Status }
 
 // A part is stored as its place in a group of this many cells, so the search for it is short.
 const group_cells = 1024
 
-// From the top bit down: the place in the group, 2 bits of fate, the kind and the state.
+// From the top bit down: the place in the group, 3 bits of status, the kind and the state.
 type Packed = u32
-const place_shift = 18
+const place_shift = 19
+const covers_bit: Packed = 1 << 18
+const blocked_bit: Packed = 1 << 17
+const wanted_bit: Packed = 1 << 16
 
 // The parts among some consecutive cells. `starts` has the position of each group's first part, up
 // to the last group that has any.
@@ -57,7 +68,7 @@ spec fn Page.part(self, position: Int) -> Part? {
     cell: @cells[position],
     number: @first_number + position,
     block: block_of(packed),
-    fate: fate_of(packed),
+    status: status_of(packed),
   }
 }
 
@@ -65,7 +76,13 @@ inline fn block_of(packed: Packed) -> Block {
   Block { kind: u8.wrap(packed >> 8), state: u8.wrap(packed) }
 }
 
-inline fn fate_of(packed: Packed) -> Fate { Fate.all[(packed >> 16) & 3] }
+inline fn status_of(packed: Packed) -> Status {
+  Status {
+    is_wanted: (packed & wanted_bit) != 0,
+    is_blocked: (packed & blocked_bit) != 0,
+    covers: (packed & covers_bit) != 0,
+  }
+}
 
 pub spec fn Page.is_below(self, end: Int) -> Bool {
   every cell in @cells { cell < end }
@@ -79,26 +96,31 @@ pub fn Page.new(first_cell: Size) -> Page {
 
 pub fn Page.is_empty(self) -> Bool { @packed.is_empty() }
 
-pub inline fn Page.add(edit self, cell: Size, block: Block, fate: Fate) {
+pub inline fn Page.add(edit self, cell: Size, block: Block, status: Status = Status {}) {
   proved require @is_below(cell)
 
   claim @is_below(cell + 1)
-  claim @get(cell) is some(part) and part.block == block and part.fate == fate
+  claim @get(cell) is some(part) and part.block == block and part.status == status
   claim every other: Int { other == cell or @get(other) == (old self).get(other) }
 
   offset: Size = cell - @first_cell
   while @starts.size <= offset / group_cells { @starts.push(@packed.size) }
 
-  @packed.push(pack(u32(offset % group_cells), block, fate))
+  @packed.push(pack(u32(offset % group_cells), block, status))
   @cells = proof_only(@cells + [cell])
 }
 
-inline fn pack(place: u32, block: Block, fate: Fate) -> Packed {
+inline fn pack(place: u32, block: Block, status: Status) -> Packed {
   require place < group_cells
 
-  claim result >> place_shift == place and block_of(result) == block and fate_of(result) == fate
+  claim result >> place_shift == place and block_of(result) == block and status_of(result) == status
 
-  (place << place_shift) | (u32(Int(fate)) << 16) | (u32(block.kind) << 8) | u32(block.state)
+  (place << place_shift)
+    | (if status.covers { covers_bit } else { 0 })
+    | (if status.is_blocked { blocked_bit } else { 0 })
+    | (if status.is_wanted { wanted_bit } else { 0 })
+    | (u32(block.kind) << 8)
+    | u32(block.state)
 }
 
 inline fn Page.end_of(self, group: Size) -> Size { @starts.get(group + 1) else @packed.size }
@@ -109,7 +131,7 @@ inline fn Page.unpack(self, group: Size, position: Size) -> Part {
     cell: @first_cell + group * group_cells + Int(packed >> place_shift),
     number: @first_number + position,
     block: block_of(packed),
-    fate: fate_of(packed),
+    status: status_of(packed),
   }
 }
 
@@ -269,7 +291,7 @@ pub fn Parts.has_page(self, number: Size) -> Bool { @pages.get(number) is some(s
 // They differ at most in their numbers.
 pub spec fn are_alike(a: Part?, b: Part?) -> Bool {
   if a is some(first) {
-    b is some(second) and first.block == second.block and first.fate == second.fate
+    b is some(second) and first.block == second.block and first.status == second.status
   } else {
     b is none
   }

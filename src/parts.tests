@@ -1,5 +1,9 @@
 import random
 
+fn any_status(edit rng: random.Rng) -> Status {
+  Status { is_wanted: rng.below(2) == 0, is_blocked: rng.below(2) == 0, covers: rng.below(2) == 0 }
+}
+
 test "just the parts that were added are found, each with a number of its own" (seed: u64) {
   var rng = random.new(seed)
   page_cells = 1 + rng.below(3 * group_cells)
@@ -11,9 +15,9 @@ test "just the parts that were added are found, each with a number of its own" (
     for cell in number * page_cells..(number + 1) * page_cells {
       if rng.below(rarity) != 0 { continue }
       block = Block { kind: u8(rng.below(256)), state: u8(rng.below(256)) }
-      fate = Fate.all[rng.below(Fate.all.size)]
-      page.add(cell, block, fate)
-      added[cell] = Part { cell, number: added.size, block, fate }
+      status = any_status(edit rng)
+      page.add(cell, block, status)
+      added[cell] = Part { cell, number: added.size, block, status }
     }
 
     parts.add(page)

@@ -7,14 +7,14 @@ import ./grid_file { Window }
 import ./jobs
 import ./listing { Note, mention }
 import ./lookup { KindSet, Lookup }
-import ./parts { Page }
+import ./parts { Page, Status }
 import ./placing { is_in_run }
 import ./selection { Contents, Selection, Windows }
 
 part proofs/scanning
 
-// What's in one page of the frame. `parts` has those of the wanted kinds, which are `masked_out` if
-// they're outside the box too. `unknown` is the wanted blocks whose codes the table lacks.
+// What's in one page of the frame. `parts` has those of the wanted kinds, even those outside the
+// box. `unknown` is the wanted blocks whose codes the table lacks.
 pub data Scan { parts: Page, unknown: List<Note> = [] }
 
 // It says just what the files do about each cell in `from..to`.
@@ -33,7 +33,7 @@ pub spec data Record { part: Block? = none, is_wanted_part: Bool = false, is_unk
 pub spec fn Scan.record(self, cell: Int) -> Record {
   is_unknown = mention(@unknown, cell)
   part = @parts.get(cell) else return Record { is_unknown }
-  Record { part: part.block, is_wanted_part: part.fate.is_wanted, is_unknown }
+  Record { part: part.block, is_wanted_part: part.status.is_wanted, is_unknown }
 }
 
 pub spec fn record_for(chosen: Selection, block: Block, is_wanted: Bool) -> Record {
@@ -202,7 +202,7 @@ inline fn Scan.add(edit self, chosen: Selection, cell: Size, block: Block, is_wa
   claim if is_marked(chosen, block) { @record(cell) == record_for(chosen, block, is_wanted) }
 
   if chosen.traits.is_joined(block) {
-    @parts.add(cell, block, if is_wanted { :fits } else { :masked_out })
+    @parts.add(cell, block, Status { is_wanted })
   } else if is_wanted {
     @unknown.push(Note { cell, reason: :flawed(:unknown_code), block })
   }

@@ -11,12 +11,14 @@ import ./troubles { has_found_all }
 part proofs/settling
 
 pub spec fn is_pasted(grid: PartGrid, left_out: [Size], at: Point) -> Bool {
-  grid.at(at) is some(part) and part.fate is :fits | :covers and not left_out.has(part.cell)
+  grid.at(at) is some(part) and part.status.is_ready() and not left_out.has(part.cell)
 }
 
 // A part that's blocked is left out, and one that's pasted has all of its partners pasted too.
 pub spec fn is_settled(grid: PartGrid, left_out: [Size], at: Point) -> Bool {
-  (if grid.at(at) is some(part) and part.fate is :blocked { left_out.has(part.cell) })
+  (if grid.at(at) is some(part) and part.status.is_wanted and part.status.is_blocked {
+    left_out.has(part.cell)
+  })
     and every side: Side {
       if is_pasted(grid, left_out, at) and grid.joins(at, side) {
         grid.is_answered(at, side) and is_pasted(grid, left_out, at.plus(side.offset()))
@@ -24,8 +26,8 @@ pub spec fn is_settled(grid: PartGrid, left_out: [Size], at: Point) -> Bool {
     }
 }
 
-// `blocked` has a List for each of the building's pages. `spared` is those of `left_out` that cover
-// a part of an object in the map.
+// `blocked` has a List for each of the building's pages. `spared` is those of `left_out` that would
+// have covered a part of an object in the map, but aren't written.
 pub data Settler {
   finder: Finder,
   blocked: List<List<Note>>,
@@ -141,15 +143,13 @@ fn Settler.settle(edit self, paste: Paste, cell: Size, edit notes: List<Note>) {
 
   if not @finder.find_whole(part) { panic("an object has only one start") }
   proof objects.splits_no_object(@finder)
-  if @finder.is_whole and @finder.members.all(member => member.part.fate is :fits | :covers) {
+  goes_in = @finder.is_whole and @finder.members.all(member => member.part.status.is_ready())
+  if goes_in {
     prove every at: Point {
       if @finder.is_member(at) { is_pasted(@finder.grid, @left_out, at) }
     }
 
     prove @is_sound()
-    for member in @finder.members {
-      if member.part.fate is :covers { @map.remove(paste, member.at.plus(paste.at), edit notes) }
-    }
   } else {
     // Only parts are left out. The prover doesn't always find this by itself.
     prove every member in @finder.members { @finder.grid.parts.get(member.part.cell) is not none }
@@ -168,6 +168,8 @@ fn Settler.settle(edit self, paste: Paste, cell: Size, edit notes: List<Note>) {
       }
     }
   }
+
+  @remove_covered(paste, goes_in, edit notes)
 }
 
 inline fn Settler.leave_out_last(edit self, paste: Paste, edit notes: List<Note>) {
@@ -177,29 +179,26 @@ inline fn Settler.leave_out_last(edit self, paste: Paste, edit notes: List<Note>
     @left_out.has(cell) == ((old @left_out).has(cell) or wants(@finder.members, cell))
   }
 
-  first = notes.size
   for member in @finder.members {
     @pace.step()
-    if not member.part.fate.is_wanted { continue }
+    if not member.part.status.is_wanted { continue }
     notes.push(@note_for(paste, member.part))
     @left_out.push(member.part.cell)
-    if member.part.fate is :covers { @spared.push(member.part.cell) }
   }
-
-  if paste.stand_in is not none { remove_under_stand_ins(edit @map, paste, first, edit notes) }
 }
 
-// Removes the map's objects that are under the stand-ins of the notes from `first` on.
-fn remove_under_stand_ins(edit map: MapObjects, paste: Paste, first: Size, edit notes: List<Note>) {
+// Removes the map's objects that the last object's cells cover, where those cells are written.
+// That's all of them if the object goes in, and otherwise just those that get the stand-in.
+inline fn Settler.remove_covered(edit self, paste: Paste, goes_in: Bool, edit notes: List<Note>) {
   claim say_the_same(old notes, notes)
 
-  end = notes.size
-  for index in first..end {
-    if notes[index].reason is not :replaced(_) { continue }
-    at = paste.extent.point(notes[index].cell).plus(paste.at)
-
-    // The survey asked for the page if there's a part there.
-    if map.has_read(at) { map.remove(paste, at, edit notes) }
+  for member in @finder.members {
+    if not member.part.status.covers { continue }
+    if goes_in or member.part.status.is_blocked {
+      @map.remove(paste, member.at.plus(paste.at), edit notes)
+    } else {
+      @spared.push(member.part.cell)
+    }
   }
 }
 
@@ -208,7 +207,7 @@ fn Settler.note_for(self, paste: Paste, part: Part) -> Note {
   claim result.leaves_out(part.cell)
   claim if result.reason is :replaced(_) { any_list_replaced(@blocked, part.cell) }
 
-  if part.fate is :blocked {
+  if part.status.is_blocked {
     notes = @blocked[@finder.grid.parts.page_of(part.cell)]
     note = notes[notes.partition_point(each => each.cell < part.cell)]
     if not note.leaves_out(part.cell) { panic("the survey gave each blocked part a reason") }

@@ -133,7 +133,16 @@ fn leave_objects(chosen: Selection, cells: [Size], edit finder: Finder, edit not
 
     proof objects.cells_differ(finder.grid)
     part = finder.grid.parts.find(cell) else panic("it was found among the parts")
-    if finder.find_whole(part) { leave_last_object(chosen, finder, edit notes) }
+    if not finder.find_whole(part) { continue }
+
+    // The prover takes a long search to find this by itself.
+    prove every at: Point {
+      if finder.grid.at(at) is some(each) {
+        has_wanted(finder.members, each.cell) == (each.status.is_wanted and finder.is_member(at))
+      }
+    }
+
+    leave_last_object(chosen, finder, edit notes)
   }
 }
 
@@ -145,7 +154,7 @@ inline fn leave_last_object(chosen: Selection, finder: Finder, edit notes: List<
   reason = reason_for(chosen, finder)
   for member in finder.members {
     part = member.part
-    if part.fate.is_wanted {
+    if part.status.is_wanted {
       notes.push(Note { cell: part.cell, reason, block: part.block })
     }
   }

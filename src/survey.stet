@@ -6,7 +6,7 @@ import ./grid { Block }
 import ./grid_file { Window }
 import ./listing { Note, Reason, explain, list_replaced }
 import ./lookup { KindSet }
-import ./parts { Fate, Page }
+import ./parts { Status, Page }
 import ./placing { Contents, Layers, Paste }
 
 part proofs/survey
@@ -81,8 +81,8 @@ pub spec fn Findings.record(self, cell: Int) -> Record {
   Record {
     ..notes,
     part: part.block,
-    is_wanted: part.fate.is_wanted,
-    is_blocked: part.fate is :blocked,
+    is_wanted: part.status.is_wanted,
+    is_blocked: part.status.is_blocked,
   }
 }
 
@@ -317,7 +317,7 @@ inline fn Findings.add_run(
     cell = first_cell + at
     block = Block { kind: run.kinds[at], state: run.states[at] }
     if run.mask[at] == 0 {
-      @keep(paste, cell, block, :masked_out)
+      @keep(paste, cell, block, Status { is_wanted: false })
     } else if under is some(kinds) {
       @meet(paste, cell, block, kinds[at], offset + at, edit map_states)
     } else {
@@ -372,15 +372,16 @@ inline fn Findings.meet(
     return @leave_out(paste, cell, block, reason, true)
   }
 
-  if effect is :covers {
+  covers = effect is :covers
+  if covers {
     @ask_for_page(paste, offset)
     if not paste.traits.is_joined(block) { @covering.push(cell) }
   }
 
   if stand_in is some(other) {
-    @leave_out(paste, cell, block, :replaced(other.block), true)
+    @leave_out(paste, cell, block, :replaced(other.block), true, covers)
   } else {
-    @keep(paste, cell, block, if effect is :covers { :covers } else { :fits })
+    @keep(paste, cell, block, Status { covers })
   }
 }
 
@@ -424,14 +425,15 @@ inline fn Findings.ask_for_page(edit self, paste: Paste, offset: Size) {
   if @map_pages.last() != page { @map_pages.push(page) }
 }
 
-inline fn Findings.keep(edit self, paste: Paste, cell: Size, block: Block, fate: Fate) {
-  proved require @is_below(cell) and fate is not :blocked
+inline fn Findings.keep(edit self, paste: Paste, cell: Size, block: Block, status: Status) {
+  proved require @is_below(cell) and not status.is_blocked
   claim @adds_to(old self, cell, cell + 1)
-    and @record(cell) == record_for(paste, block, fate.is_wanted, false, true, false)
+    and @record(cell) == record_for(paste, block, status.is_wanted, false, true, false)
 
-  if paste.traits.is_joined(block) { @parts.add(cell, block, fate) }
+  if paste.traits.is_joined(block) { @parts.add(cell, block, status) }
 }
 
+// `covers` is for a cell whose stand-in does.
 inline fn Findings.leave_out(
   edit self,
   paste: Paste,
@@ -439,6 +441,7 @@ inline fn Findings.leave_out(
   block: Block,
   reason: Reason,
   is_inside: Bool,
+  covers: Bool = false,
 ) {
   proved require @is_below(cell) and reason is not :removed
   proved require is_inside or reason is not :replaced(_)
@@ -447,7 +450,7 @@ inline fn Findings.leave_out(
 
   note = Note { cell, reason, block: paste.traits.recoded(block) }
   if paste.traits.is_joined(block) {
-    @parts.add(cell, block, :blocked)
+    @parts.add(cell, block, Status { is_blocked: true, covers })
     @blocked_parts.push(note)
   } else if is_inside {
     @inside.push(note)

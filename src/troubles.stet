@@ -3,15 +3,15 @@
 import cores
 import ./geometry { Extent, Point, Side }
 import ./objects { Finder, PartGrid }
-import ./parts { Part, Parts, Sweep, Walk }
+import ./parts { Part, Parts, Status, Sweep, Walk }
 import ./placing { Overlap }
 
 part proofs/troubles
 
-// The part fits, and each of its joins is answered by one that's wanted.
+// The part has nothing to note, and each of its joins is answered by one that's wanted.
 pub spec fn is_calm(grid: PartGrid, at: Point) -> Bool {
   grid.at(at) is some(part)
-    and part.fate is :fits
+    and part.status == Status {}
     and every side: Side { is_calm_on(grid, at, side) }
 }
 
@@ -22,7 +22,7 @@ spec fn is_calm_on(grid: PartGrid, at: Point, side: Side) -> Bool {
 }
 
 pub spec fn is_wanted(grid: PartGrid, at: Point) -> Bool {
-  grid.at(at) is some(part) and part.fate.is_wanted
+  grid.at(at) is some(part) and part.status.is_wanted
 }
 
 // The cells that have to be settled one at a time. An object is settled at its first wanted cell
@@ -107,7 +107,7 @@ inline fn Starts.add_last_object(edit self, finder: Finder, overlap: Overlap) {
     invariant any each in finder.members { each.part.cell == first.1 }
 
     rank = (not overlap.has(member.at), member.part.cell)
-    if member.part.fate.is_wanted and rank < first { first = rank }
+    if member.part.status.is_wanted and rank < first { first = rank }
   }
 
   if first.0 { @outside.push(first.1) } else { @inside.push(first.1) }
@@ -129,7 +129,7 @@ inline fn Starts.add_last_object(edit self, finder: Finder, overlap: Overlap) {
 // Returns a List for each page.
 pub fn find_troubled(grid: PartGrid) -> List<List<Size>> {
   claim every at: Point {
-    if grid.at(at) is some(part) and part.fate.is_wanted and not is_calm(grid, at) {
+    if grid.at(at) is some(part) and part.status.is_wanted and not is_calm(grid, at) {
       result.get(part.cell / grid.parts.page_cells) is some(cells) and cells.has(part.cell)
     }
   }
@@ -142,7 +142,7 @@ fn troubled_parts(grid: PartGrid, number: Size) -> List<Size> {
   claim every at: Point {
     if grid.at(at) is some(part)
         and part.cell / grid.parts.page_cells == number
-        and part.fate.is_wanted {
+        and part.status.is_wanted {
       is_calm(grid, at) or result.has(part.cell)
     }
   }
@@ -158,13 +158,13 @@ fn troubled_parts(grid: PartGrid, number: Size) -> List<Size> {
       if grid.at(at) is some(part)
           and part.cell / grid.parts.page_cells == number
           and part.cell < from
-          and part.fate.is_wanted {
+          and part.status.is_wanted {
         is_calm(grid, at) or cells.has(part.cell)
       }
     }
 
     part = walk.next(page, proof_only(from)) else return cells
-    if part.fate.is_wanted and is_troubled(grid, part, edit sweeps) { cells.push(part.cell) }
+    if part.status.is_wanted and is_troubled(grid, part, edit sweeps) { cells.push(part.cell) }
     spec from = part.cell + 1
   }
 }
@@ -177,7 +177,7 @@ inline fn is_troubled(grid: PartGrid, part: Part, edit sweeps: [Sweep; 6]) -> Bo
     if grid.at(at) == part { result == not is_calm(grid, at) }
   }
 
-  if part.fate is not :fits { return true }
+  if part.status != Status {} { return true }
   at = grid.extent.point(part.cell)
   prove every other: Point {
     if grid.at(other) == part { other == at }
@@ -196,7 +196,7 @@ inline fn is_troubled(grid: PartGrid, part: Part, edit sweeps: [Sweep; 6]) -> Bo
     if not grid.extent.has(next) { return true }
     other = sweeps[Int(side)].find(grid.parts, grid.extent.index(next)) else return true
     prove grid.at(next) == other
-    if not (other.fate.is_wanted and grid.known.answers(part.block, side, other.block)) {
+    if not (other.status.is_wanted and grid.known.answers(part.block, side, other.block)) {
       return true
     }
   }

@@ -20,7 +20,7 @@ spec fn say_the_same(had: [Note], notes: [Note]) -> Bool {
 }
 
 spec fn wants(members: [objects.Member], cell: Size) -> Bool {
-  any member in members { member.part.cell == cell and member.part.fate.is_wanted }
+  any member in members { member.part.cell == cell and member.part.status.is_wanted }
 }
 
 // An object that was never found has only calm parts, or no wanted ones.

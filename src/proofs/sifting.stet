@@ -16,7 +16,7 @@ spec fn Gathered.describes(self, chosen: Selection, files: Contents, place: Poin
   record = scanning.record_for(chosen, chosen.block(files, place), chosen.reaches(files, place))
   mention(@unknown, chosen.cell(place)) == record.is_unknown
     and if @parts.get(chosen.cell(place)) is some(part) {
-      record.part == part.block and record.is_wanted_part == part.fate.is_wanted
+      record.part == part.block and record.is_wanted_part == part.status.is_wanted
     } else {
       record.part is none
     }
@@ -44,7 +44,7 @@ proof fn cell_is_in_frame(chosen: Selection, place: Point) {
 }
 
 spec fn has_wanted(members: [objects.Member], cell: Int) -> Bool {
-  any member in members { member.part.cell == cell and member.part.fate.is_wanted }
+  any member in members { member.part.cell == cell and member.part.status.is_wanted }
 }
 
 // The notes are for just the wanted parts of the objects that have been found.
@@ -55,13 +55,13 @@ spec fn lists_the_found(notes: [Note], finder: Finder) -> Bool {
     })
     and every at: Point {
       if finder.grid.at(at) is some(part) {
-        mention(notes, part.cell) == (part.fate.is_wanted and finder.has_found(at))
+        mention(notes, part.cell) == (part.status.is_wanted and finder.has_found(at))
       }
     }
 }
 
 spec fn is_taken(grid: PartGrid, notes: [Note], at: Point) -> Bool {
-  grid.at(at) is some(part) and part.fate.is_wanted and not mention(notes, part.cell)
+  grid.at(at) is some(part) and part.status.is_wanted and not mention(notes, part.cell)
 }
 
 // Only a wanted part is listed, and one that's taken has all of its partners taken too.
