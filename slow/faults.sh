@@ -4,6 +4,6 @@
 set -eu
 
 cd "$(dirname "$0")/.."
-report=$(stet test src/pasting.tests --only cores --for 3m 2>&1) || { echo "$report"; exit 1; }
+report=$(stet test src/paste/pasting.tests --only cores --for 3m 2>&1) || { echo "$report"; exit 1; }
 echo "$report"
 ! echo "$report" | grep -q "single faults"

@@ -2,19 +2,19 @@
 import cli
 import io
 import system
-import ./carving { Action }
 import ./directions { Directions }
+import ./draft
 import ./files
 import ./geometry { Extent, Orientation, Point, Region, Step }
 import ./grid
-import ./pasting
-import ./placing { Inputs, Request }
-import ./selection { Selection }
+import ./paste/pasting
+import ./paste/setup { Inputs, Request }
+import ./paste/stand_in { StandIn }
 import ./sketch
-import ./stand_in { StandIn }
-import ./taking
+import ./take/selection { Selection }
+import ./take/taking
+import ./take/writing { Action }
 import ./turning
-import ./draft
 
 // Nothing is written but through the one save that refuses the inputs.
 claim never uses files except [files.read, draft.save, draft.Draft.overwrite]
@@ -27,14 +27,14 @@ data Options {
 }
 
 type Command =
-  | paste(building: cli.File, map: cli.File, Paste)  // turn a building and paste it into a map
-  | turn(building: cli.File, Turn)                   // turn and mirror a building
-  | copy(map: cli.File, Take)                        // copy a box of a map as a building
-  | erase(map: cli.File, Take)                       // make air of the blocks that copy takes
-  | pack(text: cli.File, Pack)                       // make a grid file from its text form
-  | show(grid: cli.File)                             // print a grid file as text
+  | paste(building: cli.File, map: cli.File, PasteArgs)  // turn a building and paste it into a map
+  | turn(building: cli.File, TurnArgs)                   // turn and mirror a building
+  | copy(map: cli.File, TakeArgs)                        // copy a box of a map as a building
+  | erase(map: cli.File, TakeArgs)                       // make air of the blocks that copy takes
+  | pack(text: cli.File, PackArgs)                       // make a grid file from its text form
+  | show(grid: cli.File)                                 // print a grid file as text
 
-data Paste {
+data PasteArgs {
   steps: List<Step>,  // a step to take; repeat it for a chain
   at: Corner,         // where the turned building's lowest north-west cell goes
   over: List<Text>,   // a kind of block in the map that may be overwritten, or all
@@ -43,12 +43,12 @@ data Paste {
   out: cli.File,      // where to write the new map
 }
 
-data Turn {
+data TurnArgs {
   steps: List<Step>,  // a step to take; repeat it for a chain
   out: cli.File,      // where to write the turned building
 }
 
-data Take {
+data TakeArgs {
   from: BoxCorner,   // a corner of the box
   to: BoxCorner,     // the opposite corner, which is in the box too
   skip: List<Text>,  // a kind of block to pass over, or all
@@ -56,13 +56,13 @@ data Take {
   out: cli.File,     // where to write the new grid
 }
 
-data Pack {
+data PackArgs {
   out: cli.File,  // where to write the grid
 }
 
 Options is cli.Cli { table as "-d --table FILE", command as "COMMAND" }
 
-Paste is cli.Cli {
+PasteArgs is cli.Cli {
   steps as "-t --turn",
   at as "--at X,Y,Z",
   over as "--over KIND",
@@ -70,13 +70,13 @@ Paste is cli.Cli {
   out as "-o --out FILE"
 }
 
-Turn is cli.Cli { steps as "-t --turn", out as "-o --out FILE" }
+TurnArgs is cli.Cli { steps as "-t --turn", out as "-o --out FILE" }
 
-Take is cli.Cli {
+TakeArgs is cli.Cli {
   from as "--from X,Y,Z", to as "--to X,Y,Z", skip as "--skip KIND", out as "-o --out FILE"
 }
 
-Pack is cli.Cli { out as "-o --out FILE" }
+PackArgs is cli.Cli { out as "-o --out FILE" }
 
 data Corner { x: i32, y: i32, z: i32 }
 
@@ -150,7 +150,7 @@ fn find_stand_in(word: Str, table: Directions) -> StandIn {
 fn run_paste(
   building_file: cli.File,
   map_file: cli.File,
-  options: Paste,
+  options: PasteArgs,
   table: Directions,
   table_file: cli.File,
 ) {
@@ -171,7 +171,7 @@ fn run_paste(
   })
 }
 
-fn run_turn(file: cli.File, options: Turn, table: Directions, table_file: cli.File) {
+fn run_turn(file: cli.File, options: TurnArgs, table: Directions, table_file: cli.File) {
   building = files.open_grid(file)
   files.save_and_list(options.out, building.size(), [file, table_file], table, out => {
     turning.write_turned(building, out, Orientation.of(options.steps), table)
@@ -181,7 +181,7 @@ fn run_turn(file: cli.File, options: Turn, table: Directions, table_file: cli.Fi
 fn run_take(
   action: Action,
   map_file: cli.File,
-  options: Take,
+  options: TakeArgs,
   table: Directions,
   table_file: cli.File,
 ) {

@@ -4,7 +4,7 @@ import ./geometry { Extent, Point, Step }
 import ./grid { Block, Grid }
 import ./listing { Entry, Reason }
 import ./samples { points }
-import ./sites { Site }
+import ./take/sites { Site }
 import ./traits { Flaw }
 
 // `words` is none if the table doesn't describe the block's code.

@@ -4,7 +4,7 @@ import cores
 import ./geometry { Extent, Point, Side }
 import ./objects { Finder, PartGrid }
 import ./parts { Part, Parts, Status, Sweep, Walk }
-import ./placing { Overlap }
+import ./paste/setup { Overlap }
 
 part proofs/troubles
 
