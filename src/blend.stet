@@ -3,7 +3,7 @@ import masks
 import ./grid { Block }
 import ./lookup { KindSet, Lookup, each_bit, load, store }
 
-// A run of the building's cells. Only those whose byte in `mask` isn't 0 are wanted.
+// Some consecutive cells of a grid. Only those whose byte in `mask` isn't 0 are wanted.
 pub data Run { kinds: [u8], states: [u8], mask: [u8] }
   where states.size == kinds.size, mask.size == kinds.size
 

@@ -78,6 +78,11 @@ pub fn Extent.point(self, index: Size) -> Point {
   Point { x: index % @width, y: row / @depth, z: row % @depth }
 }
 
+// Whether it's one of the `size` cells of a row from `start` eastward.
+pub spec fn is_in_run(cell: Point, start: Point, size: Int) -> Bool {
+  cell.y == start.y and cell.z == start.z and start.x <= cell.x < start.x + size
+}
+
 // A box of a grid's cells. `at` is its lowest north-west one.
 pub data Region { at: Point, extent: Extent }
 

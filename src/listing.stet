@@ -1,6 +1,6 @@
 // The list of blocks that need the modder's attention.
 import ./directions { Directions }
-import ./geometry { Extent, Point }
+import ./geometry { Extent, Point, Region }
 import ./grid { Block }
 import ./jobs
 import ./traits { Flaw }
@@ -18,12 +18,12 @@ pub type Reason =
 pub data Entry { reason: Reason, at: Point, block: Block }
 
 // An entry as it waits to be printed, in a third of the memory. `cell` is an index in the map for a
-// block that was removed, and otherwise in the turned building, or in the frame around a box.
+// block that was removed, and otherwise in the Listing's `region`.
 pub data Note { cell: Size, reason: Reason, block: Block }
 
 pub fn Note.leaves_out(self, cell: Int) -> Bool { @cell == cell and @reason is not :removed }
 
-// One of these says why this cell of the building was left out.
+// One of these says why this cell was left out.
 pub spec fn explain(notes: [Note], cell: Int) -> Bool {
   any note in notes { note.cell == cell and note.reason is not :removed }
 }
@@ -47,19 +47,15 @@ pub spec fn are_in_order(notes: [Note]) -> Bool {
   }
 }
 
-// `notes` is in order, in lists of any size. `at` is where the building is in the map.
-pub data Listing {
-  notes: List<List<Note>>,
-  building: Extent,
-  map: Extent,
-  at: Point = Point { x: 0, y: 0, z: 0 },
-}
+// `notes` is in order, in lists of any size. `region` is the cells that they number, and where
+// those are in the map: the turned building, or the frame around a box.
+pub data Listing { notes: List<List<Note>>, region: Region, map: Extent }
 
 pub fn Listing.entry(self, note: Note) -> Entry {
   at = if note.reason is :removed {
     @map.point(note.cell)
   } else {
-    @building.point(note.cell).plus(@at)
+    @region.extent.point(note.cell).plus(@region.at)
   }
 
   Entry { reason: note.reason, at, block: note.block }

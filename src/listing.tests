@@ -21,5 +21,6 @@ test "a long list has each block as a grid's text would, in its place" {
   }
 
   lists: List<List<Note>> = [notes[..1], [], notes[1..]]
-  expect text_of(Listing { notes: lists, building: extent, map: extent, at }) == expected.bytes
+  expect text_of(Listing { notes: lists, region: Region { at, extent }, map: extent })
+    == expected.bytes
 }

@@ -8,7 +8,8 @@ import ./traits { Traits }
 
 part proofs/objects
 
-// The cells of a building or a map that are parts of objects. A map's unknown blocks are there too.
+// The cells of a building, a map or a box's frame that are parts of objects. Where a paste reads
+// the map, its unknown blocks are there too.
 pub data PartGrid { parts: Parts, extent: Extent, known: Traits }
 
 pub spec fn PartGrid.at(self, point: Point) -> Part? {

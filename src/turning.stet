@@ -1,7 +1,7 @@
 // Turns and mirrors a whole building.
 import ./directions { Directions }
 import ./draft { Draft }
-import ./geometry { Extent, Orientation, Point, Span, Step }
+import ./geometry { Extent, Orientation, Point, Region, Span, Step }
 import ./grid
 import ./grid_file { GridFile }
 import ./jobs
@@ -29,7 +29,7 @@ pub fn write_turned(
   )
 
   building.check_unchanged()
-  Listing { notes, building: extent, map: extent }
+  Listing { notes, region: Region { at: Point { x: 0, y: 0, z: 0 }, extent }, map: extent }
 }
 
 fn write_batch(edit turned: Slab, batch: Span, known: Traits, out: Draft) -> List<Note> {

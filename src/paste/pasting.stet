@@ -5,6 +5,7 @@
 // 3. writing.stet copies the map, and carries out the plan on the way.
 import ../directions { Directions }
 import ../draft { Draft }
+import ../geometry { Region }
 import ../jobs
 import ../listing { Listing }
 import ../sizes { Sizes }
@@ -37,7 +38,7 @@ pub fn paste(
   inputs.check_unchanged()
   var notes = take plan.inside
   notes.append(take plan.outside)
-  Listing { notes, building: job.extent, map: inputs.map.extent, at: request.at }
+  Listing { notes, region: Region { at: job.at, extent: job.extent }, map: inputs.map.extent }
 }
 
 // The first pass is repeated, so that the cells over protected objects are ordinary collisions.

@@ -8,6 +8,7 @@ import ../parts { Parts }
 import ../troubles { has_found_all }
 import ./plan_building_objects { Settler }
 import ./plan_map_objects { MapObjects }
+import ./plan_starts
 import ./setup { Contents, Paste }
 import ./survey { Findings }
 
@@ -153,7 +154,7 @@ pub fn plan(paste: Paste, take findings: List<Findings>) -> Plan {
   spec gathered = all
   var finder =
     Finder.new(PartGrid { parts: take all.parts, extent: paste.extent, known: paste.traits })
-  var starts = troubles.find_starts(edit finder, paste.overlap)
+  var starts = plan_starts.find_starts(edit finder, paste.overlap)
   spec troubled = starts
   starts.inside.append(take all.covering)
   starts.inside.sort_by_int(cell => cell)

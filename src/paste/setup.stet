@@ -1,7 +1,7 @@
 // What a paste has been asked to do, and the building as it lies over the map.
 import ../blend { Run }
 import ../directions { Directions }
-import ../geometry { Extent, Orientation, Point, Span }
+import ../geometry { Extent, Orientation, Point, Span, is_in_run }
 import ../grid { Block, air }
 import ../grid_file { GridFile }
 import ../lookup { KindSet }
@@ -303,10 +303,6 @@ pub inline fn Layers.run(self, paste: Paste, start: Point, size: Size) -> Run {
     states: @building.plane(start.y, 1)[first..][..size],
     mask: if @mask is some(mask) { mask.plane(start.y, 0)[first..][..size] } else { kinds },
   }
-}
-
-pub spec fn is_in_run(cell: Point, start: Point, size: Int) -> Bool {
-  cell.y == start.y and cell.z == start.z and start.x <= cell.x < start.x + size
 }
 
 // Makes a cell unwanted, if it's in these layers.

@@ -1,7 +1,7 @@
 // The first pass of a paste. It lays the building over the map, and keeps only the
 // few cells that can't simply be copied.
 import ../blend { Run }
-import ../geometry { Point, Span }
+import ../geometry { Point, Span, is_in_run }
 import ../grid { Block }
 import ../grid_file { Window }
 import ../listing { Note, Reason, explain, list_replaced }
@@ -226,13 +226,13 @@ fn Surveyor.look_at(
           and (old self).is_ready(old found, paste, files, first)
           and @layers.building.layers.has(start.y) {
         every cell: Point {
-          if setup.is_in_run(cell, start, size) { found.describe_cell(paste, files, cell) }
+          if is_in_run(cell, start, size) { found.describe_cell(paste, files, cell) }
         }
       }
     } by {
       prove every i in 0..size { files.map.get(offset + i) == under[i] }
       prove every cell: Point {
-        if setup.is_in_run(cell, start, size) {
+        if is_in_run(cell, start, size) {
           grid.byte_in(files.map, paste.inputs.map.extent, 0, cell.plus(paste.at))
               == under[cell.x - start.x]
             and grid.byte_in(files.map, paste.inputs.map.extent, 1, cell.plus(paste.at))
@@ -249,7 +249,7 @@ fn Surveyor.look_at(
           and (old self).is_ready(old found, paste, files, first)
           and @layers.building.layers.has(start.y) {
         every cell: Point {
-          if setup.is_in_run(cell, start, size) { found.describe_cell(paste, files, cell) }
+          if is_in_run(cell, start, size) { found.describe_cell(paste, files, cell) }
         }
       }
     }

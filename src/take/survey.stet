@@ -1,14 +1,13 @@
 // The first pass of `copy` and `erase`. It reads the frame around the box, and keeps only the few
 // cells that may have to stay in the map. Cells are numbered as in the frame.
 import ../blend { Run }
-import ../geometry { Point, Span }
+import ../geometry { Point, Span, is_in_run }
 import ../grid { Block, air }
 import ../grid_file { Window }
 import ../jobs
 import ../listing { Note, mention }
 import ../lookup { KindSet, Lookup }
 import ../parts { Page, Status }
-import ../paste/setup { is_in_run }
 import ./selection { Contents, Selection, Windows }
 
 part proofs/survey

@@ -26,10 +26,5 @@ pub fn write(chosen: Selection, action: Action, out: Draft) -> Listing {
   )
 
   chosen.check_unchanged()
-  Listing {
-    notes: [staying],
-    building: chosen.frame.extent,
-    map: chosen.map.extent,
-    at: chosen.frame.at,
-  }
+  Listing { notes: [staying], region: chosen.frame, map: chosen.map.extent }
 }

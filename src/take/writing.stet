@@ -2,10 +2,9 @@
 // note for each wanted block that isn't taken, in order.
 import ../blend
 import ../draft { Draft }
-import ../geometry { Extent, Point, Span }
+import ../geometry { Extent, Point, Span, is_in_run }
 import ../grid
 import ../listing { Note, are_in_order }
-import ../paste/setup { is_in_run }
 import ./selection { Contents, Selection, Windows }
 
 part proofs/writing

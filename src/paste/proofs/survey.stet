@@ -110,7 +110,7 @@ proof fn run_is_consecutive(extent: geometry.Extent, start: Point, size: Int) {
   claim every cell: Point {
     if extent.has(cell) {
       number = extent.number(cell.x, cell.y, cell.z)
-      0 <= number and (first <= number < first + size) == setup.is_in_run(cell, start, size)
+      0 <= number and (first <= number < first + size) == is_in_run(cell, start, size)
     }
   }
 }
