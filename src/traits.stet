@@ -40,6 +40,10 @@ pub fn Traits.new(table: Directions, orientation: Orientation) -> Traits {
     (result.flaw(block) == :no_mirror) == table.has_no_form(block, orientation)
   }
 
+  claim every block: Block {
+    result.lacks_code(block) == (table.has_codes(block.kind) and table.meaning(block) is none)
+  }
+
   claim every block: Block { result.is_unknown(block) == table.is_unknown(block) }
 
   var bytes = [[u8(0); 16]; 256], changes = [[u8(0); 16]; 256]
@@ -176,7 +180,11 @@ pub fn Traits.may_be_joined(self, kind: u8) -> Bool {
   any code in 0..16 { @is_joined(Block { kind, state: u8(code) }) }
 }
 
-// The table gives its kind a join, but lacks its code, so it may be a part of any object beside it.
+// The table describes its kind's codes, but not this one. The list calls that `unknown-code`.
+pub fn Traits.lacks_code(self, block: Block) -> Bool { @bytes.one(block) == unknown_code_bit }
+
+// A block is only called unknown if its kind has a join too, so that it may be a part of any object
+// beside it. A paste protects those in the map.
 pub fn Traits.is_unknown(self, block: Block) -> Bool {
-  @bytes.one(block) == unknown_code_bit and @may_be_joined(block.kind)
+  @lacks_code(block) and @may_be_joined(block.kind)
 }

@@ -21,7 +21,7 @@ pub spec fn keeps_the_rules(
   block = chosen.block(files, place)
   if chosen.takes(files, staying, place) {
     // The table has its code, and the rest of its object is there and is taken too.
-    not chosen.lacks_code(block) and every side: Side {
+    not chosen.traits.lacks_code(block) and every side: Side {
       next = place.plus(side.offset())
       if chosen.traits.joins(block, side) {
         chosen.takes(files, staying, next)
@@ -29,7 +29,8 @@ pub spec fn keeps_the_rules(
       }
     }
   } else if chosen.lists(staying, place) {
-    chosen.wants(files, place) and (chosen.lacks_code(block) or chosen.traits.is_joined(block))
+    chosen.wants(files, place)
+      and (chosen.traits.lacks_code(block) or chosen.traits.is_joined(block))
   } else {
     true
   }
@@ -63,7 +64,7 @@ pub fn find_staying(chosen: Selection, take scans: List<Scan>) -> List<Note> {
   spec grid = found
   var notes = leave_troubled(chosen, found)
   spec of_parts = notes
-  notes.append(take all.unknown)
+  notes.append(take all.lacking_code)
   notes.sort_by_int(note => note.cell)
   prove every files: Contents {
     every place: Point {
@@ -80,7 +81,7 @@ pub fn find_staying(chosen: Selection, take scans: List<Scan>) -> List<Note> {
 }
 
 // What's in all the pages.
-data Gathered { parts: Parts, unknown: List<Note> = [] }
+data Gathered { parts: Parts, lacking_code: List<Note> = [] }
 
 fn gather(take scans: List<Scan>, page_cells: Size) -> Gathered {
   claim result.parts.page_cells == page_cells and result.holds(scans, scans.size)
@@ -89,7 +90,7 @@ fn gather(take scans: List<Scan>, page_cells: Size) -> Gathered {
   for page, found in take scans {
     if all.parts.page_of(found.parts.first_cell) != page { panic("the pages come in order") }
     all.parts.add(take found.parts)
-    all.unknown.append(take found.unknown)
+    all.lacking_code.append(take found.lacking_code)
   }
 
   all

@@ -44,7 +44,8 @@ pub fn Selection.new(
   }
 
   claim every block: Block {
-    result.lacks_code(block) == (table.has_codes(block.kind) and table.meaning(block) is none)
+    result.traits.lacks_code(block)
+      == (table.has_codes(block.kind) and table.meaning(block) is none)
   }
 
   frame = box.with_margin(map.extent)
@@ -89,11 +90,6 @@ pub spec fn Selection.cell(self, place: Point) -> Int {
 
 pub spec fn Selection.block(self, files: Contents, place: Point) -> Block {
   grid.block_in(files.map, @map.extent, place)
-}
-
-// The table describes its kind's codes, but not this one.
-pub spec fn Selection.lacks_code(self, block: Block) -> Bool {
-  @traits.flaw(block) is not none and not @traits.is_joined(block)
 }
 
 // It's in the box, and the mask doesn't pass over it.

@@ -13,8 +13,8 @@ import ./selection { Contents, Selection, Windows }
 part proofs/survey
 
 // What's in one page of the frame. `parts` has those of the wanted kinds, even those outside the
-// box. `unknown` is the wanted blocks whose codes the table lacks.
-pub data Scan { parts: Page, unknown: List<Note> = [] }
+// box. `lacking_code` is the wanted blocks whose codes the table lacks.
+pub data Scan { parts: Page, lacking_code: List<Note> = [] }
 
 // It says just what the files do about each cell in `from..to`.
 pub spec fn Scan.describes(self, chosen: Selection, files: Contents, from: Int, to: Int) -> Bool {
@@ -27,23 +27,23 @@ pub spec fn Scan.describes(self, chosen: Selection, files: Contents, from: Int, 
 }
 
 // What a scan has for one cell.
-pub spec data Record { part: Block? = none, is_wanted_part: Bool = false, is_unknown: Bool = false }
+pub spec data Record { part: Block? = none, is_wanted_part: Bool = false, lacks_code: Bool = false }
 
 pub spec fn Scan.record(self, cell: Int) -> Record {
-  is_unknown = mention(@unknown, cell)
-  part = @parts.get(cell) else return Record { is_unknown }
-  Record { part: part.block, is_wanted_part: part.status.is_wanted, is_unknown }
+  lacks_code = mention(@lacking_code, cell)
+  part = @parts.get(cell) else return Record { lacks_code }
+  Record { part: part.block, is_wanted_part: part.status.is_wanted, lacks_code }
 }
 
 pub spec fn record_for(chosen: Selection, block: Block, is_wanted: Bool) -> Record {
   if not chosen.kinds.has(block.kind) { return Record {} }
   if chosen.traits.is_joined(block) { return Record { part: block, is_wanted_part: is_wanted } }
-  Record { is_unknown: is_wanted and chosen.lacks_code(block) }
+  Record { lacks_code: is_wanted and chosen.traits.lacks_code(block) }
 }
 
 // Its notes are all for cells in `from..to`, and it has no later part.
 pub spec fn Scan.is_within(self, from: Int, to: Int) -> Bool {
-  @parts.is_below(to) and every note in @unknown { from <= note.cell < to }
+  @parts.is_below(to) and every note in @lacking_code { from <= note.cell < to }
 }
 
 pub fn scan(chosen: Selection) -> List<Scan> {
@@ -56,6 +56,7 @@ pub fn scan(chosen: Selection) -> List<Scan> {
   )
 }
 
+// `marks` has the blocks that go in a Scan.
 type Scanner { marks: Lookup, windows: Windows, picked: List<Int> = [] }
 
 spec fn Scanner.is_for(self, chosen: Selection) -> Bool {
@@ -65,14 +66,19 @@ spec fn Scanner.is_for(self, chosen: Selection) -> Bool {
 fn Scanner.new(chosen: Selection) -> Scanner {
   claim result.is_for(chosen)
 
-  Scanner {
-    marks: Lookup.new(block => if chosen.kinds.has(block.kind) {
-      chosen.traits.bytes.one(block)
-    } else {
-      0
-    }),
-    windows: chosen.windows(),
+  known = chosen.traits
+  marks = Lookup.new(block => {
+    may_stay = known.is_joined(block) or known.lacks_code(block)
+    if chosen.kinds.has(block.kind) and may_stay { 1 } else { 0 }
+  })
+
+  // A state's high bits make no difference. The prover takes a long search to find that.
+  prove every block: Block { (marks.one(block) != 0) == is_marked(chosen, block) } by {
+    low = Block { ..block, state: block.state & 15 }
+    prove (marks.one(low) != 0) == is_marked(chosen, low)
   }
+
+  Scanner { marks, windows: chosen.windows() }
 }
 
 fn Scanner.scan(edit self, chosen: Selection, cells: Span) -> Scan {
@@ -193,7 +199,7 @@ inline fn Scan.add_picked(
   }
 }
 
-// For a block of a wanted kind, which is a part of an object or has an unknown code.
+// For a block of a wanted kind, which is a part of an object or has a code that the table lacks.
 inline fn Scan.add(edit self, chosen: Selection, cell: Size, block: Block, is_wanted: Bool) {
   proved require @ends_by(cell)
 
@@ -203,7 +209,7 @@ inline fn Scan.add(edit self, chosen: Selection, cell: Size, block: Block, is_wa
   if chosen.traits.is_joined(block) {
     @parts.add(cell, block, Status { is_wanted })
   } else if is_wanted {
-    @unknown.push(Note { cell, reason: :flawed(:unknown_code), block })
+    @lacking_code.push(Note { cell, reason: :flawed(:unknown_code), block })
   }
 }
 

@@ -7,14 +7,16 @@ spec fn Gathered.holds(self, scans: [Scan], count: Int) -> Bool {
     page = cell / @parts.page_cells
     (if page < count {
       parts.are_alike(@parts.get(cell), scans[page].parts.get(cell))
-    }) and mention(@unknown, cell) == any each in 0..count { mention(scans[each].unknown, cell) }
+    })
+      and mention(@lacking_code, cell)
+        == any each in 0..count { mention(scans[each].lacking_code, cell) }
   }
 }
 
 // It says just what the files do about this cell of the frame.
 spec fn Gathered.describes(self, chosen: Selection, files: Contents, place: Point) -> Bool {
   record = survey.record_for(chosen, chosen.block(files, place), chosen.reaches(files, place))
-  mention(@unknown, chosen.cell(place)) == record.is_unknown
+  mention(@lacking_code, chosen.cell(place)) == record.lacks_code
     and if @parts.get(chosen.cell(place)) is some(part) {
       record.part == part.block and record.is_wanted_part == part.status.is_wanted
     } else {
@@ -91,7 +93,8 @@ proof fn all_are_settled(finder: Finder, notes: [Note]) {
   objects.splits_no_object(finder)
 }
 
-// Every object is settled, and `notes` has those of the parts and those of the unknown codes.
+// Every object is settled, and `notes` has those of the parts and those of the blocks that lack
+// a code.
 spec fn is_outcome(
   notes: [Note],
   of_parts: [Note],
@@ -104,7 +107,7 @@ spec fn is_outcome(
     and identical(grid.known, chosen.traits)
     and (every at: Point { is_settled(grid, of_parts, at) })
     and every cell: Int {
-      mention(notes, cell) == (mention(of_parts, cell) or mention(all.unknown, cell))
+      mention(notes, cell) == (mention(of_parts, cell) or mention(all.lacking_code, cell))
     }
 }
 

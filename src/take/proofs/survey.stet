@@ -2,7 +2,8 @@
 part of survey
 
 spec fn is_marked(chosen: Selection, block: Block) -> Bool {
-  chosen.kinds.has(block.kind) and (chosen.traits.is_joined(block) or chosen.lacks_code(block))
+  chosen.kinds.has(block.kind)
+    and (chosen.traits.is_joined(block) or chosen.traits.lacks_code(block))
 }
 
 spec fn are_marks(marks: Lookup, chosen: Selection) -> Bool {
