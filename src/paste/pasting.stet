@@ -12,6 +12,7 @@ import ../sizes { Sizes }
 import ./planning { OverProtected, Plan }
 import ./setup { Inputs, Paste, Request }
 import ./survey { Findings, Surveyor }
+import ./write_stretches
 import ./writing { Writer }
 
 // Writes the new map. Returns the wanted cells that were left out, and the map's objects that were
@@ -28,7 +29,7 @@ pub fn paste(
     plan_again(edit job, found.cells)
   }
 
-  stretches = writing.later_stretches(job, plan)
+  stretches = write_stretches.later_stretches(job, plan)
   _ = jobs.map(
     stretches.size,
     () => Writer.new(job),
@@ -59,7 +60,7 @@ fn plan_again(edit job: Paste, over_protected: [Size]) -> Plan {
 
 // The layers under the building don't wait for the plan, so the disk has work to do meanwhile.
 fn survey_and_copy_below(job: Paste, out: Draft) -> List<Findings> {
-  below = writing.stretches_below(job)
+  below = write_stretches.stretches_below(job)
   batches = survey.batches(job)
   results = jobs.map(
     below.size + batches.size,

@@ -304,7 +304,7 @@ test "a block that has become a protected one since the plan isn't removed" {
     _ = tasks.sleep(1s)
     io.open_to_write("map").write_at(grid.layer_offset(column, 2), [1])
     var writer = Writer.new(job)
-    for stretch in writing.later_stretches(job, plan) {
+    for stretch in write_stretches.later_stretches(job, plan) {
       writer.write_stretch(job, plan, stretch, out)
     }
   }) fails io.Error { reason: :changed, .. }

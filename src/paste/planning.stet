@@ -39,6 +39,15 @@ pub spec fn is_in_order(numbers: [Size]) -> Bool {
   }
 }
 
+// Those of the numbers that are in `from..to`.
+pub fn between(sorted: [Size], from: Int, to: Int) -> [Size] {
+  proved require is_in_order(sorted)
+
+  claim every each: Size { result.has(each) == (sorted.has(each) and from <= each < to) }
+
+  sorted[sorted.partition_point(each => each < from)..sorted.partition_point(each => each < to)]
+}
+
 pub spec fn Plan.leaves_out(self, paste: Paste, cell: Point) -> Bool {
   number = paste.extent.number(cell.x, cell.y, cell.z)
   (any each in @parts_left_out { each == number })

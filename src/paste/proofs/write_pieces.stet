@@ -1,43 +1,5 @@
-// How far a piece has been made, and the lemmas that the claims in writing.stet need.
-part of writing
-
-spec fn is_noted(plan: Plan, batch: Int, cell: Int) -> Bool {
-  plan.inside.get(batch) is some(notes) and explain(notes, cell)
-}
-
-// It's as it was, except that the cells in `gone` are no longer wanted.
-spec fn lacks_just(turned: Layers, was: Layers, paste: Paste, gone: [Size]) -> Bool {
-  turned.building.layers == was.building.layers
-    and if was.are_for(paste) {
-      turned.are_for(paste) and every cell: Point {
-        if paste.extent.has(cell) and was.building.layers.has(cell.y) {
-          turned.wants(cell)
-              == (was.wants(cell)
-                and not any each in gone { each == paste.extent.number(cell.x, cell.y, cell.z) })
-            and if turned.wants(cell) { turned.building.block(cell) == was.building.block(cell) }
-        }
-      }
-    }
-}
-
-// It's as it was, except that these cells are wanted, and have this block.
-spec fn has_put(
-  turned: Layers,
-  was: Layers,
-  paste: Paste,
-  cells: [Size],
-  block: grid.Block,
-) -> Bool {
-  if was.are_for(paste) {
-    turned.are_for(paste) and every cell: Point {
-      if paste.extent.has(cell) and was.building.layers.has(cell.y) {
-        is_put = any each in cells { each == paste.extent.number(cell.x, cell.y, cell.z) }
-        turned.wants(cell) == (is_put or was.wants(cell))
-          and turned.building.block(cell) == if is_put { block } else { was.building.block(cell) }
-      }
-    }
-  }
-}
+// How far a piece has been made, and the lemmas that the claims in write_pieces.stet need.
+part of write_pieces
 
 // The wanted cells have been copied, up to row `z` of this plane, where layer y has the planes 2y
 // and 2y + 1. No byte has changed that isn't under a wanted cell.
@@ -142,59 +104,6 @@ proof fn one_more_row(
       Point { ..second, y: 2 * second.y + plane },
     )
   }
-}
-
-proof fn layers_rise(paste: Paste, plane: Int, cell: Point, y: Int) {
-  require paste.overlap.has(cell), 0 <= plane < 2
-
-  claim (paste.offset(plane, cell) < start_of(paste, y)) == (cell.y < y)
-
-  under = cell.plus(paste.at)
-  geometry.numbers_rise(
-    paste.inputs.map.extent,
-    under.x,
-    2 * under.y + plane,
-    under.z,
-    0,
-    2 * (y + paste.at.y),
-    0,
-  )
-}
-
-proof fn other_layers_miss(paste: Paste, at: Int, size: Int, first: Int, end: Int) {
-  require start_of(paste, first) <= at, at + size <= start_of(paste, end)
-
-  claim every cell: Point {
-    every plane in 0..2 {
-      if paste.overlap.has(cell) and at <= paste.offset(plane, cell) < at + size {
-        first <= cell.y < end
-      }
-    }
-  } by {
-    layers_rise(paste, plane, cell, first)
-  }
-}
-
-proof fn cells_are_in_its_layers(stretch: Stretch, paste: Paste) {
-  require stretch.has_its_layers(paste)
-
-  claim every cell: Point {
-    every plane in 0..2 {
-      if paste.overlap.has(cell)
-          and stretch.bytes.from <= paste.offset(plane, cell) < stretch.bytes.to {
-        stretch.layers.has(cell.y)
-      }
-    }
-  } by {
-    layers_rise(paste, plane, cell, stretch.layers.from)
-    layers_rise(paste, plane, cell, stretch.layers.to)
-    layers_rise(paste, plane, cell, paste.overlap.y.from)
-  }
-}
-
-proof fn is_in_a_stretch(stretches: [Stretch], at: Int) {
-  claim first_writes(stretches, at) == 0
-    or any stretch in stretches { stretch.bytes.from <= at < stretch.bytes.to }
 }
 
 // Rows of `length` bytes start `width` apart, from `first` on. Only these reach into `0..size`.
