@@ -6,7 +6,7 @@ import ../listing { Note, any_list_replaced, explain, list_replaced }
 import ../objects { Finder, PartGrid }
 import ../parts { Parts }
 import ../troubles { has_found_all }
-import ./plan_building_objects { Settler }
+import ./plan_building_objects { Settler, all_are_settled, is_pasted, is_settled, keep_replaced }
 import ./plan_map_objects { MapObjects }
 import ./plan_starts
 import ./setup { Contents, Paste }
@@ -159,63 +159,12 @@ pub fn plan(paste: Paste, take findings: List<Findings>) -> Plan {
   }
 
   spec surveyed = findings
-  var all = gather(findings, paste.batch_height * paste.extent.area())
+  all = gather(findings, paste.batch_height * paste.extent.area())
   spec gathered = all
-  var finder =
-    Finder.new(PartGrid { parts: take all.parts, extent: paste.extent, known: paste.traits })
-  var starts = plan_starts.find_starts(edit finder, paste.overlap)
-  spec troubled = starts
-  starts.inside.append(take all.covering)
-  starts.inside.sort_by_int(cell => cell)
-  starts.outside.sort_by_int(cell => cell)
-
-  var settler = Settler {
-    finder: Finder.new(finder.into_grid()),
-    blocked: take all.blocked,
-    map: MapObjects.new(paste, all.map_pages.keys()),
-  }
-
-  var inside = take all.inside, outside = take all.outside
-  settler.settle_among(paste, starts.inside, edit inside)
-  settler.settle_among(paste, starts.outside, edit outside)
-  prove has_found_all(settler.finder, troubled.inside)
-    and has_found_all(settler.finder, troubled.outside)
-  proof plan_building_objects.all_are_settled(settler)
-
-  spec building = settler.finder.grid
-
-  // A cell that's left out with its object is still a collision if it's over a protected one.
-  over_protected = (take settler.map).finish(paste, settler.spared)
-  if not over_protected.is_empty() { fail OverProtected { cells: over_protected } }
-
-  var parts_left_out = take settler.left_out
-  spec unsorted = parts_left_out
-  parts_left_out.sort_by_int(cell => cell)
-  prove every cell: Size { parts_left_out.has(cell) == unsorted.has(cell) }
-  removed = removed_offsets(paste, inside)
-  replaced: List<Size> = if paste.stand_in is none { [] } else { replaced_cells(inside, outside) }
-  made = Plan { inside, outside, parts_left_out, replaced, removed }
-  prove is_outcome(made, gathered, building)
-  prove every files: Contents {
-    every cell: Point {
-      if are_surveyed(surveyed, paste, files) and paste.extent.has(cell) {
-        made.keeps_the_rules(paste, files, cell)
-      }
-    }
-  } by {
-    outcome_keeps_the_rules(made, gathered, building, surveyed, paste, files, cell)
-  }
-
-  prove every files: Contents {
-    if are_surveyed(surveyed, paste, files) {
-      made.lists_the_replaced(paste) and every cell: Point {
-        if paste.extent.has(cell) { made.replaces_rightly(paste, files, cell) }
-      }
-    }
-  } by {
-    outcome_replaces_rightly(made, gathered, surveyed, paste, files)
-  }
-
+  Settled { inside, outside, left_out, spared, map } = settle(paste, all)
+  check_protection(paste, map, spared)
+  made = Plan.new(paste, inside, outside, left_out)
+  proof outcome_is_right(made, gathered, surveyed, paste)
   made
 }
 
@@ -244,6 +193,70 @@ fn gather(take findings: List<Findings>, batch_cells: Size) -> Gathered {
   }
 
   all
+}
+
+// `inside` and `outside` are now the whole list. The rest is as in a Settler.
+data Settled {
+  inside: List<List<Note>>,
+  outside: List<List<Note>>,
+  left_out: List<Size>,
+  spared: List<Size>,
+  map: MapObjects,
+}
+
+// Decides about each object that can't simply be copied, and adds its notes to the survey's.
+fn settle(paste: Paste, take all: Gathered) -> Settled {
+  claim if succeeds {
+    are_settled(result.inside, result.outside, result.left_out, all, all.building(paste))
+      and keep_the_replaced(result.inside, result.outside, all)
+  }
+
+  var finder =
+    Finder.new(PartGrid { parts: take all.parts, extent: paste.extent, known: paste.traits })
+  var starts = plan_starts.find_starts(edit finder, paste.overlap)
+  spec troubled = starts
+  starts.inside.append(take all.covering)
+  starts.inside.sort_by_int(cell => cell)
+  starts.outside.sort_by_int(cell => cell)
+
+  var settler = Settler {
+    finder: Finder.new(finder.into_grid()),
+    blocked: take all.blocked,
+    map: MapObjects.new(paste, all.map_pages.keys()),
+  }
+
+  var inside = take all.inside, outside = take all.outside
+  settler.settle_among(paste, starts.inside, edit inside)
+  settler.settle_among(paste, starts.outside, edit outside)
+  prove has_found_all(settler.finder, troubled.inside)
+    and has_found_all(settler.finder, troubled.outside)
+  proof all_are_settled(settler)
+
+  Settler { left_out, spared, map, .. } = take settler
+  Settled { inside, outside, left_out, spared, map }
+}
+
+// A cell that's left out with its object is still a collision if it's over a protected one.
+fn check_protection(paste: Paste, take map: MapObjects, spared: [Size]) {
+  over_protected = map.finish(paste, spared)
+  if not over_protected.is_empty() { fail OverProtected { cells: over_protected } }
+}
+
+// Adds the sorted cells and offsets that the writing pass looks things up in.
+fn Plan.new(
+  paste: Paste,
+  take inside: List<List<Note>>,
+  take outside: List<List<Note>>,
+  take left_out: List<Size>,
+) -> Plan {
+  claim result.inside == inside and result.outside == outside and result.replaces_the_listed(paste)
+  claim every cell: Size { result.parts_left_out.has(cell) == left_out.has(cell) }
+
+  var parts_left_out = left_out
+  parts_left_out.sort_by_int(cell => cell)
+  removed = removed_offsets(paste, inside)
+  replaced: List<Size> = if paste.stand_in is none { [] } else { replaced_cells(inside, outside) }
+  Plan { inside, outside, parts_left_out, replaced, removed }
 }
 
 // It goes by the whole list, so that each `replaced` line has its stand-in.

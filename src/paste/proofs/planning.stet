@@ -20,29 +20,67 @@ spec fn Gathered.holds(self, findings: [Findings], count: Int) -> Bool {
     }
 }
 
+spec fn Gathered.building(self, paste: Paste) -> PartGrid {
+  PartGrid { parts: @parts, extent: paste.extent, known: paste.traits }
+}
+
 // Every object is settled, and the list has the survey's notes and those of the parts left out.
-spec fn is_outcome(made: Plan, all: Gathered, building: PartGrid) -> Bool {
-  (every at: Point {
-    plan_building_objects.is_settled(building, made.parts_left_out, at)
-  })
-    and made.inside.size == all.inside.size
-    and made.outside.size == all.outside.size
+spec fn are_settled(
+  inside: [List<Note>],
+  outside: [List<Note>],
+  left_out: [Size],
+  all: Gathered,
+  building: PartGrid,
+) -> Bool {
+  (every at: Point { is_settled(building, left_out, at) })
+    and inside.size == all.inside.size
+    and outside.size == all.outside.size
     and every cell: Size {
-      (every batch, notes in made.inside {
+      (every batch, notes in inside {
         (if explain(all.inside[batch], cell) { explain(notes, cell) })
-          and if explain(notes, cell) {
-            explain(all.inside[batch], cell) or made.parts_left_out.has(cell)
-          }
+          and if explain(notes, cell) { explain(all.inside[batch], cell) or left_out.has(cell) }
       })
-        and (every batch, notes in made.outside {
+        and (every batch, notes in outside {
           if explain(all.outside[batch], cell) { explain(notes, cell) }
         })
-        and if made.parts_left_out.has(cell) {
+        and if left_out.has(cell) {
           building.parts.get(cell) is not none
-            and ((any notes in made.inside { explain(notes, cell) })
-              or any notes in made.outside { explain(notes, cell) })
+            and ((any notes in inside { explain(notes, cell) })
+              or any notes in outside { explain(notes, cell) })
         }
     }
+}
+
+spec fn is_outcome(made: Plan, all: Gathered, building: PartGrid) -> Bool {
+  are_settled(made.inside, made.outside, made.parts_left_out, all, building)
+}
+
+// What `plan` claims follows from what its steps do.
+proof fn outcome_is_right(made: Plan, all: Gathered, findings: [Findings], paste: Paste) {
+  spec building = all.building(paste)
+
+  require all.holds(findings, findings.size), is_building(building, all, paste)
+  require is_outcome(made, all, building), has_replaced(made, all, paste)
+
+  claim every files: Contents {
+    every cell: Point {
+      if are_surveyed(findings, paste, files) and paste.extent.has(cell) {
+        made.keeps_the_rules(paste, files, cell)
+      }
+    }
+  } by {
+    outcome_keeps_the_rules(made, all, building, findings, paste, files, cell)
+  }
+
+  claim every files: Contents {
+    if are_surveyed(findings, paste, files) {
+      made.lists_the_replaced(paste) and every cell: Point {
+        if paste.extent.has(cell) { made.replaces_rightly(paste, files, cell) }
+      }
+    }
+  } by {
+    outcome_replaces_rightly(made, all, findings, paste, files)
+  }
 }
 
 proof fn outcome_keeps_the_rules(
@@ -62,7 +100,7 @@ proof fn outcome_keeps_the_rules(
   claim made.keeps_the_rules(paste, files, cell)
 
   outcome_of_cell(made, all, building, findings, paste, files, cell)
-  prove plan_building_objects.is_settled(building, made.parts_left_out, cell)
+  prove is_settled(building, made.parts_left_out, cell)
   prove every side: Side {
     next = cell.plus(side.offset())
     if made.pastes(paste, files, cell) and paste.traits.joins(paste.block(files, cell), side) {
@@ -72,8 +110,7 @@ proof fn outcome_keeps_the_rules(
   } by {
     next = cell.plus(side.offset())
     prove paste.traits.is_joined(paste.block(files, cell))
-    prove building.links(cell, side, next)
-      and plan_building_objects.is_pasted(building, made.parts_left_out, next)
+    prove building.links(cell, side, next) and is_pasted(building, made.parts_left_out, next)
     outcome_of_cell(made, all, building, findings, paste, files, next)
   }
 }
@@ -105,8 +142,7 @@ proof fn outcome_of_cell(
   claim if building.at(cell) is some(part) {
     part.block == block
       and paste.traits.is_joined(block)
-      and made.pastes(paste, files, cell)
-        == plan_building_objects.is_pasted(building, made.parts_left_out, cell)
+      and made.pastes(paste, files, cell) == is_pasted(building, made.parts_left_out, cell)
   } else {
     not paste.traits.is_joined(block)
       and if paste.wants(files, cell) and not paste.is_obstructed(files, cell) {
@@ -125,7 +161,7 @@ proof fn outcome_of_cell(
   is_described(findings, paste, files, cell)
   parts.is_numbered(building.parts, number)
   prove parts.are_alike(building.at(cell), findings[batch].parts.get(number))
-  prove plan_building_objects.is_settled(building, made.parts_left_out, cell)
+  prove is_settled(building, made.parts_left_out, cell)
 }
 
 proof fn is_described(findings: [Findings], paste: Paste, files: Contents, cell: Point) {
@@ -137,20 +173,25 @@ proof fn is_described(findings: [Findings], paste: Paste, files: Contents, cell:
 }
 
 // The list has the survey's replaced blocks of one cell, and no others but its replaced parts.
+spec fn keep_the_replaced(inside: [List<Note>], outside: [List<Note>], all: Gathered) -> Bool {
+  inside.size == all.inside.size and outside.size == all.outside.size and every cell: Size {
+    (every batch, notes in inside { keep_replaced(all.inside[batch], notes, all.blocked, cell) })
+      and every batch, notes in outside {
+        keep_replaced(all.outside[batch], notes, all.blocked, cell)
+      }
+  }
+}
+
+spec fn Plan.replaces_the_listed(self, paste: Paste) -> Bool {
+  every cell: Size {
+    @replaced.has(cell)
+      == (paste.stand_in is not none
+        and (any_list_replaced(@inside, cell) or any_list_replaced(@outside, cell)))
+  }
+}
+
 spec fn has_replaced(made: Plan, all: Gathered, paste: Paste) -> Bool {
-  made.inside.size == all.inside.size
-    and made.outside.size == all.outside.size
-    and every cell: Size {
-      made.replaced.has(cell)
-          == (paste.stand_in is not none
-            and (any_list_replaced(made.inside, cell) or any_list_replaced(made.outside, cell)))
-        and (every batch, notes in made.inside {
-          plan_building_objects.keep_replaced(all.inside[batch], notes, all.blocked, cell)
-        })
-        and every batch, notes in made.outside {
-          plan_building_objects.keep_replaced(all.outside[batch], notes, all.blocked, cell)
-        }
-    }
+  made.replaces_the_listed(paste) and keep_the_replaced(made.inside, made.outside, all)
 }
 
 proof fn outcome_replaces_rightly(
