@@ -12,7 +12,7 @@ import ../sizes { Sizes }
 import ./planning { OverProtected, Plan }
 import ./setup { Inputs, Paste, Request }
 import ./survey { Findings, Surveyor }
-import ./write_stretches
+import ./write_stretches { Stretch }
 import ./writing { Writer }
 
 // Writes the new map. Returns the wanted cells that were left out, and the map's objects that were
@@ -25,51 +25,34 @@ pub fn paste(
   sizes: Sizes = Sizes {},
 ) -> Listing {
   var job = Paste.new(inputs, request, table, sizes)
-  plan = planning.plan(job, survey_and_copy_below(job, out)) catch OverProtected(found) {
-    plan_again(edit job, found.cells)
+
+  // The layers under the building don't wait for the plan, so the disk has work to do meanwhile.
+  findings = run_survey(job, write_stretches.stretches_below(job), out)
+  plan = planning.plan(job, findings) catch OverProtected(found) {
+    plan_again(edit job, found.cells, out)
   }
 
-  stretches = write_stretches.later_stretches(job, plan)
-  _ = jobs.map(
-    stretches.size,
-    () => Writer.new(job),
-    (edit writer, at) => writer.write_stretch(job, plan, stretches[at], out),
-  )
-
+  write_the_rest(job, plan, out)
   inputs.check_unchanged()
   var notes = take plan.inside
   notes.append(take plan.outside)
   Listing { notes, region: Region { at: job.at, extent: job.extent }, map: inputs.map.extent }
 }
 
-// The first pass is repeated, so that the cells over protected objects are ordinary collisions.
-fn plan_again(edit job: Paste, over_protected: [Size]) -> Plan {
-  job.protect_under(over_protected)
-  batches = survey.batches(job)
-  findings = jobs.map(
-    batches.size,
-    () => Surveyor.new(job),
-    (edit surveyor, at) => surveyor.survey(job, batches[at]),
-  )
+// What one core needs for either of `run_survey`'s kinds of job.
+data Worker { writer: Writer, surveyor: Surveyor }
 
-  planning.plan(job, findings) catch OverProtected(_) {
-    job.inputs.check_unchanged()
-    panic("the first plan found every protected object")
-  }
-}
-
-// The layers under the building don't wait for the plan, so the disk has work to do meanwhile.
-fn survey_and_copy_below(job: Paste, out: Draft) -> List<Findings> {
-  below = write_stretches.stretches_below(job)
+// Surveys the whole building. The same cores write the `early` stretches, which need no plan.
+fn run_survey(job: Paste, early: [Stretch], out: Draft) -> List<Findings> {
   batches = survey.batches(job)
   results = jobs.map(
-    below.size + batches.size,
-    () => (Writer.new(job), Surveyor.new(job)),
-    (edit worker, at) => if at < below.size {
-      worker.0.write_stretch(job, Plan.empty(), below[at], out)
+    early.size + batches.size,
+    () => Worker { writer: Writer.new(job), surveyor: Surveyor.new(job) },
+    (edit worker, at) => if at < early.size {
+      worker.writer.write_stretch(job, Plan.empty(), early[at], out)
       none
     } else {
-      some(worker.1.survey(job, batches[at - below.size]))
+      some(worker.surveyor.survey(job, batches[at - early.size]))
     },
   )
 
@@ -79,4 +62,22 @@ fn survey_and_copy_below(job: Paste, out: Draft) -> List<Findings> {
   }
 
   findings
+}
+
+// The survey is repeated, so that the cells over protected objects are ordinary collisions.
+fn plan_again(edit job: Paste, over_protected: [Size], out: Draft) -> Plan {
+  job.protect_under(over_protected)
+  planning.plan(job, run_survey(job, [], out)) catch OverProtected(_) {
+    job.inputs.check_unchanged()
+    panic("the first plan found every protected object")
+  }
+}
+
+fn write_the_rest(job: Paste, plan: Plan, out: Draft) {
+  stretches = write_stretches.later_stretches(job, plan)
+  _ = jobs.map(
+    stretches.size,
+    () => Writer.new(job),
+    (edit writer, at) => writer.write_stretch(job, plan, stretches[at], out),
+  )
 }

@@ -300,7 +300,7 @@ test "a block that has become a protected one since the plan isn't removed" {
 
   job = Paste.new(inputs, request, demo_table(), Sizes {})
   expect draft.save("new", inputs.map.size(), out => {
-    plan = planning.plan(job, survey_and_copy_below(job, out))
+    plan = planning.plan(job, run_survey(job, write_stretches.stretches_below(job), out))
     _ = tasks.sleep(1s)
     io.open_to_write("map").write_at(grid.layer_offset(column, 2), [1])
     var writer = Writer.new(job)
