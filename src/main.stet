@@ -4,12 +4,14 @@ import io
 import system
 import ./directions { Directions }
 import ./draft
-import ./files
 import ./geometry { Extent, Orientation, Point, Region, Step }
 import ./grid
+import ./grid_file
+import ./input_files { InputFiles }
 import ./paste/pasting
 import ./paste/setup { Inputs, Request }
 import ./paste/stand_in { StandIn }
+import ./saving
 import ./sketch
 import ./take/selection { Selection }
 import ./take/taking
@@ -18,7 +20,11 @@ import ./turning
 
 // Nothing is written but through the one save that refuses the inputs.
 claim never uses files except [files.read, draft.save, draft.Draft.overwrite]
-claim never uses draft.save except [files.save]
+claim never uses draft.save except [saving.save]
+
+// No input is opened without being recorded for that save.
+claim never uses grid_file.open except [InputFiles.open_grid, InputFiles.open_mask]
+claim never uses io.read_text except [InputFiles.read_table, InputFiles.read_sketch]
 
 // Turns and mirrors block-game buildings, pastes them into maps, and takes them out.
 data Options {
@@ -152,7 +158,7 @@ fn run_paste(
   map_file: cli.File,
   options: PasteArgs,
   table: Directions,
-  table_file: cli.File,
+  edit inputs: InputFiles,
 ) {
   request = Request {
     orientation: Orientation.of(options.steps),
@@ -161,19 +167,17 @@ fn run_paste(
     stand_in: options.stand_in.map(word => find_stand_in(word, table)),
   }
 
-  building = files.open_grid(building_file)
-  mask = options.mask.map(file => files.open_mask(file, "building", building.extent))
-  grids = Inputs { building, mask, map: files.open_grid(map_file) }
-  var inputs: List<cli.File> = [building_file, map_file, table_file]
-  if options.mask is some(file) { inputs.push(file) }
-  files.save_and_list(options.out, grids.map.size(), inputs, table, out => {
+  building = inputs.open_grid(building_file)
+  mask = options.mask.map(file => inputs.open_mask(file, "building", building.extent))
+  grids = Inputs { building, mask, map: inputs.open_grid(map_file) }
+  saving.save_and_list(options.out, grids.map.size(), inputs, table, out => {
     pasting.paste(grids, out, request, table)
   })
 }
 
-fn run_turn(file: cli.File, options: TurnArgs, table: Directions, table_file: cli.File) {
-  building = files.open_grid(file)
-  files.save_and_list(options.out, building.size(), [file, table_file], table, out => {
+fn run_turn(file: cli.File, options: TurnArgs, table: Directions, edit inputs: InputFiles) {
+  building = inputs.open_grid(file)
+  saving.save_and_list(options.out, building.size(), inputs, table, out => {
     turning.write_turned(building, out, Orientation.of(options.steps), table)
   })
 }
@@ -183,34 +187,35 @@ fn run_take(
   map_file: cli.File,
   options: TakeArgs,
   table: Directions,
-  table_file: cli.File,
+  edit inputs: InputFiles,
 ) {
   skip = find_kinds("--skip", options.skip, table)
-  map = files.open_grid(map_file)
+  map = inputs.open_grid(map_file)
   box = Region.between(
     options.from.inside("--from", map.extent),
     options.to.inside("--to", map.extent),
   )
-  mask = options.mask.map(file => files.open_mask(file, "box", box.extent))
+  mask = options.mask.map(file => inputs.open_mask(file, "box", box.extent))
   chosen = Selection.new(map, box, mask, skip, table)
-  var inputs: List<cli.File> = [map_file, table_file]
-  if options.mask is some(file) { inputs.push(file) }
-  files.save_and_list(options.out, grid.file_size(action.extent(chosen)), inputs, table, out => {
+  saving.save_and_list(options.out, grid.file_size(action.extent(chosen)), inputs, table, out => {
     taking.write(chosen, action, out)
   })
 }
 
 fn run(options: Options) {
-  table = files.read_table(options.table)
+  var inputs = InputFiles.new()
+  table = inputs.read_table(options.table)
   match options.command {
-    :paste(building, map, paste) => run_paste(building, map, paste, table, options.table)
-    :turn(building, turn) => run_turn(building, turn, table, options.table)
-    :copy(map, box) => run_take(:copy, map, box, table, options.table)
-    :erase(map, box) => run_take(:erase, map, box, table, options.table)
-    :pack(text, pack) =>
-      files.save_grid(pack.out, files.read_sketch(text, table), [text, options.table])
+    :paste(building, map, paste) => run_paste(building, map, paste, table, edit inputs)
+    :turn(building, turn) => run_turn(building, turn, table, edit inputs)
+    :copy(map, box) => run_take(:copy, map, box, table, edit inputs)
+    :erase(map, box) => run_take(:erase, map, box, table, edit inputs)
+    :pack(text, pack) => {
+      cells = inputs.read_sketch(text, table)
+      saving.save_grid(pack.out, cells, inputs)
+    }
     :show(file) => {
-      cells = files.read_grid(file)
+      cells = inputs.open_grid(file).read_all()
       io.with_stdout(add => sketch.each_line(cells, table, line => add("{line}\n")))
     }
   }
@@ -219,8 +224,8 @@ fn run(options: Options) {
 fn main() -> u8 {
   run(cli.read<Options>("turner", reject_repeats: true)) catch failure {
     return match failure {
-      files.BadInput(e) => io.report(1, "turner: {system.unquoted_line(e.message)}")
-      files.Unfinished(e) => io.report(
+      input_files.BadInput(e) => io.report(1, "turner: {system.unquoted_line(e.message)}")
+      saving.Unfinished(e) => io.report(
         3,
         "turner: {system.unquoted_line(e.out)} {system.unquoted_line(e.news)}: {e.cause}",
       )
