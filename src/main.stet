@@ -225,10 +225,7 @@ fn main() -> u8 {
   run(cli.read<Options>("turner", reject_repeats: true)) catch failure {
     return match failure {
       input_files.BadInput(e) => io.report(1, "turner: {system.unquoted_line(e.message)}")
-      saving.Unfinished(e) => io.report(
-        3,
-        "turner: {system.unquoted_line(e.out)} {system.unquoted_line(e.news)}: {e.cause}",
-      )
+      saving.Unfinished(e) => io.report(3, "turner: {e}")
       cli.Error(e) => cli.report(e)
       io.Error(e) => io.report(3, "turner: {e}")
     }

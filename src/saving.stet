@@ -2,14 +2,33 @@
 import cli
 import file_trees
 import io
+import system
 import ./directions { Directions }
 import ./draft { Draft }
 import ./grid { Grid }
 import ./input_files { InputFiles }
 import ./listing { Listing }
 
-// Something failed once the output had been replaced, or may have been. `news` follows its name.
-pub data Unfinished { out: Text, news: Text, cause: io.Error }
+// How far a save had come when something failed.
+type Stage = maybe_replaced | replaced | synced
+
+// Something failed once the output had been replaced, or may have been.
+pub type Unfinished { out: Text, stage: Stage, has_list: Bool, cause: io.Error }
+
+// Once the output is synced, only its list can fail.
+table news(stage: Stage, has_list: Bool) -> Str {
+  :maybe_replaced | false => "may have been saved"
+  :maybe_replaced | true  => "may have been saved, and the list is incomplete"
+  :replaced       | false => "was saved, but a power cut may undo that"
+  :replaced       | true  => "was saved, but a power cut may undo that, and the list is incomplete"
+  :synced         | _     => "was saved, but the list is incomplete"
+}
+
+pub Unfinished is Shown {
+  fn text(self) -> LogLine {
+    "{system.unquoted_line(@out)} {system.unquoted_line(news(@stage, @has_list))}: {@cause}"
+  }
+}
 
 // Replaces `out` in one step, and never if it's one of the inputs.
 fn save<R: Owned>(
@@ -35,13 +54,8 @@ fn save<R: Owned>(
   }
 
   draft.save(out.path(), size, fill) catch draft.LateFailure(late) {
-    news: Str = if late.is_surely_saved {
-      "was saved, but a power cut may undo that"
-    } else {
-      "may have been saved"
-    }
-
-    fail Unfinished { out: out.text(), news, cause: late.cause }
+    stage: Stage = if late.is_surely_saved { :replaced } else { :maybe_replaced }
+    fail Unfinished { out: out.text(), stage, has_list: false, cause: late.cause }
   }
 }
 
@@ -54,11 +68,11 @@ pub fn save_and_list(
   fill: fn(Draft) -> Listing fails io.Error,
 ) {
   listed = save(out, size, inputs, fill) catch Unfinished(late) {
-    fail Unfinished { ..late, news: "{late.news}, and the list is incomplete" }
+    fail Unfinished { ..late, has_list: true }
   }
 
   io.with_stdout(add => listed.write(table, add)) catch cause {
-    fail Unfinished { out: out.text(), news: "was saved, but the list is incomplete", cause }
+    fail Unfinished { out: out.text(), stage: :synced, has_list: true, cause }
   }
 }
 
