@@ -145,6 +145,9 @@ pub inline fn Finder.spread(edit self, limit: Int = no_limit) -> Size? {
   }
 }
 
+// The search is proved to end only where it doesn't wait, so it stops after this many members to
+// let its Pace take a step. That makes a pause for about every 65,000 members, which is some tens
+// of milliseconds.
 const members_per_step = 256
 
 // It has what `was` had, and any cell that it has found since is a new member.

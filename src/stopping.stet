@@ -31,18 +31,31 @@ pub fn cut_short<R: Owned, E>(
 }
 
 // Lets a signal be seen in a long loop that reads no file.
-pub type Pace { steps: u8 = 0 }
+pub type Pace { steps_left: Int = steps_per_pause }
+
+// A pause costs far more than a step does, and this many steps take far less time than a user would
+// notice.
+const steps_per_pause = 256
 
 pub fn Pace.new() -> Pace { Pace {} }
 
 pub inline fn Pace.step(edit self) {
-  @steps = @steps +% 1
-  if @steps == 0 { _ = tasks.yield_now() }
+  if @steps_left > 1 {
+    @steps_left -= 1
+  } else {
+    @steps_left = steps_per_pause
+    _ = tasks.yield_now()
+  }
 }
+
+// `Signals.catch` needs a time after which a signal ends the program regardless. The signals are
+// released again at once, so any time will do that's long enough for that.
+const grace_ms = 5000
 
 // Leaves out those that the program was started to ignore, as a script's background job is.
 fn heeded_signals() -> List<SignalKind> {
-  :held(level, caught) = Signals.catch([:int, :term, :hup], mutes: false, ms: 5000) else return []
+  :held(level, caught) =
+    Signals.catch([:int, :term, :hup], mutes: false, ms: grace_ms) else return []
   if Signals.release(level, false) is some(signal) { end_by(signal) }
   caught
 }
