@@ -164,7 +164,7 @@ test "whatever is between two words, both are read or the kind is rejected" (gap
   expect_no_word_is_lost(gap)
 }
 
-test "so it is with each byte of ASCII and Latin-1" {
+test "with any ASCII or Latin-1 byte between two words, both are read or the kind is rejected" {
   for byte in 0..256 {
     expect_no_word_is_lost(Char.of(u32(byte)) else panic("it's a character"))
   }
