@@ -5,6 +5,7 @@ import sockets { FakeSignals, Signals }
 import system { Disk, FakeDisk, Fs }
 import tasks
 import unix { FileControl, FileInfo }
+import ../faults
 import ../geometry { Extent, Orientation, Point, Step }
 import ../grid { Block, Grid }
 import ../grid_file
@@ -179,25 +180,14 @@ test "any part of an object in the new map was a stray part in the old one" (see
   }
 }
 
-// The objects are those of the map as it was drawn, when the table still had all of their codes.
 test "a map's object stays whole or goes whole, whichever of its codes the table lacks" (
   seed: u64,
 ) {
-  var rng = random.new(seed), busy = each(scene(seed), mirrored_scene(seed))
-  drawn = Model.of(busy.map)
-  parts = samples.points(drawn.extent).filter(point => drawn.object(point).size > 1)
-  for point in parts {
-    // None of the demo's objects has a code past 11.
-    state = u8(12 + rng.below(4) + 16 * rng.below(16))
-    if rng.below(4) == 0 {
-      busy.map.put(point, Block { ..busy.map.block(point), state })
-    }
-  }
-
+  var busy = each(scene(seed), mirrored_scene(seed))
+  objects = faults.spoil_codes(edit busy.map, 4, seed)
   (after, entries) = busy.pasted()
   removed = Set.of(entries.filter(entry => entry.reason is :removed).map(entry => entry.at))
-  for point in parts {
-    object = drawn.object(point)
+  for object in objects {
     stays = object.all(part => after.block(part) == busy.map.block(part) and not removed.has(part))
     expect stays or removed.has_all(object)
   }
@@ -346,23 +336,8 @@ test "whichever call fails, a paste on several cores saves the right map or leav
     over: Set.of([155]),
   }
 
-  io.save("new", "old")
-
-  // A simulation has only so many runs, so each kind of fault gets its own.
-  kind: sim.FaultKind =
-    each(:error, :cut_short, :slow, :outage, :lost_request, :lost_reply, :late_request)
-  listed = simulate(only: [kind], () => {
-    draft.save("new", inputs.map.size(), out => {
-      some(paste(inputs, out, request, table, Sizes { batch_cells: 1 }))
-    }) catch _ {
-      none
-    }
-  })
-
-  Disk.restart(0)  // This loses all that wasn't synced.
-  if listed is none and io.read("new") == "old".bytes { return }
-  expect grid_file.open("new").read_all() == Grid.new(tall, [0, 0, 64, 0, 64, 8, 1, 2])
-  if listed is some(all) {
-    expect samples.entries(all).map(entry => entry.at.y) == [1, 0]
-  }
+  expected = Grid.new(tall, [0, 0, 64, 0, 64, 8, 1, 2])
+  faults.try_each_fault(expected, [1, 0], () => draft.save("new", inputs.map.size(), out => {
+    paste(inputs, out, request, table, Sizes { batch_cells: 1 })
+  }))
 }

@@ -1,10 +1,9 @@
 import io
-import random
-import sim
 import sockets { FakeSignals, Signals }
 import system { Disk, FakeDisk, Fs }
 import unix { FileControl, FileInfo }
 import ../directions
+import ../faults
 import ../geometry { Extent, Orientation, Point, Region }
 import ../grid { Grid }
 import ../grid_file
@@ -71,22 +70,11 @@ test "pasting a copy back where it was erased restores the map, and lists nothin
   expect io.read("again") == io.read("map")
 }
 
-// The objects are those of the map as it was drawn, when the table still had all of their codes.
 test "an object is erased whole or left whole, whichever of its codes the table lacks" (seed: u64) {
-  var rng = random.new(seed), site = any_site(seed)
-  drawn = Model.of(site.map)
-  parts = samples.points(drawn.extent).filter(point => drawn.object(point).size > 1)
-  for point in parts {
-    // None of the demo's objects has a code past 11.
-    state = u8(12 + rng.below(4) + 16 * rng.below(16))
-    if rng.below(8) == 0 {
-      site.map.put(point, grid.Block { ..site.map.block(point), state })
-    }
-  }
-
+  var site = any_site(seed)
+  objects = faults.spoil_codes(edit site.map, 8, seed)
   after = outcome(site, :erase).0
-  for point in parts {
-    object = drawn.object(point)
+  for object in objects {
     stays = object.all(part => after.block(part) == site.map.block(part))
     expect stays or object.all(part => after.block(part) == grid.air)
   }
@@ -120,15 +108,5 @@ test "whichever call fails, several cores take the right blocks or leave the old
     :erase => Grid.new(tall, [0, 0, 0, 0, 64, 16, 64, 24])
   }
 
-  io.save("new", "old")
-
-  // A simulation has only so many runs, so each kind of fault gets its own.
-  kind: sim.FaultKind =
-    each(:error, :cut_short, :slow, :outage, :lost_request, :lost_reply, :late_request)
-  listed = simulate(only: [kind], () => some(save(chosen, action)) catch _ { none })
-
-  Disk.restart(0)  // This loses all that wasn't synced.
-  if listed is none and io.read("new") == "old".bytes { return }
-  expect grid_file.open("new").read_all() == expected
-  if listed is some(all) { expect samples.entries(all).map(entry => entry.at.y) == [2] }
+  faults.try_each_fault(expected, [2], () => save(chosen, action))
 }
