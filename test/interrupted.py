@@ -3,18 +3,12 @@
 import os
 import random
 import signal
-import struct
 import subprocess
 import time
 
+from grids import write_sparse
+
 FEW_SECONDS = 5
-
-
-def write_grid(name, width, height, depth, bottom=b""):
-    """All but the bottom layer's kinds is one hole, which takes no room on the disk."""
-    with open(name, "wb") as file:
-        file.write(b"BLK1" + struct.pack("<III", width, height, depth) + bottom)
-        file.truncate(16 + 2 * width * height * depth)
 
 
 def start(command, on_ctrl_c=signal.SIG_DFL):
@@ -56,8 +50,8 @@ def expect_old_output():
 
 with open("table", "w") as table:
     table.write("kind 1 stone\nkind 90 reef\n0 joins:north joins:east joins:south joins:west")
-write_grid("stone", 1, 1, 1, b"\1")
-write_grid("huge", 2048, 32768, 2048)
+write_sparse("stone", 1, 1, 1, [b"\1"])
+write_sparse("huge", 2048, 32768, 2048)
 
 for stop in (signal.SIGINT, signal.SIGTERM):
     paste = start("paste stone huge --at 0,0,0 -o out")
@@ -70,7 +64,7 @@ for stop in (signal.SIGINT, signal.SIGTERM):
 # Each of these spends far longer than a few seconds on one kind of work: copying a file, following
 # a map's object, or following a building's. An impatient user sends the signal again.
 SIDE = 12288
-write_grid("sea", SIDE, 1, SIDE, bytes([90]) * SIDE ** 2)
+write_sparse("sea", SIDE, 1, SIDE, [bytes([90]) * SIDE ** 2])
 rng = random.Random(1)
 for command, seconds in [
     ("paste stone huge --at 0,30000,0", 0.5),
@@ -93,7 +87,7 @@ for command, seconds in [
         expect_old_output()
 
 # These wait for a pipe, or have no file to save.
-write_grid("lagoon", 500, 1, 500, bytes([90]) * 500 ** 2)
+write_sparse("lagoon", 500, 1, 500, [bytes([90]) * 500 ** 2])
 for command in ("pack /dev/stdin -o out", "show lagoon", "turn huge -o /dev/null",
                 "paste stone lagoon --at 5,0,5 --over reef -o out"):
     process = start(command)

@@ -2,17 +2,12 @@
 """Kills four pastes to one output, and checks that the next save removes all of their drafts."""
 import os
 import signal
-import struct
 import subprocess
 import time
 
+from grids import write_sparse
+
 SIDE = 2048
-
-
-def write_air(name, side):
-    with open(name, "wb") as file:
-        file.write(b"BLK1" + struct.pack("<III", side, side, side))
-        file.truncate(16 + 2 * side ** 3)
 
 
 def paste(map_name):
@@ -32,8 +27,8 @@ def is_at_work(name):
 
 
 # This is one hole, so it takes seconds to copy and no room on the disk.
-write_air("huge", SIDE)
-write_air("small", 1)
+write_sparse("huge", SIDE, SIDE, SIDE)
+write_sparse("small", 1, 1, 1)
 with open("table", "w") as table:
     table.write("kind 1 stone")
 pastes = []

@@ -5,8 +5,9 @@ That's the hardest input for the lookups, and it checks the real vector instruct
 """
 import os
 import random
-import struct
 import subprocess
+
+from grids import encode
 
 WIDTH, HEIGHT, DEPTH = 531, 127, 509
 COMPASS = """north north-northeast northeast east-northeast east east-southeast southeast
@@ -17,10 +18,6 @@ north-northwest""".split()
 def turner(*arguments):
     command = [os.environ["PROGRAM"], *arguments, "--table", "table"]
     return subprocess.run(command, check=True, stdout=subprocess.PIPE, text=True).stdout
-
-
-def encode(width, depth, planes):
-    return b"BLK1" + struct.pack("<III", width, len(planes) // 2, depth) + b"".join(planes)
 
 
 def read(name):

@@ -2,21 +2,12 @@
 """Checks that a paste's time doesn't depend on the building's shape. It goes by the CPU time of
 the program's own code, which the disk and other programs hardly change."""
 import os
-import struct
 import subprocess
+
+from grids import write_sparse
 
 SIDE, TOP = 2048, 1024
 STONE, ODD, TILE, REEF = (bytes([kind]) for kind in (1, 2, 3, 90))
-
-
-def write_grid(name, width, height, depth, layers):
-    """`layers` has the kinds of the lowest layers. The rest is holes."""
-    with open(name, "wb") as file:
-        file.write(b"BLK1" + struct.pack("<III", width, height, depth))
-        for y, kinds in enumerate(layers):
-            file.seek(16 + 2 * y * width * depth)
-            file.write(kinds)
-        file.truncate(16 + 2 * width * height * depth)
 
 
 def paste(arguments):
@@ -32,9 +23,9 @@ with open("table", "w") as table:
                 "kind 90 reef\n0 joins:north joins:east joins:south joins:west")
 
 # The sea's bottom layer is one object, and the cliff is stone along its north side.
-write_grid("sea", SIDE, TOP, SIDE, [REEF * SIDE ** 2])
-write_grid("cliff", SIDE, TOP, SIDE, [STONE * SIDE * 24] * TOP)
-write_grid("air", SIDE, TOP, SIDE, [])
+write_sparse("sea", SIDE, TOP, SIDE, [REEF * SIDE ** 2])
+write_sparse("cliff", SIDE, TOP, SIDE, [STONE * SIDE * 24] * TOP)
+write_sparse("air", SIDE, TOP, SIDE)
 
 # Each way to get a long list is tried with a tower, and with the same one padded with air.
 for reason, kind, options, (width, depth) in [
@@ -46,9 +37,9 @@ for reason, kind, options, (width, depth) in [
     ("replaced", TILE, "air -t mirror-x --stand-in stone", (16, 16)),
 ]:
     row = kind * width
-    write_grid("narrow", width, TOP, depth, [row * depth] * TOP)
+    write_sparse("narrow", width, TOP, depth, [row * depth] * TOP)
     padded_row = row.rjust(512, b"\0") if "mirror" in options else row.ljust(512, b"\0")
-    write_grid("padded", 512, TOP, 512, [padded_row * depth] * TOP)
+    write_sparse("padded", 512, TOP, 512, [padded_row * depth] * TOP)
     listed, narrow = paste(f"narrow {options} --at 5,0,5")
     same, padded = paste(f"padded {options} --at 5,0,5")
     lines = SIDE ** 2 if reason == "removed" else width * TOP * depth
