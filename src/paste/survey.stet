@@ -360,28 +360,21 @@ inline fn Findings.meet(
     }
   }
 
-  flaw = paste.traits.flaw(block)
-  stand_in = if flaw is :no_mirror { paste.stand_in } else { none }
-  if flaw is some(why) and stand_in is none {
-    return @leave_out(paste, cell, block, :flawed(why), true)
+  if paste.traits.flaw(block) is some(flaw) {
+    if flaw is :no_mirror and paste.stand_in is some(stand_in) {
+      effect = @try_cell(paste, cell, block, kind, offset, edit map_states)
+      if effect is not :collides(_) {
+        return @leave_out(paste, cell, block, :replaced(stand_in.block), true, effect is :covers)
+      }
+    }
+
+    return @leave_out(paste, cell, block, :flawed(flaw), true)
   }
 
-  effect = effect_of_writing(paste, cell, kind, offset, edit map_states)
-  if effect is :collides(in_the_way) {
-    reason: Reason = if flaw is some(why) { :flawed(why) } else { :collision(in_the_way) }
-    return @leave_out(paste, cell, block, reason, true)
-  }
-
-  covers = effect is :covers
-  if covers {
-    @ask_for_page(paste, offset)
-    if not paste.traits.is_joined(block) { @covering.push(cell) }
-  }
-
-  if stand_in is some(other) {
-    @leave_out(paste, cell, block, :replaced(other.block), true, covers)
-  } else {
-    @keep(paste, cell, block, Status { covers })
+  match @try_cell(paste, cell, block, kind, offset, edit map_states) {
+    :fits => @keep(paste, cell, block, Status {})
+    :covers => @keep(paste, cell, block, Status { covers: true })
+    :collides(in_the_way) => @leave_out(paste, cell, block, :collision(in_the_way), true)
   }
 }
 
@@ -391,10 +384,12 @@ type Effect =
   | covers           // It overwrites a part of an object, so all of that object has to be removed.
   | collides(Block)  // The map's block may not be overwritten, so nothing is written.
 
-// The map has this `kind` under the cell, at `offset` in its file.
-inline fn effect_of_writing(
+// Finds what writing the cell of this `block` would do, and notes what it would cover.
+inline fn Findings.try_cell(
+  edit self,
   paste: Paste,
   cell: Size,
+  block: Block,
   kind: u8,
   offset: Size,
   edit map_states: Window,
@@ -417,7 +412,12 @@ inline fn effect_of_writing(
   if paste.free.has(kind) { return :fits }
   under = Block { kind, state: map_states.read(offset + paste.map().extent.area(), 1)[0] }
   if not paste.may_overwrite(cell, under) { return :collides(under) }
-  if paste.map_traits.is_joined(under) { :covers } else { :fits }
+  if not paste.map_traits.is_joined(under) { return :fits }
+
+  // A part's own Status says that it covers something.
+  if not paste.traits.is_joined(block) { @covering.push(cell) }
+  @ask_for_page(paste, offset)
+  :covers
 }
 
 inline fn Findings.ask_for_page(edit self, paste: Paste, offset: Size) {
