@@ -41,7 +41,7 @@ Inputs:
 - A table, or a grid as text, has to be UTF-8, even in its comments. Otherwise the exit code is 1.
 - A grid has to be a real file and not a pipe.
 - Each coordinate of `--at` fits in 32 bits, with its sign. Those of `--from` and `--to` may be any integers, and are outside the map if it doesn't have them.
-- If an input grid changes while it's being used, nothing is saved, and the exit code is 3. That goes by the file's size and times, so it can also miss a write within a tick of the disk's clock. Renaming, linking or replacing its file counts too, as does a new mode.
+- If an input grid changes while it's being used, nothing is saved, and the exit code is 3. That goes by the file's size and times, so it can miss a write within a tick of the disk's clock. Renaming, linking or replacing its file counts too, as does a new mode.
 
 Saving:
 - If the disk fails in a save's last steps, the exit code is 3, and the message says that the output was saved but a power cut may undo that, or that it may have been saved. None of the list is printed.

@@ -37,7 +37,7 @@ Every command needs `--table FILE`. In a place X,Y,Z, x grows to the east, y upw
 | Command | What it does |
 |-|-|
 | `paste BUILDING MAP --at X,Y,Z -o OUT` | Turns the building, and pastes it with its lowest north-west cell at X,Y,Z |
-| `turn BUILDING -o OUT` | Only turns it. A block that can't be made to face the new way is kept as it is, and listed |
+| `turn BUILDING -o OUT` | Only turns it. A block that can't be made to face the new way keeps its old facing, and is listed |
 | `copy MAP --from X,Y,Z --to X,Y,Z -o OUT` | Writes the blocks that it takes from a box, as a building of the box's size. The rest is air |
 | `erase MAP --from X,Y,Z --to X,Y,Z -o OUT` | Writes the map with air in place of those blocks |
 | `pack TEXT -o OUT`, `show GRID` | Convert a grid from and to text |
@@ -182,9 +182,9 @@ Only `pack` and `show` hold a whole grid in memory. The others need at most abou
 The proofs cover every input, for runs that don't panic and whose input files don't change meanwhile. **Each pass of a command is proved by itself, and putting them together on several cores is only tested.**
 
 These are proved:
-- **Turning.** Any chain moves blocks, and rewrites their codes, as its steps would one at a time. A code with no turned form is kept. Four quarter turns restore every byte.
+- **Turning.** Any chain moves cells and headings as its steps would one at a time. Each block gets the code for its new facing, or keeps its own if there's none. Four quarter turns restore every byte.
 - **Tables.** Once a table has been read, it's accepted only if it doesn't contradict itself. A rejection names a kind, unless the fault is a bad or missing `kind` line.
-- **Pasting.** A block is pasted only over air or a kind in `--over`, and never over an unknown block. No object of the building is split, and each block that you asked for is pasted or listed. The rest of the map stays as it was, apart from the objects that are removed.
+- **Pasting.** A block is pasted only over air or a kind in `--over`, and never over an unknown block. No object of the building is split, and each block that you asked for is pasted or listed. The rest of the map stays as it was, apart from what the paste removes.
 - **Stand-ins.** One is at each cell that's listed as `replaced`, and is put nowhere else. It goes only where another block could.
 - **Copying and erasing.** Both take just the wanted blocks that aren't listed, and split no object. `erase` changes nothing else.
 - **Saving.** Files are written only by one save, which first asks the system whether the output is one of the inputs that were recorded.
@@ -196,9 +196,9 @@ These are only tested:
 - Reading the command line, a table's words and a grid's text, and writing a grid's header. So is that a rejection always names the right kind.
 - That every input is recorded, that links to one are seen through, and that a signal, a kill, a power cut or a failing disk leaves the old output or the new one.
 
-A few rules are checked on every run, before anything is saved. The main ones are that a removed block is of a kind that may be overwritten, that each part of an object that can't be pasted has its reason, and that no input grid's size or times have changed.
+A few rules are checked on every run, before anything is saved. The main ones are that a removed block is of a kind that may be overwritten, that each part of an object that collides, is outside or has no new code is listed, and that no input grid's size or times have changed.
 
-The tests compare turns, pastes, copies and erases with a plain cell-by-cell version on generated grids, and with Python on about 35 million cells. Small commands are simulated with every one of their single faults. Two larger pastes get a sample of theirs, and [slow/faults.sh](slow/faults.sh) tries the rest.
+The tests compare turns, pastes, copies and erases with a plain cell-by-cell version on generated grids, and with Python on about 35 million cells. A small paste, copy and erase are simulated with every one of their single faults. Two larger pastes get a sample of theirs, and [slow/faults.sh](slow/faults.sh) tries the rest.
 
 ## Finding your way in the code
 
