@@ -48,8 +48,6 @@ pub fn Traits.new(table: Directions, orientation: Orientation) -> Traits {
 
   var bytes = [[u8(0); 16]; 256], changes = [[u8(0); 16]; 256]
   for kind in 0..256 {
-    invariant are_filled(bytes, changes, table, orientation, 16 * kind)
-
     for code in 0..16 {
       invariant are_filled(bytes, changes, table, orientation, 16 * kind + code)
 

@@ -405,6 +405,7 @@ inline fn Findings.try_cell(
     }
   }
 
+  // A free kind has room whatever its state, so that needn't be read.
   prove every state: u8 {
     if paste.free.has(kind) { paste.may_overwrite(cell, Block { kind, state }) }
   }

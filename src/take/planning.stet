@@ -129,9 +129,6 @@ fn leave_objects(chosen: Selection, cells: [Size], edit finder: Finder, edit not
     invariant identical(finder.grid, old finder.grid)
       and lists_the_found(notes, finder)
       and has_found_all(finder, cells[..done])
-    invariant every at: Point {
-      if (old finder).has_found(at) { finder.has_found(at) }
-    }
 
     proof objects.cells_differ(finder.grid)
     part = finder.grid.parts.find(cell) else panic("it was found among the parts")

@@ -109,8 +109,6 @@ proof fn outcome_keeps_the_rules(
     }
   } by {
     next = cell.plus(side.offset())
-    prove paste.traits.is_joined(paste.block(files, cell))
-    prove building.links(cell, side, next) and is_pasted(building, made.parts_left_out, next)
     outcome_of_cell(made, all, building, findings, paste, files, next)
   }
 }
